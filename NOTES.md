@@ -1,0 +1,37 @@
+# Notes
+
+## Open questions about the spec
+1. **What happens to a tip when its writer's household changes?** The editor may be recording a move or correcting a mistake, and the app can't tell which. An opening can't be undone, so we chose the cautious reading: a tip counts only while its writer is recorded in the household that it was sent from. A sealed tip is then on hold until its writer saves it again from their new household. An open one stays open, but helps no other tip to open. Households have no history, so two former housemates who each send a tip after the move count as two, even about a week when they lived together.
+2. **Do reporters learn who wrote an open tip?** We chose no. They get the words, and a way to reach the writer only if the writer typed one.
+3. **Who checks the editor?** Nobody. An editor who invents residents and households can send tips as them, and so open real ones.
+
+## Who may see and do what
+| | Sees | Does |
+|-|-|-|
+| A visitor | Nothing | Joins, or signs in |
+| A resident with no household yet | The streets, and any tips of their own | Tells the editor where they live |
+| A resident | Their own household's address and their own tips. For each tip, how many other households' matching tips are already open. For an open one, what the newsroom has said to its writers | Sends tips, and changes or withdraws their own while they're sealed |
+| A reporter | The incidents that have open tips, with those tips' words | Records where the story stands, with a message for the residents who wrote |
+| An editor | What a reporter sees, and every account and household | What a reporter does. Lists the streets, records households, invites people, gives roles and disables accounts |
+
+## Rules that must always hold
+1. Nobody but its writer sees anything of a sealed tip: not its words, not a count, and not that it exists. That goes for reporters, the editor, neighbors and housemates.
+2. A tip opens only when at least as many other households as its writer asked for have matching tips that are open, or that open along with it. Tips match if they name the same problem, street and week.
+3. A tip that has that backing opens at once.
+4. One household counts once, however many of its people write, and my own household never counts for me.
+5. A withdrawn tip never counts, and never opens.
+6. Only I can send, change or withdraw my tip, and it opens with just the words and the number that I last saved.
+7. An open tip is never changed, withdrawn or sealed again.
+8. Only the editor lists streets and records households.
+9. Nobody in the newsroom can send a tip, since that would let them fish for sealed ones.
+10. Reporters aren't told who wrote a tip, or where they live.
+
+## Other rules that a user would notice
+- A week runs from Monday to Sunday. A tip can be about this week or any of the 25 before it.
+- A resident asks for 1 to 50 other households, and can write about any listed street.
+- A resident has one tip for each problem, street and week. Withdrawing it erases it, and they can then send another.
+- A street is never deleted. The editor can close it to new tips, and the tips that it already has carry on.
+- Two streets can't have the same name, nor two households the same address, whatever their capitals.
+- Correcting a household's address leaves its tips as they are.
+- Someone who is disabled, or joins the newsroom, is taken out of their household, which puts their sealed tips on hold. Recording someone in their old household again takes their tips off hold.
+- No mail is sent about a tip, since whoever reads the paper's outgoing mail would learn who wrote.
