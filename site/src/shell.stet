@@ -1,0 +1,39 @@
+// The masthead and the navigation, around every screen that needs an account.
+import icons { Icon }
+import router
+import widgets/dialog
+import widgets/toasts
+import ../../src/account
+import ./layout { Layout }
+
+pub view Shell(children: view()) in Layout {
+  live me = await Server.account.me()
+
+  task live { await Server.follow_changes() }
+
+  <div class="shell">
+    <header>
+      <a class="brand" href="/"><Icon name={icons.signpost}/>"Same Street"</a>
+      <nav>
+        if @me.role is :editor {
+          <a href="/streets" aria-current={current("streets")}>
+            <Icon name={icons.map}/>
+            "Streets"
+          </a>
+          <a href="/people" aria-current={current("people")}><Icon name={icons.users}/>"People"</a>
+        }
+      </nav>
+      <div class="row">
+        <a class="account-link" href="/account">{@me.name}</a>
+        <button class="ghost small" on.click={Server.sign_out("/")}>"Sign out"</button>
+      </div>
+    </header>
+    <main class="flow">children()</main>
+  </div>
+  <dialog.ConfirmDialog/>
+  <toasts.ToastList/>
+}
+
+fn current(section: Str) -> Literal? {
+  if router.segments().first() == section { "page" } else { none }
+}

@@ -1,0 +1,23 @@
+// The rules that every change has to follow, whichever mutation or sign-up made it. If one is
+// broken, nothing is saved. `stet prove` shows that no mutation breaks those that are `kept`.
+part of state
+
+pub State is saved_state.Stored {
+  keeps_members = true
+  keeps_jobs = true
+  staff_role = Role.editor.rank()
+
+  fn rules(before: State, after: State, edit tx: saved_state.Tx) {
+    State { names, streets } = after
+    is_editor = tx.role >= Role.editor.rank()
+
+    only_own_name = names.all_changes(before.names, (id, _, _) => id == tx.user_id)
+    tx.guard_rule("only an editor sets someone else's name", only_own_name or is_editor)
+
+    streets_by_editor =
+      streets.all_changes(before.streets, (_, _, street) => { is_editor and street is not none })
+
+    kept_streets = tx.keeps_rule("only an editor lists streets, and they stay", streets_by_editor)
+    proved require kept_streets
+  }
+}
