@@ -6,7 +6,7 @@
 :root { --radius: 6px; --font-size: 15px; --font-heading: "Iowan Old Style", Charter, "Bitstream Charter", Georgia, serif }
 
 h1 { font-size: 2rem; font-weight: 700 }
-h2 { font-size: 1.25rem; font-weight: 700 }
+h2 { font: 700 1.3rem/1.25 var(--font-heading) }
 main.flow:not(.narrow) { max-width: 68rem }
 .shell > header { border-bottom: 3px double var(--foreground) }
 .brand { font: 700 1.3rem var(--font-heading); white-space: nowrap }

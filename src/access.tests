@@ -42,7 +42,7 @@ fn set_up_users(name: Str) -> Customer {
   Customer {
     people: [user],
     staff: [copy editor, copy reporter],
-    staff_only: ["/_calls/people/*", "/_calls/streets/add"],
+    staff_only: ["/_calls/people/*", "/_calls/streets/add", "/_calls/streets/update"],
     refused: [(signed_out, "/_calls/account/me"), (reporter, only_for_editors)],
     leavers: [(leaver, editor.new_call(Server.people.set_disabled(leaver_id, true)))],
   }

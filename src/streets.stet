@@ -1,6 +1,6 @@
 // The streets that the paper covers. Everyone who is signed in sees them, and the editor lists
 // them.
-import calls
+import calls { Edit }
 import unicode
 import server/backend { Staff, User }
 import ./records
@@ -22,6 +22,16 @@ export mutation add(_: Staff, edit db: State, name: StreetName) -> Int {
   id = db.streets.size() + 1
   db.streets.insert(id, records.Street { name: free_name(db, id, name) })
   id
+}
+
+pub data Details { name: StreetName, is_closed: Bool }
+
+export mutation update(_: Staff, edit db: State, id: Int, change: Edit<Details>) -> Details {
+  saved = db.streets.get(id) else fail calls.not_found()
+  wanted = change.over(Details { name: saved.name, is_closed: saved.is_closed })
+  (name, is_closed) = (free_name(db, id, wanted.name), wanted.is_closed)
+  db.streets.put(id, records.Street { name, is_closed })
+  Details { name, is_closed }
 }
 
 // Returns the name as it's to be saved, unless another street has it. Neighbors who chose different

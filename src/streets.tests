@@ -29,3 +29,32 @@ test "only the editor lists streets, and a visitor can't see them" {
     expect anonymous().send(Server.streets.list()) fails e and e.kind is :signed_out
   })
 }
+
+test "the editor corrects a street's name and closes it" with test_tabs {
+  play(() => {
+    editor = signed_in("editor")
+    for name in ["Mil Lane", "Oak Street"] { _ = editor.send(Server.streets.add(name)) }
+    tab = editor.open_tab("/streets")
+    tab.click("Edit Mil Lane")
+    tab.type("Name", "oak street")
+    tab.click("Save")
+    expect tab.is_visible("That street is already listed.")
+
+    tab.type("Name", "Mill Lane")
+    tab.click("Closed to new tips")
+    tab.click("Save")
+    expect tab.texts(css(".street h2")) == ["Mill Lane", "Oak Street"]
+    expect editor.send(Server.streets.list()).map(street => street.is_closed) == [true, false]
+  })
+}
+
+test "an edit from a screen that's out of date doesn't undo another editor's" {
+  play(() => {
+    editor = signed_in("editor")
+    id = editor.send(Server.streets.add("Mil Lane"))
+    seen = Details { name: "Mil Lane", is_closed: false }
+    _ = editor.send(Server.streets.update(id, Edit.of(seen, Details { ..seen, name: "Mill Lane" })))
+    closing = Server.streets.update(id, Edit.of(seen, Details { ..seen, is_closed: true }))
+    expect editor.send(closing) fails e and e.code == "changed_elsewhere"
+  })
+}

@@ -19,3 +19,10 @@ pub view Notice(children: view()) in Layout { <main class="flow narrow">children
 // An input and its label. If what's typed is refused, Stet puts the reason after the label, inside
 // the div.
 pub view Field(label: Str, ...input) {<div><label>{label} <input .../></label></div>}
+
+pub view DialogButtons(accept: Str, on.cancel) {
+  <footer>
+    <button class="primary">{accept}</button>
+    <button type="button" on.click={on.cancel()}>"Cancel"</button>
+  </footer>
+}

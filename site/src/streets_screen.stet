@@ -1,7 +1,8 @@
 // The editor's list of streets.
 import icons { Icon }
-import ../../src/streets
+import ../../src/streets { Street }
 import ./shell { Shell }
+import ./street_dialogs { StreetEditor }
 
 view StreetsScreen() at "/streets" in Shell {
   live all_streets = await Server.streets.list()
@@ -23,9 +24,26 @@ view StreetsScreen() at "/streets" in Shell {
   }
   <div class="streets">
     for street in @all_streets {
-      <article class="card street"><h2>{street.name}</h2></article>
+      <StreetCard street={street}/>
     }
   </div>
+}
+
+view StreetCard(street: Street) {
+  var is_editing = false
+
+  <article class="card street">
+    <header class="row">
+      <h2>{street.name}</h2>
+      if street.is_closed { <span class="badge">"Closed to new tips"</span> }
+      <button class="ghost small end" aria-label="Edit {street.name}" on.click={@is_editing = true}>
+        "Edit"
+      </button>
+    </header>
+    if @is_editing {
+      <StreetEditor street={street} on.close={@is_editing = false}/>
+    }
+  </article>
 }
 
 view NewStreetForm() {

@@ -1,0 +1,28 @@
+// The dialogs of the Streets screen.
+import editing { Draft }
+import widgets/dialog
+import ../../src/streets { Details, Street }
+import ./layout { DialogButtons, Field }
+
+pub view StreetEditor(street: Street, on.close) {
+  var draft = Draft.of(Details { name: street.name, is_closed: street.is_closed })
+
+  <dialog.Dialog aria-label="Edit the street" on.close={on.close()}>
+    <form
+      edits={edit @draft}
+      key={street.id}
+      on.submit={
+        await Server.streets.update(street.id, form)
+        on.close()
+      }
+    >
+      <h2>"Edit {street.name}"</h2>
+      <Field label="Name" value={edit @draft.name} required/>
+      <p class="muted">
+        "Only correct its spelling, since tips that were sent follow the new name."
+      </p>
+      <label><input type="checkbox" checked={edit @draft.is_closed}/> "Closed to new tips"</label>
+      <DialogButtons accept="Save" on.cancel={on.close()}/>
+    </form>
+  </dialog.Dialog>
+}

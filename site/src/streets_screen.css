@@ -1,0 +1,2 @@
+.streets { display: grid; grid-template-columns: repeat(auto-fill, minmax(min(19rem, 100%), 1fr)); gap: 1rem; align-items: start }
+.street { overflow-wrap: anywhere }
