@@ -31,7 +31,8 @@ test "only an editor can tell what a member's email address is" with scenarios {
   })
 }
 
-const only_for_editors = "/_calls/people/* /_calls/streets/* except /_calls/streets/list"
+const only_for_editors =
+  "/_calls/people/* /_calls/households/* /_calls/streets/* except /_calls/streets/list"
 
 // This is called for each of two users, on one server.
 fn set_up_users(name: Str) -> Customer {
@@ -42,7 +43,9 @@ fn set_up_users(name: Str) -> Customer {
   Customer {
     people: [user],
     staff: [copy editor, copy reporter],
-    staff_only: ["/_calls/people/*", "/_calls/streets/add", "/_calls/streets/update"],
+    staff_only: [
+      "/_calls/people/*", "/_calls/households/*", "/_calls/streets/add", "/_calls/streets/update",
+    ],
     refused: [(signed_out, "/_calls/account/me"), (reporter, only_for_editors)],
     leavers: [(leaver, editor.new_call(Server.people.set_disabled(leaver_id, true)))],
   }

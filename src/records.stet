@@ -10,3 +10,9 @@ pub type StreetName = Text
 
 // A street that's closed takes no new tips.
 pub data Street { name: StreetName, is_closed: Bool = false }
+
+// What tells a household from the others on its street, such as "12" or "12, flat 3".
+pub type House = Text
+  where not it.is_blank() and it.char_count() <= 60, "Enter a house number of up to 60 characters."
+
+pub data Address { street: Int, house: House }

@@ -8,7 +8,7 @@ pub State is saved_state.Stored {
   staff_role = Role.editor.rank()
 
   fn rules(before: State, after: State, edit tx: saved_state.Tx) {
-    State { names, streets } = after
+    State { names, streets, households, homes } = after
     is_editor = tx.role >= Role.editor.rank()
 
     only_own_name = names.all_changes(before.names, (id, _, _) => id == tx.user_id)
@@ -19,5 +19,15 @@ pub State is saved_state.Stored {
 
     kept_streets = tx.keeps_rule("only an editor lists streets, and they stay", streets_by_editor)
     proved require kept_streets
+
+    households_by_editor = households.all_changes(before.households, (_, _, address) => {
+      is_editor and address is some(new) and streets.has(new.street)
+    })
+      and homes.all_changes(before.homes, (_, _, home) => {
+        is_editor and (home is none or (home is some(id) and households.has(id)))
+      })
+
+    kept_households = tx.keeps_rule("only an editor records households", households_by_editor)
+    proved require kept_households
   }
 }

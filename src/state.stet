@@ -5,14 +5,16 @@ part rules
 import server/members
 import server/saved_state
 import server/store
-import ./records { Street, UserName }
+import ./records { Address, Street, UserName }
 import ./roles { Role }
 
-// Streets are numbered from 1 and never removed. An id from `tx.new_id()` would tell the editor how
-// many changes there had been in between, and so how many tips had been sent.
+// Streets and households are numbered from 1, and never removed. An id from `tx.new_id()` would
+// tell the editor how many changes there had been in between, and so how many tips had been sent.
 pub type State {
   pub names: store.Table<Text, UserName> = store.Table(),  // by account id
   pub streets: store.Table<Int, Street> = store.Table(),
+  pub households: store.Table<Int, Address> = store.Table(),
+  pub readonly homes: store.Table<Text, Int> = store.Table(),  // each resident's household
 }
 
 pub State is store.Tables
@@ -27,3 +29,9 @@ pub const store_options: saved_state.Options = saved_state.Options {
     top_role: Role.editor.rank(),  // so that an editor who leaves can be removed by another
   },
 }
+
+pub fn State.move_in(edit self, resident_id: Str, household: Int) {
+  @homes.put(resident_id, household)
+}
+
+pub fn State.move_out(edit self, resident_id: Str) { @homes.remove(resident_id) }

@@ -4,6 +4,11 @@
 fn sample_state() -> State {
   var sample = State {}
   sample.streets.insert(1, Street { name: "Mill Lane" })
+  for index, resident in ["ann", "bo", "cy"] {
+    sample.households.insert(index + 1, Address { street: 1, house: "1" })
+    sample.homes.insert(resident, index + 1)
+  }
+
   sample
 }
 
@@ -27,4 +32,15 @@ test "only an editor lists streets, and they stay" {
   expect is_allowed("ed", :editor, db => db.streets.put(id, street))
   expect not is_allowed("bo", each(Role.resident, Role.reporter), db => db.streets.put(id, street))
   expect not is_allowed("ed", :editor, db => db.streets.remove(1))
+}
+
+test "only an editor records households" {
+  (address, other_role) = (Address { street: 1, house: "9" }, each(Role.resident, Role.reporter))
+  expect is_allowed("ed", :editor, db => db.households.put(4, address))
+  expect is_allowed("ed", :editor, db => db.homes.put("bo", 1))
+  expect not is_allowed("bo", other_role, db => db.households.put(4, address))
+  expect not is_allowed("bo", other_role, db => db.homes.put("bo", 1))
+  expect not is_allowed("bo", other_role, db => db.homes.remove("ann"))
+  expect not is_allowed("ed", :editor, db => db.homes.put("bo", 4))
+  expect not is_allowed("ed", :editor, db => db.households.put(4, Address { ..address, street: 2 }))
 }

@@ -1,0 +1,110 @@
+// The editor's record of who lives where.
+import calls { Edit, Seen }
+import unicode
+import server/backend { Staff, Tx }
+import ./account
+import ./records { House }
+import ./roles
+import ./state { State }
+
+pub data Address { street: Int, house: House }
+
+pub fn Address.new(saved: records.Address) -> Address {
+  Address { street: saved.street, house: saved.house }
+}
+
+pub data Household { key id: Int, address: Address, residents: List<Text> }
+
+// Where the editor saw a resident recorded, when they chose to change that.
+pub data Placement { resident_id: Text, household: Int? }
+
+export query list(_: Staff, db: State) -> List<Household> {
+  var names = Map<Int, List<Text>>()
+  for row in db.homes.all() {
+    names.get_or_insert(row.value(), []).push(account.name_of(db, row.key()))
+  }
+
+  households = db.households.all().to_list().map(((id, address)) => {
+    Household { id, address: Address(address), residents: (names.get(id) else []).sorted() }
+  })
+
+  households.sorted_by(
+    household => (house_number(household.address.house), house_key(household.address.house))
+  )
+}
+
+// Records a resident in the household at this address, which is added if it's new.
+export mutation record(
+  _: Staff,
+  edit db: State,
+  edit tx: Tx,
+  seen: Seen<Placement>,
+  address: Address,
+) {
+  resident_id = unchanged_resident(db, seen)
+  member = tx.members.get(resident_id) else fail calls.not_found("That account has been removed.")
+  if roles.with_rank(member.role) is not :resident {
+    fail calls.forbidden("Someone who works in the newsroom can't be recorded in a household.")
+  }
+
+  if member.disabled {
+    fail calls.forbidden("That account is disabled. Enable it first.")
+  }
+
+  household = household_at(db, address) else db.households.size() + 1
+  if not db.households.has(household) { db.households.insert(household, tidied(db, address)) }
+  db.move_in(resident_id, household)
+}
+
+export mutation take_out(_: Staff, edit db: State, seen: Seen<Placement>) {
+  db.move_out(unchanged_resident(db, seen))
+}
+
+// Changes how a household's address is written. It's still the same household.
+export mutation correct(_: Staff, edit db: State, id: Int, change: Edit<Address>) -> Address {
+  saved = db.households.get(id) else fail calls.not_found()
+  address = tidied(db, change.over(Address(saved)))
+  if household_at(db, Address(address)) is some(other) and other != id {
+    fail calls.invalid("Another household has that address.", field: "house")
+  }
+
+  db.households.put(id, address)
+  Address(address)
+}
+
+fn unchanged_resident(db: State, seen: Seen<Placement>) -> Text {
+  resident_id = seen.value.resident_id
+  seen.check_unchanged(Placement { resident_id, household: db.homes.get(resident_id) })
+  resident_id
+}
+
+fn household_at(db: State, address: Address) -> Int? {
+  wanted = house_key(address.house)
+  for row in db.households.all() {
+    known = row.value()
+    if known.street == address.street and house_key(known.house) == wanted { return row.key() }
+  }
+
+  none
+}
+
+// Returns the address as it's to be saved, unless its street isn't listed.
+pub fn tidied(db: State, address: Address) -> records.Address {
+  if not db.streets.has(address.street) {
+    fail calls.invalid("Choose one of the listed streets.", field: "street")
+  }
+
+  house = House.of(Text(unicode.trim(address.house)))
+    else fail calls.invalid("Enter a house number.", field: "house")
+  records.Address { street: address.street, house }
+}
+
+// "12 A" and "12a" are one household, which would count twice if it were recorded twice.
+fn house_key(house: Str) -> Text { unicode.name_key(house).replace(" ", "") }
+
+const digits = ascii_set("0123456789")
+
+// The number that a house begins with, so that 9 is listed before 10. Named houses go last.
+fn house_number(house: Str) -> Int {
+  house[..house.bytes.skip(0, digits)].to_int() else Int.max_value()
+}

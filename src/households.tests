@@ -1,0 +1,85 @@
+import server/scenarios { TestClient }
+import ./account { signed_in }
+import ./main { play }
+import ./people { id_of, invited }
+import ./streets
+
+with scenarios
+
+// The call that records someone at a house, from a screen that showed them in household `seen`.
+pub fn recording(id: Str, street: Int, house: House, seen: Int? = none) -> calls.ExportCall<()> {
+  placement = Placement { resident_id: id, household: seen }
+  Server.households.record(Seen.of(placement), Address { street, house })
+}
+
+fn listed(editor: TestClient) -> List<Text> {
+  editor.send(Server.households.list()).map(household => {
+    "{household.address.street}/{household.address.house}: {household.residents.join(", ")}"
+  })
+}
+
+test "people at one address share a household, however it's typed" {
+  play(() => {
+    editor = signed_in("editor")
+    (mill, oak) = (editor.send(Server.streets.add("Mill")), editor.send(Server.streets.add("Oak")))
+    editor.send(recording(invited("bo").1, mill, " 12a"))
+    editor.send(recording(invited("ann").1, mill, "12 A"))
+    editor.send(recording(invited("cy").1, oak, "12a"))
+    editor.send(recording(invited("di").1, mill, "Rose Cottage"))
+    editor.send(recording(invited("flo").1, mill, "9"))
+    expect listed(editor) == ["1/9: flo", "1/12a: ann, bo", "2/12a: cy", "1/Rose Cottage: di"]
+  })
+}
+
+test "only a resident who can sign in is recorded, and only on a listed street" {
+  play(() => {
+    (editor, (_, ann), (_, rae)) = (signed_in("editor"), invited("ann"), invited("rae", :reporter))
+    mill = editor.send(Server.streets.add("Mill"))
+    expect editor.send(recording(ann, 7, "1")) fails e and e.message.contains("listed streets")
+    expect editor.send(recording(rae, mill, "1")) fails e and e.message.contains("newsroom")
+    expect editor.send(recording("nobody", mill, "1")) fails e and e.kind is :not_found
+    editor.send(Server.people.set_disabled(ann, true))
+    expect editor.send(recording(ann, mill, "1")) fails e and e.message.contains("disabled")
+    expect listed(editor).is_empty()
+  })
+}
+
+test "someone leaves their household if they're taken out, disabled or hired" {
+  play(() => {
+    (editor, (_, ann)) = (signed_in("editor"), invited("ann"))
+    editor.send(recording(ann, editor.send(Server.streets.add("Mill")), "1"))
+    editor.send(
+      each(
+        Server.households.take_out(Seen.of(Placement { resident_id: ann, household: 1 })),
+        Server.people.set_disabled(ann, true),
+        Server.people.set_role(ann, :reporter),
+      )
+    )
+    expect listed(editor) == ["1/1: "]
+  })
+}
+
+test "a screen that's out of date doesn't undo another editor's record" {
+  play(() => {
+    (editor, (_, ann)) = (signed_in("editor"), invited("ann"))
+    mill = editor.send(Server.streets.add("Mill"))
+    editor.send(recording(ann, mill, "1"))
+    expect editor.send(recording(ann, mill, "2")) fails e and e.code == "changed_elsewhere"
+    editor.send(recording(ann, mill, "2", seen: 1))
+    expect listed(editor) == ["1/1: ", "1/2: ann"]
+  })
+}
+
+test "an address can be corrected, but not to another household's" {
+  play(() => {
+    editor = signed_in("editor")
+    street = editor.send(Server.streets.add("Mill"))
+    editor.send(recording(invited("ann").1, street, "1"))
+    editor.send(recording(invited("bo").1, street, "2b"))
+    was = Address { street, house: "1" }
+    clash = Server.households.correct(1, Edit.of(was, Address { street, house: "2 B" }))
+    expect editor.send(clash) fails e and e.message == "Another household has that address."
+    _ = editor.send(Server.households.correct(1, Edit.of(was, Address { street, house: "3" })))
+    expect listed(editor) == ["1/2b: bo", "1/3: ann"]
+  })
+}
