@@ -9,6 +9,7 @@ import server/password_reset
 import ./account
 import ./account { UserName }
 import ./account_mail
+import ./households
 import ./roles
 import ./roles { Role }
 import ./state { database, State }
@@ -30,17 +31,22 @@ pub data Person {
   name: Text,
   email: Text,
   role: Role,
+  household: Int?,
+  home: Text?,
   is_invited: Bool,
   is_disabled: Bool,
   may_change: Bool,
 }
 
 export query list(staff: Staff) -> List<Person> {
+  db = database.state()
   database.members().list().items.map(member => Person {
     id: member.id,
-    name: account.name_of(database.state(), member.id),
+    name: account.name_of(db, member.id),
     email: member.name,
     role: roles.with_rank(member.role),
+    household: db.homes.get(member.id),
+    home: households.home_text(db, member.id),
     is_invited: member.invited,
     is_disabled: member.disabled,
     may_change: member.id != staff.id,

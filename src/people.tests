@@ -1,5 +1,5 @@
-import test_tabs { open_tab }
-import server/scenarios { TestClient, anonymous, checkpoint }
+import test_tabs { css }
+import server/scenarios { TestClient, anonymous, checkpoint, wait }
 import ./account { mailed_code, signed_in }
 import ./main { play }
 import ./people
@@ -23,17 +23,23 @@ test "the editor invites a reporter, makes them a resident, and disables them"
     with scenarios, test_tabs {
   play(() => {
     (office, since) = (signed_in("editor").open_tab("/people"), checkpoint())
+    office.click("Invite someone")
     office.type("Their name", "ann")
     office.type("Their email", "ann@example.com")
     office.type("Their role", "reporter")
-    office.click("Invite")
+    office.click("Send the invitation")
     anonymous().send(Server.reset.set_password(mailed_code("ann", since), "a-password"))
 
     ann = signed_in("ann")
     expect ann.send(Server.account.me()).role is :reporter
-    office.click("Make ann@example.com resident")
+    office.click("More for ann@example.com")
+    office.click("Make a resident")
+    office.click("Change role")
     expect ann.send(Server.account.me()).role is :resident
-    office.click("Disable ann@example.com")
+    wait(1s)
+    office.click("More for ann@example.com")
+    office.click("Disable account")
+    office.click("Disable")
     expect ann.send(Server.account.me()) fails e and e.kind is :signed_out
   })
 }
@@ -55,5 +61,23 @@ test "an editor can disable another, even the first, but not themselves" with sc
     ann.send(Server.people.set_disabled(id_of(ann, "editor"), true))
     expect first.send(Server.people.list()) fails e and e.kind is :signed_out
     expect ann.send(Server.people.set_disabled(ann_id, true)) fails e and e.kind is :forbidden
+  })
+}
+
+test "the editor sees each account's role and standing, and can take back an invitation"
+    with scenarios, test_tabs {
+  play(() => {
+    (editor, (_, bo), _) = (signed_in("editor"), invited("bo"), invited("rae", :reporter))
+    editor.send(Server.people.set_disabled(bo, true))
+    editor.send(Server.people.invite("ann", "ann@example.com", :resident))
+    tab = editor.open_tab("/people")
+    expect tab.texts(css(".person strong")) == ["ann", "bo", "rae", "The editor"]
+    expect tab.texts(css(".role")) == ["Resident", "Resident", "Reporter", "Editor"]
+    expect tab.texts(css(".standing")) == ["Invited", "Disabled", "Active", "Active"]
+    expect not tab.is_visible("More for editor@example.com")
+
+    tab.click("More for ann@example.com")
+    tab.click("Take back invitation")
+    expect tab.texts(css(".person strong")) == ["bo", "rae", "The editor"]
   })
 }

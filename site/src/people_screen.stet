@@ -1,72 +1,76 @@
 // The editor's list of accounts. For anyone else the query is refused, and they get the error page.
+import fields
+import icons { Icon }
+import extra/data_table
+import extra/data_table { DataTable }
 import ../../src/people { Person }
-import ../../src/roles { Role }
-import ./layout { Field }
+import ./person_menu { InviteDialog, PersonMenu, role_label }
 import ./shell { Shell }
+
+// What the table sorts, searches and filters by.
+data Row { name: Text, email: Text, role: Text, home: Text, standing: Text, person: Person }
+Row is fields.Fields
+
+fn Row.new(person: Person) -> Row {
+  Row {
+    name: person.name,
+    email: person.email,
+    role: role_label(person.role),
+    home: person.home else "",
+    standing: standing(person),
+    person,
+  }
+}
+
+fn standing(person: Person) -> Str {
+  if person.is_disabled { return "Disabled" }
+  if person.is_invited { return "Invited" }
+  if person.role is :resident and person.home is none { "Needs a household" } else { "Active" }
+}
 
 view PeopleScreen() at "/people" in Shell {
   live everyone = await Server.people.list()
+  live columns = [
+    data_table.column("name", "Name", also_shows: ["email"]),
+    data_table.column("role", "Role", filter: true, cell_class: "role"),
+    data_table.column("home", "Household"),
+    data_table.column("standing", "Standing", filter: true, cell_class: "standing"),
+    data_table.actions_column("Actions"),
+  ]
+  live rows = @everyone.map(person => Row(person))
+  live table = data_table.table(@rows, row => row.person.id, @columns, default_sort: "name")
+  var is_inviting = false
 
   <title>"People"</title>
-  <h1>"People"</h1>
-  <ul class="list">
-    for person in @everyone { <PersonRow person={person}/> }
-  </ul>
-  <h2>"Invite someone"</h2>
-  <form
-    class="card"
-    on.submit={
-      await Server.people.invite(form)
-      form.reset()
+  <header>
+    <hgroup>
+      <h1>"People"</h1>
+      <p>"A resident can send tips once you've recorded their household."</p>
+    </hgroup>
+    <button class="primary" on.click={@is_inviting = true}>
+      <Icon name={icons.user_plus}/>
+      "Invite someone"
+    </button>
+  </header>
+  <DataTable table={@table} label="People">
+    view cell(row, field) {
+      match field {
+        "name" => <div class="person"><strong>{row.name}</strong><small>{row.email}</small></div>
+        "standing" => <Standing row={row}/>
+        "actions" => if row.person.may_change { <PersonMenu person={row.person}/> }
+        else => "{@table.cell_text(row, field)}"
+      }
     }
-  >
-    <Field label="Their name" name="name" required autocomplete="off"/>
-    <Field label="Their email" name="email" type="email" required autocomplete="off"/>
-    <label>
-      "Their role"
-      <select name="role">
-        for role in Role.all key role {
-          <option value={role}>{role.name}</option>
-        }
-      </select>
-    </label>
-    <button class="primary">"Invite"</button>
-  </form>
+  </DataTable>
+  if @is_inviting { <InviteDialog on.close={@is_inviting = false}/> }
 }
 
-view PersonRow(person: Person) {
-  <li tabindex="-1">
-    <div>
-      "{person.name} ({person.email})"
-      <small>
-        {person.role.name}
-        if person.is_invited { ", invited" }
-      </small>
-    </div>
-    if person.may_change {
-      for role in Role.all.filter(it => it != person.role) key role {
-        <button
-          aria-label="Make {person.email} {role.name}"
-          on.click={await Server.people.set_role(person.id, role)}
-        >
-          "Make {role.name}"
-        </button>
-      }
-      verb = if person.is_disabled { "Enable" } else { "Disable" }
-      <button
-        aria-label="{verb} {person.email}"
-        on.click={await Server.people.set_disabled(person.id, not person.is_disabled)}
-      >
-        {verb}
-      </button>
-      if person.is_invited {
-        <button
-          aria-label="Delete {person.email}"
-          on.click={await Server.people.withdraw(person.id)}
-        >
-          "Delete"
-        </button>
-      }
-    }
-  </li>
+view Standing(row: Row) {
+  <span
+    class="status"
+    class.success={row.standing == "Active"}
+    class.warning={row.standing == "Needs a household"}
+  >
+    {row.standing}
+  </span>
 }

@@ -1,0 +1,3 @@
+.person { display: grid }
+.person strong { font-weight: 600 }
+.person small { color: var(--muted-foreground) }
