@@ -1,4 +1,5 @@
-import server/scenarios { TestClient }
+import test_tabs { css }
+import server/scenarios { TestClient, wait }
 import ./account { signed_in }
 import ./main { play }
 import ./people { id_of, invited }
@@ -81,5 +82,50 @@ test "an address can be corrected, but not to another household's" {
     expect editor.send(clash) fails e and e.message == "Another household has that address."
     _ = editor.send(Server.households.correct(1, Edit.of(was, Address { street, house: "3" })))
     expect listed(editor) == ["1/2b: bo", "1/3: ann"]
+  })
+}
+
+// ## Through the page
+
+test "the editor records two housemates, and then one moves away" with test_tabs {
+  play(() => {
+    (editor, _, _) = (signed_in("editor"), invited("ann"), invited("bo"))
+    for name in ["Mill Lane", "Oak Street"] { _ = editor.send(Server.streets.add(name)) }
+    tab = editor.open_tab("/people")
+    expect tab.texts(css(".standing")) == ["Needs a household", "Needs a household", "Active"]
+    tab.click("Record ann's household")
+    tab.type(css("dialog select"), "Oak Street")
+    tab.type("House number", "12")
+    tab.click(css("dialog .primary"))
+
+    tab.click("Record bo's household")
+    tab.type(css("dialog select"), "Oak Street")
+    tab.type("House number", "1")
+    tab.click(css("[role=option]", text: "12 · ann"))
+    tab.click(css("dialog .primary"))
+    expect tab.texts(css("td .link")) == ["12 Oak Street", "12 Oak Street"]
+
+    wait(1s)
+    tab.click("Change ann's household")
+    tab.click("Moved away")
+    expect listed(editor) == ["2/12: bo"]
+  })
+}
+
+test "each street shows its households, and counts those that someone lives in" with test_tabs {
+  play(() => {
+    (editor, (_, cy)) = (signed_in("editor"), invited("cy"))
+    (mill, oak) = (editor.send(Server.streets.add("Mill")), editor.send(Server.streets.add("Oak")))
+    editor.send(recording(cy, mill, "4"))
+    editor.send(recording(cy, oak, "7", seen: 1))
+    for name in ["ann", "bo"] { editor.send(recording(invited(name).1, mill, "21")) }
+    tab = editor.open_tab("/streets")
+    expect tab.texts(css(".tally")) == ["1 household", "1 household"]
+    expect tab.texts(css(".street li small")) == ["Nobody now", "ann, bo", "cy"]
+
+    tab.click("Correct 21 Mill")
+    tab.type("House number", "2")
+    tab.click("Save")
+    expect listed(editor) == ["1/2: ann, bo", "1/4: ", "2/7: cy"]
   })
 }

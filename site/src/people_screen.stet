@@ -4,8 +4,11 @@ import icons { Icon }
 import extra/data_table
 import extra/data_table { DataTable }
 import ../../src/people { Person }
+import ./household_dialog { HouseholdDialog }
 import ./person_menu { InviteDialog, PersonMenu, role_label }
 import ./shell { Shell }
+import ../../src/streets
+import ../../src/households
 
 // What the table sorts, searches and filters by.
 data Row { name: Text, email: Text, role: Text, home: Text, standing: Text, person: Person }
@@ -30,6 +33,8 @@ fn standing(person: Person) -> Str {
 
 view PeopleScreen() at "/people" in Shell {
   live everyone = await Server.people.list()
+  live all_streets = await Server.streets.list()
+  live known = await Server.households.list()
   live columns = [
     data_table.column("name", "Name", also_shows: ["email"]),
     data_table.column("role", "Role", filter: true, cell_class: "role"),
@@ -40,6 +45,7 @@ view PeopleScreen() at "/people" in Shell {
   live rows = @everyone.map(person => Row(person))
   live table = data_table.table(@rows, row => row.person.id, @columns, default_sort: "name")
   var is_inviting = false
+  var placing_id: Text? = none
 
   <title>"People"</title>
   <header>
@@ -56,6 +62,7 @@ view PeopleScreen() at "/people" in Shell {
     view cell(row, field) {
       match field {
         "name" => <div class="person"><strong>{row.name}</strong><small>{row.email}</small></div>
+        "home" => <HomeCell person={row.person} on.place={@placing_id = row.person.id}/>
         "standing" => <Standing row={row}/>
         "actions" => if row.person.may_change { <PersonMenu person={row.person}/> }
         else => "{@table.cell_text(row, field)}"
@@ -63,6 +70,27 @@ view PeopleScreen() at "/people" in Shell {
     }
   </DataTable>
   if @is_inviting { <InviteDialog on.close={@is_inviting = false}/> }
+  if @everyone.first_where(it => it.id == @placing_id) is some(person) {
+    <HouseholdDialog
+      key={person.id}
+      person={person}
+      all_streets={@all_streets}
+      known={@known}
+      on.close={@placing_id = none}
+    />
+  }
+}
+
+view HomeCell(person: Person, on.place) {
+  if person.home is some(home) {
+    <button class="link" aria-label="Change {person.name}'s household" on.click={on.place()}>
+      {home}
+    </button>
+  } else if person.role is :resident and not person.is_disabled {
+    <button class="small" aria-label="Record {person.name}'s household" on.click={on.place()}>
+      "Record household"
+    </button>
+  }
 }
 
 view Standing(row: Row) {

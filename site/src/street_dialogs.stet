@@ -1,6 +1,7 @@
 // The dialogs of the Streets screen.
 import editing { Draft }
 import widgets/dialog
+import ../../src/households { Household }
 import ../../src/streets { Details, Street }
 import ./layout { DialogButtons, Field }
 
@@ -22,6 +23,28 @@ pub view StreetEditor(street: Street, on.close) {
         "Only correct its spelling, since tips that were sent follow the new name."
       </p>
       <label><input type="checkbox" checked={edit @draft.is_closed}/> "Closed to new tips"</label>
+      <DialogButtons accept="Save" on.cancel={on.close()}/>
+    </form>
+  </dialog.Dialog>
+}
+
+pub view AddressEditor(household: Household, on.close) {
+  var draft = Draft.of(household.address)
+
+  <dialog.Dialog aria-label="Correct the address" on.close={on.close()}>
+    <form
+      edits={edit @draft}
+      key={household.id}
+      on.submit={
+        await Server.households.correct(household.id, form)
+        on.close()
+      }
+    >
+      <h2>"Correct the address"</h2>
+      <Field label="House number" value={edit @draft.house} required/>
+      <p class="muted">
+        "It stays the same household. If someone has moved, change that under People."
+      </p>
       <DialogButtons accept="Save" on.cancel={on.close()}/>
     </form>
   </dialog.Dialog>

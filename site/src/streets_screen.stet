@@ -1,17 +1,20 @@
 // The editor's list of streets.
 import icons { Icon }
+import ../../src/households { Household }
 import ../../src/streets { Street }
+import ./household_dialog { residents_text }
 import ./shell { Shell }
-import ./street_dialogs { StreetEditor }
+import ./street_dialogs { AddressEditor, StreetEditor }
 
 view StreetsScreen() at "/streets" in Shell {
   live all_streets = await Server.streets.list()
+  live known = await Server.households.list()
 
   <title>"Streets"</title>
   <header>
     <hgroup>
       <h1>"Streets"</h1>
-      <p>"Residents can send tips about the streets that you list here."</p>
+      <p>"Residents can send tips about these streets. Record their households under People."</p>
     </hgroup>
     <NewStreetForm/>
   </header>
@@ -24,12 +27,12 @@ view StreetsScreen() at "/streets" in Shell {
   }
   <div class="streets">
     for street in @all_streets {
-      <StreetCard street={street}/>
+      <StreetCard street={street} homes={@known.filter(it => it.address.street == street.id)}/>
     }
   </div>
 }
 
-view StreetCard(street: Street) {
+view StreetCard(street: Street, homes: [Household]) {
   var is_editing = false
 
   <article class="card street">
@@ -40,10 +43,34 @@ view StreetCard(street: Street) {
         "Edit"
       </button>
     </header>
+    <p class="muted tally">
+      {homes.count(home => not home.residents.is_empty()).with_noun("household", "households")}
+    </p>
+    <ul class="list">
+      for household in homes { <HouseholdRow household={household} street={street}/> }
+    </ul>
     if @is_editing {
       <StreetEditor street={street} on.close={@is_editing = false}/>
     }
   </article>
+}
+
+view HouseholdRow(household: Household, street: Street) {
+  var is_editing = false
+
+  <li>
+    <div>{household.address.house} <small>{residents_text(household)}</small></div>
+    <button
+      class="ghost icon small"
+      aria-label="Correct {household.address.house} {street.name}"
+      on.click={@is_editing = true}
+    >
+      <Icon name={icons.pencil}/>
+    </button>
+    if @is_editing {
+      <AddressEditor household={household} on.close={@is_editing = false}/>
+    }
+  </li>
 }
 
 view NewStreetForm() {

@@ -1,0 +1,1 @@
+.house { --gap: 0.35rem }

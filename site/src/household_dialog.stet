@@ -1,0 +1,84 @@
+// The dialog in which the editor says which household a resident belongs to.
+import calls
+import text_search
+import widgets/combobox { Combobox }
+import widgets/dialog
+import ../../src/households { Address, Household, Placement }
+import ../../src/people { Person }
+import ../../src/streets { Street }
+
+pub view HouseholdDialog(person: Person, all_streets: [Street], known: [Household], on.close) {
+  live decision =
+    calls.deciding_on(Placement { resident_id: person.id, household: person.household })
+  var street: Int? = starting_address(person, known)?.street
+  var house: Text = starting_address(person, known)?.house else ""
+  live suggested = known.filter(household => {
+    household.address.street == @street and text_search.contains(household.address.house, @house)
+  })
+
+  <dialog.Dialog aria-label="Household" on.close={on.close()}>
+    <form
+      on.submit={
+        await Server.households.record(@decision.seen, form)
+        on.close()
+      }
+    >
+      <h2>"Where does {person.name} live?"</h2>
+      if person.home is some(home) {
+        <p class="alert warning">
+          "They're recorded at {home}. If you change that, any tips that they sent from there stop counting."
+        </p>
+      }
+      <label>
+        "Street"
+        <select name="street" value={edit @street} required>
+          <option value="">"Choose a street"</option>
+          for choice in all_streets { <option value={choice.id}>{choice.name}</option> }
+        </select>
+        if all_streets.is_empty() { <small>"List a street first, under Streets."</small> }
+      </label>
+      <div class="stack house">
+        <label for="house">"House number"</label>
+        <Combobox
+          id="house"
+          name="house"
+          required
+          text={@house}
+          options={@suggested}
+          no_options=""
+          on.input={@house = value}
+          on.pick={@house = value.address.house}
+        >
+          view row(household) { "{household.address.house} · {residents_text(household)}" }
+        </Combobox>
+        <small class="muted">
+          "Everyone at one address is one household, and counts once. Give each apartment its own."
+        </small>
+      </div>
+      <footer>
+        <button class="primary">"Record household"</button>
+        <button type="button" on.click={on.close()}>"Cancel"</button>
+        if person.home is not none {
+          <button
+            type="button"
+            class="ghost end"
+            on.click={
+              await Server.households.take_out(@decision.seen)
+              on.close()
+            }
+          >
+            "Moved away"
+          </button>
+        }
+      </footer>
+    </form>
+  </dialog.Dialog>
+}
+
+fn starting_address(person: Person, known: [Household]) -> Address? {
+  known.first_where(household => household.id == person.household)?.address
+}
+
+pub fn residents_text(household: Household) -> Text {
+  if household.residents.is_empty() { "Nobody now" } else { household.residents.join(", ") }
+}
