@@ -15,14 +15,21 @@ pub fn Address.new(saved: records.Address) -> Address {
 
 pub data Household { key id: Int, address: Address, residents: List<Text> }
 
-pub fn address_text(db: State, address: records.Address) -> Text {
+fn address_text(db: State, address: records.Address) -> Text {
   street = db.streets.get(address.street) else panic("streets are never removed")
   "{address.house} {street.name}"
 }
 
-// The address of a resident's household, if they have one.
+pub fn home_of(db: State, resident_id: Str) -> records.Address? {
+  db.households.get(try db.homes.get(resident_id))
+}
+
 pub fn home_text(db: State, resident_id: Str) -> Text? {
-  address_text(db, try db.households.get(try db.homes.get(resident_id)))
+  address_text(db, try home_of(db, resident_id))
+}
+
+pub fn stated_text(db: State, resident_id: Str) -> Text? {
+  address_text(db, try db.stated_addresses.get(resident_id))
 }
 
 // Where the editor saw a resident recorded, when they chose to change that.

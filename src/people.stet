@@ -33,6 +33,8 @@ pub data Person {
   role: Role,
   household: Int?,
   home: Text?,
+  stated_address: households.Address?,
+  stated_text: Text?,
   is_invited: Bool,
   is_disabled: Bool,
   may_change: Bool,
@@ -47,6 +49,8 @@ export query list(staff: Staff) -> List<Person> {
     role: roles.with_rank(member.role),
     household: db.homes.get(member.id),
     home: households.home_text(db, member.id),
+    stated_address: db.stated_addresses.get(member.id).map(saved => households.Address(saved)),
+    stated_text: households.stated_text(db, member.id),
     is_invited: member.invited,
     is_disabled: member.disabled,
     may_change: member.id != staff.id,

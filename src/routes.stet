@@ -3,6 +3,7 @@ import server/backend
 import server/http
 import ./account
 import ./account_mail
+import ./home
 import ./households
 import ./people
 import ./reset
@@ -14,6 +15,7 @@ pub fn config() -> http.Config { http.Config {} }
 // A file's add_routes serves its queries and mutations.
 pub fn add(edit router: backend.Router) {
   account.add_routes(edit router)
+  home.add_routes(edit router)
   households.add_routes(edit router)
   people.add_routes(edit router)
   reset.add_routes(edit router)

@@ -8,7 +8,7 @@ pub State is saved_state.Stored {
   staff_role = Role.editor.rank()
 
   fn rules(before: State, after: State, edit tx: saved_state.Tx) {
-    State { names, streets, households, homes } = after
+    State { names, streets, households, homes, stated_addresses } = after
     is_editor = tx.role >= Role.editor.rank()
 
     only_own_name = names.all_changes(before.names, (id, _, _) => id == tx.user_id)
@@ -29,5 +29,12 @@ pub State is saved_state.Stored {
 
     kept_households = tx.keeps_rule("only an editor records households", households_by_editor)
     proved require kept_households
+
+    only_own_address = stated_addresses.all_changes(before.stated_addresses, (id, _, address) => {
+      id == tx.user_id or (is_editor and address is none)
+    })
+
+    kept_addresses = tx.keeps_rule("only I can say where I live", only_own_address)
+    proved require kept_addresses
   }
 }

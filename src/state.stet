@@ -1,11 +1,16 @@
 // What the server saves. Rows are held in memory, and each change is synced to a log on disk before
-// the reply is sent. rules.stet has the rules that every change follows.
+// the reply is sent. access.stet says who may see and do what, and rules.stet has the rules that
+// every change follows.
+part access
 part rules
 
+import calls
+import server/backend { User }
 import server/members
 import server/saved_state
 import server/store
 import ./records { Address, Street, UserName }
+import ./roles
 import ./roles { Role }
 
 // Streets and households are numbered from 1, and never removed. An id from `tx.new_id()` would
@@ -15,6 +20,8 @@ pub type State {
   pub streets: store.Table<Int, Street> = store.Table(),
   pub households: store.Table<Int, Address> = store.Table(),
   pub readonly homes: store.Table<Text, Int> = store.Table(),  // each resident's household
+  // what residents have told the editor
+  pub stated_addresses: store.Table<Text, Address> = store.Table(),
 }
 
 pub State is store.Tables
@@ -32,6 +39,10 @@ pub const store_options: saved_state.Options = saved_state.Options {
 
 pub fn State.move_in(edit self, resident_id: Str, household: Int) {
   @homes.put(resident_id, household)
+  @stated_addresses.remove(resident_id)
 }
 
-pub fn State.move_out(edit self, resident_id: Str) { @homes.remove(resident_id) }
+pub fn State.move_out(edit self, resident_id: Str) {
+  @homes.remove(resident_id)
+  @stated_addresses.remove(resident_id)
+}

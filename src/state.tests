@@ -44,3 +44,13 @@ test "only an editor records households" {
   expect not is_allowed("ed", :editor, db => db.homes.put("bo", 4))
   expect not is_allowed("ed", :editor, db => db.households.put(4, Address { ..address, street: 2 }))
 }
+
+test "only I can say where I live" {
+  address = Address { street: 1, house: "9" }
+  expect is_allowed("ann", db => db.stated_addresses.put("ann", address))
+  expect not is_allowed(
+    "bo",
+    each(Role.resident, Role.editor),
+    db => db.stated_addresses.put("ann", address),
+  )
+}

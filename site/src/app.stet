@@ -4,10 +4,11 @@ import calls { CallError }
 import site
 import ./layout { Layout }
 import ./account_screen
-import ./home_screen
+import ./front_screen
 import ./people_screen
 import ./reset_screens
 import ./streets_screen
+import ./tips_screen
 import ./welcome { Welcome }
 
 // The page's settings, which an ordinary app leaves as they are.

@@ -24,6 +24,7 @@ pub view HouseholdDialog(person: Person, all_streets: [Street], known: [Househol
       }
     >
       <h2>"Where does {person.name} live?"</h2>
+      if person.stated_text is some(stated) { <p>"They say that they live at {stated}."</p> }
       if person.home is some(home) {
         <p class="alert warning">
           "They're recorded at {home}. If you change that, any tips that they sent from there stop counting."
@@ -76,6 +77,7 @@ pub view HouseholdDialog(person: Person, all_streets: [Street], known: [Househol
 }
 
 fn starting_address(person: Person, known: [Household]) -> Address? {
+  if person.stated_address is some(stated) { return stated }
   known.first_where(household => household.id == person.household)?.address
 }
 

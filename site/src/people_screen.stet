@@ -28,7 +28,8 @@ fn Row.new(person: Person) -> Row {
 fn standing(person: Person) -> Str {
   if person.is_disabled { return "Disabled" }
   if person.is_invited { return "Invited" }
-  if person.role is :resident and person.home is none { "Needs a household" } else { "Active" }
+  is_waiting = person.home is none or person.stated_address is not none
+  if person.role is :resident and is_waiting { "Needs a household" } else { "Active" }
 }
 
 view PeopleScreen() at "/people" in Shell {
@@ -91,6 +92,7 @@ view HomeCell(person: Person, on.place) {
       "Record household"
     </button>
   }
+  if person.stated_text is some(stated) { <small class="stated">"Says {stated}"</small> }
 }
 
 view Standing(row: Row) {

@@ -15,6 +15,9 @@ pub view Shell(children: view()) in Layout {
     <header>
       <a class="brand" href="/"><Icon name={icons.signpost}/>"Same Street"</a>
       <nav>
+        if @me.role is :resident {
+          <a href="/tips" aria-current={current("tips")}><Icon name={icons.mail}/>"Your tips"</a>
+        }
         if @me.role is :editor {
           <a href="/streets" aria-current={current("streets")}>
             <Icon name={icons.map}/>

@@ -1,0 +1,1 @@
+.home > .link { justify-self: start; align-self: start }

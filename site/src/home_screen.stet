@@ -1,9 +1,0 @@
-// The front page.
-import ../../src/account
-import ./shell { Shell }
-
-view HomeScreen() at "/" in Shell {
-  live me = await Server.account.me()
-
-  <h1>"Welcome, {@me.name}"</h1>
-}

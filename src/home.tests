@@ -1,0 +1,53 @@
+import test_tabs { css }
+import server/scenarios { becomes_true, wait }
+import ./account { joined, signed_in }
+import ./main { play }
+import ./people { invited }
+import ./streets
+
+with scenarios
+
+test "a resident says where they live, and later that they've moved, and the editor records it"
+    with test_tabs {
+  play(() => {
+    editor = signed_in("editor")
+    for name in ["Mill Lane", "Oak Street"] { _ = editor.send(Server.streets.add(name)) }
+    ann = joined("ann").open_tab("/")
+    ann.type("Your street", "Oak Street")
+    ann.type("House number", "12")
+    ann.click("Tell the editor")
+    expect ann.has_text(
+      css(".home"),
+      "The editor has yet to confirm that you live at 12 Oak Street.",
+    )
+
+    office = editor.open_tab("/people")
+    expect office.is_visible("Says 12 Oak Street")
+    office.click("Record ann's household")
+    office.click(css("dialog .primary"))
+    expect becomes_true(5s, () => ann.has_text(css(".home"), "Your household is 12 Oak Street."))
+    expect not office.is_visible("Says 12 Oak Street")
+
+    wait(1s)
+    ann.click("I've moved")
+    ann.type("Your street", "Mill Lane")
+    ann.type("House number", "3")
+    ann.click("Tell the editor")
+    expect ann.has_text(css(".home"), "Your household is 12 Oak Street.")
+    expect becomes_true(5s, () => office.is_visible("Says 3 Mill Lane"))
+    expect office.texts(css(".standing")) == ["Needs a household", "Active"]
+  })
+}
+
+test "someone in the newsroom can't give an address, nor anyone one that isn't listed" {
+  play(() => {
+    editor = signed_in("editor")
+    address = Address { street: editor.send(Server.streets.add("Mill Lane")), house: "1" }
+    for person in [copy editor, invited("rae", :reporter).0] {
+      expect person.send(Server.home.state_address(address)) fails e and e.kind is :forbidden
+    }
+
+    unlisted = Server.home.state_address(Address { ..address, street: 2 })
+    expect joined("ann").send(unlisted) fails e and e.message.contains("listed streets")
+  })
+}
