@@ -16,3 +16,21 @@ pub fn as_resident(user: User) -> Resident {
 
   Resident { id: user.id }
 }
+
+// ## Sealed tips
+
+pub fn State.own_sealed_tip(self, resident: Resident, topic: Topic) -> Tip? {
+  read_own(resident, try @sealed.get(tip_key(topic, resident.id)))
+}
+
+pub fn State.own_sealed_tips(self, resident: Resident) -> List<(Topic, Tip)> {
+  rows = @sealed.all_with_key(it => it.author, resident.id).to_list()
+  rows.filter_map(((key, stored)) => some((topic_of(key), try read_own(resident, stored))))
+}
+
+// This is the only way for a query to look inside a sealed tip.
+pub fn read_own(resident: Resident, stored: Private<Tip>) -> Tip? {
+  claim (result is not none) == (stored.owner == resident.id)
+
+  stored.read(private_rows.read_as(resident.id))
+}

@@ -2,8 +2,13 @@ import server/access_test { Customer }
 import server/scenarios { anonymous }
 import server/two_worlds
 import ./account { joined, signed_in }
+import ./households
+import ./households { recording }
 import ./main { play }
-import ./people { invited }
+import ./people { id_of, invited }
+import ./town { dry_taps, sending }
+import ./streets
+import ./home
 
 // This fails if a user can see or change what's another's, or use what's only for staff. It finds
 // each export by itself. What the app is meant to share is listed here.
@@ -13,6 +18,8 @@ test "each route keeps users apart" with scenarios {
     :shared("/_calls/account/join"),
     :shared("/_calls/reset/*"),
     :shared("/_calls/streets/list"),
+    :shared_input("/_calls/home/state_address", "street"),
+    :shared_input("/_calls/tips/send", "street"),
   ])
 }
 
@@ -40,6 +47,10 @@ fn set_up_users(name: Str) -> Customer {
   expect signed_out.post("/_calls/sign_out", "").status() == 204
   ((reporter, _), (leaver, leaver_id)) =
     (invited("reporter-{name}", :reporter), invited("left-{name}", :editor))
+  street = editor.send(Server.streets.add("Street {name.size}{name[0]}"))
+  editor.send(recording(id_of(editor, name), street, "{name} cottage"))
+  user.send(Server.home.state_address(households.Address { street, house: "{name} lodge" }))
+  user.send(sending(Topic { ..dry_taps(), street }, needs: 1, words: "{name}'s taps are dry"))
   Customer {
     people: [user],
     staff: [copy editor, copy reporter],

@@ -16,8 +16,7 @@ pub fn Address.new(saved: records.Address) -> Address {
 pub data Household { key id: Int, address: Address, residents: List<Text> }
 
 fn address_text(db: State, address: records.Address) -> Text {
-  street = db.streets.get(address.street) else panic("streets are never removed")
-  "{address.house} {street.name}"
+  "{address.house} {db.street_name(address.street)}"
 }
 
 pub fn home_of(db: State, resident_id: Str) -> records.Address? {

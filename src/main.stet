@@ -10,10 +10,16 @@ import server/compression
 import server/config
 import server/earlier_pages
 import server/http
+import server/private_rows
 import server/saved_state
 import ./people
 import ./routes
+import ./state
 import ./state { database }
+
+// Only these can look inside a sealed tip. The first reads one for its writer, and the rules return
+// nothing.
+claim never uses private_rows.read_as except [state.read_own, state.State.rules]
 
 fn main() {
   system.private_file_modes()  // so that this machine's other users can't read what it saves

@@ -1,4 +1,5 @@
 // The rows that the server saves. A form shows the message that follows each `where`.
+import ./corroboration { Needed }
 
 pub type UserName = Text
   where not it.is_blank() and it.char_count() <= 100, "Enter a name of up to 100 characters."
@@ -16,3 +17,15 @@ pub type House = Text
   where not it.is_blank() and it.char_count() <= 60, "Enter a house number of up to 60 characters."
 
 pub data Address { street: Int, house: House }
+
+// ## Tips
+
+pub type Words = Text
+  where not it.is_blank() and it.char_count() <= 2_000,
+    "Say what happened, in up to 2,000 characters."
+
+// How a reporter can reach the writer, or "" if they'd rather not be reached.
+pub type Contact = Text where it.char_count() <= 200, "Keep that to 200 characters."
+
+// `household` is the one that it was sent from. Its topic and its writer are in its key.
+pub data Tip { household: Int, needs: Needed, words: Words, contact: Contact, sent_at: Moment }

@@ -3,23 +3,27 @@ import server/backend
 import server/http
 import ./account
 import ./account_mail
+import ./following
 import ./home
 import ./households
 import ./people
 import ./reset
 import ./state { database }
 import ./streets
+import ./tips
 
 pub fn config() -> http.Config { http.Config {} }
 
 // A file's add_routes serves its queries and mutations.
 pub fn add(edit router: backend.Router) {
   account.add_routes(edit router)
+  following.add_routes(edit router)
   home.add_routes(edit router)
   households.add_routes(edit router)
   people.add_routes(edit router)
   reset.add_routes(edit router)
   streets.add_routes(edit router)
+  tips.add_routes(edit router)
   backend.add_sign_out(edit router, database)
   router.background(() => account_mail.send_codes(database))
   router.background(() => account_mail.send_links(database))

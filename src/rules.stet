@@ -8,7 +8,7 @@ pub State is saved_state.Stored {
   staff_role = Role.editor.rank()
 
   fn rules(before: State, after: State, edit tx: saved_state.Tx) {
-    State { names, streets, households, homes, stated_addresses } = after
+    State { names, streets, households, homes, stated_addresses, sealed } = after
     is_editor = tx.role >= Role.editor.rank()
 
     only_own_name = names.all_changes(before.names, (id, _, _) => id == tx.user_id)
@@ -36,5 +36,17 @@ pub State is saved_state.Stored {
 
     kept_addresses = tx.keeps_rule("only I can say where I live", only_own_address)
     proved require kept_addresses
+
+    only_own_tips = sealed.all_changes(before.sealed, (key, _, stored) => {
+      is_mine = key.3 == tx.user_id and tx.role < Role.reporter.rank()
+      saved = stored else return is_mine
+      is_mine
+        and saved.read(private_rows.read_as(tx.user_id)) is some(tip)
+        and homes.get(tx.user_id) == tip.household
+    })
+
+    kept_own_tips =
+      tx.keeps_rule("only I send, change or withdraw my tip, from my own household", only_own_tips)
+    proved require kept_own_tips
   }
 }

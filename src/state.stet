@@ -3,15 +3,29 @@
 // every change follows.
 part access
 part rules
+part sealing
 
 import calls
+import time
 import server/backend { User }
 import server/members
+import server/private_rows { Private }
 import server/saved_state
 import server/store
-import ./records { Address, Street, UserName }
+import ../share/topics { Problem, Topic }
+import ./records { Address, Street, Tip, UserName }
 import ./roles
 import ./roles { Role }
+
+// A topic's street, week and problem, and then the writer's id. So matching tips are next to each
+// other, and nobody has two on one topic.
+pub type TipKey = (Int, time.Date, Text, Text)
+
+data TipIndexes { author: store.Index<Text> }
+
+TipIndexes is store.Indexes<TipKey, Private<Tip>> {
+  fn add_keys(edit self, key: TipKey, _tip: Private<Tip>) { @author.add(key.3) }
+}
 
 // Streets and households are numbered from 1, and never removed. An id from `tx.new_id()` would
 // tell the editor how many changes there had been in between, and so how many tips had been sent.
@@ -22,6 +36,9 @@ pub type State {
   pub readonly homes: store.Table<Text, Int> = store.Table(),  // each resident's household
   // what residents have told the editor
   pub stated_addresses: store.Table<Text, Address> = store.Table(),
+
+  // Even a count of these is a secret, so the table is private as well as its rows.
+  sealed: store.Table<TipKey, Private<Tip>, store.InMemory, TipIndexes> = store.Table(),
 }
 
 pub State is store.Tables
@@ -35,6 +52,10 @@ pub const store_options: saved_state.Options = saved_state.Options {
     names: :confirmed_emails,
     top_role: Role.editor.rank(),  // so that an editor who leaves can be removed by another
   },
+}
+
+pub fn State.street_name(self, id: Int) -> Text {
+  @streets.get(id)?.name else panic("streets are never removed")
 }
 
 pub fn State.move_in(edit self, resident_id: Str, household: Int) {

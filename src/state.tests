@@ -1,6 +1,9 @@
 // These tests break each rule in rules.stet on purpose. The mutations never do, so nothing else
 // would notice if a rule were weakened or removed.
 
+import ./corroboration { Needed }
+
+// Ann, Bo and Cy are in households 1, 2 and 3. Ann has a sealed tip that needs one other.
 fn sample_state() -> State {
   var sample = State {}
   sample.streets.insert(1, Street { name: "Mill Lane" })
@@ -9,7 +12,20 @@ fn sample_state() -> State {
     sample.homes.insert(resident, index + 1)
   }
 
+  put_sealed(edit sample, "ann", tip_from(1, needs: 1))
   sample
+}
+
+fn key_of(author: Str) -> TipKey {
+  tip_key(Topic { street: 1, week: time.date(Moment.epoch()), problem: :no_water }, author)
+}
+
+fn tip_from(household: Int, needs: Needed = 2) -> Tip {
+  Tip { household, needs, words: "No water", contact: "", sent_at: Moment.epoch() }
+}
+
+fn put_sealed(edit db: State, author: Str, take tip: Tip) {
+  db.sealed.put(key_of(author), Private(author, tip))
 }
 
 // Returns whether the rules let `user_id` make this edit to the sample.
@@ -52,5 +68,26 @@ test "only I can say where I live" {
     "bo",
     each(Role.resident, Role.editor),
     db => db.stated_addresses.put("ann", address),
+  )
+}
+
+test "only I send, change or withdraw my tip, from my own household" {
+  expect is_allowed("bo", db => put_sealed(edit db, "bo", tip_from(2)))
+  expect is_allowed("ann", db => put_sealed(edit db, "ann", tip_from(1)))
+  expect is_allowed("ann", db => db.sealed.remove(key_of("ann")))
+  expect not is_allowed("bo", db => put_sealed(edit db, "bo", tip_from(3)))
+  expect not is_allowed("di", db => put_sealed(edit db, "di", tip_from(1)))
+  expect not is_allowed("bo", db => db.sealed.put(key_of("bo"), Private("cy", tip_from(2))))
+
+  role = each(Role.resident, Role.editor)
+  expect not is_allowed("bo", role, db => put_sealed(edit db, "ann", tip_from(1)))
+  expect not is_allowed("bo", role, db => db.sealed.remove(key_of("ann")))
+}
+
+test "nobody in the newsroom sends a tip" {
+  expect not is_allowed(
+    "bo",
+    each(Role.reporter, Role.editor),
+    db => put_sealed(edit db, "bo", tip_from(2)),
   )
 }

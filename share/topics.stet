@@ -1,0 +1,35 @@
+// What a tip is about. Two tips match if they have the same topic.
+import time
+
+// Residents choose from a list, since matching their own words would be guesswork.
+pub table Problem | label: Str {
+  no_water        | "Dry taps"
+  dirty_water     | "Dirty water"
+  missed_garbage  | "Missed garbage pickup"
+  power_cut       | "Power outage"
+  dark_streets    | "Streetlights out"
+  sewage          | "Sewage or flooding"
+  road_damage     | "Broken road or sidewalk"
+  missed_bus      | "Bus didn't come"
+  missed_mail     | "Mail not delivered"
+}
+
+// A week goes by the date of its Monday.
+pub data Topic { street: Int, week: time.Date, problem: Problem }
+
+const weeks_offered = 26
+
+// The weeks that a tip can be about on this day, newest first.
+pub fn recent_weeks(today: time.Date) -> List<time.Date> {
+  var weeks = List<time.Date>()
+  for weeks_ago in 0..weeks_offered {
+    if today.monday().plus_days(-7 * weeks_ago) is some(monday) { weeks.push(monday) }
+  }
+
+  weeks
+}
+
+// The server doesn't know the paper's time zone, so it takes a week that's recent in any.
+pub fn is_recent_anywhere(week: time.Date, now: Moment) -> Bool {
+  recent_weeks(time.date(now + 14h)).has(week) or recent_weeks(time.date(now - 12h)).has(week)
+}
