@@ -20,12 +20,12 @@ pub fn as_resident(user: User) -> Resident {
 // ## Sealed tips
 
 pub fn State.own_sealed_tip(self, resident: Resident, topic: Topic) -> Tip? {
-  read_own(resident, try @sealed.get(tip_key(topic, resident.id)))
+  read_own(resident, try @sealed.get((TopicKey(topic), resident.id)))
 }
 
 pub fn State.own_sealed_tips(self, resident: Resident) -> List<(Topic, Tip)> {
   rows = @sealed.all_with_key(it => it.author, resident.id).to_list()
-  rows.filter_map(((key, stored)) => some((topic_of(key), try read_own(resident, stored))))
+  rows.filter_map(((key, stored)) => some((key.0.topic(), try read_own(resident, stored))))
 }
 
 // This is the only way for a query to look inside a sealed tip.
@@ -33,4 +33,21 @@ pub fn read_own(resident: Resident, stored: Private<Tip>) -> Tip? {
   claim (result is not none) == (stored.owner == resident.id)
 
   stored.read(private_rows.read_as(resident.id))
+}
+
+// ## Open tips
+
+pub fn State.has_own_open_tip(self, resident: Resident, topic: Topic) -> Bool {
+  @opened.has((TopicKey(topic), resident.id))
+}
+
+pub fn State.own_open_tips(self, resident: Resident) -> List<(Topic, OpenTip)> {
+  rows = @opened.all_with_key(it => it.author, resident.id).to_list()
+  rows.map(((key, open)) => (key.0.topic(), open))
+}
+
+// How many other households' open tips count toward one that the resident has sent. Sealed tips are
+// left out, since a number that moved would show that a neighbor had written.
+pub fn State.open_support(self, topic: Topic, own_tip: Tip) -> Int {
+  corroboration.other_households(@open_voices(TopicKey(topic)), own_tip.household).size
 }

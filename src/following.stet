@@ -1,24 +1,43 @@
 // What a resident sees of their own tips.
 import server/backend { User }
+import ../share/topics { Topic }
+import ./records { Tip }
 import ./state { as_resident, State }
 import ./tips { Details, Sent }
 
 // A tip is on hold while its writer isn't recorded in the household that it was sent from.
-pub type Stage = sealed | on_hold
+pub type Stage = sealed | on_hold | open
 
-pub data OwnTip { sent: Sent, street_name: Text, stage: Stage }
+// `support` is how many other households have matching tips that are open.
+pub data OwnTip {
+  sent: Sent,
+  street_name: Text,
+  stage: Stage,
+  support: Int,
+  opened_at: Moment? = none,
+}
 
 // Gives the newest first.
 export query mine(user: User, db: State) -> List<OwnTip> {
   resident = as_resident(user)
   var found = List<OwnTip>()
   for (topic, tip) in db.own_sealed_tips(resident) {
-    found.push(OwnTip {
-      sent: Sent { topic, details: Details(tip), sent_at: tip.sent_at },
-      street_name: db.street_name(topic.street),
-      stage: if db.homes.get(resident.id) == tip.household { :sealed } else { :on_hold },
-    })
+    counts = db.homes.get(resident.id) == tip.household
+    found.push(describe(db, topic, tip, if counts { :sealed } else { :on_hold }))
+  }
+
+  for (topic, open) in db.own_open_tips(resident) {
+    found.push(OwnTip { ..describe(db, topic, open.tip, :open), opened_at: open.opened_at })
   }
 
   found.sorted_by(tip => tip.sent.sent_at).reversed()
+}
+
+fn describe(db: State, topic: Topic, tip: Tip, stage: Stage) -> OwnTip {
+  OwnTip {
+    sent: Sent { topic, details: Details(tip), sent_at: tip.sent_at },
+    street_name: db.street_name(topic.street),
+    stage,
+    support: db.open_support(topic, tip),
+  }
 }

@@ -69,7 +69,7 @@ export mutation record(
 
   household = household_at(db, address) else db.households.size() + 1
   if not db.households.has(household) { db.households.insert(household, tidied(db, address)) }
-  db.move_in(resident_id, household)
+  db.move_in(resident_id, household, tx.now)
 }
 
 export mutation take_out(_: Staff, edit db: State, seen: Seen<Placement>) {

@@ -17,9 +17,13 @@ import ./routes
 import ./state
 import ./state { database }
 
-// Only these can look inside a sealed tip. The first reads one for its writer, and the rules return
-// nothing.
-claim never uses private_rows.read_as except [state.read_own, state.State.rules]
+// Only these can look inside a sealed tip. The first reads one for its writer, and the others
+// return nothing.
+claim never uses private_rows.read_as except [
+  state.read_own,
+  state.State.open_backed_tips,
+  state.State.rules,
+]
 
 fn main() {
   system.private_file_modes()  // so that this machine's other users can't read what it saves

@@ -29,3 +29,5 @@ pub type Contact = Text where it.char_count() <= 200, "Keep that to 200 characte
 
 // `household` is the one that it was sent from. Its topic and its writer are in its key.
 pub data Tip { household: Int, needs: Needed, words: Words, contact: Contact, sent_at: Moment }
+
+pub data OpenTip { tip: Tip, opened_at: Moment }

@@ -8,7 +8,7 @@ pub State is saved_state.Stored {
   staff_role = Role.editor.rank()
 
   fn rules(before: State, after: State, edit tx: saved_state.Tx) {
-    State { names, streets, households, homes, stated_addresses, sealed } = after
+    State { names, streets, households, homes, stated_addresses, sealed, opened } = after
     is_editor = tx.role >= Role.editor.rank()
 
     only_own_name = names.all_changes(before.names, (id, _, _) => id == tx.user_id)
@@ -37,16 +37,42 @@ pub State is saved_state.Stored {
     kept_addresses = tx.keeps_rule("only I can say where I live", only_own_address)
     proved require kept_addresses
 
+    is_resident = tx.role < Role.reporter.rank()
     only_own_tips = sealed.all_changes(before.sealed, (key, _, stored) => {
-      is_mine = key.3 == tx.user_id and tx.role < Role.reporter.rank()
-      saved = stored else return is_mine
+      is_mine = key.1 == tx.user_id and is_resident
+      saved = stored else return is_mine or opened.has(key)
       is_mine
         and saved.read(private_rows.read_as(tx.user_id)) is some(tip)
         and homes.get(tx.user_id) == tip.household
     })
 
-    kept_own_tips =
-      tx.keeps_rule("only I send, change or withdraw my tip, from my own household", only_own_tips)
+    kept_own_tips = tx.keeps_rule("only I send, change or withdraw my tip", only_own_tips)
     proved require kept_own_tips
+
+    stays_open = opened.all_old_rows(before.opened, _ => false)
+    kept_open = tx.keeps_rule("an open tip is never changed or removed", stays_open)
+    proved require kept_open
+
+    // A withdrawn tip has no sealed row to come from.
+    opens_as_saved = opened.all_changes(before.opened, (key, _, row) => {
+      open = row else return true
+      is_mine = key.1 == tx.user_id and is_resident
+      homes.get(key.1) == open.tip.household
+        and (is_mine
+          or (before.sealed.get(key) is some(stored)
+            and stored.read(private_rows.read_as(stored.owner)) == open.tip))
+    })
+
+    kept_as_saved = tx.keeps_rule("a tip opens just as its writer last saved it", opens_as_saved)
+    proved require kept_as_saved
+
+    opens_with_backing = opened.all_changes(before.opened, (key, _, row) => {
+      open = row else return true
+      corroboration.is_backed(voice_of(key.1, open.tip, is_open: true), after.open_voices(key.0))
+    })
+
+    kept_backing =
+      tx.keeps_rule("a tip opens only with enough other households", opens_with_backing)
+    proved require kept_backing
   }
 }

@@ -2,6 +2,7 @@
 // the reply is sent. access.stet says who may see and do what, and rules.stet has the rules that
 // every change follows.
 part access
+part counting
 part rules
 part sealing
 
@@ -13,18 +14,39 @@ import server/private_rows { Private }
 import server/saved_state
 import server/store
 import ../share/topics { Problem, Topic }
-import ./records { Address, Street, Tip, UserName }
+import ./corroboration
+import ./corroboration { Voice }
+import ./records { Address, OpenTip, Street, Tip, UserName }
 import ./roles
 import ./roles { Role }
 
-// A topic's street, week and problem, and then the writer's id. So matching tips are next to each
-// other, and nobody has two on one topic.
-pub type TipKey = (Int, time.Date, Text, Text)
+// A topic, in the form that a table can be ordered by.
+pub data TopicKey { street: Int, week: time.Date, problem: Text }
+pub TopicKey is Ordered
 
-data TipIndexes { author: store.Index<Text> }
+pub fn TopicKey.new(topic: Topic) -> TopicKey {
+  TopicKey { street: topic.street, week: topic.week, problem: topic.problem.name }
+}
 
-TipIndexes is store.Indexes<TipKey, Private<Tip>> {
-  fn add_keys(edit self, key: TipKey, _tip: Private<Tip>) { @author.add(key.3) }
+pub fn TopicKey.topic(self) -> Topic {
+  problem = Problem.from_name(@problem) else panic("a key is made from a problem's name")
+  Topic { street: @street, week: @week, problem }
+}
+
+// The text is the writer's id. So matching tips are next to each other, and nobody has two on one
+// topic.
+pub type TipKey = (TopicKey, Text)
+
+data SealedIndexes { author: store.Index<Text> }
+
+SealedIndexes is store.Indexes<TipKey, Private<Tip>> {
+  fn add_keys(edit self, key: TipKey, _tip: Private<Tip>) { @author.add(key.1) }
+}
+
+data OpenIndexes { author: store.Index<Text> }
+
+OpenIndexes is store.Indexes<TipKey, OpenTip> {
+  fn add_keys(edit self, key: TipKey, _tip: OpenTip) { @author.add(key.1) }
 }
 
 // Streets and households are numbered from 1, and never removed. An id from `tx.new_id()` would
@@ -38,7 +60,10 @@ pub type State {
   pub stated_addresses: store.Table<Text, Address> = store.Table(),
 
   // Even a count of these is a secret, so the table is private as well as its rows.
-  sealed: store.Table<TipKey, Private<Tip>, store.InMemory, TipIndexes> = store.Table(),
+  sealed: store.Table<TipKey, Private<Tip>, store.InMemory, SealedIndexes> = store.Table(),
+
+  // A tip moves here when it opens. This table is private because its keys say who wrote.
+  opened: store.Table<TipKey, OpenTip, store.InMemory, OpenIndexes> = store.Table(),
 }
 
 pub State is store.Tables
@@ -56,14 +81,4 @@ pub const store_options: saved_state.Options = saved_state.Options {
 
 pub fn State.street_name(self, id: Int) -> Text {
   @streets.get(id)?.name else panic("streets are never removed")
-}
-
-pub fn State.move_in(edit self, resident_id: Str, household: Int) {
-  @homes.put(resident_id, household)
-  @stated_addresses.remove(resident_id)
-}
-
-pub fn State.move_out(edit self, resident_id: Str) {
-  @homes.remove(resident_id)
-  @stated_addresses.remove(resident_id)
 }

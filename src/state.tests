@@ -3,7 +3,8 @@
 
 import ./corroboration { Needed }
 
-// Ann, Bo and Cy are in households 1, 2 and 3. Ann has a sealed tip that needs one other.
+// Ann, Bo and Cy are in households 1, 2 and 3, and Al lives with Ann. Ann has a sealed tip that
+// needs one other.
 fn sample_state() -> State {
   var sample = State {}
   sample.streets.insert(1, Street { name: "Mill Lane" })
@@ -12,12 +13,13 @@ fn sample_state() -> State {
     sample.homes.insert(resident, index + 1)
   }
 
+  sample.homes.insert("al", 1)
   put_sealed(edit sample, "ann", tip_from(1, needs: 1))
   sample
 }
 
 fn key_of(author: Str) -> TipKey {
-  tip_key(Topic { street: 1, week: time.date(Moment.epoch()), problem: :no_water }, author)
+  (TopicKey { street: 1, week: time.date(Moment.epoch()), problem: "no_water" }, author)
 }
 
 fn tip_from(household: Int, needs: Needed = 2) -> Tip {
@@ -30,7 +32,10 @@ fn put_sealed(edit db: State, author: Str, take tip: Tip) {
 
 // Returns whether the rules let `user_id` make this edit to the sample.
 fn is_allowed(user_id: Str, role: Role = :resident, make_edit: fn(edit State)) -> Bool {
-  before = sample_state()
+  is_allowed_from(sample_state(), user_id, role, make_edit)
+}
+
+fn is_allowed_from(before: State, user_id: Str, role: Role, make_edit: fn(edit State)) -> Bool {
   var after = copy before, tx = saved_state.fake_tx(user_id, Moment.epoch(), role.rank())
   make_edit(edit after)
   saved_state.run_rules(before, after, edit tx)
@@ -90,4 +95,43 @@ test "nobody in the newsroom sends a tip" {
     each(Role.reporter, Role.editor),
     db => put_sealed(edit db, "bo", tip_from(2)),
   )
+}
+
+// Opens Ann's tip as `anns`, along with a new one from Bo.
+fn open_with_bo(edit db: State, take anns: Tip, take bos: Tip) {
+  db.sealed.remove(key_of("ann"))
+  db.opened.put(key_of("ann"), OpenTip { tip: anns, opened_at: Moment.epoch() })
+  db.opened.put(key_of("bo"), OpenTip { tip: bos, opened_at: Moment.epoch() })
+}
+
+test "a tip opens only with enough other households" {
+  anns = tip_from(1, needs: 1)
+  expect is_allowed("bo", db => open_with_bo(edit db, anns, tip_from(2, needs: 1)))
+  expect not is_allowed("bo", db => open_with_bo(edit db, anns, tip_from(2, needs: 2)))
+  expect not is_allowed("al", db => {
+    db.opened.put(key_of(each("al", "ann")), OpenTip { tip: anns, opened_at: Moment.epoch() })
+  })
+
+  expect not is_allowed("al", db => {
+    for housemate in ["al", "ann"] {
+      db.opened.put(key_of(housemate), OpenTip { tip: anns, opened_at: Moment.epoch() })
+    }
+  })
+}
+
+test "a tip opens just as its writer last saved it" {
+  (anns, bos) = (tip_from(1, needs: 1), tip_from(2, needs: 1))
+  expect not is_allowed("bo", db => open_with_bo(edit db, Tip { ..anns, words: "All fine" }, bos))
+  expect not is_allowed("bo", db => open_with_bo(edit db, anns, tip_from(3, needs: 1)))
+  expect not is_allowed(each("ann", "cy"), db => open_with_bo(edit db, anns, bos))
+  expect not is_allowed("bo", :reporter, db => open_with_bo(edit db, anns, bos))
+}
+
+test "an open tip is never changed or removed" {
+  var before = sample_state()
+  open_with_bo(edit before, tip_from(1, needs: 1), tip_from(2, needs: 1))
+  expect not is_allowed_from(before, "bo", :resident, db => db.opened.remove(key_of("bo")))
+  expect not is_allowed_from(before, "bo", :resident, db => {
+    _ = db.opened.update(key_of("bo"), open => { open.tip.words = "All fine" })
+  })
 }

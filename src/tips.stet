@@ -22,21 +22,32 @@ export mutation send(user: User, edit db: State, edit tx: Tx, topic: Topic, deta
   resident = as_resident(user)
   household = household_of(db, resident)
   check_topic(db, topic, tx.now)
-  if db.own_sealed_tip(resident, topic) is not none {
+  if db.own_sealed_tip(resident, topic) is not none or db.has_own_open_tip(resident, topic) {
     fail calls.invalid("You've already sent a tip about that problem, street and week.")
   }
 
   Details { words, needs, contact } = details
-  db.seal(resident, topic, Tip { household, needs, words, contact, sent_at: tx.now })
+  db.save_tip(resident, topic, Tip { household, needs, words, contact, sent_at: tx.now }, tx.now)
 }
 
 // The tip is from the resident's present household afterward, which takes it off hold.
-export mutation change(user: User, edit db: State, topic: Topic, edited: Edit<Details>) -> Details {
+export mutation change(
+  user: User,
+  edit db: State,
+  edit tx: Tx,
+  topic: Topic,
+  edited: Edit<Details>,
+) -> Details {
   resident = as_resident(user)
   saved = still_sealed(db, resident, topic)
   household = household_of(db, resident)
   Details { words, needs, contact } = edited.over(Details(saved))
-  db.seal(resident, topic, Tip { household, needs, words, contact, sent_at: saved.sent_at })
+  db.save_tip(
+    resident,
+    topic,
+    Tip { household, needs, words, contact, sent_at: saved.sent_at },
+    tx.now,
+  )
   Details { words, needs, contact }
 }
 
@@ -65,5 +76,9 @@ fn check_topic(db: State, topic: Topic, now: Moment) {
 }
 
 fn still_sealed(db: State, resident: Resident, topic: Topic) -> Tip {
+  if db.has_own_open_tip(resident, topic) {
+    fail calls.forbidden("That tip has opened, so it can no longer be changed or withdrawn.")
+  }
+
   db.own_sealed_tip(resident, topic) else fail calls.not_found("That tip has been withdrawn.")
 }
