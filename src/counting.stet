@@ -8,26 +8,93 @@ fn voice_of(author: Str, tip: Tip, is_open: Bool) -> Voice {
 }
 
 fn State.open_voices(self, topic: TopicKey) -> List<Voice> {
-  var voices = List<Voice>()
-  for (key, open) in @opened.all().under(topic).to_list() {
-    if @homes.get(key.1) == open.tip.household {
-      voices.push(voice_of(key.1, open.tip, is_open: true))
-    }
+  claim every voice in result { @is_open_voice(topic, voice) }
+  claim every voice: Voice {
+    if @is_open_voice(topic, voice) { result.has(voice) }
   }
 
-  voices
+  keys = @opened.all_with_key(it => it.topic, topic).keys()
+  prove every author: Text {
+    keys.has((topic, author)) == (@opened.row((topic, author)) is not none)
+  }
+
+  keys
+    .map(
+      key => voice_of(key.1, (@opened.get(key) else panic("it's in the index")).tip, is_open: true)
+    )
+    .filter(voice => @homes.get(voice.author) == voice.household)
 }
 
 fn State.sealed_voices(self, topic: TopicKey) -> List<Voice> {
-  var voices = List<Voice>()
-  for (key, stored) in @sealed.all().under(topic).to_list() {
-    tip = unsealed(stored)
-    if @homes.get(key.1) == tip.household { voices.push(voice_of(key.1, tip, is_open: false)) }
+  claim every voice in result { @is_sealed_voice(topic, voice) }
+  claim every voice: Voice {
+    if @is_sealed_voice(topic, voice) { result.has(voice) }
   }
 
-  voices
+  keys = @sealed.all_with_key(it => it.topic, topic).keys()
+  prove every author: Text {
+    keys.has((topic, author)) == (@sealed.row((topic, author)) is not none)
+  }
+
+  keys
+    .map(
+      key => voice_of(
+        key.1,
+        unsealed(@sealed.get(key) else panic("it's in the index")),
+        is_open: false,
+      )
+    )
+    .filter(voice => @homes.get(voice.author) == voice.household)
 }
 
 fn unsealed(stored: Private<Tip>) -> Tip {
   stored.read(private_rows.read_as(stored.owner)) else panic("that's its owner")
+}
+
+// Whether the open tips on a topic are enough for this one.
+fn State.is_backed(self, topic: TopicKey, tip: Tip) -> Bool {
+  claim result == @backs(topic, tip)
+
+  voices = @open_voices(topic)
+  prove every id: Int {
+    @has_open_tip_from(topic, id) == any voice in voices { voice.household == id }
+  }
+
+  corroboration.is_backed(voice_of("", tip, is_open: true), voices)
+}
+
+// ## For proofs
+
+// One can name as many different households as the tip needs, none of them its own, that each have
+// an open tip on the topic.
+spec fn State.backs(self, topic: TopicKey, tip: Tip) -> Bool {
+  any ids: List<Int> {
+    ids.size >= tip.needs
+      and ids.all_distinct(id => id)
+      and every id in ids { id != tip.household and @has_open_tip_from(topic, id) }
+  }
+}
+
+spec fn State.has_open_tip_from(self, topic: TopicKey, household: Int) -> Bool {
+  any author: Text {
+    @opened.row((topic, author))?.tip.household == household and @homes.row(author) == household
+  }
+}
+
+spec fn State.is_open_voice(self, topic: TopicKey, voice: Voice) -> Bool {
+  @opened.row((topic, voice.author)) is some(open)
+    and voice == voice_of(voice.author, open.tip, is_open: true)
+    and @homes.row(voice.author) == voice.household
+}
+
+spec fn State.is_sealed_voice(self, topic: TopicKey, voice: Voice) -> Bool {
+  @sealed.row((topic, voice.author)) is some(stored)
+    and voice == voice_of(voice.author, unsealed(stored), is_open: false)
+    and @homes.row(voice.author) == voice.household
+}
+
+spec fn State.all_count(self, topic: TopicKey, voices: [Voice]) -> Bool {
+  every voice in voices {
+    @is_open_voice(topic, voice) or @is_sealed_voice(topic, voice)
+  }
 }

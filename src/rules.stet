@@ -68,7 +68,7 @@ pub State is saved_state.Stored {
 
     opens_with_backing = opened.all_changes(before.opened, (key, _, row) => {
       open = row else return true
-      corroboration.is_backed(voice_of(key.1, open.tip, is_open: true), after.open_voices(key.0))
+      after.is_backed(key.0, open.tip)
     })
 
     kept_backing =

@@ -18,7 +18,12 @@ pub fn State.move_in(edit self, resident_id: Str, household: Int, now: Moment) {
   @stated_addresses.remove(resident_id)
   their_tips = @sealed.all_with_key(it => it.author, resident_id).keys()
     + @opened.all_with_key(it => it.author, resident_id).keys()
-  for key in their_tips { @open_backed_tips(key.0, now) }
+  spec recorded = self
+  for key in their_tips {
+    invariant only_opens(recorded, self)
+
+    @open_backed_tips(key.0, now)
+  }
 }
 
 pub fn State.move_out(edit self, resident_id: Str) {
@@ -27,12 +32,66 @@ pub fn State.move_out(edit self, resident_id: Str) {
 }
 
 pub fn State.open_backed_tips(edit self, topic: TopicKey, now: Moment) {
+  claim only_opens(old self, self)
+
+  // Any group of tips that count, and that could be open together, is open afterward.
+  claim every voices: List<Voice> {
+    if (old self).all_count(topic, voices) and corroboration.stands(voices) {
+      every voice in voices { @opened.row((topic, voice.author)) is not none }
+    }
+  }
+
   group = corroboration.standing(@open_voices(topic) + @sealed_voices(topic))
-  for voice in group {
+  for done, voice in group {
+    invariant only_moves(old self, self)
+    invariant every key: TipKey {
+      if is_newly_open(old self, self, key) {
+        key.0 == topic and any other in group { not other.is_open and other.author == key.1 }
+      }
+    }
+
+    invariant every i in 0..done { @is_open_voice(topic, Voice { ..group[i], is_open: true }) }
+
     if voice.is_open { continue }
     key = (topic, voice.author)
     stored = @sealed.get(key) else continue
     @opened.insert(key, OpenTip { tip: unsealed(stored), opened_at: now })
     @sealed.remove(key)
+  }
+}
+
+// ## For proofs
+
+spec fn is_newly_open(before: State, after: State, key: TipKey) -> Bool {
+  before.opened.row(key) is none and after.opened.row(key) is not none
+}
+
+// Nothing has happened, except that some tips that count have moved from sealed to open.
+spec fn only_moves(before: State, after: State) -> Bool {
+  identical(after.names, before.names)
+    and identical(after.streets, before.streets)
+    and identical(after.households, before.households)
+    and identical(after.homes, before.homes)
+    and identical(after.stated_addresses, before.stated_addresses)
+    and every key: TipKey {
+      if is_newly_open(before, after, key) {
+        after.opened.row(key) is some(open)
+          and before.sealed.row(key) is some(stored)
+          and open.tip == unsealed(stored)
+          and before.homes.row(key.1) == open.tip.household
+          and after.sealed.row(key) is none
+      } else {
+        identical(after.opened.row(key), before.opened.row(key))
+          and identical(after.sealed.row(key), before.sealed.row(key))
+      }
+    }
+}
+
+// And each of those has the backing that it asked for.
+spec fn only_opens(before: State, after: State) -> Bool {
+  only_moves(before, after) and every key: TipKey {
+    if before.opened.row(key) is none and after.opened.row(key) is some(open) {
+      after.backs(key.0, open.tip)
+    }
   }
 }

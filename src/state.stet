@@ -33,20 +33,25 @@ pub fn TopicKey.topic(self) -> Topic {
   Topic { street: @street, week: @week, problem }
 }
 
-// The text is the writer's id. So matching tips are next to each other, and nobody has two on one
-// topic.
+// The text is the writer's id, so nobody has two tips on one topic.
 pub type TipKey = (TopicKey, Text)
 
-data SealedIndexes { author: store.Index<Text> }
+data SealedIndexes { topic: store.Index<TopicKey>, author: store.Index<Text> }
 
 SealedIndexes is store.Indexes<TipKey, Private<Tip>> {
-  fn add_keys(edit self, key: TipKey, _tip: Private<Tip>) { @author.add(key.1) }
+  fn add_keys(edit self, key: TipKey, _tip: Private<Tip>) {
+    @topic.add(key.0)
+    @author.add(key.1)
+  }
 }
 
-data OpenIndexes { author: store.Index<Text> }
+data OpenIndexes { topic: store.Index<TopicKey>, author: store.Index<Text> }
 
 OpenIndexes is store.Indexes<TipKey, OpenTip> {
-  fn add_keys(edit self, key: TipKey, _tip: OpenTip) { @author.add(key.1) }
+  fn add_keys(edit self, key: TipKey, _tip: OpenTip) {
+    @topic.add(key.0)
+    @author.add(key.1)
+  }
 }
 
 // Streets and households are numbered from 1, and never removed. An id from `tx.new_id()` would
