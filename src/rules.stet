@@ -8,71 +8,112 @@ pub State is saved_state.Stored {
   staff_role = Role.editor.rank()
 
   fn rules(before: State, after: State, edit tx: saved_state.Tx) {
-    State { names, streets, households, homes, stated_addresses, sealed, opened } = after
-    is_editor = tx.role >= Role.editor.rank()
+    // A new table won't compile until it's listed here, which is a reminder to give it a rule.
+    State {
+      names: _,
+      streets: _,
+      households: _,
+      homes: _,
+      stated_addresses: _,
+      sealed: _,
+      opened: _,
+    } = after
 
-    only_own_name = names.all_changes(before.names, (id, _, _) => id == tx.user_id)
-    tx.guard_rule("only an editor sets someone else's name", only_own_name or is_editor)
+    by = Actor { id: tx.user_id, rank: tx.role }
 
-    streets_by_editor =
-      streets.all_changes(before.streets, (_, _, street) => { is_editor and street is not none })
+    tx.guard_rule("only an editor sets someone else's name", names_are_own(before, after, by))
 
-    kept_streets = tx.keeps_rule("only an editor lists streets, and they stay", streets_by_editor)
+    kept_streets = tx.keeps_rule(
+      "only an editor lists streets, and they stay",
+      editor_keeps_streets(before, after, by),
+    )
     proved require kept_streets
 
-    households_by_editor = households.all_changes(before.households, (_, _, address) => {
-      is_editor and address is some(new) and streets.has(new.street)
-    })
-      and homes.all_changes(before.homes, (_, _, home) => {
-        is_editor and (home is none or (home is some(id) and households.has(id)))
-      })
-
-    kept_households = tx.keeps_rule("only an editor records households", households_by_editor)
+    kept_households =
+      tx.keeps_rule("only an editor records households", editor_keeps_households(before, after, by))
     proved require kept_households
 
-    only_own_address = stated_addresses.all_changes(before.stated_addresses, (id, _, address) => {
-      id == tx.user_id or (is_editor and address is none)
-    })
-
-    kept_addresses = tx.keeps_rule("only I can say where I live", only_own_address)
+    kept_addresses =
+      tx.keeps_rule("only I can say where I live", addresses_are_own(before, after, by))
     proved require kept_addresses
 
-    is_resident = tx.role < Role.reporter.rank()
-    only_own_tips = sealed.all_changes(before.sealed, (key, _, stored) => {
-      is_mine = key.1 == tx.user_id and is_resident
-      saved = stored else return is_mine or opened.has(key)
-      is_mine
-        and saved.read(private_rows.read_as(tx.user_id)) is some(tip)
-        and homes.get(tx.user_id) == tip.household
-    })
-
-    kept_own_tips = tx.keeps_rule("only I send, change or withdraw my tip", only_own_tips)
+    kept_own_tips =
+      tx.keeps_rule("only I send, change or withdraw my tip", tips_are_own(before, after, by))
     proved require kept_own_tips
 
-    stays_open = opened.all_old_rows(before.opened, _ => false)
-    kept_open = tx.keeps_rule("an open tip is never changed or removed", stays_open)
-    proved require kept_open
-
-    // A withdrawn tip has no sealed row to come from.
-    opens_as_saved = opened.all_changes(before.opened, (key, _, row) => {
-      open = row else return true
-      is_mine = key.1 == tx.user_id and is_resident
-      homes.get(key.1) == open.tip.household
-        and (is_mine
-          or (before.sealed.get(key) is some(stored)
-            and stored.read(private_rows.read_as(stored.owner)) == open.tip))
-    })
-
-    kept_as_saved = tx.keeps_rule("a tip opens just as its writer last saved it", opens_as_saved)
+    kept_as_saved = tx.keeps_rule(
+      "a tip opens just as its writer last saved it",
+      tips_open_as_saved(before, after, by),
+    )
     proved require kept_as_saved
 
-    opens_with_backing = opened.all_changes(before.opened, (key, _, row) => {
-      open = row else return true
-      after.is_backed(key.0, open.tip)
-    })
-
-    kept_backing =
-      tx.keeps_rule("a tip opens only with enough other households", opens_with_backing)
+    kept_backing = tx.keeps_rule(
+      "a tip opens only with enough other households",
+      tips_open_with_backing(before, after),
+    )
     proved require kept_backing
+
+    stays_open = after.opened.all_old_rows(before.opened, _ => false)
+    kept_open = tx.keeps_rule("an open tip is never changed or removed", stays_open)
+    proved require kept_open
   }
+}
+
+// Who is making a change.
+data Actor { id: Text, rank: Int }
+
+fn Actor.is_editor(self) -> Bool { @rank >= Role.editor.rank() }
+fn Actor.is_in_newsroom(self) -> Bool { @rank >= Role.reporter.rank() }
+fn Actor.may_write(self, key: TipKey) -> Bool { key.1 == @id and not @is_in_newsroom() }
+
+fn names_are_own(before: State, after: State, by: Actor) -> Bool {
+  by.is_editor() or after.names.all_changes(before.names, (id, _, _) => id == by.id)
+}
+
+fn editor_keeps_streets(before: State, after: State, by: Actor) -> Bool {
+  after.streets.all_changes(before.streets, (_, _, street) => by.is_editor() and street is not none)
+}
+
+fn editor_keeps_households(before: State, after: State, by: Actor) -> Bool {
+  keeps_addresses = after.households.all_changes(before.households, (_, _, address) => {
+    by.is_editor() and address is some(new) and after.streets.has(new.street)
+  })
+
+  keeps_homes = after.homes.all_changes(before.homes, (_, _, home) => {
+    by.is_editor() and (home is none or (home is some(id) and after.households.has(id)))
+  })
+
+  keeps_addresses and keeps_homes
+}
+
+fn addresses_are_own(before: State, after: State, by: Actor) -> Bool {
+  after.stated_addresses.all_changes(before.stated_addresses, (id, _, address) => {
+    id == by.id or (by.is_editor() and address is none)
+  })
+}
+
+// All that someone else's change can do to a sealed tip is open it.
+fn tips_are_own(before: State, after: State, by: Actor) -> Bool {
+  after.sealed.all_changes(before.sealed, (key, _, row) => {
+    stored = row else return by.may_write(key) or after.opened.has(key)
+    by.may_write(key)
+      and stored.owner == by.id
+      and after.homes.get(by.id) == unsealed(stored).household
+  })
+}
+
+// A withdrawn tip has no sealed row to come from, so this also keeps it from opening.
+fn tips_open_as_saved(before: State, after: State, by: Actor) -> Bool {
+  after.opened.all_changes(before.opened, (key, _, row) => {
+    open = row else return true
+    was_saved = before.sealed.get(key) is some(stored) and unsealed(stored) == open.tip
+    (was_saved or by.may_write(key)) and after.homes.get(key.1) == open.tip.household
+  })
+}
+
+fn tips_open_with_backing(before: State, after: State) -> Bool {
+  after.opened.all_changes(before.opened, (key, _, row) => {
+    open = row else return true
+    after.is_backed(key.0, open.tip)
+  })
 }
