@@ -1,0 +1,102 @@
+// Compares the tips that open with a slow model, which tries every set of tips that could.
+
+// Five residents, who start in four households, and two topics.
+type Person = Int where 0 <= it <= 4
+type Home = Int where 0 <= it <= 3
+type Subject = Int where 0 <= it <= 1
+type Few = Int where 1 <= it <= 3
+
+type Step =
+  | save(Person, Subject, Few)
+  | withdraw(Person, Subject)
+  | move_in(Person, Home)
+  | move_out(Person)
+
+data ModelTip { person: Person, subject: Subject, home: Home, needs: Few, is_open: Bool = false }
+type Model { homes: List<Home?> = [0, 1, 2, 3, 0], tips: List<ModelTip> = [] }
+
+fn Model.has_open(self, person: Person, subject: Subject) -> Bool {
+  @tips.any(tip => tip.person == person and tip.subject == subject and tip.is_open)
+}
+
+fn Model.drop_sealed(edit self, person: Person, subject: Subject) {
+  @tips.retain(tip => tip.person != person or tip.subject != subject or tip.is_open)
+}
+
+// Opens every set of sealed tips in which each has enough other households.
+fn Model.open_all(edit self) {
+  for choice in 0..1 << @tips.size {
+    var trial = copy @tips
+    for i in 0..trial.size {
+      if (choice >> i) & 1 == 1 { trial[i].is_open = true }
+    }
+
+    is_fair = every i in 0..trial.size { trial[i] == @tips[i] or @is_content(trial[i], trial) }
+    if is_fair { @tips = trial }
+  }
+}
+
+fn Model.is_content(self, tip: ModelTip, trial: [ModelTip]) -> Bool {
+  others = [0, 1, 2, 3].count(home => {
+    home != tip.home and trial.any(other => {
+      other.is_open
+        and other.subject == tip.subject
+        and other.home == home
+        and @homes[other.person] == other.home
+    })
+  })
+
+  @homes[tip.person] == tip.home and others >= tip.needs
+}
+
+fn topic_for(subject: Subject) -> Topic {
+  Topic { street: subject, week: time.date(Moment.epoch()), problem: :no_water }
+}
+
+fn take_step(edit db: State, edit model: Model, step: Step) {
+  now = Moment.epoch()
+  match step {
+    :save(person, subject, needs) => {
+      home = model.homes[person] else return
+      if model.has_open(person, subject) { return }
+      model.drop_sealed(person, subject)
+      model.tips.push(ModelTip { person, subject, home, needs })
+      tip = Tip { household: home, needs, words: "No water", contact: "", sent_at: now }
+      db.save_tip(Resident { id: "{person}" }, topic_for(subject), tip, now)
+    }
+    :withdraw(person, subject) => {
+      model.drop_sealed(person, subject)
+      db.withdraw(Resident { id: "{person}" }, topic_for(subject))
+    }
+    :move_in(person, home) => {
+      model.homes[person] = home
+      db.move_in("{person}", home, now)
+    }
+    :move_out(person) => {
+      model.homes[person] = none
+      db.move_out("{person}")
+    }
+  }
+}
+
+// Random steps seldom bring enough tips together, so each run begins with some that are sent.
+test "just the tips that the model opens are open" (
+  first: [(Person, Subject, Few); 6],
+  later: List<Step>,
+) {
+  var db = State {}, model = Model {}
+  for person, home in model.homes {
+    db.homes.put("{person}", home else panic("everyone starts in one"))
+  }
+
+  sent = first.map(((person, subject, needs)) => Step.save(person, subject, needs))
+  for step in sent + later {
+    take_step(edit db, edit model, step)
+    model.open_all()
+    expect db.sealed.size() + db.opened.size() == model.tips.size
+    for tip in model.tips {
+      key: TipKey = (TopicKey(topic_for(tip.subject)), "{tip.person}")
+      expect db.opened.has(key) == tip.is_open and db.sealed.has(key) != tip.is_open
+    }
+  }
+}
