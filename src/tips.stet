@@ -18,7 +18,7 @@ pub fn Details.new(tip: Tip) -> Details {
 // A sealed tip as its writer saw it, when they chose to withdraw it.
 pub data Sent { topic: Topic, details: Details, sent_at: Moment }
 
-export mutation send(user: User, edit db: State, edit tx: Tx, topic: Topic, details: Details) {
+export mutation send(user: User, edit db: State, edit tx: Tx, details: Details, topic: Topic) {
   resident = as_resident(user)
   household = household_of(db, resident)
   check_topic(db, topic, tx.now)

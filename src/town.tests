@@ -40,7 +40,7 @@ pub fn sending(
   needs: Needed,
   words: Words = "No water.",
 ) -> ExportCall<()> {
-  Server.tips.send(topic, Details { words, needs })
+  Server.tips.send(Details { words, needs }, topic)
 }
 
 // These two are about the writer's newest tip, as it is now.

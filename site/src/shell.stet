@@ -17,6 +17,9 @@ pub view Shell(children: view()) in Layout {
       <nav>
         if @me.role is :resident {
           <a href="/tips" aria-current={current("tips")}><Icon name={icons.mail}/>"Your tips"</a>
+          <a href="/new-tip" aria-current={current("new-tip")}>
+            <Icon name={icons.pen_line}/>"Send a tip"
+          </a>
         }
         if @me.role is :editor {
           <a href="/streets" aria-current={current("streets")}>

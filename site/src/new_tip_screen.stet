@@ -1,0 +1,116 @@
+// The form in which a resident writes a tip.
+import editing { Draft }
+import icons { Icon }
+import router
+import widgets/toasts
+import ../../share/topics
+import ../../share/topics { Problem }
+import ../../src/home
+import ../../src/streets { Street }
+import ../../src/tips { Details }
+import ./home_card { HomeCard }
+import ./shell { Shell }
+import ./tip_fields { TipFields }
+import ./topic_views { local_today, ProblemIcon, week_text }
+
+view NewTipScreen() at "/new-tip" in Shell {
+  live my_home = await Server.home.mine()
+  live all_streets = await Server.streets.list()
+
+  <title>"Send a tip"</title>
+  <div class="stack page">
+    <hgroup>
+      <h1>"Send a tip"</h1>
+      <p>
+        "It stays sealed until enough other households report the same problem, street and week."
+      </p>
+    </hgroup>
+    if @my_home.recorded is none {
+      <HomeCard mine={@my_home} all_streets={@all_streets}/>
+    } else {
+      <NewTipForm
+        offered={@all_streets.filter(street => not street.is_closed)}
+        own_street={@my_home.street}
+      />
+    }
+  </div>
+}
+
+// Households share devices, so nothing that's typed here is stored on this one.
+view NewTipForm(offered: [Street], own_street: Int?) {
+  var draft = Draft<Details>.blank().preset((edit new) => new.needs.set(2))
+
+  <form
+    class="card"
+    data-never-store=""
+    edits={edit @draft}
+    key={1}
+    on.submit={
+      await Server.tips.send(form)
+      toasts.show("Your tip has been sent.", kind: :success)
+      router.push("/tips")
+    }
+  >
+    <ProblemChoice/>
+    <div class="columns">
+      <StreetChoice offered={offered} own_street={own_street}/>
+      <WeekChoice/>
+    </div>
+    <TipFields details={edit @draft}/>
+    <footer>
+      <button class="primary"><Icon name={icons.lock}/>"Seal and send"</button>
+      <button type="button" on.click={router.push("/tips")}>"Cancel"</button>
+    </footer>
+  </form>
+}
+
+view ProblemChoice() {
+  <fieldset name="problem">
+    <legend>"What went wrong?"</legend>
+    <div class="problems">
+      for problem in Problem.all key problem {
+        <label>
+          <input type="radio" name="problem" value={problem} required/>
+          <ProblemIcon problem={problem}/>
+          {problem.label}
+        </label>
+      }
+    </div>
+  </fieldset>
+}
+
+view StreetChoice(offered: [Street], own_street: Int?) {
+  live usual =
+    offered.first_where(street => street.id == own_street).map(street => "{street.id}") else ""
+
+  <div>
+    <label>
+      "On which street?"
+      <select name="street" value={@usual} required>
+        <option value="">"Choose a street"</option>
+        for street in offered { <option value={street.id}>{street.name}</option> }
+      </select>
+    </label>
+  </div>
+}
+
+view WeekChoice() {
+  var weeks = topics.recent_weeks(local_today(Clock.now()))
+
+  <div>
+    <label>
+      "In which week?"
+      <select name="week">
+        for weeks_ago, week in @weeks key weeks_ago {
+          <option value="{week}">"{nickname(weeks_ago)}{week_text(week)}"</option>
+        }
+      </select>
+    </label>
+  </div>
+}
+
+table nickname(weeks_ago: Int) -> Str {
+  0    => "This week, "
+  1    => "Last week, "
+  else => ""
+}
