@@ -14,6 +14,21 @@ main.flow:not(.narrow) { max-width: 68rem }
 .account-link { overflow: hidden; max-width: 22vw; color: var(--muted-foreground); text-overflow: ellipsis; white-space: nowrap }
 .short-form { max-width: 28rem }
 
+/* A main column, and a narrow one that goes below it on a phone. */
+.with-aside { display: grid; grid-template-columns: minmax(0, 1fr); gap: 1.5rem; align-items: start }
+.aside-first > aside { order: -1 }
+
+@media (min-width: 56rem) {
+  .with-aside { grid-template-columns: minmax(0, 1fr) 20rem }
+  .aside-first > aside { order: 0 }
+}
+
+/* What a resident wrote. */
+.words { margin: 0; padding: 0; border: 0; color: var(--foreground); font: 1.2rem/1.45 var(--font-heading); white-space: pre-line; overflow-wrap: anywhere }
+
+.problem-icon { display: grid; flex: none; place-items: center; width: 2.75rem; height: 2.75rem; border-radius: 50%; background: var(--muted) }
+.problem-icon svg { width: 1.35rem; height: 1.35rem }
+
 /* Signing in. */
 .sign-in { width: 100%; max-width: 24rem; margin-inline: auto }
 .signed-out { visibility: hidden }

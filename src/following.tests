@@ -1,11 +1,13 @@
 // A resident's screens.
 import test_tabs { BrowserTab, css }
-import server/scenarios { wait }
+import server/scenarios { becomes_true, wait }
 import ./account { joined }
 import ./households { recording }
 import ./main { play }
-import ./people { invited }
-import ./town { day, dry_taps, newest_tip, oak_street, resident, sending, set_up_town }
+import ./people { id_of, invited }
+import ./town {
+  day, dry_taps, mill_lane, stages, newest_tip, oak_street, resident, sending, set_up_town,
+}
 
 with scenarios, test_tabs
 
@@ -84,5 +86,93 @@ test "a newcomer is asked where they live, in place of the form" {
     _ = set_up_town()
     tab = joined("ann").open_tab("/new-tip")
     expect tab.is_visible("Tell the editor") and not tab.is_visible("Seal and send")
+  })
+}
+
+// ## Following a tip
+
+test "a resident watches their tip gather open support, and then open" {
+  play(() => {
+    editor = set_up_town()
+    town = ["ann", "bo", "cy", "di"].map(name => resident(editor, name, name))
+    tab = town[0].open_tab("/")
+    expect tab.is_visible("No tips yet")
+    town[0].send(sending(Topic { ..dry_taps(), problem: :power_cut }, needs: 1))
+    wait(1m)
+    town[0].send(sending(needs: 3, words: "Dry since dawn."))
+    town[1].send(sending(needs: 1))
+    wait(5s)
+    expect tab.texts(css(".tip h2")) == ["Dry taps on Mill Lane", "Power outage on Mill Lane"]
+    expect tab.texts(css(".tip .week"))[0] == "Mar 1 – Mar 7, 2027"
+    expect tab.texts(css(".words")) == ["Dry since dawn.", "No water."]
+    expect progress(tab)
+      == "Only you can see this. It needs 3 other households, and none has an open tip yet."
+
+    town[2].send(sending(needs: 1))
+    wait(5s)
+    expect progress(tab)
+      == "Only you can see this. It needs 3 other households, and 2 have open tips."
+    expect (tab.count(css(".lit")), tab.count(css(".unlit"))) == (2, 2)
+    expect tab.is_visible("2 sealed, 0 open")
+
+    town[3].send(sending(needs: 1))
+    wait(5s)
+    expect tab.texts(css(".stage")) == ["Open", "Sealed"] and tab.is_visible("1 sealed, 1 open")
+    expect progress(tab)
+      == "Reporters have had this since Mar 1, 2027. It stands with 3 other households."
+    expect not tab.is_visible("Withdraw Dry taps on Mill Lane")
+  })
+}
+
+fn progress(tab: BrowserTab) -> Text { copy tab.texts(css(".progress p"))[0] }
+
+test "a resident changes a tip, thinks better of withdrawing it, and then does" {
+  play(() => {
+    ann = resident(set_up_town(), "ann", "1")
+    ann.send(sending(needs: 3))
+    tab = ann.open_tab("/tips")
+    tab.click("Change Dry taps on Mill Lane")
+    tab.type("In your own words", "Still none.")
+    tab.type("How a reporter can reach you (optional)", "555-0101")
+    tab.click("Save")
+    expect tab.is_visible("Still none.")
+      and tab.is_visible("You've given this way to reach you: 555-0101")
+
+    tab.click("Withdraw Dry taps on Mill Lane")
+    tab.click("Keep it")
+    expect tab.is_visible("Still none.")
+    tab.click("Withdraw Dry taps on Mill Lane")
+    tab.click("Withdraw it")
+    expect tab.is_visible("No tips yet") and tab.is_visible("Your tip has been withdrawn.")
+  })
+}
+
+test "a resident whose tip opens while they're withdrawing it is told so" {
+  play(() => {
+    editor = set_up_town()
+    (ann, bo) = (resident(editor, "ann", "1"), resident(editor, "bo", "2"))
+    ann.send(sending(needs: 1))
+    tab = ann.open_tab("/tips")
+    tab.click("Withdraw Dry taps on Mill Lane")
+    bo.send(sending(needs: 1))
+    wait(5s)
+    tab.click("Withdraw it")
+    expect tab.screen()
+      .contains("That tip has opened, so it can no longer be changed or withdrawn.")
+  })
+}
+
+test "a resident who has moved sees their tip on hold, and sends it from their new household" {
+  play(() => {
+    editor = set_up_town()
+    ann = resident(editor, "ann", "1")
+    ann.send(sending(needs: 1))
+    tab = ann.open_tab("/tips")
+    editor.send(recording(id_of(editor, "ann"), mill_lane, "2", seen: 1))
+    expect becomes_true(5s, () => tab.is_visible("On hold"))
+    wait(1s)
+    tab.click("Change Dry taps on Mill Lane")
+    tab.click("Save")
+    expect stages([ann]) == [:sealed]
   })
 }

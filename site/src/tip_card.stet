@@ -1,0 +1,138 @@
+// One of a resident's own tips, with what they can do to it.
+import calls
+import editing { Draft }
+import icons { Icon }
+import locale
+import widgets/dialog
+import widgets/toasts
+import ../../src/following { OwnTip }
+import ../../src/tips
+import ./layout { DialogButtons }
+import ./tip_fields { TipFields }
+import ./topic_views { Houses, other_households, ProblemIcon, week_text }
+
+pub view TipCard(tip: OwnTip) {
+  live topic = tip.sent.topic
+  live details = tip.sent.details
+  live title = "{@topic.problem.label} on {tip.street_name}"
+  live decision = calls.deciding_on(tip.sent)
+  var is_editing = false
+  var is_withdrawing = false
+
+  fn withdraw() {
+    await Server.tips.withdraw(@decision.seen)
+    toasts.show("Your tip has been withdrawn.")
+  }
+
+  <article class="card stack tip {tip.stage.name}">
+    <header>
+      <span class="problem-icon"><ProblemIcon problem={@topic.problem}/></span>
+      <div><h2>{@title}</h2><p class="muted week">{week_text(@topic.week)}</p></div>
+      <StageBadge tip={tip}/>
+    </header>
+    <blockquote class="words">{@details.words}</blockquote>
+    <p class="muted contact">
+      if @details.contact.is_blank() {
+        "You've given no name or way to reach you."
+      } else {
+        "You've given this way to reach you: {@details.contact}"
+      }
+    </p>
+    <Progress tip={tip}/>
+    if tip.stage is not :open {
+      <footer class="row">
+        <button class="small" aria-label="Change {@title}" on.click={@is_editing = true}>
+          "Change"
+        </button>
+        <button
+          class="ghost small"
+          aria-label="Withdraw {@title}"
+          on.click={@is_withdrawing = true}
+        >
+          "Withdraw"
+        </button>
+      </footer>
+    }
+    if @is_editing {
+      <TipEditor tip={tip} title={@title} on.close={@is_editing = false}/>
+    }
+    if @is_withdrawing {
+      <WithdrawDialog on.accept={await withdraw()} on.close={@is_withdrawing = false}/>
+    }
+  </article>
+}
+
+// `dialog.confirm` would close by itself if the tip opened meanwhile, and not say that it had.
+view WithdrawDialog(on.accept, on.close) {
+  <dialog.AlertDialog aria-label="Withdraw this tip?" on.close={on.close()}>
+    <form on.submit={await on.accept()}>
+      <h2>"Withdraw this tip?"</h2>
+      <p>"It will be erased, and will never count toward a neighbor's tip."</p>
+      <footer>
+        <button class="danger">"Withdraw it"</button>
+        <button type="button" autofocus on.click={on.close()}>"Keep it"</button>
+      </footer>
+    </form>
+  </dialog.AlertDialog>
+}
+
+view StageBadge(tip: OwnTip) {
+  match tip.stage {
+    :sealed => <span class="badge primary stage"><Icon name={icons.lock}/>"Sealed"</span>
+    :on_hold => <span class="badge warning stage"><Icon name={icons.pause}/>"On hold"</span>
+    :open => <span class="badge success stage"><Icon name={icons.mail_open}/>"Open"</span>
+  }
+}
+
+view Progress(tip: OwnTip) {
+  live needs = tip.sent.details.needs
+
+  <div class="stack progress">
+    if tip.opened_at is some(opened_at) {
+      <Houses others={tip.support} filled={tip.support}/>
+      <p>
+        "Reporters have had this since {locale.moment_date(opened_at)}. It stands with {other_households(tip.support)}."
+      </p>
+    } else if tip.stage is :on_hold {
+      <p>
+        "You're no longer recorded in the household that you sent this from, so it can't open or count. Only you can see it. Once your household is recorded, change it and save to send it from there."
+      </p>
+    } else {
+      <Houses others={@needs} filled={tip.support}/>
+      <p>
+        "Only you can see this. It needs {other_households(@needs)}, and {spoken(tip.support)}."
+      </p>
+      <small class="muted">
+        "Your neighbors' sealed tips aren't shown, just as yours isn't shown to them."
+      </small>
+    }
+  </div>
+}
+
+fn spoken(count: Int) -> Text {
+  match count {
+    0 => "none has an open tip yet"
+    1 => "1 has an open tip"
+    else => "{count} have open tips"
+  }
+}
+
+view TipEditor(tip: OwnTip, title: Str, on.close) {
+  var draft = Draft.of(tip.sent.details)
+
+  <dialog.Dialog class="editor" aria-label="Change your tip" on.close={on.close()}>
+    <form
+      data-never-store=""
+      edits={edit @draft}
+      key={tip.sent.topic}
+      on.submit={
+        await Server.tips.change(tip.sent.topic, form)
+        on.close()
+      }
+    >
+      <h2>{title}</h2>
+      <TipFields details={edit @draft}/>
+      <DialogButtons accept="Save" on.cancel={on.close()}/>
+    </form>
+  </dialog.Dialog>
+}
