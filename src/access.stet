@@ -17,6 +17,16 @@ pub fn as_resident(user: User) -> Resident {
   Resident { id: user.id }
 }
 
+// A reporter or an editor.
+pub check Journalist { pub readonly id: Text }
+
+pub fn as_journalist(user: User) -> Journalist {
+  claim succeeds == (user.role >= Role.reporter.rank())
+
+  if roles.with_rank(user.role) is :resident { fail calls.forbidden("That's for the newsroom.") }
+  Journalist { id: user.id }
+}
+
 // ## Sealed tips
 
 pub fn State.own_sealed_tip(self, resident: Resident, topic: Topic) -> Tip? {
@@ -35,7 +45,7 @@ pub fn read_own(resident: Resident, stored: Private<Tip>) -> Tip? {
   stored.read(private_rows.read_as(resident.id))
 }
 
-// ## Open tips
+// ## A resident's open tips
 
 pub fn State.has_own_open_tip(self, resident: Resident, topic: Topic) -> Bool {
   @opened.has((TopicKey(topic), resident.id))
@@ -50,4 +60,40 @@ pub fn State.own_open_tips(self, resident: Resident) -> List<(Topic, OpenTip)> {
 // left out, since a number that moved would show that a neighbor had written.
 pub fn State.open_support(self, topic: Topic, own_tip: Tip) -> Int {
   corroboration.other_households(@open_voices(TopicKey(topic)), own_tip.household).size
+}
+
+// How many other households' tips are open beside one of the resident's, as the newsroom counts
+// them.
+pub fn State.open_company(self, topic: Topic, own_tip: Tip) -> Int {
+  households = open_tips_on(@opened, topic).map(open => open.tip.household)
+  Set.of(households.filter(id => id != own_tip.household)).size
+}
+
+// ## The newsroom's open tips
+
+// The part of an open tip that the newsroom may see. Its writer, its household's id and the time
+// that it was sent are left out, since an editor could put a name to any of them.
+pub data Testimony { words: Text, contact: Text, opened_at: Moment }
+
+pub fn State.open_topics(self, _journalist: Journalist) -> List<Topic> {
+  Set.of(@opened.all().keys().map(key => key.0)).keys().map(key => key.topic())
+}
+
+// Returns a list for each household that has open tips on the topic.
+pub fn State.testimony(self, _journalist: Journalist, topic: Topic) -> List<List<Testimony>> {
+  by_household(open_tips_on(@opened, topic))
+}
+
+fn open_tips_on(opened: OpenTips, topic: Topic) -> List<OpenTip> {
+  opened.all_with_key(it => it.topic, TopicKey(topic)).values()
+}
+
+fn by_household(tips: [OpenTip]) -> List<List<Testimony>> {
+  var households = Map<Int, List<Testimony>>()
+  for OpenTip { tip, opened_at } in tips.sorted_by(open => open.tip.sent_at) {
+    households.get_or_insert(tip.household, [])
+      .push(Testimony { words: tip.words, contact: tip.contact, opened_at })
+  }
+
+  households.values()
 }

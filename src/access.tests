@@ -6,9 +6,10 @@ import ./households
 import ./households { recording }
 import ./main { play }
 import ./people { id_of, invited }
-import ./town { dry_taps, sending }
+import ./town { dry_taps, resident, sending }
 import ./streets
 import ./home
+import ./incidents
 
 // This fails if a user can see or change what's another's, or use what's only for staff. It finds
 // each export by itself. What the app is meant to share is listed here.
@@ -51,11 +52,16 @@ fn set_up_users(name: Str) -> Customer {
   editor.send(recording(id_of(editor, name), street, "{name} cottage"))
   user.send(Server.home.state_address(households.Address { street, house: "{name} lodge" }))
   user.send(sending(Topic { ..dry_taps(), street }, needs: 1, words: "{name}'s taps are dry"))
+  neighbor = resident(editor, "near-{name}", "{name} mill")
+  power_cut = Topic { ..dry_taps(), street, problem: :power_cut }
+  for writer in [copy user, neighbor] { writer.send(sending(power_cut, needs: 1)) }
+  _ = editor.send(Server.incidents.one(power_cut))
   Customer {
     people: [user],
     staff: [copy editor, copy reporter],
     staff_only: [
-      "/_calls/people/*", "/_calls/households/*", "/_calls/streets/add", "/_calls/streets/update",
+      "/_calls/people/*", "/_calls/households/*", "/_calls/incidents/*", "/_calls/streets/add",
+      "/_calls/streets/update",
     ],
     refused: [(signed_out, "/_calls/account/me"), (reporter, only_for_editors)],
     leavers: [(leaver, editor.new_call(Server.people.set_disabled(leaver_id, true)))],

@@ -38,6 +38,6 @@ fn describe(db: State, topic: Topic, tip: Tip, stage: Stage) -> OwnTip {
     sent: Sent { topic, details: Details(tip), sent_at: tip.sent_at },
     street_name: db.street_name(topic.street),
     stage,
-    support: db.open_support(topic, tip),
+    support: if stage is :open { db.open_company(topic, tip) } else { db.open_support(topic, tip) },
   }
 }

@@ -6,6 +6,7 @@ import ./account_mail
 import ./following
 import ./home
 import ./households
+import ./incidents
 import ./people
 import ./reset
 import ./state { database }
@@ -20,6 +21,7 @@ pub fn add(edit router: backend.Router) {
   following.add_routes(edit router)
   home.add_routes(edit router)
   households.add_routes(edit router)
+  incidents.add_routes(edit router)
   people.add_routes(edit router)
   reset.add_routes(edit router)
   streets.add_routes(edit router)

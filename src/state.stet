@@ -36,6 +36,9 @@ pub fn TopicKey.topic(self) -> Topic {
 // The text is the writer's id, so nobody has two tips on one topic.
 pub type TipKey = (TopicKey, Text)
 
+type SealedTips = store.Table<TipKey, Private<Tip>, store.InMemory, SealedIndexes>
+type OpenTips = store.Table<TipKey, OpenTip, store.InMemory, OpenIndexes>
+
 data SealedIndexes { topic: store.Index<TopicKey>, author: store.Index<Text> }
 
 SealedIndexes is store.Indexes<TipKey, Private<Tip>> {
@@ -65,10 +68,10 @@ pub type State {
   pub stated_addresses: store.Table<Text, Address> = store.Table(),
 
   // Even a count of these is a secret, so the table is private as well as its rows.
-  sealed: store.Table<TipKey, Private<Tip>, store.InMemory, SealedIndexes> = store.Table(),
+  sealed: SealedTips = store.Table(),
 
   // A tip moves here when it opens. This table is private because its keys say who wrote.
-  opened: store.Table<TipKey, OpenTip, store.InMemory, OpenIndexes> = store.Table(),
+  opened: OpenTips = store.Table(),
 }
 
 pub State is store.Tables
