@@ -1,8 +1,9 @@
-import server/scenarios { anonymous, wait }
+import test_tabs { css }
+import server/scenarios { anonymous, becomes_true, wait }
 import ./households { recording }
 import ./main { play }
 import ./people { id_of, invited }
-import ./town { dry_taps, mill_lane, newest_tip, resident, sending, set_up_town }
+import ./town { busy_town, dry_taps, mill_lane, newest_tip, resident, sending, set_up_town }
 import ./records
 import ./corroboration
 
@@ -61,5 +62,57 @@ test "an incident, and its writers' count of it, stay as they are when one of th
     before = editor.send(Server.incidents.one(dry_taps()))
     editor.send(recording(id_of(editor, "bo"), mill_lane, "1", seen: 2))
     expect editor.send(Server.incidents.one(dry_taps())) == before and newest_tip(ann).support == 1
+  })
+}
+
+// ## Through the page
+
+test "the list has each incident and its households, newest first, and the totals" with test_tabs {
+  play(() => {
+    _ = busy_town()
+    tab = invited("rae", :reporter).0.open_tab("/")
+    expect tab.texts(css(".stats dd")) == ["4", "2", "12"]
+    expect tab.texts(css(".row-link"))
+      == ["Dry taps", "Streetlights out", "Missed garbage pickup", "Dry taps"]
+    expect tab.texts(css("td.street")) == ["Mill Lane", "Mill Lane", "Oak Street", "Mill Lane"]
+    expect tab.texts(css("td.week"))[2..] == ["Feb 22 – Feb 28, 2027", "Feb 8 – Feb 14, 2027"]
+    expect tab.texts(css("td.households")) == ["3", "2", "4", "2"]
+    expect not tab.is_visible("People") and not tab.is_visible("Send a tip")
+  })
+}
+
+test "an incident's screen has the words by household, and the street's other incidents"
+    with test_tabs {
+  play(() => {
+    tab = busy_town().open_tab("/incidents/1/2027-03-01/no_water")
+    expect tab.texts(css("h1")) == ["Dry taps on Mill Lane"]
+    expect tab.texts(css(".summary")) == ["Mar 1 – Mar 7, 2027 · 4 tips from 3 households"]
+    expect tab.texts(css(".household h2")) == ["Household 1", "Household 2", "Household 3"]
+    expect tab.texts(css(".words")) == [
+      "Not a drop since Monday. We carry buckets from my sister's.",
+      "I couldn't wash before work.",
+      "Only a trickle at night.",
+      "The water company hung up on me.",
+    ]
+    expect tab.texts(css(".contact"))[1..3] == ["Gave no way to reach them", "Bo, 555-0101"]
+    expect tab.texts(css(".nearby small"))
+      == ["Mar 1 – Mar 7, 2027 · 2 households", "Feb 8 – Feb 14, 2027 · 2 households"]
+
+    tab.click("Streetlights out")
+    expect tab.texts(css("h1")) == ["Streetlights out on Mill Lane"]
+    tab.visit("/incidents/1/2027-03-01/sewage")
+    expect tab.is_visible("There's no such incident.")
+  })
+}
+
+test "an incident appears on a reporter's screen as it opens" with test_tabs {
+  play(() => {
+    editor = set_up_town()
+    tab = invited("rae", :reporter).0.open_tab("/")
+    resident(editor, "ann", "1").send(sending(needs: 1))
+    wait(5s)
+    expect tab.is_visible("Nothing has opened yet")
+    resident(editor, "bo", "2").send(sending(needs: 1))
+    expect becomes_true(5s, () => tab.texts(css("td.households")) == ["2"])
   })
 }

@@ -9,14 +9,14 @@ import ./roles { Role }
 // Returns someone whom the editor has invited, and their account's id.
 pub fn invited(name: Str, role: Role = :resident) -> (TestClient, Text) {
   (editor, since) = (signed_in("editor"), checkpoint())
-  editor.send(Server.people.invite(name, "{name}@example.com", role))
+  editor.send(Server.people.invite(name, "{name.lower_ascii()}@example.com", role))
   anonymous().send(Server.reset.set_password(mailed_code(name, since), "a-password"))
   (signed_in(name), id_of(editor, name))
 }
 
 pub fn id_of(editor: TestClient, name: Str) -> Text {
   everyone = editor.send(Server.people.list())
-  copy (everyone.first_where(it => it.email == "{name}@example.com") else panic("not listed")).id
+  copy (everyone.first_where(it => it.name == name) else panic("not listed")).id
 }
 
 test "the editor invites a reporter, makes them a resident, and disables them"
@@ -58,7 +58,7 @@ test "a reporter can't see accounts, give a role, or disable anyone" with scenar
 test "an editor can disable another, even the first, but not themselves" with scenarios {
   play(() => {
     ((ann, ann_id), first) = (invited("ann", :editor), signed_in("editor"))
-    ann.send(Server.people.set_disabled(id_of(ann, "editor"), true))
+    ann.send(Server.people.set_disabled(id_of(ann, "The editor"), true))
     expect first.send(Server.people.list()) fails e and e.kind is :signed_out
     expect ann.send(Server.people.set_disabled(ann_id, true)) fails e and e.kind is :forbidden
   })

@@ -1,7 +1,7 @@
 // Helpers for the scenes about tips. A scene starts on Monday, March 1, 2027.
 import calls { Edit, ExportCall, Seen }
 import time
-import server/scenarios { TestClient }
+import server/scenarios { TestClient, wait }
 import ../share/topics { Topic }
 import ./account { signed_in }
 import ./corroboration { Needed }
@@ -27,6 +27,54 @@ pub fn resident(editor: TestClient, name: Str, house: House) -> TestClient {
   (client, id) = invited(name)
   editor.send(recording(id, mill_lane, house))
   client
+}
+
+// Fills the town with a few weeks' tips, and returns the editor. Four incidents have opened, in the
+// order that they're written here. Ann and Al share a house.
+pub fn busy_town() -> TestClient {
+  editor = set_up_town()
+  (ann, al) = (resident(editor, "Ann", "4"), resident(editor, "Al", "4"))
+  (bo, cy, di) =
+    (resident(editor, "Bo", "9"), resident(editor, "Cy", "12"), resident(editor, "Di", "15"))
+
+  earlier_taps = Topic { ..dry_taps(), week: day("2027-02-08") }
+  for writer in [copy ann, copy bo] {
+    writer.send(sending(earlier_taps, needs: 1, words: "No water on Tuesday."))
+  }
+
+  wait(1h)
+  garbage = Topic { street: oak_street, week: day("2027-02-22"), problem: :missed_garbage }
+  for writer in [copy ann, copy bo, copy cy, copy di] {
+    writer.send(sending(garbage, needs: 3, words: "The truck never came."))
+  }
+
+  wait(1h)
+  lights = Topic { ..dry_taps(), problem: :dark_streets }
+  for writer in [copy cy, copy di] {
+    writer.send(sending(lights, needs: 1, words: "It's pitch dark by the school."))
+  }
+
+  wait(1h)
+  ann.send(sending(needs: 2, words: "Not a drop since Monday. We carry buckets from my sister's."))
+  bo.send(
+    Server.tips.send(
+      Details { words: "Only a trickle at night.", needs: 1, contact: "Bo, 555-0101" },
+      dry_taps(),
+    )
+  )
+  al.send(sending(needs: 1, words: "I couldn't wash before work."))
+  cy.send(sending(needs: 2, words: "The water company hung up on me."))
+
+  // These two stay sealed.
+  di.send(sending(needs: 6, words: "Please keep this quiet."))
+  ann.send(
+    sending(
+      Topic { ..dry_taps(), problem: :sewage },
+      needs: 3,
+      words: "The drain backs up whenever it rains.",
+    )
+  )
+  editor
 }
 
 pub fn day(text: Str) -> time.Date { time.Date.parse(text) else panic("that's a date") }

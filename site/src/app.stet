@@ -5,6 +5,8 @@ import site
 import ./layout { Layout }
 import ./account_screen
 import ./front_screen
+import ./incident_screen
+import ./incidents_screen
 import ./new_tip_screen
 import ./people_screen
 import ./reset_screens

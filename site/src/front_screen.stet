@@ -7,6 +7,6 @@ view FrontScreen() at "/" in Shell {
   live me = await Server.account.me()
 
   task forward {
-    if @me.role is :resident { router.replace("/tips") } else { router.replace("/streets") }
+    if @me.role is :resident { router.replace("/tips") } else { router.replace("/incidents") }
   }
 }

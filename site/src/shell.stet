@@ -20,6 +20,10 @@ pub view Shell(children: view()) in Layout {
           <a href="/new-tip" aria-current={current("new-tip")}>
             <Icon name={icons.pen_line}/>"Send a tip"
           </a>
+        } else {
+          <a href="/incidents" aria-current={current("incidents")}>
+            <Icon name={icons.newspaper}/>"Incidents"
+          </a>
         }
         if @me.role is :editor {
           <a href="/streets" aria-current={current("streets")}>

@@ -2,7 +2,7 @@
 import icons { Icon }
 import locale
 import time
-import ../../share/topics { Problem }
+import ../../share/topics { Problem, Topic }
 
 pub view ProblemIcon(problem: Problem) {
   match problem {
@@ -16,6 +16,10 @@ pub view ProblemIcon(problem: Problem) {
     :missed_bus => <Icon name={icons.bus}/>
     :missed_mail => <Icon name={icons.mailbox}/>
   }
+}
+
+pub fn incident_link(topic: Topic) -> Href {
+  "/incidents/{topic.street}/{topic.week}/{topic.problem.name}"
 }
 
 pub fn week_text(monday: time.Date) -> Text {

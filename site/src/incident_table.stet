@@ -1,0 +1,57 @@
+// The incidents as a table that can be searched, filtered and sorted.
+import fields
+import time
+import extra/data_table
+import extra/data_table { DataTable }
+import widgets/relative_time { RelativeTime }
+import ../../src/incidents { Summary }
+import ./topic_views { incident_link, ProblemIcon, week_text }
+
+data Row {
+  problem: Text,
+  street: Text,
+  week: time.Date,
+  households: Int,
+  opened: Moment,
+  summary: Summary,
+}
+
+Row is fields.Fields
+
+fn Row.new(summary: Summary) -> Row {
+  Row {
+    problem: summary.topic.problem.label,
+    street: summary.street_name,
+    week: summary.topic.week,
+    households: summary.household_count,
+    opened: summary.last_opened_at,
+    summary,
+  }
+}
+
+fn Row.id(self) -> Text { "{@summary.topic.street} {@week} {@problem}" }
+
+pub view IncidentTable(summaries: [Summary]) {
+  live columns = [
+    data_table.column("problem", "Problem", filter: true),
+    data_table.column("street", "Street", filter: true, cell_class: "street"),
+    data_table.column("week", "Week", cell_class: "week"),
+    data_table.column("households", "Households", cell_class: "households"),
+    data_table.column("opened", "Last tip opened", searchable: false),
+  ]
+  live rows = summaries.map(summary => Row(summary))
+  live table = data_table.table(@rows, row => row.id(), @columns, default_sort: "-opened")
+
+  <DataTable table={@table} label="Incidents">
+    view cell(row, field) {
+      match field {
+        "problem" => <a class="row-link" href={incident_link(row.summary.topic)}>
+          <ProblemIcon problem={row.summary.topic.problem}/>{row.problem}
+        </a>
+        "week" => "{week_text(row.week)}"
+        "opened" => <RelativeTime at={row.opened} is_past={true}/>
+        else => "{@table.cell_text(row, field)}"
+      }
+    }
+  </DataTable>
+}

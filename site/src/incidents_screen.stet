@@ -1,0 +1,39 @@
+// The newsroom's first screen, with every incident that has open tips.
+import icons { Icon }
+import ../../src/incidents { Summary }
+import ./incident_table { IncidentTable }
+import ./shell { Shell }
+
+view IncidentsScreen() at "/incidents" in Shell {
+  live summaries = await Server.incidents.list()
+
+  <title>"Incidents"</title>
+  <header>
+    <hgroup>
+      <h1>"Incidents"</h1>
+      <p>"Problems that several households have reported. Sealed tips aren't shown or counted."</p>
+    </hgroup>
+  </header>
+  if @summaries.is_empty() {
+    <div class="empty">
+      <Icon name={icons.newspaper}/>
+      <h2>"Nothing has opened yet"</h2>
+      <p>
+        "An incident appears here once enough households report the same problem, street and week."
+      </p>
+    </div>
+  } else {
+    <Totals summaries={@summaries}/>
+    <IncidentTable summaries={@summaries}/>
+  }
+}
+
+view Totals(summaries: [Summary]) {
+  <dl class="stats">
+    <div><dt>"Incidents"</dt><dd>{summaries.size}</dd></div>
+    <div>
+      <dt>"Streets affected"</dt><dd>{Set.of(summaries.map(it => it.topic.street)).size}</dd>
+    </div>
+    <div><dt>"Open tips"</dt><dd>{summaries.sum(it => it.tip_count)}</dd></div>
+  </dl>
+}
