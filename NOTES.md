@@ -24,7 +24,7 @@
 7. An open tip is never changed, withdrawn or sealed again.
 8. Only the editor lists streets and records households.
 9. Nobody in the newsroom can send a tip, since that would let them fish for sealed ones.
-10. Reporters aren't told who wrote a tip, or where they live.
+10. Reporters aren't told who wrote a tip, where they live, or which tips came from one household.
 
 ## Other rules that a user would notice
 - A week runs from Monday to Sunday. A tip can be about this week or any of the 25 before it.

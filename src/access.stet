@@ -71,29 +71,31 @@ pub fn State.open_company(self, topic: Topic, own_tip: Tip) -> Int {
 
 // ## The newsroom's open tips
 
-// The part of an open tip that the newsroom may see. Its writer, its household's id and the time
-// that it was sent are left out, since an editor could put a name to any of them.
-pub data Testimony { words: Text, contact: Text, opened_at: Moment }
+// The part of an open tip that the newsroom may see. Its writer, its household and the time that it
+// was sent are left out, since an editor could put a name to any of them.
+pub data Quote { words: Text, contact: Text?, opened_at: Moment }
+
+// The quotes are in the order that they were sent. They aren't grouped by household, or a writer
+// who gave their name would give away their housemates.
+pub data Testimony { quotes: List<Quote>, household_count: Int }
 
 pub fn State.open_topics(self, _journalist: Journalist) -> List<Topic> {
   Set.of(@opened.all().keys().map(key => key.0)).keys().map(key => key.topic())
 }
 
-// Returns a list for each household that has open tips on the topic.
-pub fn State.testimony(self, _journalist: Journalist, topic: Topic) -> List<List<Testimony>> {
-  by_household(open_tips_on(@opened, topic))
+pub fn State.testimony(self, _journalist: Journalist, topic: Topic) -> Testimony {
+  tips = open_tips_on(@opened, topic)
+  Testimony {
+    quotes: tips.sorted_by(open => open.tip.sent_at).map(quote),
+    household_count: Set.of(tips.map(open => open.tip.household)).size,
+  }
 }
 
 fn open_tips_on(opened: OpenTips, topic: Topic) -> List<OpenTip> {
   opened.all_with_key(it => it.topic, TopicKey(topic)).values()
 }
 
-fn by_household(tips: [OpenTip]) -> List<List<Testimony>> {
-  var households = Map<Int, List<Testimony>>()
-  for OpenTip { tip, opened_at } in tips.sorted_by(open => open.tip.sent_at) {
-    households.get_or_insert(tip.household, [])
-      .push(Testimony { words: tip.words, contact: tip.contact, opened_at })
-  }
-
-  households.values()
+fn quote(open: OpenTip) -> Quote {
+  contact: Text? = if open.tip.contact.is_blank() { none } else { open.tip.contact }
+  Quote { words: open.tip.words, contact, opened_at: open.opened_at }
 }

@@ -13,11 +13,9 @@ pub data Summary {
   last_opened_at: Moment,
 }
 
-// An open tip, with nothing that says whose it is unless its writer chose to.
-pub data Quote { words: Text, contact: Text?, opened_at: Moment }
+pub type Quote = state.Quote
 
-// Each of `households` has one household's tips, in the order that they were sent.
-pub data Incident { summary: Summary, households: List<List<Quote>> }
+pub data Incident { summary: Summary, quotes: List<Quote> }
 
 // Gives the most recently opened first.
 export query list(user: User, db: State) -> List<Summary> {
@@ -31,26 +29,21 @@ export query list(user: User, db: State) -> List<Summary> {
 
 // A topic that has only sealed tips gets the same refusal as one that has none.
 export query one(user: User, db: State, topic: Topic) -> Incident {
-  households = db.testimony(as_journalist(user), topic)
-  if households.is_empty() { fail calls.not_found("There's no such incident.") }
+  testimony = db.testimony(as_journalist(user), topic)
+  if testimony.quotes.is_empty() { fail calls.not_found("There's no such incident.") }
   Incident {
-    summary: summarize(topic, db.street_name(topic.street), households),
-    households: households.map(tips => tips.map(quote)),
+    summary: summarize(topic, db.street_name(topic.street), testimony),
+    quotes: testimony.quotes,
   }
 }
 
-fn summarize(topic: Topic, street_name: Str, households: [List<Testimony>]) -> Summary {
-  times = households.flat_map(tips => tips.map(tip => tip.opened_at))
+fn summarize(topic: Topic, street_name: Str, testimony: Testimony) -> Summary {
+  times = testimony.quotes.map(quote => quote.opened_at)
   Summary {
     topic,
     street_name,
-    household_count: households.size,
-    tip_count: times.size,
+    household_count: testimony.household_count,
+    tip_count: testimony.quotes.size,
     last_opened_at: times.max() else panic("an incident has a tip"),
   }
-}
-
-fn quote(tip: Testimony) -> Quote {
-  contact: Text? = if tip.contact.is_blank() { none } else { tip.contact }
-  Quote { words: tip.words, contact, opened_at: tip.opened_at }
 }

@@ -9,7 +9,7 @@ import ./corroboration
 
 with scenarios
 
-test "an incident has its open tips by household, and nothing of one that's still sealed" {
+test "an incident has its open tips in order, and nothing of one that's still sealed" {
   play(() => {
     (editor, (rae, _)) = (set_up_town(), invited("rae", :reporter))
     writers: [(Str, records.House, corroboration.Needed)] = [
@@ -21,10 +21,9 @@ test "an incident has its open tips by household, and nothing of one that's stil
     }
 
     incident = each(rae, editor).send(Server.incidents.one(dry_taps()))
-    expect incident.households.map(quotes => quotes.map(it => it.words).join(", "))
-      == ["From ann, From al", "From bo"]
+    expect incident.quotes.map(quote => quote.words) == ["From ann", "From bo", "From al"]
     expect (incident.summary.household_count, incident.summary.tip_count) == (2, 3)
-    expect incident.summary.last_opened_at == incident.households[0][1].opened_at
+    expect incident.summary.last_opened_at == incident.quotes[2].opened_at
     expect rae.send(Server.incidents.list()) == [incident.summary]
   })
 }
@@ -81,20 +80,18 @@ test "the list has each incident and its households, newest first, and the total
   })
 }
 
-test "an incident's screen has the words by household, and the street's other incidents"
-    with test_tabs {
+test "an incident's screen has the words, and the street's other incidents" with test_tabs {
   play(() => {
     tab = busy_town().open_tab("/incidents/1/2027-03-01/no_water")
     expect tab.texts(css("h1")) == ["Dry taps on Mill Lane"]
     expect tab.texts(css(".summary")) == ["Mar 1 – Mar 7, 2027 · 4 tips from 3 households"]
-    expect tab.texts(css(".household h2")) == ["Household 1", "Household 2", "Household 3"]
     expect tab.texts(css(".words")) == [
       "Not a drop since Monday. We carry buckets from my sister's.",
-      "I couldn't wash before work.",
       "Only a trickle at night.",
+      "I couldn't wash before work.",
       "The water company hung up on me.",
     ]
-    expect tab.texts(css(".contact"))[1..3] == ["Gave no way to reach them", "Bo, 555-0101"]
+    expect tab.texts(css(".contact"))[..2] == ["Gave no way to reach them", "Bo, 555-0101"]
     expect tab.texts(css(".nearby small"))
       == ["Mar 1 – Mar 7, 2027 · 2 households", "Feb 8 – Feb 14, 2027 · 2 households"]
 

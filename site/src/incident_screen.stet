@@ -30,9 +30,7 @@ view IncidentScreen(
   </header>
   <div class="with-aside">
     <div class="stack">
-      for i, quotes in @incident.households key i {
-        <HouseholdCard number={i + 1} quotes={quotes}/>
-      }
+      for i, quote in @incident.quotes key i { <QuoteCard quote={quote}/> }
     </div>
     <aside class="stack">
       <NearbyCard street_name={@summary.street_name} nearby={@nearby}/>
@@ -44,23 +42,18 @@ fn households_text(summary: Summary) -> Text {
   summary.household_count.with_noun("household", "households")
 }
 
-view HouseholdCard(number: Int, quotes: [Quote]) {
-  <article class="card stack household">
-    <h2><Icon name={icons.house}/>"Household {number}"</h2>
-    for i, quote in quotes key i {
-      <figure>
-        <blockquote class="words">{quote.words}</blockquote>
-        <figcaption>
-          if quote.contact is some(contact) {
-            <span class="contact"><Icon name={icons.contact}/>{contact}</span>
-          } else {
-            <span class="contact muted">"Gave no way to reach them"</span>
-          }
-          <span class="muted opened">"Opened {locale.moment_date(quote.opened_at)}"</span>
-        </figcaption>
-      </figure>
-    }
-  </article>
+view QuoteCard(quote: Quote) {
+  <figure class="card">
+    <blockquote class="words">{quote.words}</blockquote>
+    <figcaption>
+      if quote.contact is some(contact) {
+        <span class="contact"><Icon name={icons.contact}/>{contact}</span>
+      } else {
+        <span class="contact muted">"Gave no way to reach them"</span>
+      }
+      <span class="muted opened">"Opened {locale.moment_date(quote.opened_at)}"</span>
+    </figcaption>
+  </figure>
 }
 
 view NearbyCard(street_name: Str, nearby: [Summary]) {
