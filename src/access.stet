@@ -22,6 +22,7 @@ pub check Journalist { pub readonly id: Text }
 
 pub fn as_journalist(user: User) -> Journalist {
   claim succeeds == (user.role >= Role.reporter.rank())
+  claim if succeeds { result.id == user.id }
 
   if roles.with_rank(user.role) is :resident { fail calls.forbidden("That's for the newsroom.") }
   Journalist { id: user.id }

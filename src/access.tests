@@ -60,8 +60,8 @@ fn set_up_users(name: Str) -> Customer {
     people: [user],
     staff: [copy editor, copy reporter],
     staff_only: [
-      "/_calls/people/*", "/_calls/households/*", "/_calls/incidents/*", "/_calls/streets/add",
-      "/_calls/streets/update",
+      "/_calls/people/*", "/_calls/households/*", "/_calls/incidents/*", "/_calls/follow_ups/*",
+      "/_calls/streets/add", "/_calls/streets/update",
     ],
     refused: [(signed_out, "/_calls/account/me"), (reporter, only_for_editors)],
     leavers: [(leaver, editor.new_call(Server.people.set_disabled(leaver_id, true)))],

@@ -1,6 +1,8 @@
 // What a resident sees of their own tips.
 import server/backend { User }
 import ../share/topics { Topic }
+import ./follow_ups
+import ./follow_ups { Update }
 import ./records { Tip }
 import ./state { as_resident, State }
 import ./tips { Details, Sent }
@@ -8,13 +10,15 @@ import ./tips { Details, Sent }
 // A tip is on hold while its writer isn't recorded in the household that it was sent from.
 pub type Stage = sealed | on_hold | open
 
-// `support` is how many other households have matching tips that are open.
+// `support` is how many other households have matching tips that are open. Only an open tip has the
+// newsroom's `update`.
 pub data OwnTip {
   sent: Sent,
   street_name: Text,
   stage: Stage,
   support: Int,
   opened_at: Moment? = none,
+  update: Update? = none,
 }
 
 // Gives the newest first.
@@ -27,7 +31,11 @@ export query mine(user: User, db: State) -> List<OwnTip> {
   }
 
   for (topic, open) in db.own_open_tips(resident) {
-    found.push(OwnTip { ..describe(db, topic, open.tip, :open), opened_at: open.opened_at })
+    found.push(OwnTip {
+      ..describe(db, topic, open.tip, :open),
+      opened_at: open.opened_at,
+      update: follow_ups.latest(db, topic),
+    })
   }
 
   found.sorted_by(tip => tip.sent.sent_at).reversed()

@@ -2,6 +2,8 @@
 import calls
 import server/backend { User }
 import ../share/topics { Topic }
+import ./follow_ups
+import ./follow_ups { Update }
 import ./state { as_journalist, State, Testimony }
 
 // `last_opened_at` is when the newest of its tips opened.
@@ -11,6 +13,7 @@ pub data Summary {
   household_count: Int,
   tip_count: Int,
   last_opened_at: Moment,
+  update: Update?,
 }
 
 pub type Quote = state.Quote
@@ -20,9 +23,8 @@ pub data Incident { summary: Summary, quotes: List<Quote> }
 // Gives the most recently opened first.
 export query list(user: User, db: State) -> List<Summary> {
   journalist = as_journalist(user)
-  summaries = db.open_topics(journalist).map(topic => {
-    summarize(topic, db.street_name(topic.street), db.testimony(journalist, topic))
-  })
+  summaries = db.open_topics(journalist)
+    .map(topic => { summarize(db, topic, db.testimony(journalist, topic)) })
 
   summaries.sorted_by(summary => summary.last_opened_at).reversed()
 }
@@ -31,19 +33,17 @@ export query list(user: User, db: State) -> List<Summary> {
 export query one(user: User, db: State, topic: Topic) -> Incident {
   testimony = db.testimony(as_journalist(user), topic)
   if testimony.quotes.is_empty() { fail calls.not_found("There's no such incident.") }
-  Incident {
-    summary: summarize(topic, db.street_name(topic.street), testimony),
-    quotes: testimony.quotes,
-  }
+  Incident { summary: summarize(db, topic, testimony), quotes: testimony.quotes }
 }
 
-fn summarize(topic: Topic, street_name: Str, testimony: Testimony) -> Summary {
+fn summarize(db: State, topic: Topic, testimony: Testimony) -> Summary {
   times = testimony.quotes.map(quote => quote.opened_at)
   Summary {
     topic,
-    street_name,
+    street_name: db.street_name(topic.street),
     household_count: testimony.household_count,
     tip_count: testimony.quotes.size,
     last_opened_at: times.max() else panic("an incident has a tip"),
+    update: follow_ups.latest(db, topic),
   }
 }

@@ -70,7 +70,7 @@ test "the list has each incident and its households, newest first, and the total
   play(() => {
     _ = busy_town()
     tab = invited("rae", :reporter).0.open_tab("/")
-    expect tab.texts(css(".stats dd")) == ["4", "2", "12"]
+    expect tab.texts(css(".stats dd")) == ["4", "2", "12", "4"]
     expect tab.texts(css(".row-link"))
       == ["Dry taps", "Streetlights out", "Missed garbage pickup", "Dry taps"]
     expect tab.texts(css("td.street")) == ["Mill Lane", "Mill Lane", "Oak Street", "Mill Lane"]

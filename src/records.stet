@@ -1,4 +1,5 @@
 // The rows that the server saves. A form shows the message that follows each `where`.
+import ../share/status { Status }
 import ./corroboration { Needed }
 
 pub type UserName = Text
@@ -31,3 +32,10 @@ pub type Contact = Text where it.char_count() <= 200, "Keep that to 200 characte
 pub data Tip { household: Int, needs: Needed, words: Words, contact: Contact, sent_at: Moment }
 
 pub data OpenTip { tip: Tip, opened_at: Moment }
+
+// ## The newsroom's follow-up
+
+pub type Message = Text where it.char_count() <= 1_000, "Keep the message to 1,000 characters."
+
+// `message` is for the residents whose tips are open. `author` is the journalist who last saved it.
+pub data FollowUp { status: Status, message: Message, author: Text, saved_at: Moment }

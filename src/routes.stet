@@ -3,6 +3,7 @@ import server/backend
 import server/http
 import ./account
 import ./account_mail
+import ./follow_ups
 import ./following
 import ./home
 import ./households
@@ -18,6 +19,7 @@ pub fn config() -> http.Config { http.Config {} }
 // A file's add_routes serves its queries and mutations.
 pub fn add(edit router: backend.Router) {
   account.add_routes(edit router)
+  follow_ups.add_routes(edit router)
   following.add_routes(edit router)
   home.add_routes(edit router)
   households.add_routes(edit router)

@@ -15,6 +15,7 @@ pub State is saved_state.Stored {
       households: _,
       homes: _,
       stated_addresses: _,
+      follow_ups: _,
       sealed: _,
       opened: _,
     } = after
@@ -56,6 +57,12 @@ pub State is saved_state.Stored {
     stays_open = after.opened.all_old_rows(before.opened, _ => false)
     kept_open = tx.keeps_rule("an open tip is never changed or removed", stays_open)
     proved require kept_open
+
+    kept_follow_ups = tx.keeps_rule(
+      "only the newsroom follows up, under its own names",
+      newsroom_follows_up(before, after, by),
+    )
+    proved require kept_follow_ups
   }
 }
 
@@ -116,4 +123,11 @@ fn tips_open_with_backing(before: State, after: State) -> Bool {
     open = row else return true
     after.is_backed(key.0, open.tip)
   })
+}
+
+fn newsroom_follows_up(before: State, after: State, by: Actor) -> Bool {
+  after.follow_ups.all_changes(
+    before.follow_ups,
+    (_, _, row) => by.is_in_newsroom() and row?.author == by.id,
+  )
 }

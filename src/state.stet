@@ -16,7 +16,7 @@ import server/store
 import ../share/topics { Problem, Topic }
 import ./corroboration
 import ./corroboration { Voice }
-import ./records { Address, OpenTip, Street, Tip, UserName }
+import ./records { Address, FollowUp, OpenTip, Street, Tip, UserName }
 import ./roles
 import ./roles { Role }
 
@@ -66,6 +66,8 @@ pub type State {
   pub readonly homes: store.Table<Text, Int> = store.Table(),  // each resident's household
   // what residents have told the editor
   pub stated_addresses: store.Table<Text, Address> = store.Table(),
+
+  pub follow_ups: store.Table<TopicKey, FollowUp> = store.Table(),
 
   // Even a count of these is a secret, so the table is private as well as its rows.
   sealed: SealedTips = store.Table(),

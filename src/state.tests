@@ -135,3 +135,11 @@ test "an open tip is never changed or removed" {
     _ = db.opened.update(key_of("bo"), open => { open.tip.words = "All fine" })
   })
 }
+
+test "only the newsroom follows up, under its own names" {
+  follow_up = FollowUp { status: :looking, message: "", author: "rae", saved_at: Moment.epoch() }
+  topic = key_of("ann").0
+  expect is_allowed("rae", :reporter, db => db.follow_ups.put(topic, follow_up))
+  expect not is_allowed("rae", :resident, db => db.follow_ups.put(topic, follow_up))
+  expect not is_allowed("ed", :editor, db => db.follow_ups.put(topic, follow_up))
+}

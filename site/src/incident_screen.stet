@@ -4,6 +4,7 @@ import locale
 import time
 import ../../share/topics { Problem, Topic }
 import ../../src/incidents { Quote, Summary }
+import ./follow_up_views { FollowUpForm }
 import ./shell { Shell }
 import ./topic_views { incident_link, ProblemIcon, week_text }
 
@@ -33,6 +34,7 @@ view IncidentScreen(
       for i, quote in @incident.quotes key i { <QuoteCard quote={quote}/> }
     </div>
     <aside class="stack">
+      <FollowUpForm topic={@summary.topic} update={@summary.update}/>
       <NearbyCard street_name={@summary.street_name} nearby={@nearby}/>
     </aside>
   </div>

@@ -5,6 +5,7 @@ import extra/data_table
 import extra/data_table { DataTable }
 import widgets/relative_time { RelativeTime }
 import ../../src/incidents { Summary }
+import ./follow_up_views { status_of, StatusBadge }
 import ./topic_views { incident_link, ProblemIcon, week_text }
 
 data Row {
@@ -13,6 +14,7 @@ data Row {
   week: time.Date,
   households: Int,
   opened: Moment,
+  story: Text,
   summary: Summary,
 }
 
@@ -25,6 +27,7 @@ fn Row.new(summary: Summary) -> Row {
     week: summary.topic.week,
     households: summary.household_count,
     opened: summary.last_opened_at,
+    story: status_of(summary.update).label,
     summary,
   }
 }
@@ -38,6 +41,7 @@ pub view IncidentTable(summaries: [Summary]) {
     data_table.column("week", "Week", cell_class: "week"),
     data_table.column("households", "Households", cell_class: "households"),
     data_table.column("opened", "Last tip opened", searchable: false),
+    data_table.column("story", "Story", filter: true),
   ]
   live rows = summaries.map(summary => Row(summary))
   live table = data_table.table(@rows, row => row.id(), @columns, default_sort: "-opened")
@@ -50,6 +54,7 @@ pub view IncidentTable(summaries: [Summary]) {
         </a>
         "week" => "{week_text(row.week)}"
         "opened" => <RelativeTime at={row.opened} is_past={true}/>
+        "story" => <StatusBadge status={status_of(row.summary.update)}/>
         else => "{@table.cell_text(row, field)}"
       }
     }

@@ -1,6 +1,7 @@
 // The newsroom's first screen, with every incident that has open tips.
 import icons { Icon }
 import ../../src/incidents { Summary }
+import ./follow_up_views { status_of }
 import ./incident_table { IncidentTable }
 import ./shell { Shell }
 
@@ -35,5 +36,8 @@ view Totals(summaries: [Summary]) {
       <dt>"Streets affected"</dt><dd>{Set.of(summaries.map(it => it.topic.street)).size}</dd>
     </div>
     <div><dt>"Open tips"</dt><dd>{summaries.sum(it => it.tip_count)}</dd></div>
+    <div>
+      <dt>"Not picked up yet"</dt><dd>{summaries.count(it => status_of(it.update) is :new)}</dd>
+    </div>
   </dl>
 }

@@ -7,6 +7,7 @@ import widgets/dialog
 import widgets/toasts
 import ../../src/following { OwnTip }
 import ../../src/tips
+import ./follow_up_views { UpdateNote }
 import ./layout { DialogButtons }
 import ./tip_fields { TipFields }
 import ./topic_views { Houses, other_households, ProblemIcon, week_text }
@@ -39,6 +40,7 @@ pub view TipCard(tip: OwnTip) {
       }
     </p>
     <Progress tip={tip}/>
+    if tip.update is some(update) { <UpdateNote update={update}/> }
     if tip.stage is not :open {
       <footer class="row">
         <button class="small" aria-label="Change {@title}" on.click={@is_editing = true}>

@@ -1,0 +1,64 @@
+// The newsroom's follow-up on an incident, as a reporter edits it and as a resident reads it.
+import editing { Draft }
+import locale
+import widgets/toasts
+import ../../share/status { Status }
+import ../../share/topics { Topic }
+import ../../src/follow_ups { Details, Update }
+
+pub fn status_of(update: Update?) -> Status { update?.details.status else :new }
+
+pub view StatusBadge(status: Status) {
+  <span
+    class="badge story"
+    class.warning={status is :new}
+    class.hue-1={status is :looking}
+    class.success={status is :published}
+  >
+    {status.label}
+  </span>
+}
+
+pub view FollowUpForm(topic: Topic, update: Update?) {
+  var draft = Draft.of(update?.details else Details {})
+
+  <form
+    class="card"
+    edits={edit @draft}
+    key={topic}
+    on.submit={
+      await Server.follow_ups.save(topic, form)
+      toasts.show("Saved. The residents who wrote can see it.", kind: :success)
+    }
+  >
+    <h2>"Follow up"</h2>
+    <label>
+      "The story"
+      <select value={edit @draft.status}>
+        for status in Status.all key status { <option value={status.name}>{status.label}</option> }
+      </select>
+    </label>
+    <div>
+      <label>"Message to the residents" <textarea value={edit @draft.message}></textarea></label>
+      <small class="muted">"Everyone with an open tip here sees both, with your name."</small>
+    </div>
+    if update is some(saved) {
+      <small class="muted byline">"Last saved by {byline(saved)}"</small>
+    }
+    <button class="primary">"Save"</button>
+  </form>
+}
+
+pub view UpdateNote(update: Update) {
+  <div class="stack note">
+    <p class="row">
+      <strong>"From the newsroom"</strong><StatusBadge status={update.details.status}/>
+    </p>
+    if not update.details.message.is_blank() { <p class="message">{update.details.message}</p> }
+    <small class="muted byline">{byline(update)}</small>
+  </div>
+}
+
+fn byline(update: Update) -> Text {
+  "{update.author_name}, {locale.moment_date(update.saved_at)}"
+}

@@ -1,0 +1,53 @@
+// Where the newsroom's story on an incident stands. It's how a reporter answers residents whose
+// names they don't know.
+import calls { Edit }
+import server/backend { Tx, User }
+import ../share/status { Status }
+import ../share/topics { Topic }
+import ./account
+import ./records { FollowUp, Message }
+import ./state { as_journalist, State, TopicKey }
+
+// An incident that nobody has followed up has these defaults.
+pub data Details { status: Status = :new, message: Message = "" }
+
+pub data Update { details: Details, author_name: Text, saved_at: Moment }
+
+pub fn latest(db: State, topic: Topic) -> Update? {
+  saved = try db.follow_ups.get(TopicKey(topic))
+  Update {
+    details: Details { status: saved.status, message: saved.message },
+    author_name: account.name_of(db, saved.author),
+    saved_at: saved.saved_at,
+  }
+}
+
+export mutation save(
+  user: User,
+  edit db: State,
+  edit tx: Tx,
+  topic: Topic,
+  change: Edit<Details>,
+) -> Details {
+  journalist = as_journalist(user)
+  if db.testimony(journalist, topic).quotes.is_empty() {
+    fail calls.not_found("There's no such incident.")
+  }
+
+  current = latest(db, topic)?.details else Details {}
+  wanted = change.over(current)
+
+  // Saving the form as it was mustn't put a colleague's message under a new name.
+  if wanted != current {
+    follow_up = FollowUp {
+      status: wanted.status,
+      message: wanted.message,
+      author: journalist.id,
+      saved_at: tx.now,
+    }
+
+    db.follow_ups.put(TopicKey(topic), follow_up)
+  }
+
+  wanted
+}
