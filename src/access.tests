@@ -1,15 +1,14 @@
+import calls { Edit }
 import server/access_test { Customer }
-import server/scenarios { anonymous }
+import server/scenarios { anonymous, TestClient }
 import server/two_worlds
 import ./account { joined, signed_in }
-import ./households
+import ./follow_ups { following_up }
+import ./home
 import ./households { recording }
 import ./main { play }
 import ./people { id_of, invited }
-import ./town { dry_taps, resident, sending }
-import ./streets
-import ./home
-import ./incidents
+import ./town { changing, dry_taps, resident, sending, withdrawing }
 
 // This fails if a user can see or change what's another's, or use what's only for staff. It finds
 // each export by itself. What the app is meant to share is listed here.
@@ -48,14 +47,7 @@ fn set_up_users(name: Str) -> Customer {
   expect signed_out.post("/_calls/sign_out", "").status() == 204
   ((reporter, _), (leaver, leaver_id)) =
     (invited("reporter-{name}", :reporter), invited("left-{name}", :editor))
-  street = editor.send(Server.streets.add("Street {name.size}{name[0]}"))
-  editor.send(recording(id_of(editor, name), street, "{name} cottage"))
-  user.send(Server.home.state_address(households.Address { street, house: "{name} lodge" }))
-  user.send(sending(Topic { ..dry_taps(), street }, needs: 1, words: "{name}'s taps are dry"))
-  neighbor = resident(editor, "near-{name}", "{name} mill")
-  power_cut = Topic { ..dry_taps(), street, problem: :power_cut }
-  for writer in [copy user, neighbor] { writer.send(sending(power_cut, needs: 1)) }
-  _ = editor.send(Server.incidents.one(power_cut))
+  use_each_feature(editor, user, name)
   Customer {
     people: [user],
     staff: [copy editor, copy reporter],
@@ -66,4 +58,29 @@ fn set_up_users(name: Str) -> Customer {
     refused: [(signed_out, "/_calls/account/me"), (reporter, only_for_editors)],
     leavers: [(leaver, editor.new_call(Server.people.set_disabled(leaver_id, true)))],
   }
+}
+
+// Leaves the user with a street and a household of their own, a sealed tip and an open one.
+fn use_each_feature(editor: TestClient, user: TestClient, name: Str) {
+  listed = streets.Details { name: "Street {name[0]}", is_closed: false }
+  street = editor.send(Server.streets.add(listed.name))
+  _ = editor.send(Server.streets.update(street, Edit.of(listed, streets.Details {
+    ..listed,
+    name: "Road {name[0]}",
+  })))
+
+  editor.send(recording(id_of(editor, name), street, "{name} cottage"))
+  user.send(Server.home.state_address(households.Address { street, house: "{name} lodge" }))
+
+  power_cut = Topic { ..dry_taps(), street, problem: :power_cut }
+  neighbor = resident(editor, "near-{name}", "{name} mill")
+  for writer in [copy user, neighbor] { writer.send(sending(power_cut, needs: 1)) }
+  _ = editor.send(Server.incidents.one(power_cut))
+  _ = editor.send(following_up(power_cut, "On it"))
+
+  sealed_tip = sending(Topic { ..dry_taps(), street }, needs: 1, words: "{name}'s taps are dry")
+  user.send(sealed_tip)
+  user.send(withdrawing(user))
+  user.send(sealed_tip)
+  _ = user.send(changing(user, needs: 2))
 }

@@ -71,6 +71,22 @@ test "a screen that's out of date doesn't undo another editor's record" {
   })
 }
 
+test "only an editor sees or changes who lives where" {
+  play(() => {
+    (editor, (ann, ann_id), (rae, _)) =
+      (signed_in("editor"), invited("ann"), invited("rae", :reporter))
+    street = editor.send(Server.streets.add("Mill"))
+    editor.send(recording(ann_id, street, "1"))
+    (person, address) = (each(ann, rae), Address { street, house: "1" })
+    placement = Seen.of(Placement { resident_id: ann_id, household: 1 })
+    expect person.send(Server.households.list()) fails e and e.kind is :forbidden
+    expect person.send(recording(ann_id, street, "2", seen: 1)) fails e and e.kind is :forbidden
+    expect person.send(Server.households.take_out(placement)) fails e and e.kind is :forbidden
+    expect person.send(Server.households.correct(1, Edit.of(address, address))) fails e
+      and e.kind is :forbidden
+  })
+}
+
 test "an address can be corrected, but not to another household's" {
   play(() => {
     editor = signed_in("editor")

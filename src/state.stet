@@ -5,10 +5,11 @@ part access
 part counting
 part rules
 part sealing
+part secrecy
 
 import calls
 import time
-import server/backend { User }
+import server/backend { Staff, User }
 import server/members
 import server/private_rows { Private }
 import server/saved_state
@@ -16,9 +17,12 @@ import server/store
 import ../share/topics { Problem, Topic }
 import ./corroboration
 import ./corroboration { Voice }
+import ./households
+import ./incidents
 import ./records { Address, FollowUp, OpenTip, Street, Tip, UserName }
 import ./roles
 import ./roles { Role }
+import ./streets
 
 // A topic, in the form that a table can be ordered by.
 pub data TopicKey { street: Int, week: time.Date, problem: Text }

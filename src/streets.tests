@@ -22,8 +22,12 @@ test "the editor lists streets, which are shown in order, and can't list one twi
 
 test "only the editor lists streets, and a visitor can't see them" {
   play(() => {
+    seen = Details { name: "Mill Lane", is_closed: false }
+    id = signed_in("editor").send(Server.streets.add(seen.name))
+    closing = Server.streets.update(id, Edit.of(seen, Details { ..seen, is_closed: true }))
     for person in [joined("ann"), invited("rae", :reporter).0] {
-      expect person.send(Server.streets.add("Mill Lane")) fails e and e.kind is :forbidden
+      expect person.send(Server.streets.add("Oak Street")) fails e and e.kind is :forbidden
+      expect person.send(closing) fails e and e.kind is :forbidden
     }
 
     expect anonymous().send(Server.streets.list()) fails e and e.kind is :signed_out

@@ -1,0 +1,80 @@
+// Each test plays a scene twice, changing only a secret. The outsiders then call every route, and
+// the test fails if any of them is sent something different.
+import calls { Edit, Seen }
+import server/scenarios { anonymous }
+import server/two_worlds
+import ./follow_ups { following_up }
+import ./households { recording }
+import ./main { play }
+import ./people { id_of, invited }
+import ./town { changing, dry_taps, mill_lane, resident, sending, set_up_town, withdrawing }
+
+with scenarios
+
+// A neighbor's own tip is meant to open if Ann's backs it, so these scenes choose what residents
+// send.
+const tells_a_neighbor: [Str] = ["POST /_calls/tips/send", "POST /_calls/tips/change"]
+
+test "nobody else can tell that Ann has a sealed tip" {
+  set_time_limit(5m)
+  two_worlds.run(play, except: tells_a_neighbor, worlds => {
+    (editor, (rae, _)) = (set_up_town(), invited("rae", :reporter))
+    (ann, al, bo) =
+      (resident(editor, "ann", "1"), resident(editor, "al", "1"), resident(editor, "bo", "2"))
+    _ = worlds.secretly(
+      owner: ann,
+      outsiders: [editor, rae, al, bo, anonymous()],
+      () => ann.post_call(sending(needs: 1)),
+    )
+
+    al.send(sending(needs: 1))
+    bo.send(sending(needs: 3))
+    _ = bo.send(changing(bo, needs: 2))
+    _ = rae.post_call(Server.incidents.one(dry_taps()))
+    _ = rae.post_call(following_up(dry_taps()))
+    attempts = (sending(needs: 1), changing(bo, needs: 2), withdrawing(bo))
+    for person in [copy editor, rae, al, bo] {
+      _ = (person.post_call(attempts.0), person.post_call(attempts.1), person.post_call(attempts.2))
+    }
+
+    // An id that came from a counter of changes would differ here.
+    _ = editor.send(Server.streets.add("Elm Row"))
+    editor.send(recording(id_of(editor, "ann"), mill_lane, "3", seen: 1))
+  })
+}
+
+test "nobody can tell that an open incident also has a sealed tip" {
+  set_time_limit(5m)
+  two_worlds.run(play, except: tells_a_neighbor, worlds => {
+    (editor, (rae, _)) = (set_up_town(), invited("rae", :reporter))
+    (ann, bo, cy) =
+      (resident(editor, "ann", "1"), resident(editor, "bo", "2"), resident(editor, "cy", "3"))
+    for writer in [copy bo, cy] { writer.send(sending(needs: 1)) }
+    _ = worlds.secretly(
+      owner: ann,
+      outsiders: [editor, rae, bo],
+      () => ann.post_call(sending(needs: 3)),
+    )
+    _ = rae.send(following_up(dry_taps(), "On it"))
+    _ = rae.send(Server.incidents.one(dry_taps()))
+  })
+}
+
+test "the newsroom can't tell whether Ann or Cy wrote an open tip" {
+  set_time_limit(5m)
+  two_worlds.run(play, worlds => {
+    (editor, (rae, _)) = (set_up_town(), invited("rae", :reporter))
+    (ann, bo, cy) =
+      (resident(editor, "ann", "1"), resident(editor, "bo", "2"), resident(editor, "cy", "3"))
+    bo.send(sending(needs: 1, words: "Dry here too."))
+    _ = worlds.secretly_either(
+      owner: ann,
+      outsiders: [editor, rae],
+      () => ann.post_call(sending(needs: 1)),
+      () => cy.post_call(sending(needs: 1)),
+    )
+    _ = rae.send(following_up(dry_taps(), "On it"))
+    _ = rae.send(Server.incidents.one(dry_taps()))
+    editor.send(recording(id_of(editor, "ann"), mill_lane, "2", seen: 1))
+  })
+}
