@@ -1,5 +1,6 @@
 import test_tabs { css }
 import server/scenarios { anonymous, becomes_true, wait }
+import ./account { signed_in }
 import ./households { recording }
 import ./main { play }
 import ./people { id_of, invited }
@@ -111,5 +112,28 @@ test "an incident appears on a reporter's screen as it opens" with test_tabs {
     expect tab.is_visible("Nothing has opened yet")
     resident(editor, "bo", "2").send(sending(needs: 1))
     expect becomes_true(5s, () => tab.texts(css("td.households")) == ["2"])
+  })
+}
+
+test "the grid puts each incident under its street and week, until that's eight weeks old"
+    with test_tabs {
+  play(() => {
+    editor = busy_town()
+    tab = editor.open_tab("/incidents")
+    tab.click("By street and week")
+    expect tab.texts(css("thead th"))[1..]
+      == ["Jan 11", "Jan 18", "Jan 25", "Feb 1", "Feb 8", "Feb 15", "Feb 22", "Mar 1"]
+    expect tab.texts(css("tbody strong")) == ["Mill Lane", "Oak Street"]
+    marks = tab.texts(css(".marks")).map(text => text.replace(" ", ""))
+    expect marks[..8] == ["", "", "", "", "2", "", "", "32"]
+    expect marks[8..] == ["", "", "", "", "", "", "4", ""]
+    tab.click("Missed garbage pickup on Oak Street, Feb 22 – Feb 28, 2027: 4 households")
+    expect tab.texts(css("h1")) == ["Missed garbage pickup on Oak Street"]
+    tab.close()
+
+    wait(24h * 7 * 7)
+    later = signed_in("editor").open_tab("/incidents?show=pattern", browser: "laptop")
+    expect later.texts(css(".mark")) == ["3", "2"]
+      and later.texts(css("tbody strong")) == ["Mill Lane"]
   })
 }

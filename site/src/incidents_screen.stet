@@ -1,11 +1,18 @@
 // The newsroom's first screen, with every incident that has open tips.
 import icons { Icon }
+import widgets/tabs
 import ../../src/incidents { Summary }
 import ./follow_up_views { status_of }
 import ./incident_table { IncidentTable }
+import ./pattern_table { PatternTable }
 import ./shell { Shell }
 
-view IncidentsScreen() at "/incidents" in Shell {
+table Arrangement | label: Str {
+  list            | "All incidents"
+  pattern         | "By street and week"
+}
+
+view IncidentsScreen(edit show: Arrangement = :list) at "/incidents" in Shell {
   live summaries = await Server.incidents.list()
 
   <title>"Incidents"</title>
@@ -25,7 +32,21 @@ view IncidentsScreen() at "/incidents" in Shell {
     </div>
   } else {
     <Totals summaries={@summaries}/>
-    <IncidentTable summaries={@summaries}/>
+    <tabs.Tabs
+      id="arrangement"
+      aria-label="Arrangement"
+      items={Arrangement.all}
+      selected={@show}
+      on.select={@show = value}
+    >
+      view label(arrangement) { {arrangement.label} }
+    </tabs.Tabs>
+    <tabs.Panel id="arrangement">
+      match @show {
+        :list => <IncidentTable summaries={@summaries}/>
+        :pattern => <PatternTable summaries={@summaries}/>
+      }
+    </tabs.Panel>
   }
 }
 

@@ -1,0 +1,71 @@
+// The incidents by street and week, which shows where a problem keeps coming back.
+import fields
+import locale
+import time
+import extra/data_table
+import ../../share/topics
+import ../../src/incidents { Summary }
+import ./topic_views { incident_link, local_today, ProblemIcon, week_text }
+
+const weeks_shown = 8
+
+data Row { street: Text, summaries: List<Summary> }
+Row is fields.Fields
+
+pub view PatternTable(summaries: [Summary]) {
+  var weeks = topics.recent_weeks(local_today(Clock.now()))[..weeks_shown].reversed()
+  live rows = by_street(summaries.filter(summary => @weeks.has(summary.topic.week)))
+  live columns = columns_for(@weeks)
+  live table =
+    data_table.table(@rows, row => row.street, @columns, default_sort: "street", is_paged: false)
+
+  <data_table.Table
+    table={@table}
+    label="Incidents by street and week"
+    class="pin-first pattern"
+    cards={false}
+    empty="Nothing has opened about the last eight weeks."
+  >
+    view cell(row, field) {
+      if field == "street" {
+        <strong>{row.street}</strong>
+      } else {
+        <div class="marks">
+          for summary in row.summaries if "{summary.topic.week}" == field key summary.topic {
+            <Mark summary={summary}/>
+          }
+        </div>
+      }
+    }
+  </data_table.Table>
+  <p class="muted">
+    "Each mark is an incident in the week that begins on that day, with its number of households."
+  </p>
+}
+
+view Mark(summary: Summary) {
+  live label =
+    "{summary.topic.problem.label} on {summary.street_name}, {week_text(summary.topic.week)}"
+
+  <a
+    class="mark"
+    href={incident_link(summary.topic)}
+    title={summary.topic.problem.label}
+    aria-label="{@label}: {summary.household_count} households"
+  >
+    <ProblemIcon problem={summary.topic.problem}/>
+    {summary.household_count}
+  </a>
+}
+
+fn by_street(summaries: [Summary]) -> List<Row> {
+  var streets = Map<Text, List<Summary>>()
+  for summary in summaries { streets.get_or_insert(summary.street_name, []).push(summary) }
+  streets.map((street, found) => Row { street, summaries: found })
+}
+
+fn columns_for(weeks: [time.Date]) -> List<data_table.Column> {
+  [data_table.column("street", "Street", width: 170)] + weeks.map(week => {
+    data_table.column("{week}", locale.date(week, :month_and_day), has_data: false)
+  })
+}
