@@ -10,8 +10,8 @@ pub table Problem | label: Str {
   dark_streets    | "Streetlights out"
   sewage          | "Sewage or flooding"
   road_damage     | "Broken road or sidewalk"
-  missed_bus      | "Bus didn't come"
-  missed_mail     | "Mail not delivered"
+  missed_bus      | "Missed buses"
+  missed_mail     | "Undelivered mail"
 }
 
 // A week goes by the date of its Monday.

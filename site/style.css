@@ -7,10 +7,9 @@
 
 h1 { font-size: 2rem; font-weight: 700 }
 h2 { font: 700 1.3rem/1.25 var(--font-heading) }
-main.flow:not(.narrow) { max-width: 68rem }
 .shell > header { border-bottom: 3px double var(--foreground) }
 .brand { font: 700 1.3rem var(--font-heading); white-space: nowrap }
-.brand svg { color: var(--primary-text) }
+.brand svg { background: var(--primary-text); color: var(--background) }
 .account-link { overflow: hidden; max-width: 22vw; color: var(--muted-foreground); text-overflow: ellipsis; white-space: nowrap }
 .short-form { max-width: 28rem }
 

@@ -122,11 +122,11 @@ test "the grid puts each incident under its street and week, until that's eight 
     tab = editor.open_tab("/incidents")
     tab.click("By street and week")
     expect tab.texts(css("thead th"))[1..]
-      == ["Jan 11", "Jan 18", "Jan 25", "Feb 1", "Feb 8", "Feb 15", "Feb 22", "Mar 1"]
+      == ["Mar 1", "Feb 22", "Feb 15", "Feb 8", "Feb 1", "Jan 25", "Jan 18", "Jan 11"]
     expect tab.texts(css("tbody strong")) == ["Mill Lane", "Oak Street"]
     marks = tab.texts(css(".marks")).map(text => text.replace(" ", ""))
-    expect marks[..8] == ["", "", "", "", "2", "", "", "32"]
-    expect marks[8..] == ["", "", "", "", "", "", "4", ""]
+    expect marks[..8] == ["32", "", "", "2", "", "", "", ""]
+    expect marks[8..] == ["", "4", "", "", "", "", "", ""]
     tab.click("Missed garbage pickup on Oak Street, Feb 22 – Feb 28, 2027: 4 households")
     expect tab.texts(css("h1")) == ["Missed garbage pickup on Oak Street"]
     tab.close()

@@ -28,7 +28,7 @@ pub view FollowUpForm(topic: Topic, update: Update?) {
     key={topic}
     on.submit={
       await Server.follow_ups.save(topic, form)
-      toasts.show("Saved. The residents who wrote can see it.", kind: :success)
+      toasts.show("Your follow-up has been saved.", kind: :success)
     }
   >
     <h2>"Follow up"</h2>

@@ -13,16 +13,15 @@ data Row { street: Text, summaries: List<Summary> }
 Row is fields.Fields
 
 pub view PatternTable(summaries: [Summary]) {
-  var weeks = topics.recent_weeks(local_today(Clock.now()))[..weeks_shown].reversed()
+  var weeks: List<time.Date> = topics.recent_weeks(local_today(Clock.now()))[..weeks_shown]
   live rows = by_street(summaries.filter(summary => @weeks.has(summary.topic.week)))
   live columns = columns_for(@weeks)
-  live table =
-    data_table.table(@rows, row => row.street, @columns, default_sort: "street", is_paged: false)
+  live table = data_table.table(@rows, row => row.street, @columns, default_sort: "street")
 
   <data_table.Table
     table={@table}
     label="Incidents by street and week"
-    class="pin-first pattern"
+    class="pin-first"
     cards={false}
     empty="Nothing has opened about the last eight weeks."
   >
@@ -38,6 +37,7 @@ pub view PatternTable(summaries: [Summary]) {
       }
     }
   </data_table.Table>
+  if @table.page_count > 1 { <data_table.Footer table={@table}/> }
   <p class="muted">
     "Each mark is an incident in the week that begins on that day, with its number of households."
   </p>

@@ -1,2 +1,5 @@
 .streets { display: grid; grid-template-columns: repeat(auto-fill, minmax(min(19rem, 100%), 1fr)); gap: 1rem; align-items: start }
-.street { overflow-wrap: anywhere }
+.street { gap: 0.15rem; overflow-wrap: anywhere }
+.street > :not(dialog), .street h2 { margin-block: 0 }
+.street > .list { max-height: 22rem; overflow-y: auto }
+.street > .list:not(:empty) { margin-top: 0.5rem }

@@ -35,7 +35,7 @@ view StreetsScreen() at "/streets" in Shell {
 view StreetCard(street: Street, homes: [Household]) {
   var is_editing = false
 
-  <article class="card street">
+  <article class="card stack street">
     <header class="row">
       <h2>{street.name}</h2>
       if street.is_closed { <span class="badge">"Closed to new tips"</span> }
@@ -59,7 +59,7 @@ view HouseholdRow(household: Household, street: Street) {
   var is_editing = false
 
   <li>
-    <div>{household.address.house} <small>{residents_text(household)}</small></div>
+    <div>"{household.address.house} {street.name}" <small>{residents_text(household)}</small></div>
     <button
       class="ghost icon small"
       aria-label="Correct {household.address.house} {street.name}"

@@ -22,7 +22,7 @@ view TipsScreen() at "/tips" in Shell {
       }
     </hgroup>
     if @my_home.recorded is not none {
-      <a class="button primary" href="/new-tip"><Icon name={icons.pen_line}/>"Write a tip"</a>
+      <a class="button primary" href="/new-tip"><Icon name={icons.pen_line}/>"Send a tip"</a>
     }
   </header>
   <div class="with-aside" class.aside-first={@my_home.recorded is none}>
