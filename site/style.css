@@ -11,6 +11,7 @@ h2 { font: 700 1.3rem/1.25 var(--font-heading) }
 .brand { font: 700 1.3rem var(--font-heading); white-space: nowrap }
 .brand svg { background: var(--primary-text); color: var(--background) }
 .account-link { overflow: hidden; max-width: 22vw; color: var(--muted-foreground); text-overflow: ellipsis; white-space: nowrap }
+.waiting-count { margin-inline-start: 0.35rem }
 .short-form { max-width: 28rem }
 
 /* A main column, and a narrow one that goes below it on a phone. */

@@ -22,11 +22,12 @@ test "a resident says where they live, and later that they've moved, and the edi
     )
 
     office = editor.open_tab("/people")
-    expect office.is_visible("Says 12 Oak Street")
-    office.click("Record ann's household")
+    expect office.has_text(css(".waiting"), "ann says 12 Oak Street")
+    expect office.texts(css(".waiting-count")) == ["1"]
+    office.click("Review ann's address")
     office.click(css("dialog .primary"))
     expect becomes_true(5s, () => ann.has_text(css(".home"), "Your household is 12 Oak Street."))
-    expect not office.is_visible("Says 12 Oak Street")
+    expect office.count(css(".waiting, .waiting-count")) == 0
 
     wait(1s)
     ann.click("I've moved")
@@ -34,7 +35,7 @@ test "a resident says where they live, and later that they've moved, and the edi
     ann.type("House number", "3")
     ann.click("Tell the editor")
     expect ann.has_text(css(".home"), "Your household is 12 Oak Street.")
-    expect becomes_true(5s, () => office.is_visible("Says 3 Mill Lane"))
+    expect becomes_true(5s, () => office.screen().contains("ann says 3 Mill Lane"))
     expect office.texts(css(".standing")) == ["Needs a household", "Active"]
   })
 }

@@ -49,6 +49,9 @@ export query list(_: Staff, db: State) -> List<Household> {
   )
 }
 
+// How many residents have given an address that the editor hasn't dealt with.
+export query waiting_count(_: Staff, db: State) -> Int { db.stated_addresses.size() }
+
 // Records a resident in the household at this address, which is added if it's new.
 export mutation record(
   _: Staff,

@@ -44,8 +44,20 @@ pub fn editors_records_ignore_sealed_tips(
 ) -> ProofOnly<Bool> fails nothing {
   claim result
 
-  before = outcome(() => (streets.list(user, db), households.list(editor, db)))
+  before = outcome(
+    () => (
+      streets.list(user, db),
+      households.list(editor, db),
+      households.waiting_count(editor, db),
+    )
+  )
   db.sealed = others
-  after = outcome(() => (streets.list(user, db), households.list(editor, db)))
+  after = outcome(
+    () => (
+      streets.list(user, db),
+      households.list(editor, db),
+      households.waiting_count(editor, db),
+    )
+  )
   proof_only(identical(before, after))
 }

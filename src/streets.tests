@@ -8,7 +8,7 @@ with scenarios
 
 test "the editor lists streets, which are shown in order, and can't list one twice" with test_tabs {
   play(() => {
-    tab = signed_in("editor").open_tab("/streets")
+    tab = signed_in("editor").open_tab("/")
     expect tab.is_visible("No streets yet")
     for name in ["Oak Street", " alder Row ", "Mill Lane", "MILL LANE "] {
       tab.type("New street", name)

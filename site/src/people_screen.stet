@@ -59,6 +59,7 @@ view PeopleScreen() at "/people" in Shell {
       "Invite someone"
     </button>
   </header>
+  <WaitingList everyone={@everyone} on.place={@placing_id = value}/>
   <DataTable table={@table} label="People">
     view cell(row, field) {
       match field {
@@ -82,6 +83,29 @@ view PeopleScreen() at "/people" in Shell {
   }
 }
 
+view WaitingList(everyone: [Person], on.place: Text) {
+  if everyone.any(person => person.stated_text is not none) {
+    <div class="card stack waiting">
+      <h2>"Addresses to confirm"</h2>
+      <ul class="list">
+        for person in everyone {
+          stated = person.stated_text else continue
+          <li>
+            <div>"{person.name} says {stated}" <small>{person.email}</small></div>
+            <button
+              class="small"
+              aria-label="Review {person.name}'s address"
+              on.click={on.place(person.id)}
+            >
+              "Review"
+            </button>
+          </li>
+        }
+      </ul>
+    </div>
+  }
+}
+
 view HomeCell(person: Person, on.place) {
   if person.home is some(home) {
     <button class="link" aria-label="Change {person.name}'s household" on.click={on.place()}>
@@ -92,7 +116,6 @@ view HomeCell(person: Person, on.place) {
       "Record household"
     </button>
   }
-  if person.stated_text is some(stated) { <small class="stated">"Says {stated}"</small> }
 }
 
 view Standing(row: Row) {

@@ -4,6 +4,7 @@ import router
 import widgets/dialog
 import widgets/toasts
 import ../../src/account
+import ../../src/households
 import ./layout { Layout }
 
 pub view Shell(children: view()) in Layout {
@@ -25,13 +26,7 @@ pub view Shell(children: view()) in Layout {
             <Icon name={icons.newspaper}/>"Incidents"
           </a>
         }
-        if @me.role is :editor {
-          <a href="/streets" aria-current={current("streets")}>
-            <Icon name={icons.map}/>
-            "Streets"
-          </a>
-          <a href="/people" aria-current={current("people")}><Icon name={icons.users}/>"People"</a>
-        }
+        if @me.role is :editor { <EditorLinks/> }
       </nav>
       <div class="row">
         <a class="account-link" href="/account">{@me.name}</a>
@@ -42,6 +37,21 @@ pub view Shell(children: view()) in Layout {
   </div>
   <dialog.ConfirmDialog/>
   <toasts.ToastList/>
+}
+
+view EditorLinks() {
+  live waiting = Server.households.waiting_count()
+
+  <a href="/streets" aria-current={current("streets")}><Icon name={icons.map}/>"Streets"</a>
+  <a href="/people" aria-current={current("people")}>
+    <Icon name={icons.users}/>
+    <span>
+      "People"
+      if @waiting is some(count) and count > 0 {
+        <span class="badge warning waiting-count" title="Waiting for a household">{count}</span>
+      }
+    </span>
+  </a>
 }
 
 fn current(section: Str) -> Literal? {
