@@ -1,8 +1,10 @@
+import calls { Seen }
 import test_tabs { css }
 import server/scenarios { becomes_true, wait }
 import ./account { joined, signed_in }
 import ./main { play }
-import ./people { invited }
+import ./people { id_of, invited }
+import ./town { mill_lane, resident, set_up_town }
 import ./streets
 
 with scenarios
@@ -50,5 +52,25 @@ test "someone in the newsroom can't give an address, nor anyone one that isn't l
 
     unlisted = Server.home.state_address(Address { ..address, street: 2 })
     expect joined("ann").send(unlisted) fails e and e.message.contains("listed streets")
+  })
+}
+
+test "the editor declines the address that they saw, and the resident's household stays"
+    with test_tabs {
+  play(() => {
+    editor = set_up_town()
+    ann = resident(editor, "ann", "1")
+    first = Address { street: mill_lane, house: "2" }
+    for address in [copy first, Address { ..first, house: "3" }] {
+      ann.send(Server.home.state_address(address))
+    }
+
+    late = Server.households.decline(id_of(editor, "ann"), Seen.of(some(first)))
+    expect editor.send(late) fails e and e.code == "changed_elsewhere"
+    expect ann.send(late) fails e and e.kind is :forbidden
+
+    editor.open_tab("/people").click("Decline ann's address")
+    expect ann.send(Server.home.mine())
+      == Home { recorded: "1 Mill Lane", street: mill_lane, stated: none }
   })
 }

@@ -79,6 +79,12 @@ export mutation take_out(_: Staff, edit db: State, seen: Seen<Placement>) {
   db.move_out(unchanged_resident(db, seen))
 }
 
+// Turns down the address that a resident gave, and leaves them in any household that they have.
+export mutation decline(_: Staff, edit db: State, resident_id: Text, seen: Seen<Address?>) {
+  seen.check_unchanged(db.stated_addresses.get(resident_id).map(saved => Address(saved)))
+  db.stated_addresses.remove(resident_id)
+}
+
 // Changes how a household's address is written. It's still the same household.
 export mutation correct(_: Staff, edit db: State, id: Int, change: Edit<Address>) -> Address {
   saved = db.households.get(id) else fail calls.not_found()

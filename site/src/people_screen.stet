@@ -7,6 +7,7 @@ import ../../src/people { Person }
 import ./household_dialog { HouseholdDialog }
 import ./person_menu { InviteDialog, PersonMenu, role_label }
 import ./shell { Shell }
+import ./waiting_list { WaitingList }
 import ../../src/streets
 import ../../src/households
 
@@ -80,29 +81,6 @@ view PeopleScreen() at "/people" in Shell {
       known={@known}
       on.close={@placing_id = none}
     />
-  }
-}
-
-view WaitingList(everyone: [Person], on.place: Text) {
-  if everyone.any(person => person.stated_text is not none) {
-    <div class="card stack waiting">
-      <h2>"Addresses to confirm"</h2>
-      <ul class="list">
-        for person in everyone {
-          stated = person.stated_text else continue
-          <li>
-            <div>"{person.name} says {stated}" <small>{person.email}</small></div>
-            <button
-              class="small"
-              aria-label="Review {person.name}'s address"
-              on.click={on.place(person.id)}
-            >
-              "Review"
-            </button>
-          </li>
-        }
-      </ul>
-    </div>
   }
 }
 

@@ -1,0 +1,2 @@
+.waiting { gap: 0.25rem }
+.waiting > * { margin-block: 0 }
