@@ -100,3 +100,14 @@ test "just the tips that the model opens are open" (
     }
   }
 }
+
+test "a street of 500 households who all ask for the most opens at the 51st, and then one by one" {
+  var db = State {}
+  now = Moment.epoch()
+  for household in 1..=500 {
+    db.homes.put("{household}", household)
+    tip = Tip { household, needs: 50, words: "No water", contact: "", sent_at: now }
+    db.save_tip(Resident { id: "{household}" }, topic_for(0), tip, now)
+    expect db.opened.size() == if household > 50 { household } else { 0 }
+  }
+}
