@@ -19,9 +19,7 @@ fn State.open_voices(self, topic: TopicKey) -> List<Voice> {
   }
 
   keys
-    .map(
-      key => voice_of(key.1, (@opened.get(key) else panic("it's in the index")).tip, is_open: true)
-    )
+    .map(key => voice_of(key.1, indexed(@opened.get(key)).tip, is_open: true))
     .filter(voice => @homes.get(voice.author) == voice.household)
 }
 
@@ -37,15 +35,11 @@ fn State.sealed_voices(self, topic: TopicKey) -> List<Voice> {
   }
 
   keys
-    .map(
-      key => voice_of(
-        key.1,
-        unsealed(@sealed.get(key) else panic("it's in the index")),
-        is_open: false,
-      )
-    )
+    .map(key => voice_of(key.1, unsealed(indexed(@sealed.get(key))), is_open: false))
     .filter(voice => @homes.get(voice.author) == voice.household)
 }
+
+fn indexed<T>(take row: T?) -> T { row else panic("an index only has the keys of rows") }
 
 fn unsealed(stored: Private<Tip>) -> Tip {
   stored.read(private_rows.read_as(stored.owner)) else panic("that's its owner")

@@ -54,7 +54,7 @@ pub fn State.open_backed_tips(edit self, topic: TopicKey, now: Moment) {
 
     if voice.is_open { continue }
     key = (topic, voice.author)
-    stored = @sealed.get(key) else continue
+    stored = @sealed.get(key) else panic("each sealed voice has a row of its own")
     @opened.insert(key, OpenTip { tip: unsealed(stored), opened_at: now })
     @sealed.remove(key)
   }
@@ -68,11 +68,7 @@ spec fn is_newly_open(before: State, after: State, key: TipKey) -> Bool {
 
 // Nothing has happened, except that some tips that count have moved from sealed to open.
 spec fn only_moves(before: State, after: State) -> Bool {
-  identical(after.names, before.names)
-    and identical(after.streets, before.streets)
-    and identical(after.households, before.households)
-    and identical(after.homes, before.homes)
-    and identical(after.stated_addresses, before.stated_addresses)
+  identical(after, State { ..before, sealed: after.sealed, opened: after.opened })
     and every key: TipKey {
       if is_newly_open(before, after, key) {
         after.opened.row(key) is some(open)

@@ -1,6 +1,7 @@
 // What the server saves. Rows are held in memory, and each change is synced to a log on disk before
 // the reply is sent. access.stet says who may see and do what, and rules.stet has the rules that
-// every change follows.
+// every change follows. sealing.stet and counting.stet open tips, and secrecy.stet proves what the
+// newsroom can't learn.
 part access
 part counting
 part rules
@@ -67,11 +68,12 @@ pub type State {
   pub names: store.Table<Text, UserName> = store.Table(),  // by account id
   pub streets: store.Table<Int, Street> = store.Table(),
   pub households: store.Table<Int, Address> = store.Table(),
-  pub readonly homes: store.Table<Text, Int> = store.Table(),  // each resident's household
-  // what residents have told the editor
-  pub stated_addresses: store.Table<Text, Address> = store.Table(),
-
   pub follow_ups: store.Table<TopicKey, FollowUp> = store.Table(),
+
+  // By account id, the household that the editor has recorded, and any address that the resident
+  // has given since.
+  pub readonly homes: store.Table<Text, Int> = store.Table(),
+  pub stated_addresses: store.Table<Text, Address> = store.Table(),
 
   // Even a count of these is a secret, so the table is private as well as its rows.
   sealed: SealedTips = store.Table(),

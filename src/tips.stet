@@ -42,12 +42,8 @@ export mutation change(
   saved = still_sealed(db, resident, topic)
   household = household_of(db, resident)
   Details { words, needs, contact } = edited.over(Details(saved))
-  db.save_tip(
-    resident,
-    topic,
-    Tip { household, needs, words, contact, sent_at: saved.sent_at },
-    tx.now,
-  )
+  tip = Tip { ..saved, household, needs, words, contact }
+  db.save_tip(resident, topic, tip, tx.now)
   Details { words, needs, contact }
 }
 
