@@ -1,13 +1,16 @@
 // A resident's screens.
+import calls { Edit }
 import test_tabs { BrowserTab, css }
 import server/scenarios { becomes_true, wait }
-import ./account { joined }
+import ./account { joined, signed_in }
 import ./households { recording }
 import ./main { play }
 import ./people { id_of, invited }
 import ./town {
-  day, dry_taps, mill_lane, stages, newest_tip, oak_street, resident, sending, set_up_town,
+  busy_town, day, dry_taps, mill_lane, stages, newest_tip, oak_street, resident, sending,
+  set_up_town,
 }
+import ./streets
 
 with scenarios, test_tabs
 
@@ -81,6 +84,21 @@ test "a tip is sent once, whatever the network does" {
   })
 }
 
+test "a street that closes while the form is open is no longer offered" {
+  play(() => {
+    editor = set_up_town()
+    tab = resident(editor, "ann", "1").open_tab("/new-tip")
+    was = streets.Details { name: "Oak Street", is_closed: false }
+    _ = editor.send(Server.streets.update(oak_street, Edit.of(was, streets.Details {
+      ..was,
+      is_closed: true,
+    })))
+
+    wait(5s)
+    expect tab.texts(css("[name=street] option")) == ["Choose a street", "Mill Lane"]
+  })
+}
+
 test "a newcomer is asked where they live, in place of the form" {
   play(() => {
     _ = set_up_town()
@@ -121,6 +139,31 @@ test "a resident watches their tip gather open support, and then open" {
     expect progress(tab)
       == "Reporters have had this since Mar 1, 2027. It stands with 3 other households."
     expect not tab.is_visible("Withdraw Dry taps on Mill Lane")
+  })
+}
+
+test "the houses that are drawn count each other household once" {
+  play(() => {
+    _ = busy_town()
+    (di, bo) = (signed_in("di").open_tab("/tips"), signed_in("bo").open_tab("/tips"))
+
+    // Di's sealed tip needs six, and four tips from three households are open.
+    expect (di.count(css(".sealed .lit")), di.count(css(".sealed .unlit"))) == (3, 3)
+
+    // Bo's three open tips asked for 1, 3 and 1, and stand with 2, 3 and 1.
+    expect (bo.count(css(".lit")), bo.count(css(".unlit"))) == (6, 0)
+  })
+}
+
+test "a change that wasn't saved isn't left on the device" {
+  play(() => {
+    ann = resident(set_up_town(), "ann", "1")
+    ann.send(sending(needs: 3))
+    tab = ann.open_tab("/tips")
+    tab.click("Change Dry taps on Mill Lane")
+    tab.type("In your own words", "Still none.")
+    tab.reload()
+    expect not tab.screen().contains("Still none.")
   })
 }
 

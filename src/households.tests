@@ -60,6 +60,19 @@ test "someone leaves their household if they're taken out, disabled or hired" {
   })
 }
 
+test "an invitee leaves their household if that's taken back, or they're invited as a reporter" {
+  play(() => {
+    editor = signed_in("editor")
+    editor.send(Server.people.invite("ann", "ann@example.com", :resident))
+    ann = id_of(editor, "ann")
+    editor.send(recording(ann, editor.send(Server.streets.add("Mill")), "1"))
+    editor.send(
+      each(Server.people.withdraw(ann), Server.people.invite("ann", "ann@example.com", :reporter))
+    )
+    expect editor.send(Server.households.list())[0].residents.is_empty()
+  })
+}
+
 test "a screen that's out of date doesn't undo another editor's record" {
   play(() => {
     (editor, (_, ann)) = (signed_in("editor"), invited("ann"))
@@ -115,6 +128,9 @@ test "the editor records two housemates, and then one moves away" with test_tabs
     tab.click(css("dialog .primary"))
 
     tab.click("Record bo's household")
+    tab.type(css("dialog select"), "Mill Lane")
+    tab.type("House number", "12")
+    expect tab.count(css("[role=option]")) == 0
     tab.type(css("dialog select"), "Oak Street")
     tab.type("House number", "1")
     tab.click(css("[role=option]", text: "12 · ann"))

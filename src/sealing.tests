@@ -117,6 +117,20 @@ test "a tip on hold neither opens nor counts, until its writer is back or saves 
   })
 }
 
+test "an open tip backs others again as soon as its writer is back in their household" {
+  play(() => {
+    editor = set_up_town()
+    town = ["ann", "bo", "cy"].map(name => resident(editor, name, name))
+    for writer in town[..2] { writer.send(sending(needs: 1)) }
+    ann_id = id_of(editor, "ann")
+    editor.send(recording(ann_id, oak_street, "9", seen: 1))
+    town[2].send(sending(needs: 2))
+    expect stages(town) == [:open, :open, :sealed]
+    editor.send(recording(ann_id, mill_lane, "ann", seen: 4))
+    expect stages(town) == [:open, :open, :open]
+  })
+}
+
 // ## At the same time
 
 test "four neighbors who all need three others send at once, and all four open" {
