@@ -1,7 +1,7 @@
 import calls { Seen }
-import test_tabs { css }
+import test_tabs { css, open_tab }
 import server/scenarios { becomes_true, wait }
-import ./account { joined, signed_in }
+import ./account { join_by_form, joined, signed_in }
 import ./main { play }
 import ./people { id_of, invited }
 import ./town { mill_lane, resident, set_up_town }
@@ -9,12 +9,13 @@ import ./streets
 
 with scenarios
 
-test "a resident says where they live, and later that they've moved, and the editor records it"
+test "a resident joins, says where they live, and later that they've moved, and the editor records it"
     with test_tabs {
   play(() => {
     editor = signed_in("editor")
     for name in ["Mill Lane", "Oak Street"] { _ = editor.send(Server.streets.add(name)) }
-    ann = joined("ann").open_tab("/")
+    ann = open_tab("/", browser: "phone")
+    join_by_form(ann, "ann")
     ann.type("Your street", "Oak Street")
     ann.type("House number", "12")
     ann.click("Tell the editor")

@@ -50,7 +50,7 @@ view Mark(summary: Summary) {
   <a
     class="mark"
     href={incident_link(summary.topic)}
-    title={summary.topic.problem.label}
+    data-tip={summary.topic.problem.label}
     aria-label="{@label}: {summary.household_count} households"
   >
     <ProblemIcon problem={summary.topic.problem}/>

@@ -3,6 +3,7 @@ import icons { Icon }
 import router
 import widgets/dialog
 import widgets/toasts
+import widgets/tooltips
 import ../../src/account
 import ../../src/households
 import ./layout { Layout }
@@ -37,6 +38,7 @@ pub view Shell(children: view()) in Layout {
   </div>
   <dialog.ConfirmDialog/>
   <toasts.ToastList/>
+  <tooltips.Tooltips/>
 }
 
 view EditorLinks() {
@@ -48,7 +50,7 @@ view EditorLinks() {
     <span>
       "People"
       if @waiting is some(count) and count > 0 {
-        <span class="badge warning waiting-count" title="Waiting for a household">{count}</span>
+        <span class="badge warning waiting-count" data-tip="Addresses to confirm">{count}</span>
       }
     </span>
   </a>
