@@ -3,7 +3,7 @@
 ## Open questions about the spec
 1. **What happens to a tip when its writer's household changes?** The editor may be recording a move or correcting a mistake, and the app can't tell which. An opening can't be undone, so we chose the cautious reading: a tip counts only while its writer is recorded in the household that it was sent from. A sealed tip is then on hold until its writer saves it again from their new household. An open one stays open, but helps no other tip to open. Households have no history, so two former housemates who each send a tip after the move count as two, even about a week when they lived together.
 2. **Do reporters learn who wrote an open tip?** We chose no. They get the words, and a way to reach the writer only if the writer typed one.
-3. **Who checks the editor?** Nobody. An editor who invents residents and households can send tips as them, and so open real ones.
+3. **Who checks the editor?** Nobody. An editor who invents residents and households can send tips as them, and so open real ones. One who takes a resident out of their household and puts them back may see tips open at that moment, and so learn that the resident wrote.
 
 ## Who may see and do what
 | | Sees | Does |
@@ -12,12 +12,12 @@
 | A resident with no household yet | The streets, and any tips of their own | Tells the editor where they live |
 | A resident | Their own household's address and their own tips. For each tip, how many other households' matching tips are already open. For an open one, what the newsroom has said to its writers | Sends tips, and changes or withdraws their own while they're sealed |
 | A reporter | The incidents that have open tips, with those tips' words | Records where the story stands, with a message for the residents who wrote |
-| An editor | What a reporter sees, and every account and household | What a reporter does. Lists the streets, records households, invites people, gives roles and disables accounts |
+| An editor | What a reporter sees, and every account and household | What a reporter does. Lists the streets, records households, declines addresses, invites people, gives roles and disables accounts |
 
 ## Rules that must always hold
-1. Nobody but its writer sees anything of a sealed tip: not its words, not a count, and not that it exists. That goes for reporters, the editor, neighbors and housemates.
+1. Nobody but its writer sees anything of a tip while it's sealed: not its words, not a count, and not that it exists. That goes for reporters, the editor, neighbors and housemates.
 2. A tip opens only when at least as many other households as its writer asked for have matching tips that are open, or that open along with it. Tips match if they name the same problem, street and week.
-3. A tip that has that backing opens at once.
+3. A tip that has that backing opens at once, unless it's on hold.
 4. One household counts once, however many of its people write, and my own household never counts for me.
 5. A withdrawn tip never counts, and never opens.
 6. Only I can send, change or withdraw my tip, and it opens with just the words and the number that I last saved.
@@ -31,7 +31,10 @@
 - A resident asks for 1 to 50 other households, and can write about any listed street.
 - A resident has one tip for each problem, street and week. Withdrawing it erases it, and they can then send another.
 - A street is never deleted. The editor can close it to new tips, and the tips that it already has carry on.
-- Two streets can't have the same name, nor two households the same address, whatever their capitals.
+- Two streets can't have the same name, nor two households the same address, whatever their capitals. Spaces in a house number don't count either.
 - Correcting a household's address leaves its tips as they are.
 - Someone who is disabled, or joins the newsroom, is taken out of their household, which puts their sealed tips on hold. Recording someone in their old household again takes their tips off hold.
+- Someone in the newsroom can't see the tips that they sent as a resident, apart from open ones in their incidents.
+- An incident counts the households that its tips were sent from, even if their writers have since moved.
+- A tip's words can have 2,000 characters. What's typed in a tip isn't kept on the device, so a reload loses it.
 - No mail is sent about a tip, since whoever reads the paper's outgoing mail would learn who wrote.
