@@ -9,7 +9,7 @@ Open http://127.0.0.1:8081, sign in as that editor and list a street. Residents 
 ## What's proved and what's tested
 `stet prove` shows that no mutation breaks these, and the server also checks them at every change:
 - A tip opens only if as many different households as it asks for, other than its own, then have open tips on the same problem, street and week.
-- Only its writer sends, changes or withdraws a tip, and nobody in the newsroom does. Withdrawing removes it, which is only tested. Someone else's change can only open a tip that's still saved, just as it was saved.
+- Only its writer sends, changes or withdraws a tip, and nobody in the newsroom does. Someone else's change can only open a tip that's still saved, just as it was saved.
 - An open tip is never changed or removed.
 - Only an editor changes streets and households, and only the newsroom writes follow-ups.
 
@@ -19,7 +19,7 @@ It also shows that:
 
 The proofs take the word of Stet's store. These are only tested:
 - That the newsroom's other calls and a neighbor's screens show nothing of a sealed tip, and that the newsroom isn't told who wrote an open one.
-- That a tip is saved with the topic, the words and the number that were typed, and that one address is one household.
+- That a tip is saved with the topic, the words and the number that were typed, that withdrawing removes it, and that one address is one household.
 - The counts that are shown, the page, accounts, races, lost replies and crashes.
 
 ## What it doesn't protect against
