@@ -58,6 +58,14 @@ pub fn State.open_backed_tips(edit self, topic: TopicKey, now: Moment) {
     @opened.insert(key, OpenTip { tip: unsealed(stored), opened_at: now })
     @sealed.remove(key)
   }
+
+  // The whole group is now open, so the backing that a tip had in it is there in the table.
+  prove every voice in group { @has_open_tip_from(topic, voice.household) }
+  prove every voice in group {
+    if not voice.is_open and @opened.row((topic, voice.author)) is some(open) {
+      @backs(topic, open.tip)
+    }
+  }
 }
 
 // ## For proofs
