@@ -64,6 +64,15 @@ pub State is saved_state.Stored {
     )
     proved require kept_follow_ups
   }
+
+  // These are true of the rows themselves, so a new release also tests the rows that it starts on.
+  fn invariants(before: State, after: State, edit checks: saved_state.Checks) {
+    are_filed = tips_are_filed(before, after)
+    kept_filed = checks.keeps_rule("a tip is kept once, under its writer", are_filed)
+    proved require kept_filed
+
+    proved require if before.is_valid() and are_filed and checks.have_passed() { after.is_valid() }
+  }
 }
 
 // Who is making a change.
@@ -131,3 +140,29 @@ fn newsroom_follows_up(before: State, after: State, by: Actor) -> Bool {
     (_, _, row) => by.is_in_newsroom() and row?.author == by.id,
   )
 }
+
+// A tip that was both open and sealed could be changed or withdrawn, and one that had another owner
+// would be theirs to read.
+fn tips_are_filed(before: State, after: State) -> Bool {
+  sealed_are_filed = after.sealed.all_changes(before.sealed, (key, _, row) => {
+    stored = row else return true
+    stored.owner == key.1 and not after.opened.has(key)
+  })
+
+  sealed_are_filed
+    and after.opened.all_changes(
+      before.opened,
+      (key, _, row) => row is none or not after.sealed.has(key),
+    )
+}
+
+// ## For proofs
+
+// What's true of the stored rows after every change.
+pub spec fn State.is_valid(self) -> Bool {
+  every key: TipKey {
+    if @sealed.row(key) is some(stored) { stored.owner == key.1 and @opened.row(key) is none }
+  }
+}
+
+pub proof fn new_state_is_valid() { claim State {}.is_valid() }

@@ -30,71 +30,78 @@ fn put_sealed(edit db: State, author: Str, take tip: Tip) {
   db.sealed.put(key_of(author), Private(author, tip))
 }
 
-// Returns whether the rules let `user_id` make this edit to the sample.
-fn is_allowed(user_id: Str, role: Role = :resident, make_edit: fn(edit State)) -> Bool {
-  is_allowed_from(sample_state(), user_id, role, make_edit)
+// Returns the name of the first rule that stops `user_id` from making this edit to the sample, or
+// "". The tests name it, so that one rule can't cover for another that has been weakened.
+fn broken(user_id: Str, role: Role = :resident, make_edit: fn(edit State)) -> Text {
+  broken_from(sample_state(), user_id, role, make_edit)
 }
 
-fn is_allowed_from(before: State, user_id: Str, role: Role, make_edit: fn(edit State)) -> Bool {
+fn broken_from(before: State, user_id: Str, role: Role, make_edit: fn(edit State)) -> Text {
   var after = copy before, tx = saved_state.fake_tx(user_id, Moment.epoch(), role.rank())
   make_edit(edit after)
   saved_state.run_rules(before, after, edit tx)
-  tx.broken_rule is none
+  if tx.broken_rule is some(rule) { "{rule}" } else { "" }
 }
 
 test "only an editor sets someone else's name" {
-  expect is_allowed("ann", db => db.names.put("ann", "Ann"))
-  expect not is_allowed("bo", each(Role.resident, Role.reporter), db => db.names.put("ann", "Ann"))
-  expect is_allowed("ed", :editor, db => db.names.put("ann", "Ann"))
+  rule = "only an editor sets someone else's name"
+  expect broken("ann", db => db.names.put("ann", "Ann")) == ""
+  expect broken("bo", each(Role.resident, Role.reporter), db => db.names.put("ann", "Ann")) == rule
+  expect broken("ed", :editor, db => db.names.put("ann", "Ann")) == ""
 }
 
 test "only an editor lists streets, and they stay" {
+  rule = "only an editor lists streets, and they stay"
   (id, street) = (each(1, 2), Street { name: "Oak Street" })
-  expect is_allowed("ed", :editor, db => db.streets.put(id, street))
-  expect not is_allowed("bo", each(Role.resident, Role.reporter), db => db.streets.put(id, street))
-  expect not is_allowed("ed", :editor, db => db.streets.remove(1))
+  expect broken("ed", :editor, db => db.streets.put(id, street)) == ""
+  expect broken("bo", each(Role.resident, Role.reporter), db => db.streets.put(id, street)) == rule
+  expect broken("ed", :editor, db => db.streets.remove(1)) == rule
 }
 
 test "only an editor records households" {
+  rule = "only an editor records households"
   (address, other_role) = (Address { street: 1, house: "9" }, each(Role.resident, Role.reporter))
-  expect is_allowed("ed", :editor, db => db.households.put(4, address))
-  expect is_allowed("ed", :editor, db => db.homes.put("bo", 1))
-  expect not is_allowed("bo", other_role, db => db.households.put(4, address))
-  expect not is_allowed("bo", other_role, db => db.homes.put("bo", 1))
-  expect not is_allowed("bo", other_role, db => db.homes.remove("ann"))
-  expect not is_allowed("ed", :editor, db => db.homes.put("bo", 4))
-  expect not is_allowed("ed", :editor, db => db.households.put(4, Address { ..address, street: 2 }))
+  expect broken("ed", :editor, db => db.households.put(4, address)) == ""
+  expect broken("ed", :editor, db => db.homes.put("bo", 1)) == ""
+  expect broken("bo", other_role, db => db.households.put(4, address)) == rule
+  expect broken("bo", other_role, db => db.homes.put("bo", 1)) == rule
+  expect broken("bo", other_role, db => db.homes.remove("ann")) == rule
+  expect broken("ed", :editor, db => db.homes.put("bo", 4)) == rule
+  expect broken("ed", :editor, db => db.households.put(4, Address { ..address, street: 2 })) == rule
 }
 
 test "only I can say where I live" {
+  rule = "only I can say where I live"
   address = Address { street: 1, house: "9" }
-  expect is_allowed("ann", db => db.stated_addresses.put("ann", address))
-  expect not is_allowed(
+  expect broken("ann", db => db.stated_addresses.put("ann", address)) == ""
+  expect broken(
     "bo",
     each(Role.resident, Role.editor),
     db => db.stated_addresses.put("ann", address),
-  )
+  ) == rule
 }
 
 test "only I send, change or withdraw my tip, from my own household" {
-  expect is_allowed("bo", db => put_sealed(edit db, "bo", tip_from(2)))
-  expect is_allowed("ann", db => put_sealed(edit db, "ann", tip_from(1)))
-  expect is_allowed("ann", db => db.sealed.remove(key_of("ann")))
-  expect not is_allowed("bo", db => put_sealed(edit db, "bo", tip_from(3)))
-  expect not is_allowed("di", db => put_sealed(edit db, "di", tip_from(1)))
-  expect not is_allowed("bo", db => db.sealed.put(key_of("bo"), Private("cy", tip_from(2))))
+  rule = "only I send, change or withdraw my tip"
+  expect broken("bo", db => put_sealed(edit db, "bo", tip_from(2))) == ""
+  expect broken("ann", db => put_sealed(edit db, "ann", tip_from(1))) == ""
+  expect broken("ann", db => db.sealed.remove(key_of("ann"))) == ""
+  expect broken("bo", db => put_sealed(edit db, "bo", tip_from(3))) == rule
+  expect broken("di", db => put_sealed(edit db, "di", tip_from(1))) == rule
+  expect broken("bo", db => db.sealed.put(key_of("bo"), Private("cy", tip_from(2)))) == rule
 
   role = each(Role.resident, Role.editor)
-  expect not is_allowed("bo", role, db => put_sealed(edit db, "ann", tip_from(1)))
-  expect not is_allowed("bo", role, db => db.sealed.remove(key_of("ann")))
+  expect broken("bo", role, db => put_sealed(edit db, "ann", tip_from(1))) == rule
+  expect broken("bo", role, db => db.sealed.remove(key_of("ann"))) == rule
 }
 
 test "nobody in the newsroom sends a tip" {
-  expect not is_allowed(
+  rule = "only I send, change or withdraw my tip"
+  expect broken(
     "bo",
     each(Role.reporter, Role.editor),
     db => put_sealed(edit db, "bo", tip_from(2)),
-  )
+  ) == rule
 }
 
 // Opens Ann's tip as `anns`, along with a new one from Bo.
@@ -105,41 +112,56 @@ fn open_with_bo(edit db: State, take anns: Tip, take bos: Tip) {
 }
 
 test "a tip opens only with enough other households" {
+  rule = "a tip opens only with enough other households"
   anns = tip_from(1, needs: 1)
-  expect is_allowed("bo", db => open_with_bo(edit db, anns, tip_from(2, needs: 1)))
-  expect not is_allowed("bo", db => open_with_bo(edit db, anns, tip_from(2, needs: 2)))
-  expect not is_allowed("al", db => {
+  expect broken("bo", db => open_with_bo(edit db, anns, tip_from(2, needs: 1))) == ""
+  expect broken("bo", db => open_with_bo(edit db, anns, tip_from(2, needs: 2))) == rule
+  expect broken("al", db => {
     db.opened.put(key_of(each("al", "ann")), OpenTip { tip: anns, opened_at: Moment.epoch() })
-  })
+  }) == rule
 
-  expect not is_allowed("al", db => {
+  expect broken("al", db => {
     for housemate in ["al", "ann"] {
       db.opened.put(key_of(housemate), OpenTip { tip: anns, opened_at: Moment.epoch() })
     }
-  })
+  }) == rule
 }
 
 test "a tip opens just as its writer last saved it" {
+  rule = "a tip opens just as its writer last saved it"
   (anns, bos) = (tip_from(1, needs: 1), tip_from(2, needs: 1))
-  expect not is_allowed("bo", db => open_with_bo(edit db, Tip { ..anns, words: "All fine" }, bos))
-  expect not is_allowed("bo", db => open_with_bo(edit db, anns, tip_from(3, needs: 1)))
-  expect not is_allowed(each("ann", "cy"), db => open_with_bo(edit db, anns, bos))
-  expect not is_allowed("bo", :reporter, db => open_with_bo(edit db, anns, bos))
+  expect broken("bo", db => open_with_bo(edit db, Tip { ..anns, words: "All fine" }, bos)) == rule
+  expect broken("bo", db => open_with_bo(edit db, anns, tip_from(3, needs: 1))) == rule
+  expect broken(each("ann", "cy"), db => open_with_bo(edit db, anns, bos)) == rule
+  expect broken("bo", :reporter, db => open_with_bo(edit db, anns, bos)) == rule
 }
 
 test "an open tip is never changed or removed" {
+  rule = "an open tip is never changed or removed"
   var before = sample_state()
   open_with_bo(edit before, tip_from(1, needs: 1), tip_from(2, needs: 1))
-  expect not is_allowed_from(before, "bo", :resident, db => db.opened.remove(key_of("bo")))
-  expect not is_allowed_from(before, "bo", :resident, db => {
+  expect broken_from(before, "bo", :resident, db => db.opened.remove(key_of("bo"))) == rule
+  expect broken_from(before, "bo", :resident, db => {
     _ = db.opened.update(key_of("bo"), open => { open.tip.words = "All fine" })
-  })
+  }) == rule
 }
 
 test "only the newsroom follows up, under its own names" {
+  rule = "only the newsroom follows up, under its own names"
   follow_up = FollowUp { status: :looking, message: "", author: "rae", saved_at: Moment.epoch() }
   topic = key_of("ann").0
-  expect is_allowed("rae", :reporter, db => db.follow_ups.put(topic, follow_up))
-  expect not is_allowed("rae", :resident, db => db.follow_ups.put(topic, follow_up))
-  expect not is_allowed("ed", :editor, db => db.follow_ups.put(topic, follow_up))
+  expect broken("rae", :reporter, db => db.follow_ups.put(topic, follow_up)) == ""
+  expect broken("rae", :resident, db => db.follow_ups.put(topic, follow_up)) == rule
+  expect broken("ed", :editor, db => db.follow_ups.put(topic, follow_up)) == rule
+}
+
+test "a tip is kept once, under its writer" {
+  rule = "a tip is kept once, under its writer"
+  var before = sample_state()
+  open_with_bo(edit before, tip_from(1, needs: 1), tip_from(2, needs: 1))
+  expect broken_from(before, "bo", :resident, db => put_sealed(edit db, "bo", tip_from(2))) == rule
+  expect broken("bo", db => {
+    open_with_bo(edit db, tip_from(1, needs: 1), tip_from(2, needs: 1))
+    put_sealed(edit db, "ann", tip_from(1, needs: 1))
+  }) == rule
 }
