@@ -16,6 +16,7 @@ import ./people
 import ./routes
 import ./state
 import ./state { database }
+import ./tips
 
 // Only these can look inside a sealed tip. The first reads one for its writer, and the others
 // return nothing.
@@ -24,6 +25,12 @@ claim never uses private_rows.read_as except [
   state.State.open_backed_tips,
   state.State.rules,
 ]
+
+// The rules can't see what was typed, so they let a writer's own change save any words. These
+// mutations are the only ways to save or erase a tip, and each claims just what it does.
+claim never uses private_rows.Private.new except [state.State.save_tip]
+claim never uses state.State.save_tip except [tips.send, tips.change]
+claim never uses state.State.withdraw except [tips.withdraw]
 
 fn main() {
   system.private_file_modes()  // so that this machine's other users can't read what it saves

@@ -42,6 +42,10 @@ pub State is saved_state.Stored {
       tx.keeps_rule("only I send, change or withdraw my tip", tips_are_own(before, after, by))
     proved require kept_own_tips
 
+    kept_quiet =
+      tx.keeps_rule("withdrawing a tip opens none", withdrawing_opens_none(before, after))
+    proved require kept_quiet
+
     kept_as_saved = tx.keeps_rule(
       "a tip opens just as its writer last saved it",
       tips_open_as_saved(before, after, by),
@@ -116,6 +120,15 @@ fn tips_are_own(before: State, after: State, by: Actor) -> Bool {
       and stored.owner == by.id
       and after.homes.get(by.id) == unsealed(stored).household
   })
+}
+
+// Otherwise one change could count a tip, and then withdraw it.
+fn withdrawing_opens_none(before: State, after: State) -> Bool {
+  withdraws_none = after.sealed.all_changes(before.sealed, (key, _, row) => {
+    row is not none or after.opened.has(key)
+  })
+
+  withdraws_none or after.opened.all_changes(before.opened, (_, _, _) => false)
 }
 
 // A withdrawn tip has no sealed row to come from, so this also keeps it from opening.

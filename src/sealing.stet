@@ -3,6 +3,13 @@ part of state
 
 // Saves a resident's tip in place of any sealed one that they have on that topic.
 pub fn State.save_tip(edit self, resident: Resident, topic: Topic, take tip: Tip, now: Moment) {
+  spec key = key_for(topic, resident.id)
+  proved require @opened.row(key) is none
+  claim @saved_tip(key) == old tip
+  claim every other: TipKey {
+    other == key or @saved_tip(other) == (old self).saved_tip(other)
+  }
+
   @sealed.put((TopicKey(topic), resident.id), Private(resident.id, tip))
   @open_backed_tips(TopicKey(topic), now)
 }
@@ -69,6 +76,27 @@ pub fn State.open_backed_tips(edit self, topic: TopicKey, now: Moment) {
 }
 
 // ## For proofs
+
+pub spec fn key_for(topic: Topic, author: Text) -> TipKey {
+  (TopicKey { street: topic.street, week: topic.week, problem: topic.problem.name }, author)
+}
+
+// The tip under this key, whether it's open or sealed.
+pub spec fn State.saved_tip(self, key: TipKey) -> Tip? {
+  if @opened.row(key) is some(open) { return open.tip }
+  unsealed(try @sealed.row(key))
+}
+
+pub spec fn State.is_sealed_for(self, author: Text, topic: Topic) -> Bool {
+  key = key_for(topic, author)
+  @sealed.row(key)?.owner == author and @opened.row(key) is none
+}
+
+// No tip has opened, and nothing else has changed either.
+pub spec fn State.differs_only_by_sealed_tip(self, before: State, key: TipKey) -> Bool {
+  identical(self, State { ..before, sealed: @sealed })
+    and @sealed.differs_only_at(before.sealed, key)
+}
 
 spec fn is_newly_open(before: State, after: State, key: TipKey) -> Bool {
   before.opened.row(key) is none and after.opened.row(key) is not none

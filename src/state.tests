@@ -127,6 +127,34 @@ test "a tip opens only with enough other households" {
   }) == rule
 }
 
+test "withdrawing a tip opens none" {
+  var before = sample_state()
+  for (author, household) in [("bo", 2), ("cy", 3)] {
+    put_sealed(edit before, author, tip_from(household, needs: 1))
+  }
+
+  rule = broken_from(before, "ann", :resident, db => {
+    db.sealed.remove(key_of("ann"))
+    for (author, household) in [("bo", 2), ("cy", 3)] {
+      db.sealed.remove(key_of(author))
+      db.opened.put(key_of(author), OpenTip {
+        tip: tip_from(household, needs: 1),
+        opened_at: Moment.epoch(),
+      })
+    }
+  })
+
+  expect rule == "withdrawing a tip opens none"
+}
+
+test "a withdrawn tip doesn't open" {
+  var before = sample_state()
+  before.sealed.remove(key_of("ann"))
+  (anns, bos) = (tip_from(1, needs: 1), tip_from(2, needs: 1))
+  expect broken_from(before, "bo", :resident, db => open_with_bo(edit db, anns, bos))
+    == "a tip opens just as its writer last saved it"
+}
+
 test "a tip opens just as its writer last saved it" {
   rule = "a tip opens just as its writer last saved it"
   (anns, bos) = (tip_from(1, needs: 1), tip_from(2, needs: 1))
