@@ -36,6 +36,37 @@ proof fn more_voices_take_no_backing_away(voice: Voice, few: [Voice], many: [Voi
   claim if is_within(few, many) and has_backing(voice, few) { has_backing(voice, many) }
 }
 
+pub spec fn is_largest_group(group: [Voice], voices: [Voice]) -> Bool {
+  is_within(group, voices) and stands(group) and every other: List<Voice> {
+    if is_within(other, voices) and stands(other) { is_within(other, group) }
+  }
+}
+
+// Once the largest group has opened, it can't back a `later` one that has any voice that it left
+// out.
+pub proof fn one_round_is_enough(group: [Voice], voices: List<Voice>, later: [Voice]) {
+  require is_largest_group(group, voices) and stands(later)
+  require every voice in later {
+    if voice.is_open {
+      any member in group { member.household == voice.household }
+    } else {
+      voices.has(voice)
+    }
+  }
+
+  claim every voice in later { voice.is_open or group.has(voice) }
+
+  both = voices.filter(voice => group.has(voice) or later.has(voice))
+  prove is_within(group, both)
+  prove every voice in later {
+    any member in both { member.household == voice.household }
+  }
+
+  prove every voice in later { voice.is_open or has_backing(voice, both) }
+  prove stands(both)
+  prove is_within(both, group)
+}
+
 // ## The code
 
 // Returns the voices that are open or can open now. Tips that only back each other open together,

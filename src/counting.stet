@@ -92,3 +92,16 @@ spec fn State.all_count(self, topic: TopicKey, voices: [Voice]) -> Bool {
     @is_open_voice(topic, voice) or @is_sealed_voice(topic, voice)
   }
 }
+
+// No sealed tip on the topic is part of a group that could be open together.
+spec fn State.is_settled(self, topic: TopicKey) -> Bool {
+  every voices: List<Voice> {
+    if @all_count(topic, voices) and corroboration.stands(voices) {
+      every voice in voices { voice.is_open }
+    }
+  }
+}
+
+pub spec fn State.keeps_none_waiting(self) -> Bool {
+  every topic: TopicKey { @is_settled(topic) }
+}

@@ -67,6 +67,11 @@ pub State is saved_state.Stored {
       newsroom_follows_up(before, after, by),
     )
     proved require kept_follow_ups
+
+    // This one isn't also checked at run time, which would count every topic's tips twice.
+    if not tx.skips_proof {
+      proved require if before.keeps_none_waiting() { after.keeps_none_waiting() }
+    }
   }
 
   // These are true of the rows themselves, so a new release also tests the rows that it starts on.
@@ -178,4 +183,4 @@ pub spec fn State.is_valid(self) -> Bool {
   }
 }
 
-pub proof fn new_state_is_valid() { claim State {}.is_valid() }
+pub proof fn new_state_is_valid() { claim State {}.is_valid() and State {}.keeps_none_waiting() }

@@ -6,6 +6,7 @@ pub fn State.save_tip(edit self, resident: Resident, topic: Topic, take tip: Tip
   spec key = key_for(topic, resident.id)
   proved require @opened.row(key) is none
   claim @saved_tip(key) == old tip
+  claim if (old self).keeps_none_waiting() { @keeps_none_waiting() }
   claim every other: TipKey {
     other == key or @saved_tip(other) == (old self).saved_tip(other)
   }
@@ -26,8 +27,13 @@ pub fn State.move_in(edit self, resident_id: Str, household: Int, now: Moment) {
   their_tips = @sealed.all_with_key(it => it.author, resident_id).keys()
     + @opened.all_with_key(it => it.author, resident_id).keys()
   spec recorded = self
-  for key in their_tips {
+  for done, key in their_tips {
     invariant only_opens(recorded, self)
+    invariant every topic: TopicKey {
+      if recorded.is_settled(topic) { @is_settled(topic) }
+    }
+
+    invariant every i in 0..done { @is_settled(their_tips[i].0) }
 
     @open_backed_tips(key.0, now)
   }
@@ -48,7 +54,19 @@ pub fn State.open_backed_tips(edit self, topic: TopicKey, now: Moment) {
     }
   }
 
-  group = corroboration.standing(@open_voices(topic) + @sealed_voices(topic))
+  claim @is_settled(topic)
+  claim every other: TopicKey {
+    if (old self).is_settled(other) { @is_settled(other) }
+  }
+
+  counted = @open_voices(topic) + @sealed_voices(topic)
+  group = corroboration.standing(counted)
+  prove every voice in counted {
+    if voice.is_open { group.has(voice) }
+  } by {
+    prove corroboration.is_within([voice], counted)
+  }
+
   for done, voice in group {
     invariant only_moves(old self, self)
     invariant every key: TipKey {
@@ -72,6 +90,24 @@ pub fn State.open_backed_tips(edit self, topic: TopicKey, now: Moment) {
     if not voice.is_open and @opened.row((topic, voice.author)) is some(open) {
       @backs(topic, open.tip)
     }
+  }
+
+  prove every voice: Voice {
+    if @is_open_voice(topic, voice) {
+      any member in group { member.household == voice.household }
+    }
+  }
+
+  prove every voice: Voice {
+    if @is_sealed_voice(topic, voice) { counted.has(voice) and not group.has(voice) }
+  }
+
+  prove every later: List<Voice> {
+    if @all_count(topic, later) and corroboration.stands(later) {
+      every voice in later { voice.is_open }
+    }
+  } by {
+    corroboration.one_round_is_enough(group, counted, later)
   }
 }
 
