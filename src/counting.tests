@@ -1,53 +1,12 @@
-// Compares the tips that open with a slow model, which tries every set of tips that could.
-
-// Five residents, who start in four households, and two topics.
-type Person = Int where 0 <= it <= 4
-type Home = Int where 0 <= it <= 3
-type Subject = Int where 0 <= it <= 1
-type Few = Int where 1 <= it <= 3
+// Compares the tips that State opens with the model. mutations.tests does that through the server,
+// which is too slow to try this many steps.
+import ./model { Few, Home, Model, ModelTip, Person, Subject }
 
 type Step =
   | save(Person, Subject, Few)
   | withdraw(Person, Subject)
   | move_in(Person, Home)
   | move_out(Person)
-
-data ModelTip { person: Person, subject: Subject, home: Home, needs: Few, is_open: Bool = false }
-type Model { homes: List<Home?> = [0, 1, 2, 3, 0], tips: List<ModelTip> = [] }
-
-fn Model.has_open(self, person: Person, subject: Subject) -> Bool {
-  @tips.any(tip => tip.person == person and tip.subject == subject and tip.is_open)
-}
-
-fn Model.drop_sealed(edit self, person: Person, subject: Subject) {
-  @tips.retain(tip => tip.person != person or tip.subject != subject or tip.is_open)
-}
-
-// Opens every set of sealed tips in which each has enough other households.
-fn Model.open_all(edit self) {
-  for choice in 0..1 << @tips.size {
-    var trial = copy @tips
-    for i in 0..trial.size {
-      if (choice >> i) & 1 == 1 { trial[i].is_open = true }
-    }
-
-    is_fair = every i in 0..trial.size { trial[i] == @tips[i] or @is_content(trial[i], trial) }
-    if is_fair { @tips = trial }
-  }
-}
-
-fn Model.is_content(self, tip: ModelTip, trial: [ModelTip]) -> Bool {
-  others = [0, 1, 2, 3].count(home => {
-    home != tip.home and trial.any(other => {
-      other.is_open
-        and other.subject == tip.subject
-        and other.home == home
-        and @homes[other.person] == other.home
-    })
-  })
-
-  @homes[tip.person] == tip.home and others >= tip.needs
-}
 
 fn topic_for(subject: Subject) -> Topic {
   Topic { street: subject, week: time.date(Moment.epoch()), problem: :no_water }
