@@ -125,7 +125,16 @@ pub fn tidied(db: State, address: Address) -> records.Address {
 }
 
 // "12 A" and "12a" are one household, which would count twice if it were recorded twice.
-fn house_key(house: Str) -> Text { unicode.name_key(house).replace(" ", "") }
+fn house_key(house: Str) -> Text {
+  var key = ""
+  for character in unicode.name_key(house).chars {
+    // Text that's pasted may have a no-break space, or one that has no width.
+    if character.is_space() or unicode.is_default_ignorable(character) { continue }
+    key.push_char(character)
+  }
+
+  key
+}
 
 const digits = ascii_set("0123456789")
 

@@ -32,6 +32,17 @@ test "people at one address share a household, however it's typed" {
   })
 }
 
+test "a space that was pasted from elsewhere doesn't make a second household" {
+  house: House = each("12\u{a0}A", "12\tA", "12\u{202f}a", "12\u{3000}A", "12\u{200b}A")
+  play(() => {
+    editor = signed_in("editor")
+    mill = editor.send(Server.streets.add("Mill"))
+    editor.send(recording(invited("ann").1, mill, "12 A"))
+    editor.send(recording(invited("bo").1, mill, house))
+    expect listed(editor) == ["1/12 A: ann, bo"]
+  })
+}
+
 test "only a resident who can sign in is recorded, and only on a listed street" {
   play(() => {
     (editor, (_, ann), (_, rae)) = (signed_in("editor"), invited("ann"), invited("rae", :reporter))
