@@ -3,7 +3,7 @@ import calls { Edit, Seen }
 import unicode
 import server/backend { Staff, Tx }
 import ./account
-import ./records { House }
+import ./records { House, house_key }
 import ./roles
 import ./state { State }
 
@@ -60,6 +60,13 @@ export mutation record(
   seen: Seen<Placement>,
   address: Address,
 ) {
+  claim if succeeds {
+    db.homes.row(seen.value.resident_id) is some(id)
+      and db.households.row(id) is some(home)
+      and home.key() == tidied(old db, address).key()
+      and db.homes.differs_only_at((old db).homes, seen.value.resident_id)
+  }
+
   resident_id = unchanged_resident(db, seen)
   member = tx.members.get(resident_id) else fail calls.not_found("That account has been removed.")
   if roles.with_rank(member.role) is not :resident {
@@ -70,8 +77,11 @@ export mutation record(
     fail calls.forbidden("That account is disabled. Enable it first.")
   }
 
-  household = household_at(db, address) else db.households.size() + 1
-  if not db.households.has(household) { db.households.insert(household, tidied(db, address)) }
+  saved = tidied(db, address)
+  known = household_at(db, saved)
+  household = known else db.households.size() + 1
+  if known is none { db.households.insert(household, saved) }
+  prove if (old db).keeps_none_waiting() { db.keeps_none_waiting() }
   db.move_in(resident_id, household, tx.now)
 }
 
@@ -89,7 +99,7 @@ export mutation decline(_: Staff, edit db: State, resident_id: Text, seen: Seen<
 export mutation correct(_: Staff, edit db: State, id: Int, change: Edit<Address>) -> Address {
   saved = db.households.get(id) else fail calls.not_found()
   address = tidied(db, change.over(Address(saved)))
-  if household_at(db, Address(address)) is some(other) and other != id {
+  if household_at(db, address) is some(other) and other != id {
     fail calls.invalid("Another household has that address.", field: "house")
   }
 
@@ -103,14 +113,12 @@ fn unchanged_resident(db: State, seen: Seen<Placement>) -> Text {
   resident_id
 }
 
-fn household_at(db: State, address: Address) -> Int? {
-  wanted = house_key(address.house)
-  for row in db.households.all() {
-    known = row.value()
-    if known.street == address.street and house_key(known.house) == wanted { return row.key() }
+fn household_at(db: State, address: records.Address) -> Int? {
+  claim if result is some(id) {
+    db.households.row(id) is some(home) and home.key() == address.key()
   }
 
-  none
+  db.households.find(it => it.address, address.key())?.0
 }
 
 // Returns the address as it's to be saved, unless its street isn't listed.
@@ -122,18 +130,6 @@ pub fn tidied(db: State, address: Address) -> records.Address {
   house = House.of(Text(unicode.trim(address.house)))
     else fail calls.invalid("Enter a house number.", field: "house")
   records.Address { street: address.street, house }
-}
-
-// "12 A" and "12a" are one household, which would count twice if it were recorded twice.
-fn house_key(house: Str) -> Text {
-  var key = ""
-  for character in unicode.name_key(house).chars {
-    // Text that's pasted may have a no-break space, or one that has no width.
-    if character.is_space() or unicode.is_default_ignorable(character) { continue }
-    key.push_char(character)
-  }
-
-  key
 }
 
 const digits = ascii_set("0123456789")

@@ -1,4 +1,5 @@
-// A slow model of which tips open, which tries every set that could. It shares no code with the app.
+// A slow model of which tips open, which tries every set that could. It shares no code with the
+// app.
 
 // Five residents, who start in four households, and two topics.
 pub type Person = Int where 0 <= it <= 4
@@ -6,7 +7,14 @@ pub type Home = Int where 0 <= it <= 3
 pub type Subject = Int where 0 <= it <= 1
 pub type Few = Int where 1 <= it <= 3
 
-pub data ModelTip { person: Person, subject: Subject, home: Home, needs: Few, is_open: Bool = false }
+pub data ModelTip {
+  person: Person,
+  subject: Subject,
+  home: Home,
+  needs: Few,
+  is_open: Bool = false,
+}
+
 pub data Model { homes: List<Home?> = [0, 1, 2, 3, 0], tips: List<ModelTip> = [] }
 
 pub fn Model.has_open(self, person: Person, subject: Subject) -> Bool {

@@ -80,6 +80,10 @@ pub State is saved_state.Stored {
     kept_filed = checks.keeps_rule("a tip is kept once, under its writer", are_filed)
     proved require kept_filed
 
+    are_unique = addresses_are_unique(before, after)
+    kept_unique = checks.keeps_rule("one address is one household", are_unique)
+    proved require kept_unique
+
     proved require if before.is_valid() and are_filed and checks.have_passed() { after.is_valid() }
   }
 }
@@ -172,6 +176,20 @@ fn tips_are_filed(before: State, after: State) -> Bool {
       before.opened,
       (key, _, row) => row is none or not after.sealed.has(key),
     )
+}
+
+// Tips are counted by their households' numbers. An address would have two of those if it were
+// recorded twice, or if its street were listed twice.
+fn addresses_are_unique(before: State, after: State) -> Bool {
+  streets_differ = after.streets.all_changes(before.streets, (_, _, row) => {
+    street = row else return true
+    after.streets.count_by(it => it.name, unicode.name_key(street.name)) <= 1
+  })
+
+  streets_differ and after.households.all_changes(before.households, (_, _, row) => {
+    address = row else return true
+    after.households.count_by(it => it.address, address.key()) <= 1
+  })
 }
 
 // ## For proofs

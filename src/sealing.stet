@@ -22,6 +22,10 @@ pub fn State.withdraw(edit self, resident: Resident, topic: Topic) {
 
 // If the resident was in this household before, the tips that they sent from it count again.
 pub fn State.move_in(edit self, resident_id: Str, household: Int, now: Moment) {
+  claim @homes.row(resident_id) == household and @homes.differs_only_at(old @homes, resident_id)
+  claim identical(@households, old @households)
+  claim if (old self).keeps_none_waiting() { @keeps_none_waiting() }
+
   @homes.put(resident_id, household)
   @stated_addresses.remove(resident_id)
   their_tips = @sealed.all_with_key(it => it.author, resident_id).keys()

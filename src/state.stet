@@ -10,6 +10,7 @@ part secrecy
 
 import calls
 import time
+import unicode
 import server/backend { Staff, User }
 import server/members
 import server/private_rows { Private }
@@ -62,12 +63,26 @@ OpenIndexes is store.Indexes<TipKey, OpenTip> {
   }
 }
 
+pub data StreetIndexes { name: store.Index<Text> }
+
+StreetIndexes is store.Indexes<Int, Street> {
+  fn add_keys(edit self, _id: Int, street: Street) {
+    @name.add_unique(unicode.name_key(street.name))
+  }
+}
+
+pub data HouseholdIndexes { address: store.Index<(Int, Text)> }
+
+HouseholdIndexes is store.Indexes<Int, Address> {
+  fn add_keys(edit self, _id: Int, address: Address) { @address.add_unique(address.key()) }
+}
+
 // Streets and households are numbered from 1, and never removed. An id from `tx.new_id()` would
 // tell the editor how many changes there had been in between, and so how many tips had been sent.
 pub type State {
   pub names: store.Table<Text, UserName> = store.Table(),  // by account id
-  pub streets: store.Table<Int, Street> = store.Table(),
-  pub households: store.Table<Int, Address> = store.Table(),
+  pub streets: store.Table<Int, Street, store.InMemory, StreetIndexes> = store.Table(),
+  pub households: store.Table<Int, Address, store.InMemory, HouseholdIndexes> = store.Table(),
   pub follow_ups: store.Table<TopicKey, FollowUp> = store.Table(),
 
   // By account id, the household that the editor has recorded, and any address that the resident

@@ -2,14 +2,16 @@
 // would notice if a rule were weakened or removed.
 
 import ./corroboration { Needed }
+import ./records { House }
 
 // Ann, Bo and Cy are in households 1, 2 and 3, and Al lives with Ann. Ann has a sealed tip that
 // needs one other.
 fn sample_state() -> State {
   var sample = State {}
   sample.streets.insert(1, Street { name: "Mill Lane" })
-  for index, resident in ["ann", "bo", "cy"] {
-    sample.households.insert(index + 1, Address { street: 1, house: "1" })
+  residents: [(Str, House)] = [("ann", "1a"), ("bo", "2"), ("cy", "3")]
+  for index, (resident, house) in residents {
+    sample.households.insert(index + 1, Address { street: 1, house })
     sample.homes.insert(resident, index + 1)
   }
 
@@ -68,6 +70,18 @@ test "only an editor records households" {
   expect broken("bo", other_role, db => db.homes.remove("ann")) == rule
   expect broken("ed", :editor, db => db.homes.put("bo", 4)) == rule
   expect broken("ed", :editor, db => db.households.put(4, Address { ..address, street: 2 })) == rule
+}
+
+test "one address is one household" {
+  rule = "one address is one household"
+  (anns, added_or_edited) = (Address { street: 1, house: "1 A" }, each(4, 2))
+  expect broken("ed", :editor, db => db.households.put(added_or_edited, anns)) == rule
+  expect broken("ed", :editor, db => db.households.put(1, anns)) == ""
+  expect broken("ed", :editor, db => db.streets.put(2, Street { name: "MILL LANE" })) == rule
+  expect broken("ed", :editor, db => {
+    db.streets.put(2, Street { name: "Oak Street" })
+    db.households.put(4, Address { ..anns, street: 2 })
+  }) == ""
 }
 
 test "only I can say where I live" {

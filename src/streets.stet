@@ -39,10 +39,8 @@ export mutation update(_: Staff, edit db: State, id: Int, change: Edit<Details>)
 fn free_name(db: State, id: Int, typed: Str) -> StreetName {
   name = StreetName.of(Text(unicode.trim(typed)))
     else fail calls.invalid("Enter a street name.", field: "name")
-  for row in db.streets.all() {
-    if row.key() != id and unicode.name_key(row.value().name) == unicode.name_key(name) {
-      fail calls.invalid("That street is already listed.", field: "name")
-    }
+  if db.streets.find(it => it.name, unicode.name_key(name)) is some((other, _)) and other != id {
+    fail calls.invalid("That street is already listed.", field: "name")
   }
 
   name
