@@ -10,6 +10,7 @@ import server/compression
 import server/config
 import server/earlier_pages
 import server/http
+import server/members
 import server/private_rows
 import server/saved_state
 import ./people
@@ -31,6 +32,12 @@ claim never uses private_rows.read_as except [
 claim never uses private_rows.Private.new except [state.State.save_tip]
 claim never uses state.State.save_tip except [tips.send, tips.change]
 claim never uses state.State.withdraw except [tips.withdraw]
+
+// Each of these claims to take the person out of their household.
+claim never uses members.set_role except [people.set_role, people.Invitation.save]
+claim never uses members.disable except [people.set_disabled]
+claim never uses members.withdraw_invitation except [people.withdraw]
+claim never uses members.remove_account except [people.withdraw]
 
 fn main() {
   system.private_file_modes()  // so that this machine's other users can't read what it saves

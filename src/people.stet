@@ -69,6 +69,10 @@ data Invitation { name: UserName, email: Text, role: Role }
 
 Invitation is backend.Change {
   fn save(self, staff: Staff, edit db: State, edit tx: Tx) {
+    claim if succeeds and @role is not :resident {
+      every members.set_role(_, id, _, _, _) returned _ { db.homes.row(id) is none }
+    }
+
     member = password_reset.invite(edit tx, @email, members.as_staff(staff), database)
     members.set_role(edit tx, member.id, @role.rank(), members.as_staff(staff), database)
     db.names.put(member.id, @name)
@@ -78,12 +82,16 @@ Invitation is backend.Change {
 
 // Removes someone who hasn't accepted, which ends their link and frees their address.
 export mutation withdraw(staff: Staff, edit db: State, edit tx: Tx, id: Text) {
+  claim if succeeds { db.homes.row(id) is none }
+
   members.withdraw_invitation(edit tx, id, members.as_staff(staff), database)
   db.names.remove(id)
   db.move_out(id)
 }
 
 export mutation set_role(staff: Staff, edit db: State, edit tx: Tx, id: Text, role: Role) {
+  claim if succeeds and role is not :resident { db.homes.row(id) is none }
+
   members.set_role(edit tx, id, role.rank(), members.as_staff(staff), database)
   if role is not :resident { db.move_out(id) }
 }
@@ -96,6 +104,8 @@ export mutation set_disabled(
   id: Text,
   is_disabled: Bool,
 ) {
+  claim if succeeds and is_disabled { db.homes.row(id) is none }
+
   if is_disabled {
     members.disable(edit tx, id, members.as_staff(staff), database)
     db.move_out(id)

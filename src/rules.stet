@@ -34,6 +34,18 @@ pub State is saved_state.Stored {
       tx.keeps_rule("only an editor records households", editor_keeps_households(before, after, by))
     proved require kept_households
 
+    kept_residents = tx.keeps_rule(
+      "nobody who is hired or disabled is recorded in a household",
+      only_residents_move_in(before, after, tx.members),
+    )
+    proved require kept_residents
+
+    // A proof can't see what a change does to accounts, so people.stet has claims for this instead.
+    tx.guard_rule(
+      "whoever is hired or disabled leaves their household",
+      only_residents_stay(after, tx.members, by),
+    )
+
     kept_addresses =
       tx.keeps_rule("only I can say where I live", addresses_are_own(before, after, by))
     proved require kept_addresses
@@ -113,6 +125,30 @@ fn editor_keeps_households(before: State, after: State, by: Actor) -> Bool {
   })
 
   keeps_addresses and keeps_homes
+}
+
+fn only_residents_move_in(before: State, after: State, accounts: members.Members) -> Bool {
+  after.homes.all_changes(
+    before.homes,
+    (id, _, home) => home is none or may_have_home(accounts, id),
+  )
+}
+
+// Nothing lists the accounts that a change has disabled, so this looks at all that it could have.
+// For an editor that's everyone's, and for anyone else just their own.
+fn only_residents_stay(after: State, accounts: members.Members, by: Actor) -> Bool {
+  housed = if by.is_editor() {
+    after.homes.all().keys()
+  } else {
+    [by.id].filter(id => after.homes.has(id))
+  }
+
+  housed.all(id => may_have_home(accounts, id))
+}
+
+fn may_have_home(accounts: members.Members, id: Str) -> Bool {
+  member = accounts.get(id) else return true
+  member.role < Role.reporter.rank() and not member.disabled
 }
 
 fn addresses_are_own(before: State, after: State, by: Actor) -> Bool {

@@ -84,6 +84,36 @@ test "one address is one household" {
   }) == ""
 }
 
+type Departure = stays | is_hired | is_disabled
+
+// Returns the rule that's broken if an editor's change does that to Di's account, and leaves her in
+// a household.
+fn broken_by(departure: Departure, was_recorded: Bool) -> Text {
+  var before = sample_state(), tx = saved_state.fake_tx("ed", Moment.epoch(), Role.editor.rank())
+  di = members.add_account(edit tx, "di@example.com", members.no_password(), database).id
+  match departure {
+    :stays => {}
+    :is_hired =>
+      members.set_role(edit tx, di, Role.reporter.rank(), members.allowed_by_app(), database)
+    :is_disabled => members.disable(edit tx, di, members.allowed_by_app(), database)
+  }
+
+  if was_recorded { before.homes.put(di, 1) }
+  var after = copy before
+  after.homes.put(di, 1)
+  saved_state.run_rules(before, after, edit tx)
+  if tx.broken_rule is some(rule) { "{rule}" } else { "" }
+}
+
+test "nobody who is hired or disabled has a household" {
+  departure: Departure = each(:is_hired, :is_disabled)
+  expect broken_by(:stays, was_recorded: each(false, true)) == ""
+  expect broken_by(departure, was_recorded: false)
+    == "nobody who is hired or disabled is recorded in a household"
+  expect broken_by(departure, was_recorded: true)
+    == "whoever is hired or disabled leaves their household"
+}
+
 test "only I can say where I live" {
   rule = "only I can say where I live"
   address = Address { street: 1, house: "9" }
