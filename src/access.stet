@@ -35,8 +35,22 @@ pub fn State.own_sealed_tip(self, resident: Resident, topic: Topic) -> Tip? {
 }
 
 pub fn State.own_sealed_tips(self, resident: Resident) -> List<(Topic, Tip)> {
-  rows = @sealed.all_with_key(it => it.author, resident.id).to_list()
-  rows.filter_map(((key, stored)) => some((key.0.topic(), try read_own(resident, stored))))
+  read_all_own(resident, @own_sealed_keys(resident).map(key => (key, @sealed.get(key))))
+}
+
+fn read_all_own(resident: Resident, rows: [(TipKey, Private<Tip>?)]) -> List<(Topic, Tip)> {
+  rows.filter_map(((key, stored)) => some((key.0.topic(), try read_own(resident, indexed(stored)))))
+}
+
+// These claims leave no way for the list, or its order, to depend on anyone else's tips.
+fn State.own_sealed_keys(self, resident: Resident) -> List<TipKey> {
+  claim every key: TipKey {
+    result.has(key) == (key.1 == resident.id and @sealed.row(key) is not none)
+  }
+
+  claim result.strictly_sorted((a, b) => a < b)
+
+  @sealed.all_with_key(it => it.author, resident.id).keys().sorted()
 }
 
 // This is the only way for a query to look inside a sealed tip.

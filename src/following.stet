@@ -24,21 +24,18 @@ pub data OwnTip {
 // Gives the newest first.
 export query mine(user: User, db: State) -> List<OwnTip> {
   resident = as_resident(user)
-  var found = List<OwnTip>()
-  for (topic, tip) in db.own_sealed_tips(resident) {
+  sealed = db.own_sealed_tips(resident).map(((topic, tip)) => {
     counts = db.homes.get(resident.id) == tip.household
-    found.push(describe(db, topic, tip, if counts { :sealed } else { :on_hold }))
-  }
+    describe(db, topic, tip, if counts { :sealed } else { :on_hold })
+  })
 
-  for (topic, open) in db.own_open_tips(resident) {
-    found.push(OwnTip {
-      ..describe(db, topic, open.tip, :open),
-      opened_at: open.opened_at,
-      update: follow_ups.latest(db, topic),
-    })
-  }
+  opened = db.own_open_tips(resident).map(((topic, open)) => OwnTip {
+    ..describe(db, topic, open.tip, :open),
+    opened_at: open.opened_at,
+    update: follow_ups.latest(db, topic),
+  })
 
-  found.sorted_by(tip => tip.sent.sent_at).reversed()
+  (sealed + opened).sorted_by(tip => tip.sent.sent_at).reversed()
 }
 
 fn describe(db: State, topic: Topic, tip: Tip, stage: Stage) -> OwnTip {

@@ -40,9 +40,13 @@ pub data Person {
   may_change: Bool,
 }
 
+// secrecy.stet's proof is about `described`, so put any new logic there.
 export query list(staff: Staff) -> List<Person> {
-  db = database.state()
-  database.members().list().items.map(member => Person {
+  described(staff, database.state(), database.members().list().items)
+}
+
+pub fn described(staff: Staff, db: State, accounts: [members.Member]) -> List<Person> {
+  accounts.map(member => Person {
     id: member.id,
     name: account.name_of(db, member.id),
     email: member.name,

@@ -1,5 +1,5 @@
-// Proves that the newsroom's screens don't depend on the sealed tips. Each function here asks a
-// query, swaps every sealed tip for any others or for none, and asks again. Nothing calls them.
+// Proves that what others are sent doesn't depend on a sealed tip. Each `pub` function here makes a
+// call, swaps the sealed tips for any others or for none, and makes it again. Nothing calls them.
 part of state
 
 type Outcome<T, E> = replied(T) | refused(E)
@@ -9,6 +9,60 @@ fn outcome<T, E>(ask: fn() -> T fails E) -> Outcome<T, E> {
   :replied(ask() catch failure { return :refused(failure) })
 }
 
+fn reads_alike<T: Owned, E: Owned>(
+  edit db: State,
+  take others: SealedTips,
+  ask: fn(State) -> T fails E,
+) -> ProofOnly<Bool> {
+  first = outcome(() => ask(db))
+  db.sealed = others
+  second = outcome(() => ask(db))
+  proof_only(identical(first, second))
+}
+
+// For a mutation that edits sealed tips, and so saves something different in each world.
+fn replies_alike<T: Owned, E: Owned>(
+  edit db: State,
+  take others: SealedTips,
+  save: fn(edit State) -> T fails E,
+) -> ProofOnly<Bool> {
+  var other = db.with_sealed(others)
+  first = outcome(() => save(edit db))
+
+  // allow(lost-edit): the second world is only there to be compared
+  second = outcome(() => save(edit other))
+  proof_only(identical(first, second))
+}
+
+fn State.with_sealed(self, take others: SealedTips) -> State {
+  var other = copy self
+  other.sealed = others
+  other
+}
+
+// The mutation also saves the same, so it can't copy a secret to where a query would show it.
+fn writes_alike<T: Owned, E: Owned>(
+  edit db: State,
+  take others: SealedTips,
+  save: fn(edit State) -> T fails E,
+) -> ProofOnly<Bool> {
+  var other = copy db
+
+  // allow(lost-edit): the second world is only there to be compared
+  other.sealed = others
+  first = outcome(() => save(edit db))
+  second = outcome(() => save(edit other))
+  proof_only(identical(first, second) and identical(other, State { ..db, sealed: other.sealed }))
+}
+
+spec fn agree_on_own_tips(one: SealedTips, other: SealedTips, user: User) -> Bool {
+  every topic: TopicKey {
+    identical(one.row((topic, user.id)), other.row((topic, user.id)))
+  }
+}
+
+// ## Queries
+
 pub fn incident_list_ignores_sealed_tips(
   edit db: State,
   take others: SealedTips,
@@ -16,10 +70,7 @@ pub fn incident_list_ignores_sealed_tips(
 ) -> ProofOnly<Bool> fails nothing {
   claim result
 
-  before = outcome(() => incidents.list(user, db))
-  db.sealed = others
-  after = outcome(() => incidents.list(user, db))
-  proof_only(identical(before, after))
+  reads_alike(edit db, others, world => incidents.list(user, world))
 }
 
 pub fn incident_ignores_sealed_tips(
@@ -30,34 +81,164 @@ pub fn incident_ignores_sealed_tips(
 ) -> ProofOnly<Bool> fails nothing {
   claim result
 
-  before = outcome(() => incidents.one(user, db, topic))
-  db.sealed = others
-  after = outcome(() => incidents.one(user, db, topic))
-  proof_only(identical(before, after))
+  reads_alike(edit db, others, world => incidents.one(user, world, topic))
 }
 
 pub fn editors_records_ignore_sealed_tips(
   edit db: State,
   take others: SealedTips,
-  user: User,
   editor: Staff,
+  accounts: [members.Member],
 ) -> ProofOnly<Bool> fails nothing {
   claim result
 
-  before = outcome(
-    () => (
-      streets.list(user, db),
-      households.list(editor, db),
-      households.waiting_count(editor, db),
-    )
+  reads_alike(
+    edit db,
+    others,
+    world => (
+      households.list(editor, world),
+      households.waiting_count(editor, world),
+      people.described(editor, world, accounts),
+    ),
   )
-  db.sealed = others
-  after = outcome(
-    () => (
-      streets.list(user, db),
-      households.list(editor, db),
-      households.waiting_count(editor, db),
-    )
+}
+
+pub fn everyones_screens_ignore_sealed_tips(
+  edit db: State,
+  take others: SealedTips,
+  user: User,
+) -> ProofOnly<Bool> fails nothing {
+  claim result
+
+  reads_alike(
+    edit db,
+    others,
+    world => (
+      streets.list(user, world),
+      account.me(user, world),
+      outcome(() => home.mine(user, world)),
+    ),
   )
-  proof_only(identical(before, after))
+}
+
+// A neighbor or a housemate sees the same, whatever sealed tips everyone else has.
+pub fn own_tips_ignore_others_sealed_tips(
+  edit db: State,
+  take others: SealedTips,
+  user: User,
+) -> ProofOnly<Bool> fails nothing {
+  proved require agree_on_own_tips(db.sealed, others, user)
+  claim result
+
+  var other = copy db
+
+  // allow(lost-edit): the second world is only there to be compared
+  other.sealed = copy others
+  if outcome(() => as_resident(user)) is :replied(resident) {
+    (first, second) = (db.own_sealed_keys(resident), other.own_sealed_keys(resident))
+    proof same_members_sorted(first, second, (a, b) => a < b)
+    (mine, mine_again) = (db.own_sealed_tips(resident), other.own_sealed_tips(resident))
+    prove identical(mine, mine_again)
+  }
+
+  reads_alike(edit db, others, world => following.mine(user, world))
+}
+
+// ## Mutations
+
+pub fn following_up_ignores_sealed_tips(
+  edit db: State,
+  take others: SealedTips,
+  user: User,
+  edit tx: Tx,
+  topic: Topic,
+  change: Edit<follow_ups.Details>,
+) -> ProofOnly<Bool> fails nothing {
+  claim result
+
+  writes_alike(edit db, others, world => follow_ups.save(user, edit world, edit tx, topic, change))
+}
+
+pub fn editors_changes_ignore_sealed_tips(
+  edit db: State,
+  take others: SealedTips,
+  editor: Staff,
+  call: EditorsCall,
+) -> ProofOnly<Bool> fails nothing {
+  claim result
+
+  match call {
+    :add_street(name) =>
+      writes_alike(edit db, others, world => streets.add(editor, edit world, name))
+    :update_street(id, change) =>
+      writes_alike(edit db, others, world => streets.update(editor, edit world, id, change))
+    :take_out(seen) =>
+      writes_alike(edit db, others, world => households.take_out(editor, edit world, seen))
+    :decline(id, seen) =>
+      writes_alike(edit db, others, world => households.decline(editor, edit world, id, seen))
+    :correct(id, change) =>
+      writes_alike(edit db, others, world => households.correct(editor, edit world, id, change))
+  }
+}
+
+pub type EditorsCall =
+  | add_street(streets.StreetName)
+  | update_street(Int, Edit<streets.Details>)
+  | take_out(Seen<households.Placement>)
+  | decline(Text, Seen<households.Address?>)
+  | correct(Int, Edit<households.Address>)
+
+pub fn stating_an_address_ignores_sealed_tips(
+  edit db: State,
+  take others: SealedTips,
+  user: User,
+  address: households.Address,
+) -> ProofOnly<Bool> fails nothing {
+  claim result
+
+  writes_alike(edit db, others, world => home.state_address(user, edit world, address))
+}
+
+// This is only about the reply. Recording someone can open tips (NOTES.md, question 3).
+pub fn recording_ignores_sealed_tips(
+  edit db: State,
+  take others: SealedTips,
+  editor: Staff,
+  edit tx: Tx,
+  seen: Seen<households.Placement>,
+  address: households.Address,
+) -> ProofOnly<Bool> fails nothing {
+  claim result
+
+  replies_alike(
+    edit db,
+    others,
+    world => households.record(editor, edit world, edit tx, seen, address),
+  )
+}
+
+pub type WritersCall =
+  | send(tips.Details, Topic)
+  | change(Topic, Edit<tips.Details>)
+  | withdraw(Seen<tips.Sent>)
+
+// So is this. The writer's tip may then open along with others, as it's meant to.
+pub fn writing_ignores_others_sealed_tips(
+  edit db: State,
+  take others: SealedTips,
+  user: User,
+  edit tx: Tx,
+  call: WritersCall,
+) -> ProofOnly<Bool> fails nothing {
+  proved require agree_on_own_tips(db.sealed, others, user)
+  claim result
+
+  match call {
+    :send(details, topic) =>
+      replies_alike(edit db, others, world => tips.send(user, edit world, edit tx, details, topic))
+    :change(topic, edited) =>
+      replies_alike(edit db, others, world => tips.change(user, edit world, edit tx, topic, edited))
+    :withdraw(seen) =>
+      replies_alike(edit db, others, world => tips.withdraw(user, edit world, seen))
+  }
 }

@@ -8,10 +8,10 @@ part rules
 part sealing
 part secrecy
 
-import calls
+import calls { Edit, Seen }
 import time
 import unicode
-import server/backend { Staff, User }
+import server/backend { Staff, Tx, User }
 import server/members
 import server/private_rows { Private }
 import server/saved_state
@@ -19,7 +19,13 @@ import server/store
 import ../share/topics { Problem, Topic }
 import ./corroboration
 import ./corroboration { Voice }
+import ./account
+import ./follow_ups
+import ./following
+import ./home
 import ./households
+import ./people
+import ./tips
 import ./incidents
 import ./records { Address, FollowUp, OpenTip, Street, Tip, UserName }
 import ./roles
