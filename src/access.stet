@@ -94,14 +94,34 @@ pub data Quote { words: Text, contact: Text?, opened_at: Moment }
 // who gave their name would give away their housemates.
 pub data Testimony { quotes: List<Quote>, household_count: Int }
 
-pub fn State.open_topics(self, _journalist: Journalist) -> List<Topic> {
-  Set.of(@opened.all().keys().map(key => key.0)).keys().map(key => key.topic())
+pub fn State.testimonies(self, journalist: Journalist) -> List<(Topic, Testimony)> {
+  @open_topic_keys().map(key => key.topic()).map(topic => (topic, @testimony(journalist, topic)))
+}
+
+// These claims leave no way for the list, or its order, to depend on who wrote.
+fn State.open_topic_keys(self) -> List<TopicKey> {
+  claim every topic: TopicKey { result.has(topic) == has_open_tips(self, topic) }
+  claim result.strictly_sorted((a, b) => a < b)
+
+  keys = @opened.all().keys()
+  prove every key in keys { has_open_tips(self, key.0) } by {
+    prove @opened.row((key.0, key.1)) is not none
+  }
+
+  topics = Set.of(keys.map(key => key.0)).keys()
+  prove every topic in topics { has_open_tips(self, topic) }
+  prove every topic: TopicKey {
+    if has_open_tips(self, topic) { topics.has(topic) }
+  }
+
+  prove topics.all_distinct(topic => topic)
+  topics.sorted()
 }
 
 pub fn State.testimony(self, _journalist: Journalist, topic: Topic) -> Testimony {
   tips = open_tips_on(@opened, topic)
   Testimony {
-    quotes: tips.sorted_by(open => open.tip.sent_at).map(quote),
+    quotes: tips.map(unsigned).sorted().map(quote),
     household_count: Set.of(tips.map(open => open.tip.household)).size,
   }
 }
@@ -110,7 +130,17 @@ fn open_tips_on(opened: OpenTips, topic: Topic) -> List<OpenTip> {
   opened.all_with_key(it => it.topic, TopicKey(topic)).values()
 }
 
-fn quote(open: OpenTip) -> Quote {
-  contact: Text? = if open.tip.contact.is_blank() { none } else { open.tip.contact }
-  Quote { words: open.tip.words, contact, opened_at: open.opened_at }
+// An open tip without its writer or its household. These sort by every field, since a tie would
+// leave them in the table's order, which is that of their writers' ids.
+data Unsigned { sent_at: Moment, words: Text, contact: Text, opened_at: Moment }
+Unsigned is Ordered
+
+fn unsigned(open: OpenTip) -> Unsigned {
+  Tip { sent_at, words, contact, .. } = open.tip
+  Unsigned { sent_at, words, contact, opened_at: open.opened_at }
+}
+
+fn quote(tip: Unsigned) -> Quote {
+  contact: Text? = if tip.contact.is_blank() { none } else { tip.contact }
+  Quote { words: tip.words, contact, opened_at: tip.opened_at }
 }

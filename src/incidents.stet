@@ -22,9 +22,8 @@ pub data Incident { summary: Summary, quotes: List<Quote> }
 
 // Gives the most recently opened first.
 export query list(user: User, db: State) -> List<Summary> {
-  journalist = as_journalist(user)
-  summaries = db.open_topics(journalist)
-    .map(topic => { summarize(db, topic, db.testimony(journalist, topic)) })
+  summaries =
+    db.testimonies(as_journalist(user)).map(((topic, testimony)) => summarize(db, topic, testimony))
 
   summaries.sorted_by(summary => summary.last_opened_at).reversed()
 }

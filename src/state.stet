@@ -1,8 +1,9 @@
 // What the server saves. Rows are held in memory, and each change is synced to a log on disk before
 // the reply is sent. access.stet says who may see and do what, and rules.stet has the rules that
-// every change follows. sealing.stet and counting.stet open tips, and secrecy.stet proves what the
-// newsroom can't learn.
+// every change follows. sealing.stet and counting.stet open tips, and secrecy.stet and
+// anonymity.stet prove what others can't learn.
 part access
+part anonymity
 part counting
 part rules
 part sealing

@@ -1,0 +1,113 @@
+// Proves that the newsroom's screens don't depend on who wrote an open tip, or from where. Each
+// `pub` function asks a query in two worlds. Nothing calls them.
+part of state
+
+// The worlds have the same words, saved at the same times, from as many households. They may differ
+// in who wrote which, which came from one household, and who lives where.
+spec fn look_alike(one: [OpenTip], other: [OpenTip]) -> Bool {
+  is_permutation(one.map(visible_part), other.map(visible_part))
+    and Set.of(one.map(open => open.tip.household)).size
+      == Set.of(other.map(open => open.tip.household)).size
+}
+
+spec fn visible_part(open: OpenTip) -> Unsigned {
+  Unsigned {
+    sent_at: open.tip.sent_at,
+    words: open.tip.words,
+    contact: open.tip.contact,
+    opened_at: open.opened_at,
+  }
+}
+
+spec fn share_newsroom_records(one: State, other: State) -> Bool {
+  identical(
+    (one.names, one.streets, one.follow_ups),
+    (other.names, other.streets, other.follow_ups),
+  )
+}
+
+spec fn has_open_tips(db: State, topic: TopicKey) -> Bool {
+  any author: Text { db.opened.row((topic, author)) is not none }
+}
+
+pub fn incident_ignores_writers(
+  one: State,
+  other: State,
+  user: User,
+  topic: Topic,
+) -> ProofOnly<Bool> fails nothing {
+  claim result
+
+  compared = compare_testimony(one, other, Journalist { id: user.id }, topic)
+  replies = (
+    outcome(() => incidents.one(user, one, topic)),
+    outcome(() => incidents.one(user, other, topic)),
+  )
+  proof_only(
+    if share_newsroom_records(one, other) and look_alike(compared.rows.0, compared.rows.1) {
+      identical(replies.0, replies.1)
+    }
+  )
+}
+
+pub fn incident_list_ignores_writers(one: State, other: State, user: User) -> ProofOnly<Bool>
+    fails nothing {
+  proved require share_newsroom_records(one, other)
+  proved require every topic: TopicKey { has_open_tips(one, topic) == has_open_tips(other, topic) }
+  claim result
+
+  journalist = Journalist { id: user.id }
+  (keys, other_keys) = (one.open_topic_keys(), other.open_topic_keys())
+  proof same_members_sorted(keys, other_keys, (a, b) => a < b)
+  topics = keys.map(key => key.topic())
+  compared = topics.map(topic => compare_testimony(one, other, journalist, topic))
+  (first, second) = (one.testimonies(journalist), other.testimonies(journalist))
+  prove if compared.all(it => look_alike(it.rows.0, it.rows.1)) { identical(first, second) }
+  replies = (outcome(() => incidents.list(user, one)), outcome(() => incidents.list(user, other)))
+  proof_only(
+    if compared.all(it => look_alike(it.rows.0, it.rows.1)) { identical(replies.0, replies.1) }
+  )
+}
+
+// ## Steps
+
+// One topic, in each of the two worlds.
+data Compared { rows: (List<OpenTip>, List<OpenTip>), testimony: (Testimony, Testimony) }
+
+fn compare_testimony(one: State, other: State, journalist: Journalist, topic: Topic) -> Compared {
+  claim if look_alike(result.rows.0, result.rows.1) {
+    identical(result.testimony.0, result.testimony.1)
+  }
+
+  (first, second) = (rows_on(one, topic), rows_on(other, topic))
+  (a, b) = (first.map(unsigned).sorted(), second.map(unsigned).sorted())
+  prove if look_alike(first, second) { identical(a, b) } by { sort_alike(first, second, a, b) }
+  Compared {
+    rows: (first, second),
+    testimony: (one.testimony(journalist, topic), other.testimony(journalist, topic)),
+  }
+}
+
+// This doesn't call `open_tips_on`, or a slip there would change the rule along with the code.
+fn rows_on(db: State, topic: Topic) -> List<OpenTip> {
+  db.opened.all_with_key(it => it.topic, TopicKey(topic)).values()
+}
+
+proof fn sort_alike(
+  one: [OpenTip],
+  other: [OpenTip],
+  sorted_one: [Unsigned],
+  sorted_other: [Unsigned],
+) {
+  require look_alike(one, other)
+  require is_permutation(sorted_one, one.map(unsigned)) and sorted_one.sorted((a, b) => a < b)
+  require is_permutation(sorted_other, other.map(unsigned)) and sorted_other.sorted((a, b) => a < b)
+  claim identical(sorted_one, sorted_other)
+
+  prove identical(one.map(unsigned), one.map(visible_part))
+  prove identical(other.map(unsigned), other.map(visible_part))
+
+  permutation_transitive(sorted_one, one.map(unsigned), other.map(unsigned))
+  permutation_transitive(sorted_one, other.map(unsigned), sorted_other)
+  permutation_sorted(sorted_one, sorted_other, (a, b) => a < b)
+}
