@@ -31,10 +31,11 @@
 - A resident asks for 1 to 50 other households, and can write about any listed street.
 - A resident has one tip for each problem, street and week. Withdrawing it erases it, and they can then send another.
 - A street is never deleted. The editor can close it to new tips, and the tips that it already has carry on.
-- Two streets can't have the same name, nor two households the same address, whatever their capitals. Spaces in a house number don't count either.
+- Two streets can't have the same name, nor two households the same address, whatever their capitals. Spaces in a house number don't count either, even no-break or invisible ones.
 - Correcting a household's address leaves its tips as they are.
 - Someone who is disabled, or joins the newsroom, is taken out of their household, which puts their sealed tips on hold. Recording someone in their old household again takes their tips off hold.
 - Someone in the newsroom can't see the tips that they sent as a resident, apart from open ones in their incidents.
 - An incident counts the households that its tips were sent from, even if their writers have since moved.
+- An incident lists its tips in the order that they opened, and those that opened together in the order of their words. The order that they were sent in could show which came from one household.
 - A tip's words can have 2,000 characters. What's typed in a tip isn't kept on the device, so a reload loses it.
 - No mail is sent about a tip, since whoever reads the paper's outgoing mail would learn who wrote.

@@ -90,8 +90,9 @@ pub fn State.open_company(self, topic: Topic, own_tip: Tip) -> Int {
 // was sent are left out, since an editor could put a name to any of them.
 pub data Quote { words: Text, contact: Text?, opened_at: Moment }
 
-// The quotes are in the order that they were sent. They aren't grouped by household, or a writer
-// who gave their name would give away their housemates.
+// The quotes are in the order that they opened, and then of their words. Grouping them by household
+// would let a writer who gave their name give away their housemates. So would the order that they
+// were sent in: if three tips from two households open together, the first two are from one.
 pub data Testimony { quotes: List<Quote>, household_count: Int }
 
 pub fn State.testimonies(self, journalist: Journalist) -> List<(Topic, Testimony)> {
@@ -132,12 +133,11 @@ fn open_tips_on(opened: OpenTips, topic: Topic) -> List<OpenTip> {
 
 // An open tip without its writer or its household. These sort by every field, since a tie would
 // leave them in the table's order, which is that of their writers' ids.
-data Unsigned { sent_at: Moment, words: Text, contact: Text, opened_at: Moment }
+data Unsigned { opened_at: Moment, words: Text, contact: Text }
 Unsigned is Ordered
 
 fn unsigned(open: OpenTip) -> Unsigned {
-  Tip { sent_at, words, contact, .. } = open.tip
-  Unsigned { sent_at, words, contact, opened_at: open.opened_at }
+  Unsigned { opened_at: open.opened_at, words: open.tip.words, contact: open.tip.contact }
 }
 
 fn quote(tip: Unsigned) -> Quote {

@@ -2,8 +2,8 @@
 // `pub` function asks a query in two worlds. Nothing calls them.
 part of state
 
-// The worlds have the same words, saved at the same times, from as many households. They may differ
-// in who wrote which, which came from one household, and who lives where.
+// The worlds have the same words, opened at the same times, from as many households. They may
+// differ in who wrote which and when, which came from one household, and who lives where.
 spec fn look_alike(one: [OpenTip], other: [OpenTip]) -> Bool {
   is_permutation(one.map(visible_part), other.map(visible_part))
     and Set.of(one.map(open => open.tip.household)).size
@@ -11,12 +11,7 @@ spec fn look_alike(one: [OpenTip], other: [OpenTip]) -> Bool {
 }
 
 spec fn visible_part(open: OpenTip) -> Unsigned {
-  Unsigned {
-    sent_at: open.tip.sent_at,
-    words: open.tip.words,
-    contact: open.tip.contact,
-    opened_at: open.opened_at,
-  }
+  Unsigned { opened_at: open.opened_at, words: open.tip.words, contact: open.tip.contact }
 }
 
 spec fn share_newsroom_records(one: State, other: State) -> Bool {

@@ -86,10 +86,12 @@ test "an incident's screen has the words, and the street's other incidents" with
     tab = busy_town().open_tab("/incidents/1/2027-03-01/no_water")
     expect tab.texts(css("h1")) == ["Dry taps on Mill Lane"]
     expect tab.texts(css(".summary")) == ["Mar 1 – Mar 7, 2027 · 4 tips from 3 households"]
+
+    // Al's and Bo's opened together, and then Ann's and Cy's.
     expect tab.texts(css(".words")) == [
-      "Not a drop since Monday. We carry buckets from my sister's.",
-      "Only a trickle at night.",
       "I couldn't wash before work.",
+      "Only a trickle at night.",
+      "Not a drop since Monday. We carry buckets from my sister's.",
       "The water company hung up on me.",
     ]
     expect tab.texts(css(".contact"))[..2] == ["Gave no way to reach them", "Bo, 555-0101"]

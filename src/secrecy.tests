@@ -1,12 +1,13 @@
 // Each test plays a scene twice, changing only a secret. The outsiders then call every route, and
 // the test fails if any of them is sent something different.
 import calls { Edit, Seen }
-import server/scenarios { anonymous }
+import server/scenarios { anonymous, Reply, TestClient, wait }
 import server/two_worlds
 import ./follow_ups { following_up }
 import ./households { recording }
 import ./main { play }
 import ./people { id_of, invited }
+import ./records { Words }
 import ./town { changing, dry_taps, mill_lane, resident, sending, set_up_town, withdrawing }
 
 with scenarios
@@ -78,4 +79,36 @@ test "the newsroom can't tell whether Ann or Cy wrote an open tip" {
     _ = rae.send(Server.incidents.one(dry_taps()))
     editor.send(recording(id_of(editor, "ann"), mill_lane, "2", seen: 1))
   })
+}
+
+// Three tips from two households open at the third only if the first two are from housemates. So
+// the order in which they were sent would give those two away.
+test "the newsroom can't tell which two of three tips came from one household" {
+  set_time_limit(5m)
+  two_worlds.run(play, worlds => {
+    (editor, (rae, _)) = (set_up_town(), invited("rae", :reporter))
+    writers = [
+      resident(editor, "ann", "1"),
+      resident(editor, "al", "1"),
+      resident(editor, "bo", "2"),
+    ]
+    _ = worlds.secretly_either(
+      owner: writers[0],
+      outsiders: [editor, rae],
+      () => send_in_turn(writers, ["Dry.", "Not a drop.", "Still dry."]),
+      () => send_in_turn(writers, ["Still dry.", "Dry.", "Not a drop."]),
+    )
+    _ = rae.send(following_up(dry_taps(), "On it"))
+    expect rae.send(Server.incidents.one(dry_taps())).quotes.size == 3
+  })
+}
+
+// Returns the last reply.
+fn send_in_turn(writers: [TestClient], words: [Words]) -> Reply {
+  replies = List.filled_by(writers.size, i => {
+    wait(1m)
+    writers[i].post_call(sending(needs: 1, words: words[i]))
+  })
+
+  copy replies[replies.size - 1]
 }
