@@ -8,7 +8,7 @@ import ./home
 import ./households { recording }
 import ./main { play }
 import ./people { id_of, invited }
-import ./town { changing, dry_taps, resident, sending, withdrawing }
+import ./town { changing, day, dry_taps, resident, sending, set_up_town, try_edits, withdrawing }
 
 // This fails if a user can see or change what's another's, or use what's only for staff. It finds
 // each export by itself. What the app is meant to share is listed here.
@@ -28,13 +28,15 @@ test "each route keeps users apart" with scenarios {
 test "only an editor can tell what a member's email address is" with scenarios {
   set_time_limit(5m)
   two_worlds.run(play, worlds => {
-    (editor, (bo, _)) = (signed_in("editor"), invited("bo"))
+    editor = set_up_town()
+    bo = resident(editor, "bo", "2")
     _ = worlds.secretly_either(
       owner: editor,
       outsiders: [bo, anonymous()],
       () => editor.post_call(Server.people.invite("Ann", "ann@example.com", :resident)),
       () => editor.post_call(Server.people.invite("Ann", "amy@example.com", :resident)),
     )
+    try_edits(editor, bo, [bo, anonymous()])
   })
 }
 
@@ -60,27 +62,42 @@ fn set_up_users(name: Str) -> Customer {
   }
 }
 
-// Leaves the user with a street and a household of their own, a sealed tip and an open one.
+// Leaves the user with a street and a household of their own, and with a sealed tip and an open one
+// about each problem.
 fn use_each_feature(editor: TestClient, user: TestClient, name: Str) {
   listed = streets.Details { name: "Street {name[0]}", is_closed: false }
   street = editor.send(Server.streets.add(listed.name))
+
+  // The test copies a route's first call. This one is undone, so that it would work again.
+  spare_id = invited("spare-{name}").1
+  editor.send(recording(spare_id, street, "{name} barn"))
+  for is_disabled in [true, false] {
+    editor.send(Server.people.set_disabled(spare_id, is_disabled))
+  }
+
+  editor.send(recording(id_of(editor, name), street, "{name} cottage"))
+
+  neighbor = resident(editor, "near-{name}", "{name} mill")
+  for problem in Problem.all {
+    incident = Topic { street, week: day("2027-02-22"), problem }
+    for writer in [copy user, copy neighbor] { writer.send(sending(incident, needs: 1)) }
+    _ = editor.send(Server.incidents.one(incident))
+
+    user.send(sending(Topic { ..dry_taps(), street, problem }, needs: 1, words: "{name}'s trouble"))
+    _ = user.send(changing(user, needs: 2))
+  }
+
+  user.send(sending(Topic { ..dry_taps(), street, week: day("2027-02-15") }, needs: 1))
+  user.send(withdrawing(user))
+
+  user.send(Server.home.state_address(households.Address { street, house: "{name} lodge" }))
+
+  // These only work once. They come last, so that the test can have the others try them first.
+  _ = editor.send(
+    following_up(Topic { street, week: day("2027-02-22"), problem: :power_cut }, "On it")
+  )
   _ = editor.send(Server.streets.update(street, Edit.of(listed, streets.Details {
     ..listed,
     name: "Road {name[0]}",
   })))
-
-  editor.send(recording(id_of(editor, name), street, "{name} cottage"))
-  user.send(Server.home.state_address(households.Address { street, house: "{name} lodge" }))
-
-  power_cut = Topic { ..dry_taps(), street, problem: :power_cut }
-  neighbor = resident(editor, "near-{name}", "{name} mill")
-  for writer in [copy user, neighbor] { writer.send(sending(power_cut, needs: 1)) }
-  _ = editor.send(Server.incidents.one(power_cut))
-  _ = editor.send(following_up(power_cut, "On it"))
-
-  sealed_tip = sending(Topic { ..dry_taps(), street }, needs: 1, words: "{name}'s taps are dry")
-  user.send(sealed_tip)
-  user.send(withdrawing(user))
-  user.send(sealed_tip)
-  _ = user.send(changing(user, needs: 2))
 }

@@ -8,7 +8,11 @@ import ./households { recording }
 import ./main { play }
 import ./people { id_of, invited }
 import ./records { Words }
-import ./town { changing, dry_taps, mill_lane, resident, sending, set_up_town, withdrawing }
+import ./tips { Details }
+import ./town {
+  newest_tip, stages, changing, dry_taps, mill_lane, resident, sending, set_up_town, try_edits,
+  withdrawing,
+}
 
 with scenarios
 
@@ -59,7 +63,73 @@ test "nobody can tell that an open incident also has a sealed tip" {
     )
     _ = rae.send(following_up(dry_taps(), "On it"))
     _ = rae.send(Server.incidents.one(dry_taps()))
+    try_edits(editor, bo, [editor, rae, bo])
   })
+}
+
+// Ann's tip would open with Bo's, if it counted. So here the neighbors may send what they like.
+test "nobody can tell that Ann has withdrawn a tip" {
+  set_time_limit(5m)
+  two_worlds.run(play, worlds => {
+    (editor, (rae, _)) = (set_up_town(), invited("rae", :reporter))
+    (ann, bo) = (resident(editor, "ann", "1"), resident(editor, "bo", "2"))
+    _ = worlds.secretly(owner: ann, outsiders: [editor, rae, bo], () => {
+      ann.send(sending(needs: 1))
+      ann.send(withdrawing(ann))
+
+      // The test insists on something that Ann herself can tell the worlds apart by.
+      ann.post_call(sending(Topic { ..dry_taps(), problem: :sewage }, needs: 50))
+    })
+
+    bo.send(sending(needs: 1))
+    expect stages([bo]) == [:sealed]
+    try_incident(rae)
+    try_edits(editor, bo, [editor, rae, bo])
+  })
+}
+
+// Putting Ann back in her household is meant to take it off hold (NOTES.md, question 3).
+test "nobody can tell that Ann has a tip on hold" {
+  set_time_limit(5m)
+  two_worlds.run(play, except: ["POST /_calls/households/record"], worlds => {
+    (editor, (rae, _)) = (set_up_town(), invited("rae", :reporter))
+    (ann, al, bo) =
+      (resident(editor, "ann", "1"), resident(editor, "al", "1"), resident(editor, "bo", "2"))
+    _ = worlds.secretly(
+      owner: ann,
+      outsiders: [editor, rae, al, bo],
+      () => ann.post_call(sending(needs: 1)),
+    )
+    editor.send(recording(id_of(editor, "ann"), mill_lane, "3", seen: 1))
+    bo.send(sending(needs: 1))
+    expect stages([bo]) == [:sealed]
+    try_incident(rae)
+    al.send(sending(needs: 1))
+    expect stages([al, bo]) == [:open, :open]
+    try_incident(rae)
+    try_edits(editor, bo, [editor, rae, al, bo])
+  })
+}
+
+test "nobody can tell that Ann has changed her sealed tip" {
+  set_time_limit(5m)
+  two_worlds.run(play, worlds => {
+    (editor, (rae, _)) = (set_up_town(), invited("rae", :reporter))
+    (ann, al, bo) =
+      (resident(editor, "ann", "1"), resident(editor, "al", "1"), resident(editor, "bo", "2"))
+    ann.send(sending(needs: 3))
+    for writer in [copy al, copy bo] { writer.send(sending(needs: 1)) }
+    rewritten = Details { words: "Still nothing.", needs: 2, contact: "555-0101" }
+    change = Server.tips.change(dry_taps(), Edit.of(newest_tip(ann).sent.details, rewritten))
+    _ = worlds.secretly(owner: ann, outsiders: [editor, rae, al, bo], () => ann.post_call(change))
+    try_incident(rae)
+    try_edits(editor, bo, [editor, rae, al, bo])
+  })
+}
+
+fn try_incident(reporter: TestClient) {
+  _ = reporter.post_call(following_up(dry_taps(), "On it"))
+  _ = reporter.post_call(Server.incidents.one(dry_taps()))
 }
 
 test "the newsroom can't tell whether Ann or Cy wrote an open tip" {
@@ -78,6 +148,7 @@ test "the newsroom can't tell whether Ann or Cy wrote an open tip" {
     _ = rae.send(following_up(dry_taps(), "On it"))
     _ = rae.send(Server.incidents.one(dry_taps()))
     editor.send(recording(id_of(editor, "ann"), mill_lane, "2", seen: 1))
+    try_edits(editor, bo, [editor, rae])
   })
 }
 
@@ -100,6 +171,7 @@ test "the newsroom can't tell which two of three tips came from one household" {
     )
     _ = rae.send(following_up(dry_taps(), "On it"))
     expect rae.send(Server.incidents.one(dry_taps())).quotes.size == 3
+    try_edits(editor, writers[2], [editor, rae])
   })
 }
 

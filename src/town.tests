@@ -7,7 +7,9 @@ import ./account { signed_in }
 import ./corroboration { Needed }
 import ./following { OwnTip, Stage }
 import ./households { recording }
-import ./people { invited }
+import ./home
+import ./incidents
+import ./people { id_of, invited }
 import ./records { House, Words }
 import ./streets
 import ./tips { Details }
@@ -99,6 +101,23 @@ pub fn changing(writer: TestClient, needs: Needed) -> ExportCall<Details> {
 
 pub fn withdrawing(writer: TestClient) -> ExportCall<()> {
   Server.tips.withdraw(Seen.of(newest_tip(writer).sent))
+}
+
+// A test of two worlds can't make up these calls, whose arguments have to agree with saved rows. So
+// each outsider tries them, and `writer` and the editor each get one to work.
+pub fn try_edits(editor: TestClient, writer: TestClient, outsiders: [TestClient]) {
+  writer.send(sending(Topic { ..dry_taps(), problem: :missed_mail }, needs: 9))
+  change = changing(writer, needs: 8)
+  address = households.Address { street: oak_street, house: "77" }
+  writer.send(Server.home.state_address(address))
+  writer_id = id_of(editor, writer.send(Server.account.me()).name)
+  decline = Server.households.decline(writer_id, Seen<households.Address?>.of(address))
+  for outsider in outsiders {
+    _ = (outsider.post_call(change), outsider.post_call(decline))
+    _ = outsider.post_call(Server.incidents.one(dry_taps()))
+  }
+
+  _ = (writer.post_call(change), editor.post_call(decline))
 }
 
 pub fn newest_tip(writer: TestClient) -> OwnTip { copy writer.send(Server.following.mine())[0] }
