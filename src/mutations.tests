@@ -1,7 +1,8 @@
-// Takes generated steps through the real exports. After each, the model says whether it should have
-// been accepted, and what every resident and the newsroom should see.
-import calls { Edit, ExportCall, Seen }
-import server/scenarios { kill, start, TestClient }
+// Takes generated steps through the real exports, in turn or at once. The model says which should
+// be accepted, and what every resident and the newsroom should then see.
+import calls { Edit, Seen }
+import tasks
+import server/scenarios { Call, kill, start, TestClient, wait }
 import ../share/topics { Topic }
 import ./account { signed_in }
 import ./following { Stage }
@@ -12,34 +13,24 @@ import ./model { Few, Home, Model, ModelTip, Person, Subject }
 import ./people { invited }
 import ./records { House, Words }
 import ./tips { Details, Sent }
-import ./town { dry_taps, mill_lane, sending, set_up_town }
+import ./town { dry_taps, mill_lane, set_up_town }
 
-type Standing = resident | hired | disabled
+with scenarios
 
 type Step =
-  | send(Person, Subject, Few)
-  | change(Person, Subject, Few)
-  | withdraw(Person, Subject)
-  | record(Person, Home)
-  | take_out(Person)
-  | set_standing(Person, Standing)
-  | restart
+  | send(Subject, Few)
+  | change(Subject, Few)
+  | withdraw(Subject)
+  | record(Home)
+  | take_out
+  | set_hired(Bool)
+  | set_disabled(Bool)
 
-type Steps = List<Step> where it.size <= 24
+fn Step.is_editors(self) -> Bool { self is not :send(_, _) | :change(_, _) | :withdraw(_) }
 
-data Neighbor { client: TestClient, id: Text, standing: Standing = :resident }
-type Town { editor: TestClient, people: List<Neighbor>, model: Model = Model {} }
-
-fn Town.new() -> Town {
-  var town = Town { editor: set_up_town(), people: [] }
-  for person, home in (Model {}).homes {
-    (client, id) = invited("p{person}")
-    town.editor.send(recording(id, mill_lane, house_at(home else panic("all have one"), person)))
-    town.people.push(Neighbor { client, id })
-  }
-
-  town
-}
+// All that's shown about one topic: each person's own tip, and the incident's words.
+data Screens { own: List<OwnTip?>, words: List<Text>, household_count: Int }
+data OwnTip { details: Details, stage: Stage, support: Int }
 
 // Housemates spell their address differently.
 fn house_at(home: Home, person: Int) -> House {
@@ -56,163 +47,260 @@ fn details_for(person: Person, subject: Subject, needs: Few) -> Details {
   Details { words, needs, contact: "{person}/{needs}" }
 }
 
-fn is_accepted<T: Owned>(client: TestClient, call: ExportCall<T>) -> Bool {
-  status = client.post_call(call).status()
-  expect status < 500
-  status == 200
+// ## What should happen
+
+type Expected {
+  model: Model = Model {},
+  is_hired: [Bool; 5] = [false; 5],
+  is_disabled: [Bool; 5] = [false; 5],
 }
 
-fn Town.tip_of(self, person: Person, subject: Subject) -> ModelTip? {
+fn Expected.is_resident(self, person: Person) -> Bool {
+  not @is_hired[person] and not @is_disabled[person]
+}
+
+fn Expected.tip_of(self, person: Person, subject: Subject) -> ModelTip? {
   copy @model.tips.first_where(tip => tip.person == person and tip.subject == subject)
+}
+
+// Returns whether the step is accepted.
+fn Expected.take_step(edit self, person: Person, step: Step) -> Bool {
+  match step {
+    :send(subject, needs) | :change(subject, needs) => {
+      home = @model.homes[person] else return false
+      wanted: Bool? = if step is :send(_, _) { none } else { false }
+      if @tip_of(person, subject)?.is_open != wanted { return false }
+      @model.drop_sealed(person, subject)
+      @model.tips.push(ModelTip { person, subject, home, needs })
+    }
+    :withdraw(subject) => {
+      if not @is_resident(person) or @tip_of(person, subject)?.is_open != false { return false }
+      @model.drop_sealed(person, subject)
+    }
+    :record(home) => {
+      if not @is_resident(person) { return false }
+      @model.homes[person] = home
+    }
+    :take_out => @model.homes[person] = none
+    :set_hired(is_hired) => @is_hired[person] = is_hired
+    :set_disabled(is_disabled) => @is_disabled[person] = is_disabled
+  }
+
+  if not @is_resident(person) { @model.homes[person] = none }
+  @model.open_all()
+  true
+}
+
+fn Expected.screens(self, subject: Subject) -> Screens {
+  open = @model.tips.filter(tip => tip.is_open and tip.subject == subject)
+  Screens {
+    own: everyone.map(person => @own_tip(person, subject, open)),
+    words: open.map(tip => Text(details_for(tip.person, subject, tip.needs).words)).sorted(),
+    household_count: [0, 1, 2, 3].count(home => open.any(tip => tip.home == home)),
+  }
+}
+
+const everyone: [Person] = [0, 1, 2, 3, 4]
+
+// An open tip is shown all of its company, and a sealed one only what would count for it.
+fn Expected.own_tip(self, person: Person, subject: Subject, open: [ModelTip]) -> OwnTip? {
+  if not @is_resident(person) { return none }
+  tip = try @tip_of(person, subject)
+  company = open.filter(other => tip.is_open or @model.homes[other.person] == other.home)
+  waiting: Stage = if @model.homes[person] == tip.home { :sealed } else { :on_hold }
+  OwnTip {
+    details: details_for(person, subject, tip.needs),
+    stage: if tip.is_open { :open } else { waiting },
+    support: [0, 1, 2, 3].count(home => home != tip.home and company.any(it => it.home == home)),
+  }
+}
+
+// ## What the server does
+
+data Neighbor { client: TestClient, id: Text }
+type Town { editor: TestClient, people: List<Neighbor> = [], expected: Expected = Expected {} }
+
+fn Town.new() -> Town {
+  var town = Town { editor: set_up_town() }
+  for person, home in (Model {}).homes {
+    (client, id) = invited("p{person}")
+    town.editor.send(recording(id, mill_lane, house_at(home else panic("all have one"), person)))
+    town.people.push(Neighbor { client, id })
+  }
+
+  town
+}
+
+fn Town.shown_tip(self, person: Person, subject: Subject) -> following.OwnTip? {
+  shown = @people[person].client.send(Server.following.mine()) catch e {
+    expect e.kind is :forbidden | :signed_out
+    return none
+  }
+
+  copy shown.first_where(tip => tip.sent.topic == topic_for(subject))
+}
+
+fn Town.screens(self, subject: Subject) -> Screens {
+  own = everyone.map(person => @shown_tip(person, subject).map(tip => {
+    OwnTip { details: tip.sent.details, stage: tip.stage, support: tip.support }
+  }))
+
+  listed = @editor.send(Server.incidents.list()).filter(it => it.topic == topic_for(subject))
+  if listed.is_empty() { return Screens { own, words: [], household_count: 0 } }
+  incident = @editor.send(Server.incidents.one(topic_for(subject)))
+  expect listed == [incident.summary] and incident.summary.tip_count == incident.quotes.size
+  words = incident.quotes.map(quote => quote.words).sorted()
+  Screens { own, words, household_count: incident.summary.household_count }
 }
 
 // The tip as its writer would find it on their screen, or a made-up one if it isn't there.
 fn Town.sent(self, person: Person, subject: Subject) -> Sent {
-  topic = topic_for(subject)
-  shown = @people[person].client.send(Server.following.mine()) catch _ { [] }
-  shown.first_where(tip => tip.sent.topic == topic)?.sent
-    else Sent { topic, details: details_for(person, subject, 1), sent_at: Moment.epoch() }
+  @shown_tip(person, subject)?.sent else Sent {
+    topic: topic_for(subject),
+    details: details_for(person, subject, 1),
+    sent_at: Moment.epoch(),
+  }
 }
 
-fn Town.save(edit self, person: Person, subject: Subject, needs: Few) {
-  @model.drop_sealed(person, subject)
-  home = @model.homes[person] else panic("it was accepted")
-  @model.tips.push(ModelTip { person, subject, home, needs })
-}
+fn Town.call_for(self, person: Person, step: Step) -> Call {
+  Neighbor { client, id } = @people[person]
 
-// Households are numbered in the order that `new` records them.
-fn Town.household_of(self, person: Person) -> Int? { @model.homes[person].map(home => home + 1) }
-
-fn Town.take_step(edit self, step: Step) {
+  // in the order that `new` adds them
+  household = @expected.model.homes[person].map(home => home + 1)
   match step {
-    :send(person, subject, needs) => {
-      is_due = @model.homes[person] is not none and @tip_of(person, subject) is none
-      call = Server.tips.send(details_for(person, subject, needs), topic_for(subject))
-      expect is_accepted(@people[person].client, call) == is_due
-      if is_due { @save(person, subject, needs) }
-    }
-    :change(person, subject, needs) => {
-      is_due = @model.homes[person] is not none and @tip_of(person, subject)?.is_open == false
+    :send(subject, needs) =>
+      client.new_call(Server.tips.send(details_for(person, subject, needs), topic_for(subject)))
+    :change(subject, needs) => {
       edited = Edit.of(@sent(person, subject).details, details_for(person, subject, needs))
-      call = Server.tips.change(topic_for(subject), edited)
-      expect is_accepted(@people[person].client, call) == is_due
-      if is_due { @save(person, subject, needs) }
+      client.new_call(Server.tips.change(topic_for(subject), edited))
     }
-    :withdraw(person, subject) => {
-      is_due = @people[person].standing is :resident and @tip_of(person, subject)?.is_open == false
-      call = Server.tips.withdraw(Seen.of(@sent(person, subject)))
-      expect is_accepted(@people[person].client, call) == is_due
-      if is_due { @model.drop_sealed(person, subject) }
-    }
-    :record(person, home) => {
-      is_due = @people[person].standing is :resident
-      call = recording(
-        @people[person].id,
-        mill_lane,
-        house_at(home, person),
-        seen: @household_of(person),
-      )
-      expect is_accepted(@editor, call) == is_due
-      if is_due { @model.homes[person] = home }
-    }
-    :take_out(person) => {
-      placement = Placement { resident_id: @people[person].id, household: @household_of(person) }
-      @editor.send(Server.households.take_out(Seen.of(placement)))
-      @model.homes[person] = none
-    }
-    :set_standing(person, standing) => @set_standing(person, standing)
-    :restart => {
-      kill()
-      start([])
-    }
-  }
-
-  @model.open_all()
-}
-
-fn Town.set_standing(edit self, person: Person, standing: Standing) {
-  edit neighbor = @people[person]
-  @editor.send(Server.people.set_disabled(neighbor.id, standing is :disabled))
-  @editor.send(
-    Server.people.set_role(neighbor.id, if standing is :hired { :reporter } else { :resident })
-  )
-  if neighbor.standing is :disabled and standing is not :disabled {
-    neighbor.client = signed_in("p{person}")
-  }
-
-  neighbor.standing = standing
-  if standing is not :resident { @model.homes[person] = none }
-}
-
-fn Town.expect_residents_screens(self) {
-  for person in 0..=4 {
-    if @people[person].standing is not :resident { continue }
-    shown = @people[person].client.send(Server.following.mine())
-    own = @model.tips.filter(tip => tip.person == person)
-    expect shown.size == own.size
-    for tip in own {
-      stage: Stage = if tip.is_open {
-        :open
-      } else if @model.homes[person] == tip.home {
-        :sealed
-      } else {
-        :on_hold
-      }
-
-      // An open tip is shown all of its company, and a sealed one only what would count for it.
-      support = [0, 1, 2, 3].count(
-        home => home != tip.home and @model.tips.any(other => {
-          other.is_open
-            and other.subject == tip.subject
-            and other.home == home
-            and (tip.is_open or @model.homes[other.person] == other.home)
-        })
-      )
-
-      found =
-        shown.first_where(it => it.sent.topic == topic_for(tip.subject)) else panic("not shown")
-      expect (found.stage, found.support) == (stage, support)
-      expect found.sent.details == details_for(person, tip.subject, tip.needs)
-    }
+    :withdraw(subject) => client.new_call(Server.tips.withdraw(Seen.of(@sent(person, subject))))
+    :record(home) =>
+      @editor.new_call(recording(id, mill_lane, house_at(home, person), seen: household))
+    :take_out => @editor.new_call(Server.households.take_out(Seen.of(Placement {
+      resident_id: id,
+      household,
+    })))
+    :set_hired(is_hired) =>
+      @editor.new_call(Server.people.set_role(id, if is_hired { :reporter } else { :resident }))
+    :set_disabled(is_disabled) => @editor.new_call(Server.people.set_disabled(id, is_disabled))
   }
 }
 
-fn Town.expect_newsrooms_screens(self) {
-  listed = @editor.send(Server.incidents.list())
-  for subject in 0..=1 {
-    open = @model.tips.filter(tip => tip.is_open and tip.subject == subject)
-    expect listed.count(summary => summary.topic == topic_for(subject)) == min(open.size, 1)
-    if open.is_empty() { continue }
-    incident = @editor.send(Server.incidents.one(topic_for(subject)))
-    words = open.map(tip => Text(details_for(tip.person, subject, tip.needs).words))
-    expect incident.quotes.map(quote => Text(quote.words)).sorted() == words.sorted()
-    expect incident.summary.household_count
-      == [0, 1, 2, 3].count(home => open.any(tip => tip.home == home))
-    expect listed.has(incident.summary)
-  }
+fn is_accepted(call: Call) -> Bool {
+  status = call.send().status()
+  expect status < 500
+  status == 200
 }
 
-fn play_steps(steps: [Step]) {
-  play(() => {
-    var town = Town()
-    for step in steps {
-      town.take_step(step)
-      town.expect_residents_screens()
-      town.expect_newsrooms_screens()
-    }
-  })
+// Disabling someone signs them out.
+fn Town.sign_back_in(edit self, person: Person, step: Step) {
+  if step is :set_disabled(false) { @people[person].client = signed_in("p{person}") }
+}
+
+fn Town.take_steps(edit self, steps: [(Person, Step)]) {
+  for (person, step) in steps {
+    expect is_accepted(@call_for(person, step)) == @expected.take_step(person, step)
+    @sign_back_in(person, step)
+    expect [@screens(0), @screens(1)] == [@expected.screens(0), @expected.screens(1)]
+  }
 }
 
 // Random steps seldom bring enough tips together, so each run begins with some on one topic.
-test "the server agrees with the model" (first: [(Person, Few); 4], later: Steps) with scenarios {
-  set_time_limit(5m)
-  play_steps(first.map(((person, needs)) => Step.send(person, 0, needs)) + later)
+fn town_after(first: [(Person, Few)]) -> Town {
+  var town = Town()
+  town.take_steps(first.map(((person, needs)) => (person, Step.send(0, needs))))
+  town
 }
 
-test "someone who is hired or disabled backs nobody, until they're recorded again" with scenarios {
-  (away, needs): (Standing, Few) = (each(:hired, :disabled), each(1, 2))
-  play_steps([
-    :send(0, 0, 1), :send(1, 0, needs), :set_standing(0, away), :send(2, 0, 2), :withdraw(0, 0),
-    :record(0, 0), :set_standing(0, :resident), :restart, :record(0, 3), :record(0, 0),
-  ])
+// ## In turn
+
+type Steps = List<(Person, Step)> where it.size <= 12
+
+test "the server agrees with the model" (first: [(Person, Few); 4], early: Steps, late: Steps) {
+  set_time_limit(5m)
+  play(() => {
+    var town = town_after(first)
+    town.take_steps(early)
+    kill()
+    start([])
+    town.take_steps(late)
+  })
+}
+
+test "someone who is hired or disabled backs nobody, until they're recorded again" {
+  (leaves, returns): (Step, Step) =
+    each((:set_hired(true), :set_hired(false)), (:set_disabled(true), :set_disabled(false)))
+  needs: Few = each(1, 2)
+  play(() => {
+    var town = town_after([(0, 1), (1, needs)])
+    town.take_steps([
+      (0, leaves), (2, :send(0, 2)), (0, :withdraw(0)), (0, :record(0)), (0, returns),
+      (0, :record(3)), (0, :record(0)),
+    ])
+  })
+}
+
+// ## At once
+
+type Delay = Int where 0 <= it <= 3
+data Racer { person: Person, step: Step, delay: Delay }
+
+// Whether the racers, taken in some order, would get these answers and leave these screens.
+fn has_order(from: Expected, racers: [(Racer, Bool)], screens: [Screens]) -> Bool {
+  if racers.is_empty() { return screens == [from.screens(0), from.screens(1)] }
+  for i, (racer, was_accepted) in racers {
+    var next = copy from
+    fits = next.take_step(racer.person, racer.step) == was_accepted
+    if fits and has_order(next, racers[..i] + racers[i + 1..], screens) { return true }
+  }
+
+  false
+}
+
+fn Town.race(edit self, racers: [Racer]) {
+  calls = racers.map(racer => @call_for(racer.person, racer.step))
+  answers = tasks.map_index(racers.size, i => {
+    wait(1ms * racers[i].delay)
+    (copy racers[i], is_accepted(calls[i]))
+  })
+
+  for racer in racers { @sign_back_in(racer.person, racer.step) }
+  expect has_order(@expected, answers, [@screens(0), @screens(1)])
+}
+
+test "calls that are made at once act as if they came one at a time" (
+  first: [(Person, Few); 3],
+  drawn: [Racer; 5],
+) {
+  set_time_limit(5m)
+
+  // A second call by one person, or by the editor about them, would come from a screen that's out
+  // of date. Other tests have those refused.
+  var racers = List<Racer>()
+  for racer in drawn {
+    is_second = racers.any(
+      it => it.person == racer.person and it.step.is_editors() == racer.step.is_editors()
+    )
+    if not is_second { racers.push(racer) }
+  }
+
+  play(() => {
+    var town = town_after(first)
+    town.race(racers)
+  })
+}
+
+// The race that matters most, which drawn steps seldom hit.
+test "the tip that would open another races each way of taking that one back" (delays: [Delay; 2]) {
+  set_time_limit(5m)
+  step: Step =
+    each(:withdraw(0), :change(0, 3), :take_out, :record(2), :set_hired(true), :set_disabled(true))
+  play(() => {
+    var town = town_after([(0, 1)])
+    town.race([
+      Racer { person: 0, step, delay: delays[0] },
+      Racer { person: 1, step: :send(0, 1), delay: delays[1] },
+    ])
+  })
 }
