@@ -1,5 +1,6 @@
 // Scenes in which tips open, or mustn't.
 import calls { Seen }
+import sim
 import tasks
 import server/scenarios
 import ./households { Placement, recording }
@@ -133,18 +134,24 @@ test "an open tip backs others again as soon as its writer is back in their hous
 
 // ## At the same time
 
-test "four neighbors who all need three others send at once, and all four open" {
+// A scene is too long for `simulate` to try many orders of it, so each of these also has a seed.
+test "four neighbors who all need three others send at once, and all four open" (_seed: sim.Seed) {
+  set_time_limit(5m)
   play(() => {
+    editor = set_up_town()
+    town = ["ann", "bo", "cy", "di"].map(name => resident(editor, name, name))
     simulate(only: [], () => {
-      editor = set_up_town()
-      town = ["ann", "bo", "cy", "di"].map(name => resident(editor, name, name))
       _ = tasks.map_index(town.size, i => town[i].send(sending(needs: 3)))
-      expect stages(town) == [:open, :open, :open, :open]
     })
+
+    expect stages(town) == [:open, :open, :open, :open]
   })
 }
 
-test "a withdrawal that races the tip that would open it either wins outright, or is refused" {
+test "a withdrawal that races the tip that would open it either wins outright, or is refused" (
+  _seed: sim.Seed,
+) {
+  set_time_limit(5m)
   play(() => {
     editor = set_up_town()
     (ann, bo) = (resident(editor, "ann", "1"), resident(editor, "bo", "2"))
