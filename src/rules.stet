@@ -22,7 +22,9 @@ pub State is saved_state.Stored {
 
     by = Actor { id: tx.user_id, rank: tx.role }
 
-    tx.guard_rule("only an editor sets someone else's name", names_are_own(before, after, by))
+    kept_names =
+      tx.keeps_rule("only an editor sets someone else's name", names_are_own(before, after, by))
+    proved require kept_names
 
     kept_streets = tx.keeps_rule(
       "only an editor lists streets, and they stay",
