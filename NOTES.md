@@ -4,6 +4,7 @@
 1. **What happens to a tip when its writer's household changes?** The editor may be recording a move or correcting a mistake, and the app can't tell which. An opening can't be undone, so we chose the cautious reading: a tip counts only while its writer is recorded in the household that it was sent from. A sealed tip is then on hold until its writer saves it again from their new household. An open one stays open, but helps no other tip to open. Households have no history, so two former housemates who each send a tip after the move count as two, even about a week when they lived together.
 2. **Do reporters learn who wrote an open tip?** We chose no. They get the words, and a way to reach the writer only if the writer typed one.
 3. **Who checks the editor?** Nobody. An editor who invents residents and households can send tips as them, and so open real ones. One who takes a resident out of their household and puts them back may see tips open at that moment, and so learn that the resident wrote.
+4. **Should reporters be shown how many households wrote?** We kept it, since it's what shows that an incident has support. Beside the number of tips, it tells them that some came from one household, though not which. A tip that opens later without raising it shares a household with one of the earlier ones.
 
 ## Who may see and do what
 | | Sees | Does |

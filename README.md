@@ -7,25 +7,41 @@ A community newspaper's tip line for failing public services. A resident reports
 Open http://127.0.0.1:8081, sign in as that editor and list a street. Residents then join by themselves and give their address, which you confirm under People. That's also where you invite reporters. `stet run` prints the mail that it would send, and needs Node 22.15 or later.
 
 ## What's proved and what's tested
-`stet prove` shows that no mutation breaks these, and the server also checks them at every change:
+**Proved of every mutation, and checked again at every change** (src/rules.stet):
 - A tip opens only if as many different households as it asks for, other than its own, then have open tips on the same problem, street and week.
-- Only its writer sends, changes or withdraws a tip, and nobody in the newsroom does. Someone else's change can only open a tip that's still saved, just as it was saved.
-- An open tip is never changed or removed.
-- Only an editor changes streets and households, and only the newsroom writes follow-ups.
+- No two households have the same address, and no two streets the same name. Which spellings count as the same is only tested.
+- Only its writer sends, changes or withdraws a tip, and nobody in the newsroom does. Someone else's change can only open a tip that's still saved, just as it was saved. A change that withdraws a tip opens none.
+- An open tip is never changed, removed or sealed again.
+- Only an editor changes streets and households, and never records someone who is in the newsroom or disabled. Only the newsroom writes follow-ups.
 
-It also shows that:
-- The replies that list incidents, show one, and list streets and households are the same whatever sealed tips there are. That says nothing of how long a reply takes.
-- The step that opens a topic's tips leaves out no group that could open together. That it runs whenever it should is only tested, against a model that tries every set of tips.
+**Proved of every mutation, with no check at run time:** if no tip was being kept waiting, none is afterward. So a tip that has its backing opens in the same change, unless it's on hold.
 
-The proofs take the word of Stet's store. These are only tested:
-- That the newsroom's other calls and a neighbor's screens show nothing of a sealed tip, and that the newsroom isn't told who wrote an open one.
-- That a tip is saved with the topic, the words and the number that were typed, that withdrawing removes it, and that one address is one household.
-- The counts that are shown, the page, accounts, races, lost replies and crashes.
+**Proved of particular mutations:**
+- Sending or changing a tip saves the words, the number and the contact that were given, under that topic, and alters no other tip except to open it. Withdrawing erases the tip and changes nothing else.
+- A resident who has a household can send a tip about a listed street that isn't closed and a recent week, if they have none on that topic. From an up-to-date screen they can change a sealed one, and can withdraw it even without a household. Which weeks are recent is only tested.
+- Recording someone puts them in the household at the address that was given.
+- Hiring or disabling someone, or taking back their invitation, takes them out of their household. That nobody who is hired or disabled still has one is also checked, but not proved, of every editor's change.
+
+The compiler keeps other code from calling the functions that those mutations use to save or erase a tip, or to hire, disable or remove someone (src/main.stet). It wouldn't stop new code in src/state.stet or its parts from editing the tips' tables directly. The rules for every mutation would still apply to that, but they can't see what was typed.
+
+**Proved of what people are sent,** refusals included (src/secrecy.stet and src/anonymity.stet):
+- No query depends on anyone else's sealed tips. For the list of people, that's proved of the function that builds it from the accounts.
+- Nor does the reply to any mutation about tips, addresses, households, streets or follow-ups. Apart from those about tips, and recording a household, which can open some, they also save the same.
+- The list of incidents and each incident depend only on the open tips' words and contacts, when they opened and how many households they came from, along with the streets, the follow-ups and people's names. They don't depend on who wrote which tip or when, which came from one household, or where anyone lives.
+
+Each of those names its exports, so a new one needs a proof of its own. None says anything of how long a reply takes.
+
+**Where the proofs stop.** They're about calls that return, and take the word of Stet's store and accounts. A release tests the rows that it starts on for two things: that each tip is kept once, under its writer, and that no address or street is there twice. It doesn't start if they fail. Any other rule is taken on trust for rows that another release saved.
+
+**Only tested:**
+- That the screens show the right tips, stages and counts. The server is compared with a model that tries every set of tips, through sending, changing, withdrawing, moving, hiring, disabling and a restart, and with calls made at once.
+- That the mutations about accounts show nothing of a sealed tip, and that the newsroom's other calls show nothing of who wrote an open one. Scenes are played twice, with a tip that's sealed, changed, withdrawn or on hold, or with the writers swapped, and outsiders then try the routes.
+- That each route refuses those whom it should, and the page, accounts, lost replies and crashes.
 
 ## What it doesn't protect against
 - **Whoever runs the server** can read every tip in its files, and a withdrawn one may remain in those and in backups. Its log shows which account sent a tip, and its mail can reset a password. So have someone outside the newsroom run it.
 - **An editor who falsifies the households** (NOTES.md, question 3). Any editor can also demote or disable another.
-- **Guesses.** On a short street, the words or the hour can give a writer away.
+- **Guesses.** On a short street, the words or the hour can give a writer away. If a tip opens and the count of households doesn't rise, it came from one that had already written (NOTES.md, question 4).
 
 ## Reading the code
 Start at src/corroboration.stet, which decides which tips can open. src/state.stet has the tables, src/rules.stet the rules for every change, and src/access.stet who may see what. The page starts in site/src/app.stet. `stet test` runs the tests, and `--scripts` also opens the built server in Chromium. Run `stet accept` after changing a saved type.
