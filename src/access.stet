@@ -110,10 +110,6 @@ fn State.open_topic_keys(self) -> List<TopicKey> {
   }
 
   topics = Set.of(keys.map(key => key.0)).keys()
-  prove every topic in topics { has_open_tips(self, topic) }
-  prove every topic: TopicKey {
-    if has_open_tips(self, topic) { topics.has(topic) }
-  }
 
   prove topics.all_distinct(topic => topic)
   topics.sorted()

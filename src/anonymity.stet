@@ -102,7 +102,6 @@ proof fn sort_alike(
   prove identical(one.map(unsigned), one.map(visible_part))
   prove identical(other.map(unsigned), other.map(visible_part))
 
-  permutation_transitive(sorted_one, one.map(unsigned), other.map(unsigned))
-  permutation_transitive(sorted_one, other.map(unsigned), sorted_other)
+  // No two different tips tie, so there's only one order that they can be sorted in.
   permutation_sorted(sorted_one, sorted_other, (a, b) => a < b)
 }

@@ -64,6 +64,8 @@ pub proof fn one_round_is_enough(group: [Voice], voices: List<Voice>, later: [Vo
 
   prove every voice in later { voice.is_open or has_backing(voice, both) }
   prove stands(both)
+
+  // The two could have opened together, so the largest group already has them both.
   prove is_within(both, group)
 }
 

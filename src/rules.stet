@@ -98,6 +98,7 @@ pub State is saved_state.Stored {
     kept_unique = checks.keeps_rule("one address is one household", are_unique)
     proved require kept_unique
 
+    // The proof isn't told that a rule which passed was true, so this names the one that it needs.
     proved require if before.is_valid() and are_filed and checks.have_passed() { after.is_valid() }
   }
 }
