@@ -4,6 +4,7 @@ import ./account { signed_in }
 import ./main { play }
 import ./people { id_of, invited }
 import ./streets
+import ./town { mill_lane, resident, sending, set_up_town, stages }
 
 with scenarios
 
@@ -40,6 +41,24 @@ test "a space that was pasted from elsewhere doesn't make a second household" {
     editor.send(recording(invited("ann").1, mill, "12 A"))
     editor.send(recording(invited("bo").1, mill, house))
     expect listed(editor) == ["1/12 A: ann, bo"]
+  })
+}
+
+test "housemates who punctuate their address differently don't open each other's tips" {
+  play(() => {
+    editor = set_up_town()
+    writers = [resident(editor, "ann", "12 Apt 3"), resident(editor, "al", "12, Apt. 3")]
+    for writer in writers { writer.send(sending(needs: 1)) }
+    expect stages(writers) == [:sealed, :sealed]
+  })
+}
+
+test "flat 3 at number 16 isn't number 163" {
+  play(() => {
+    editor = set_up_town()
+    editor.send(recording(invited("ann").1, mill_lane, "16 3"))
+    editor.send(recording(invited("bo").1, mill_lane, "163"))
+    expect listed(editor) == ["1/16 3: ann", "1/163: bo"]
   })
 }
 

@@ -20,6 +20,15 @@ test "the editor lists streets, which are shown in order, and can't list one twi
   })
 }
 
+test "a street isn't listed again for a space that can't be seen" {
+  name: StreetName = each("Mill  Lane", "Mill\u{a0}Lane", "Mill Lane\u{200e}")
+  play(() => {
+    editor = signed_in("editor")
+    _ = editor.send(Server.streets.add("Mill Lane"))
+    expect editor.send(Server.streets.add(name)) fails e and e.message.contains("already listed")
+  })
+}
+
 test "only the editor lists streets, and a visitor can't see them" {
   play(() => {
     seen = Details { name: "Mill Lane", is_closed: false }
