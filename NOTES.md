@@ -32,7 +32,7 @@
 - A resident asks for 1 to 50 other households, and can write about any listed street.
 - A resident has one tip for each problem, street and week. Withdrawing it erases it, and they can then send another.
 - A street is never deleted. The editor can close it to new tips, and the tips that it already has carry on.
-- Two streets can't have the same name, nor two households the same address, whatever their capitals. Spaces in a house number don't count either, even no-break or invisible ones.
+- Two streets can't have the same name, nor two households the same address, whatever their capitals, spaces and punctuation. Those only keep two numbers apart: "12, Apt. 3" is "12 Apt 3", but "16/3" isn't "163".
 - Correcting a household's address leaves its tips as they are.
 - Someone who is disabled, or joins the newsroom, is taken out of their household, which puts their sealed tips on hold. Recording someone in their old household again takes their tips off hold.
 - Someone in the newsroom can't see the tips that they sent as a resident, apart from open ones in their incidents.

@@ -3,8 +3,9 @@ import calls { Edit, Seen }
 import unicode
 import server/backend { Staff, Tx }
 import ./account
-import ./records { House, house_key }
+import ./records { House }
 import ./roles
+import ./spelling
 import ./state { State }
 
 pub data Address { street: Int, house: House }
@@ -45,7 +46,7 @@ export query list(_: Staff, db: State) -> List<Household> {
   })
 
   households.sorted_by(
-    household => (house_number(household.address.house), house_key(household.address.house))
+    household => (house_number(household.address.house), spelling.key(household.address.house))
   )
 }
 

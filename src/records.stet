@@ -1,7 +1,7 @@
 // The rows that the server saves. A form shows the message that follows each `where`.
-import unicode
 import ../share/status { Status }
 import ./corroboration { Needed }
+import ./spelling
 
 pub type UserName = Text
   where not it.is_blank() and it.char_count() <= 100, "Enter a name of up to 100 characters."
@@ -21,21 +21,7 @@ pub type House = Text
 pub data Address { street: Int, house: House }
 
 // Two addresses are the same if they have the same key.
-pub fn Address.key(self) -> (Int, Text) { (@street, house_key(@house)) }
-
-// "12 A" and "12a" are one household, which would count twice if it were recorded twice.
-pub fn house_key(house: Str) -> Text { without_spaces(unicode.name_key(house)) }
-
-fn without_spaces(text: Str) -> Text {
-  var kept = ""
-  for character in text.chars {
-    // Text that's pasted may have a no-break space, or one that has no width.
-    if character.is_space() or unicode.is_default_ignorable(character) { continue }
-    kept.push_char(character)
-  }
-
-  kept
-}
+pub fn Address.key(self) -> (Int, Text) { (@street, spelling.key(@house)) }
 
 // ## Tips
 

@@ -222,7 +222,7 @@ fn tips_are_filed(before: State, after: State) -> Bool {
 fn addresses_are_unique(before: State, after: State) -> Bool {
   streets_differ = after.streets.all_changes(before.streets, (_, _, row) => {
     street = row else return true
-    after.streets.count_by(it => it.name, unicode.name_key(street.name)) <= 1
+    after.streets.count_by(it => it.name, spelling.key(street.name)) <= 1
   })
 
   streets_differ and after.households.all_changes(before.households, (_, _, row) => {

@@ -11,7 +11,6 @@ part secrecy
 
 import calls { Edit, Seen }
 import time
-import unicode
 import server/backend { Staff, Tx, User }
 import server/members
 import server/private_rows { Private }
@@ -31,6 +30,7 @@ import ./incidents
 import ./records { Address, FollowUp, OpenTip, Street, Tip, UserName }
 import ./roles
 import ./roles { Role }
+import ./spelling
 import ./streets
 
 // A topic, in the form that a table can be ordered by.
@@ -74,7 +74,7 @@ pub data StreetIndexes { name: store.Index<Text> }
 
 StreetIndexes is store.Indexes<Int, Street> {
   fn add_keys(edit self, _id: Int, street: Street) {
-    @name.add_unique(unicode.name_key(street.name))
+    @name.add_unique(spelling.key(street.name))
   }
 }
 

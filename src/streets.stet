@@ -4,6 +4,7 @@ import calls { Edit }
 import unicode
 import server/backend { Staff, User }
 import ./records
+import ./spelling
 import ./state { State }
 
 pub type StreetName = records.StreetName
@@ -39,7 +40,7 @@ export mutation update(_: Staff, edit db: State, id: Int, change: Edit<Details>)
 fn free_name(db: State, id: Int, typed: Str) -> StreetName {
   name = StreetName.of(Text(unicode.trim(typed)))
     else fail calls.invalid("Enter a street name.", field: "name")
-  if db.streets.find(it => it.name, unicode.name_key(name)) is some((other, _)) and other != id {
+  if db.streets.find(it => it.name, spelling.key(name)) is some((other, _)) and other != id {
     fail calls.invalid("That street is already listed.", field: "name")
   }
 
