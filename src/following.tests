@@ -1,9 +1,9 @@
 // A resident's screens.
-import calls { Edit }
+import calls { Edit, Seen }
 import test_tabs { BrowserTab, css }
 import server/scenarios { becomes_true, wait }
 import ./account { joined, signed_in }
-import ./households { recording }
+import ./households { Placement, recording }
 import ./main { play }
 import ./people { id_of, invited }
 import ./town {
@@ -96,6 +96,33 @@ test "a street that closes while the form is open is no longer offered" {
 
     wait(5s)
     expect tab.texts(css("[name=street] option")) == ["Choose a street", "Mill Lane"]
+  })
+}
+
+test "a tip stays about the street that it was begun on, if its writer's move is recorded" {
+  play(() => {
+    editor = set_up_town()
+    ann = resident(editor, "ann", "1")
+    tab = ann.open_tab("/new-tip")
+    write_tip(tab, "1")
+    editor.send(recording(id_of(editor, "ann"), oak_street, "2", seen: 1))
+    wait(5s)
+    tab.click("Seal and send")
+    expect newest_tip(ann).sent.topic == dry_taps()
+  })
+}
+
+test "a tip that's being typed outlasts its writer's being taken out of their household" {
+  play(() => {
+    editor = set_up_town()
+    tab = resident(editor, "ann", "1").open_tab("/new-tip")
+    write_tip(tab, "1")
+    placement = Placement { resident_id: id_of(editor, "ann"), household: 1 }
+    editor.send(Server.households.take_out(Seen.of(placement)))
+    wait(5s)
+    editor.send(recording(placement.resident_id, mill_lane, "2"))
+    wait(5s)
+    expect tab.value("In your own words") == "Not a drop since Monday."
   })
 }
 
