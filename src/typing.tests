@@ -1,0 +1,113 @@
+// A resident's screen follows other people's changes, and none of those may touch what's typed.
+import calls { Edit, Seen }
+import test_tabs { BrowserTab }
+import server/scenarios { TestClient, wait }
+import ../share/topics { Topic }
+import ./households { Address, Placement, recording }
+import ./main { play }
+import ./people { id_of }
+import ./streets
+import ./tips { Details }
+import ./town { dry_taps, mill_lane, newest_tip, oak_street, resident, sending, set_up_town }
+
+with scenarios, test_tabs
+
+// What can happen meanwhile that leaves the writer a resident, and their tip's street open.
+type Event =
+  | record(is_on_oak: Bool)
+  | take_out
+  | correct_address(is_on_oak: Bool)
+  | add_street
+  | rename_street(is_oak: Bool)
+  | neighbors_open_tips
+
+type Events = List<Event> where 1 <= it.size <= 4
+
+fn street_id(is_oak: Bool) -> Int {
+  if is_oak { oak_street } else { mill_lane }
+}
+
+fn household_of_ann(editor: TestClient) -> Int? {
+  editor.send(Server.people.list()).first_where(person => person.name == "ann")?.household
+}
+
+// `step` is different at each call, and keeps the names apart.
+fn happen(editor: TestClient, event: Event, step: Int) {
+  (ann, household) = (id_of(editor, "ann"), household_of_ann(editor))
+  match event {
+    :record(is_on_oak) => editor.send(recording(ann, street_id(is_on_oak), "9", seen: household))
+    :take_out =>
+      editor.send(Server.households.take_out(Seen.of(Placement { resident_id: ann, household })))
+    :correct_address(is_on_oak) => {
+      was = editor.send(Server.households.list()).first_where(it => it.id == 1)?.address
+        else panic("households are never removed")
+      address = Address { street: street_id(is_on_oak), house: "10{step}" }
+      _ = editor.send(Server.households.correct(1, Edit.of(was, address)))
+    }
+    :add_street => _ = editor.send(Server.streets.add("Ash Row {step}"))
+    :rename_street(is_oak) => {
+      name = editor.send(Server.streets.list()).first_where(it => it.id == street_id(is_oak))?.name
+        else panic("streets are never removed")
+      was = streets.Details { name, is_closed: false }
+      renamed = Edit.of(was, streets.Details { ..was, name: "Elm Row {step}" })
+      _ = editor.send(Server.streets.update(street_id(is_oak), renamed))
+    }
+    :neighbors_open_tips => for name in ["bo{step}", "cy{step}"] {
+      resident(editor, name, name).send(sending(needs: 1))
+    }
+  }
+}
+
+fn type_details(tab: BrowserTab) {
+  tab.type("In your own words", "Not a drop.")
+  tab.type("How a reporter can reach you (optional)", "555-0101")
+  tab.type("How many other households must agree?", "30")
+}
+
+const typed = Details { words: "Not a drop.", needs: 30, contact: "555-0101" }
+
+// Leaves Ann with a household, since she can't save a tip without one.
+fn meanwhile(editor: TestClient, events: Events) {
+  for step, event in events {
+    happen(editor, event, step)
+    wait(2s)
+  }
+
+  if household_of_ann(editor) is none { happen(editor, :record(is_on_oak: false), events.size) }
+  wait(2s)
+}
+
+test "a new tip is sent as it was typed, whatever happens meanwhile" (
+  events: Events,
+  chooses_oak: Bool,
+) {
+  set_time_limit(5m)
+  play(() => {
+    editor = set_up_town()
+    ann = resident(editor, "ann", "1")
+    tab = ann.open_tab("/new-tip")
+    tab.click("Dry taps")
+    if chooses_oak { tab.type("On which street?", "Oak Street") }
+    type_details(tab)
+    meanwhile(editor, events)
+    tab.click("Seal and send")
+    sent = newest_tip(ann).sent
+    expect sent.topic == Topic { ..dry_taps(), street: street_id(chooses_oak) }
+    expect sent.details == typed
+  })
+}
+
+test "a change to a tip is saved as it was typed, whatever happens meanwhile" (events: Events) {
+  set_time_limit(5m)
+  play(() => {
+    editor = set_up_town()
+    ann = resident(editor, "ann", "1")
+    ann.send(sending(needs: 50))
+    tab = ann.open_tab("/tips")
+    tab.click("Change Dry taps on Mill Lane")
+    type_details(tab)
+    meanwhile(editor, events)
+    tab.click("Save")
+    expect newest_tip(ann).sent.details == typed
+  })
+}
