@@ -38,5 +38,5 @@
 - Someone in the newsroom can't see the tips that they sent as a resident, apart from open ones in their incidents.
 - An incident counts the households that its tips were sent from, even if their writers have since moved.
 - An incident lists its tips in the order that they opened, and those that opened together in the order of their words. The order that they were sent in could show which came from one household.
-- A tip's words can have 2,000 characters. What's typed in a tip isn't kept on the device, so a reload loses it.
+- A tip's words can have 2,000 characters. What's typed in a tip isn't kept on the device, so a reload loses it. A change to its writer's household leaves the form as it is, and its street too.
 - No mail is sent about a tip, since whoever reads the paper's outgoing mail would learn who wrote.

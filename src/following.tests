@@ -120,6 +120,8 @@ test "a tip that's being typed outlasts its writer's being taken out of their ho
     placement = Placement { resident_id: id_of(editor, "ann"), household: 1 }
     editor.send(Server.households.take_out(Seen.of(placement)))
     wait(5s)
+    tab.click("Seal and send")
+    expect tab.is_visible("The editor has to record your household before you can send a tip.")
     editor.send(recording(placement.resident_id, mill_lane, "2"))
     wait(5s)
     expect tab.value("In your own words") == "Not a drop since Monday."

@@ -16,6 +16,7 @@ import ./topic_views { local_today, ProblemIcon, week_text }
 view NewTipScreen() at "/new-tip" in Shell {
   live my_home = await Server.home.mine()
   live all_streets = await Server.streets.list()
+  var has_begun = false
 
   <title>"Send a tip"</title>
   <div class="stack page">
@@ -27,17 +28,21 @@ view NewTipScreen() at "/new-tip" in Shell {
     </hgroup>
     if @my_home.recorded is none {
       <HomeCard mine={@my_home} all_streets={@all_streets}/>
-    } else {
+    }
+
+    // What's typed is nowhere else, so the form stays even if its writer loses their household.
+    if @my_home.recorded is not none or @has_begun {
       <NewTipForm
         offered={@all_streets.filter(street => not street.is_closed)}
         own_street={@my_home.street}
+        on.input={@has_begun = true}
       />
     }
   </div>
 }
 
 // Households share devices, so nothing that's typed here is stored on this one.
-view NewTipForm(offered: [Street], own_street: Int?) {
+view NewTipForm(offered: [Street], own_street: Int?, on.input) {
   var draft = Draft<Details>.blank().preset((edit new) => new.needs.set(2))
 
   <form
@@ -45,6 +50,7 @@ view NewTipForm(offered: [Street], own_street: Int?) {
     data-never-store=""
     edits={edit @draft}
     key={1}
+    on.input={on.input()}
     on.submit={
       await Server.tips.send(form)
       toasts.show("Your tip has been sent.", kind: :success)
@@ -80,7 +86,8 @@ view ProblemChoice() {
 }
 
 view StreetChoice(offered: [Street], own_street: Int?) {
-  live usual =
+  // If this followed the editor's record, a move would switch the street of a half-written tip.
+  var usual =
     offered.first_where(street => street.id == own_street).map(street => "{street.id}") else ""
 
   <div>
