@@ -75,3 +75,16 @@ test "the editor declines the address that they saw, and the resident's househol
       == Home { recorded: "1 Mill Lane", street: mill_lane, stated: none }
   })
 }
+
+test "an address that's corrected while the editor reviews it isn't lost" with test_tabs {
+  play(() => {
+    (editor, ann) = (set_up_town(), joined("ann"))
+    ann.send(Server.home.state_address(Address { street: mill_lane, house: "21" }))
+    office = editor.open_tab("/people")
+    office.click("Review ann's address")
+    ann.send(Server.home.state_address(Address { street: mill_lane, house: "12" }))
+    office.click(css("dialog .primary"))
+    expect ann.send(Server.home.mine())
+      == Home { recorded: none, street: none, stated: "12 Mill Lane" }
+  })
+}
