@@ -88,3 +88,33 @@ test "an address that's corrected while the editor reviews it isn't lost" with t
       == Home { recorded: none, street: none, stated: "12 Mill Lane" }
   })
 }
+
+test "no decision clears an address that was given after the editor began it" with test_tabs {
+  (opening, deciding): (Str?, Text) = each(
+    (some("Review ann's address"), css("dialog .primary")),
+    (some("Change ann's household"), css("dialog .primary")),
+    (some("Change ann's household"), "Moved away"),
+    (none, "Decline ann's address"),
+  )
+
+  // The editor's screen may or may not have caught up when they press.
+  delay = each(0s, 5s)
+  play(() => {
+    editor = set_up_town()
+    ann = resident(editor, "ann", "1")
+    ann.send(Server.home.state_address(Address { street: mill_lane, house: "21" }))
+    office = editor.open_tab("/people")
+    if opening is some(button) { office.click(button) }
+    ann.send(Server.home.state_address(Address { street: mill_lane, house: "12" }))
+    wait(delay)
+    office.click(deciding)
+    expect ann.send(Server.home.mine())
+      == Home { recorded: "1 Mill Lane", street: mill_lane, stated: "12 Mill Lane" }
+
+    // They've now been told, and shown the new address, so a second press goes through.
+    wait(5s)
+    expect office.screen().contains("12 Mill Lane")
+    office.click(deciding)
+    expect ann.send(Server.home.mine()).stated is none
+  })
+}
