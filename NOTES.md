@@ -33,6 +33,7 @@
 - A resident has one tip for each problem, street and week. Withdrawing it erases it, and they can then send another.
 - A street is never deleted. The editor can close it to new tips, and the tips that it already has carry on.
 - Two streets can't have the same name, nor two households the same address, whatever their capitals, spaces and punctuation. Those only keep two numbers apart: "12, Apt. 3" is "12 Apt 3", but "16/3" isn't "163".
+- Recording someone, or taking them out of their household, clears any address that they've given. If they've changed it since the editor looked, the editor is stopped and shown the new one.
 - Correcting a household's address leaves its tips as they are.
 - Someone who is disabled, or joins the newsroom, is taken out of their household, which puts their sealed tips on hold. Recording someone in their old household again takes their tips off hold.
 - Someone in the newsroom can't see the tips that they sent as a resident, apart from open ones in their incidents.

@@ -32,8 +32,13 @@ pub fn stated_text(db: State, resident_id: Str) -> Text? {
   address_text(db, try db.stated_addresses.get(resident_id))
 }
 
-// Where the editor saw a resident recorded, when they chose to change that.
-pub data Placement { resident_id: Text, household: Int? }
+pub fn stated_address(db: State, resident_id: Str) -> Address? {
+  db.stated_addresses.get(resident_id).map(saved => Address(saved))
+}
+
+// Where the editor saw a resident recorded, when they chose to change that. The change also clears
+// any address that the resident has given, so the editor has to have seen that too.
+pub data Placement { resident_id: Text, household: Int?, stated_address: Address? = none }
 
 export query list(_: Staff, db: State) -> List<Household> {
   var names = Map<Int, List<Text>>()
@@ -92,7 +97,7 @@ export mutation take_out(_: Staff, edit db: State, seen: Seen<Placement>) {
 
 // Turns down the address that a resident gave, and leaves them in any household that they have.
 export mutation decline(_: Staff, edit db: State, resident_id: Text, seen: Seen<Address?>) {
-  seen.check_unchanged(db.stated_addresses.get(resident_id).map(saved => Address(saved)))
+  seen.check_unchanged(stated_address(db, resident_id))
   db.stated_addresses.remove(resident_id)
 }
 
@@ -110,7 +115,12 @@ export mutation correct(_: Staff, edit db: State, id: Int, change: Edit<Address>
 
 fn unchanged_resident(db: State, seen: Seen<Placement>) -> Text {
   resident_id = seen.value.resident_id
-  seen.check_unchanged(Placement { resident_id, household: db.homes.get(resident_id) })
+  seen.check_unchanged(Placement {
+    resident_id,
+    household: db.homes.get(resident_id),
+    stated_address: stated_address(db, resident_id),
+  })
+
   resident_id
 }
 

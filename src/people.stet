@@ -53,7 +53,7 @@ pub fn described(staff: Staff, db: State, accounts: [members.Member]) -> List<Pe
     role: roles.with_rank(member.role),
     household: db.homes.get(member.id),
     home: households.home_text(db, member.id),
-    stated_address: db.stated_addresses.get(member.id).map(saved => households.Address(saved)),
+    stated_address: households.stated_address(db, member.id),
     stated_text: households.stated_text(db, member.id),
     is_invited: member.invited,
     is_disabled: member.disabled,

@@ -73,9 +73,7 @@ OpenIndexes is store.Indexes<TipKey, OpenTip> {
 pub data StreetIndexes { name: store.Index<Text> }
 
 StreetIndexes is store.Indexes<Int, Street> {
-  fn add_keys(edit self, _id: Int, street: Street) {
-    @name.add_unique(spelling.key(street.name))
-  }
+  fn add_keys(edit self, _id: Int, street: Street) { @name.add_unique(spelling.key(street.name)) }
 }
 
 pub data HouseholdIndexes { address: store.Index<(Int, Text)> }

@@ -8,8 +8,12 @@ import ../../src/people { Person }
 import ../../src/streets { Street }
 
 pub view HouseholdDialog(person: Person, all_streets: [Street], known: [Household], on.close) {
-  live decision =
-    calls.deciding_on(Placement { resident_id: person.id, household: person.household })
+  live decision = calls.deciding_on(Placement {
+    resident_id: person.id,
+    household: person.household,
+    stated_address: person.stated_address,
+  })
+
   var street: Int? = starting_address(person, known)?.street
   var house: Text = starting_address(person, known)?.house else ""
   live suggested = known.filter(household => {
