@@ -134,6 +134,10 @@ fn household_at(db: State, address: records.Address) -> Int? {
 
 // Returns the address as it's to be saved, unless its street isn't listed.
 pub fn tidied(db: State, address: Address) -> records.Address {
+  claim if succeeds {
+    result.street == address.street and result.house == unicode.trim(address.house)
+  }
+
   if not db.streets.has(address.street) {
     fail calls.invalid("Choose one of the listed streets.", field: "street")
   }
