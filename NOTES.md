@@ -1,10 +1,12 @@
 # Notes
 
 ## Open questions about the spec
-1. **What happens to a tip when its writer's household changes?** The editor may be recording a move or correcting a mistake, and the app can't tell which. An opening can't be undone, so we chose the cautious reading: a tip counts only while its writer is recorded in the household that it was sent from. A sealed tip is then on hold until its writer saves it again from their new household. An open one stays open, but helps no other tip to open. Households have no history, so two former housemates who each send a tip after the move count as two, even about a week when they lived together.
-2. **Do reporters learn who wrote an open tip?** We chose no. They get the words, and a way to reach the writer only if the writer typed one.
-3. **Who checks the editor?** Nobody. An editor who invents residents and households can send tips as them, and so open real ones. One who takes a resident out of their household and puts them back may see tips open at that moment, and so learn that the resident wrote.
+1. **What happens to a tip when its writer's household changes?** The editor may be recording a move or correcting a mistake, and the app can't tell which. An opening can't be undone, so we chose the cautious reading: a tip counts only while its writer is recorded in the household that it was sent from. A sealed tip is then on hold until its writer saves it again from their new household. An open one stays open, but helps no other tip to open. Households have no history, so two former housemates who each send a tip after the move count as two, even about a week when they lived together. And a family that moves together is shown as two households in an incident, if one of them wrote before the move and another after. That opens no tip early, but it overstates the support. Counting by where people live now would mend it, and would let the editor find the writers by moving them.
+2. **Do reporters learn who wrote an open tip?** We chose no. They get the words, and a way to reach the writer only if the writer typed one. They're also sent the time that each tip opened, to the millisecond. For a tip that opened at once, that's when it was sent. Should they get just the day? Someone who was watching the screen would still see it arrive.
+3. **Who checks the editor?** Nobody. An editor who invents residents and households can send tips as them, and so open real ones. One who takes a resident out of their household and puts them back may see tips open at that moment, and so learn that the resident wrote. With one invented resident, they can also find which households wrote an incident's open tips, and open nothing. That resident's sealed tip shows how many households count toward it, and the number drops when a writer is taken out. A real neighbor sees the same drop when a writer moves away. Should a sealed tip show that number at all?
 4. **Should reporters be shown how many households wrote?** We kept it, since it's what shows that an incident has support. Beside the number of tips, it tells them that some came from one household, though not which. A tip that opens later without raising it shares a household with one of the earlier ones.
+5. **Should the editor be asked before an address becomes a new household?** Today they aren't. "12 Apt 3" and "12 Flat 3" are two households, as are "20" and "020", and two that differ by a look-alike letter or digit from another script. Housemates who are recorded that way can open each other's tips. No rule can catch every spelling, but the editor could be shown the street's other households first.
+6. **What should become of the sealed tips of someone who is hired or disabled?** Today they're kept on hold, and their writer can't see or withdraw them. If that person is later recorded in their old household, the tips may open at once, however long it has been, and the editor can tell whose they were. They could instead stay on hold until their writer saves them again, or be erased.
 
 ## Who may see and do what
 | | Sees | Does |

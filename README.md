@@ -19,7 +19,7 @@ Open http://127.0.0.1:8081, sign in as that editor and list a street. Residents 
 **Proved of particular mutations:**
 - Sending or changing a tip saves the words, the number and the contact that were given, under that topic, and alters no other tip except to open it. Withdrawing erases the tip and changes nothing else.
 - A resident who has a household can send a tip about a listed street that isn't closed and a recent week, if they have none on that topic. From an up-to-date screen they can change a sealed one, and can withdraw it even without a household. Which weeks are recent is only tested.
-- Recording someone puts them in the household at the address that was given.
+- Recording someone puts them in the household at the address that was given, or at a spelling that counts as the same.
 - Hiring or disabling someone, or taking back their invitation, takes them out of their household. That nobody who is hired or disabled still has one is also checked, but not proved, of every editor's change.
 
 The compiler keeps other code from calling the functions that those mutations use to save or erase a tip, or to hire, disable or remove someone (src/main.stet). It wouldn't stop new code in src/state.stet or its parts from editing the tips' tables directly. The rules for every mutation would still apply to that, but they can't see what was typed.
@@ -27,20 +27,23 @@ The compiler keeps other code from calling the functions that those mutations us
 **Proved of what people are sent,** refusals included (src/secrecy.stet and src/anonymity.stet):
 - No query depends on anyone else's sealed tips. For the list of people, that's proved of the function that builds it from the accounts.
 - Nor does the reply to any mutation about tips, addresses, households, streets or follow-ups. Apart from those about tips, and recording a household, which can open some, they also save the same.
-- The list of incidents and each incident depend only on the open tips' words and contacts, when they opened and how many households they came from, along with the streets, the follow-ups and people's names. They don't depend on who wrote which tip or when, which came from one household, or where anyone lives.
+- The list of incidents and each incident depend only on the open tips' words and contacts, when they opened and how many households they came from, along with the streets, the follow-ups and people's names. Beyond that, they don't depend on who wrote which tip, which came from one household, or where anyone lives. A tip that opens at once does show when it was sent.
 
 Each of those names its exports, so a new one needs a proof of its own. None says anything of how long a reply takes.
 
-**Where the proofs stop.** They're about calls that return, and take the word of Stet's store and accounts. A release tests the rows that it starts on for two things: that each tip is kept once, under its writer, and that no address or street is there twice. It doesn't start if they fail. Any other rule is taken on trust for rows that another release saved.
+**Where the proofs stop.** They're about calls that return, and take the word of Stet's store and accounts. A release tests the rows that it starts on for two things: that each tip is kept once, under its writer, and that no address or street is there twice. It doesn't start if they fail. For an address or a street, its log names the rows, which you can correct in the release before. Any other rule is taken on trust for rows that another release saved.
 
 **Only tested:**
 - That the screens show the right tips, stages and counts. The server is compared with a model that tries every set of tips, through sending, changing, withdrawing, moving, hiring, disabling and a restart, and with calls made at once.
 - That the mutations about accounts show nothing of a sealed tip, and that the newsroom's other calls show nothing of who wrote an open one. Scenes are played twice, with a tip that's sealed, changed, withdrawn or on hold, or with the writers swapped, and outsiders then try the routes.
+- That other people's changes leave a half-written tip alone, and that the editor can't clear an address that they haven't seen.
 - That each route refuses those whom it should, and the page, accounts, lost replies and crashes.
 
 ## What it doesn't protect against
 - **Whoever runs the server** can read every tip in its files, and a withdrawn one may remain in those and in backups. Its log shows which account sent a tip, and its mail can reset a password. So have someone outside the newsroom run it.
 - **An editor who falsifies the households** (NOTES.md, question 3). Any editor can also demote or disable another.
+- **One home that's recorded under two addresses,** such as "12 Apt 3" and "12 Flat 3". It counts twice (NOTES.md, question 5).
+- **Timing.** Saving a tip, or recording its writer, takes longer if its topic has many sealed tips. With 49 of them that was about half a millisecond, and with one it was too little to measure.
 - **Guesses.** On a short street, the words or the hour can give a writer away. If a tip opens and the count of households doesn't rise, it came from one that had already written (NOTES.md, question 4).
 
 ## Reading the code
