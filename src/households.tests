@@ -14,6 +14,10 @@ pub fn recording(id: Str, street: Int, house: House, seen: Int? = none) -> calls
   Server.households.record(Seen.of(placement), Address { street, house })
 }
 
+pub fn taking_out(id: Str, seen: Int?) -> calls.ExportCall<()> {
+  Server.households.take_out(Seen.of(Placement { resident_id: id, household: seen }))
+}
+
 fn listed(editor: TestClient) -> List<Text> {
   editor.send(Server.households.list()).map(household => {
     "{household.address.street}/{household.address.house}: {household.residents.join(", ")}"

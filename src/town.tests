@@ -31,6 +31,12 @@ pub fn resident(editor: TestClient, name: Str, house: House) -> TestClient {
   client
 }
 
+// Returns Ann, Bo, Cy and Di, who are in households 1 to 4.
+pub fn four_neighbors(editor: TestClient) -> (TestClient, TestClient, TestClient, TestClient) {
+  (ann, bo) = (resident(editor, "ann", "4"), resident(editor, "bo", "9"))
+  (ann, bo, resident(editor, "cy", "12"), resident(editor, "di", "15"))
+}
+
 // Fills the town with a few weeks' tips, and returns the editor. Four incidents have opened, in the
 // order that they're written here. Ann and Al share a house.
 pub fn busy_town() -> TestClient {

@@ -1,0 +1,77 @@
+// Scenes in which the editor changes the record of someone who has written.
+import server/scenarios { kill, start, TestClient }
+import ./account { signed_in }
+import ./following
+import ./households { recording, taking_out }
+import ./incidents
+import ./main { play }
+import ./people { id_of }
+import ./town { changing, four_neighbors, mill_lane, sending, set_up_town, stages, withdrawing }
+
+with scenarios
+
+// How many households each incident has.
+fn incident_sizes(editor: TestClient) -> List<Int> {
+  editor.send(Server.incidents.list()).map(incident => incident.household_count)
+}
+
+test "putting a writer back opens nothing, until they save their tip again" {
+  play(() => {
+    editor = set_up_town()
+    (ann, bo, _, _) = four_neighbors(editor)
+    ann.send(sending(needs: 1))
+    editor.send(taking_out(id_of(editor, "ann"), seen: 1))
+    bo.send(sending(needs: 1))
+    editor.send(recording(id_of(editor, "ann"), mill_lane, "4"))
+    expect incident_sizes(editor) == [] and stages([ann, bo]) == [:on_hold, :sealed]
+
+    _ = ann.send(changing(ann, needs: 1))
+    expect incident_sizes(editor) == [2] and stages([ann, bo]) == [:open, :open]
+  })
+}
+
+test "a writer who was hired or disabled can still withdraw their tip once they're back" {
+  (is_hired, restarts) = (each(true, false), each(false, true))
+  play(() => {
+    editor = set_up_town()
+    ((ann, bo, _, _), ann_id) = (four_neighbors(editor), id_of(editor, "ann"))
+    ann.send(sending(needs: 1))
+    (leaving, returning) = if is_hired {
+      (Server.people.set_role(ann_id, :reporter), Server.people.set_role(ann_id, :resident))
+    } else {
+      (Server.people.set_disabled(ann_id, true), Server.people.set_disabled(ann_id, false))
+    }
+
+    editor.send(leaving)
+    bo.send(sending(needs: 1))
+    editor.send(returning)
+    if restarts {
+      kill()
+      start([])
+    }
+
+    editor.send(recording(ann_id, mill_lane, "4"))
+    expect incident_sizes(editor) == []
+
+    ann_again = signed_in("ann")
+    ann_again.send(withdrawing(ann_again))
+    expect incident_sizes(editor) == [] and stages([bo]) == [:sealed]
+  })
+}
+
+test "an open tip whose writer has left backs no other, even once they're back" {
+  play(() => {
+    editor = set_up_town()
+    (ann, bo, cy, di) = four_neighbors(editor)
+    for writer in [copy ann, copy bo] { writer.send(sending(needs: 1)) }
+    editor.send(taking_out(id_of(editor, "ann"), seen: 1))
+    cy.send(sending(needs: 2))
+    editor.send(recording(id_of(editor, "ann"), mill_lane, "4"))
+    expect incident_sizes(editor) == [2] and stages([ann, bo, cy]) == [:open, :open, :sealed]
+    _ = cy.send(changing(cy, needs: 2))
+    expect incident_sizes(editor) == [2] and stages([cy]) == [:sealed]
+
+    di.send(sending(needs: 2))
+    expect incident_sizes(editor) == [4] and stages([cy, di]) == [:open, :open]
+  })
+}
