@@ -59,6 +59,10 @@ fn State.is_backed(self, topic: TopicKey, tip: Tip) -> Bool {
 
 // ## For proofs
 
+pub spec fn State.counts(self, author: Text, tip: Tip) -> Bool {
+  @homes.row(author) == tip.household
+}
+
 // One can name as many different households as the tip needs, none of them its own, that each have
 // an open tip on the topic.
 spec fn State.backs(self, topic: TopicKey, tip: Tip) -> Bool {
@@ -71,20 +75,22 @@ spec fn State.backs(self, topic: TopicKey, tip: Tip) -> Bool {
 
 spec fn State.has_open_tip_from(self, topic: TopicKey, household: Int) -> Bool {
   any author: Text {
-    @opened.row((topic, author))?.tip.household == household and @homes.row(author) == household
+    @opened.row((topic, author)) is some(open)
+      and open.tip.household == household
+      and @counts(author, open.tip)
   }
 }
 
 spec fn State.is_open_voice(self, topic: TopicKey, voice: Voice) -> Bool {
   @opened.row((topic, voice.author)) is some(open)
     and voice == voice_of(voice.author, open.tip, is_open: true)
-    and @homes.row(voice.author) == voice.household
+    and @counts(voice.author, open.tip)
 }
 
 spec fn State.is_sealed_voice(self, topic: TopicKey, voice: Voice) -> Bool {
   @sealed.row((topic, voice.author)) is some(stored)
     and voice == voice_of(voice.author, unsealed(stored), is_open: false)
-    and @homes.row(voice.author) == voice.household
+    and @counts(voice.author, unsealed(stored))
 }
 
 spec fn State.all_count(self, topic: TopicKey, voices: [Voice]) -> Bool {

@@ -28,11 +28,11 @@ fn take_step(edit db: State, edit model: Model, step: Step) {
       db.withdraw(Resident { id: "{person}" }, topic_for(subject))
     }
     :move_in(person, home) => {
-      model.homes[person] = home
+      model.move(person, home)
       db.move_in("{person}", home, now)
     }
     :move_out(person) => {
-      model.homes[person] = none
+      model.move(person, none)
       db.move_out("{person}")
     }
   }

@@ -13,6 +13,7 @@ pub data ModelTip {
   home: Home,
   needs: Few,
   is_open: Bool = false,
+  counts: Bool = true,
 }
 
 pub data Model { homes: List<Home?> = [0, 1, 2, 3, 0], tips: List<ModelTip> = [] }
@@ -25,6 +26,15 @@ pub fn Model.drop_sealed(edit self, person: Person, subject: Subject) {
   @tips.retain(tip => tip.person != person or tip.subject != subject or tip.is_open)
 }
 
+// Someone's tips stop counting when they leave their household.
+pub fn Model.move(edit self, person: Person, home: Home?) {
+  if @homes[person] == home { return }
+  @homes[person] = home
+  for edit tip in @tips {
+    if tip.person == person { tip.counts = false }
+  }
+}
+
 // Opens every set of sealed tips in which each has enough other households.
 pub fn Model.open_all(edit self) {
   for choice in 0..1 << @tips.size {
@@ -33,20 +43,17 @@ pub fn Model.open_all(edit self) {
       if (choice >> i) & 1 == 1 { trial[i].is_open = true }
     }
 
-    is_fair = every i in 0..trial.size { trial[i] == @tips[i] or @is_content(trial[i], trial) }
+    is_fair = every i in 0..trial.size { trial[i] == @tips[i] or is_content(trial[i], trial) }
     if is_fair { @tips = trial }
   }
 }
 
-fn Model.is_content(self, tip: ModelTip, trial: [ModelTip]) -> Bool {
+fn is_content(tip: ModelTip, trial: [ModelTip]) -> Bool {
   others = [0, 1, 2, 3].count(home => {
     home != tip.home and trial.any(other => {
-      other.is_open
-        and other.subject == tip.subject
-        and other.home == home
-        and @homes[other.person] == other.home
+      other.is_open and other.counts and other.subject == tip.subject and other.home == home
     })
   })
 
-  @homes[tip.person] == tip.home and others >= tip.needs
+  tip.counts and others >= tip.needs
 }

@@ -1,7 +1,6 @@
 // Scenes in which the editor changes the record of someone who has written.
 import server/scenarios { kill, start, TestClient }
 import ./account { signed_in }
-import ./following
 import ./households { recording, taking_out }
 import ./incidents
 import ./main { play }

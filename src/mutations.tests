@@ -79,14 +79,14 @@ fn Expected.take_step(edit self, person: Person, step: Step) -> Bool {
     }
     :record(home) => {
       if not @is_resident(person) { return false }
-      @model.homes[person] = home
+      @model.move(person, home)
     }
-    :take_out => @model.homes[person] = none
+    :take_out => @model.move(person, none)
     :set_hired(is_hired) => @is_hired[person] = is_hired
     :set_disabled(is_disabled) => @is_disabled[person] = is_disabled
   }
 
-  if not @is_resident(person) { @model.homes[person] = none }
+  if not @is_resident(person) { @model.move(person, none) }
   @model.open_all()
   true
 }
@@ -106,8 +106,8 @@ const everyone: [Person] = [0, 1, 2, 3, 4]
 fn Expected.own_tip(self, person: Person, subject: Subject, open: [ModelTip]) -> OwnTip? {
   if not @is_resident(person) { return none }
   tip = try @tip_of(person, subject)
-  company = open.filter(other => tip.is_open or @model.homes[other.person] == other.home)
-  waiting: Stage = if @model.homes[person] == tip.home { :sealed } else { :on_hold }
+  company = open.filter(other => tip.is_open or other.counts)
+  waiting: Stage = if tip.counts { :sealed } else { :on_hold }
   OwnTip {
     details: details_for(person, subject, tip.needs),
     stage: if tip.is_open { :open } else { waiting },
@@ -228,7 +228,7 @@ test "the server agrees with the model" (first: [(Person, Few); 4], early: Steps
   })
 }
 
-test "someone who is hired or disabled backs nobody, until they're recorded again" {
+test "someone who is hired or disabled backs nobody, until they save their tip again" {
   (leaves, returns): (Step, Step) =
     each((:set_hired(true), :set_hired(false)), (:set_disabled(true), :set_disabled(false)))
   needs: Few = each(1, 2)
@@ -236,7 +236,7 @@ test "someone who is hired or disabled backs nobody, until they're recorded agai
     var town = town_after([(0, 1), (1, needs)])
     town.take_steps([
       (0, leaves), (2, :send(0, 2)), (0, :withdraw(0)), (0, :record(0)), (0, returns),
-      (0, :record(3)), (0, :record(0)),
+      (0, :record(3)), (0, :record(0)), (0, :change(0, 1)),
     ])
   })
 }

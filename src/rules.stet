@@ -72,6 +72,12 @@ pub State is saved_state.Stored {
     )
     proved require kept_backing
 
+    kept_prompted = tx.keeps_rule(
+      "a tip opens only when a resident saves one on its topic",
+      writers_open_tips(before, after, by),
+    )
+    proved require kept_prompted
+
     stays_open = after.opened.all_old_rows(before.opened, _ => false)
     kept_open = tx.keeps_rule("an open tip is never changed or removed", stays_open)
     proved require kept_open
@@ -82,8 +88,9 @@ pub State is saved_state.Stored {
     )
     proved require kept_follow_ups
 
-    // This one isn't also checked at run time, which would count every topic's tips twice.
+    // These aren't also checked at run time, which would go through every tip.
     if not tx.skips_proof {
+      proved require if before.is_valid() { leaving_is_final(before, after) }
       proved require if before.keeps_none_waiting() { after.keeps_none_waiting() }
     }
   }
@@ -195,6 +202,14 @@ fn tips_open_with_backing(before: State, after: State) -> Bool {
   })
 }
 
+// If the editor's change to someone's record could open a tip, that would show who wrote it.
+fn writers_open_tips(before: State, after: State, by: Actor) -> Bool {
+  after.opened.all_changes(before.opened, (key, _, _) => {
+    own = (key.0, by.id)
+    by.may_write(own) and (after.opened.has(own) or after.sealed.has(own))
+  })
+}
+
 fn newsroom_follows_up(before: State, after: State, by: Actor) -> Bool {
   after.follow_ups.all_changes(
     before.follow_ups,
@@ -232,6 +247,17 @@ fn addresses_are_unique(before: State, after: State) -> Bool {
 }
 
 // ## For proofs
+
+// Unless it's saved again, a tip counts after a change just if it did before, and its writer has
+// stayed where they were.
+spec fn leaving_is_final(before: State, after: State) -> Bool {
+  every key: TipKey {
+    if before.saved_tip(key) is some(tip) and after.saved_tip(key) == tip {
+      after.counts(key.1, tip)
+        == (before.counts(key.1, tip) and after.homes.row(key.1) == before.homes.row(key.1))
+    }
+  }
+}
 
 // What's true of the stored rows after every change.
 pub spec fn State.is_valid(self) -> Bool {

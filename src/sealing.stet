@@ -150,7 +150,7 @@ spec fn only_moves(before: State, after: State) -> Bool {
         after.opened.row(key) is some(open)
           and before.sealed.row(key) is some(stored)
           and open.tip == unsealed(stored)
-          and before.homes.row(key.1) == open.tip.household
+          and before.counts(key.1, open.tip)
           and after.sealed.row(key) is none
       } else {
         identical(after.opened.row(key), before.opened.row(key))

@@ -199,7 +199,6 @@ pub fn stating_an_address_ignores_sealed_tips(
   writes_alike(edit db, others, world => home.state_address(user, edit world, address))
 }
 
-// This is only about the reply. Recording someone can open tips (NOTES.md, question 3).
 pub fn recording_ignores_sealed_tips(
   edit db: State,
   take others: SealedTips,
@@ -210,7 +209,7 @@ pub fn recording_ignores_sealed_tips(
 ) -> ProofOnly<Bool> fails nothing {
   claim result
 
-  replies_alike(
+  writes_alike(
     edit db,
     others,
     world => households.record(editor, edit world, edit tx, seen, address),
@@ -222,7 +221,7 @@ pub type WritersCall =
   | change(Topic, Edit<tips.Details>)
   | withdraw(Seen<tips.Sent>)
 
-// So is this. The writer's tip may then open along with others, as it's meant to.
+// This is only about the reply. The writer's tip may then open along with others, as it's meant to.
 pub fn writing_ignores_others_sealed_tips(
   edit db: State,
   take others: SealedTips,

@@ -88,10 +88,9 @@ test "nobody can tell that Ann has withdrawn a tip" {
   })
 }
 
-// Putting Ann back in her household is meant to take it off hold (NOTES.md, question 3).
 test "nobody can tell that Ann has a tip on hold" {
   set_time_limit(5m)
-  two_worlds.run(play, except: ["POST /_calls/households/record"], worlds => {
+  two_worlds.run(play, worlds => {
     (editor, (rae, _)) = (set_up_town(), invited("rae", :reporter))
     (ann, al, bo) =
       (resident(editor, "ann", "1"), resident(editor, "al", "1"), resident(editor, "bo", "2"))
@@ -102,6 +101,7 @@ test "nobody can tell that Ann has a tip on hold" {
     )
     editor.send(recording(id_of(editor, "ann"), mill_lane, "3", seen: 1))
     bo.send(sending(needs: 1))
+    editor.send(recording(id_of(editor, "ann"), mill_lane, "1", seen: 3))
     expect stages([bo]) == [:sealed]
     try_incident(rae)
     al.send(sending(needs: 1))

@@ -191,6 +191,18 @@ test "withdrawing a tip opens none" {
   expect rule == "withdrawing a tip opens none"
 }
 
+test "a tip opens only when a resident saves one on its topic" {
+  var before = sample_state()
+  put_sealed(edit before, "bo", tip_from(2, needs: 1))
+  (user_id, role): (Str, Role) = each(("ed", :editor), ("ann", :reporter), ("cy", :resident))
+  rule = broken_from(before, user_id, role, db => {
+    db.sealed.remove(key_of("bo"))
+    open_with_bo(edit db, tip_from(1, needs: 1), tip_from(2, needs: 1))
+  })
+
+  expect rule == "a tip opens only when a resident saves one on its topic"
+}
+
 test "a withdrawn tip doesn't open" {
   var before = sample_state()
   before.sealed.remove(key_of("ann"))
