@@ -1,12 +1,11 @@
 # Notes
 
 ## Open questions about the spec
-1. **What happens to a tip when its writer's household changes?** The editor may be recording a move or correcting a mistake, and the app can't tell which. An opening can't be undone, so we chose the cautious reading: a tip counts only while its writer is recorded in the household that it was sent from. A sealed tip is then on hold until its writer saves it again from their new household. An open one stays open, but helps no other tip to open. Households have no history, so two former housemates who each send a tip after the move count as two, even about a week when they lived together. And a family that moves together is shown as two households in an incident, if one of them wrote before the move and another after. That opens no tip early, but it overstates the support. Counting by where people live now would mend it, and would let the editor find the writers by moving them.
+1. **What happens to a tip when its writer's household changes?** The editor may be recording a move or correcting a mistake, and the app can't tell which. Households have no history, so two former housemates who each send a tip after the move count as two, even about a week when they lived together. And a family that moves together is shown as two households in an incident, if one of them wrote before the move and another after. That opens no tip early, but it overstates the support. Counting by where people live now would mend it, and would let the editor find the writers by moving them.
 2. **Do reporters learn who wrote an open tip?** We chose no. They get the words, and a way to reach the writer only if the writer typed one. They're also sent the time that each tip opened, to the millisecond. For a tip that opened at once, that's when it was sent. Should they get just the day? Someone who was watching the screen would still see it arrive.
-3. **Who checks the editor?** Nobody. An editor who invents residents and households can send tips as them, and so open real ones. One who takes a resident out of their household and puts them back may see tips open at that moment, and so learn that the resident wrote. With one invented resident, they can also find which households wrote an incident's open tips, and open nothing. That resident's sealed tip shows how many households count toward it, and the number drops when a writer is taken out. A real neighbor sees the same drop when a writer moves away. Should a sealed tip show that number at all?
+3. **Who checks the editor?** Nobody. An editor who invents residents and households can send tips as them, and so open real ones. With one invented resident, they can also find which households wrote an incident's open tips, and open nothing. That resident's sealed tip shows how many households count toward it, and the number drops when a writer is taken out. A real neighbor sees the same drop when a writer moves away. Should a sealed tip show that number at all?
 4. **Should reporters be shown how many households wrote?** We kept it, since it's what shows that an incident has support. Beside the number of tips, it tells them that some came from one household, though not which. A tip that opens later without raising it shares a household with one of the earlier ones.
 5. **Should the editor be asked before an address becomes a new household?** Today they aren't. "12 Apt 3" and "12 Flat 3" are two households, as are "20" and "020", and two that differ by a look-alike letter or digit from another script. Housemates who are recorded that way can open each other's tips. No rule can catch every spelling, but the editor could be shown the street's other households first.
-6. **What should become of the sealed tips of someone who is hired or disabled?** Today they're kept on hold, and their writer can't see or withdraw them. If that person is later recorded in their old household, the tips may open at once, however long it has been, and the editor can tell whose they were. They could instead stay on hold until their writer saves them again, or be erased.
 
 ## Who may see and do what
 | | Sees | Does |
@@ -28,6 +27,8 @@
 8. Only the editor lists streets and records households.
 9. Nobody in the newsroom can send a tip, since that would let them fish for sealed ones.
 10. Reporters aren't told who wrote a tip, where they live, or which tips came from one household.
+11. A tip opens only when a resident sends or saves a tip, and never by anything that the editor does.
+12. A tip stops counting when its writer leaves the household that it was sent from, for any reason, and putting them back doesn't undo that. A sealed one is then on hold, and counts again only after its writer saves it. An open one never again helps another to open.
 
 ## Other rules that a user would notice
 - A week runs from Monday to Sunday. A tip can be about this week or any of the 25 before it.
@@ -36,8 +37,9 @@
 - A street is never deleted. The editor can close it to new tips, and the tips that it already has carry on.
 - Two streets can't have the same name, nor two households the same address, whatever their capitals, spaces and punctuation. Those only keep two numbers apart: "12, Apt. 3" is "12 Apt 3", but "16/3" isn't "163".
 - Recording someone, or taking them out of their household, clears any address that they've given. If they've changed it since the editor looked, the editor is stopped and shown the new one.
-- Correcting a household's address leaves its tips as they are.
-- Someone who is disabled, or joins the newsroom, is taken out of their household, which puts their sealed tips on hold. Recording someone in their old household again takes their tips off hold.
+- Recording someone in the household that they're already in, or correcting its address, leaves their tips as they are.
+- Someone who is disabled, or joins the newsroom, is taken out of their household, which puts their sealed tips on hold.
+- Saving a tip that's on hold, changed or not, makes it count from its writer's present household. Its card says so, even when they're back at the same address.
 - Someone in the newsroom can't see the tips that they sent as a resident, apart from open ones in their incidents.
 - An incident counts the households that its tips were sent from, even if their writers have since moved.
 - An incident lists its tips in the order that they opened, and those that opened together in the order of their words. The order that they were sent in could show which came from one household.

@@ -9,15 +9,18 @@ Open http://127.0.0.1:8081, sign in as that editor and list a street. Residents 
 ## What's proved and what's tested
 **Proved of every mutation, and checked again at every change** (src/rules.stet):
 - A tip opens only if as many different households as it asks for, other than its own, then have open tips on the same problem, street and week.
+- A tip opens only in a change by a resident who has a tip on that topic, and so never in the editor's. The compiler checks that sending and changing a tip are the only ways to open one.
 - No two households have the same address, and no two streets the same name. Which spellings count as the same is only tested.
 - Only its writer sends, changes or withdraws a tip, and nobody in the newsroom does. Someone else's change can only open a tip that's still saved, just as it was saved. A change that withdraws a tip opens none.
 - An open tip is never changed, removed or sealed again.
 - Only an editor changes streets and households, and never records someone who is in the newsroom or disabled. Only the newsroom writes follow-ups.
 
-**Proved of every mutation, with no check at run time:** if no tip was being kept waiting, none is afterward. So a tip that has its backing opens in the same change, unless it's on hold.
+**Proved of every mutation, with no check at run time:**
+- A tip stops counting when its writer leaves their household, and at no other time unless it's withdrawn. It doesn't count again unless they save it, which they can't once it's open. A tip that doesn't count neither opens nor backs another.
+- If no tip was being kept waiting, none is afterward. So a tip that has its backing opens in the same change, unless it's on hold.
 
 **Proved of particular mutations:**
-- Sending or changing a tip saves the words, the number and the contact that were given, under that topic, and alters no other tip except to open it. Withdrawing erases the tip and changes nothing else.
+- Sending or changing a tip saves the words, the number and the contact that were given, under that topic, so that it counts from its writer's present household. It alters no other tip except to open it. Withdrawing erases the tip and changes nothing else.
 - A resident who has a household can send a tip about a listed street that isn't closed and a recent week, if they have none on that topic. From an up-to-date screen they can change a sealed one, and can withdraw it even without a household. Which weeks are recent is only tested.
 - Recording someone puts them in the household at the address that was given, or at a spelling that counts as the same.
 - Hiring or disabling someone, or taking back their invitation, takes them out of their household. That nobody who is hired or disabled still has one is also checked, but not proved, of every editor's change.
@@ -26,12 +29,12 @@ The compiler keeps other code from calling the functions that those mutations us
 
 **Proved of what people are sent,** refusals included (src/secrecy.stet and src/anonymity.stet):
 - No query depends on anyone else's sealed tips. For the list of people, that's proved of the function that builds it from the accounts.
-- Nor does the reply to any mutation about tips, addresses, households, streets or follow-ups. Apart from those about tips, and recording a household, which can open some, they also save the same.
+- Nor does the reply to any mutation about tips, addresses, households, streets or follow-ups. Apart from those about tips, they also save the same.
 - The list of incidents and each incident depend only on the open tips' words and contacts, when they opened and how many households they came from, along with the streets, the follow-ups and people's names. Beyond that, they don't depend on who wrote which tip, which came from one household, or where anyone lives. A tip that opens at once does show when it was sent.
 
 Each of those names its exports, so a new one needs a proof of its own. None says anything of how long a reply takes.
 
-**Where the proofs stop.** They're about calls that return, and take the word of Stet's store and accounts. A release tests the rows that it starts on for two things: that each tip is kept once, under its writer, and that no address or street is there twice. It doesn't start if they fail. For an address or a street, its log names the rows, which you can correct in the release before. Any other rule is taken on trust for rows that another release saved.
+**Where the proofs stop.** They're about calls that return, and take the word of Stet's store and accounts. A release tests the rows that it starts on for three things: that each tip is kept once, under its writer, that none could start to count when its writer is recorded, and that no address or street is there twice. It doesn't start if they fail. For an address or a street, its log names the rows, which you can correct in the release before. Any other rule is taken on trust for rows that another release saved.
 
 **Only tested:**
 - That the screens show the right tips, stages and counts. The server is compared with a model that tries every set of tips, through sending, changing, withdrawing, moving, hiring, disabling and a restart, and with calls made at once.
@@ -43,7 +46,7 @@ Each of those names its exports, so a new one needs a proof of its own. None say
 - **Whoever runs the server** can read every tip in its files, and a withdrawn one may remain in those and in backups. Its log shows which account sent a tip, and its mail can reset a password. So have someone outside the newsroom run it.
 - **An editor who falsifies the households** (NOTES.md, question 3). Any editor can also demote or disable another.
 - **One home that's recorded under two addresses,** such as "12 Apt 3" and "12 Flat 3". It counts twice (NOTES.md, question 5).
-- **Timing.** Saving a tip, or recording its writer, takes longer if its topic has many sealed tips. With 49 of them that was about half a millisecond, and with one it was too little to measure.
+- **Timing.** Saving a tip takes longer if its topic has many sealed tips. With 49 of them that was about half a millisecond, and with one it was too little to measure.
 - **Guesses.** On a short street, the words or the hour can give a writer away. If a tip opens and the count of households doesn't rise, it came from one that had already written (NOTES.md, question 4).
 
 ## Reading the code

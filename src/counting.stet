@@ -1,7 +1,19 @@
-// Which of the stored tips on a topic count. One does while its writer is recorded in the household
-// that it was sent from. Otherwise, correcting a mistake in the editor's record could leave a
-// household with two votes.
+// Which of the stored tips on a topic count. One does until its writer leaves the household that it
+// was sent from. Otherwise, correcting a mistake in the editor's record could leave a household
+// with two votes. Coming back begins another stay, so the editor can't make a tip count again.
 part of state
+
+pub fn State.stay_of(self, resident_id: Str) -> Int {
+  claim result == @latest_stay(resident_id)
+
+  @stays.get(resident_id) else 0
+}
+
+pub fn State.is_counted(self, author: Str, tip: Tip) -> Bool {
+  claim result == @counts(author, tip)
+
+  @homes.get(author) == tip.household and @stay_of(author) == tip.stay
+}
 
 fn voice_of(author: Str, tip: Tip, is_open: Bool) -> Voice {
   Voice { author, household: tip.household, needs: tip.needs, is_open }
@@ -18,9 +30,20 @@ fn State.open_voices(self, topic: TopicKey) -> List<Voice> {
     keys.has((topic, author)) == (@opened.row((topic, author)) is not none)
   }
 
-  keys
-    .map(key => voice_of(key.1, indexed(@opened.get(key)).tip, is_open: true))
-    .filter(voice => @homes.get(voice.author) == voice.household)
+  var voices = List<Voice>()
+  for done, key in keys {
+    invariant every voice in voices { @is_open_voice(topic, voice) }
+    invariant every voice: Voice {
+      if @is_open_voice(topic, voice) and keys[..done].has((topic, voice.author)) {
+        voices.has(voice)
+      }
+    }
+
+    tip = indexed(@opened.get(key)).tip
+    if @is_counted(key.1, tip) { voices.push(voice_of(key.1, tip, is_open: true)) }
+  }
+
+  voices
 }
 
 fn State.sealed_voices(self, topic: TopicKey) -> List<Voice> {
@@ -34,9 +57,20 @@ fn State.sealed_voices(self, topic: TopicKey) -> List<Voice> {
     keys.has((topic, author)) == (@sealed.row((topic, author)) is not none)
   }
 
-  keys
-    .map(key => voice_of(key.1, unsealed(indexed(@sealed.get(key))), is_open: false))
-    .filter(voice => @homes.get(voice.author) == voice.household)
+  var voices = List<Voice>()
+  for done, key in keys {
+    invariant every voice in voices { @is_sealed_voice(topic, voice) }
+    invariant every voice: Voice {
+      if @is_sealed_voice(topic, voice) and keys[..done].has((topic, voice.author)) {
+        voices.has(voice)
+      }
+    }
+
+    tip = unsealed(indexed(@sealed.get(key)))
+    if @is_counted(key.1, tip) { voices.push(voice_of(key.1, tip, is_open: false)) }
+  }
+
+  voices
 }
 
 fn indexed<T>(take row: T?) -> T { row else panic("an index only has the keys of rows") }
@@ -50,6 +84,12 @@ fn State.is_backed(self, topic: TopicKey, tip: Tip) -> Bool {
   claim result == @backs(topic, tip)
 
   voices = @open_voices(topic)
+  prove every author: Text {
+    if @opened.row((topic, author)) is some(open) and @counts(author, open.tip) {
+      voices.has(voice_of(author, open.tip, is_open: true))
+    }
+  }
+
   prove every id: Int {
     @has_open_tip_from(topic, id) == any voice in voices { voice.household == id }
   }
@@ -59,9 +99,11 @@ fn State.is_backed(self, topic: TopicKey, tip: Tip) -> Bool {
 
 // ## For proofs
 
-pub spec fn State.counts(self, author: Text, tip: Tip) -> Bool {
-  @homes.row(author) == tip.household
+pub spec fn State.counts(self, author: Str, tip: Tip) -> Bool {
+  @homes.row(author) == tip.household and @latest_stay(author) == tip.stay
 }
+
+spec fn State.latest_stay(self, resident_id: Str) -> Int { @stays.row(resident_id) else 0 }
 
 // One can name as many different households as the tip needs, none of them its own, that each have
 // an open tip on the topic.

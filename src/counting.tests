@@ -20,7 +20,8 @@ fn take_step(edit db: State, edit model: Model, step: Step) {
       if model.has_open(person, subject) { return }
       model.drop_sealed(person, subject)
       model.tips.push(ModelTip { person, subject, home, needs })
-      tip = Tip { household: home, needs, words: "No water", contact: "", sent_at: now }
+      stay = db.stay_of("{person}")
+      tip = Tip { household: home, stay, needs, words: "No water", contact: "", sent_at: now }
       db.save_tip(Resident { id: "{person}" }, topic_for(subject), tip, now)
     }
     :withdraw(person, subject) => {
@@ -29,7 +30,7 @@ fn take_step(edit db: State, edit model: Model, step: Step) {
     }
     :move_in(person, home) => {
       model.move(person, home)
-      db.move_in("{person}", home, now)
+      db.move_in("{person}", home)
     }
     :move_out(person) => {
       model.move(person, none)
@@ -38,9 +39,17 @@ fn take_step(edit db: State, edit model: Model, step: Step) {
   }
 }
 
-// Random steps seldom bring enough tips together, so each run begins with some that are sent.
+// A release that didn't number stays saved nothing of a move but the new household.
+fn move_unnumbered(edit db: State, edit model: Model, person: Person, home: Home?) {
+  model.move(person, home)
+  if home is some(id) { db.homes.put("{person}", id) } else { db.homes.remove("{person}") }
+}
+
+// Random steps seldom bring enough tips together, so each run begins with some that are sent. Those
+// rows, and one move, are as an earlier release would have left them.
 test "just the tips that the model opens are open" (
   first: [(Person, Subject, Few); 6],
+  moved: (Person, Home?),
   later: List<Step>,
 ) {
   var db = State {}, model = Model {}
@@ -49,13 +58,16 @@ test "just the tips that the model opens are open" (
   }
 
   sent = first.map(((person, subject, needs)) => Step.save(person, subject, needs))
-  for step in sent + later {
+  for done, step in sent + later {
+    if done == sent.size { move_unnumbered(edit db, edit model, moved.0, moved.1) }
     take_step(edit db, edit model, step)
     model.open_all()
     expect db.sealed.size() + db.opened.size() == model.tips.size
     for tip in model.tips {
       key: TipKey = (TopicKey(topic_for(tip.subject)), "{tip.person}")
       expect db.opened.has(key) == tip.is_open and db.sealed.has(key) != tip.is_open
+      saved = db.opened.get(key)?.tip else unsealed(indexed(db.sealed.get(key)))
+      expect db.is_counted(key.1, saved) == tip.counts
     }
   }
 }

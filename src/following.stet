@@ -7,7 +7,7 @@ import ./records { Tip }
 import ./state { as_resident, State }
 import ./tips { Details, Sent }
 
-// A tip is on hold while its writer isn't recorded in the household that it was sent from.
+// A tip is on hold from when its writer leaves its household until they save it again.
 pub type Stage = sealed | on_hold | open
 
 // `support` is how many other households have matching tips that are open. Only an open tip has the
@@ -25,8 +25,7 @@ pub data OwnTip {
 export query mine(user: User, db: State) -> List<OwnTip> {
   resident = as_resident(user)
   sealed = db.own_sealed_tips(resident).map(((topic, tip)) => {
-    counts = db.homes.get(resident.id) == tip.household
-    describe(db, topic, tip, if counts { :sealed } else { :on_hold })
+    describe(db, topic, tip, if db.is_counted(resident.id, tip) { :sealed } else { :on_hold })
   })
 
   opened = db.own_open_tips(resident).map(((topic, open)) => OwnTip {

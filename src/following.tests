@@ -234,7 +234,7 @@ test "a resident whose tip opens while they're withdrawing it is told so" {
   })
 }
 
-test "a resident who has moved sees their tip on hold, and sends it from their new household" {
+test "a resident who has moved sees their tip on hold, even back at home, and saves it again" {
   play(() => {
     editor = set_up_town()
     ann = resident(editor, "ann", "1")
@@ -242,7 +242,16 @@ test "a resident who has moved sees their tip on hold, and sends it from their n
     tab = ann.open_tab("/tips")
     editor.send(recording(id_of(editor, "ann"), mill_lane, "2", seen: 1))
     expect becomes_true(5s, () => tab.is_visible("On hold"))
-    wait(1s)
+    if each(false, true) {
+      editor.send(recording(id_of(editor, "ann"), mill_lane, "1", seen: 2))
+    }
+
+    wait(5s)
+    expect tab.texts(css(".stage")) == ["On hold"]
+    expect tab.has_text(
+      css(".progress"),
+      "until you save it again, even if you're back at the same address.",
+    )
     tab.click("Change Dry taps on Mill Lane")
     tab.click("Save")
     expect stages([ann]) == [:sealed]

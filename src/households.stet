@@ -87,8 +87,7 @@ export mutation record(
   known = household_at(db, saved)
   household = known else db.households.size() + 1
   if known is none { db.households.insert(household, saved) }
-  prove if (old db).keeps_none_waiting() { db.keeps_none_waiting() }
-  db.move_in(resident_id, household, tx.now)
+  db.move_in(resident_id, household)
 }
 
 export mutation take_out(_: Staff, edit db: State, seen: Seen<Placement>) {

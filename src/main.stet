@@ -23,6 +23,7 @@ import ./tips
 // return nothing.
 claim never uses private_rows.read_as except [
   state.read_own,
+  state.State.invariants,
   state.State.open_backed_tips,
   state.State.rules,
 ]
@@ -32,6 +33,9 @@ claim never uses private_rows.read_as except [
 claim never uses private_rows.Private.new except [state.State.save_tip]
 claim never uses state.State.save_tip except [tips.send, tips.change]
 claim never uses state.State.withdraw except [tips.withdraw]
+
+// So tips open only when one is sent or saved.
+claim never uses state.State.open_backed_tips except [state.State.save_tip]
 
 // Each of these claims to take the person out of their household.
 claim never uses members.set_role except [people.set_role, people.Invitation.save]

@@ -1,7 +1,8 @@
 // Scenes in which the editor changes the record of someone who has written.
+import calls { Edit }
 import server/scenarios { kill, start, TestClient }
 import ./account { signed_in }
-import ./households { recording, taking_out }
+import ./households { Address, recording, taking_out }
 import ./incidents
 import ./main { play }
 import ./people { id_of }
@@ -72,5 +73,19 @@ test "an open tip whose writer has left backs no other, even once they're back" 
 
     di.send(sending(needs: 2))
     expect incident_sizes(editor) == [4] and stages([cy, di]) == [:open, :open]
+  })
+}
+
+test "recording a writer where they already are, or correcting that address, leaves their tip alone" {
+  play(() => {
+    editor = set_up_town()
+    (ann, bo, _, _) = four_neighbors(editor)
+    ann.send(sending(needs: 1))
+    editor.send(recording(id_of(editor, "ann"), mill_lane, "4", seen: 1))
+    was = Address { street: mill_lane, house: "4" }
+    _ = editor.send(Server.households.correct(1, Edit.of(was, Address { ..was, house: "4A" })))
+    expect stages([ann]) == [:sealed]
+    bo.send(sending(needs: 1))
+    expect stages([ann, bo]) == [:open, :open]
   })
 }

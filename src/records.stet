@@ -32,8 +32,16 @@ pub type Words = Text
 // How a reporter can reach the writer, or "" if they'd rather not be reached.
 pub type Contact = Text where it.char_count() <= 200, "Keep that to 200 characters."
 
-// `household` is the one that it was sent from. Its topic and its writer are in its key.
-pub data Tip { household: Int, needs: Needed, words: Words, contact: Contact, sent_at: Moment }
+// `household` is the one that it was sent from, and `stay` is the writer's stay there. Its topic
+// and its writer are in its key.
+pub data Tip {
+  household: Int,
+  stay: Int = 0,
+  needs: Needed,
+  words: Words,
+  contact: Contact,
+  sent_at: Moment,
+}
 
 pub data OpenTip { tip: Tip, opened_at: Moment }
 

@@ -14,6 +14,7 @@ pub State is saved_state.Stored {
       streets: _,
       households: _,
       homes: _,
+      stays: _,
       stated_addresses: _,
       follow_ups: _,
       sealed: _,
@@ -35,6 +36,10 @@ pub State is saved_state.Stored {
     kept_households =
       tx.keeps_rule("only an editor records households", editor_keeps_households(before, after, by))
     proved require kept_households
+
+    kept_stays =
+      tx.keeps_rule("a stay begins just when someone moves in", stays_follow_homes(before, after))
+    proved require kept_stays
 
     kept_residents = tx.keeps_rule(
       "nobody who is hired or disabled is recorded in a household",
@@ -91,7 +96,9 @@ pub State is saved_state.Stored {
     // These aren't also checked at run time, which would go through every tip.
     if not tx.skips_proof {
       proved require if before.is_valid() { leaving_is_final(before, after) }
-      proved require if before.keeps_none_waiting() { after.keeps_none_waiting() }
+      proved require if before.is_valid() and before.keeps_none_waiting() {
+        after.keeps_none_waiting()
+      }
     }
   }
 
@@ -101,12 +108,18 @@ pub State is saved_state.Stored {
     kept_filed = checks.keeps_rule("a tip is kept once, under its writer", are_filed)
     proved require kept_filed
 
+    have_begun = stays_have_begun(before, after)
+    kept_begun = checks.keeps_rule("no tip is from a stay that's yet to begin", have_begun)
+    proved require kept_begun
+
     are_unique = addresses_are_unique(before, after)
     kept_unique = checks.keeps_rule("one address is one household", are_unique)
     proved require kept_unique
 
-    // The proof isn't told that a rule which passed was true, so this names the one that it needs.
-    proved require if before.is_valid() and are_filed and checks.have_passed() { after.is_valid() }
+    // The proof isn't told that a rule which passed was true, so this names those that it needs.
+    proved require if before.is_valid() and are_filed and have_begun and checks.have_passed() {
+      after.is_valid()
+    }
   }
 }
 
@@ -135,6 +148,17 @@ fn editor_keeps_households(before: State, after: State, by: Actor) -> Bool {
   })
 
   keeps_addresses and keeps_homes
+}
+
+fn stays_follow_homes(before: State, after: State) -> Bool {
+  after.homes.all_changes(before.homes, (id, _, _) => stay_follows_home(before, after, id))
+    and after.stays.all_changes(before.stays, (id, _, _) => stay_follows_home(before, after, id))
+}
+
+fn stay_follows_home(before: State, after: State, id: Str) -> Bool {
+  (was, is_now) = (before.stay_of(id), after.stay_of(id))
+  moves_in = after.homes.has(id) and after.homes.get(id) != before.homes.get(id)
+  if moves_in { is_now > was } else { is_now == was }
 }
 
 fn only_residents_move_in(before: State, after: State, accounts: members.Members) -> Bool {
@@ -171,9 +195,7 @@ fn addresses_are_own(before: State, after: State, by: Actor) -> Bool {
 fn tips_are_own(before: State, after: State, by: Actor) -> Bool {
   after.sealed.all_changes(before.sealed, (key, _, row) => {
     stored = row else return by.may_write(key) or after.opened.has(key)
-    by.may_write(key)
-      and stored.owner == by.id
-      and after.homes.get(by.id) == unsealed(stored).household
+    by.may_write(key) and stored.owner == by.id and after.is_counted(by.id, unsealed(stored))
   })
 }
 
@@ -191,7 +213,7 @@ fn tips_open_as_saved(before: State, after: State, by: Actor) -> Bool {
   after.opened.all_changes(before.opened, (key, _, row) => {
     open = row else return true
     was_saved = before.sealed.get(key) is some(stored) and unsealed(stored) == open.tip
-    (was_saved or by.may_write(key)) and after.homes.get(key.1) == open.tip.household
+    (was_saved or by.may_write(key)) and after.is_counted(key.1, open.tip)
   })
 }
 
@@ -204,9 +226,9 @@ fn tips_open_with_backing(before: State, after: State) -> Bool {
 
 // If the editor's change to someone's record could open a tip, that would show who wrote it.
 fn writers_open_tips(before: State, after: State, by: Actor) -> Bool {
-  after.opened.all_changes(before.opened, (key, _, _) => {
+  after.opened.all_changes(before.opened, (key, _, row) => {
     own = (key.0, by.id)
-    by.may_write(own) and (after.opened.has(own) or after.sealed.has(own))
+    row is none or (by.may_write(own) and (after.opened.has(own) or after.sealed.has(own)))
   })
 }
 
@@ -230,6 +252,26 @@ fn tips_are_filed(before: State, after: State) -> Bool {
       before.opened,
       (key, _, row) => row is none or not after.sealed.has(key),
     )
+}
+
+// Such a tip could start to count when the editor recorded its writer.
+fn stays_have_begun(before: State, after: State) -> Bool {
+  sealed_have = after.sealed.all_changes(before.sealed, (key, _, row) => {
+    stored = row else return true
+
+    // The proof of a start can't see through `unsealed`.
+    tip = stored.read(private_rows.read_as(stored.owner)) else return false
+    tip.stay <= after.stay_of(key.1)
+  })
+
+  opened_have = after.opened.all_changes(before.opened, (key, _, row) => {
+    open = row else return true
+    open.tip.stay <= after.stay_of(key.1)
+  })
+
+  none_go_back =
+    after.stays.all_changes(before.stays, (id, _, _) => after.stay_of(id) >= before.stay_of(id))
+  sealed_have and opened_have and none_go_back
 }
 
 // Tips are counted by their households' numbers. An address would have two of those if it were
@@ -261,8 +303,15 @@ spec fn leaving_is_final(before: State, after: State) -> Bool {
 
 // What's true of the stored rows after every change.
 pub spec fn State.is_valid(self) -> Bool {
-  every key: TipKey {
+  @has_no_early_tips() and every key: TipKey {
     if @sealed.row(key) is some(stored) { stored.owner == key.1 and @opened.row(key) is none }
+  }
+}
+
+spec fn State.has_no_early_tips(self) -> Bool {
+  every key: TipKey {
+    (if @sealed.row(key) is some(stored) { unsealed(stored).stay <= @latest_stay(key.1) })
+      and (if @opened.row(key) is some(open) { open.tip.stay <= @latest_stay(key.1) })
   }
 }
 

@@ -20,27 +20,12 @@ pub fn State.withdraw(edit self, resident: Resident, topic: Topic) {
   @sealed.remove((TopicKey(topic), resident.id))
 }
 
-// If the resident was in this household before, the tips that they sent from it count again.
-pub fn State.move_in(edit self, resident_id: Str, household: Int, now: Moment) {
-  claim @homes.row(resident_id) == household and @homes.differs_only_at(old @homes, resident_id)
-  claim identical(@households, old @households)
-  claim if (old self).keeps_none_waiting() { @keeps_none_waiting() }
-
-  @homes.put(resident_id, household)
+// This doesn't look at any tip, so not even the time that it takes shows who has written.
+pub fn State.move_in(edit self, resident_id: Str, household: Int) {
   @stated_addresses.remove(resident_id)
-  their_tips = @sealed.all_with_key(it => it.author, resident_id).keys()
-    + @opened.all_with_key(it => it.author, resident_id).keys()
-  spec recorded = self
-  for done, key in their_tips {
-    invariant only_opens(recorded, self)
-    invariant every topic: TopicKey {
-      if recorded.is_settled(topic) { @is_settled(topic) }
-    }
-
-    invariant every i in 0..done { @is_settled(their_tips[i].0) }
-
-    @open_backed_tips(key.0, now)
-  }
+  if @homes.get(resident_id) == household { return }
+  @homes.put(resident_id, household)
+  @stays.put(resident_id, @stay_of(resident_id) + 1)
 }
 
 pub fn State.move_out(edit self, resident_id: Str) {

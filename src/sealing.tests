@@ -96,7 +96,7 @@ test "someone who turns out to be a housemate no longer backs a tip, even with a
   })
 }
 
-test "a tip on hold neither opens nor counts, until its writer is back or saves it again" {
+test "a tip on hold neither opens nor counts, until its writer saves it again" {
   play(() => {
     editor = set_up_town()
     (ann, bo, ann_id) =
@@ -113,12 +113,13 @@ test "a tip on hold neither opens nor counts, until its writer is back or saves 
 
     house: records.House = each("1", "3")
     editor.send(recording(ann_id, mill_lane, house))
-    if house == "3" { _ = ann.send(changing(ann, needs: 1)) }
+    expect stages([ann, bo]) == [:on_hold, :sealed]
+    _ = ann.send(changing(ann, needs: 1))
     expect stages([ann, bo]) == [:open, :open]
   })
 }
 
-test "an open tip backs others again as soon as its writer is back in their household" {
+test "an open tip doesn't back others again when its writer moves back to their household" {
   play(() => {
     editor = set_up_town()
     town = ["ann", "bo", "cy"].map(name => resident(editor, name, name))
@@ -128,7 +129,7 @@ test "an open tip backs others again as soon as its writer is back in their hous
     town[2].send(sending(needs: 2))
     expect stages(town) == [:open, :open, :sealed]
     editor.send(recording(ann_id, mill_lane, "ann", seen: 4))
-    expect stages(town) == [:open, :open, :open]
+    expect stages(town) == [:open, :open, :sealed]
   })
 }
 

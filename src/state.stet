@@ -95,6 +95,10 @@ pub type State {
   pub readonly homes: store.Table<Text, Int> = store.Table(),
   pub stated_addresses: store.Table<Text, Address> = store.Table(),
 
+  // By account id, the number of their latest stay. It goes up whenever they're recorded in a
+  // household that they aren't in. Someone who was recorded before stays were numbered has no row.
+  stays: store.Table<Text, Int> = store.Table(),
+
   // Even a count of these is a secret, so the table is private as well as its rows.
   sealed: SealedTips = store.Table(),
 

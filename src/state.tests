@@ -64,7 +64,7 @@ test "only an editor records households" {
   rule = "only an editor records households"
   (address, other_role) = (Address { street: 1, house: "9" }, each(Role.resident, Role.reporter))
   expect broken("ed", :editor, db => db.households.put(4, address)) == ""
-  expect broken("ed", :editor, db => db.homes.put("bo", 1)) == ""
+  expect broken("ed", :editor, db => db.move_in("bo", 1)) == ""
   expect broken("bo", other_role, db => db.households.put(4, address)) == rule
   expect broken("bo", other_role, db => db.homes.put("bo", 1)) == rule
   expect broken("bo", other_role, db => db.homes.remove("ann")) == rule
@@ -84,6 +84,26 @@ test "one address is one household" {
   }) == ""
 }
 
+test "a stay begins just when someone moves in" {
+  rule = "a stay begins just when someone moves in"
+  expect broken("ed", :editor, db => db.homes.put(each("ann", "di"), 2)) == rule
+  expect broken("ed", :editor, db => db.stays.put("ann", each(-1, 1))) == rule
+}
+
+test "no tip is from a stay that's yet to begin" {
+  // A change would break another rule first, so these are rows that a release starts on.
+  var rows = sample_state()
+  expect stays_have_begun(State {}, rows)
+  early = Tip { ..tip_from(2), stay: 1 }
+  if each(true, false) {
+    put_sealed(edit rows, "bo", early)
+  } else {
+    rows.opened.put(key_of("bo"), OpenTip { tip: early, opened_at: Moment.epoch() })
+  }
+
+  expect not stays_have_begun(State {}, rows)
+}
+
 type Departure = stays | is_hired | is_disabled
 
 // Returns the rule that's broken if an editor's change does that to Di's account, and leaves her in
@@ -100,7 +120,7 @@ fn broken_by(departure: Departure, was_recorded: Bool) -> Text {
 
   if was_recorded { before.homes.put(di, 1) }
   var after = copy before
-  after.homes.put(di, 1)
+  after.move_in(di, 1)
   saved_state.run_rules(before, after, edit tx)
   if tx.broken_rule is some(rule) { "{rule}" } else { "" }
 }
@@ -201,6 +221,21 @@ test "a tip opens only when a resident saves one on its topic" {
   })
 
   expect rule == "a tip opens only when a resident saves one on its topic"
+}
+
+test "a tip from an earlier stay neither opens nor backs another" {
+  var before = sample_state()
+  (anns, bos) = (tip_from(1, needs: 1), tip_from(2, needs: 1))
+  before.move_out("ann")
+  before.move_in("ann", 1)
+  expect broken_from(before, "bo", :resident, db => open_with_bo(edit db, anns, bos))
+    == "a tip opens just as its writer last saved it"
+
+  before.sealed.remove(key_of("ann"))
+  before.opened.put(key_of("ann"), OpenTip { tip: anns, opened_at: Moment.epoch() })
+  expect broken_from(before, "bo", :resident, db => {
+    db.opened.put(key_of("bo"), OpenTip { tip: bos, opened_at: Moment.epoch() })
+  }) == "a tip opens only with enough other households"
 }
 
 test "a withdrawn tip doesn't open" {

@@ -35,14 +35,15 @@ export mutation send(user: User, edit db: State, edit tx: Tx, details: Details, 
   }
 
   resident = as_resident(user)
-  household = household_of(db, resident)
+  (household, stay) = (household_of(db, resident), db.stay_of(resident.id))
   check_topic(db, topic, tx.now)
   if db.own_sealed_tip(resident, topic) is not none or db.has_own_open_tip(resident, topic) {
     fail calls.invalid("You've already sent a tip about that problem, street and week.")
   }
 
   Details { words, needs, contact } = details
-  db.save_tip(resident, topic, Tip { household, needs, words, contact, sent_at: tx.now }, tx.now)
+  tip = Tip { household, stay, needs, words, contact, sent_at: tx.now }
+  db.save_tip(resident, topic, tip, tx.now)
 }
 
 // The tip is from the resident's present household afterward, which takes it off hold.
@@ -74,9 +75,9 @@ export mutation change(
 
   resident = as_resident(user)
   saved = still_sealed(db, resident, topic)
-  household = household_of(db, resident)
+  (household, stay) = (household_of(db, resident), db.stay_of(resident.id))
   Details { words, needs, contact } = edited.over(Details(saved))
-  tip = Tip { ..saved, household, needs, words, contact }
+  tip = Tip { ..saved, household, stay, needs, words, contact }
   db.save_tip(resident, topic, tip, tx.now)
   Details { words, needs, contact }
 }
@@ -129,12 +130,13 @@ fn still_sealed(db: State, resident: Resident, topic: Topic) -> Tip {
 
 // ## For proofs
 
-// The tip under `key` has just what was typed, and is from its writer's household. Every other tip
-// reads as it did, though it may have opened.
+// The tip under `key` has just what was typed, and counts from its writer's household. Every other
+// tip reads as it did, though it may have opened.
 spec fn is_all_that_was_saved(before: State, after: State, key: TipKey, typed: Details) -> Bool {
   after.saved_tip(key) is some(tip)
     and (tip.words, tip.needs, tip.contact) == (typed.words, typed.needs, typed.contact)
     and before.homes.row(key.1) == tip.household
+    and after.counts(key.1, tip)
     and every other: TipKey {
       other == key or after.saved_tip(other) == before.saved_tip(other)
     }

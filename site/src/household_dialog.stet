@@ -31,7 +31,7 @@ pub view HouseholdDialog(person: Person, all_streets: [Street], known: [Househol
       if person.stated_text is some(stated) { <p>"They say that they live at {stated}."</p> }
       if person.home is some(home) {
         <p class="alert warning">
-          "They're recorded at {home}. If you change that, any tips that they sent from there stop counting."
+          "They're recorded at {home}. If you change that, any tips that they sent from there stop counting, and putting them back won't undo that."
         </p>
       }
       <label>

@@ -97,7 +97,7 @@ view Progress(tip: OwnTip) {
       </p>
     } else if tip.stage is :on_hold {
       <p>
-        "You're no longer recorded in the household that you sent this from, so it can't open or count. Only you can see it. Once your household is recorded, change it and save to send it from there."
+        "You were taken out of the household that you sent this from, so it can't open or count until you save it again, even if you're back at the same address. Only you can see it. Once your household is recorded, press Change and then Save, with or without changes. It will then count from there, and open at once if it has its backing."
       </p>
     } else {
       <Houses others={@needs} filled={tip.support}/>
