@@ -2,6 +2,7 @@
 import calls { Edit }
 import server/scenarios { kill, start, TestClient }
 import ./account { signed_in }
+import ./following
 import ./households { Address, recording, taking_out }
 import ./incidents
 import ./main { play }
@@ -87,5 +88,19 @@ test "recording a writer where they already are, or correcting that address, lea
     expect stages([ann]) == [:sealed]
     bo.send(sending(needs: 1))
     expect stages([ann, bo]) == [:open, :open]
+  })
+}
+
+test "what a sealed tip's writer is sent stays the same when the other writers are taken out" {
+  play(() => {
+    editor = set_up_town()
+    (ann, bo, cy, _) = four_neighbors(editor)
+    cy.send(sending(needs: 5))
+    for writer in [copy ann, copy bo] { writer.send(sending(needs: 1)) }
+    shown = cy.send(Server.following.mine())
+    for (name, household) in [("ann", 1), ("bo", 2)] {
+      editor.send(taking_out(id_of(editor, name), seen: household))
+      expect cy.send(Server.following.mine()) == shown
+    }
   })
 }
