@@ -1,5 +1,6 @@
-// Proves that the newsroom's screens don't depend on who wrote an open tip, or from where. Each
-// `pub` function asks a query in two worlds. Nothing calls them.
+// Proves that the newsroom's screens don't depend on who wrote an open tip, or from where, and that
+// a resident's don't depend on where anyone else lives. Each `pub` function asks a query in two
+// worlds. Nothing calls them.
 part of state
 
 // The worlds have the same words, opened at the same times, from as many households. They may
@@ -62,6 +63,19 @@ pub fn incident_list_ignores_writers(one: State, other: State, user: User) -> Pr
   proof_only(
     if compared.all(it => look_alike(it.rows.0, it.rows.1)) { identical(replies.0, replies.1) }
   )
+}
+
+// If a neighbor's move changed what a resident is shown, they could tell that the neighbor wrote.
+pub fn own_tips_ignore_where_others_live(one: State, other: State, user: User) -> ProofOnly<Bool>
+    fails nothing {
+  proved require share_newsroom_records(one, other)
+  proved require identical((one.sealed, one.opened), (other.sealed, other.opened))
+  proved require one.homes.row(user.id) == other.homes.row(user.id)
+  proved require one.stays.row(user.id) == other.stays.row(user.id)
+  claim result
+
+  replies = (outcome(() => following.mine(user, one)), outcome(() => following.mine(user, other)))
+  proof_only(identical(replies.0, replies.1))
 }
 
 // ## Steps

@@ -153,6 +153,16 @@ fn Town.screens(self, subject: Subject) -> Screens {
   Screens { own, words, household_count: incident.summary.household_count }
 }
 
+// This doesn't go by the model, which could share a leak with the server.
+fn Town.shown_to_all_but(
+  self,
+  person: Person,
+) -> (List<following.OwnTip?>, List<incidents.Summary>) {
+  others = everyone.filter(other => other != person)
+  own = others.flat_map(other => [@shown_tip(other, 0), @shown_tip(other, 1)])
+  (own, @editor.send(Server.incidents.list()))
+}
+
 // The tip as its writer would find it on their screen, or a made-up one if it isn't there.
 fn Town.sent(self, person: Person, subject: Subject) -> Sent {
   @shown_tip(person, subject)?.sent else Sent {
@@ -200,7 +210,9 @@ fn Town.sign_back_in(edit self, person: Person, step: Step) {
 
 fn Town.take_steps(edit self, steps: [(Person, Step)]) {
   for (person, step) in steps {
+    watched = if step.is_editors() { some(@shown_to_all_but(person)) } else { none }
     expect is_accepted(@call_for(person, step)) == @expected.take_step(person, step)
+    if watched is some(shown) { expect @shown_to_all_but(person) == shown }
     @sign_back_in(person, step)
     expect [@screens(0), @screens(1)] == [@expected.screens(0), @expected.screens(1)]
   }
