@@ -3,7 +3,7 @@
 ## Open questions about the spec
 1. **What happens to a tip when its writer's household changes?** The editor may be recording a move or correcting a mistake, and the app can't tell which. Households have no history, so two former housemates who each send a tip after the move count as two, even about a week when they lived together. And a family that moves together is shown as two households in an incident, if one of them wrote before the move and another after. That opens no tip early, but it overstates the support. Counting by where people live now would mend it, and would let the editor find the writers by moving them.
 2. **Do reporters learn who wrote an open tip?** We chose no. They get the words, and a way to reach the writer only if the writer typed one. They're also sent the time that each tip opened, to the millisecond. For a tip that opened at once, that's when it was sent. Should they get just the day? Someone who was watching the screen would still see it arrive.
-3. **Who checks the editor?** Nobody. An editor who invents residents and households can send tips as them, and so open real ones. With one invented resident, they can also find which households wrote an incident's open tips, and open nothing. That resident's sealed tip shows how many households count toward it, and the number drops when a writer is taken out. A real neighbor sees the same drop when a writer moves away. Should a sealed tip show that number at all?
+3. **Who checks the editor?** Nobody. An editor who invents residents and households can send tips as them, and so open real ones.
 4. **Should reporters be shown how many households wrote?** We kept it, since it's what shows that an incident has support. Beside the number of tips, it tells them that some came from one household, though not which. A tip that opens later without raising it shares a household with one of the earlier ones.
 5. **Should the editor be asked before an address becomes a new household?** Today they aren't. "12 Apt 3" and "12 Flat 3" are two households, as are "20" and "020", and two that differ by a look-alike letter or digit from another script. Housemates who are recorded that way can open each other's tips. No rule can catch every spelling, but the editor could be shown the street's other households first.
 
@@ -12,7 +12,7 @@
 |-|-|-|
 | A visitor | Nothing | Joins, or signs in |
 | A resident with no household yet | The streets, and any tips of their own | Tells the editor where they live |
-| A resident | Their own household's address and their own tips. For each tip, how many other households' matching tips are already open. For an open one, what the newsroom has said to its writers | Sends tips, and changes or withdraws their own while they're sealed |
+| A resident | Their own household's address and their own tips. For a tip that's sealed or on hold, just whether reporters have any open tip on its problem, street and week, whoever wrote it and wherever they now live. For an open one, how many other households' matching tips are open, and what the newsroom has said to its writers | Sends tips, and changes or withdraws their own while they're sealed |
 | A reporter | The incidents that have open tips, with those tips' words | Records where the story stands, with a message for the residents who wrote |
 | An editor | What a reporter sees, and every account and household | What a reporter does. Lists the streets, records households, declines addresses, invites people, gives roles and disables accounts |
 
@@ -29,6 +29,7 @@
 10. Reporters aren't told who wrote a tip, where they live, or which tips came from one household.
 11. A tip opens only when a resident sends or saves a tip, and never by anything that the editor does.
 12. A tip stops counting when its writer leaves the household that it was sent from, for any reason, and putting them back doesn't undo that. A sealed one is then on hold, and counts again only after its writer saves it. An open one never again helps another to open.
+13. Recording, moving, hiring or disabling a resident changes nothing that anyone else is shown about tips or their counts.
 
 ## Other rules that a user would notice
 - A week runs from Monday to Sunday. A tip can be about this week or any of the 25 before it.

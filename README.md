@@ -31,6 +31,7 @@ The compiler keeps other code from calling the functions that those mutations us
 - No query depends on anyone else's sealed tips. For the list of people, that's proved of the function that builds it from the accounts.
 - Nor does the reply to any mutation about tips, addresses, households, streets or follow-ups. Apart from those about tips, they also save the same.
 - The list of incidents and each incident depend only on the open tips' words and contacts, when they opened and how many households they came from, along with the streets, the follow-ups and people's names. Beyond that, they don't depend on who wrote which tip, which came from one household, or where anyone lives. A tip that opens at once does show when it was sent.
+- What a resident is sent of their own tips doesn't depend on where anyone else lives or has lived. That only an open tip comes with a count of households is checked on every call.
 
 Each of those names its exports, so a new one needs a proof of its own. None says anything of how long a reply takes.
 
@@ -38,6 +39,7 @@ Each of those names its exports, so a new one needs a proof of its own. None say
 
 **Only tested:**
 - That the screens show the right tips, stages and counts. The server is compared with a model that tries every set of tips, through sending, changing, withdrawing, moving, hiring, disabling and a restart, and with calls made at once.
+- That recording, moving, hiring or disabling someone leaves other people's households alone, and so what they're shown.
 - That the mutations about accounts show nothing of a sealed tip, and that the newsroom's other calls show nothing of who wrote an open one. Scenes are played twice, with a tip that's sealed, changed, withdrawn or on hold, or with the writers swapped, and outsiders then try the routes.
 - That other people's changes leave a half-written tip alone, and that the editor can't clear an address that they haven't seen.
 - That each route refuses those whom it should, and the page, accounts, lost replies and crashes.

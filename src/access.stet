@@ -71,10 +71,12 @@ pub fn State.own_open_tips(self, resident: Resident) -> List<(Topic, OpenTip)> {
   rows.map(((key, open)) => (key.0.topic(), open))
 }
 
-// How many other households' open tips count toward one that the resident has sent. Sealed tips are
-// left out, since a number that moved would show that a neighbor had written.
-pub fn State.open_support(self, topic: Topic, own_tip: Tip) -> Int {
-  corroboration.other_households(@open_voices(TopicKey(topic)), own_tip.household).size
+// All that the writer of a sealed tip is told of other tips. A count that moved when a neighbor did
+// would show that they had written.
+pub fn State.has_incident(self, topic: Topic) -> Bool {
+  claim result == has_open_tips(self, TopicKey(topic))
+
+  @opened.count_by(it => it.topic, TopicKey(topic)) > 0
 }
 
 // How many other households' tips are open beside one of the resident's, as the newsroom counts

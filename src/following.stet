@@ -10,16 +10,19 @@ import ./tips { Details, Sent }
 // A tip is on hold from when its writer leaves its household until they save it again.
 pub type Stage = sealed | on_hold | open
 
-// `support` is how many other households have matching tips that are open. Only an open tip has the
-// newsroom's `update`.
+// `has_incident` is whether reporters have any tip on its topic. Only an open tip has an `opening`,
+// or the newsroom's `update`.
 pub data OwnTip {
   sent: Sent,
   street_name: Text,
   stage: Stage,
-  support: Int,
-  opened_at: Moment? = none,
+  has_incident: Bool,
+  opening: Opening? = none,
   update: Update? = none,
-}
+} where (opening is not none) == (stage is :open)
+
+// `support` is how many other households have matching tips that are open.
+pub data Opening { opened_at: Moment, support: Int }
 
 // Gives the newest first.
 export query mine(user: User, db: State) -> List<OwnTip> {
@@ -28,20 +31,20 @@ export query mine(user: User, db: State) -> List<OwnTip> {
     describe(db, topic, tip, if db.is_counted(resident.id, tip) { :sealed } else { :on_hold })
   })
 
-  opened = db.own_open_tips(resident).map(((topic, open)) => OwnTip {
-    ..describe(db, topic, open.tip, :open),
-    opened_at: open.opened_at,
-    update: follow_ups.latest(db, topic),
+  opened = db.own_open_tips(resident).map(((topic, open)) => {
+    opening = Opening { opened_at: open.opened_at, support: db.open_company(topic, open.tip) }
+    OwnTip { ..describe(db, topic, open.tip, :open, opening), update: follow_ups.latest(db, topic) }
   })
 
   (sealed + opened).sorted_by(tip => tip.sent.sent_at).reversed()
 }
 
-fn describe(db: State, topic: Topic, tip: Tip, stage: Stage) -> OwnTip {
+fn describe(db: State, topic: Topic, tip: Tip, stage: Stage, opening: Opening? = none) -> OwnTip {
   OwnTip {
     sent: Sent { topic, details: Details(tip), sent_at: tip.sent_at },
     street_name: db.street_name(topic.street),
     stage,
-    support: if stage is :open { db.open_company(topic, tip) } else { db.open_support(topic, tip) },
+    has_incident: db.has_incident(topic),
+    opening,
   }
 }

@@ -3,12 +3,12 @@ import calls { Edit, Seen }
 import test_tabs { BrowserTab, css }
 import server/scenarios { becomes_true, wait }
 import ./account { joined, signed_in }
-import ./households { Placement, recording }
+import ./households { Placement, recording, taking_out }
 import ./main { play }
 import ./people { id_of, invited }
 import ./town {
-  busy_town, day, dry_taps, mill_lane, stages, newest_tip, oak_street, resident, sending,
-  set_up_town,
+  busy_town, day, dry_taps, four_neighbors, mill_lane, stages, newest_tip, oak_street, resident,
+  sending, set_up_town,
 }
 import ./streets
 
@@ -138,7 +138,7 @@ test "a newcomer is asked where they live, in place of the form" {
 
 // ## Following a tip
 
-test "a resident watches their tip gather open support, and then open" {
+test "a resident is told once reporters have tips like theirs, but not how many, until theirs opens" {
   play(() => {
     editor = set_up_town()
     town = ["ann", "bo", "cy", "di"].map(name => resident(editor, name, name))
@@ -153,13 +153,13 @@ test "a resident watches their tip gather open support, and then open" {
     expect tab.texts(css(".tip .week"))[0] == "Mar 1 – Mar 7, 2027"
     expect tab.texts(css(".words")) == ["Dry since dawn.", "No water."]
     expect progress(tab)
-      == "Only you can see this. It needs 3 other households, and none has an open tip yet."
+      == "Only you can see this. It needs 3 other households. No tip on this problem, street and week is open yet."
 
     town[2].send(sending(needs: 1))
     wait(5s)
     expect progress(tab)
-      == "Only you can see this. It needs 3 other households, and 2 have open tips."
-    expect (tab.count(css(".lit")), tab.count(css(".unlit"))) == (2, 2)
+      == "Only you can see this. It needs 3 other households. Reporters already have tips on this problem, street and week."
+    expect (tab.count(css(".lit")), tab.count(css(".unlit"))) == (0, 4)
     expect tab.is_visible("2 sealed, 0 open")
 
     town[3].send(sending(needs: 1))
@@ -171,13 +171,36 @@ test "a resident watches their tip gather open support, and then open" {
   })
 }
 
+test "a tip that's sealed or on hold says that reporters have tips, wherever their writers now live" {
+  play(() => {
+    editor = set_up_town()
+    (ann, bo, cy, _) = four_neighbors(editor)
+    cy.send(sending(needs: 5))
+    ann.send(sending(needs: 1))
+    tab = cy.open_tab("/tips")
+    needs = "Only you can see this. It needs 5 other households."
+    expect progress(tab) == "{needs} No tip on this problem, street and week is open yet."
+
+    bo.send(sending(needs: 1))
+    for (name, household) in [("di", 4), ("ann", 1), ("bo", 2), ("cy", 3)] {
+      editor.send(taking_out(id_of(editor, name), seen: household))
+      wait(5s)
+      expect progress(tab)
+        == "{needs} Reporters already have tips on this problem, street and week."
+      expect tab.count(css(".lit")) == 0
+    }
+
+    expect tab.is_visible("On hold") and newest_tip(cy).opening is none
+  })
+}
+
 test "the houses that are drawn count each other household once" {
   play(() => {
     _ = busy_town()
     (di, bo) = (signed_in("di").open_tab("/tips"), signed_in("bo").open_tab("/tips"))
 
-    // Di's sealed tip needs six, and four tips from three households are open.
-    expect (di.count(css(".sealed .lit")), di.count(css(".sealed .unlit"))) == (3, 3)
+    // Di's sealed tip needs six, and doesn't show the three households whose tips are open.
+    expect (di.count(css(".sealed .lit")), di.count(css(".sealed .unlit"))) == (0, 6)
 
     // Bo's three open tips asked for 1, 3 and 1, and stand with 2, 3 and 1.
     expect (bo.count(css(".lit")), bo.count(css(".unlit"))) == (6, 0)
@@ -248,6 +271,8 @@ test "a resident who has moved sees their tip on hold, even back at home, and sa
 
     wait(5s)
     expect tab.texts(css(".stage")) == ["On hold"]
+    expect progress(tab)
+      == "Only you can see this. It needs 1 other household. No tip on this problem, street and week is open yet."
     expect tab.has_text(
       css(".progress"),
       "until you save it again, even if you're back at the same address.",

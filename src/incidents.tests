@@ -61,7 +61,8 @@ test "an incident, and its writers' count of it, stay as they are when one of th
     for writer in [copy ann, bo] { writer.send(sending(needs: 1)) }
     before = editor.send(Server.incidents.one(dry_taps()))
     editor.send(recording(id_of(editor, "bo"), mill_lane, "1", seen: 2))
-    expect editor.send(Server.incidents.one(dry_taps())) == before and newest_tip(ann).support == 1
+    expect editor.send(Server.incidents.one(dry_taps())) == before
+      and newest_tip(ann).opening?.support == 1
   })
 }
 

@@ -30,7 +30,7 @@ fn Step.is_editors(self) -> Bool { self is not :send(_, _) | :change(_, _) | :wi
 
 // All that's shown about one topic: each person's own tip, and the incident's words.
 data Screens { own: List<OwnTip?>, words: List<Text>, household_count: Int }
-data OwnTip { details: Details, stage: Stage, support: Int }
+data OwnTip { details: Details, stage: Stage, has_incident: Bool, support: Int? }
 
 // Housemates spell their address differently.
 fn house_at(home: Home, person: Int) -> House {
@@ -102,16 +102,17 @@ fn Expected.screens(self, subject: Subject) -> Screens {
 
 const everyone: [Person] = [0, 1, 2, 3, 4]
 
-// An open tip is shown all of its company, and a sealed one only what would count for it.
+// An open tip is shown all of its company, and a sealed one only whether any tip is open.
 fn Expected.own_tip(self, person: Person, subject: Subject, open: [ModelTip]) -> OwnTip? {
   if not @is_resident(person) { return none }
   tip = try @tip_of(person, subject)
-  company = open.filter(other => tip.is_open or other.counts)
+  company = [0, 1, 2, 3].count(home => home != tip.home and open.any(it => it.home == home))
   waiting: Stage = if tip.counts { :sealed } else { :on_hold }
   OwnTip {
     details: details_for(person, subject, tip.needs),
     stage: if tip.is_open { :open } else { waiting },
-    support: [0, 1, 2, 3].count(home => home != tip.home and company.any(it => it.home == home)),
+    has_incident: not open.is_empty(),
+    support: if tip.is_open { company } else { none },
   }
 }
 
@@ -142,7 +143,12 @@ fn Town.shown_tip(self, person: Person, subject: Subject) -> following.OwnTip? {
 
 fn Town.screens(self, subject: Subject) -> Screens {
   own = everyone.map(person => @shown_tip(person, subject).map(tip => {
-    OwnTip { details: tip.sent.details, stage: tip.stage, support: tip.support }
+    OwnTip {
+      details: tip.sent.details,
+      stage: tip.stage,
+      has_incident: tip.has_incident,
+      support: tip.opening?.support,
+    }
   }))
 
   listed = @editor.send(Server.incidents.list()).filter(it => it.topic == topic_for(subject))

@@ -23,7 +23,7 @@ test "each tip opens when it has the number that its own writer asked for" {
     expect stages(town[..2]) == [:sealed, :sealed]
     town[2].send(sending(needs: 1))
     expect stages(town[..3]) == [:open, :sealed, :open]
-    expect newest_tip(town[1]).support == 2
+    expect newest_tip(town[1]).has_incident
     town[3].send(sending(needs: 3))
     expect stages(town) == [:open, :open, :open, :open]
   })
@@ -52,7 +52,7 @@ test "housemates don't back each other, and count once for a neighbor" {
     bo.send(sending(needs: 2))
     expect stages([ann, al, bo]) == [:sealed, :sealed, :sealed]
     _ = bo.send(changing(bo, needs: 1))
-    expect stages([ann, al, bo]) == [:open, :open, :open] and newest_tip(bo).support == 1
+    expect stages([ann, al, bo]) == [:open, :open, :open] and newest_tip(bo).opening?.support == 1
   })
 }
 

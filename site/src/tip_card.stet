@@ -90,33 +90,32 @@ view Progress(tip: OwnTip) {
   live needs = tip.sent.details.needs
 
   <div class="stack progress">
-    if tip.opened_at is some(opened_at) {
-      <Houses others={tip.support} filled={tip.support}/>
+    if tip.opening is some(opening) {
+      <Houses others={opening.support} filled={opening.support}/>
       <p>
-        "Reporters have had this since {locale.moment_date(opened_at)}. It stands with {other_households(tip.support)}."
-      </p>
-    } else if tip.stage is :on_hold {
-      <p>
-        "You were taken out of the household that you sent this from, so it can't open or count until you save it again, even if you're back at the same address. Only you can see it. Once your household is recorded, press Change and then Save, with or without changes. It will then count from there, and open at once if it has its backing."
+        "Reporters have had this since {locale.moment_date(opening.opened_at)}. It stands with {other_households(opening.support)}."
       </p>
     } else {
-      <Houses others={@needs} filled={tip.support}/>
+      if tip.stage is :sealed { <Houses others={@needs} filled={0}/> }
       <p>
-        "Only you can see this. It needs {other_households(@needs)}, and {spoken(tip.support)}."
+        "Only you can see this. It needs {other_households(@needs)}. "
+        if tip.has_incident {
+          "Reporters already have tips on this problem, street and week."
+        } else {
+          "No tip on this problem, street and week is open yet."
+        }
       </p>
-      <small class="muted">
-        "Your neighbors' sealed tips aren't shown, just as yours isn't shown to them."
-      </small>
+      if tip.stage is :on_hold {
+        <p class="alert warning">
+          "You were taken out of the household that you sent this from, so it can't open or count until you save it again, even if you're back at the same address. Once your household is recorded, press Change and then Save, with or without changes. It will then count from there, and open at once if it has its backing."
+        </p>
+      } else {
+        <small class="muted">
+          "Your neighbors' sealed tips aren't shown, just as yours isn't shown to them."
+        </small>
+      }
     }
   </div>
-}
-
-fn spoken(count: Int) -> Text {
-  match count {
-    0 => "none has an open tip yet"
-    1 => "1 has an open tip"
-    else => "{count} have open tips"
-  }
 }
 
 view TipEditor(tip: OwnTip, title: Str, on.close) {
