@@ -5,7 +5,6 @@
 2. **Do reporters learn who wrote an open tip?** We chose no. They get the words, and a way to reach the writer only if the writer typed one. They're also sent the time that each tip opened, to the millisecond. For a tip that opened at once, that's when it was sent. Should they get just the day? Someone who was watching the screen would still see it arrive.
 3. **Who checks the editor?** Nobody. An editor who invents residents and households can send tips as them, and so open real ones.
 4. **Should reporters be shown how many households wrote?** We kept it, since it's what shows that an incident has support. Beside the number of tips, it tells them that some came from one household, though not which. A tip that opens later without raising it shares a household with one of the earlier ones.
-5. **Should the editor be asked before an address becomes a new household?** Today they aren't. "12 Apt 3" and "12 Flat 3" are two households, as are "20" and "020", and two that differ by a look-alike letter or digit from another script. Housemates who are recorded that way can open each other's tips. No rule can catch every spelling, but the editor could be shown the street's other households first.
 
 ## Who may see and do what
 | | Sees | Does |
@@ -37,6 +36,7 @@
 - A resident has one tip for each problem, street and week. Withdrawing it erases it, and they can then send another.
 - A street is never deleted. The editor can close it to new tips, and the tips that it already has carry on.
 - Two streets can't have the same name, nor two households the same address, whatever their capitals, spaces and punctuation. Those only keep two numbers apart: "12, Apt. 3" is "12 Apt 3", but "16/3" isn't "163".
+- Before an address becomes a new household, the editor's dialog says so. It lists that street's households that have a number in common with it, leading zeros aside, with their residents. Picking one records the person there at once. It's only a warning.
 - Recording someone, or taking them out of their household, clears any address that they've given. If they've changed it since the editor looked, the editor is stopped and shown the new one.
 - Recording someone in the household that they're already in, or correcting its address, leaves their tips as they are.
 - Someone who is disabled, or joins the newsroom, is taken out of their household, which puts their sealed tips on hold.

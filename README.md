@@ -42,12 +42,13 @@ Each of those names its exports, so a new one needs a proof of its own. None say
 - That recording, moving, hiring or disabling someone leaves other people's households alone, and so what they're shown.
 - That the mutations about accounts show nothing of a sealed tip, and that the newsroom's other calls show nothing of who wrote an open one. Scenes are played twice, with a tip that's sealed, changed, withdrawn or on hold, or with the writers swapped, and outsiders then try the routes.
 - That other people's changes leave a half-written tip alone, and that the editor can't clear an address that they haven't seen.
+- The warning before a new household.
 - That each route refuses those whom it should, and the page, accounts, lost replies and crashes.
 
 ## What it doesn't protect against
 - **Whoever runs the server** can read every tip in its files, and a withdrawn one may remain in those and in backups. Its log shows which account sent a tip, and its mail can reset a password. So have someone outside the newsroom run it.
 - **An editor who falsifies the households** (NOTES.md, question 3). Any editor can also demote or disable another.
-- **One home that's recorded under two addresses,** such as "12 Apt 3" and "12 Flat 3". It counts twice (NOTES.md, question 5).
+- **One home that's recorded under two addresses,** such as "12 Apt 3" and "12 Flat 3". It counts twice. The editor is warned of each new household, and shown those on its street that share a number with it, but can go ahead. Nothing is shown for "Rose Cottage" beside "12", or "2O" with a letter beside "20". The warning goes by the editor's screen, and doesn't cover correcting an address.
 - **Timing.** Saving a tip takes longer if its topic has many sealed tips. With 49 of them that was about half a millisecond, and with one it was too little to measure.
 - **Guesses.** On a short street, the words or the hour can give a writer away. If a tip opens and the count of households doesn't rise, it came from one that had already written (NOTES.md, question 4).
 

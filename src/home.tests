@@ -94,6 +94,7 @@ test "no decision clears an address that was given after the editor began it" wi
     (some("Review ann's address"), css("dialog .primary")),
     (some("Change ann's household"), css("dialog .primary")),
     (some("Change ann's household"), "Moved away"),
+    (some("Review ann's address"), "Record here: 21 Rear"),
     (none, "Decline ann's address"),
   )
 
@@ -101,7 +102,7 @@ test "no decision clears an address that was given after the editor began it" wi
   delay = each(0s, 5s)
   play(() => {
     editor = set_up_town()
-    ann = resident(editor, "ann", "1")
+    (ann, _) = (resident(editor, "ann", "1"), resident(editor, "bo", "21 Rear"))
     ann.send(Server.home.state_address(Address { street: mill_lane, house: "21" }))
     office = editor.open_tab("/people")
     if opening is some(button) { office.click(button) }

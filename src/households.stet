@@ -5,7 +5,7 @@ import server/backend { Staff, Tx }
 import ./account
 import ./records { House }
 import ./roles
-import ./spelling
+import ../share/spelling
 import ./state { State }
 
 pub data Address { street: Int, house: House }

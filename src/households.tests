@@ -1,10 +1,11 @@
-import test_tabs { css }
+import test_tabs { BrowserTab, css }
 import server/scenarios { TestClient, wait }
 import ./account { signed_in }
+import ./home
 import ./main { play }
 import ./people { id_of, invited }
 import ./streets
-import ./town { mill_lane, resident, sending, set_up_town, stages }
+import ./town { four_neighbors, mill_lane, oak_street, resident, sending, set_up_town, stages }
 
 with scenarios
 
@@ -193,5 +194,97 @@ test "each street shows its households, and counts those that someone lives in" 
     tab.type("House number", "2")
     tab.click("Save")
     expect listed(editor) == ["1/2: ann, bo", "1/4: ", "2/7: cy"]
+  })
+}
+
+// ## The warning before a new household
+
+// Returns the editor, and their dialog for a newcomer, with Mill Lane chosen.
+fn recording_a_newcomer() -> (TestClient, BrowserTab) {
+  editor = set_up_town()
+  _ = four_neighbors(editor)
+  others: [(Str, Int, House)] = [
+    ("eve", mill_lane, "12 Apt 3"), ("flo", mill_lane, "20"), ("gus", mill_lane, "20"),
+    ("hal", mill_lane, "120"), ("ida", oak_street, "20"),
+  ]
+  for (name, street, house) in others { editor.send(recording(invited(name).1, street, house)) }
+  _ = invited("new")
+  tab = editor.open_tab("/people")
+  tab.click("Record new's household")
+  tab.type(css("dialog select"), "Mill Lane")
+  (editor, tab)
+}
+
+fn warns(tab: BrowserTab) -> Bool {
+  is_marked = tab.is_visible("New household")
+  expect tab.screen().contains("This will be a new household.") == is_marked
+  is_marked
+}
+
+test "the editor is warned of a new household, and shown those with a number in common"
+    with test_tabs {
+  (house, houses, residents): (Str, List<Text>, List<Text>) = each(
+    ("12 Flat 3", ["12", "12 Apt 3"], ["cy", "eve"]),
+    ("3", ["12 Apt 3"], ["eve"]),
+    ("020", ["20"], ["flo, gus"]),
+    ("Rose Cottage", [], []),
+  )
+  play(() => {
+    (editor, tab) = recording_a_newcomer()
+    expect not warns(tab)
+    tab.type("House number", house)
+    expect warns(tab)
+    expect (tab.texts(css(".similar strong")), tab.texts(css(".similar small")))
+      == (houses, residents)
+
+    // It's only a warning.
+    tab.press("tab")
+    tab.click("Record household")
+    expect listed(editor).has("1/{house}: new")
+  })
+}
+
+test "picking one of those records the newcomer there" with test_tabs {
+  play(() => {
+    (editor, tab) = recording_a_newcomer()
+    tab.type("House number", "020")
+    tab.click("Record here: 20")
+    expect tab.count(css("dialog[open]")) == 0
+    expect listed(editor).filter(row => row.contains("20"))
+      == ["1/20: flo, gus, new", "2/20: ida", "1/120: hal"]
+
+    // The spelling that was passed over doesn't come back.
+    if each(false, true) { tab.reload() }
+    wait(1s)
+    tab.click("Change new's household")
+    expect tab.value("House number") == "20" and not warns(tab)
+  })
+}
+
+test "there's no warning for another spelling of an address that the street has" with test_tabs {
+  play(() => {
+    (editor, tab) = recording_a_newcomer()
+    tab.type("House number", "12, Apt. 3")
+    tab.type(css("dialog select"), "Oak Street")
+    expect warns(tab) and tab.count(css(".similar li")) == 0
+    tab.type(css("dialog select"), "Mill Lane")
+    expect not warns(tab) and tab.count(css(".similar li")) == 0
+    tab.click("Record household")
+    expect listed(editor).has("1/12 Apt 3: eve, new")
+  })
+}
+
+test "an address that a resident gave gets the warning too, with nothing typed" with test_tabs {
+  play(() => {
+    editor = set_up_town()
+    _ = resident(editor, "ann", "12 Apt 3")
+    invited("al").0
+      .send(Server.home.state_address(Address { street: mill_lane, house: "12 Flat 3" }))
+    tab = editor.open_tab("/people")
+    tab.click("Review al's address")
+    expect warns(tab)
+    tab.click("Record here: 12 Apt 3")
+    expect listed(editor) == ["1/12 Apt 3: al, ann"]
+    expect editor.send(Server.households.waiting_count()) == 0
   })
 }

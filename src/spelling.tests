@@ -2,6 +2,7 @@
 import calls { Edit }
 import unicode
 import server/scenarios
+import ../share/spelling
 import ./households { recording }
 import ./main { play }
 import ./people { invited }
@@ -71,6 +72,15 @@ test "two addresses are the same just if they have the same numbers and words" (
   expect keys[0] == keys[1]
   expect Set.of(keys[0]).size == addresses.size
 }
+
+test "an address has the same numbers, however it's spelled" (parts: Parts, style: Style) {
+  expect spelling.numbers(spelled(parts, style))
+    == parts.filter(part => part.is_number).map(part => Text(part.text))
+}
+
+expect spelling.numbers("020 Apt 00, 100b") == ["20", "0", "100"]
+expect spelling.numbers("１２½ / ٠٣ / 1\u{200b}4") == ["12", "3", "14"]
+expect spelling.numbers("9".repeat(60)) == ["9".repeat(60)]
 
 test "no spelling gives an address a second household, or lists a street twice" (
   parts: Parts,

@@ -30,7 +30,7 @@ import ./incidents
 import ./records { Address, FollowUp, OpenTip, Street, Tip, UserName }
 import ./roles
 import ./roles { Role }
-import ./spelling
+import ../share/spelling
 import ./streets
 
 // A topic, in the form that a table can be ordered by.

@@ -4,7 +4,7 @@ import calls { Edit }
 import unicode
 import server/backend { Staff, User }
 import ./records
-import ./spelling
+import ../share/spelling
 import ./state { State }
 
 pub type StreetName = records.StreetName

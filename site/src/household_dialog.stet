@@ -3,6 +3,7 @@ import calls
 import text_search
 import widgets/combobox { Combobox }
 import widgets/dialog
+import ../../share/spelling
 import ../../src/households { Address, Household, Placement }
 import ../../src/people { Person }
 import ../../src/streets { Street }
@@ -16,17 +17,20 @@ pub view HouseholdDialog(person: Person, all_streets: [Street], known: [Househol
 
   var street: Int? = starting_address(person, known)?.street
   var house: Text = starting_address(person, known)?.house else ""
-  live suggested = known.filter(household => {
-    household.address.street == @street and text_search.contains(household.address.house, @house)
-  })
+  live on_street = known.filter(household => household.address.street == @street)
+  live suggested = @on_street.filter(it => text_search.contains(it.address.house, @house))
+  live house_key = spelling.key(@house)
+  live is_new = @street is not none
+    and not @house.is_blank()
+    and not @on_street.any(it => spelling.key(it.address.house) == @house_key)
 
-  <dialog.Dialog aria-label="Household" on.close={on.close()}>
-    <form
-      on.submit={
-        await Server.households.record(@decision.seen, form)
-        on.close()
-      }
-    >
+  fn record(address: Address) {
+    await Server.households.record(@decision.seen, address)
+    on.close()
+  }
+
+  <dialog.Dialog class="household" aria-label="Household" on.close={on.close()}>
+    <form on.submit={await record(form)}>
       <h2>"Where does {person.name} live?"</h2>
       if person.stated_text is some(stated) { <p>"They say that they live at {stated}."</p> }
       if person.home is some(home) {
@@ -43,7 +47,11 @@ pub view HouseholdDialog(person: Person, all_streets: [Street], known: [Househol
         if all_streets.is_empty() { <small>"List a street first, under Streets."</small> }
       </label>
       <div class="stack house">
-        <label for="house">"House number"</label>
+        // The suggestions can cover the warning that's below the field.
+        <div class="row">
+          <label for="house">"House number"</label>
+          if @is_new { <span class="badge warning end">"New household"</span> }
+        </div>
         <Combobox
           id="house"
           name="house"
@@ -60,6 +68,9 @@ pub view HouseholdDialog(person: Person, all_streets: [Street], known: [Househol
           "Everyone at one address is one household, and counts once. Give each apartment its own."
         </small>
       </div>
+      if @is_new {
+        <NewHousehold house={@house} on_street={@on_street} on.pick={await record(value)}/>
+      }
       <footer>
         <button class="primary">"Record household"</button>
         <button type="button" on.click={on.close()}>"Cancel"</button>
@@ -78,6 +89,40 @@ pub view HouseholdDialog(person: Person, all_streets: [Street], known: [Househol
       </footer>
     </form>
   </dialog.Dialog>
+}
+
+// One home that's recorded under two addresses would count twice.
+view NewHousehold(house: Str, on_street: [Household], on.pick: Address) {
+  live typed = spelling.numbers(house)
+  live similar = on_street.filter(household => {
+    spelling.numbers(household.address.house).any(number => @typed.has(number))
+  })
+
+  <p class="alert warning" role="status">
+    "This will be a new household."
+    if not @similar.is_empty() {
+      " If it's the same home as one of these, record them there instead."
+    }
+  </p>
+  if not @similar.is_empty() {
+    <ul class="list similar">
+      for household in @similar {
+        <li>
+          <div>
+            <strong>{household.address.house}</strong><small>{residents_text(household)}</small>
+          </div>
+          <button
+            type="button"
+            class="small"
+            aria-label="Record here: {household.address.house}"
+            on.click={await on.pick(household.address)}
+          >
+            "Record here"
+          </button>
+        </li>
+      }
+    </ul>
+  }
 }
 
 fn starting_address(person: Person, known: [Household]) -> Address? {

@@ -23,3 +23,20 @@ pub fn key(text: Str) -> Text {
 
   kept
 }
+
+// The numbers in a house's address, without their leading zeros. Two spellings that have one in
+// common may be the same home, though their keys differ.
+pub fn numbers(text: Str) -> List<Text> {
+  var found = List<Text>(), number: Text? = none
+  for character in "{text} ".chars {
+    if unicode.is_default_ignorable(character) { continue }
+    if unicode.digit_value(character) is some(digit) {
+      earlier = number else "0"
+      number = if earlier == "0" { "{digit}" } else { "{earlier}{digit}" }
+    } else if number.take() is some(whole) {
+      found.push(whole)
+    }
+  }
+
+  found
+}
