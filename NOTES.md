@@ -33,7 +33,7 @@
 ## Other rules that a user would notice
 - A week runs from Monday to Sunday. A tip can be about this week or any of the 25 before it.
 - A resident asks for 1 to 50 other households, and can write about any listed street.
-- A resident has one tip for each problem, street and week. Withdrawing it erases it, and they can then send another.
+- A resident has one tip for each problem, street and week. Once it's withdrawn, nobody can see it in the app, and they can send another. The page doesn't call that erasing, and says that whoever runs the server may still have a copy.
 - A street is never deleted. The editor can close it to new tips, and the tips that it already has carry on.
 - Two streets can't have the same name, nor two households the same address, whatever their capitals, spaces and punctuation. Those only keep two numbers apart: "12, Apt. 3" is "12 Apt 3", but "16/3" isn't "163".
 - Before an address becomes a new household, the editor's dialog says so. It lists that street's households that have a number in common with it, leading zeros aside, with their residents. Picking one records the person there at once. It's only a warning.

@@ -20,12 +20,12 @@ Open http://127.0.0.1:8081, sign in as that editor and list a street. Residents 
 - If no tip was being kept waiting, none is afterward. So a tip that has its backing opens in the same change, unless it's on hold.
 
 **Proved of particular mutations:**
-- Sending or changing a tip saves the words, the number and the contact that were given, under that topic, so that it counts from its writer's present household. It alters no other tip except to open it. Withdrawing erases the tip and changes nothing else.
+- Sending or changing a tip saves the words, the number and the contact that were given, under that topic, so that it counts from its writer's present household. It alters no other tip except to open it. Withdrawing removes the tip from the app, and changes nothing else.
 - A resident who has a household can send a tip about a listed street that isn't closed and a recent week, if they have none on that topic. From an up-to-date screen they can change a sealed one, and can withdraw it even without a household. Which weeks are recent is only tested.
 - Recording someone puts them in the household at the address that was given, or at a spelling that counts as the same.
 - Hiring or disabling someone, or taking back their invitation, takes them out of their household. That nobody who is hired or disabled still has one is also checked, but not proved, of every editor's change.
 
-The compiler keeps other code from calling the functions that those mutations use to save or erase a tip, or to hire, disable or remove someone (src/main.stet). It wouldn't stop new code in src/state.stet or its parts from editing the tips' tables directly. The rules for every mutation would still apply to that, but they can't see what was typed.
+The compiler keeps other code from calling the functions that those mutations use to save or withdraw a tip, or to hire, disable or remove someone (src/main.stet). It wouldn't stop new code in src/state.stet or its parts from editing the tips' tables directly. The rules for every mutation would still apply to that, but they can't see what was typed.
 
 **Proved of what people are sent,** refusals included (src/secrecy.stet and src/anonymity.stet):
 - No query depends on anyone else's sealed tips. For the list of people, that's proved of the function that builds it from the accounts.

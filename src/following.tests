@@ -234,6 +234,9 @@ test "a resident changes a tip, thinks better of withdrawing it, and then does" 
       and tab.is_visible("You've given this way to reach you: 555-0101")
 
     tab.click("Withdraw Dry taps on Mill Lane")
+    expect tab.texts(css("dialog[open] p")) == [
+      "It will never open or count toward a neighbor's tip, and nobody can see it in the app afterward. Whoever runs the server may still have a copy.",
+    ]
     tab.click("Keep it")
     expect tab.is_visible("Still none.")
     tab.click("Withdraw Dry taps on Mill Lane")

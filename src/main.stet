@@ -29,7 +29,7 @@ claim never uses private_rows.read_as except [
 ]
 
 // The rules can't see what was typed, so they let a writer's own change save any words. These
-// mutations are the only ways to save or erase a tip, and each claims just what it does.
+// mutations are the only ways to save or remove a tip, and each claims just what it does.
 claim never uses private_rows.Private.new except [state.State.save_tip]
 claim never uses state.State.save_tip except [tips.send, tips.change]
 claim never uses state.State.withdraw except [tips.withdraw]
