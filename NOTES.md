@@ -1,23 +1,17 @@
 # Notes
 
-## Open questions about the spec
-1. **What happens to a tip when its writer's household changes?** The editor may be recording a move or correcting a mistake, and the app can't tell which. Households have no history, so two former housemates who each send a tip after the move count as two, even about a week when they lived together. And a family that moves together is shown as two households in an incident, if one of them wrote before the move and another after. That opens no tip early, but it overstates the support. Counting by where people live now would mend it, and would let the editor find the writers by moving them.
-2. **Do reporters learn who wrote an open tip?** We chose no. They get the words, and a way to reach the writer only if the writer typed one. They're also sent the time that each tip opened, to the millisecond. For a tip that opened at once, that's when it was sent. Should they get just the day? Someone who was watching the screen would still see it arrive.
-3. **Who checks the editor?** Nobody. An editor who invents residents and households can send tips as them, and so open real ones.
-4. **Should reporters be shown how many households wrote?** We kept it, since it's what shows that an incident has support. Beside the number of tips, it tells them that some came from one household, though not which. A tip that opens later without raising it shares a household with one of the earlier ones.
-
 ## Who may see and do what
 | | Sees | Does |
 |-|-|-|
 | A visitor | Nothing | Joins, or signs in |
 | A resident with no household yet | The streets, and any tips of their own | Tells the editor where they live |
 | A resident | Their own household's address and their own tips. For a tip that's sealed or on hold, just whether reporters have any open tip on its problem, street and week, whoever wrote it and wherever they now live. For an open one, how many other households' matching tips are open, and what the newsroom has said to its writers | Sends tips, and changes or withdraws their own while they're sealed |
-| A reporter | The incidents that have open tips, with those tips' words | Records where the story stands, with a message for the residents who wrote |
+| A reporter | The incidents that have open tips, with those tips' words, any contact that a writer typed, when each opened and how many households they came from | Records where the story stands, with a message for the residents who wrote |
 | An editor | What a reporter sees, and every account and household | What a reporter does. Lists the streets, records households, declines addresses, invites people, gives roles and disables accounts |
 
 ## Rules that must always hold
 1. Nobody but its writer sees anything of a tip while it's sealed: not its words, not a count, and not that it exists. That goes for reporters, the editor, neighbors and housemates.
-2. A tip opens only when at least as many other households as its writer asked for have matching tips that are open, or that open along with it. Tips match if they name the same problem, street and week.
+2. A tip opens only when at least as many other households as its writer asked for have matching tips that still count, and are open or open along with it. Tips match if they name the same problem, street and week.
 3. A tip that has that backing opens at once, unless it's on hold.
 4. One household counts once, however many of its people write, and my own household never counts for me.
 5. A withdrawn tip never counts, and never opens.
@@ -42,7 +36,7 @@
 - Someone who is disabled, or joins the newsroom, is taken out of their household, which puts their sealed tips on hold.
 - Saving a tip that's on hold, changed or not, makes it count from its writer's present household. Its card says so, even when they're back at the same address.
 - Someone in the newsroom can't see the tips that they sent as a resident, apart from open ones in their incidents.
-- An incident counts the households that its tips were sent from, even if their writers have since moved.
+- Households have no history. An incident counts those that its tips were sent from, even if their writers have since moved.
 - An incident lists its tips in the order that they opened, and those that opened together in the order of their words. The order that they were sent in could show which came from one household.
 - A tip's words can have 2,000 characters. What's typed in a tip isn't kept on the device, so a reload loses it. A change to its writer's household leaves the form as it is, and its street too.
 - No mail is sent about a tip, since whoever reads the paper's outgoing mail would learn who wrote.

@@ -1,6 +1,6 @@
 # Same Street
 
-A community newspaper's tip line for failing public services. A resident reports a problem, a street and a week, and says how many other households must agree. The tip stays sealed until they do, and then the tips open together. Reporters read the open ones in the residents' words, and can answer without knowing who wrote. The editor lists the streets and records the households. NOTES.md has the rules, and the questions that the brief left open.
+A community newspaper's tip line for failing public services. A resident reports a problem, a street and a week, and says how many other households must agree. The tip stays sealed until they do, and then the tips open together. Reporters read the open ones in the residents' words, and can answer without knowing who wrote. The editor lists the streets and records the households. NOTES.md has the rules.
 
     ADMIN_EMAIL=you@example.com ADMIN_PASSWORD=a-long-password stet run --watch
 
@@ -47,10 +47,11 @@ Each of those names its exports, so a new one needs a proof of its own. None say
 
 ## What it doesn't protect against
 - **Whoever runs the server** can read every tip in its files, and a withdrawn one may remain in those and in backups. Its log shows which account sent a tip, and its mail can reset a password. So have someone outside the newsroom run it.
-- **An editor who falsifies the households** (NOTES.md, question 3). Any editor can also demote or disable another.
+- **An editor who invents residents.** The editor is trusted not to, and nobody checks. One who did could send tips as them, and so open real ones. Any editor can also demote or disable another.
 - **One home that's recorded under two addresses,** such as "12 Apt 3" and "12 Flat 3". It counts twice. The editor is warned of each new household, and shown those on its street that share a number with it, but can go ahead. Nothing is shown for "Rose Cottage" beside "12", or "2O" with a letter beside "20". The warning goes by the editor's screen, and doesn't cover correcting an address.
+- **People who move.** Households have no history, so two former housemates who each write after the move count as two, even about a week when they lived together. A family that moves together shows as two households in an incident, if one of them wrote before the move and another after. That opens no tip early, but it overstates the support.
 - **Timing.** Saving a tip takes longer if its topic has many sealed tips. With 49 of them that was about half a millisecond, and with one it was too little to measure.
-- **Guesses.** On a short street, the words or the hour can give a writer away. If a tip opens and the count of households doesn't rise, it came from one that had already written (NOTES.md, question 4).
+- **Guesses.** On a short street, the words or the hour can give a writer away. Reporters are sent the time that each tip opened, to the millisecond, and for one that opens at once that's when it was saved. That may be just after the editor has recorded its writer. If a tip opens and the count of households doesn't rise, it came from one that had already written. A resident whose tip stays sealed, though they know that enough are open, can tell that one of those writers has moved.
 
 ## Reading the code
 Start at src/corroboration.stet, which decides which tips can open. src/state.stet has the tables, src/rules.stet the rules for every change, and src/access.stet who may see what. The page starts in site/src/app.stet. `stet test` runs the tests, and `--scripts` also opens the built server in Chromium. Run `stet accept` after changing a saved type.
@@ -60,7 +61,7 @@ The page uses Stet's own parts, with three exceptions. Withdrawing asks in an `A
 ## Putting it online
 Stet's pages are experimental.
 
-For a hosting service, run `stet release --verify --target x86_64-linux-gnu` and then `stet deploy docker`, which adds a Dockerfile and out/backup. Ship everything in out/, and give it these settings. `stet doc DEPLOY BACKUPS` has the rest.
+For a hosting service, run `stet release --verify --target x86_64-linux-gnu` and then `stet deploy docker`, which adds a Dockerfile and out/backup. Ship everything in out/, and give it these settings. `stet doc DEPLOY BACKUPS` has the rest. Back up before you upgrade, since a release that doesn't number residents' stays won't start on data from one that does.
 - HOST=0.0.0.0 serves other machines, and PORT is 8080 by default. HOSTS lists the names that people call it by, separated by commas, such as notes.example.com or a router's nas.lan or nas.fritz.box. The server refuses any other, apart from an address or a local name such as localhost.
 - STET_BEHIND_PROXY=https says that a proxy in front of it handles TLS. With no proxy, as on a local network, set it to `none`. Passwords and cookies then travel unencrypted.
 - DATA is the folder that it saves in, which has to be on a disk that lasts. After the first start, set DATA_THERE=1, so that it won't start empty if that disk is missing. Back it up with `out/backup --from FOLDER --to NEW_FOLDER`, and never with cp.
