@@ -113,6 +113,6 @@ pub fn is_backed(voice: Voice, group: [Voice]) -> Bool {
   others.size >= voice.needs
 }
 
-pub fn other_households(group: [Voice], own: Int) -> List<Int> {
+fn other_households(group: [Voice], own: Int) -> List<Int> {
   Set.of(group.map(voice => voice.household).filter(id => id != own)).keys()
 }

@@ -15,7 +15,8 @@ pub fn State.save_tip(edit self, resident: Resident, topic: Topic, take tip: Tip
   @open_backed_tips(TopicKey(topic), now)
 }
 
-// No table keeps anything of a withdrawn tip, so there's nothing that could be counted or opened later.
+// No table keeps anything of a withdrawn tip, so there's nothing that could be counted or opened
+// later.
 pub fn State.withdraw(edit self, resident: Resident, topic: Topic) {
   @sealed.remove((TopicKey(topic), resident.id))
 }

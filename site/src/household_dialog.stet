@@ -24,13 +24,13 @@ pub view HouseholdDialog(person: Person, all_streets: [Street], known: [Househol
     and not @house.is_blank()
     and not @on_street.any(it => spelling.key(it.address.house) == @house_key)
 
-  fn record(address: Address) {
-    await Server.households.record(@decision.seen, address)
-    on.close()
-  }
-
   <dialog.Dialog class="household" aria-label="Household" on.close={on.close()}>
-    <form on.submit={await record(form)}>
+    <form
+      on.submit={
+        await Server.households.record(@decision.seen, form)
+        on.close()
+      }
+    >
       <h2>"Where does {person.name} live?"</h2>
       if person.stated_text is some(stated) { <p>"They say that they live at {stated}."</p> }
       if person.home is some(home) {
@@ -69,7 +69,14 @@ pub view HouseholdDialog(person: Person, all_streets: [Street], known: [Househol
         </small>
       </div>
       if @is_new {
-        <NewHousehold house={@house} on_street={@on_street} on.pick={await record(value)}/>
+        <NewHousehold
+          house={@house}
+          on_street={@on_street}
+          on.pick={
+            await Server.households.record(@decision.seen, value)
+            on.close()
+          }
+        />
       }
       <footer>
         <button class="primary">"Record household"</button>

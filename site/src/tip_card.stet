@@ -69,7 +69,9 @@ view WithdrawDialog(on.accept, on.close) {
   <dialog.AlertDialog aria-label="Withdraw this tip?" on.close={on.close()}>
     <form on.submit={await on.accept()}>
       <h2>"Withdraw this tip?"</h2>
-      <p>"It will never open or count toward a neighbor's tip, and nobody can see it in the app afterward. Whoever runs the server may still have a copy."</p>
+      <p>
+        "It will never open or count toward a neighbor's tip, and nobody can see it in the app afterward. Whoever runs the server may still have a copy."
+      </p>
       <footer>
         <button class="danger">"Withdraw it"</button>
         <button type="button" autofocus on.click={on.close()}>"Keep it"</button>
