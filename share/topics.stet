@@ -17,6 +17,11 @@ pub table Problem | label: Str {
 // A week goes by the date of its Monday.
 pub data Topic { street: Int, week: time.Date, problem: Problem }
 
+// The same problem and street this many weeks later, unless the calendar has no such week.
+pub fn Topic.plus_weeks(self, count: Int) -> Topic? {
+  Topic { ..self, week: try @week.plus_days(7 * count) }
+}
+
 const weeks_offered = 26
 
 // The weeks that a tip can be about on this day, newest first.

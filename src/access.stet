@@ -76,29 +76,61 @@ pub fn State.own_open_tips(self, resident: Resident) -> List<(Topic, OpenTip)> {
 pub fn State.has_incident(self, topic: Topic) -> Bool {
   claim result == has_open_tips(self, TopicKey(topic))
 
-  @opened.count_by(it => it.topic, TopicKey(topic)) > 0
+  has_any_on(@opened, topic)
 }
 
 // How many other households' tips are open beside one of the resident's, as the newsroom counts
 // them.
 pub fn State.open_company(self, topic: Topic, own_tip: Tip) -> Int {
-  households = open_tips_on(@opened, topic).map(open => open.tip.household)
-  Set.of(households.filter(id => id != own_tip.household)).size
+  households_of(open_rows_on(@opened, topic)).keys().count(id => id != own_tip.household)
+}
+
+// ## Incidents
+
+// The topics of the incident that has this one, earliest first. It's empty if there's none.
+pub fn State.incident_at(self, topic: Topic) -> List<Topic> {
+  (back, forward) = (run_length(@opened, topic, -1), run_length(@opened, topic, 1))
+  if forward == 0 { return [] }
+  List.filled_by(back + forward - 1, i => topic.plus_weeks(i + 1 - back) else panic("it has tips"))
+}
+
+// How many weeks in a row have open tips, starting with this one and going in that direction.
+fn run_length(opened: OpenTips, topic: Topic, direction: Int) -> Int {
+  var length = 0
+  while topic.plus_weeks(length * direction) is some(next) and has_any_on(opened, next) {
+    length += 1
+  }
+
+  length
+}
+
+fn has_any_on(opened: OpenTips, topic: Topic) -> Bool {
+  opened.count_by(it => it.topic, TopicKey(topic)) > 0
 }
 
 // ## The newsroom's open tips
 
 // The part of an open tip that the newsroom may see. Its writer, its household and the time that it
 // was sent are left out, since an editor could put a name to any of them.
-pub data Quote { words: Text, contact: Text?, opened_at: Moment }
+pub data Quote { words: Text, contact: Text?, weeks: List<time.Date>, opened_at: Moment }
+
+// Households are only counted by the week. A total could show that two tips came from one.
+pub data WeekCount { key week: time.Date, household_count: Int }
 
 // The quotes are in the order that they opened, and then of their words. Grouping them by household
 // would let a writer who gave their name give away their housemates. So would the order that they
 // were sent in: if three tips from two households open together, the first two are from one.
-pub data Testimony { quotes: List<Quote>, household_count: Int }
+pub data Testimony { quotes: List<Quote>, weeks: List<WeekCount>, last_opened_at: Moment? }
 
+// Gives each incident once, with the topic of its first week.
 pub fn State.testimonies(self, journalist: Journalist) -> List<(Topic, Testimony)> {
-  @open_topic_keys().map(key => key.topic()).map(topic => (topic, @testimony(journalist, topic)))
+  first_weeks(@open_topic_keys()).map(topic => (topic, @testimony(journalist, topic)))
+}
+
+fn first_weeks(keys: [TopicKey]) -> List<Topic> {
+  topics = keys.map(key => key.topic())
+  known = Set.of(topics)
+  topics.filter(topic => not (topic.plus_weeks(-1) is some(earlier) and known.has(earlier)))
 }
 
 // These claims leave no way for the list, or its order, to depend on who wrote.
@@ -117,28 +149,41 @@ fn State.open_topic_keys(self) -> List<TopicKey> {
   topics.sorted()
 }
 
+// What may be seen of the incident that has this topic.
 pub fn State.testimony(self, _journalist: Journalist, topic: Topic) -> Testimony {
-  tips = open_tips_on(@opened, topic)
+  weeks = @incident_at(topic).map(each => (each.week, open_rows_on(@opened, each)))
+  rows = weeks.flat_map(((_, found)) => found)
   Testimony {
-    quotes: tips.map(unsigned).sorted().map(quote),
-    household_count: Set.of(tips.map(open => open.tip.household)).size,
+    quotes: rows.map(unsigned).sorted().map(quote),
+    weeks: weeks.map(((week, found)) => WeekCount {
+      week,
+      household_count: households_of(found).size,
+    }),
+    last_opened_at: rows.map(((_, open)) => open.opened_at).max(),
   }
 }
 
-fn open_tips_on(opened: OpenTips, topic: Topic) -> List<OpenTip> {
-  opened.all_with_key(it => it.topic, TopicKey(topic)).values()
+type OpenRow = (TipKey, OpenTip)
+
+fn open_rows_on(opened: OpenTips, topic: Topic) -> List<OpenRow> {
+  opened.all_with_key(it => it.topic, TopicKey(topic)).to_list()
+}
+
+fn households_of(rows: [OpenRow]) -> Set<Int> {
+  Set.of(rows.map(((_, open)) => open.tip.household))
 }
 
 // An open tip without its writer or its household. These sort by every field, since a tie would
 // leave them in the table's order, which is that of their writers' ids.
-data Unsigned { opened_at: Moment, words: Text, contact: Text }
+data Unsigned { opened_at: Moment, words: Text, contact: Text, weeks: List<time.Date> }
 Unsigned is Ordered
 
-fn unsigned(open: OpenTip) -> Unsigned {
-  Unsigned { opened_at: open.opened_at, words: open.tip.words, contact: open.tip.contact }
+fn unsigned(row: OpenRow) -> Unsigned {
+  (key, OpenTip { tip, opened_at }) = row
+  Unsigned { opened_at, words: tip.words, contact: tip.contact, weeks: [key.0.week] }
 }
 
 fn quote(tip: Unsigned) -> Quote {
   contact: Text? = if tip.contact.is_blank() { none } else { tip.contact }
-  Quote { words: tip.words, contact, opened_at: tip.opened_at }
+  Quote { words: tip.words, contact, weeks: tip.weeks, opened_at: tip.opened_at }
 }

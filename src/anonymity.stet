@@ -3,16 +3,22 @@
 // worlds. Nothing calls them.
 part of state
 
-// The worlds have the same words, opened at the same times, from as many households. They may
-// differ in who wrote which and when, which came from one household, and who lives where.
-spec fn look_alike(one: [OpenTip], other: [OpenTip]) -> Bool {
-  is_permutation(one.map(visible_part), other.map(visible_part))
-    and Set.of(one.map(open => open.tip.household)).size
-      == Set.of(other.map(open => open.tip.household)).size
+// The worlds have the same words, opened in the same weeks at the same times, from as many
+// households in each week. They may differ in who wrote which and when, which came from one
+// household, and who lives where.
+spec fn look_alike(one: Rows, other: Rows) -> Bool {
+  is_permutation(one.tips.map(visible_part), other.tips.map(visible_part))
+    and one.household_counts == other.household_counts
+    and one.last_opened_at == other.last_opened_at
 }
 
-spec fn visible_part(open: OpenTip) -> Unsigned {
-  Unsigned { opened_at: open.opened_at, words: open.tip.words, contact: open.tip.contact }
+spec fn visible_part(row: OpenRow) -> Unsigned {
+  Unsigned {
+    opened_at: row.1.opened_at,
+    words: row.1.tip.words,
+    contact: row.1.tip.contact,
+    weeks: [row.0.0.week],
+  }
 }
 
 spec fn share_newsroom_records(one: State, other: State) -> Bool {
@@ -32,6 +38,7 @@ pub fn incident_ignores_writers(
   user: User,
   topic: Topic,
 ) -> ProofOnly<Bool> fails nothing {
+  proved require every key: TopicKey { has_open_tips(one, key) == has_open_tips(other, key) }
   claim result
 
   compared = compare_testimony(one, other, Journalist { id: user.id }, topic)
@@ -55,7 +62,7 @@ pub fn incident_list_ignores_writers(one: State, other: State, user: User) -> Pr
   journalist = Journalist { id: user.id }
   (keys, other_keys) = (one.open_topic_keys(), other.open_topic_keys())
   proof same_members_sorted(keys, other_keys, (a, b) => a < b)
-  topics = keys.map(key => key.topic())
+  topics = first_weeks(keys)
   compared = topics.map(topic => compare_testimony(one, other, journalist, topic))
   (first, second) = (one.testimonies(journalist), other.testimonies(journalist))
   prove if compared.all(it => look_alike(it.rows.0, it.rows.1)) { identical(first, second) }
@@ -80,8 +87,11 @@ pub fn own_tips_ignore_where_others_live(one: State, other: State, user: User) -
 
 // ## Steps
 
-// One topic, in each of the two worlds.
-data Compared { rows: (List<OpenTip>, List<OpenTip>), testimony: (Testimony, Testimony) }
+// What the table has of one incident.
+data Rows { tips: List<OpenRow>, household_counts: List<Int>, last_opened_at: Moment? }
+
+// One incident, in each of the two worlds.
+data Compared { rows: (Rows, Rows), testimony: (Testimony, Testimony) }
 
 fn compare_testimony(one: State, other: State, journalist: Journalist, topic: Topic) -> Compared {
   claim if look_alike(result.rows.0, result.rows.1) {
@@ -89,26 +99,35 @@ fn compare_testimony(one: State, other: State, journalist: Journalist, topic: To
   }
 
   (first, second) = (rows_on(one, topic), rows_on(other, topic))
-  (a, b) = (first.map(unsigned).sorted(), second.map(unsigned).sorted())
-  prove if look_alike(first, second) { identical(a, b) } by { sort_alike(first, second, a, b) }
+  (a, b) = (first.tips.map(unsigned).sorted(), second.tips.map(unsigned).sorted())
+  prove if look_alike(first, second) { identical(a, b) } by {
+    sort_alike(first.tips, second.tips, a, b)
+  }
+
   Compared {
     rows: (first, second),
     testimony: (one.testimony(journalist, topic), other.testimony(journalist, topic)),
   }
 }
 
-// This doesn't call `open_tips_on`, or a slip there would change the rule along with the code.
-fn rows_on(db: State, topic: Topic) -> List<OpenTip> {
-  db.opened.all_with_key(it => it.topic, TopicKey(topic)).values()
+// This doesn't call `open_rows_on`, or a slip there would change the rule along with the code.
+fn rows_on(db: State, topic: Topic) -> Rows {
+  weeks = db.incident_at(topic)
+    .map(each => db.opened.all_with_key(it => it.topic, TopicKey(each)).to_list())
+  Rows {
+    tips: weeks.flatten(),
+    household_counts: weeks.map(rows => Set.of(rows.map(row => row.1.tip.household)).size),
+    last_opened_at: weeks.flatten().map(row => row.1.opened_at).max(),
+  }
 }
 
 proof fn sort_alike(
-  one: [OpenTip],
-  other: [OpenTip],
+  one: [OpenRow],
+  other: [OpenRow],
   sorted_one: [Unsigned],
   sorted_other: [Unsigned],
 ) {
-  require look_alike(one, other)
+  require is_permutation(one.map(visible_part), other.map(visible_part))
   require is_permutation(sorted_one, one.map(unsigned)) and sorted_one.sorted((a, b) => a < b)
   require is_permutation(sorted_other, other.map(unsigned)) and sorted_other.sorted((a, b) => a < b)
   claim identical(sorted_one, sorted_other)

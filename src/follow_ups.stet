@@ -13,13 +13,19 @@ pub data Details { status: Status = :new, message: Message = "" }
 
 pub data Update { details: Details, author_name: Text, saved_at: Moment }
 
-pub fn latest(db: State, topic: Topic) -> Update? {
-  saved = try db.follow_ups.get(TopicKey(topic))
+pub fn latest(db: State, incident: [Topic]) -> Update? {
+  saved = try last_saved(incident.map(topic => db.follow_ups.get(TopicKey(topic))))
   Update {
     details: Details { status: saved.status, message: saved.message },
     author_name: account.name_of(db, saved.author),
     saved_at: saved.saved_at,
   }
+}
+
+// Incidents that have joined may each have had one. The one that was saved last stands, and on a
+// tie, the later week's.
+fn last_saved(by_week: [FollowUp?]) -> FollowUp? {
+  by_week.filter_map(row => row).sorted_by(saved => saved.saved_at).last()
 }
 
 export mutation save(
@@ -30,11 +36,9 @@ export mutation save(
   change: Edit<Details>,
 ) -> Details {
   journalist = as_journalist(user)
-  if db.testimony(journalist, topic).quotes.is_empty() {
-    fail calls.not_found("There's no such incident.")
-  }
-
-  current = latest(db, topic)?.details else Details {}
+  incident = db.incident_at(topic)
+  if incident.is_empty() { fail calls.not_found("There's no such incident.") }
+  current = latest(db, incident)?.details else Details {}
   wanted = change.over(current)
 
   // Saving the form as it was mustn't put a colleague's message under a new name.
@@ -46,7 +50,8 @@ export mutation save(
       saved_at: tx.now,
     }
 
-    db.follow_ups.put(TopicKey(topic), follow_up)
+    // It replaces every week's, so that it stands even if the clock has been set back.
+    for week in incident { db.follow_ups.put(TopicKey(week), follow_up) }
   }
 
   wanted

@@ -1,10 +1,10 @@
 import calls { ExportCall }
 import test_tabs { css }
-import server/scenarios { becomes_true }
+import server/scenarios { becomes_true, move_clock, TestClient, wait }
 import ./account { signed_in }
 import ./main { play }
 import ./people { invited }
-import ./town { busy_town, dry_taps, resident, sending, set_up_town }
+import ./town { busy_town, dry_taps, dry_taps_in, four_neighbors, resident, sending, set_up_town }
 import ./incidents
 
 with scenarios
@@ -54,5 +54,59 @@ test "a resident can't follow up, and nobody can on tips that are sealed" {
     expect editor.send(following_up(dry_taps())) fails e and e.kind is :not_found
     resident(editor, "bo", "2").send(sending(needs: 1))
     expect ann.send(following_up(dry_taps())) fails e and e.kind is :forbidden
+  })
+}
+
+// ## Incidents that join
+
+fn open_week(writers: [TestClient], week: Str) {
+  for writer in writers { writer.send(sending(dry_taps_in(week), needs: 1)) }
+}
+
+fn messages(reporter: TestClient) -> List<Text> {
+  reporter.send(Server.incidents.list()).map(it => Text(it.update?.details.message else ""))
+}
+
+test "the follow-up that was saved last stands, until another is saved through any week" {
+  (first, last) = each(("2027-02-15", "2027-03-01"), ("2027-03-01", "2027-02-15"))
+  play(() => {
+    editor = set_up_town()
+    (ann, bo, _, _) = four_neighbors(editor)
+    for week in [first, last] {
+      open_week([ann, bo], week)
+      _ = editor.send(following_up(dry_taps_in(week), "On {week}"))
+      wait(1m)
+    }
+
+    open_week([ann, bo], "2027-02-22")
+    expect messages(editor) == ["On {last}"]
+
+    move_clock(each(0s, -1h))
+    was = Details { status: :looking, message: "On {last}" }
+    edited = Edit.of(was, Details { ..was, message: "Both" })
+    _ = editor.send(Server.follow_ups.save(dry_taps_in("2027-02-22"), edited))
+    expect messages(editor) == ["Both"]
+  })
+}
+
+test "of two follow-ups that were saved at one instant, the later week's stands" {
+  earlier = FollowUp { status: :published, message: "", author: "rae", saved_at: Moment.epoch() }
+  later = FollowUp { ..earlier, status: :looking }
+  expect last_saved([earlier, none, later, none]) == later
+  expect last_saved([later, earlier]) == earlier and last_saved([none]) is none
+}
+
+test "a half-written follow-up stays when an earlier week joins its incident" with test_tabs {
+  play(() => {
+    editor = set_up_town()
+    (ann, bo, _, _) = four_neighbors(editor)
+    open_week([ann, bo], "2027-03-01")
+    tab = editor.open_tab("/incidents/1/2027-03-01/no_water")
+    tab.type("Message to the residents", "On it")
+    open_week([ann, bo], "2027-02-22")
+    wait(5s)
+    expect tab.texts(css(".summary")) == ["Feb 22 – Mar 7, 2027 · 4 tips"]
+    tab.click("Save")
+    expect messages(editor) == ["On it"]
   })
 }

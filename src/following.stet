@@ -33,7 +33,8 @@ export query mine(user: User, db: State) -> List<OwnTip> {
 
   opened = db.own_open_tips(resident).map(((topic, open)) => {
     opening = Opening { opened_at: open.opened_at, support: db.open_company(topic, open.tip) }
-    OwnTip { ..describe(db, topic, open.tip, :open, opening), update: follow_ups.latest(db, topic) }
+    update = follow_ups.latest(db, db.incident_at(topic))
+    OwnTip { ..describe(db, topic, open.tip, :open, opening), update }
   })
 
   (sealed + opened).sorted_by(tip => tip.sent.sent_at).reversed()

@@ -1,4 +1,5 @@
-// What the newsroom sees. An incident is a topic that has open tips.
+// What the newsroom sees. An incident is a run of weeks that each have open tips on one problem
+// and street.
 import calls
 import server/backend { User }
 import ../share/topics { Topic }
@@ -6,17 +7,18 @@ import ./follow_ups
 import ./follow_ups { Update }
 import ./state { as_journalist, State, Testimony }
 
-// `last_opened_at` is when the newest of its tips opened.
+// `topic` is that of its first week, and `last_opened_at` is when a tip last opened in any.
 pub data Summary {
   topic: Topic,
   street_name: Text,
-  household_count: Int,
+  weeks: List<WeekCount>,
   tip_count: Int,
   last_opened_at: Moment,
   update: Update?,
 }
 
 pub type Quote = state.Quote
+pub type WeekCount = state.WeekCount
 
 pub data Incident { summary: Summary, quotes: List<Quote> }
 
@@ -28,7 +30,8 @@ export query list(user: User, db: State) -> List<Summary> {
   summaries.sorted_by(summary => summary.last_opened_at).reversed()
 }
 
-// A topic that has only sealed tips gets the same refusal as one that has none.
+// Any of an incident's weeks leads to it. A topic that has only sealed tips gets the same refusal
+// as one that has none.
 export query one(user: User, db: State, topic: Topic) -> Incident {
   testimony = db.testimony(as_journalist(user), topic)
   if testimony.quotes.is_empty() { fail calls.not_found("There's no such incident.") }
@@ -36,13 +39,12 @@ export query one(user: User, db: State, topic: Topic) -> Incident {
 }
 
 fn summarize(db: State, topic: Topic, testimony: Testimony) -> Summary {
-  times = testimony.quotes.map(quote => quote.opened_at)
   Summary {
-    topic,
+    topic: Topic { ..topic, week: testimony.weeks[0].week },
     street_name: db.street_name(topic.street),
-    household_count: testimony.household_count,
+    weeks: testimony.weeks,
     tip_count: testimony.quotes.size,
-    last_opened_at: times.max() else panic("an incident has a tip"),
-    update: follow_ups.latest(db, topic),
+    last_opened_at: testimony.last_opened_at else panic("an incident has a tip"),
+    update: follow_ups.latest(db, db.incident_at(topic)),
   }
 }

@@ -4,7 +4,10 @@ import ./account { signed_in }
 import ./households { recording }
 import ./main { play }
 import ./people { id_of, invited }
-import ./town { busy_town, dry_taps, mill_lane, newest_tip, resident, sending, set_up_town }
+import ./town {
+  busy_town, day, dry_taps, dry_taps_in, four_neighbors, mill_lane, newest_tip, oak_street,
+  resident, sending, set_up_town, weekly_counts,
+}
 import ./records
 import ./corroboration
 
@@ -23,7 +26,7 @@ test "an incident has its open tips in order, and nothing of one that's still se
 
     incident = each(rae, editor).send(Server.incidents.one(dry_taps()))
     expect incident.quotes.map(quote => quote.words) == ["From ann", "From bo", "From al"]
-    expect (incident.summary.household_count, incident.summary.tip_count) == (2, 3)
+    expect weekly_counts(incident.summary) == [2] and incident.summary.tip_count == 3
     expect incident.summary.last_opened_at == incident.quotes[2].opened_at
     expect rae.send(Server.incidents.list()) == [incident.summary]
   })
@@ -66,7 +69,66 @@ test "an incident, and its writers' count of it, stay as they are when one of th
   })
 }
 
+test "weeks in a row are one incident, and a week with no open tip divides two" {
+  play(() => {
+    editor = set_up_town()
+    (ann, bo, cy, _) = four_neighbors(editor)
+    opened = [
+      dry_taps_in("2026-12-28"),
+      dry_taps_in("2027-01-04"),
+      dry_taps_in("2027-01-18"),
+      Topic { ..dry_taps_in("2027-01-11"), street: oak_street },
+      Topic { ..dry_taps_in("2027-01-11"), problem: :sewage },
+    ]
+    for topic in opened {
+      for writer in [copy ann, copy bo] { writer.send(sending(topic, needs: 1)) }
+      wait(1m)
+    }
+
+    for week in ["2027-01-11", "2027-01-04"] { cy.send(sending(dry_taps_in(week), needs: 1)) }
+    listed = editor.send(Server.incidents.list())
+    expect listed.map(it => it.topic) == [opened[0], opened[4], opened[3], opened[2]]
+    expect listed.map(weekly_counts) == [[2, 3], [2], [2], [2]] and listed[0].tip_count == 5
+    expect editor.send(Server.incidents.one(opened[each(0, 1)])).summary == listed[0]
+
+    // These are a sealed week, the week before, and a day that isn't a Monday.
+    for week in ["2027-01-11", "2026-12-21", "2027-01-05", "0000-01-01", "9999-12-31"] {
+      expect editor.send(Server.incidents.one(dry_taps_in(week))) fails e and e.kind is :not_found
+    }
+  })
+}
+
 // ## Through the page
+
+test "an incident of several weeks has one row, and a count and a mark for each" with test_tabs {
+  play(() => {
+    editor = set_up_town()
+    (ann, bo, cy, _) = four_neighbors(editor)
+    for week in ["2026-12-28", "2027-01-04", "2027-01-11", "2027-01-18"] {
+      for writer in [copy ann, copy bo] { writer.send(sending(dry_taps_in(week), needs: 1)) }
+    }
+
+    cy.send(sending(dry_taps_in("2027-01-11"), needs: 1))
+    for writer in [copy ann, copy bo] { writer.send(sending(needs: 1)) }
+    tab = editor.open_tab("/incidents")
+    expect tab.texts(css("td.week")) == ["Mar 1 – Mar 7, 2027", "Dec 28, 2026 – Jan 24, 2027"]
+    expect tab.texts(css("td.households")) == ["2", "3"]
+    expect tab.has_text(css("thead"), "Most households in a week")
+    expect tab.texts(css(".stats dd")) == ["2", "1", "11", "2"]
+
+    // The grid has the last eight weeks, so it leaves out the first two of these.
+    tab.click("By street and week")
+    expect tab.texts(css(".mark")) == ["2", "2", "3"]
+    tab.click("Dry taps on Mill Lane, Jan 18 – Jan 24, 2027: 2 households")
+    expect tab.texts(css(".summary")) == ["Dec 28, 2026 – Jan 24, 2027 · 9 tips"]
+    expect tab.texts(css(".week-counts dt")) == ["Dec 28", "Jan 4", "Jan 11", "Jan 18"]
+    expect tab.texts(css(".week-counts dd")) == ["2", "2", "3", "2"]
+    expect tab.texts(css(".nearby small")) == ["Mar 1 – Mar 7, 2027 · 2 households"]
+    tab.click("Dry taps")
+    expect tab.texts(css(".nearby small"))
+      == ["Dec 28, 2026 – Jan 24, 2027 · up to 3 households in a week"]
+  })
+}
 
 test "the list has each incident and its households, newest first, and the totals" with test_tabs {
   play(() => {

@@ -7,13 +7,15 @@ import ./households { Address, recording, taking_out }
 import ./incidents
 import ./main { play }
 import ./people { id_of }
-import ./town { changing, four_neighbors, mill_lane, sending, set_up_town, stages, withdrawing }
+import ./town {
+  changing, four_neighbors, mill_lane, sending, set_up_town, stages, weekly_counts, withdrawing,
+}
 
 with scenarios
 
 // How many households each incident has.
 fn incident_sizes(editor: TestClient) -> List<Int> {
-  editor.send(Server.incidents.list()).map(incident => incident.household_count)
+  editor.send(Server.incidents.list()).flat_map(weekly_counts)
 }
 
 test "putting a writer back opens nothing, until they save their tip again" {

@@ -156,7 +156,7 @@ fn Town.screens(self, subject: Subject) -> Screens {
   incident = @editor.send(Server.incidents.one(topic_for(subject)))
   expect listed == [incident.summary] and incident.summary.tip_count == incident.quotes.size
   words = incident.quotes.map(quote => quote.words).sorted()
-  Screens { own, words, household_count: incident.summary.household_count }
+  Screens { own, words, household_count: incident.summary.weeks[0].household_count }
 }
 
 // This doesn't go by the model, which could share a leak with the server.

@@ -8,7 +8,7 @@ import ./corroboration { Needed }
 import ./following { OwnTip, Stage }
 import ./households { recording }
 import ./home
-import ./incidents
+import ./incidents { Summary }
 import ./people { id_of, invited }
 import ./records { House, Words }
 import ./streets
@@ -91,6 +91,8 @@ pub fn dry_taps() -> Topic {
   Topic { street: mill_lane, week: day("2027-03-01"), problem: :no_water }
 }
 
+pub fn dry_taps_in(week: Str) -> Topic { Topic { ..dry_taps(), week: day(week) } }
+
 pub fn sending(
   topic: Topic = dry_taps(),
   needs: Needed,
@@ -130,4 +132,8 @@ pub fn newest_tip(writer: TestClient) -> OwnTip { copy writer.send(Server.follow
 
 pub fn stages(writers: [TestClient]) -> List<Stage> {
   writers.map(writer => newest_tip(writer).stage)
+}
+
+pub fn weekly_counts(summary: Summary) -> List<Int> {
+  summary.weeks.map(count => count.household_count)
 }

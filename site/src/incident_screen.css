@@ -4,3 +4,9 @@ figure::before { content: "“" / ""; position: absolute; top: 0.9rem; inset-inl
 figcaption { display: flex; flex-wrap: wrap; gap: 0.2rem 1rem; justify-content: space-between; color: var(--foreground); font-size: 0.9rem }
 .contact { display: inline-flex; gap: 0.4rem; align-items: center; overflow-wrap: anywhere }
 .nearby { --gap: 0.4rem }
+.quote-weeks { margin: 0; font-size: 0.9rem }
+.week-counts { --gap: 0.7rem }
+.week-counts dl { display: grid; grid-template-columns: repeat(auto-fill, minmax(3.9rem, 1fr)); gap: 0.3rem; margin: 0 }
+.week-counts dl > div { padding: 0.35rem 0.2rem; border-radius: var(--radius); background: var(--muted); text-align: center }
+.week-counts dt { color: var(--muted-foreground); font-size: 0.8rem; font-weight: 400 }
+.week-counts dd { margin: 0; color: var(--primary-text); font-size: 1.15rem; font-weight: 700 }

@@ -3,10 +3,10 @@ import icons { Icon }
 import locale
 import time
 import ../../share/topics { Problem, Topic }
-import ../../src/incidents { Quote, Summary }
+import ../../src/incidents { Quote, Summary, WeekCount }
 import ./follow_up_views { FollowUpForm }
 import ./shell { Shell }
-import ./topic_views { incident_link, ProblemIcon, week_text }
+import ./topic_views { highest_count, incident_link, ProblemIcon, span_text, weeks_text }
 
 view IncidentScreen(
   street: Int,
@@ -16,6 +16,7 @@ view IncidentScreen(
   live incident = await Server.incidents.one(Topic { street, week, problem })
   live summaries = await Server.incidents.list()
   live summary = @incident.summary
+  live is_one_week = @summary.weeks.size == 1
   live nearby =
     @summaries.filter(other => other.topic.street == street and other.topic != @summary.topic)
 
@@ -25,28 +26,55 @@ view IncidentScreen(
     <hgroup>
       <h1>"{problem.label} on {@summary.street_name}"</h1>
       <p class="summary">
-        "{week_text(week)} · {@summary.tip_count.with_noun("tip", "tips")} from {households_text(@summary)}"
+        "{span_text(@summary)} · {@summary.tip_count.with_noun("tip", "tips")}"
+        if @is_one_week { " from {households_text(@summary)}" }
       </p>
     </hgroup>
   </header>
   <div class="with-aside">
     <div class="stack">
-      for i, quote in @incident.quotes key i { <QuoteCard quote={quote}/> }
+      if not @is_one_week { <WeekCounts weeks={@summary.weeks}/> }
+      for i, quote in @incident.quotes key i {
+        <QuoteCard quote={quote} shows_weeks={not @is_one_week}/>
+      }
     </div>
     <aside class="stack">
-      <FollowUpForm topic={@summary.topic} update={@summary.update}/>
+      // The summary's topic changes if an earlier week joins, which would clear this form.
+      <FollowUpForm topic={Topic { street, week, problem }} update={@summary.update}/>
       <NearbyCard street_name={@summary.street_name} nearby={@nearby}/>
     </aside>
   </div>
 }
 
 fn households_text(summary: Summary) -> Text {
-  summary.household_count.with_noun("household", "households")
+  most = highest_count(summary).with_noun("household", "households")
+  if summary.weeks.size == 1 { most } else { "up to {most} in a week" }
 }
 
-view QuoteCard(quote: Quote) {
+view WeekCounts(weeks: [WeekCount]) {
+  <div class="card stack week-counts">
+    <h2>"Households in each week"</h2>
+    <dl>
+      for count in weeks {
+        <div>
+          <dt>{locale.date(count.week, :month_and_day)}</dt><dd>{count.household_count}</dd>
+        </div>
+      }
+    </dl>
+    <small class="muted">
+      "Each week begins on the day shown. One household may be in several, so these don't add up."
+    </small>
+  </div>
+}
+
+view QuoteCard(quote: Quote, shows_weeks: Bool) {
   <figure class="card">
     <blockquote class="words">{quote.words}</blockquote>
+    if shows_weeks {
+      <p class="muted quote-weeks">
+        "{quote.weeks.size.with_noun("week", "weeks")}: {weeks_text(quote.weeks)}"
+      </p>
+    }
     <figcaption>
       if quote.contact is some(contact) {
         <span class="contact"><Icon name={icons.contact}/>{contact}</span>
@@ -68,7 +96,7 @@ view NearbyCard(street_name: Str, nearby: [Summary]) {
           <ProblemIcon problem={other.topic.problem}/>
           <div>
             <a href={incident_link(other.topic)}>{other.topic.problem.label}</a>
-            <small>"{week_text(other.topic.week)} · {households_text(other)}"</small>
+            <small>"{span_text(other)} · {households_text(other)}"</small>
           </div>
         </li>
       }

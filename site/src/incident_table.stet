@@ -6,7 +6,7 @@ import extra/data_table { DataTable }
 import widgets/relative_time { RelativeTime }
 import ../../src/incidents { Summary }
 import ./follow_up_views { status_of, StatusBadge }
-import ./topic_views { incident_link, ProblemIcon, week_text }
+import ./topic_views { highest_count, incident_link, ProblemIcon, span_text }
 
 data Row {
   problem: Text,
@@ -25,7 +25,7 @@ fn Row.new(summary: Summary) -> Row {
     problem: summary.topic.problem.label,
     street: summary.street_name,
     week: summary.topic.week,
-    households: summary.household_count,
+    households: highest_count(summary),
     opened: summary.last_opened_at,
     story: status_of(summary.update).label,
     summary,
@@ -38,8 +38,8 @@ pub view IncidentTable(summaries: [Summary]) {
   live columns = [
     data_table.column("problem", "Problem", filter: true),
     data_table.column("street", "Street", filter: true, cell_class: "street"),
-    data_table.column("week", "Week", cell_class: "week"),
-    data_table.column("households", "Households", cell_class: "households"),
+    data_table.column("week", "Dates", cell_class: "week"),
+    data_table.column("households", "Most households in a week", cell_class: "households"),
     data_table.column("opened", "Last tip opened", searchable: false),
     data_table.column("story", "Story", filter: true),
   ]
@@ -52,7 +52,7 @@ pub view IncidentTable(summaries: [Summary]) {
         "problem" => <a class="row-link" href={incident_link(row.summary.topic)}>
           <ProblemIcon problem={row.summary.topic.problem}/>{row.problem}
         </a>
-        "week" => "{week_text(row.week)}"
+        "week" => "{span_text(row.summary)}"
         "opened" => <RelativeTime at={row.opened} is_past={true}/>
         "story" => <StatusBadge status={status_of(row.summary.update)}/>
         else => "{@table.cell_text(row, field)}"

@@ -4,7 +4,8 @@ import locale
 import time
 import extra/data_table
 import ../../share/topics
-import ../../src/incidents { Summary }
+import ../../share/topics { Topic }
+import ../../src/incidents { Summary, WeekCount }
 import ./topic_views { incident_link, local_today, ProblemIcon, week_text }
 
 const weeks_shown = 8
@@ -14,7 +15,8 @@ Row is fields.Fields
 
 pub view PatternTable(summaries: [Summary]) {
   var weeks: List<time.Date> = topics.recent_weeks(local_today(Clock.now()))[..weeks_shown]
-  live rows = by_street(summaries.filter(summary => @weeks.has(summary.topic.week)))
+  live rows =
+    by_street(summaries.filter(summary => summary.weeks.any(count => @weeks.has(count.week))))
   live columns = columns_for(@weeks)
   live table = data_table.table(@rows, row => row.street, @columns, default_sort: "street")
 
@@ -30,8 +32,10 @@ pub view PatternTable(summaries: [Summary]) {
         <strong>{row.street}</strong>
       } else {
         <div class="marks">
-          for summary in row.summaries if "{summary.topic.week}" == field key summary.topic {
-            <Mark summary={summary}/>
+          for summary in row.summaries key summary.topic {
+            for count in summary.weeks if "{count.week}" == field {
+              <Mark summary={summary} count={count}/>
+            }
           }
         </div>
       }
@@ -39,22 +43,21 @@ pub view PatternTable(summaries: [Summary]) {
   </data_table.Table>
   if @table.page_count > 1 { <data_table.Footer table={@table}/> }
   <p class="muted">
-    "Each mark is an incident in the week that begins on that day, with its number of households."
+    "Each mark is an incident in the week that begins on that day, with that week's number of households."
   </p>
 }
 
-view Mark(summary: Summary) {
-  live label =
-    "{summary.topic.problem.label} on {summary.street_name}, {week_text(summary.topic.week)}"
+view Mark(summary: Summary, count: WeekCount) {
+  live label = "{summary.topic.problem.label} on {summary.street_name}, {week_text(count.week)}"
 
   <a
     class="mark"
-    href={incident_link(summary.topic)}
+    href={incident_link(Topic { ..summary.topic, week: count.week })}
     data-tip={summary.topic.problem.label}
-    aria-label="{@label}: {summary.household_count} households"
+    aria-label="{@label}: {count.household_count} households"
   >
     <ProblemIcon problem={summary.topic.problem}/>
-    {summary.household_count}
+    {count.household_count}
   </a>
 }
 

@@ -3,6 +3,7 @@ import icons { Icon }
 import locale
 import time
 import ../../share/topics { Problem, Topic }
+import ../../src/incidents { Summary }
 
 pub view ProblemIcon(problem: Problem) {
   match problem {
@@ -22,9 +23,39 @@ pub fn incident_link(topic: Topic) -> Href {
   "/incidents/{topic.street}/{topic.week}/{topic.problem.name}"
 }
 
-pub fn week_text(monday: time.Date) -> Text {
-  sunday = monday.plus_days(6) else monday
-  "{locale.date(monday, :month_and_day)} – {locale.date(sunday)}"
+pub fn week_text(monday: time.Date) -> Text { run_text([monday]) }
+
+// The dates that these weeks cover, with one span for each run. They have to be in order.
+pub fn weeks_text(mondays: [time.Date]) -> Text {
+  runs(mondays).map(run => run_text(run)).join("; ")
+}
+
+fn run_text(mondays: [time.Date]) -> Text {
+  (first, last) = (mondays[0], mondays[mondays.size - 1])
+  start = if first.year == last.year {
+    locale.date(first, :month_and_day)
+  } else {
+    locale.date(first)
+  }
+
+  "{start} – {locale.date(last.plus_days(6) else last)}"
+}
+
+// Divides weeks that are in order wherever one is missing.
+fn runs(mondays: [time.Date]) -> List<List<time.Date>> {
+  var found = List<List<time.Date>>()
+  for i, monday in mondays {
+    if i == 0 or mondays[i - 1].plus_days(7) != monday { found.push([]) }
+    found[found.size - 1].push(monday)
+  }
+
+  found
+}
+
+pub fn span_text(summary: Summary) -> Text { weeks_text(summary.weeks.map(count => count.week)) }
+
+pub fn highest_count(summary: Summary) -> Int {
+  summary.weeks.map(count => count.household_count).max() else panic("an incident has a week")
 }
 
 pub fn local_today(now: Moment) -> time.Date { locale.local_date(now) else time.date(now) }
