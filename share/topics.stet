@@ -1,4 +1,4 @@
-// What a tip is about. Two tips match if they have the same topic.
+// What a tip is about. It has a topic for each of its weeks, and is judged on each one alone.
 import time
 
 // Residents choose from a list, since matching their own words would be guesswork.
@@ -16,6 +16,15 @@ pub table Problem | label: Str {
 
 // A week goes by the date of its Monday.
 pub data Topic { street: Int, week: time.Date, problem: Problem }
+
+// What all of a tip's weeks have in common.
+pub data Subject { street: Int, problem: Problem }
+
+pub fn Subject.in_week(self, week: time.Date) -> Topic {
+  Topic { street: @street, week, problem: @problem }
+}
+
+pub fn Topic.subject(self) -> Subject { Subject { street: @street, problem: @problem } }
 
 // The same problem and street this many weeks later, unless the calendar has no such week.
 pub fn Topic.plus_weeks(self, count: Int) -> Topic? {

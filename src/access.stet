@@ -111,7 +111,8 @@ fn has_any_on(opened: OpenTips, topic: Topic) -> Bool {
 // ## The newsroom's open tips
 
 // The part of an open tip that the newsroom may see. Its writer, its household and the time that it
-// was sent are left out, since an editor could put a name to any of them.
+// was sent are left out, since an editor could put a name to any of them. It has just the weeks
+// that are open in one incident, and the time when the first of those opened.
 pub data Quote { words: Text, contact: Text?, weeks: List<time.Date>, opened_at: Moment }
 
 // Households are only counted by the week. A total could show that two tips came from one.
@@ -154,7 +155,7 @@ pub fn State.testimony(self, _journalist: Journalist, topic: Topic) -> Testimony
   weeks = @incident_at(topic).map(each => (each.week, open_rows_on(@opened, each)))
   rows = weeks.flat_map(((_, found)) => found)
   Testimony {
-    quotes: rows.map(unsigned).sorted().map(quote),
+    quotes: by_tip(rows).map(unsigned).sorted().map(quote),
     weeks: weeks.map(((week, found)) => WeekCount {
       week,
       household_count: households_of(found).size,
@@ -173,14 +174,23 @@ fn households_of(rows: [OpenRow]) -> Set<Int> {
   Set.of(rows.map(((_, open)) => open.tip.household))
 }
 
+// The rows have to be on one problem and street.
+fn by_tip(rows: [OpenRow]) -> List<List<OpenRow>> {
+  rows.group_by(((key, open)) => (key.1, open.tip.serial_in(key.0.week))).values()
+}
+
 // An open tip without its writer or its household. These sort by every field, since a tie would
 // leave them in the table's order, which is that of their writers' ids.
 data Unsigned { opened_at: Moment, words: Text, contact: Text, weeks: List<time.Date> }
 Unsigned is Ordered
 
-fn unsigned(row: OpenRow) -> Unsigned {
-  (key, OpenTip { tip, opened_at }) = row
-  Unsigned { opened_at, words: tip.words, contact: tip.contact, weeks: [key.0.week] }
+fn unsigned(weeks: [OpenRow]) -> Unsigned {
+  Unsigned {
+    opened_at: weeks.map(row => row.1.opened_at).min() else panic("a tip has a week"),
+    words: weeks[0].1.tip.words,
+    contact: weeks[0].1.tip.contact,
+    weeks: weeks.map(row => row.0.0.week),
+  }
 }
 
 fn quote(tip: Unsigned) -> Quote {

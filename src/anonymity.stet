@@ -12,12 +12,12 @@ spec fn look_alike(one: Rows, other: Rows) -> Bool {
     and one.last_opened_at == other.last_opened_at
 }
 
-spec fn visible_part(row: OpenRow) -> Unsigned {
+spec fn visible_part(weeks: [OpenRow]) -> Unsigned {
   Unsigned {
-    opened_at: row.1.opened_at,
-    words: row.1.tip.words,
-    contact: row.1.tip.contact,
-    weeks: [row.0.0.week],
+    opened_at: weeks.map(row => row.1.opened_at).min() else Moment.epoch(),
+    words: weeks[0].1.tip.words,
+    contact: weeks[0].1.tip.contact,
+    weeks: weeks.map(row => row.0.0.week),
   }
 }
 
@@ -88,7 +88,7 @@ pub fn own_tips_ignore_where_others_live(one: State, other: State, user: User) -
 // ## Steps
 
 // What the table has of one incident.
-data Rows { tips: List<OpenRow>, household_counts: List<Int>, last_opened_at: Moment? }
+data Rows { tips: List<List<OpenRow>>, household_counts: List<Int>, last_opened_at: Moment? }
 
 // One incident, in each of the two worlds.
 data Compared { rows: (Rows, Rows), testimony: (Testimony, Testimony) }
@@ -115,15 +115,17 @@ fn rows_on(db: State, topic: Topic) -> Rows {
   weeks = db.incident_at(topic)
     .map(each => db.opened.all_with_key(it => it.topic, TopicKey(each)).to_list())
   Rows {
-    tips: weeks.flatten(),
+    tips: weeks.flatten()
+      .group_by(((key, open)) => (key.1, open.tip.serial_in(key.0.week)))
+      .values(),
     household_counts: weeks.map(rows => Set.of(rows.map(row => row.1.tip.household)).size),
     last_opened_at: weeks.flatten().map(row => row.1.opened_at).max(),
   }
 }
 
 proof fn sort_alike(
-  one: [OpenRow],
-  other: [OpenRow],
+  one: [List<OpenRow>],
+  other: [List<OpenRow>],
   sorted_one: [Unsigned],
   sorted_other: [Unsigned],
 ) {

@@ -1,32 +1,34 @@
 // Compares the tips that State opens with the model. mutations.tests does that through the server,
 // which is too slow to try this many steps.
-import ./model { Few, Home, Model, ModelTip, Person, Subject }
+import ./model { Choice, Few, Home, Matter, Model, ModelWeek, Person, Week, weeks_in }
 
 type Step =
-  | save(Person, Subject, Few)
-  | withdraw(Person, Subject)
+  | save(Person, Matter, Choice, Few)
+  | withdraw(Person, Matter, Choice)
   | move_in(Person, Home)
   | move_out(Person)
 
-fn topic_for(subject: Subject) -> Topic {
-  Topic { street: subject, week: time.date(Moment.epoch()), problem: :no_water }
-}
+fn subject_for(street: Matter) -> Subject { Subject { street, problem: :no_water } }
+fn monday_of(week: Week) -> time.Date { time.Date.from_day_number(4 + 7 * week) }
 
 fn take_step(edit db: State, edit model: Model, step: Step) {
   now = Moment.epoch()
   match step {
-    :save(person, subject, needs) => {
+    :save(person, matter, choice, needs) => {
       home = model.homes[person] else return
-      if model.has_open(person, subject) { return }
-      model.drop_sealed(person, subject)
-      model.tips.push(ModelTip { person, subject, home, needs })
+      weeks = weeks_in(choice).filter(week => model.find(person, matter, week)?.is_open != true)
+      for week in weeks {
+        model.drop_sealed(person, matter, week)
+        model.weeks.push(ModelWeek { person, matter, week, home, needs })
+      }
+
       stay = db.stay_of("{person}")
       tip = Tip { household: home, stay, needs, words: "No water", contact: "", sent_at: now }
-      db.save_tip(Resident { id: "{person}" }, topic_for(subject), tip, now)
+      db.save_tip(Resident { id: "{person}" }, subject_for(matter), weeks.map(monday_of), tip, now)
     }
-    :withdraw(person, subject) => {
-      model.drop_sealed(person, subject)
-      db.withdraw(Resident { id: "{person}" }, topic_for(subject))
+    :withdraw(person, matter, choice) => {
+      for week in weeks_in(choice) { model.drop_sealed(person, matter, week) }
+      db.withdraw(Resident { id: "{person}" }, subject_for(matter), weeks_in(choice).map(monday_of))
     }
     :move_in(person, home) => {
       model.move(person, home)
@@ -48,7 +50,7 @@ fn move_unnumbered(edit db: State, edit model: Model, person: Person, home: Home
 // Random steps seldom bring enough tips together, so each run begins with some that are sent. Those
 // rows, and one move, are as an earlier release would have left them.
 test "just the tips that the model opens are open" (
-  first: [(Person, Subject, Few); 6],
+  first: [(Person, Matter, Choice, Few); 6],
   moved: (Person, Home?),
   later: List<Step>,
 ) {
@@ -57,14 +59,14 @@ test "just the tips that the model opens are open" (
     db.homes.put("{person}", home else panic("everyone starts in one"))
   }
 
-  sent = first.map(((person, subject, needs)) => Step.save(person, subject, needs))
+  sent = first.map(((person, matter, choice, needs)) => Step.save(person, matter, choice, needs))
   for done, step in sent + later {
     if done == sent.size { move_unnumbered(edit db, edit model, moved.0, moved.1) }
     take_step(edit db, edit model, step)
     model.open_all()
-    expect db.sealed.size() + db.opened.size() == model.tips.size
-    for tip in model.tips {
-      key: TipKey = (TopicKey(topic_for(tip.subject)), "{tip.person}")
+    expect db.sealed.size() + db.opened.size() == model.weeks.size
+    for tip in model.weeks {
+      key: TipKey = (TopicKey(subject_for(tip.matter).in_week(monday_of(tip.week))), "{tip.person}")
       expect db.opened.has(key) == tip.is_open and db.sealed.has(key) != tip.is_open
       saved = db.opened.get(key)?.tip else unsealed(indexed(db.sealed.get(key)))
       expect db.is_counted(key.1, saved) == tip.counts
@@ -78,7 +80,7 @@ test "a street of 500 households who all ask for the most opens at the 51st, and
   for household in 1..=500 {
     db.homes.put("{household}", household)
     tip = Tip { household, needs: 50, words: "No water", contact: "", sent_at: now }
-    db.save_tip(Resident { id: "{household}" }, topic_for(0), tip, now)
+    db.save_tip(Resident { id: "{household}" }, subject_for(0), [monday_of(0)], tip, now)
     expect db.opened.size() == if household > 50 { household } else { 0 }
   }
 }

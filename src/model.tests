@@ -1,59 +1,81 @@
-// A slow model of which tips open, which tries every set that could. It shares no code with the
+// A slow model of which weeks open, which tries every set that could. It shares no code with the
 // app.
 
-// Five residents, who start in four households, and two topics.
+// Five residents, who start in four households, two problems, and three weeks in a row.
 pub type Person = Int where 0 <= it <= 4
 pub type Home = Int where 0 <= it <= 3
-pub type Subject = Int where 0 <= it <= 1
+pub type Matter = Int where 0 <= it <= 1
+pub type Week = Int where 0 <= it <= 2
 pub type Few = Int where 1 <= it <= 3
 
-pub data ModelTip {
+pub const all_weeks: [Week] = [0, 1, 2]
+
+// Each bit says whether a week is chosen.
+pub type Choice = Int where 0 <= it <= 7
+
+pub fn weeks_in(choice: Choice) -> List<Week> {
+  all_weeks.filter(week => (choice >> week) & 1 == 1)
+}
+
+// One week of a tip.
+pub data ModelWeek {
   person: Person,
-  subject: Subject,
+  matter: Matter,
+  week: Week,
   home: Home,
   needs: Few,
   is_open: Bool = false,
   counts: Bool = true,
 }
 
-pub data Model { homes: List<Home?> = [0, 1, 2, 3, 0], tips: List<ModelTip> = [] }
-
-pub fn Model.has_open(self, person: Person, subject: Subject) -> Bool {
-  @tips.any(tip => tip.person == person and tip.subject == subject and tip.is_open)
+fn ModelWeek.is_at(self, person: Person, matter: Matter, week: Week) -> Bool {
+  (@person, @matter, @week) == (person, matter, week)
 }
 
-pub fn Model.drop_sealed(edit self, person: Person, subject: Subject) {
-  @tips.retain(tip => tip.person != person or tip.subject != subject or tip.is_open)
+pub data Model { homes: List<Home?> = [0, 1, 2, 3, 0], weeks: List<ModelWeek> = [] }
+
+pub fn Model.find(self, person: Person, matter: Matter, week: Week) -> ModelWeek? {
+  copy @weeks.first_where(it => it.is_at(person, matter, week))
 }
 
-// Someone's tips stop counting when they leave their household.
+pub fn Model.drop_sealed(edit self, person: Person, matter: Matter, week: Week) {
+  @weeks.retain(it => it.is_open or not it.is_at(person, matter, week))
+}
+
+// Someone's weeks stop counting when they leave their household.
 pub fn Model.move(edit self, person: Person, home: Home?) {
   if @homes[person] == home { return }
   @homes[person] = home
-  for edit tip in @tips {
-    if tip.person == person { tip.counts = false }
+  for edit each in @weeks {
+    if each.person == person { each.counts = false }
   }
 }
 
-// Opens every set of sealed tips in which each has enough other households.
+// Each week of each problem is judged alone.
 pub fn Model.open_all(edit self) {
-  for choice in 0..1 << @tips.size {
-    var trial = copy @tips
+  @weeks = @weeks.group_by(it => (it.matter, it.week)).values().flat_map(alike => opened(alike))
+}
+
+// Opens every set in which each has enough other households.
+fn opened(alike: [ModelWeek]) -> List<ModelWeek> {
+  var weeks: List<ModelWeek> = alike
+  for choice in 0..1 << weeks.size {
+    var trial = copy weeks
     for i in 0..trial.size {
       if (choice >> i) & 1 == 1 { trial[i].is_open = true }
     }
 
-    is_fair = every i in 0..trial.size { trial[i] == @tips[i] or is_content(trial[i], trial) }
-    if is_fair { @tips = trial }
+    is_fair = every i in 0..trial.size { trial[i] == weeks[i] or is_content(trial[i], trial) }
+    if is_fair { weeks = trial }
   }
+
+  weeks
 }
 
-fn is_content(tip: ModelTip, trial: [ModelTip]) -> Bool {
+fn is_content(own: ModelWeek, trial: [ModelWeek]) -> Bool {
   others = [0, 1, 2, 3].count(home => {
-    home != tip.home and trial.any(other => {
-      other.is_open and other.counts and other.subject == tip.subject and other.home == home
-    })
+    home != own.home and trial.any(other => other.is_open and other.counts and other.home == home)
   })
 
-  tip.counts and others >= tip.needs
+  own.counts and others >= own.needs
 }

@@ -9,7 +9,7 @@ import ./following { Stage }
 import ./households { Placement, recording }
 import ./incidents
 import ./main { play }
-import ./model { Few, Home, Model, ModelTip, Person, Subject }
+import ./model { Few, Home, Model, ModelWeek, Person, Matter }
 import ./people { invited }
 import ./records { House, Words }
 import ./tips { Details, Sent }
@@ -18,9 +18,9 @@ import ./town { dry_taps, mill_lane, set_up_town }
 with scenarios
 
 type Step =
-  | send(Subject, Few)
-  | change(Subject, Few)
-  | withdraw(Subject)
+  | send(Matter, Few)
+  | change(Matter, Few)
+  | withdraw(Matter)
   | record(Home)
   | take_out
   | set_hired(Bool)
@@ -37,13 +37,13 @@ fn house_at(home: Home, person: Int) -> House {
   House.of(if person < 3 { "{home}a" } else { " {home} A" }) else panic("that's a house")
 }
 
-fn topic_for(subject: Subject) -> Topic {
-  Topic { ..dry_taps(), problem: if subject == 0 { :no_water } else { :sewage } }
+fn topic_for(matter: Matter) -> Topic {
+  Topic { ..dry_taps(), problem: if matter == 0 { :no_water } else { :sewage } }
 }
 
 // The words differ by writer, topic and number, so any that are swapped or out of date show.
-fn details_for(person: Person, subject: Subject, needs: Few) -> Details {
-  words = Words.of("{person} on {subject} needs {needs}") else panic("those are words")
+fn details_for(person: Person, matter: Matter, needs: Few) -> Details {
+  words = Words.of("{person} on {matter} needs {needs}") else panic("those are words")
   Details { words, needs, contact: "{person}/{needs}" }
 }
 
@@ -59,23 +59,23 @@ fn Expected.is_resident(self, person: Person) -> Bool {
   not @is_hired[person] and not @is_disabled[person]
 }
 
-fn Expected.tip_of(self, person: Person, subject: Subject) -> ModelTip? {
-  copy @model.tips.first_where(tip => tip.person == person and tip.subject == subject)
+fn Expected.tip_of(self, person: Person, matter: Matter) -> ModelWeek? {
+  copy @model.weeks.first_where(tip => tip.person == person and tip.matter == matter)
 }
 
 // Returns whether the step is accepted.
 fn Expected.take_step(edit self, person: Person, step: Step) -> Bool {
   match step {
-    :send(subject, needs) | :change(subject, needs) => {
+    :send(matter, needs) | :change(matter, needs) => {
       home = @model.homes[person] else return false
       wanted: Bool? = if step is :send(_, _) { none } else { false }
-      if @tip_of(person, subject)?.is_open != wanted { return false }
-      @model.drop_sealed(person, subject)
-      @model.tips.push(ModelTip { person, subject, home, needs })
+      if @tip_of(person, matter)?.is_open != wanted { return false }
+      @model.drop_sealed(person, matter, 0)
+      @model.weeks.push(ModelWeek { person, matter, week: 0, home, needs })
     }
-    :withdraw(subject) => {
-      if not @is_resident(person) or @tip_of(person, subject)?.is_open != false { return false }
-      @model.drop_sealed(person, subject)
+    :withdraw(matter) => {
+      if not @is_resident(person) or @tip_of(person, matter)?.is_open != false { return false }
+      @model.drop_sealed(person, matter, 0)
     }
     :record(home) => {
       if not @is_resident(person) { return false }
@@ -91,11 +91,11 @@ fn Expected.take_step(edit self, person: Person, step: Step) -> Bool {
   true
 }
 
-fn Expected.screens(self, subject: Subject) -> Screens {
-  open = @model.tips.filter(tip => tip.is_open and tip.subject == subject)
+fn Expected.screens(self, matter: Matter) -> Screens {
+  open = @model.weeks.filter(tip => tip.is_open and tip.matter == matter)
   Screens {
-    own: everyone.map(person => @own_tip(person, subject, open)),
-    words: open.map(tip => Text(details_for(tip.person, subject, tip.needs).words)).sorted(),
+    own: everyone.map(person => @own_tip(person, matter, open)),
+    words: open.map(tip => Text(details_for(tip.person, matter, tip.needs).words)).sorted(),
     household_count: [0, 1, 2, 3].count(home => open.any(tip => tip.home == home)),
   }
 }
@@ -103,13 +103,13 @@ fn Expected.screens(self, subject: Subject) -> Screens {
 const everyone: [Person] = [0, 1, 2, 3, 4]
 
 // An open tip is shown all of its company, and a sealed one only whether any tip is open.
-fn Expected.own_tip(self, person: Person, subject: Subject, open: [ModelTip]) -> OwnTip? {
+fn Expected.own_tip(self, person: Person, matter: Matter, open: [ModelWeek]) -> OwnTip? {
   if not @is_resident(person) { return none }
-  tip = try @tip_of(person, subject)
+  tip = try @tip_of(person, matter)
   company = [0, 1, 2, 3].count(home => home != tip.home and open.any(it => it.home == home))
   waiting: Stage = if tip.counts { :sealed } else { :on_hold }
   OwnTip {
-    details: details_for(person, subject, tip.needs),
+    details: details_for(person, matter, tip.needs),
     stage: if tip.is_open { :open } else { waiting },
     has_incident: not open.is_empty(),
     support: if tip.is_open { company } else { none },
@@ -132,17 +132,17 @@ fn Town.new() -> Town {
   town
 }
 
-fn Town.shown_tip(self, person: Person, subject: Subject) -> following.OwnTip? {
+fn Town.shown_tip(self, person: Person, matter: Matter) -> following.OwnTip? {
   shown = @people[person].client.send(Server.following.mine()) catch e {
     expect e.kind is :forbidden | :signed_out
     return none
   }
 
-  copy shown.first_where(tip => tip.sent.topic == topic_for(subject))
+  copy shown.first_where(tip => tip.sent.topic == topic_for(matter))
 }
 
-fn Town.screens(self, subject: Subject) -> Screens {
-  own = everyone.map(person => @shown_tip(person, subject).map(tip => {
+fn Town.screens(self, matter: Matter) -> Screens {
+  own = everyone.map(person => @shown_tip(person, matter).map(tip => {
     OwnTip {
       details: tip.sent.details,
       stage: tip.stage,
@@ -151,9 +151,9 @@ fn Town.screens(self, subject: Subject) -> Screens {
     }
   }))
 
-  listed = @editor.send(Server.incidents.list()).filter(it => it.topic == topic_for(subject))
+  listed = @editor.send(Server.incidents.list()).filter(it => it.topic == topic_for(matter))
   if listed.is_empty() { return Screens { own, words: [], household_count: 0 } }
-  incident = @editor.send(Server.incidents.one(topic_for(subject)))
+  incident = @editor.send(Server.incidents.one(topic_for(matter)))
   expect listed == [incident.summary] and incident.summary.tip_count == incident.quotes.size
   words = incident.quotes.map(quote => quote.words).sorted()
   Screens { own, words, household_count: incident.summary.weeks[0].household_count }
@@ -170,10 +170,10 @@ fn Town.shown_to_all_but(
 }
 
 // The tip as its writer would find it on their screen, or a made-up one if it isn't there.
-fn Town.sent(self, person: Person, subject: Subject) -> Sent {
-  @shown_tip(person, subject)?.sent else Sent {
-    topic: topic_for(subject),
-    details: details_for(person, subject, 1),
+fn Town.sent(self, person: Person, matter: Matter) -> Sent {
+  @shown_tip(person, matter)?.sent else Sent {
+    topic: topic_for(matter),
+    details: details_for(person, matter, 1),
     sent_at: Moment.epoch(),
   }
 }
@@ -184,13 +184,13 @@ fn Town.call_for(self, person: Person, step: Step) -> Call {
   // in the order that `new` adds them
   household = @expected.model.homes[person].map(home => home + 1)
   match step {
-    :send(subject, needs) =>
-      client.new_call(Server.tips.send(details_for(person, subject, needs), topic_for(subject)))
-    :change(subject, needs) => {
-      edited = Edit.of(@sent(person, subject).details, details_for(person, subject, needs))
-      client.new_call(Server.tips.change(topic_for(subject), edited))
+    :send(matter, needs) =>
+      client.new_call(Server.tips.send(details_for(person, matter, needs), topic_for(matter)))
+    :change(matter, needs) => {
+      edited = Edit.of(@sent(person, matter).details, details_for(person, matter, needs))
+      client.new_call(Server.tips.change(topic_for(matter), edited))
     }
-    :withdraw(subject) => client.new_call(Server.tips.withdraw(Seen.of(@sent(person, subject))))
+    :withdraw(matter) => client.new_call(Server.tips.withdraw(Seen.of(@sent(person, matter))))
     :record(home) =>
       @editor.new_call(recording(id, mill_lane, house_at(home, person), seen: household))
     :take_out => @editor.new_call(Server.households.take_out(Seen.of(Placement {

@@ -1,4 +1,5 @@
 // The rows that the server saves. A form shows the message that follows each `where`.
+import time
 import ../share/status { Status }
 import ./corroboration { Needed }
 import ../share/spelling
@@ -32,9 +33,10 @@ pub type Words = Text
 // How a reporter can reach the writer, or "" if they'd rather not be reached.
 pub type Contact = Text where it.char_count() <= 200, "Keep that to 200 characters."
 
-// `household` is the one that it was sent from, and `stay` is the writer's stay there. Its topic
-// and its writer are in its key.
+// A tip, as it's saved under each of its weeks. `household` is the one that this week was saved
+// from, and `stay` is the writer's stay there. Its topic and its writer are in its key.
 pub data Tip {
+  serial: Int? = none,
   household: Int,
   stay: Int = 0,
   needs: Needed,
@@ -42,6 +44,10 @@ pub data Tip {
   contact: Contact,
   sent_at: Moment,
 }
+
+// This tells a tip from its writer's others on that problem and street. One that was saved before
+// tips had several weeks has no serial, and goes by its only week.
+pub fn Tip.serial_in(self, week: time.Date) -> Int { @serial else week.day_number() }
 
 pub data OpenTip { tip: Tip, opened_at: Moment }
 

@@ -62,7 +62,7 @@ pub State is saved_state.Stored {
     proved require kept_own_tips
 
     kept_quiet =
-      tx.keeps_rule("withdrawing a tip opens none", withdrawing_opens_none(before, after))
+      tx.keeps_rule("withdrawing a week opens no tip in it", withdrawing_opens_none(before, after))
     proved require kept_quiet
 
     kept_as_saved = tx.keeps_rule(
@@ -199,13 +199,12 @@ fn tips_are_own(before: State, after: State, by: Actor) -> Bool {
   })
 }
 
-// Otherwise one change could count a tip, and then withdraw it.
+// Otherwise one change could count a week, and then withdraw it.
 fn withdrawing_opens_none(before: State, after: State) -> Bool {
-  withdraws_none = after.sealed.all_changes(before.sealed, (key, _, row) => {
-    row is not none or after.opened.has(key)
+  after.sealed.all_changes(before.sealed, (key, _, row) => {
+    is_kept = row is not none or after.opened.has(key)
+    is_kept or after.opened.all_changes(before.opened, (other, _, _) => other.0 != key.0)
   })
-
-  withdraws_none or after.opened.all_changes(before.opened, (_, _, _) => false)
 }
 
 // A withdrawn tip has no sealed row to come from, so this also keeps it from opening.

@@ -1,24 +1,41 @@
 // Every change that can affect which tips count. No other file edits those tables.
 part of state
 
-// Saves a resident's tip in place of any sealed one that they have on that topic.
-pub fn State.save_tip(edit self, resident: Resident, topic: Topic, take tip: Tip, now: Moment) {
-  spec key = key_for(topic, resident.id)
-  proved require @opened.row(key) is none
-  claim @saved_tip(key) == old tip
-  claim if (old self).keeps_none_waiting() { @keeps_none_waiting() }
-  claim every other: TipKey {
-    other == key or @saved_tip(other) == (old self).saved_tip(other)
+// Saves a resident's tip under these weeks, in place of any sealed one that they have there.
+pub fn State.save_tip(
+  edit self,
+  resident: Resident,
+  subject: Subject,
+  weeks: [time.Date],
+  tip: Tip,
+  now: Moment,
+) {
+  proved require every key: TipKey {
+    if is_among(key, resident.id, subject, weeks) { @opened.row(key) is none }
   }
 
-  @sealed.put((TopicKey(topic), resident.id), Private(resident.id, tip))
-  @open_backed_tips(TopicKey(topic), now)
+  claim if (old self).keeps_none_waiting() { @keeps_none_waiting() }
+  claim every key: TipKey {
+    if is_among(key, resident.id, subject, weeks) {
+      @saved_tip(key) == tip
+    } else {
+      @saved_tip(key) == (old self).saved_tip(key)
+    }
+  }
+
+  for week in weeks {
+    @sealed.put((TopicKey(subject.in_week(week)), resident.id), Private(resident.id, tip))
+  }
+
+  for week in weeks { @open_backed_tips(TopicKey(subject.in_week(week)), now) }
 }
 
-// No table keeps anything of a withdrawn tip, so there's nothing that could be counted or opened
+// No table keeps anything of a withdrawn week, so there's nothing that could be counted or opened
 // later.
-pub fn State.withdraw(edit self, resident: Resident, topic: Topic) {
-  @sealed.remove((TopicKey(topic), resident.id))
+pub fn State.withdraw(edit self, resident: Resident, subject: Subject, weeks: [time.Date]) {
+  for week in weeks {
+    @sealed.remove((TopicKey(subject.in_week(week)), resident.id))
+  }
 }
 
 // This doesn't look at any tip, so not even the time that it takes shows who has written.
@@ -105,6 +122,10 @@ pub fn State.open_backed_tips(edit self, topic: TopicKey, now: Moment) {
 
 pub spec fn key_for(topic: Topic, author: Text) -> TipKey {
   (TopicKey { street: topic.street, week: topic.week, problem: topic.problem.name }, author)
+}
+
+pub spec fn is_among(key: TipKey, author: Text, subject: Subject, weeks: [time.Date]) -> Bool {
+  key == key_for(subject.in_week(key.0.week), author) and weeks.has(key.0.week)
 }
 
 // The tip under this key, whether it's open or sealed.

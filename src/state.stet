@@ -16,7 +16,7 @@ import server/members
 import server/private_rows { Private }
 import server/saved_state
 import server/store
-import ../share/topics { Problem, Topic }
+import ../share/topics { Problem, Subject, Topic }
 import ./corroboration
 import ./corroboration { Voice }
 import ./account
@@ -46,7 +46,8 @@ pub fn TopicKey.topic(self) -> Topic {
   Topic { street: @street, week: @week, problem }
 }
 
-// The text is the writer's id, so nobody has two tips on one topic.
+// A tip has a row for each of its weeks. The text is the writer's id, so nobody has two tips on one
+// topic.
 pub type TipKey = (TopicKey, Text)
 
 type SealedTips = store.Table<TipKey, Private<Tip>, store.InMemory, SealedIndexes>
@@ -102,7 +103,7 @@ pub type State {
   // Even a count of these is a secret, so the table is private as well as its rows.
   sealed: SealedTips = store.Table(),
 
-  // A tip moves here when it opens. This table is private because its keys say who wrote.
+  // A week moves here when it opens. This table is private because its keys say who wrote.
   opened: OpenTips = store.Table(),
 }
 

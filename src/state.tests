@@ -191,7 +191,7 @@ test "a tip opens only with enough other households" {
   }) == rule
 }
 
-test "withdrawing a tip opens none" {
+test "withdrawing a week opens no tip in it" {
   var before = sample_state()
   for (author, household) in [("bo", 2), ("cy", 3)] {
     put_sealed(edit before, author, tip_from(household, needs: 1))
@@ -208,7 +208,7 @@ test "withdrawing a tip opens none" {
     }
   })
 
-  expect rule == "withdrawing a tip opens none"
+  expect rule == "withdrawing a week opens no tip in it"
 }
 
 test "a tip opens only when a resident saves one on its topic" {

@@ -43,7 +43,7 @@ export mutation send(user: User, edit db: State, edit tx: Tx, details: Details, 
 
   Details { words, needs, contact } = details
   tip = Tip { household, stay, needs, words, contact, sent_at: tx.now }
-  db.save_tip(resident, topic, tip, tx.now)
+  db.save_tip(resident, topic.subject(), [topic.week], tip, tx.now)
 }
 
 // The tip is from the resident's present household afterward, which takes it off hold.
@@ -78,7 +78,7 @@ export mutation change(
   (household, stay) = (household_of(db, resident), db.stay_of(resident.id))
   Details { words, needs, contact } = edited.over(Details(saved))
   tip = Tip { ..saved, household, stay, needs, words, contact }
-  db.save_tip(resident, topic, tip, tx.now)
+  db.save_tip(resident, topic.subject(), [topic.week], tip, tx.now)
   Details { words, needs, contact }
 }
 
@@ -100,7 +100,7 @@ export mutation withdraw(user: User, edit db: State, seen: Seen<Sent>) {
   (resident, topic) = (as_resident(user), seen.value.topic)
   saved = still_sealed(db, resident, topic)
   seen.check_unchanged(Sent { topic, details: Details(saved), sent_at: saved.sent_at })
-  db.withdraw(resident, topic)
+  db.withdraw(resident, topic.subject(), [topic.week])
 }
 
 fn household_of(db: State, resident: Resident) -> Int {
