@@ -28,18 +28,23 @@ pub fn as_journalist(user: User) -> Journalist {
   Journalist { id: user.id }
 }
 
-// ## Sealed tips
+// ## A resident's own tips
 
-pub fn State.own_sealed_tip(self, resident: Resident, topic: Topic) -> Tip? {
-  read_own(resident, try @sealed.get((TopicKey(topic), resident.id)))
+// One week of one of them. It has no `opened_at` while it's sealed.
+pub data OwnWeek { topic: Topic, tip: Tip, opened_at: Moment? = none }
+
+pub fn State.own_weeks(self, resident: Resident) -> List<OwnWeek> {
+  @own_sealed_weeks(resident) + own_open_weeks(@opened, resident)
 }
 
-pub fn State.own_sealed_tips(self, resident: Resident) -> List<(Topic, Tip)> {
+fn State.own_sealed_weeks(self, resident: Resident) -> List<OwnWeek> {
   read_all_own(resident, @own_sealed_keys(resident).map(key => (key, @sealed.get(key))))
 }
 
-fn read_all_own(resident: Resident, rows: [(TipKey, Private<Tip>?)]) -> List<(Topic, Tip)> {
-  rows.filter_map(((key, stored)) => some((key.0.topic(), try read_own(resident, indexed(stored)))))
+fn read_all_own(resident: Resident, rows: [(TipKey, Private<Tip>?)]) -> List<OwnWeek> {
+  rows.filter_map(((key, stored)) => {
+    some(OwnWeek { topic: key.0.topic(), tip: try read_own(resident, indexed(stored)) })
+  })
 }
 
 // These claims leave no way for the list, or its order, to depend on anyone else's tips.
@@ -60,19 +65,21 @@ pub fn read_own(resident: Resident, stored: Private<Tip>) -> Tip? {
   stored.read(private_rows.read_as(resident.id))
 }
 
-// ## A resident's open tips
-
 pub fn State.has_own_open_tip(self, resident: Resident, topic: Topic) -> Bool {
   @opened.has((TopicKey(topic), resident.id))
 }
 
-pub fn State.own_open_tips(self, resident: Resident) -> List<(Topic, OpenTip)> {
-  rows = @opened.all_with_key(it => it.author, resident.id).to_list()
-  rows.map(((key, open)) => (key.0.topic(), open))
+fn own_open_weeks(opened: OpenTips, resident: Resident) -> List<OwnWeek> {
+  rows = opened.all_with_key(it => it.author, resident.id).to_list()
+  rows.map(((key, open)) => OwnWeek {
+    topic: key.0.topic(),
+    tip: open.tip,
+    opened_at: open.opened_at,
+  })
 }
 
-// All that the writer of a sealed tip is told of other tips. A count that moved when a neighbor did
-// would show that they had written.
+// All that the writer of a sealed week is told of other tips. A count that moved when a neighbor
+// did would show that they had written.
 pub fn State.has_incident(self, topic: Topic) -> Bool {
   claim result == has_open_tips(self, TopicKey(topic))
 
@@ -88,8 +95,29 @@ pub fn State.open_company(self, topic: Topic, own_tip: Tip) -> Int {
 // ## Incidents
 
 // The topics of the incident that has this one, earliest first. It's empty if there's none.
-pub fn State.incident_at(self, topic: Topic) -> List<Topic> {
-  (back, forward) = (run_length(@opened, topic, -1), run_length(@opened, topic, 1))
+pub fn State.incident_at(self, topic: Topic) -> List<Topic> { run_through(@opened, topic) }
+
+// Gives the topics of each incident that has any of these, and then the ones that it has. They
+// have to be in order, on one problem and street.
+pub fn State.by_incident(self, topics: [Topic]) -> List<(List<Topic>, List<Topic>)> {
+  runs_through(@opened, topics)
+}
+
+fn runs_through(opened: OpenTips, topics: [Topic]) -> List<(List<Topic>, List<Topic>)> {
+  var found = List<(List<Topic>, List<Topic>)>()
+  for topic in topics {
+    if not (found.last() is some((run, _)) and run.has(topic)) {
+      found.push((run_through(opened, topic), []))
+    }
+
+    found[found.size - 1].1.push(topic)
+  }
+
+  found
+}
+
+fn run_through(opened: OpenTips, topic: Topic) -> List<Topic> {
+  (back, forward) = (run_length(opened, topic, -1), run_length(opened, topic, 1))
   if forward == 0 { return [] }
   List.filled_by(back + forward - 1, i => topic.plus_weeks(i + 1 - back) else panic("it has tips"))
 }

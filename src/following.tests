@@ -2,15 +2,17 @@
 import calls { Edit, Seen }
 import test_tabs { BrowserTab, css }
 import server/scenarios { becomes_true, wait }
+import ../share/topics { Subject }
 import ./account { joined, signed_in }
 import ./households { Placement, recording, taking_out }
 import ./main { play }
 import ./people { id_of, invited }
 import ./town {
-  busy_town, day, dry_taps, four_neighbors, mill_lane, stages, newest_tip, oak_street, resident,
-  sending, set_up_town,
+  busy_town, dry_taps, feb_22, mar_1, four_neighbors, mill_lane, stages, newest_tip, oak_street,
+  resident, sending, set_up_town,
 }
 import ./streets
+import ./tips { Details }
 
 with scenarios, test_tabs
 
@@ -35,10 +37,13 @@ test "a tip is saved with what its writer chose" {
 
     expect tab.is_visible("Your tip has been sent.") and tab.address() == "/tips"
     sent = newest_tip(ann).sent
-    expect sent.topic
-      == Topic { street: oak_street, week: day("2027-02-22"), problem: :missed_garbage }
-    expect sent.details
-      == Details { words: "Not a drop since Monday.", needs: 3, contact: "555-0101" }
+    expect sent.id.subject == Subject { street: oak_street, problem: :missed_garbage }
+    expect sent.details == Details {
+      words: "Not a drop since Monday.",
+      needs: 3,
+      contact: "555-0101",
+      weeks: [feb_22],
+    }
   })
 }
 
@@ -50,7 +55,9 @@ test "the form starts at the resident's street and this week" {
     tab = ann.open_tab("/new-tip")
     write_tip(tab, "1")
     tab.click("Seal and send")
-    expect newest_tip(ann).sent.topic == Topic { ..dry_taps(), street: oak_street }
+    sent = newest_tip(ann).sent
+    expect sent.id.subject == Subject { street: oak_street, problem: :no_water }
+    expect sent.details.weeks == [mar_1]
   })
 }
 
@@ -65,7 +72,9 @@ test "a mistake is explained, and what was typed stays, but not on the device" {
 
     tab.type("How many other households must agree?", "2")
     tab.click("Seal and send")
-    expect tab.is_visible("You've already sent a tip about that problem, street and week.")
+    expect tab.is_visible(
+      "You've already sent a tip about that problem and street for the week of Mar 1."
+    )
     expect tab.value("In your own words") == "Not a drop since Monday."
     tab.reload()
     expect tab.value("In your own words") == "" and not tab.screen().contains("Not a drop")
@@ -108,7 +117,7 @@ test "a tip stays about the street that it was begun on, if its writer's move is
     editor.send(recording(id_of(editor, "ann"), oak_street, "2", seen: 1))
     wait(5s)
     tab.click("Seal and send")
-    expect newest_tip(ann).sent.topic == dry_taps()
+    expect newest_tip(ann).sent.id.subject == dry_taps().subject()
   })
 }
 
@@ -190,7 +199,7 @@ test "a tip that's sealed or on hold says that reporters have tips, wherever the
       expect tab.count(css(".lit")) == 0
     }
 
-    expect tab.is_visible("On hold") and newest_tip(cy).opening is none
+    expect tab.is_visible("On hold") and newest_tip(cy).weeks[0].opening is none
   })
 }
 
@@ -255,8 +264,7 @@ test "a resident whose tip opens while they're withdrawing it is told so" {
     bo.send(sending(needs: 1))
     wait(5s)
     tab.click("Withdraw it")
-    expect tab.screen()
-      .contains("That tip has opened, so it can no longer be changed or withdrawn.")
+    expect tab.screen().contains("That tip has opened, so it can no longer be withdrawn.")
   })
 }
 

@@ -65,7 +65,7 @@ test "an incident, and its writers' count of it, stay as they are when one of th
     before = editor.send(Server.incidents.one(dry_taps()))
     editor.send(recording(id_of(editor, "bo"), mill_lane, "1", seen: 2))
     expect editor.send(Server.incidents.one(dry_taps())) == before
-      and newest_tip(ann).opening?.support == 1
+      and newest_tip(ann).weeks[0].opening?.support == 1
   })
 }
 

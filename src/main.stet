@@ -32,7 +32,7 @@ claim never uses private_rows.read_as except [
 // mutations are the only ways to save or remove a tip, and each claims just what it does.
 claim never uses private_rows.Private.new except [state.State.save_tip]
 claim never uses state.State.save_tip except [tips.send, tips.change]
-claim never uses state.State.withdraw except [tips.withdraw]
+claim never uses state.State.withdraw except [tips.withdraw, tips.change]
 
 // So tips open only when one is sent or saved.
 claim never uses state.State.open_backed_tips except [state.State.save_tip]

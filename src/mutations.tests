@@ -12,8 +12,8 @@ import ./main { play }
 import ./model { Few, Home, Model, ModelWeek, Person, Matter }
 import ./people { invited }
 import ./records { House, Words }
-import ./tips { Details, Sent }
-import ./town { dry_taps, mill_lane, set_up_town }
+import ./tips { Details, Sent, TipId }
+import ./town { dry_taps, mar_1, mill_lane, set_up_town }
 
 with scenarios
 
@@ -44,7 +44,7 @@ fn topic_for(matter: Matter) -> Topic {
 // The words differ by writer, topic and number, so any that are swapped or out of date show.
 fn details_for(person: Person, matter: Matter, needs: Few) -> Details {
   words = Words.of("{person} on {matter} needs {needs}") else panic("those are words")
-  Details { words, needs, contact: "{person}/{needs}" }
+  Details { words, needs, contact: "{person}/{needs}", weeks: [mar_1] }
 }
 
 // ## What should happen
@@ -138,16 +138,16 @@ fn Town.shown_tip(self, person: Person, matter: Matter) -> following.OwnTip? {
     return none
   }
 
-  copy shown.first_where(tip => tip.sent.topic == topic_for(matter))
+  copy shown.first_where(tip => tip.sent.id.subject == topic_for(matter).subject())
 }
 
 fn Town.screens(self, matter: Matter) -> Screens {
   own = everyone.map(person => @shown_tip(person, matter).map(tip => {
     OwnTip {
       details: tip.sent.details,
-      stage: tip.stage,
-      has_incident: tip.has_incident,
-      support: tip.opening?.support,
+      stage: tip.weeks[0].stage,
+      has_incident: tip.weeks[0].has_incident,
+      support: tip.weeks[0].opening?.support,
     }
   }))
 
@@ -172,7 +172,7 @@ fn Town.shown_to_all_but(
 // The tip as its writer would find it on their screen, or a made-up one if it isn't there.
 fn Town.sent(self, person: Person, matter: Matter) -> Sent {
   @shown_tip(person, matter)?.sent else Sent {
-    topic: topic_for(matter),
+    id: TipId { subject: topic_for(matter).subject(), serial: 0 },
     details: details_for(person, matter, 1),
     sent_at: Moment.epoch(),
   }
@@ -184,13 +184,14 @@ fn Town.call_for(self, person: Person, step: Step) -> Call {
   // in the order that `new` adds them
   household = @expected.model.homes[person].map(home => home + 1)
   match step {
-    :send(matter, needs) =>
-      client.new_call(Server.tips.send(details_for(person, matter, needs), topic_for(matter)))
+    :send(matter, needs) => client.new_call(
+      Server.tips.send(details_for(person, matter, needs), topic_for(matter).subject())
+    )
     :change(matter, needs) => {
       edited = Edit.of(@sent(person, matter).details, details_for(person, matter, needs))
-      client.new_call(Server.tips.change(topic_for(matter), edited))
+      client.new_call(Server.tips.change(@sent(person, matter).id, [], edited))
     }
-    :withdraw(matter) => client.new_call(Server.tips.withdraw(Seen.of(@sent(person, matter))))
+    :withdraw(matter) => client.new_call(Server.tips.withdraw(Seen.of(@sent(person, matter)), []))
     :record(home) =>
       @editor.new_call(recording(id, mill_lane, house_at(home, person), seen: household))
     :take_out => @editor.new_call(Server.households.take_out(Seen.of(Placement {

@@ -134,15 +134,11 @@ pub spec fn State.saved_tip(self, key: TipKey) -> Tip? {
   unsealed(try @sealed.row(key))
 }
 
-pub spec fn State.is_sealed_for(self, author: Text, topic: Topic) -> Bool {
-  key = key_for(topic, author)
-  @sealed.row(key)?.owner == author and @opened.row(key) is none
-}
+pub spec fn State.is_open(self, key: TipKey) -> Bool { @opened.row(key) is not none }
 
 // No tip has opened, and nothing else has changed either.
-pub spec fn State.differs_only_by_sealed_tip(self, before: State, key: TipKey) -> Bool {
+pub spec fn State.differs_only_by_sealed_tips(self, before: State) -> Bool {
   identical(self, State { ..before, sealed: @sealed })
-    and @sealed.differs_only_at(before.sealed, key)
 }
 
 spec fn is_newly_open(before: State, after: State, key: TipKey) -> Bool {

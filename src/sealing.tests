@@ -23,7 +23,7 @@ test "each tip opens when it has the number that its own writer asked for" {
     expect stages(town[..2]) == [:sealed, :sealed]
     town[2].send(sending(needs: 1))
     expect stages(town[..3]) == [:open, :sealed, :open]
-    expect newest_tip(town[1]).has_incident
+    expect newest_tip(town[1]).weeks[0].has_incident
     town[3].send(sending(needs: 3))
     expect stages(town) == [:open, :open, :open, :open]
   })
@@ -38,7 +38,7 @@ test "tips match only on the same problem, street and week" {
     bo.send(sending(Topic { ..dry_taps(), street: oak_street }, needs: 1))
     bo.send(sending(Topic { ..dry_taps(), week: day("2027-02-22") }, needs: 1))
     expect stages([ann]) == [:sealed]
-    expect bo.send(Server.following.mine()).all(tip => tip.stage is :sealed)
+    expect bo.send(Server.following.mine()).all(tip => tip.weeks[0].stage is :sealed)
   })
 }
 
@@ -52,7 +52,8 @@ test "housemates don't back each other, and count once for a neighbor" {
     bo.send(sending(needs: 2))
     expect stages([ann, al, bo]) == [:sealed, :sealed, :sealed]
     _ = bo.send(changing(bo, needs: 1))
-    expect stages([ann, al, bo]) == [:open, :open, :open] and newest_tip(bo).opening?.support == 1
+    expect stages([ann, al, bo]) == [:open, :open, :open]
+      and newest_tip(bo).weeks[0].opening?.support == 1
   })
 }
 
@@ -182,7 +183,7 @@ test "tips open together or not at all, even if the server crashes or its disk f
     same_call = bo.with_header("idempotency-key", "bos-tip")
     _ = simulate(() => same_call.post_call(sending(needs: 1)))
     is_saved = not bo.send(Server.following.mine()).is_empty()
-    expect (newest_tip(ann).stage is :open) == is_saved
+    expect (newest_tip(ann).weeks[0].stage is :open) == is_saved
     same_call.send(sending(needs: 1))
     expect stages([ann, bo]) == [:open, :open]
   })

@@ -137,7 +137,7 @@ pub fn own_tips_ignore_others_sealed_tips(
   if outcome(() => as_resident(user)) is :replied(resident) {
     (first, second) = (db.own_sealed_keys(resident), other.own_sealed_keys(resident))
     proof same_members_sorted(first, second, (a, b) => a < b)
-    (mine, mine_again) = (db.own_sealed_tips(resident), other.own_sealed_tips(resident))
+    (mine, mine_again) = (db.own_sealed_weeks(resident), other.own_sealed_weeks(resident))
     prove identical(mine, mine_again)
   }
 
@@ -217,9 +217,9 @@ pub fn recording_ignores_sealed_tips(
 }
 
 pub type WritersCall =
-  | send(tips.Details, Topic)
-  | change(Topic, Edit<tips.Details>)
-  | withdraw(Seen<tips.Sent>)
+  | send(tips.Details, Subject)
+  | change(tips.TipId, List<time.Date>, Edit<tips.Details>)
+  | withdraw(Seen<tips.Sent>, List<time.Date>)
 
 // This is only about the reply. The writer's tip may then open along with others, as it's meant to.
 pub fn writing_ignores_others_sealed_tips(
@@ -233,11 +233,17 @@ pub fn writing_ignores_others_sealed_tips(
   claim result
 
   match call {
-    :send(details, topic) =>
-      replies_alike(edit db, others, world => tips.send(user, edit world, edit tx, details, topic))
-    :change(topic, edited) =>
-      replies_alike(edit db, others, world => tips.change(user, edit world, edit tx, topic, edited))
-    :withdraw(seen) =>
-      replies_alike(edit db, others, world => tips.withdraw(user, edit world, seen))
+    :send(details, subject) => replies_alike(
+      edit db,
+      others,
+      world => tips.send(user, edit world, edit tx, details, subject),
+    )
+    :change(id, seen_open, edited) => replies_alike(
+      edit db,
+      others,
+      world => tips.change(user, edit world, edit tx, id, seen_open, edited),
+    )
+    :withdraw(seen, seen_open) =>
+      replies_alike(edit db, others, world => tips.withdraw(user, edit world, seen, seen_open))
   }
 }

@@ -1,6 +1,6 @@
 // Each test plays a scene twice, changing only a secret. The outsiders then call every route, and
 // the test fails if any of them is sent something different.
-import calls { Edit, Seen }
+import calls { Seen }
 import server/scenarios { anonymous, Reply, TestClient, wait }
 import server/two_worlds
 import ./follow_ups { following_up }
@@ -10,7 +10,7 @@ import ./people { id_of, invited }
 import ./records { Words }
 import ./tips { Details }
 import ./town {
-  newest_tip, stages, changing, dry_taps, mill_lane, resident, sending, set_up_town, try_edits,
+  editing, mar_1, stages, changing, dry_taps, mill_lane, resident, sending, set_up_town, try_edits,
   withdrawing,
 }
 
@@ -119,8 +119,8 @@ test "nobody can tell that Ann has changed her sealed tip" {
       (resident(editor, "ann", "1"), resident(editor, "al", "1"), resident(editor, "bo", "2"))
     ann.send(sending(needs: 3))
     for writer in [copy al, copy bo] { writer.send(sending(needs: 1)) }
-    rewritten = Details { words: "Still nothing.", needs: 2, contact: "555-0101" }
-    change = Server.tips.change(dry_taps(), Edit.of(newest_tip(ann).sent.details, rewritten))
+    rewritten = Details { words: "Still nothing.", needs: 2, contact: "555-0101", weeks: [mar_1] }
+    change = editing(ann, typed => { typed = rewritten })
     _ = worlds.secretly(owner: ann, outsiders: [editor, rae, al, bo], () => ann.post_call(change))
     try_incident(rae)
     try_edits(editor, bo, [editor, rae, al, bo])

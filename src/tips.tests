@@ -1,4 +1,5 @@
 import server/scenarios { anonymous, kill, start, wait }
+import ../share/topics { Topic }
 import ./account { joined }
 import ./main { play }
 import ./people { invited }

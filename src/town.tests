@@ -66,8 +66,13 @@ pub fn busy_town() -> TestClient {
   ann.send(sending(needs: 2, words: "Not a drop since Monday. We carry buckets from my sister's."))
   bo.send(
     Server.tips.send(
-      Details { words: "Only a trickle at night.", needs: 1, contact: "Bo, 555-0101" },
-      dry_taps(),
+      Details {
+        words: "Only a trickle at night.",
+        needs: 1,
+        contact: "Bo, 555-0101",
+        weeks: [mar_1],
+      },
+      dry_taps().subject(),
     )
   )
   al.send(sending(needs: 1, words: "I couldn't wash before work."))
@@ -98,17 +103,46 @@ pub fn sending(
   needs: Needed,
   words: Words = "No water.",
 ) -> ExportCall<()> {
-  Server.tips.send(Details { words, needs }, topic)
+  Server.tips.send(Details { words, needs, weeks: [topic.week] }, topic.subject())
 }
 
-// These two are about the writer's newest tip, as it is now.
+// The weeks that the ticket's cases use.
+pub const feb_15 = day("2027-02-15")
+pub const feb_22 = day("2027-02-22")
+pub const mar_1 = day("2027-03-01")
+
+// A tip about dry taps on Mill Lane.
+pub fn sending_weeks(
+  weeks: [time.Date],
+  needs: Needed,
+  words: Words = "No water.",
+) -> ExportCall<()> {
+  Server.tips.send(Details { words, needs, weeks }, dry_taps().subject())
+}
+
+// These are about the writer's newest tip, as it is now.
+pub fn editing(writer: TestClient, make_edit: fn(edit Details)) -> ExportCall<Details> {
+  tip = newest_tip(writer)
+  var typed = copy tip.sent.details
+  make_edit(edit typed)
+  Server.tips.change(tip.sent.id, weeks_that_are(tip, :open), Edit.of(tip.sent.details, typed))
+}
+
 pub fn changing(writer: TestClient, needs: Needed) -> ExportCall<Details> {
-  sent = newest_tip(writer).sent
-  Server.tips.change(sent.topic, Edit.of(sent.details, Details { ..sent.details, needs }))
+  editing(writer, typed => { typed.needs = needs })
+}
+
+pub fn choosing(writer: TestClient, weeks: [time.Date]) -> ExportCall<Details> {
+  editing(writer, typed => { typed.weeks = weeks })
 }
 
 pub fn withdrawing(writer: TestClient) -> ExportCall<()> {
-  Server.tips.withdraw(Seen.of(newest_tip(writer).sent))
+  tip = newest_tip(writer)
+  Server.tips.withdraw(Seen.of(tip.sent), weeks_that_are(tip, :open))
+}
+
+pub fn weeks_that_are(tip: OwnTip, stage: Stage) -> List<time.Date> {
+  tip.weeks.filter(it => it.stage == stage).map(it => it.week)
 }
 
 // A test of two worlds can't make up these calls, whose arguments have to agree with saved rows. So
@@ -130,8 +164,9 @@ pub fn try_edits(editor: TestClient, writer: TestClient, outsiders: [TestClient]
 
 pub fn newest_tip(writer: TestClient) -> OwnTip { copy writer.send(Server.following.mine())[0] }
 
+// The stage of each week of each writer's newest tip.
 pub fn stages(writers: [TestClient]) -> List<Stage> {
-  writers.map(writer => newest_tip(writer).stage)
+  writers.flat_map(writer => newest_tip(writer).weeks.map(week => week.stage))
 }
 
 pub fn weekly_counts(summary: Summary) -> List<Int> {

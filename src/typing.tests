@@ -2,13 +2,13 @@
 import calls { Edit, Seen }
 import test_tabs { BrowserTab }
 import server/scenarios { TestClient, wait }
-import ../share/topics { Topic }
+import ../share/topics { Subject }
 import ./households { Address, Placement, recording }
 import ./main { play }
 import ./people { id_of }
 import ./streets
 import ./tips { Details }
-import ./town { dry_taps, mill_lane, newest_tip, oak_street, resident, sending, set_up_town }
+import ./town { mar_1, mill_lane, newest_tip, oak_street, resident, sending, set_up_town }
 
 with scenarios, test_tabs
 
@@ -64,7 +64,7 @@ fn type_details(tab: BrowserTab) {
   tab.type("How many other households must agree?", "30")
 }
 
-const typed = Details { words: "Not a drop.", needs: 30, contact: "555-0101" }
+const typed = Details { words: "Not a drop.", needs: 30, contact: "555-0101", weeks: [mar_1] }
 
 // Leaves Ann with a household, since she can't save a tip without one.
 fn meanwhile(editor: TestClient, events: Events) {
@@ -92,7 +92,7 @@ test "a new tip is sent as it was typed, whatever happens meanwhile" (
     meanwhile(editor, events)
     tab.click("Seal and send")
     sent = newest_tip(ann).sent
-    expect sent.topic == Topic { ..dry_taps(), street: street_id(chooses_oak) }
+    expect sent.id.subject == Subject { street: street_id(chooses_oak), problem: :no_water }
     expect sent.details == typed
   })
 }

@@ -2,6 +2,7 @@
 import editing { Draft }
 import icons { Icon }
 import router
+import time
 import widgets/toasts
 import ../../share/topics
 import ../../share/topics { Problem }
@@ -43,7 +44,11 @@ view NewTipScreen() at "/new-tip" in Shell {
 
 // Households share devices, so nothing that's typed here is stored on this one.
 view NewTipForm(offered: [Street], own_street: Int?, on.input) {
-  var draft = Draft<Details>.blank().preset((edit new) => new.needs.set(2))
+  var this_week = local_today(Clock.now()).monday()
+  var draft = Draft<Details>.blank().preset((edit new) => {
+    new.needs.set(2)
+    new.weeks.set([@this_week])
+  })
 
   <form
     class="card"
@@ -60,7 +65,7 @@ view NewTipForm(offered: [Street], own_street: Int?, on.input) {
     <ProblemChoice/>
     <div class="columns">
       <StreetChoice offered={offered} own_street={own_street}/>
-      <WeekChoice/>
+      <WeekChoice on.choose={@draft.weeks.set([value])}/>
     </div>
     <TipFields details={edit @draft}/>
     <footer>
@@ -101,19 +106,19 @@ view StreetChoice(offered: [Street], own_street: Int?) {
   </div>
 }
 
-view WeekChoice() {
+view WeekChoice(on.choose: time.Date) {
   var weeks = topics.recent_weeks(local_today(Clock.now()))
 
-  <div>
+  <fieldset name="weeks">
     <label>
       "In which week?"
-      <select name="week">
+      <select on.change={if time.Date.parse(value) is some(week) { on.choose(week) }}>
         for weeks_ago, week in @weeks key weeks_ago {
           <option value="{week}">"{nickname(weeks_ago)}{week_text(week)}"</option>
         }
       </select>
     </label>
-  </div>
+  </fieldset>
 }
 
 table nickname(weeks_ago: Int) -> Str {

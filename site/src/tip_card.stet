@@ -10,25 +10,25 @@ import ../../src/tips
 import ./follow_up_views { UpdateNote }
 import ./layout { DialogButtons }
 import ./tip_fields { TipFields }
-import ./topic_views { Houses, other_households, ProblemIcon, week_text }
+import ./topic_views { Houses, other_households, ProblemIcon, weeks_text }
 
 pub view TipCard(tip: OwnTip) {
-  live topic = tip.sent.topic
+  live subject = tip.sent.id.subject
   live details = tip.sent.details
-  live title = "{@topic.problem.label} on {tip.street_name}"
+  live title = "{@subject.problem.label} on {tip.street_name}"
   live decision = calls.deciding_on(tip.sent)
   var is_editing = false
   var is_withdrawing = false
 
   fn withdraw() {
-    await Server.tips.withdraw(@decision.seen)
+    await Server.tips.withdraw(@decision.seen, [])
     toasts.show("Your tip has been withdrawn.")
   }
 
-  <article class="card stack tip {tip.stage.name}">
+  <article class="card stack tip {tip.weeks[0].stage.name}">
     <header>
-      <span class="problem-icon"><ProblemIcon problem={@topic.problem}/></span>
-      <div><h2>{@title}</h2><p class="muted week">{week_text(@topic.week)}</p></div>
+      <span class="problem-icon"><ProblemIcon problem={@subject.problem}/></span>
+      <div><h2>{@title}</h2><p class="muted week">{weeks_text(@details.weeks)}</p></div>
       <StageBadge tip={tip}/>
     </header>
     <blockquote class="words">{@details.words}</blockquote>
@@ -40,8 +40,8 @@ pub view TipCard(tip: OwnTip) {
       }
     </p>
     <Progress tip={tip}/>
-    if tip.update is some(update) { <UpdateNote update={update}/> }
-    if tip.stage is not :open {
+    for note in tip.notes key note.weeks[0] { <UpdateNote update={note.update}/> }
+    if tip.weeks[0].stage is not :open {
       <footer class="row">
         <button class="small" aria-label="Change {@title}" on.click={@is_editing = true}>
           "Change"
@@ -81,7 +81,7 @@ view WithdrawDialog(on.accept, on.close) {
 }
 
 view StageBadge(tip: OwnTip) {
-  match tip.stage {
+  match tip.weeks[0].stage {
     :sealed => <span class="badge primary stage"><Icon name={icons.lock}/>"Sealed"</span>
     :on_hold => <span class="badge warning stage"><Icon name={icons.pause}/>"On hold"</span>
     :open => <span class="badge success stage"><Icon name={icons.mail_open}/>"Open"</span>
@@ -92,22 +92,22 @@ view Progress(tip: OwnTip) {
   live needs = tip.sent.details.needs
 
   <div class="stack progress">
-    if tip.opening is some(opening) {
+    if tip.weeks[0].opening is some(opening) {
       <Houses others={opening.support} filled={opening.support}/>
       <p>
         "Reporters have had this since {locale.moment_date(opening.opened_at)}. It stands with {other_households(opening.support)}."
       </p>
     } else {
-      if tip.stage is :sealed { <Houses others={@needs} filled={0}/> }
+      if tip.weeks[0].stage is :sealed { <Houses others={@needs} filled={0}/> }
       <p>
         "Only you can see this. It needs {other_households(@needs)}. "
-        if tip.has_incident {
+        if tip.weeks[0].has_incident {
           "Reporters already have tips on this problem, street and week."
         } else {
           "No tip on this problem, street and week is open yet."
         }
       </p>
-      if tip.stage is :on_hold {
+      if tip.weeks[0].stage is :on_hold {
         <p class="alert warning">
           "You were taken out of the household that you sent this from, so it can't open or count until you save it again, even if you're back at the same address. Once your household is recorded, press Change and then Save, with or without changes. It will then count from there, and open at once if it has its backing."
         </p>
@@ -127,9 +127,9 @@ view TipEditor(tip: OwnTip, title: Str, on.close) {
     <form
       data-never-store=""
       edits={edit @draft}
-      key={tip.sent.topic}
+      key={tip.sent.id}
       on.submit={
-        await Server.tips.change(tip.sent.topic, form)
+        await Server.tips.change(tip.sent.id, [], form)
         on.close()
       }
     >

@@ -11,7 +11,7 @@ view TipsScreen() at "/tips" in Shell {
   live my_tips = await Server.following.mine()
   live my_home = await Server.home.mine()
   live all_streets = await Server.streets.list()
-  live open_count = @my_tips.count(tip => tip.stage is :open)
+  live open_count = @my_tips.count(tip => tip.weeks.any(week => week.stage is :open))
 
   <title>"Your tips"</title>
   <header>
@@ -36,7 +36,7 @@ view TipsScreen() at "/tips" in Shell {
           </p>
         </div>
       }
-      for tip in @my_tips key tip.sent.topic { <TipCard tip={tip}/> }
+      for tip in @my_tips key tip.sent.id { <TipCard tip={tip}/> }
     </div>
     <HomeCard mine={@my_home} all_streets={@all_streets}/>
   </div>
