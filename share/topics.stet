@@ -31,6 +31,9 @@ pub fn Topic.plus_weeks(self, count: Int) -> Topic? {
   Topic { ..self, week: try @week.plus_days(7 * count) }
 }
 
+// Each week once, earliest first.
+pub fn in_order(weeks: [time.Date]) -> List<time.Date> { Set.of(weeks).keys().sorted() }
+
 const weeks_offered = 26
 
 // The weeks that a tip can be about on this day, newest first.

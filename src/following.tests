@@ -29,7 +29,7 @@ test "a tip is saved with what its writer chose" {
     write_tip(tab, "3")
     tab.click("Missed garbage pickup")
     tab.type("On which street?", "Oak Street")
-    tab.type("In which week?", "Last week, Feb 22 – Feb 28, 2027")
+    tab.type("Through", "Last week, Feb 22 – Feb 28, 2027")
     tab.type("How a reporter can reach you (optional)", "555-0101")
     expect tab.texts(css(".promise")) == ["Your tip opens only alongside 3 other households."]
     expect tab.count(css(".houses .unlit")) == 3
@@ -58,6 +58,48 @@ test "the form starts at the resident's street and this week" {
     sent = newest_tip(ann).sent
     expect sent.id.subject == Subject { street: oak_street, problem: :no_water }
     expect sent.details.weeks == [mar_1]
+  })
+}
+
+test "a long run is picked by its ends, and any week by its own box" {
+  play(() => {
+    ann = resident(set_up_town(), "ann", "1")
+    tab = ann.open_tab("/new-tip")
+    write_tip(tab, "1")
+    expect tab.count(css(".boxes input")) == 26 and chosen(tab) == "1 week: Mar 1 – Mar 7, 2027"
+    expect tab.has_text(css("form"), "Reporters get these words once any of the weeks opens.")
+    tab.type("From", "Sep 7 – Sep 13, 2026")
+    expect chosen(tab) == "26 weeks: Sep 7, 2026 – Mar 7, 2027"
+
+    // The gap stays as each end moves in and out.
+    tab.click("Feb 8 – Feb 14, 2027")
+    tab.type("From", "Feb 1 – Feb 7, 2027")
+    tab.type("Through", "Feb 15 – Feb 21, 2027")
+    tab.type("From", "Jan 25 – Jan 31, 2027")
+    tab.type("Through", "Last week, Feb 22 – Feb 28, 2027")
+    tab.click("Jan 4 – Jan 10, 2027")
+    expect chosen(tab)
+      == "5 weeks: Jan 4 – Jan 10, 2027; Jan 25 – Feb 7, 2027; Feb 15 – Feb 28, 2027"
+    expect tab.value("From") == "2027-01-04"
+    tab.click("Seal and send")
+    expect newest_tip(ann).sent.details.weeks.map(week => "{week}")
+      == ["2027-01-04", "2027-01-25", "2027-02-01", "2027-02-15", "2027-02-22"]
+  })
+}
+
+fn chosen(tab: BrowserTab) -> Text { tab.texts(css(".chosen")).join("") }
+
+test "a tip with no week is refused, until one is chosen" {
+  play(() => {
+    ann = resident(set_up_town(), "ann", "1")
+    tab = ann.open_tab("/new-tip")
+    write_tip(tab, "1")
+    tab.click("Mar 1 – Mar 7, 2027")
+    tab.click("Seal and send")
+    expect tab.is_visible("Choose at least one week.")
+    tab.type(each("From", "Through"), "Last week, Feb 22 – Feb 28, 2027")
+    tab.click("Seal and send")
+    expect newest_tip(ann).sent.details.weeks == [feb_22]
   })
 }
 

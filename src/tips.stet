@@ -5,7 +5,7 @@ import time
 import zone
 import server/backend { Tx, User }
 import ../share/topics
-import ../share/topics { Subject }
+import ../share/topics { in_order, Subject }
 import ./corroboration { Needed }
 import ./records { Contact, Tip, Words }
 import ./roles { Role }
@@ -158,8 +158,6 @@ fn weeks_of(own: [OwnWeek], id: TipId) -> List<OwnWeek> {
 fn open_among(weeks: [OwnWeek]) -> List<time.Date> {
   weeks.filter(week => week.opened_at is not none).map(week => week.topic.week)
 }
-
-fn in_order(weeks: [time.Date]) -> List<time.Date> { Set.of(weeks).keys().sorted() }
 
 fn checked_weeks(details: Details) -> List<time.Date> {
   if details.weeks.is_empty() {

@@ -1,6 +1,5 @@
 .page { --gap: 1.25rem; width: 100%; max-width: 44rem; margin-inline: auto }
 form { gap: 1.4rem }
-.columns { --column-width: 14rem; --gap: 1rem }
 fieldset { padding: 0; border: 0 }
 .problems { display: grid; grid-template-columns: repeat(3, 1fr); gap: 0.5rem }
 .problems label { position: relative; display: grid; grid-template-columns: 1fr; gap: 0.4rem; justify-items: center; align-content: center; padding: 0.8rem 0.3rem; border: 1px solid var(--border); border-radius: var(--radius); text-align: center; line-height: 1.2; cursor: pointer }

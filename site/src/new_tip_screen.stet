@@ -2,9 +2,7 @@
 import editing { Draft }
 import icons { Icon }
 import router
-import time
 import widgets/toasts
-import ../../share/topics
 import ../../share/topics { Problem }
 import ../../src/home
 import ../../src/streets { Street }
@@ -12,7 +10,8 @@ import ../../src/tips { Details }
 import ./home_card { HomeCard }
 import ./shell { Shell }
 import ./tip_fields { TipFields }
-import ./topic_views { local_today, ProblemIcon, week_text }
+import ./topic_views { local_today, ProblemIcon }
+import ./week_choice { WeekChoice }
 
 view NewTipScreen() at "/new-tip" in Shell {
   live my_home = await Server.home.mine()
@@ -24,7 +23,7 @@ view NewTipScreen() at "/new-tip" in Shell {
     <hgroup>
       <h1>"Send a tip"</h1>
       <p>
-        "It stays sealed until enough other households report the same problem, street and week."
+        "Each week stays sealed until enough other households report the same problem, street and week."
       </p>
     </hgroup>
     if @my_home.recorded is none {
@@ -63,10 +62,8 @@ view NewTipForm(offered: [Street], own_street: Int?, on.input) {
     }
   >
     <ProblemChoice/>
-    <div class="columns">
-      <StreetChoice offered={offered} own_street={own_street}/>
-      <WeekChoice on.choose={@draft.weeks.set([value])}/>
-    </div>
+    <StreetChoice offered={offered} own_street={own_street}/>
+    <WeekChoice chosen={edit @draft.weeks}/>
     <TipFields details={edit @draft}/>
     <footer>
       <button class="primary"><Icon name={icons.lock}/>"Seal and send"</button>
@@ -104,25 +101,4 @@ view StreetChoice(offered: [Street], own_street: Int?) {
       </select>
     </label>
   </div>
-}
-
-view WeekChoice(on.choose: time.Date) {
-  var weeks = topics.recent_weeks(local_today(Clock.now()))
-
-  <fieldset name="weeks">
-    <label>
-      "In which week?"
-      <select on.change={if time.Date.parse(value) is some(week) { on.choose(week) }}>
-        for weeks_ago, week in @weeks key weeks_ago {
-          <option value="{week}">"{nickname(weeks_ago)}{week_text(week)}"</option>
-        }
-      </select>
-    </label>
-  </fieldset>
-}
-
-table nickname(weeks_ago: Int) -> Str {
-  0    => "This week, "
-  1    => "Last week, "
-  else => ""
 }

@@ -15,7 +15,7 @@ pub view TipFields(edit details: Draft<Details>) {
       ></textarea>
     </label>
     <small>
-      "Reporters will read this if your tip opens. Leave out anything that would give you away."
+      "Reporters get these words once any of the weeks opens. Leave out anything that would give you away."
     </small>
   </div>
   <div>
@@ -39,7 +39,7 @@ pub view TipFields(edit details: Draft<Details>) {
       </p>
     }
     <small>
-      "If enough have already written, it opens right away. An open tip can't be taken back."
+      "Each week is judged alone, and opens right away if enough have already written. An open week can't be taken back."
     </small>
   </div>
 }
