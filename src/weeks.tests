@@ -1,12 +1,18 @@
 // Scenes in which a tip names several weeks.
+import calls { Edit }
+import test_tabs { BrowserTab, css }
 import time
-import server/scenarios { TestClient }
+import server/scenarios { kill, start, TestClient, wait }
+import ../share/status { Status }
+import ./follow_ups
 import ./following
+import ./households { recording, taking_out }
 import ./incidents
 import ./main { play }
+import ./people { id_of }
 import ./town {
-  choosing, day, editing, feb_15, feb_22, four_neighbors, mar_1, newest_tip, sending_weeks,
-  set_up_town, stages, weekly_counts, weeks_that_are, withdrawing,
+  choosing, day, dry_taps, mill_lane, editing, feb_15, feb_22, four_neighbors, mar_1, newest_tip,
+  sending_weeks, set_up_town, stages, weekly_counts, weeks_that_are, withdrawing,
 }
 
 with scenarios
@@ -123,5 +129,122 @@ test "a change can't take another tip's weeks or leave none, and a repeated week
     expect ann.send(choosing(ann, [])) fails e and e.message == "Choose at least one week."
     expect ann.send(Server.following.mine()).map(tip => tip.sent.details.weeks)
       == [[mar_1], [feb_15, feb_22]]
+  })
+}
+
+// ## Through the page
+
+fn card_lines(tab: BrowserTab) -> List<Text> { tab.texts(css(".progress h3, dt, dd")) }
+
+test "a card tells of each week, and puts together those that are alike" with test_tabs {
+  play(() => {
+    (ann, bo, cy, di) = four_neighbors(set_up_town())
+    (jan_4, jan_25, feb_8) = (day("2027-01-04"), day("2027-01-25"), day("2027-02-08"))
+    ann.send(sending_weeks([jan_4, jan_25, feb_8, feb_15, feb_22, mar_1], needs: 2))
+    for writer in [copy bo, copy cy] {
+      writer.send(sending_weeks([jan_4, feb_22, mar_1], needs: 1))
+    }
+
+    for writer in [copy bo, copy ann] { writer.send(sending_weeks([day("2026-12-07")], needs: 1)) }
+    di.send(sending_weeks([feb_22, jan_25], needs: 3))
+    tab = ann.open_tab("/tips")
+    expect tab.texts(css(".stage")) == ["Open", "Open", "Sealed"]
+      and tab.is_visible("0 sealed, 2 open")
+    expect card_lines(tab) == [
+      "Open in 3 weeks",
+      "Jan 4 – Jan 10, 2027; Mar 1 – Mar 7, 2027",
+      "Since Mar 1, 2027, with 2 other households",
+      "Feb 22 – Feb 28, 2027",
+      "Since Mar 1, 2027, with 3 other households",
+      "Sealed in 3 weeks",
+      "Jan 25 – Jan 31, 2027; Feb 8 – Feb 21, 2027",
+      "No tip like it is open yet",
+    ]
+    expect tab.is_visible("Only you can see a sealed week. Each needs 2 other households.")
+  })
+}
+
+test "leaving holds the sealed weeks until they're saved, and the open ones never help again"
+    with test_tabs {
+  play(() => {
+    editor = set_up_town()
+    (ann, bo, cy, di) = four_neighbors(editor)
+    open_one_of_two(ann, bo)
+    editor.send(taking_out(id_of(editor, "ann"), seen: 1))
+    editor.send(recording(id_of(editor, "ann"), mill_lane, "4"))
+    tab = ann.open_tab("/tips")
+    expect tab.texts(css(".stage")) == ["Open", "On hold"]
+    expect card_lines(tab)[3..5] == ["On hold in 1 week", "Feb 22 – Feb 28, 2027"]
+
+    cy.send(sending_weeks([feb_22, mar_1], needs: 2, words: "Cy"))
+    di.send(sending_weeks([feb_22], needs: 1, words: "Di"))
+    expect incidents_of(editor) == [(mar_1, ["Ann", "Bo"])]
+    expect card_lines(cy.open_tab("/tips")) == [
+      "Sealed in 2 weeks",
+      "Feb 22 – Feb 28, 2027",
+      "No tip like it is open yet",
+      "Mar 1 – Mar 7, 2027",
+      "Reporters already have tips like it",
+    ]
+
+    _ = ann.send(editing(ann, _ => {}))
+    expect stages([ann, cy, di]) == [:open, :open, :open, :sealed, :open]
+    expect incidents_of(editor) == [(feb_22, ["Ann", "Bo", "Cy", "Di"])]
+    expect counts_of(editor) == [[3, 2]]
+  })
+}
+
+fn mark(reporter: TestClient, week: time.Date, status: Status) {
+  edited = Edit.of(follow_ups.Details {}, follow_ups.Details { status })
+  _ = reporter.send(Server.follow_ups.save(dry_taps().subject().in_week(week), edited))
+}
+
+test "a week that opens between two incidents joins them, and their follow-ups" with test_tabs {
+  set_time_limit(5m)
+  play(() => {
+    editor = set_up_town()
+    (ann, bo, cy, di) = four_neighbors(editor)
+    ann.send(sending_weeks([feb_15, feb_22, mar_1], needs: 1, words: "Ann"))
+    bo.send(sending_weeks([feb_15, mar_1], needs: 1, words: "Bo"))
+    expect incidents_of(editor) == [(feb_15, ["Ann", "Bo"]), (mar_1, ["Ann", "Bo"])]
+    mark(editor, mar_1, :published)
+    wait(1m)
+    mark(editor, feb_15, :looking)
+    anns = ann.open_tab("/tips")
+    expect anns.texts(css(".note-weeks, .story")) == [
+      "Looking into it",
+      "About Feb 15 – Feb 21, 2027",
+      "Published",
+      "About Mar 1 – Mar 7, 2027",
+    ]
+    anns.close()
+
+    cy.send(sending_weeks([feb_22], needs: 1, words: "Cy"))
+    di.send(sending_weeks([feb_22], needs: 1, words: "Di"))
+    if each(false, true) {
+      kill()
+      start([])
+    }
+
+    for writer in [ann, bo, cy, di] {
+      expect writer.open_tab("/tips").texts(css(".story")) == ["Looking into it"]
+    }
+
+    tab = editor.open_tab("/incidents")
+    expect tab.texts(css("td.week, td.households, td .story"))
+      == ["Feb 15 – Mar 7, 2027", "3", "Looking into it"]
+    expect tab.texts(css(".stats dd")) == ["1", "1", "4", "0"]
+    for (week, count) in [("Feb 15 – Feb 21", 2), ("Feb 22 – Feb 28", 3), ("Mar 1 – Mar 7", 2)] {
+      tab.visit("/incidents?show=pattern")
+      expect tab.count(css(".mark")) == 3
+      tab.click("Dry taps on Mill Lane, {week}, 2027: {count} households")
+      expect tab.texts(css(".summary")) == ["Feb 15 – Mar 7, 2027 · 4 tips"]
+    }
+
+    expect tab.texts(css(".week-counts dd")) == ["2", "3", "2"]
+      and tab.value("The story") == "looking"
+    expect tab.texts(css(".words")) == ["Ann", "Bo", "Cy", "Di"]
+    expect tab.texts(css(".quote-weeks"))[..2]
+      == ["3 weeks: Feb 15 – Mar 7, 2027", "2 weeks: Feb 15 – Feb 21, 2027; Mar 1 – Mar 7, 2027"]
   })
 }

@@ -1,10 +1,12 @@
 // The newsroom's follow-up on an incident, as a reporter edits it and as a resident reads it.
 import editing { Draft }
 import locale
+import time
 import widgets/toasts
 import ../../share/status { Status }
 import ../../share/topics { Topic }
 import ../../src/follow_ups { Details, Update }
+import ./topic_views { weeks_text }
 
 pub fn status_of(update: Update?) -> Status { update?.details.status else :new }
 
@@ -49,11 +51,15 @@ pub view FollowUpForm(topic: Topic, update: Update?) {
   </form>
 }
 
-pub view UpdateNote(update: Update) {
+// `weeks` says which of a tip's weeks it's about, if that needs saying.
+pub view UpdateNote(update: Update, weeks: [time.Date]) {
   <div class="stack note">
     <p class="row">
       <strong>"From the newsroom"</strong><StatusBadge status={update.details.status}/>
     </p>
+    if not weeks.is_empty() {
+      <small class="note-weeks">"About {weeks_text(weeks)}"</small>
+    }
     if not update.details.message.is_blank() { <p class="message">{update.details.message}</p> }
     <small class="muted byline">{byline(update)}</small>
   </div>

@@ -2,9 +2,7 @@
 .tip > :not(dialog), .tip > header h2, .week { margin-block: 0 }
 .tip > header { display: flex; flex-wrap: nowrap; gap: 0.8rem; align-items: start }
 .tip > header > div { flex: 1; min-width: 0 }
-.stage { flex: none }
 .contact { font-size: 0.9rem }
-.progress { --gap: 0.45rem; padding-top: 0.9rem; border-top: 1px solid var(--border) }
 .editor { width: 36rem }
 
 @media (max-width: 30rem) {

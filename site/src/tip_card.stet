@@ -1,8 +1,6 @@
 // One of a resident's own tips, with what they can do to it.
 import calls
 import editing { Draft }
-import icons { Icon }
-import locale
 import widgets/dialog
 import widgets/toasts
 import ../../src/following { OwnTip }
@@ -10,7 +8,8 @@ import ../../src/tips
 import ./follow_up_views { UpdateNote }
 import ./layout { DialogButtons }
 import ./tip_fields { TipFields }
-import ./topic_views { Houses, other_households, ProblemIcon, weeks_text }
+import ./tip_progress { Progress, StageBadges }
+import ./topic_views { ProblemIcon, weeks_text }
 
 pub view TipCard(tip: OwnTip) {
   live subject = tip.sent.id.subject
@@ -25,11 +24,11 @@ pub view TipCard(tip: OwnTip) {
     toasts.show("Your tip has been withdrawn.")
   }
 
-  <article class="card stack tip {tip.weeks[0].stage.name}">
+  <article class="card stack tip">
     <header>
       <span class="problem-icon"><ProblemIcon problem={@subject.problem}/></span>
       <div><h2>{@title}</h2><p class="muted week">{weeks_text(@details.weeks)}</p></div>
-      <StageBadge tip={tip}/>
+      <StageBadges tip={tip}/>
     </header>
     <blockquote class="words">{@details.words}</blockquote>
     <p class="muted contact">
@@ -40,8 +39,10 @@ pub view TipCard(tip: OwnTip) {
       }
     </p>
     <Progress tip={tip}/>
-    for note in tip.notes key note.weeks[0] { <UpdateNote update={note.update}/> }
-    if tip.weeks[0].stage is not :open {
+    for note in tip.notes key note.weeks[0] {
+      <UpdateNote update={note.update} weeks={if tip.weeks.size > 1 { note.weeks } else { [] }}/>
+    }
+    if tip.weeks.all(week => week.stage is not :open) {
       <footer class="row">
         <button class="small" aria-label="Change {@title}" on.click={@is_editing = true}>
           "Change"
@@ -78,46 +79,6 @@ view WithdrawDialog(on.accept, on.close) {
       </footer>
     </form>
   </dialog.AlertDialog>
-}
-
-view StageBadge(tip: OwnTip) {
-  match tip.weeks[0].stage {
-    :sealed => <span class="badge primary stage"><Icon name={icons.lock}/>"Sealed"</span>
-    :on_hold => <span class="badge warning stage"><Icon name={icons.pause}/>"On hold"</span>
-    :open => <span class="badge success stage"><Icon name={icons.mail_open}/>"Open"</span>
-  }
-}
-
-view Progress(tip: OwnTip) {
-  live needs = tip.sent.details.needs
-
-  <div class="stack progress">
-    if tip.weeks[0].opening is some(opening) {
-      <Houses others={opening.support} filled={opening.support}/>
-      <p>
-        "Reporters have had this since {locale.moment_date(opening.opened_at)}. It stands with {other_households(opening.support)}."
-      </p>
-    } else {
-      if tip.weeks[0].stage is :sealed { <Houses others={@needs} filled={0}/> }
-      <p>
-        "Only you can see this. It needs {other_households(@needs)}. "
-        if tip.weeks[0].has_incident {
-          "Reporters already have tips on this problem, street and week."
-        } else {
-          "No tip on this problem, street and week is open yet."
-        }
-      </p>
-      if tip.weeks[0].stage is :on_hold {
-        <p class="alert warning">
-          "You were taken out of the household that you sent this from, so it can't open or count until you save it again, even if you're back at the same address. Once your household is recorded, press Change and then Save, with or without changes. It will then count from there, and open at once if it has its backing."
-        </p>
-      } else {
-        <small class="muted">
-          "Your neighbors' sealed tips aren't shown, just as yours isn't shown to them."
-        </small>
-      }
-    }
-  </div>
 }
 
 view TipEditor(tip: OwnTip, title: Str, on.close) {
