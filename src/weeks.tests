@@ -4,12 +4,15 @@ import test_tabs { BrowserTab, css }
 import time
 import server/scenarios { kill, start, TestClient, wait }
 import ../share/status { Status }
+import ../share/topics
+import ./account { signed_in }
 import ./follow_ups
 import ./following
 import ./households { recording, taking_out }
 import ./incidents
 import ./main { play }
 import ./people { id_of }
+import ./streets
 import ./town {
   choosing, day, dry_taps, mill_lane, editing, feb_15, feb_22, four_neighbors, mar_1, newest_tip,
   sending_weeks, set_up_town, stages, weekly_counts, weeks_that_are, withdrawing,
@@ -119,13 +122,18 @@ test "a save is judged as a whole, and a refusal saves nothing" {
   })
 }
 
-test "a change can't take another tip's weeks or leave none, and a repeated week counts once" {
+test "a change can't add a week that's taken or isn't on offer, or leave none" {
   play(() => {
     (ann, _, _, _) = four_neighbors(set_up_town())
     ann.send(sending_weeks([feb_22, feb_15, feb_22], needs: 1))
     ann.send(sending_weeks([mar_1], needs: 1))
     expect ann.send(choosing(ann, [mar_1, feb_22, feb_15])) fails e
       and e.message.ends_with("for the weeks of Feb 15, Feb 22.")
+    for week in ["2026-08-24", "2027-03-08", "2027-02-23"] {
+      expect ann.send(choosing(ann, [mar_1, day(week)])) fails e
+        and e.message.contains("25 before it")
+    }
+
     expect ann.send(choosing(ann, [])) fails e and e.message == "Choose at least one week."
     expect ann.send(Server.following.mine()).map(tip => tip.sent.details.weeks)
       == [[mar_1], [feb_15, feb_22]]
@@ -246,5 +254,114 @@ test "a week that opens between two incidents joins them, and their follow-ups" 
     expect tab.texts(css(".words")) == ["Ann", "Bo", "Cy", "Di"]
     expect tab.texts(css(".quote-weeks"))[..2]
       == ["3 weeks: Feb 15 – Mar 7, 2027", "2 weeks: Feb 15 – Feb 21, 2027; Mar 1 – Mar 7, 2027"]
+  })
+}
+
+// In this test and the next, the tab may or may not have heard of the change before the press.
+test "a writer whose week opens while they're withdrawing is told, and can try again"
+    with test_tabs {
+  play(() => {
+    (ann, bo, cy, di) = four_neighbors(set_up_town())
+    ann.send(sending_weeks([feb_15, feb_22, mar_1], needs: 2))
+    bo.send(sending_weeks([feb_15], needs: 1))
+    cy.send(sending_weeks([mar_1], needs: 1))
+    tab = ann.open_tab("/tips")
+    tab.click("Withdraw Dry taps on Mill Lane")
+    expect tab.texts(css(".withdrawal > *")) == ["Taken back", "Feb 15 – Mar 7, 2027"]
+    out_of_sight(tab, () => di.send(sending_weeks([feb_22, mar_1], needs: 2)))
+    tab.click("Withdraw it")
+    expect tab.is_visible(stopped) and stages([ann]) == [:sealed, :sealed, :open]
+    expect tab.texts(css(".withdrawal > *"))
+      == ["Taken back", "Feb 15 – Feb 28, 2027", "Open, and staying", "Mar 1 – Mar 7, 2027"]
+
+    if each(false, true) {
+      tab.click("Keep it")
+      tab.click("Withdraw Dry taps on Mill Lane")
+    }
+
+    tab.click("Withdraw it")
+    expect tab.is_visible("Your tip's sealed weeks have been withdrawn.")
+    expect stages([ann]) == [:open] and tab.count(css("dialog[open]")) == 0
+    expect not tab.is_visible("Withdraw Dry taps on Mill Lane")
+  })
+}
+
+const stopped =
+  "Your tip has opened for the week of Mar 1, so nothing was done. Check it and try again."
+
+fn out_of_sight(tab: BrowserTab, change: fn()) {
+  hears = each(true, false)
+  if not hears { tab.set_network(:offline) }
+  change()
+  if hears { wait(5s) } else { tab.set_network(:ok) }
+}
+
+test "a writer whose week opens while they're changing it is told, and keeps their other weeks"
+    with test_tabs {
+  play(() => {
+    (ann, bo, _, _) = four_neighbors(set_up_town())
+    ann.send(sending_weeks([feb_22, mar_1], needs: 1, words: "Ann"))
+    tab = ann.open_tab("/tips")
+    tab.click("Change Dry taps on Mill Lane")
+    tab.type("In your own words", "Second thoughts")
+    for week in ["Mar 1 – Mar 7, 2027", "Feb 15 – Feb 21, 2027"] { tab.click(week) }
+    out_of_sight(tab, () => bo.send(sending_weeks([mar_1], needs: 1)))
+    tab.click("Save")
+    expect tab.is_visible(stopped) and stages([ann]) == [:sealed, :open]
+    expect tab.is_disabled("Mar 1 – Mar 7, 2027") and not tab.is_visible("In your own words")
+
+    tab.click("Save")
+    details = newest_tip(ann).sent.details
+    expect details.words == "Ann" and details.weeks == [feb_15, feb_22, mar_1]
+  })
+}
+
+test "a week that opened before the dialog did stops nothing, and an open tip can gain weeks"
+    with test_tabs {
+  play(() => {
+    (ann, bo, _, _) = four_neighbors(set_up_town())
+    ann.send(sending_weeks([feb_22, mar_1], needs: 1))
+    tab = ann.open_tab("/tips")
+    bo.send(sending_weeks([feb_15, mar_1], needs: 1))
+    wait(5s)
+    tab.click("Withdraw Dry taps on Mill Lane")
+    tab.click("Withdraw it")
+    tab.click("Change Dry taps on Mill Lane")
+    tab.type("From", "Feb 15 – Feb 21, 2027")
+    tab.click("Save")
+    expect stages([ann]) == [:open, :sealed, :open] and tab.count(css("dialog[open]")) == 0
+  })
+}
+
+test "a tip keeps weeks that are no longer on offer, but gains none on a closed street"
+    with test_tabs {
+  set_time_limit(5m)
+  play(() => {
+    (sender, _, _, _) = four_neighbors(set_up_town())
+    sender.send(sending_weeks(topics.recent_weeks(mar_1), needs: 2))
+    wait(24h * 9)
+    tab = signed_in("ann").open_tab("/tips")
+    tab.click("Change Dry taps on Mill Lane")
+    tab.type("In your own words", "Still dry.")
+    tab.click("Mar 8 – Mar 14, 2027")
+    tab.click("Save")
+    expect tab.texts(css(".words")) == ["Still dry."]
+    expect card_lines(tab)[..2] == ["Sealed in 27 weeks", "Sep 7, 2026 – Mar 14, 2027"]
+    tab.close()
+
+    was = streets.Details { name: "Mill Lane", is_closed: false }
+    closing = Edit.of(was, streets.Details { ..was, is_closed: true })
+    _ = signed_in("editor").send(Server.streets.update(mill_lane, closing))
+    wait(24h * 7)
+    ann = signed_in("ann")
+    expect ann.send(editing(ann, typed => typed.weeks.push(day("2027-03-15")))) fails e
+      and e.message.contains("no longer takes tips")
+
+    later = ann.open_tab("/tips", browser: "phone")
+    later.click("Change Dry taps on Mill Lane")
+    expect later.count(css(".boxes input")) == 27 and not later.is_visible("Mar 15 – Mar 21, 2027")
+    later.click("Sep 7 – Sep 13, 2026")
+    later.click("Save")
+    expect card_lines(later)[..2] == ["Sealed in 26 weeks", "Sep 14, 2026 – Mar 14, 2027"]
   })
 }

@@ -3,7 +3,6 @@
 .tip > header { display: flex; flex-wrap: nowrap; gap: 0.8rem; align-items: start }
 .tip > header > div { flex: 1; min-width: 0 }
 .contact { font-size: 0.9rem }
-.editor { width: 36rem }
 
 @media (max-width: 30rem) {
   .problem-icon { display: none }

@@ -36,7 +36,11 @@ view TipsScreen() at "/tips" in Shell {
           </p>
         </div>
       }
-      for tip in @my_tips key tip.sent.id { <TipCard tip={tip}/> }
+      for tip in @my_tips key tip.sent.id {
+        is_closed =
+          @all_streets.any(street => street.id == tip.sent.id.subject.street and street.is_closed)
+        <TipCard tip={tip} is_street_closed={is_closed}/>
+      }
     </div>
     <HomeCard mine={@my_home} all_streets={@all_streets}/>
   </div>

@@ -1,0 +1,2 @@
+.editor { width: 36rem }
+.withdrawal { margin: 0 }

@@ -1,0 +1,104 @@
+// The dialogs in which a resident changes or withdraws a tip. The card behind them follows other
+// people's changes, so each sends the weeks that were open when it appeared. If another has opened
+// since, the server stops the writer and names it, and their next try includes it.
+import editing { Draft }
+import time
+import widgets/dialog
+import ../../src/following { OwnTip }
+import ../../src/tips
+import ./layout { DialogButtons }
+import ./tip_fields { TipFields }
+import ./tip_progress { weeks_at }
+import ./topic_views { weeks_text }
+import ./week_choice { WeekChoice }
+
+// `dialog.confirm` would close by itself if the tip opened meanwhile, and not say that it had.
+pub view WithdrawDialog(tip: OwnTip, on.accept: List<time.Date>, on.close) {
+  live open = weeks_at(tip, :open)
+  live sealed = tip.sent.details.weeks.filter(week => not @open.has(week))
+  var seen_open = weeks_at(tip, :open)
+
+  <dialog.AlertDialog aria-label="Withdraw this tip?" on.close={on.close()}>
+    <form
+      on.submit={await on.accept(@seen_open) catch e {
+        if e.code == "week_opened" { @seen_open = @open }
+        fail e
+      }}
+    >
+      <h2>
+        if @open.is_empty() { "Withdraw this tip?" } else { "Withdraw its sealed weeks?" }
+      </h2>
+      <dl class="withdrawal">
+        if not @sealed.is_empty() { <dt>"Taken back"</dt><dd>{weeks_text(@sealed)}</dd> }
+        if not @open.is_empty() { <dt>"Open, and staying"</dt><dd>{weeks_text(@open)}</dd> }
+      </dl>
+      <p>
+        if @open.is_empty() {
+          "It will never open or count toward a neighbor's tip, and nobody can see it in the app afterward. "
+        } else {
+          "Reporters keep your words for the open weeks. A week that's taken back will never open or count toward a neighbor's tip, and nobody can see it in the app afterward. "
+        }
+        "Whoever runs the server may still have a copy."
+      </p>
+      <footer>
+        <button class="danger">"Withdraw it"</button>
+        <button type="button" autofocus on.click={on.close()}>"Keep it"</button>
+      </footer>
+    </form>
+  </dialog.AlertDialog>
+}
+
+pub view TipEditor(tip: OwnTip, title: Str, is_street_closed: Bool, on.close) {
+  live open = weeks_at(tip, :open)
+  var seen_open = weeks_at(tip, :open)
+  var draft = Draft.of(tip.sent.details)
+
+  // What has opened can't be changed, so anything that was entered in its place has to go.
+  task restore_what_opened {
+    run while not @open.is_empty()
+    restart on @open
+
+    saved = tip.sent.details
+    @draft.words.set(saved.words)
+    @draft.needs.set(saved.needs)
+    @draft.contact.set(saved.contact)
+    chosen = @draft.weeks.value() else []
+    @draft.weeks.set(chosen + @open.filter(week => not chosen.has(week)))
+  }
+
+  <dialog.Dialog class="editor" aria-label="Change your tip" on.close={on.close()}>
+    <form
+      data-never-store=""
+      edits={edit @draft}
+      key={tip.sent.id}
+      on.submit={
+        await Server.tips.change(tip.sent.id, @seen_open, form) catch e {
+          if e.code == "week_opened" { @seen_open = @open }
+          fail e
+        }
+
+        on.close()
+      }
+    >
+      <h2>{title}</h2>
+      if not @open.is_empty() {
+        <p class="alert">
+          "Reporters have this tip, so its words, number and contact can't change, and its open weeks stay. You can add weeks and drop sealed ones. A week that has its backing opens right away."
+        </p>
+      }
+      if is_street_closed {
+        <p class="alert">
+          "The paper no longer takes tips about this street, so you can't add weeks."
+        </p>
+      }
+      <WeekChoice
+        chosen={edit @draft.weeks}
+        saved={tip.sent.details.weeks}
+        open={@open}
+        may_add={not is_street_closed}
+      />
+      if @open.is_empty() { <TipFields details={edit @draft}/> }
+      <DialogButtons accept="Save" on.cancel={on.close()}/>
+    </form>
+  </dialog.Dialog>
+}
