@@ -6,7 +6,7 @@ import widgets/toasts
 import ../../share/status { Status }
 import ../../share/topics { Topic }
 import ../../src/follow_ups { Details, Update }
-import ./topic_views { weeks_text }
+import ./topic_views { Dates }
 
 pub fn status_of(update: Update?) -> Status { update?.details.status else :new }
 
@@ -58,7 +58,7 @@ pub view UpdateNote(update: Update, weeks: [time.Date]) {
       <strong>"From the newsroom"</strong><StatusBadge status={update.details.status}/>
     </p>
     if not weeks.is_empty() {
-      <small class="note-weeks">"About {weeks_text(weeks)}"</small>
+      <small class="note-weeks">"About " <Dates weeks={weeks}/></small>
     }
     if not update.details.message.is_blank() { <p class="message">{update.details.message}</p> }
     <small class="muted byline">{byline(update)}</small>

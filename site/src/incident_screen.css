@@ -10,3 +10,4 @@ figcaption { display: flex; flex-wrap: wrap; gap: 0.2rem 1rem; justify-content: 
 .week-counts dl > div { padding: 0.35rem 0.2rem; border-radius: var(--radius); background: var(--muted); text-align: center }
 .week-counts dt { color: var(--muted-foreground); font-size: 0.8rem; font-weight: 400 }
 .week-counts dd { margin: 0; color: var(--primary-text); font-size: 1.15rem; font-weight: 700 }
+.nearby small { white-space: normal }

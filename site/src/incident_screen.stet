@@ -6,7 +6,7 @@ import ../../share/topics { Problem, Topic }
 import ../../src/incidents { Quote, Summary, WeekCount }
 import ./follow_up_views { FollowUpForm }
 import ./shell { Shell }
-import ./topic_views { highest_count, incident_link, ProblemIcon, span_text, weeks_text }
+import ./topic_views { Dates, highest_count, incident_link, ProblemIcon, span_text }
 
 view IncidentScreen(
   street: Int,
@@ -72,7 +72,7 @@ view QuoteCard(quote: Quote, shows_weeks: Bool) {
     <blockquote class="words">{quote.words}</blockquote>
     if shows_weeks {
       <p class="muted quote-weeks">
-        "{quote.weeks.size.with_noun("week", "weeks")}: {weeks_text(quote.weeks)}"
+        "{quote.weeks.size.with_noun("week", "weeks")}: " <Dates weeks={quote.weeks}/>
       </p>
     }
     <figcaption>

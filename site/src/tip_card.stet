@@ -7,7 +7,7 @@ import ../../src/tips
 import ./follow_up_views { UpdateNote }
 import ./tip_dialogs { TipEditor, WithdrawDialog }
 import ./tip_progress { Progress, StageBadges }
-import ./topic_views { ProblemIcon, weeks_text }
+import ./topic_views { Dates, ProblemIcon }
 
 pub view TipCard(tip: OwnTip, is_street_closed: Bool) {
   live subject = tip.sent.id.subject
@@ -32,7 +32,7 @@ pub view TipCard(tip: OwnTip, is_street_closed: Bool) {
   <article class="card stack tip">
     <header>
       <span class="problem-icon"><ProblemIcon problem={@subject.problem}/></span>
-      <div><h2>{@title}</h2><p class="muted week">{weeks_text(@details.weeks)}</p></div>
+      <div><h2>{@title}</h2><p class="muted week"><Dates weeks={@details.weeks}/></p></div>
       <StageBadges tip={tip}/>
     </header>
     <blockquote class="words">{@details.words}</blockquote>

@@ -9,7 +9,7 @@ import ../../src/tips
 import ./layout { DialogButtons }
 import ./tip_fields { TipFields }
 import ./tip_progress { weeks_at }
-import ./topic_views { weeks_text }
+import ./topic_views { Dates }
 import ./week_choice { WeekChoice }
 
 // `dialog.confirm` would close by itself if the tip opened meanwhile, and not say that it had.
@@ -29,8 +29,10 @@ pub view WithdrawDialog(tip: OwnTip, on.accept: List<time.Date>, on.close) {
         if @open.is_empty() { "Withdraw this tip?" } else { "Withdraw its sealed weeks?" }
       </h2>
       <dl class="withdrawal">
-        if not @sealed.is_empty() { <dt>"Taken back"</dt><dd>{weeks_text(@sealed)}</dd> }
-        if not @open.is_empty() { <dt>"Open, and staying"</dt><dd>{weeks_text(@open)}</dd> }
+        if not @sealed.is_empty() { <dt>"Taken back"</dt><dd><Dates weeks={@sealed}/></dd> }
+        if not @open.is_empty() {
+          <dt>"Open, and staying"</dt><dd><Dates weeks={@open}/></dd>
+        }
       </dl>
       <p>
         if @open.is_empty() {

@@ -4,7 +4,7 @@ import icons { Icon }
 import locale
 import time
 import ../../src/following { Opening, OwnTip, Stage, Week }
-import ./topic_views { Houses, other_households, weeks_text }
+import ./topic_views { Dates, Houses, other_households }
 
 pub fn weeks_at(tip: OwnTip, stage: Stage) -> List<time.Date> {
   mondays(tip.weeks.filter(week => week.stage == stage))
@@ -92,7 +92,7 @@ view WaitingWeeks(weeks: [Week], needs: Int, is_only: Bool) {
 view WeekList(weeks: [Week]) {
   <dl>
     for standing, alike in weeks.group_by(week => standing_of(week)) {
-      <div><dt>{weeks_text(mondays(alike))}</dt><dd class="muted">{standing}</dd></div>
+      <div><dt><Dates weeks={mondays(alike)}/></dt><dd class="muted">{standing}</dd></div>
     }
   </dl>
 }

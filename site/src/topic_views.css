@@ -4,3 +4,4 @@
 .houses .own { background: var(--foreground); color: var(--background) }
 .houses .lit { background: color-mix(in oklab, var(--success) 16%, transparent); color: var(--success) }
 .houses .unlit { border: 1px dashed var(--muted-foreground); color: var(--muted-foreground) }
+.run { display: inline-block }

@@ -25,9 +25,17 @@ pub fn incident_link(topic: Topic) -> Href {
 
 pub fn week_text(monday: time.Date) -> Text { run_text([monday]) }
 
-// The dates that these weeks cover, with one span for each run. They have to be in order.
-pub fn weeks_text(mondays: [time.Date]) -> Text {
-  runs(mondays).map(run => run_text(run)).join("; ")
+// The dates that these weeks cover. They have to be in order. A line only breaks between runs.
+pub view Dates(weeks: [time.Date]) {
+  live found = runs(weeks)
+
+  for i, run in @found key i {
+    is_last = i == @found.size - 1
+    <span class="run">
+      {run_text(run)} if not is_last { ";" }
+    </span>
+    if not is_last { " " }
+  }
 }
 
 fn run_text(mondays: [time.Date]) -> Text {
@@ -52,7 +60,7 @@ fn runs(mondays: [time.Date]) -> List<List<time.Date>> {
   found
 }
 
-pub fn span_text(summary: Summary) -> Text { weeks_text(summary.weeks.map(count => count.week)) }
+pub fn span_text(summary: Summary) -> Text { run_text(summary.weeks.map(count => count.week)) }
 
 pub fn highest_count(summary: Summary) -> Int {
   summary.weeks.map(count => count.household_count).max() else panic("an incident has a week")

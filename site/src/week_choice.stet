@@ -5,7 +5,7 @@ import locale
 import time
 import ../../share/topics
 import ../../share/topics { in_order }
-import ./topic_views { local_today, week_text, weeks_text }
+import ./topic_views { Dates, local_today, week_text }
 
 // The tip's `saved` weeks can stay even if they aren't on offer, and its `open` ones have to.
 pub view WeekChoice(
@@ -72,10 +72,11 @@ pub view WeekChoice(
     }
     <small class="muted">
       "Each box is the week that begins on that Monday. They needn't be in a row."
+      if not open.is_empty() { " Those in green are open." }
     </small>
     if not @ticked.is_empty() {
       <p class="chosen">
-        <strong>{@ticked.size.with_noun("week", "weeks")}</strong> ": {weeks_text(@ticked)}"
+        <strong>{@ticked.size.with_noun("week", "weeks")}</strong> ": " <Dates weeks={@ticked}/>
       </p>
     }
   </fieldset>
