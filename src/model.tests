@@ -17,8 +17,9 @@ pub fn weeks_in(choice: Choice) -> List<Week> {
   all_weeks.filter(week => (choice >> week) & 1 == 1)
 }
 
-// One week of a tip.
+// One week of a tip. `tip` is the same in all of that tip's weeks.
 pub data ModelWeek {
+  tip: Int = 0,
   person: Person,
   matter: Matter,
   week: Week,

@@ -2,55 +2,67 @@
 // be accepted, and what every resident and the newsroom should then see.
 import calls { Edit, Seen }
 import tasks
+import time
 import server/scenarios { Call, kill, start, TestClient, wait }
-import ../share/topics { Topic }
+import ../share/topics { Subject }
 import ./account { signed_in }
 import ./following { Stage }
 import ./households { Placement, recording }
 import ./incidents
 import ./main { play }
-import ./model { Few, Home, Model, ModelWeek, Person, Matter }
+import ./model { all_weeks, Choice, Few, Home, Matter, Model, ModelWeek, Person, Week, weeks_in }
 import ./people { invited }
 import ./records { House, Words }
 import ./tips { Details, Sent, TipId }
-import ./town { dry_taps, mar_1, mill_lane, set_up_town }
+import ./town { feb_15, feb_22, mar_1, mill_lane, set_up_town, weeks_that_are }
 
 with scenarios
 
+// Of someone's tips on a matter, the one that has their earliest week or their latest.
+type Which = earliest | latest
+
+// A change that has no number keeps the tip's words, number and contact.
 type Step =
-  | send(Matter, Few)
-  | change(Matter, Few)
-  | withdraw(Matter)
+  | send(Matter, Choice, Few)
+  | change(Matter, Which, Choice, Few?)
+  | withdraw(Matter, Which)
   | record(Home)
   | take_out
   | set_hired(Bool)
   | set_disabled(Bool)
 
-fn Step.is_editors(self) -> Bool { self is not :send(_, _) | :change(_, _) | :withdraw(_) }
+fn Step.is_editors(self) -> Bool {
+  self is not :send(_, _, _) | :change(_, _, _, _) | :withdraw(_, _)
+}
 
-// All that's shown about one topic: each person's own tip, and the incident's words.
-data Screens { own: List<OwnTip?>, words: List<Text>, household_count: Int }
-data OwnTip { details: Details, stage: Stage, has_incident: Bool, support: Int? }
+// All that's shown about one matter: each person's own tips, and the incidents, earliest first.
+data Screens { own: List<List<OwnTip>>, incidents: List<Incident> }
+data OwnTip { details: Details, weeks: List<OwnWeek> }
+data OwnWeek { stage: Stage, has_incident: Bool, support: Int? }
+data Incident { household_counts: List<(time.Date, Int)>, quotes: List<(Text, List<time.Date>)> }
 
 // Housemates spell their address differently.
 fn house_at(home: Home, person: Int) -> House {
   House.of(if person < 3 { "{home}a" } else { " {home} A" }) else panic("that's a house")
 }
 
-fn topic_for(matter: Matter) -> Topic {
-  Topic { ..dry_taps(), problem: if matter == 0 { :no_water } else { :sewage } }
+fn subject_for(matter: Matter) -> Subject {
+  Subject { street: mill_lane, problem: if matter == 0 { :no_water } else { :sewage } }
 }
 
-// The words differ by writer, topic and number, so any that are swapped or out of date show.
-fn details_for(person: Person, matter: Matter, needs: Few) -> Details {
+fn monday_of(week: Week) -> time.Date { [feb_15, feb_22, mar_1][week] }
+
+// The words differ by writer, matter and number, so any that are swapped or out of date show.
+fn details_for(person: Person, matter: Matter, weeks: [Week], needs: Few) -> Details {
   words = Words.of("{person} on {matter} needs {needs}") else panic("those are words")
-  Details { words, needs, contact: "{person}/{needs}", weeks: [mar_1] }
+  Details { words, needs, contact: "{person}/{needs}", weeks: weeks.map(monday_of) }
 }
 
 // ## What should happen
 
 type Expected {
   model: Model = Model {},
+  sent_count: Int = 0,
   is_hired: [Bool; 5] = [false; 5],
   is_disabled: [Bool; 5] = [false; 5],
 }
@@ -59,23 +71,59 @@ fn Expected.is_resident(self, person: Person) -> Bool {
   not @is_hired[person] and not @is_disabled[person]
 }
 
-fn Expected.tip_of(self, person: Person, matter: Matter) -> ModelWeek? {
-  copy @model.weeks.first_where(tip => tip.person == person and tip.matter == matter)
+// The weeks of one of their tips, or none if they have no tip.
+fn Expected.tip_of(self, person: Person, matter: Matter, which: Which) -> List<ModelWeek> {
+  own = all_weeks.filter_map(week => @model.find(person, matter, week))
+  label = (if which is :earliest { own.first() } else { own.last() })?.tip
+  own.filter(it => it.tip == label)
 }
 
-// Returns whether the step is accepted.
-fn Expected.take_step(edit self, person: Person, step: Step) -> Bool {
+fn open_count(tip: [ModelWeek]) -> Int { tip.count(it => it.is_open) }
+
+// Saves these weeks in place of `tip`, which is empty for a new one. Returns whether it may.
+fn Expected.save(
+  edit self,
+  person: Person,
+  matter: Matter,
+  tip: [ModelWeek],
+  weeks: [Week],
+  needs: Few,
+) -> Bool {
+  home = @model.homes[person] else return false
+  label = tip.first()?.tip else @sent_count
+  is_taken = weeks.any(week => @model.find(person, matter, week) is some(it) and it.tip != label)
+  alters_open = tip.any(it => it.is_open and (it.needs != needs or not weeks.has(it.week)))
+  if weeks.is_empty() or is_taken or alters_open { return false }
+
+  @sent_count += 1
+  for each in tip { @model.drop_sealed(person, matter, each.week) }
+  for week in weeks {
+    if @model.find(person, matter, week) is not none { continue }
+    @model.weeks.push(ModelWeek { tip: label, person, matter, week, home, needs })
+  }
+
+  true
+}
+
+// Returns whether the step is accepted. It's taken from a screen that shows `seen`.
+fn Expected.take_step(edit self, person: Person, step: Step, seen: Expected) -> Bool {
   match step {
-    :send(matter, needs) | :change(matter, needs) => {
-      home = @model.homes[person] else return false
-      wanted: Bool? = if step is :send(_, _) { none } else { false }
-      if @tip_of(person, matter)?.is_open != wanted { return false }
-      @model.drop_sealed(person, matter, 0)
-      @model.weeks.push(ModelWeek { person, matter, week: 0, home, needs })
+    :send(matter, choice, needs) => if not @save(person, matter, [], weeks_in(choice), needs) {
+      return false
     }
-    :withdraw(matter) => {
-      if not @is_resident(person) or @tip_of(person, matter)?.is_open != false { return false }
-      @model.drop_sealed(person, matter, 0)
+    :change(matter, which, choice, needs) => {
+      tip = @tip_of(person, matter, which)
+      if tip.is_empty() or open_count(tip) > open_count(seen.tip_of(person, matter, which)) {
+        return false
+      }
+
+      if not @save(person, matter, tip, weeks_in(choice), needs else tip[0].needs) { return false }
+    }
+    :withdraw(matter, which) => {
+      tip = @tip_of(person, matter, which)
+      if not @is_resident(person) or open_count(tip) == tip.size { return false }
+      if open_count(tip) > open_count(seen.tip_of(person, matter, which)) { return false }
+      for each in tip { @model.drop_sealed(person, matter, each.week) }
     }
     :record(home) => {
       if not @is_resident(person) { return false }
@@ -92,27 +140,47 @@ fn Expected.take_step(edit self, person: Person, step: Step) -> Bool {
 }
 
 fn Expected.screens(self, matter: Matter) -> Screens {
-  open = @model.weeks.filter(tip => tip.is_open and tip.matter == matter)
-  Screens {
-    own: everyone.map(person => @own_tip(person, matter, open)),
-    words: open.map(tip => Text(details_for(tip.person, matter, tip.needs).words)).sorted(),
-    household_count: [0, 1, 2, 3].count(home => open.any(tip => tip.home == home)),
-  }
+  all = @model.weeks.filter(it => it.matter == matter).sorted_by(it => it.week)
+  open = all.filter(it => it.is_open)
+  own = everyone.map(person => {
+    shown = all.filter(it => it.person == person and @is_resident(person))
+    shown.group_by(it => it.tip).values().map(tip => own_tip(tip, open))
+  })
+
+  runs = all_weeks.split_where(week => not open.any(it => it.week == week))
+  Screens { own, incidents: runs.filter(run => run.size > 0).map(run => incident(run, open)) }
 }
 
 const everyone: [Person] = [0, 1, 2, 3, 4]
 
-// An open tip is shown all of its company, and a sealed one only whether any tip is open.
-fn Expected.own_tip(self, person: Person, matter: Matter, open: [ModelWeek]) -> OwnTip? {
-  if not @is_resident(person) { return none }
-  tip = try @tip_of(person, matter)
-  company = [0, 1, 2, 3].count(home => home != tip.home and open.any(it => it.home == home))
-  waiting: Stage = if tip.counts { :sealed } else { :on_hold }
-  OwnTip {
-    details: details_for(person, matter, tip.needs),
-    stage: if tip.is_open { :open } else { waiting },
-    has_incident: not open.is_empty(),
-    support: if tip.is_open { company } else { none },
+fn homes_in(week: Week, open: [ModelWeek]) -> List<Int> {
+  [0, 1, 2, 3].filter(home => open.any(it => it.week == week and it.home == home))
+}
+
+fn details_of(tip: [ModelWeek]) -> Details {
+  details_for(tip[0].person, tip[0].matter, tip.map(it => it.week), tip[0].needs)
+}
+
+// An open week is shown all of its company, and a sealed one only whether any tip is open.
+fn own_tip(tip: [ModelWeek], open: [ModelWeek]) -> OwnTip {
+  weeks = tip.map(own => {
+    homes = homes_in(own.week, open)
+    waiting: Stage = if own.counts { :sealed } else { :on_hold }
+    OwnWeek {
+      stage: if own.is_open { :open } else { waiting },
+      has_incident: not homes.is_empty(),
+      support: if own.is_open { homes.count(home => home != own.home) } else { none },
+    }
+  })
+
+  OwnTip { details: details_of(tip), weeks }
+}
+
+fn incident(run: [Week], open: [ModelWeek]) -> Incident {
+  tips = open.filter(it => run.has(it.week)).group_by(it => it.tip).values()
+  Incident {
+    household_counts: run.map(week => (monday_of(week), homes_in(week, open).size)),
+    quotes: tips.map(tip => details_of(tip)).map(it => (Text(it.words), it.weeks)).sorted(),
   }
 }
 
@@ -132,50 +200,65 @@ fn Town.new() -> Town {
   town
 }
 
-fn Town.shown_tip(self, person: Person, matter: Matter) -> following.OwnTip? {
+fn Town.shown_tips(self, person: Person, matter: Matter) -> List<following.OwnTip> {
   shown = @people[person].client.send(Server.following.mine()) catch e {
     expect e.kind is :forbidden | :signed_out
-    return none
+    return []
   }
 
-  copy shown.first_where(tip => tip.sent.id.subject == topic_for(matter).subject())
+  shown
+    .filter(tip => tip.sent.id.subject == subject_for(matter))
+    .sorted_by(tip => tip.weeks[0].week)
 }
 
 fn Town.screens(self, matter: Matter) -> Screens {
-  own = everyone.map(person => @shown_tip(person, matter).map(tip => {
-    OwnTip {
-      details: tip.sent.details,
-      stage: tip.weeks[0].stage,
-      has_incident: tip.weeks[0].has_incident,
-      support: tip.weeks[0].opening?.support,
-    }
+  own = everyone.map(person => @shown_tips(person, matter).map(tip => {
+    expect tip.weeks.map(it => it.week) == tip.sent.details.weeks
+    weeks = tip.weeks.map(it => {
+      OwnWeek { stage: it.stage, has_incident: it.has_incident, support: it.opening?.support }
+    })
+
+    OwnTip { details: tip.sent.details, weeks }
   }))
 
-  listed = @editor.send(Server.incidents.list()).filter(it => it.topic == topic_for(matter))
-  if listed.is_empty() { return Screens { own, words: [], household_count: 0 } }
-  incident = @editor.send(Server.incidents.one(topic_for(matter)))
-  expect listed == [incident.summary] and incident.summary.tip_count == incident.quotes.size
-  words = incident.quotes.map(quote => quote.words).sorted()
-  Screens { own, words, household_count: incident.summary.weeks[0].household_count }
+  listed =
+    @editor.send(Server.incidents.list()).filter(it => it.topic.subject() == subject_for(matter))
+  Screens { own, incidents: listed.sorted_by(it => it.topic.week).map(it => @incident(it)) }
+}
+
+fn Town.incident(self, listed: incidents.Summary) -> Incident {
+  last_week = listed.topic.subject().in_week(listed.weeks[listed.weeks.size - 1].week)
+  shown = @editor.send(Server.incidents.one(last_week))
+  expect shown.summary == listed and listed.tip_count == shown.quotes.size
+  Incident {
+    household_counts: listed.weeks.map(it => (it.week, it.household_count)),
+    quotes: shown.quotes.map(quote => (quote.words, quote.weeks)).sorted(),
+  }
 }
 
 // This doesn't go by the model, which could share a leak with the server.
 fn Town.shown_to_all_but(
   self,
   person: Person,
-) -> (List<following.OwnTip?>, List<incidents.Summary>) {
+) -> (List<following.OwnTip>, List<incidents.Summary>) {
   others = everyone.filter(other => other != person)
-  own = others.flat_map(other => [@shown_tip(other, 0), @shown_tip(other, 1)])
+  own = others.flat_map(other => @shown_tips(other, 0) + @shown_tips(other, 1))
   (own, @editor.send(Server.incidents.list()))
 }
 
-// The tip as its writer would find it on their screen, or a made-up one if it isn't there.
-fn Town.sent(self, person: Person, matter: Matter) -> Sent {
-  @shown_tip(person, matter)?.sent else Sent {
-    id: TipId { subject: topic_for(matter).subject(), serial: 0 },
-    details: details_for(person, matter, 1),
-    sent_at: Moment.epoch(),
+// The tip and its open weeks as its writer would find them on their screen, or a made-up one if it
+// isn't there.
+fn Town.seen(self, person: Person, matter: Matter, which: Which) -> (Sent, List<time.Date>) {
+  shown = @shown_tips(person, matter)
+  tip = if which is :earliest {
+    shown.first()
+  } else {
+    shown.max_by(it => it.sent.details.weeks.max() else mar_1)
   }
+
+  if tip is some(found) { return (found.sent, weeks_that_are(found, :open)) }
+  id = TipId { subject: subject_for(matter), serial: 1 }
+  (Sent { id, details: details_for(person, matter, [0], 1), sent_at: Moment.epoch() }, [])
 }
 
 fn Town.call_for(self, person: Person, step: Step) -> Call {
@@ -184,14 +267,20 @@ fn Town.call_for(self, person: Person, step: Step) -> Call {
   // in the order that `new` adds them
   household = @expected.model.homes[person].map(home => home + 1)
   match step {
-    :send(matter, needs) => client.new_call(
-      Server.tips.send(details_for(person, matter, needs), topic_for(matter).subject())
-    )
-    :change(matter, needs) => {
-      edited = Edit.of(@sent(person, matter).details, details_for(person, matter, needs))
-      client.new_call(Server.tips.change(@sent(person, matter).id, [], edited))
+    :send(matter, choice, needs) => {
+      details = details_for(person, matter, weeks_in(choice), needs)
+      client.new_call(Server.tips.send(details, subject_for(matter)))
     }
-    :withdraw(matter) => client.new_call(Server.tips.withdraw(Seen.of(@sent(person, matter)), []))
+    :change(matter, which, choice, needs) => {
+      (sent, open) = @seen(person, matter, which)
+      number = needs else Few.of(sent.details.needs) else panic("only steps set it")
+      edited = Edit.of(sent.details, details_for(person, matter, weeks_in(choice), number))
+      client.new_call(Server.tips.change(sent.id, open, edited))
+    }
+    :withdraw(matter, which) => {
+      (sent, open) = @seen(person, matter, which)
+      client.new_call(Server.tips.withdraw(Seen.of(sent), open))
+    }
     :record(home) =>
       @editor.new_call(recording(id, mill_lane, house_at(home, person), seen: household))
     :take_out => @editor.new_call(Server.households.take_out(Seen.of(Placement {
@@ -218,17 +307,18 @@ fn Town.sign_back_in(edit self, person: Person, step: Step) {
 fn Town.take_steps(edit self, steps: [(Person, Step)]) {
   for (person, step) in steps {
     watched = if step.is_editors() { some(@shown_to_all_but(person)) } else { none }
-    expect is_accepted(@call_for(person, step)) == @expected.take_step(person, step)
+    seen = copy @expected
+    expect is_accepted(@call_for(person, step)) == @expected.take_step(person, step, seen)
     if watched is some(shown) { expect @shown_to_all_but(person) == shown }
     @sign_back_in(person, step)
     expect [@screens(0), @screens(1)] == [@expected.screens(0), @expected.screens(1)]
   }
 }
 
-// Random steps seldom bring enough tips together, so each run begins with some on one topic.
-fn town_after(first: [(Person, Few)]) -> Town {
+// Random steps seldom bring enough tips together, so each run begins with some on one matter.
+fn town_after(first: [(Person, Choice, Few)]) -> Town {
   var town = Town()
-  town.take_steps(first.map(((person, needs)) => (person, Step.send(0, needs))))
+  town.take_steps(first.map(((person, choice, needs)) => (person, Step.send(0, choice, needs))))
   town
 }
 
@@ -236,7 +326,11 @@ fn town_after(first: [(Person, Few)]) -> Town {
 
 type Steps = List<(Person, Step)> where it.size <= 12
 
-test "the server agrees with the model" (first: [(Person, Few); 4], early: Steps, late: Steps) {
+test "the server agrees with the model" (
+  first: [(Person, Choice, Few); 5],
+  early: Steps,
+  late: Steps,
+) {
   set_time_limit(5m)
   play(() => {
     var town = town_after(first)
@@ -252,10 +346,16 @@ test "someone who is hired or disabled backs nobody, until they save their tip a
     each((:set_hired(true), :set_hired(false)), (:set_disabled(true), :set_disabled(false)))
   needs: Few = each(1, 2)
   play(() => {
-    var town = town_after([(0, 1), (1, needs)])
+    var town = town_after([(0, 0b011, 1), (1, 0b001, needs)])
     town.take_steps([
-      (0, leaves), (2, :send(0, 2)), (0, :withdraw(0)), (0, :record(0)), (0, returns),
-      (0, :record(3)), (0, :record(0)), (0, :change(0, 1)),
+      (0, leaves),
+      (2, :send(0, 0b011, 2)),
+      (0, :withdraw(0, :latest)),
+      (0, :record(0)),
+      (0, returns),
+      (0, :record(3)),
+      (0, :record(0)),
+      (0, :change(0, :latest, 0b011, 1)),
     ])
   })
 }
@@ -266,12 +366,12 @@ type Delay = Int where 0 <= it <= 3
 data Racer { person: Person, step: Step, delay: Delay }
 
 // Whether the racers, taken in some order, would get these answers and leave these screens.
-fn has_order(from: Expected, racers: [(Racer, Bool)], screens: [Screens]) -> Bool {
+fn has_order(seen: Expected, from: Expected, racers: [(Racer, Bool)], screens: [Screens]) -> Bool {
   if racers.is_empty() { return screens == [from.screens(0), from.screens(1)] }
   for i, (racer, was_accepted) in racers {
     var next = copy from
-    fits = next.take_step(racer.person, racer.step) == was_accepted
-    if fits and has_order(next, racers[..i] + racers[i + 1..], screens) { return true }
+    fits = next.take_step(racer.person, racer.step, seen) == was_accepted
+    if fits and has_order(seen, next, racers[..i] + racers[i + 1..], screens) { return true }
   }
 
   false
@@ -285,11 +385,11 @@ fn Town.race(edit self, racers: [Racer]) {
   })
 
   for racer in racers { @sign_back_in(racer.person, racer.step) }
-  expect has_order(@expected, answers, [@screens(0), @screens(1)])
+  expect has_order(@expected, @expected, answers, [@screens(0), @screens(1)])
 }
 
 test "calls that are made at once act as if they came one at a time" (
-  first: [(Person, Few); 3],
+  first: [(Person, Choice, Few); 3],
   drawn: [Racer; 5],
 ) {
   set_time_limit(5m)
@@ -311,15 +411,26 @@ test "calls that are made at once act as if they came one at a time" (
 }
 
 // The race that matters most, which drawn steps seldom hit.
-test "the tip that would open another races each way of taking that one back" (delays: [Delay; 2]) {
+test "the tip that would open another races each way of taking that one back" (
+  delays: [Delay; 2],
+  has_two_weeks: Bool,
+) {
   set_time_limit(5m)
-  step: Step =
-    each(:withdraw(0), :change(0, 3), :take_out, :record(2), :set_hired(true), :set_disabled(true))
+  first: Choice = if has_two_weeks { 0b011 } else { 0b001 }
+  step: Step = each(
+    :withdraw(0, :latest),
+    :change(0, :latest, 0b011, 3),
+    :change(0, :latest, 0b110, none),
+    :take_out,
+    :record(2),
+    :set_hired(true),
+    :set_disabled(true),
+  )
   play(() => {
-    var town = town_after([(0, 1)])
+    var town = town_after([(0, first, 1)])
     town.race([
       Racer { person: 0, step, delay: delays[0] },
-      Racer { person: 1, step: :send(0, 1), delay: delays[1] },
+      Racer { person: 1, step: :send(0, 0b001, 1), delay: delays[1] },
     ])
   })
 }
