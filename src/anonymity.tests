@@ -1,3 +1,4 @@
+import server/backend
 import ./records { Words }
 
 // Two tips that were sent at the same instant, and open together.
@@ -59,11 +60,51 @@ test "an incident has each tip once, with the weeks that are open there, by when
   expect quoted(db, 3) == [([2, 3, 4], 3), ([4], 3), ([2, 3], 4)]
 }
 
-test "tips that have no serial stay apart, even with one writer's same words at one instant" {
+// ## Tips from before they had several weeks
+
+// Ann and Bo each have an open tip for weeks 1 and 2, all with the same words and sent at the same
+// instant. Cy has a sealed one for week 0. Each open week has a follow-up, the earlier one's last.
+fn older_rows(writers_of_week_2: [Int] = [1, 2]) -> State {
   var db = State {}
-  for household in [1, 2] {
-    for number in [0, 1] { send_weeks(edit db, household, none, [number], at: 0) }
+  db.streets.put(1, Street { name: "Mill Lane" })
+  for household in [1, 2] { send_weeks(edit db, household, none, [1], at: 0) }
+  for household in writers_of_week_2 { send_weeks(edit db, household, none, [2], at: 0) }
+  send_weeks(edit db, 3, none, [0], at: 0)
+  for (number, minute) in [(2, 1), (1, 2)] {
+    saved_at = Moment.epoch() + 1m * minute
+    follow_up = FollowUp { status: :looking, message: "Week {number}", author: "rae", saved_at }
+    db.follow_ups.put(TopicKey(taps.in_week(week_number(number))), follow_up)
   }
 
-  expect quoted(db, 0) == [([0], 0), ([0], 0), ([1], 0), ([1], 0)]
+  db
+}
+
+fn cards(db: State, household: Int) -> List<following.OwnTip> {
+  following.mine(backend.fake_user("{household}"), db)
+}
+
+test "older tips stay tips of one week, and their incidents join" {
+  (db, rae) = (older_rows(), Journalist { id: "rae" })
+  expect quoted(db, 1) == [([1], 0), ([1], 0), ([2], 0), ([2], 0)]
+  expect db.testimonies(rae).map(((_, it)) => it.weeks.map(week => week.household_count))
+    == [[2, 2]]
+  expect db.testimonies(rae) == older_rows(writers_of_week_2: [4, 5]).testimonies(rae)
+  expect cards(db, 1).map(card => card.notes.map(note => Text(note.update.details.message)))
+    == [["Week 1"], ["Week 1"]]
+  expect cards(db, 3).map(card => card.weeks.map(week => week.stage)) == [[:sealed]]
+}
+
+test "an older tip can gain a week and is still one tip" {
+  var db = older_rows()
+  for (household, numbers) in [(1, [0, 2]), (3, [0, 3]), (3, [0]), (2, [2, 3])] {
+    var tx = saved_state.fake_tx("{household}", week_number(3).start_of_day())
+    card = copy cards(db, household)[0]
+    open = card.weeks.filter(it => it.stage is :open).map(it => it.week)
+    typed = tips.Details { ..card.sent.details, weeks: numbers.map(week_number) }
+    user = backend.fake_user("{household}")
+    _ = tips.change(user, edit db, edit tx, card.sent.id, open, Edit.of(card.sent.details, typed))
+  }
+
+  expect quoted(db, 1).map(quote => quote.0) == [[0, 2], [1], [1], [2], [0]]
+  expect [1, 2, 3].map(household => cards(db, household).size) == [2, 2, 1]
 }

@@ -10,8 +10,8 @@ import ./people { id_of, invited }
 import ./records { Words }
 import ./tips { Details }
 import ./town {
-  editing, mar_1, stages, changing, dry_taps, mill_lane, resident, sending, set_up_town, try_edits,
-  withdrawing,
+  day, dry_taps_in, editing, feb_15, feb_22, mar_1, sending_weeks, stages, changing, dry_taps,
+  mill_lane, resident, sending, set_up_town, try_edits, withdrawing,
 }
 
 with scenarios
@@ -124,6 +124,31 @@ test "nobody can tell that Ann has changed her sealed tip" {
     _ = worlds.secretly(owner: ann, outsiders: [editor, rae, al, bo], () => ann.post_call(change))
     try_incident(rae)
     try_edits(editor, bo, [editor, rae, al, bo])
+  })
+}
+
+// Ann's other tip also moves on her serials, and the sealed weeks lie beside and between open ones.
+test "nobody can tell that Ann's open tip also has sealed weeks" {
+  set_time_limit(5m)
+  two_worlds.run(play, except: tells_a_neighbor, worlds => {
+    (editor, (rae, _)) = (set_up_town(), invited("rae", :reporter))
+    (ann, bo) = (resident(editor, "ann", "4"), resident(editor, "bo", "9"))
+    _ = worlds.secretly_either(
+      owner: ann,
+      outsiders: [editor, rae, bo],
+      () => {
+        ann.send(sending(Topic { ..dry_taps(), problem: :sewage }, needs: 1))
+        ann.post_call(sending_weeks([day("2027-02-08"), feb_15, feb_22, mar_1], needs: 1))
+      },
+      () => {
+        _ = ann.post_call(sending_weeks([], needs: 1))
+        ann.post_call(sending_weeks([feb_15, mar_1], needs: 1))
+      },
+    )
+    bo.send(sending_weeks([feb_15, mar_1], needs: 1))
+    try_incident(rae)
+    _ = rae.post_call(Server.incidents.one(dry_taps_in("2027-02-22")))
+    try_edits(editor, bo, [editor, rae, bo])
   })
 }
 
