@@ -89,7 +89,7 @@ pub fn State.has_incident(self, topic: Topic) -> Bool {
 // How many other households' tips are open beside one of the resident's, as the newsroom counts
 // them.
 pub fn State.open_company(self, topic: Topic, own_tip: Tip) -> Int {
-  households_of(open_rows_on(@opened, topic)).keys().count(id => id != own_tip.household)
+  households_of(entries_on(@opened, topic)).keys().count(id => id != own_tip.household)
 }
 
 // ## Incidents
@@ -180,31 +180,39 @@ fn State.open_topic_keys(self) -> List<TopicKey> {
 
 // What may be seen of the incident that has this topic.
 pub fn State.testimony(self, _journalist: Journalist, topic: Topic) -> Testimony {
-  weeks = @incident_at(topic).map(each => (each.week, open_rows_on(@opened, each)))
-  rows = weeks.flat_map(((_, found)) => found)
+  testimony_at(@opened, topic)
+}
+
+fn testimony_at(opened: OpenTips, topic: Topic) -> Testimony {
+  weeks = run_through(opened, topic).map(each => (each.week, entries_on(opened, each)))
+  entries = weeks.flat_map(((_, found)) => found)
   Testimony {
-    quotes: by_tip(rows).map(unsigned).sorted().map(quote),
+    quotes: by_tip(entries).map(tip => unsigned(opened, tip)).sorted().map(quote),
     weeks: weeks.map(((week, found)) => WeekCount {
       week,
       household_count: households_of(found).size,
     }),
-    last_opened_at: rows.map(((_, open)) => open.opened_at).max(),
+    last_opened_at: entries.map(entry => entry.opened_at).max(),
   }
 }
 
-type OpenRow = (TipKey, OpenTip)
+// An open week without its words, which only need to be read once for each tip.
+data Entry { row: TipKey, serial: Int, household: Int, opened_at: Moment }
 
-fn open_rows_on(opened: OpenTips, topic: Topic) -> List<OpenRow> {
-  opened.all_with_key(it => it.topic, TopicKey(topic)).to_list()
+fn entries_on(opened: OpenTips, topic: Topic) -> List<Entry> {
+  opened.all_with_key(it => it.topic, TopicKey(topic)).to_list().map(entry_of)
 }
 
-fn households_of(rows: [OpenRow]) -> Set<Int> {
-  Set.of(rows.map(((_, open)) => open.tip.household))
+fn entry_of(found: (TipKey, OpenTip)) -> Entry {
+  (row, OpenTip { tip, opened_at }) = found
+  Entry { row, serial: tip.serial_in(row.0.week), household: tip.household, opened_at }
 }
 
-// The rows have to be on one problem and street.
-fn by_tip(rows: [OpenRow]) -> List<List<OpenRow>> {
-  rows.group_by(((key, open)) => (key.1, open.tip.serial_in(key.0.week))).values()
+fn households_of(entries: [Entry]) -> Set<Int> { Set.of(entries.map(entry => entry.household)) }
+
+// The entries have to be on one problem and street.
+fn by_tip(entries: [Entry]) -> List<List<Entry>> {
+  entries.group_by(entry => (entry.row.1, entry.serial)).values()
 }
 
 // An open tip without its writer or its household. These sort by every field, since a tie would
@@ -212,13 +220,10 @@ fn by_tip(rows: [OpenRow]) -> List<List<OpenRow>> {
 data Unsigned { opened_at: Moment, words: Text, contact: Text, weeks: List<time.Date> }
 Unsigned is Ordered
 
-fn unsigned(weeks: [OpenRow]) -> Unsigned {
-  Unsigned {
-    opened_at: weeks.map(row => row.1.opened_at).min() else panic("a tip has a week"),
-    words: weeks[0].1.tip.words,
-    contact: weeks[0].1.tip.contact,
-    weeks: weeks.map(row => row.0.0.week),
-  }
+fn unsigned(opened: OpenTips, weeks: [Entry]) -> Unsigned {
+  Tip { words, contact, .. } = indexed(opened.get(weeks[0].row)).tip
+  opened_at = weeks.map(entry => entry.opened_at).min() else panic("a tip has a week")
+  Unsigned { opened_at, words, contact, weeks: weeks.map(entry => entry.row.0.week) }
 }
 
 fn quote(tip: Unsigned) -> Quote {

@@ -3,21 +3,42 @@
 // worlds. Nothing calls them.
 part of state
 
-// The worlds have the same words, opened in the same weeks at the same times, from as many
-// households in each week. They may differ in who wrote which and when, which came from one
-// household, and who lives where.
-spec fn look_alike(one: Rows, other: Rows) -> Bool {
-  is_permutation(one.tips.map(visible_part), other.tips.map(visible_part))
-    and one.household_counts == other.household_counts
+// The worlds have the same words, open in the same weeks since the same times, and as many
+// households in each week. They may differ in who wrote which and when, in the tips' serials, in
+// which came from one household, and in who lives where.
+spec fn look_alike(one: Visible, other: Visible) -> Bool {
+  is_permutation(one.tips, other.tips)
+    and identical(one.counts, other.counts)
     and one.last_opened_at == other.last_opened_at
 }
 
-spec fn visible_part(weeks: [OpenRow]) -> Unsigned {
+// What may show of one incident. Its tips are in the table's order, which may not.
+data Visible { tips: List<Unsigned>, counts: List<WeekCount>, last_opened_at: Moment? }
+
+// This repeats `testimony_at`, or a slip there would change the rule along with the code.
+fn visible_at(opened: OpenTips, topic: Topic) -> Visible {
+  weeks = run_through(opened, topic).map(each => {
+    (each.week, opened.all_with_key(it => it.topic, TopicKey(each)).to_list().map(entry_of))
+  })
+
+  entries = weeks.flat_map(((_, found)) => found)
+  tips = entries.group_by(entry => (entry.row.1, entry.serial)).values()
+  Visible {
+    tips: tips.map(tip => visible_part(opened, tip)),
+    counts: weeks.map(((week, found)) => {
+      WeekCount { week, household_count: Set.of(found.map(entry => entry.household)).size }
+    }),
+    last_opened_at: entries.map(entry => entry.opened_at).max(),
+  }
+}
+
+fn visible_part(opened: OpenTips, weeks: [Entry]) -> Unsigned {
+  tip = indexed(opened.get(weeks[0].row)).tip
   Unsigned {
-    opened_at: weeks.map(row => row.1.opened_at).min() else Moment.epoch(),
-    words: weeks[0].1.tip.words,
-    contact: weeks[0].1.tip.contact,
-    weeks: weeks.map(row => row.0.0.week),
+    opened_at: weeks.map(entry => entry.opened_at).min() else panic("a tip has a week"),
+    words: tip.words,
+    contact: tip.contact,
+    weeks: weeks.map(entry => entry.row.0.week),
   }
 }
 
@@ -87,56 +108,24 @@ pub fn own_tips_ignore_where_others_live(one: State, other: State, user: User) -
 
 // ## Steps
 
-// What the table has of one incident.
-data Rows { tips: List<List<OpenRow>>, household_counts: List<Int>, last_opened_at: Moment? }
-
 // One incident, in each of the two worlds.
-data Compared { rows: (Rows, Rows), testimony: (Testimony, Testimony) }
+data Compared { rows: (Visible, Visible), testimony: (Testimony, Testimony) }
 
 fn compare_testimony(one: State, other: State, journalist: Journalist, topic: Topic) -> Compared {
   claim if look_alike(result.rows.0, result.rows.1) {
     identical(result.testimony.0, result.testimony.1)
   }
 
-  (first, second) = (rows_on(one, topic), rows_on(other, topic))
-  (a, b) = (first.tips.map(unsigned).sorted(), second.tips.map(unsigned).sorted())
+  (first, second) = (visible_at(one.opened, topic), visible_at(other.opened, topic))
+  (a, b) = (first.tips.sorted(), second.tips.sorted())
+
+  // No two different tips tie, so there's only one order that they can be sorted in.
   prove if look_alike(first, second) { identical(a, b) } by {
-    sort_alike(first.tips, second.tips, a, b)
+    permutation_sorted(a, b, (x, y) => x < y)
   }
 
   Compared {
     rows: (first, second),
     testimony: (one.testimony(journalist, topic), other.testimony(journalist, topic)),
   }
-}
-
-// This doesn't call `open_rows_on`, or a slip there would change the rule along with the code.
-fn rows_on(db: State, topic: Topic) -> Rows {
-  weeks = db.incident_at(topic)
-    .map(each => db.opened.all_with_key(it => it.topic, TopicKey(each)).to_list())
-  Rows {
-    tips: weeks.flatten()
-      .group_by(((key, open)) => (key.1, open.tip.serial_in(key.0.week)))
-      .values(),
-    household_counts: weeks.map(rows => Set.of(rows.map(row => row.1.tip.household)).size),
-    last_opened_at: weeks.flatten().map(row => row.1.opened_at).max(),
-  }
-}
-
-proof fn sort_alike(
-  one: [List<OpenRow>],
-  other: [List<OpenRow>],
-  sorted_one: [Unsigned],
-  sorted_other: [Unsigned],
-) {
-  require is_permutation(one.map(visible_part), other.map(visible_part))
-  require is_permutation(sorted_one, one.map(unsigned)) and sorted_one.sorted((a, b) => a < b)
-  require is_permutation(sorted_other, other.map(unsigned)) and sorted_other.sorted((a, b) => a < b)
-  claim identical(sorted_one, sorted_other)
-
-  prove identical(one.map(unsigned), one.map(visible_part))
-  prove identical(other.map(unsigned), other.map(visible_part))
-
-  // No two different tips tie, so there's only one order that they can be sorted in.
-  permutation_sorted(sorted_one, sorted_other, (a, b) => a < b)
 }
