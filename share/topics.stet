@@ -32,7 +32,12 @@ pub fn Topic.plus_weeks(self, count: Int) -> Topic? {
 }
 
 // Each week once, earliest first.
-pub fn in_order(weeks: [time.Date]) -> List<time.Date> { Set.of(weeks).keys().sorted() }
+pub fn in_order(weeks: [time.Date]) -> List<time.Date> {
+  claim every week: time.Date { result.has(week) == weeks.has(week) }
+  claim result.strictly_sorted((a, b) => a < b)
+
+  Set.of(weeks).keys().sorted()
+}
 
 const weeks_offered = 26
 

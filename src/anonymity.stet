@@ -15,30 +15,13 @@ spec fn look_alike(one: Visible, other: Visible) -> Bool {
 // What may show of one incident. Its tips are in the table's order, which may not.
 data Visible { tips: List<Unsigned>, counts: List<WeekCount>, last_opened_at: Moment? }
 
-// This repeats `testimony_at`, or a slip there would change the rule along with the code.
-fn visible_at(opened: OpenTips, topic: Topic) -> Visible {
-  weeks = run_through(opened, topic).map(each => {
-    (each.week, opened.all_with_key(it => it.topic, TopicKey(each)).to_list().map(entry_of))
-  })
-
-  entries = weeks.flat_map(((_, found)) => found)
-  tips = entries.group_by(entry => (entry.row.1, entry.serial)).values()
-  Visible {
-    tips: tips.map(tip => visible_part(opened, tip)),
-    counts: weeks.map(((week, found)) => {
-      WeekCount { week, household_count: Set.of(found.map(entry => entry.household)).size }
-    }),
-    last_opened_at: entries.map(entry => entry.opened_at).max(),
-  }
-}
-
 fn visible_part(opened: OpenTips, weeks: [Entry]) -> Unsigned {
   tip = indexed(opened.get(weeks[0].row)).tip
   Unsigned {
     opened_at: weeks.map(entry => entry.opened_at).min() else panic("a tip has a week"),
     words: tip.words,
     contact: tip.contact,
-    weeks: weeks.map(entry => entry.row.0.week),
+    weeks: weeks.map(entry => "{entry.row.0.week}").join(" "),
   }
 }
 
@@ -49,8 +32,12 @@ spec fn share_newsroom_records(one: State, other: State) -> Bool {
   )
 }
 
-spec fn has_open_tips(db: State, topic: TopicKey) -> Bool {
-  any author: Text { db.opened.row((topic, author)) is not none }
+spec fn has_open_tips(opened: OpenTips, topic: TopicKey) -> Bool {
+  any author: Text { opened.row((topic, author)) is not none }
+}
+
+spec fn share_open_topics(one: OpenTips, other: OpenTips) -> Bool {
+  every topic: TopicKey { has_open_tips(one, topic) == has_open_tips(other, topic) }
 }
 
 pub fn incident_ignores_writers(
@@ -59,7 +46,6 @@ pub fn incident_ignores_writers(
   user: User,
   topic: Topic,
 ) -> ProofOnly<Bool> fails nothing {
-  proved require every key: TopicKey { has_open_tips(one, key) == has_open_tips(other, key) }
   claim result
 
   compared = compare_testimony(one, other, Journalist { id: user.id }, topic)
@@ -77,7 +63,7 @@ pub fn incident_ignores_writers(
 pub fn incident_list_ignores_writers(one: State, other: State, user: User) -> ProofOnly<Bool>
     fails nothing {
   proved require share_newsroom_records(one, other)
-  proved require every topic: TopicKey { has_open_tips(one, topic) == has_open_tips(other, topic) }
+  proved require share_open_topics(one.opened, other.opened)
   claim result
 
   journalist = Journalist { id: user.id }
@@ -116,16 +102,43 @@ fn compare_testimony(one: State, other: State, journalist: Journalist, topic: To
     identical(result.testimony.0, result.testimony.1)
   }
 
-  (first, second) = (visible_at(one.opened, topic), visible_at(other.opened, topic))
-  (a, b) = (first.tips.sorted(), second.tips.sorted())
+  (first, second) = (hear(one, journalist, topic), hear(other, journalist, topic))
 
   // No two different tips tie, so there's only one order that they can be sorted in.
-  prove if look_alike(first, second) { identical(a, b) } by {
-    permutation_sorted(a, b, (x, y) => x < y)
+  prove if look_alike(first.visible, second.visible) { identical(first.sorted, second.sorted) } by {
+    permutation_sorted(first.sorted, second.sorted, (a, b) => a < b)
   }
 
-  Compared {
-    rows: (first, second),
-    testimony: (one.testimony(journalist, topic), other.testimony(journalist, topic)),
+  Compared { rows: (first.visible, second.visible), testimony: (first.testimony, second.testimony) }
+}
+
+data Heard { visible: Visible, sorted: List<Unsigned>, quotes: List<Quote>, testimony: Testimony }
+
+// One incident, in one world. This reads and counts the rows by itself, or a slip in
+// `State.testimony` would change the rule along with the code.
+fn hear(db: State, journalist: Journalist, topic: Topic) -> Heard {
+  claim identical(result.testimony.quotes, result.quotes)
+  claim identical(result.testimony.weeks, result.visible.counts)
+  claim result.testimony.last_opened_at == result.visible.last_opened_at
+
+  incident = db.incident_at(topic)
+  weeks = incident.map(each => {
+    (each.week, db.opened.all_with_key(it => it.topic, TopicKey(each)).to_list().map(entry_of))
+  })
+
+  codes_weeks = entries_by_week(db.opened, incident)
+  prove identical(weeks, codes_weeks)
+  entries = all_entries(weeks)
+  visible = Visible {
+    tips: by_tip(entries).map(tip => visible_part(db.opened, tip)),
+    counts: weeks.map(((week, found)) => {
+      WeekCount { week, household_count: Set.of(found.map(entry => entry.household)).size }
+    }),
+    last_opened_at: entries.map(entry => entry.opened_at).max(),
   }
+
+  tips = by_tip(entries).map(tip => unsigned(db.opened, tip))
+  prove identical(tips, visible.tips)
+  sorted = visible.tips.sorted()
+  Heard { visible, quotes: sorted.map(quote), sorted, testimony: db.testimony(journalist, topic) }
 }

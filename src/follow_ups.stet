@@ -2,6 +2,7 @@
 // names they don't know.
 import calls { Edit }
 import server/backend { Tx, User }
+import server/store
 import ../share/status { Status }
 import ../share/topics { Topic }
 import ./account
@@ -50,9 +51,18 @@ export mutation save(
       saved_at: tx.now,
     }
 
-    // It replaces every week's, so that it stands even if the clock has been set back.
-    for week in incident { db.follow_ups.put(TopicKey(week), follow_up) }
+    replace_all(edit db.follow_ups, incident, follow_up)
   }
 
   wanted
+}
+
+// It takes the place of every week's, so that it stands even if the clock has been set back.
+fn replace_all(edit rows: store.Table<TopicKey, FollowUp>, incident: [Topic], follow_up: FollowUp) {
+  claim every topic in incident { rows.row(TopicKey(topic)) == follow_up }
+  claim every key: TopicKey {
+    rows.row(key) == follow_up or identical(rows.row(key), (old rows).row(key))
+  }
+
+  for topic in incident { rows.put(TopicKey(topic), follow_up) }
 }

@@ -26,24 +26,41 @@ pub data Note { weeks: List<time.Date>, update: Update }
 // Gives the newest first.
 export query mine(user: User, db: State) -> List<OwnTip> {
   resident = as_resident(user)
-  by_tip(db.own_weeks(resident)).map(weeks => describe(db, resident, weeks))
+  own = db.own_weeks(resident).sorted_by(week => week.topic.week)
+  rows = own.map(week => Row {
+    saved: week,
+    street_name: db.street_name(week.topic.street),
+    shown: describe_week(db, resident, week),
+  })
+
+  incidents = db.incidents_with(open_topics(own))
+  into_tips(rows, incidents.map(incident => (incident, follow_ups.latest(db, incident))))
 }
 
-fn by_tip(own: [OwnWeek]) -> List<List<OwnWeek>> {
-  found = own.sorted_by(week => week.topic.week).group_by(week => TipId(week)).values()
-  found.sorted_by(weeks => (weeks[0].tip.sent_at, TipId(weeks[0]).serial)).reversed()
+data Row { saved: OwnWeek, street_name: Text, shown: Week }
+
+fn open_topics(weeks: [OwnWeek]) -> List<Topic> {
+  weeks.filter(week => week.opened_at is not none).map(week => week.topic)
 }
 
-fn describe(db: State, resident: Resident, weeks: [OwnWeek]) -> OwnTip {
-  sent = Sent(weeks)
-  open = weeks.filter(week => week.opened_at is not none).map(week => week.topic)
+fn into_tips(rows: [Row], updates: [(List<Topic>, Update?)]) -> List<OwnTip> {
+  found = rows.group_by(row => TipId(row.saved)).values().map(tip => describe(tip, updates))
+  found.sorted_by(tip => (tip.sent.sent_at, tip.sent.id.serial)).reversed()
+}
+
+fn describe(rows: [Row], updates: [(List<Topic>, Update?)]) -> OwnTip {
+  saved = rows.map(row => row.saved)
+  open = open_topics(saved)
+  notes = updates.filter_map(((incident, update)) => {
+    weeks = open.filter(topic => incident.has(topic)).map(topic => topic.week)
+    if weeks.is_empty() { none } else { some(Note { weeks, update: try update }) }
+  })
+
   OwnTip {
-    street_name: db.street_name(sent.id.subject.street),
-    sent,
-    weeks: weeks.map(week => describe_week(db, resident, week)),
-    notes: db.by_incident(open)
-      .map(((incident, own)) => note(db, incident, own))
-      .filter_map(it => it),
+    sent: Sent(saved),
+    street_name: rows[0].street_name,
+    weeks: rows.map(row => row.shown),
+    notes,
   }
 }
 
@@ -60,8 +77,4 @@ fn describe_week(db: State, resident: Resident, own: OwnWeek) -> Week {
     stage: if db.is_counted(resident.id, tip) { :sealed } else { :on_hold },
     has_incident,
   }
-}
-
-fn note(db: State, incident: [Topic], own: [Topic]) -> Note? {
-  Note { weeks: own.map(topic => topic.week), update: try follow_ups.latest(db, incident) }
 }

@@ -39,12 +39,13 @@ export query one(user: User, db: State, topic: Topic) -> Incident {
 }
 
 fn summarize(db: State, topic: Topic, testimony: Testimony) -> Summary {
+  incident = testimony.weeks.map(count => Topic { ..topic, week: count.week })
   Summary {
-    topic: Topic { ..topic, week: testimony.weeks[0].week },
+    topic: incident[0],
     street_name: db.street_name(topic.street),
     weeks: testimony.weeks,
     tip_count: testimony.quotes.size,
     last_opened_at: testimony.last_opened_at else panic("an incident has a tip"),
-    update: follow_ups.latest(db, db.incident_at(topic)),
+    update: follow_ups.latest(db, incident),
   }
 }

@@ -99,6 +99,9 @@ pub State is saved_state.Stored {
       proved require if before.is_valid() and before.keeps_none_waiting() {
         after.keeps_none_waiting()
       }
+
+      // Open rows never change, so nor do the words of a tip that has one.
+      proved require if before.is_valid() and before.weeks_agree() { after.weeks_agree() }
     }
   }
 
@@ -314,4 +317,23 @@ spec fn State.has_no_early_tips(self) -> Bool {
   }
 }
 
+// A tip has the same words, number and contact in each of its weeks.
+pub spec fn State.weeks_agree(self) -> Bool {
+  every key: TipKey {
+    every week: time.Date {
+      if @saved_tip(key) is some(one)
+          and @saved_tip((TopicKey { ..key.0, week }, key.1)) is some(other)
+          and one.serial_in(key.0.week) == other.serial_in(week) {
+        (one.words, one.needs, one.contact) == (other.words, other.needs, other.contact)
+      }
+    }
+  }
+}
+
 pub proof fn new_state_is_valid() { claim State {}.is_valid() and State {}.keeps_none_waiting() }
+
+// That covers a new server, and the rows of any release before tips had several weeks.
+pub proof fn tips_without_serials_agree(db: State) {
+  require every key: TipKey { db.saved_tip(key)?.serial is none }
+  claim db.weeks_agree()
+}

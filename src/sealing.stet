@@ -15,25 +15,67 @@ pub fn State.save_tip(
   }
 
   claim if (old self).keeps_none_waiting() { @keeps_none_waiting() }
-  claim every key: TipKey {
-    if is_among(key, resident.id, subject, weeks) {
-      @saved_tip(key) == tip
-    } else {
-      @saved_tip(key) == (old self).saved_tip(key)
-    }
-  }
+  claim only_saves(old self, self, resident.id, subject, weeks, tip)
 
-  for week in weeks {
+  for done, week in weeks {
+    invariant @differs_only_by_sealed_tips(old self)
+    invariant every key: TipKey {
+      if is_among(key, resident.id, subject, weeks[..done]) {
+        @sealed.row(key) is some(stored) and stored.owner == resident.id and unsealed(stored) == tip
+      } else {
+        identical(@sealed.row(key), (old self).sealed.row(key))
+      }
+    }
+
     @sealed.put((TopicKey(subject.in_week(week)), resident.id), Private(resident.id, tip))
   }
 
-  for week in weeks { @open_backed_tips(TopicKey(subject.in_week(week)), now) }
+  spec saved = self
+  prove every topic: TopicKey {
+    if (old self).is_settled(topic) and not is_topic_among(topic, subject, weeks) {
+      saved.is_settled(topic)
+    }
+  }
+
+  @open_weeks(subject, weeks, now)
+}
+
+// Each week is judged alone.
+fn State.open_weeks(edit self, subject: Subject, weeks: [time.Date], now: Moment) {
+  claim only_opens(old self, self)
+  claim every key: TipKey {
+    if is_newly_open(old self, self, key) { is_topic_among(key.0, subject, weeks) }
+  }
+
+  claim every topic: TopicKey {
+    if (old self).is_settled(topic) or is_topic_among(topic, subject, weeks) { @is_settled(topic) }
+  }
+
+  for done, week in weeks {
+    invariant only_opens(old self, self)
+    invariant every key: TipKey {
+      if is_newly_open(old self, self, key) { is_topic_among(key.0, subject, weeks) }
+    }
+
+    invariant every topic: TopicKey {
+      if (old self).is_settled(topic) or is_topic_among(topic, subject, weeks[..done]) {
+        @is_settled(topic)
+      }
+    }
+
+    @open_backed_tips(TopicKey(subject.in_week(week)), now)
+  }
 }
 
 // No table keeps anything of a withdrawn week, so there's nothing that could be counted or opened
 // later.
 pub fn State.withdraw(edit self, resident: Resident, subject: Subject, weeks: [time.Date]) {
-  for week in weeks {
+  claim @lacks_only(old self, resident.id, subject, weeks)
+  claim if (old self).keeps_none_waiting() { @keeps_none_waiting() }
+
+  for done, week in weeks {
+    invariant @lacks_only(old self, resident.id, subject, weeks[..done])
+
     @sealed.remove((TopicKey(subject.in_week(week)), resident.id))
   }
 }
@@ -53,6 +95,9 @@ pub fn State.move_out(edit self, resident_id: Str) {
 
 pub fn State.open_backed_tips(edit self, topic: TopicKey, now: Moment) {
   claim only_opens(old self, self)
+  claim every key: TipKey {
+    if is_newly_open(old self, self, key) { key.0 == topic }
+  }
 
   // Any group of tips that count, and that could be open together, is open afterward.
   claim every voices: List<Voice> {
@@ -125,7 +170,11 @@ pub spec fn key_for(topic: Topic, author: Text) -> TipKey {
 }
 
 pub spec fn is_among(key: TipKey, author: Text, subject: Subject, weeks: [time.Date]) -> Bool {
-  key == key_for(subject.in_week(key.0.week), author) and weeks.has(key.0.week)
+  key.1 == author and is_topic_among(key.0, subject, weeks)
+}
+
+spec fn is_topic_among(topic: TopicKey, subject: Subject, weeks: [time.Date]) -> Bool {
+  topic.street == subject.street and topic.problem == subject.problem.name and weeks.has(topic.week)
 }
 
 // The tip under this key, whether it's open or sealed.
@@ -139,6 +188,23 @@ pub spec fn State.is_open(self, key: TipKey) -> Bool { @opened.row(key) is not n
 // No tip has opened, and nothing else has changed either.
 pub spec fn State.differs_only_by_sealed_tips(self, before: State) -> Bool {
   identical(self, State { ..before, sealed: @sealed })
+}
+
+// Those sealed weeks are gone, and nothing else has changed.
+spec fn State.lacks_only(
+  self,
+  before: State,
+  author: Text,
+  subject: Subject,
+  weeks: [time.Date],
+) -> Bool {
+  @differs_only_by_sealed_tips(before) and every key: TipKey {
+    if is_among(key, author, subject, weeks) {
+      @sealed.row(key) is none
+    } else {
+      identical(@sealed.row(key), before.sealed.row(key))
+    }
+  }
 }
 
 spec fn is_newly_open(before: State, after: State, key: TipKey) -> Bool {
@@ -169,4 +235,40 @@ spec fn only_opens(before: State, after: State) -> Bool {
       after.backs(key.0, open.tip)
     }
   }
+}
+
+// The tip has been saved under those weeks, and any rows that opened are in them, count and have
+// their backing. Nothing else has happened.
+pub spec fn only_saves(
+  before: State,
+  after: State,
+  author: Text,
+  subject: Subject,
+  weeks: [time.Date],
+  tip: Tip,
+) -> Bool {
+  identical(after, State { ..before, sealed: after.sealed, opened: after.opened })
+    and every key: TipKey {
+      is_saved = is_among(key, author, subject, weeks)
+      if is_newly_open(before, after, key) {
+        after.opened.row(key) is some(open)
+          and is_topic_among(key.0, subject, weeks)
+          and (if is_saved {
+            open.tip == tip
+          } else {
+            before.sealed.row(key) is some(stored) and open.tip == unsealed(stored)
+          })
+          and before.counts(key.1, open.tip)
+          and after.backs(key.0, open.tip)
+          and after.sealed.row(key) is none
+      } else if is_saved {
+        before.opened.row(key) is none
+          and after.sealed.row(key) is some(stored)
+          and stored.owner == author
+          and unsealed(stored) == tip
+      } else {
+        identical(after.opened.row(key), before.opened.row(key))
+          and identical(after.sealed.row(key), before.sealed.row(key))
+      }
+    }
 }

@@ -123,25 +123,25 @@ pub fn everyones_screens_ignore_sealed_tips(
 
 // A neighbor or a housemate sees the same, whatever sealed tips everyone else has.
 pub fn own_tips_ignore_others_sealed_tips(
-  edit db: State,
+  db: State,
   take others: SealedTips,
   user: User,
 ) -> ProofOnly<Bool> fails nothing {
   proved require agree_on_own_tips(db.sealed, others, user)
   claim result
 
-  var other = copy db
-
-  // allow(lost-edit): the second world is only there to be compared
-  other.sealed = copy others
+  other = db.with_sealed(others)
   if outcome(() => as_resident(user)) is :replied(resident) {
     (first, second) = (db.own_sealed_keys(resident), other.own_sealed_keys(resident))
     proof same_members_sorted(first, second, (a, b) => a < b)
     (mine, mine_again) = (db.own_sealed_weeks(resident), other.own_sealed_weeks(resident))
     prove identical(mine, mine_again)
+    (own, own_again) = (db.own_weeks(resident), other.own_weeks(resident))
+    prove identical(own, own_again)
   }
 
-  reads_alike(edit db, others, world => following.mine(user, world))
+  replies = (outcome(() => following.mine(user, db)), outcome(() => following.mine(user, other)))
+  proof_only(identical(replies.0, replies.1))
 }
 
 // ## Mutations
@@ -231,6 +231,16 @@ pub fn writing_ignores_others_sealed_tips(
 ) -> ProofOnly<Bool> fails nothing {
   proved require agree_on_own_tips(db.sealed, others, user)
   claim result
+
+  other = db.with_sealed(copy others)
+  if outcome(() => as_resident(user)) is :replied(resident) {
+    (first, second) = (db.own_sealed_keys(resident), other.own_sealed_keys(resident))
+    proof same_members_sorted(first, second, (a, b) => a < b)
+    (mine, mine_again) = (db.own_sealed_weeks(resident), other.own_sealed_weeks(resident))
+    prove identical(mine, mine_again)
+    (own, own_again) = (db.own_weeks(resident), other.own_weeks(resident))
+    prove identical(own, own_again)
+  }
 
   match call {
     :send(details, subject) => replies_alike(

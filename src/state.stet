@@ -42,6 +42,8 @@ pub fn TopicKey.new(topic: Topic) -> TopicKey {
 }
 
 pub fn TopicKey.topic(self) -> Topic {
+  claim (result.street, result.week, result.problem.name) == (@street, @week, @problem)
+
   problem = Problem.from_name(@problem) else panic("a key is made from a problem's name")
   Topic { street: @street, week: @week, problem }
 }

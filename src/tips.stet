@@ -5,7 +5,7 @@ import time
 import zone
 import server/backend { Tx, User }
 import ../share/topics
-import ../share/topics { in_order, Subject }
+import ../share/topics { in_order, Subject, Topic }
 import ./corroboration { Needed }
 import ./records { Contact, Tip, Words }
 import ./roles { Role }
@@ -45,14 +45,25 @@ export mutation send(user: User, edit db: State, edit tx: Tx, details: Details, 
     is_all_that_was_saved(old db, db, user.id, subject, details, none)
   }
 
+  // Its weeks are one tip, and no part of another.
+  claim if succeeds and (old db).is_valid() {
+    any serial: Int {
+      has_just(db, user.id, TipId { subject, serial }, details.weeks)
+    }
+  }
+
   resident = as_resident(user)
   (household, stay) = (household_of(db, resident), db.stay_of(resident.id))
-  (own, weeks) = (db.own_weeks(resident), checked_weeks(details))
+  weeks = checked_weeks(details)
   check_offered(db, subject, weeks, tx.now)
-  check_free(own, subject, weeks)
+  check_free(db, resident, subject, weeks)
   Details { words, needs, contact, .. } = details
-  tip = Tip { serial: next_serial(own), household, stay, needs, words, contact, sent_at: tx.now }
+  serial = next_serial(db, resident)
+  tip = Tip { serial, household, stay, needs, words, contact, sent_at: tx.now }
   db.save_tip(resident, subject, weeks, tip, tx.now)
+  prove if (old db).is_valid() {
+    has_just(db, user.id, TipId { subject, serial }, details.weeks)
+  }
 }
 
 // Its sealed weeks are from the resident's present household afterward, which takes them off hold.
@@ -65,9 +76,12 @@ export mutation change(
   seen_open: List<time.Date>,
   edited: Edit<Details>,
 ) -> Details {
-  claim if succeeds {
+  claim if succeeds and (old db).is_valid() {
     is_all_that_was_saved(old db, db, user.id, id.subject, result, id)
+      and has_just(db, user.id, id, result.weeks)
   }
+
+  claim if succeeds and (old db).is_valid() and (old db).weeks_agree() { db.weeks_agree() }
 
   claim every was: Details {
     every typed: Details {
@@ -91,30 +105,80 @@ export mutation change(
   }
 
   resident = as_resident(user)
-  own = db.own_weeks(resident)
-  saved = weeks_of(own, id)
-  (Sent { details: was, sent_at, .. }, open) = (Sent(saved), open_among(saved))
+  plan = plan_change(db, resident, id, seen_open, edited, tx.now)
+  db.withdraw(resident, id.subject, plan.dropped)
+  db.save_tip(resident, id.subject, plan.sealed, plan.tip, tx.now)
+  proof plan_is_carried_out(old db, db, resident.id, id, plan)
+  plan.details
+}
+
+// A change that has been accepted. `tip` is to be saved under the `sealed` weeks.
+data Plan { details: Details, tip: Tip, sealed: List<time.Date>, dropped: List<time.Date> }
+
+fn plan_change(
+  db: State,
+  resident: Resident,
+  id: TipId,
+  seen_open: [time.Date],
+  edited: Edit<Details>,
+  now: Moment,
+) -> Plan {
+  claim if succeeds { is_safe(db, resident.id, id, result) }
+  claim if succeeds and db.is_valid() { is_whole(db, resident.id, id, result) }
+  claim every was: Details {
+    every typed: Details {
+      if succeeds and identical(edited, Edit.of(was, typed)) {
+        says_the_same(result.details, typed)
+      }
+    }
+  }
+
+  claim every was: Details {
+    every typed: Details {
+      if db.is_valid()
+          and db.homes.row(resident.id) is not none
+          and identical(edited, Edit.of(was, typed))
+          and is_up_to_date(db, resident.id, id, was, seen_open)
+          and is_allowed(db, resident.id, id, was, typed, now) {
+        succeeds
+      }
+    }
+  }
+
+  (Sent { details: was, sent_at, .. }, open) = find(db, resident, id)
+  prove every shown: Details {
+    if db.is_valid() and is_up_to_date(db, resident.id, id, shown, seen_open) { was == shown }
+  } by {
+    same_members_sorted(was.weeks, shown.weeks, (a, b) => a < b)
+  }
+
   check_seen(open, seen_open)
   (household, stay) = (household_of(db, resident), db.stay_of(resident.id))
   typed = edited.over(was)
   weeks = checked_weeks(typed)
   check_keeps_what_opened(was, typed, open)
   added = weeks.filter(week => not was.weeks.has(week))
-  if not added.is_empty() { check_offered(db, id.subject, added, tx.now) }
-  check_free(own, id.subject, added)
+  prove if is_allowed(db, resident.id, id, was, typed, now) {
+    every week in added { may_add(db, resident.id, id.subject, week, now) }
+  }
+
+  if not added.is_empty() { check_offered(db, id.subject, added, now) }
+  check_free(db, resident, id.subject, added)
 
   Details { words, needs, contact, .. } = typed
-  tip = Tip { serial: id.serial, household, stay, needs, words, contact, sent_at }
-  sealed = weeks.filter(week => not db.has_own_open_tip(resident, id.subject.in_week(week)))
-  db.withdraw(resident, id.subject, was.weeks.filter(week => not weeks.has(week)))
-  db.save_tip(resident, id.subject, sealed, tip, tx.now)
-  Details { words, needs, contact, weeks }
+  Plan {
+    details: Details { words, needs, contact, weeks },
+    tip: Tip { serial: id.serial, household, stay, needs, words, contact, sent_at },
+    sealed: weeks.filter(week => not db.has_own_open_tip(resident, id.subject.in_week(week))),
+    dropped: was.weeks.filter(week => not weeks.has(week)),
+  }
 }
 
 // Takes back the sealed weeks, and leaves the open ones.
 export mutation withdraw(user: User, edit db: State, seen: Seen<Sent>, seen_open: List<time.Date>) {
+  claim if succeeds { db.differs_only_by_sealed_tips(old db) }
   claim if succeeds and (old db).is_valid() {
-    db.differs_only_by_sealed_tips(old db) and every key: TipKey {
+    every key: TipKey {
       if is_week_of(old db, key, user.id, seen.value.id) and not (old db).is_open(key) {
         db.saved_tip(key) is none
       } else {
@@ -132,14 +196,20 @@ export mutation withdraw(user: User, edit db: State, seen: Seen<Sent>, seen_open
   }
 
   (resident, id) = (as_resident(user), seen.value.id)
-  saved = weeks_of(db.own_weeks(resident), id)
-  if saved.all(week => week.opened_at is not none) {
+  (sent, open) = find(db, resident, id)
+  prove if db.is_valid() and is_up_to_date(db, user.id, id, seen.value.details, seen_open) {
+    sent.details == seen.value.details
+  } by {
+    same_members_sorted(sent.details.weeks, seen.value.details.weeks, (a, b) => a < b)
+  }
+
+  if sent.details.weeks.all(week => open.has(week)) {
     fail calls.forbidden("That tip has opened, so it can no longer be withdrawn.")
   }
 
-  check_seen(open_among(saved), seen_open)
-  seen.check_unchanged(Sent(saved))
-  db.withdraw(resident, id.subject, saved.map(week => week.topic.week))
+  check_seen(open, seen_open)
+  seen.check_unchanged(sent)
+  db.withdraw(resident, id.subject, sent.details.weeks)
 }
 
 fn household_of(db: State, resident: Resident) -> Int {
@@ -147,16 +217,65 @@ fn household_of(db: State, resident: Resident) -> Int {
     else fail calls.forbidden("The editor has to record your household before you can send a tip.")
 }
 
-fn next_serial(own: [OwnWeek]) -> Int { (own.map(week => TipId(week).serial).max() else 0) + 1 }
+fn next_serial(db: State, resident: Resident) -> Int {
+  claim every topic: Topic {
+    if db.is_valid() and db.saved_tip(key_for(topic, resident.id)) is some(tip) {
+      tip.serial_in(topic.week) < result
+    }
+  }
 
-fn weeks_of(own: [OwnWeek], id: TipId) -> List<OwnWeek> {
-  weeks = own.filter(week => TipId(week) == id)
-  if weeks.is_empty() { fail calls.not_found("That tip has been withdrawn.") }
-  weeks
+  serial_after(db.own_weeks(resident))
 }
 
-fn open_among(weeks: [OwnWeek]) -> List<time.Date> {
-  weeks.filter(week => week.opened_at is not none).map(week => week.topic.week)
+fn serial_after(own: [OwnWeek]) -> Int {
+  claim every week in own { week.tip.serial_in(week.topic.week) < result }
+
+  (own.map(week => TipId(week).serial).max() else 0) + 1
+}
+
+// Returns one of the resident's tips, and its open weeks.
+fn find(db: State, resident: Resident, id: TipId) -> (Sent, List<time.Date>) {
+  claim if db.is_valid() and fails {
+    every week: time.Date {
+      not is_week_of(db, key_for(id.subject.in_week(week), resident.id), resident.id, id)
+    }
+  }
+
+  claim if db.is_valid() and succeeds { describes(db, resident.id, id, result.0, result.1) }
+
+  pick_out(db.own_weeks(resident), id)
+}
+
+fn pick_out(own: [OwnWeek], id: TipId) -> (Sent, List<time.Date>) {
+  claim fails == every week in own { TipId(week) != id }
+  claim if succeeds {
+    result.0.id == id
+      and result.0.details.weeks.strictly_sorted((a, b) => a < b)
+      and any week in own {
+        TipId(week) == id
+          and has_text_of(week.tip, result.0.details)
+          and week.tip.sent_at == result.0.sent_at
+      }
+  }
+
+  claim every day: time.Date {
+    if succeeds {
+      result.0.details.weeks.has(day)
+        == any week in own { TipId(week) == id and week.topic.week == day }
+    }
+  }
+
+  claim every day: time.Date {
+    if succeeds {
+      result.1.has(day) == any week in own {
+        TipId(week) == id and week.topic.week == day and week.opened_at is not none
+      }
+    }
+  }
+
+  weeks = own.filter(week => TipId(week) == id)
+  if weeks.is_empty() { fail calls.not_found("That tip has been withdrawn.") }
+  (Sent(weeks), weeks.filter(week => week.opened_at is not none).map(week => week.topic.week))
 }
 
 fn checked_weeks(details: Details) -> List<time.Date> {
@@ -168,6 +287,10 @@ fn checked_weeks(details: Details) -> List<time.Date> {
 }
 
 fn check_offered(db: State, subject: Subject, weeks: [time.Date], now: Moment) {
+  claim succeeds
+    == (db.streets.row(subject.street)?.is_closed == false
+      and every week in weeks { topics.is_recent_anywhere(week, now) })
+
   street = db.streets.get(subject.street)
     else fail calls.invalid("Choose one of the listed streets.", field: "street")
   if street.is_closed {
@@ -179,7 +302,25 @@ fn check_offered(db: State, subject: Subject, weeks: [time.Date], now: Moment) {
   }
 }
 
-fn check_free(own: [OwnWeek], subject: Subject, weeks: [time.Date]) {
+fn check_free(db: State, resident: Resident, subject: Subject, weeks: [time.Date]) {
+  claim if succeeds {
+    every week in weeks { not db.is_open(key_for(subject.in_week(week), resident.id)) }
+  }
+
+  claim if db.is_valid() {
+    succeeds == every week in weeks {
+      db.saved_tip(key_for(subject.in_week(week), resident.id)) is none
+    }
+  }
+
+  refuse_taken(db.own_weeks(resident), subject, weeks)
+}
+
+fn refuse_taken(own: [OwnWeek], subject: Subject, weeks: [time.Date]) {
+  claim succeeds == every week in weeks {
+    every other in own { other.topic != subject.in_week(week) }
+  }
+
   taken = weeks.filter(week => own.any(other => other.topic == subject.in_week(week)))
   if not taken.is_empty() {
     message = "You've already sent a tip about that problem and street for {named(taken)}."
@@ -188,6 +329,8 @@ fn check_free(own: [OwnWeek], subject: Subject, weeks: [time.Date]) {
 }
 
 fn check_seen(open: [time.Date], seen_open: [time.Date]) {
+  claim succeeds == every week in open { seen_open.has(week) }
+
   unseen = open.filter(week => not seen_open.has(week))
   if not unseen.is_empty() {
     message =
@@ -197,6 +340,8 @@ fn check_seen(open: [time.Date], seen_open: [time.Date]) {
 }
 
 fn check_keeps_what_opened(was: Details, typed: Details, open: [time.Date]) {
+  claim succeeds == every week in open { has_same_text(was, typed) and typed.weeks.has(week) }
+
   if open.is_empty() { return }
   if (typed.words, typed.needs, typed.contact) != (was.words, was.needs, was.contact) {
     fail calls.forbidden("That tip has opened, so its words, number and contact can't be changed.")
@@ -230,12 +375,22 @@ spec fn is_week_of(db: State, key: TipKey, author: Text, id: TipId) -> Bool {
     and tip.serial_in(key.0.week) == id.serial
 }
 
+spec fn has_just(db: State, author: Text, id: TipId, weeks: [time.Date]) -> Bool {
+  every week: time.Date {
+    is_week_of(db, key_for(id.subject.in_week(week), author), author, id) == weeks.has(week)
+  }
+}
+
 spec fn has_text_of(tip: Tip, details: Details) -> Bool {
   (tip.words, tip.needs, tip.contact) == (details.words, details.needs, details.contact)
 }
 
-spec fn says_the_same(one: Details, other: Details) -> Bool {
+spec fn has_same_text(one: Details, other: Details) -> Bool {
   (one.words, one.needs, one.contact) == (other.words, other.needs, other.contact)
+}
+
+spec fn says_the_same(one: Details, other: Details) -> Bool {
+  has_same_text(one, other)
     and every week: time.Date { one.weeks.has(week) == other.weeks.has(week) }
 }
 
@@ -266,6 +421,23 @@ spec fn is_all_that_was_saved(
   }
 }
 
+spec fn describes(db: State, author: Text, id: TipId, sent: Sent, open: [time.Date]) -> Bool {
+  weeks = sent.details.weeks
+  has_its_text = any week in weeks {
+    db.saved_tip(key_for(id.subject.in_week(week), author)) is some(tip)
+      and has_text_of(tip, sent.details)
+      and tip.sent_at == sent.sent_at
+  }
+
+  sent.id == id
+    and has_its_text
+    and weeks.strictly_sorted((a, b) => a < b)
+    and has_just(db, author, id, weeks)
+    and every week: time.Date {
+      open.has(week) == (weeks.has(week) and db.is_open(key_for(id.subject.in_week(week), author)))
+    }
+}
+
 // The tip is there, with these details and no open week that its writer hasn't seen.
 spec fn is_up_to_date(
   db: State,
@@ -291,10 +463,9 @@ spec fn is_allowed(
   typed: Details,
   now: Moment,
 ) -> Bool {
-  keeps_text = (typed.words, typed.needs, typed.contact) == (was.words, was.needs, was.contact)
   keeps_open = every week in was.weeks {
     if db.is_open(key_for(id.subject.in_week(week), author)) {
-      keeps_text and typed.weeks.has(week)
+      has_same_text(was, typed) and typed.weeks.has(week)
     }
   }
 
@@ -311,5 +482,63 @@ spec fn has_sealed_week(db: State, author: Text, shown: Sent) -> Bool {
 
   is_that_tip and any week in shown.details.weeks {
     not db.is_open(key_for(shown.id.subject.in_week(week), author))
+  }
+}
+
+// The plan saves over no open week, and drops none that it saves. Its tip counts.
+spec fn is_safe(db: State, author: Text, id: TipId, plan: Plan) -> Bool {
+  db.counts(author, plan.tip) and every week in plan.sealed {
+    not plan.dropped.has(week) and not db.is_open(key_for(id.subject.in_week(week), author))
+  }
+}
+
+// The plan deals with each of the tip's weeks and with no other tip's, and keeps what has opened.
+spec fn is_whole(db: State, author: Text, id: TipId, plan: Plan) -> Bool {
+  plan.tip.serial == id.serial and has_text_of(plan.tip, plan.details) and every week: time.Date {
+    key = key_for(id.subject.in_week(week), author)
+    (is_chosen, was_its) = (plan.details.weeks.has(week), is_week_of(db, key, author, id))
+    plan.sealed.has(week) == (is_chosen and not db.is_open(key))
+      and plan.dropped.has(week) == (was_its and not is_chosen)
+      and (if is_chosen { was_its or db.saved_tip(key) is none })
+      and if was_its and db.is_open(key) and db.saved_tip(key) is some(tip) {
+        is_chosen and if db.weeks_agree() { has_text_of(tip, plan.details) }
+      }
+  }
+}
+
+proof fn plan_is_carried_out(before: State, after: State, author: Text, id: TipId, plan: Plan) {
+  require after.counts(author, plan.tip) and before.homes.row(author) == plan.tip.household
+  require every key: TipKey {
+    if is_among(key, author, id.subject, plan.sealed) {
+      after.saved_tip(key) == plan.tip
+    } else if is_among(key, author, id.subject, plan.dropped) and not before.is_open(key) {
+      after.saved_tip(key) is none
+    } else {
+      after.saved_tip(key) == before.saved_tip(key)
+    }
+  }
+
+  claim if is_whole(before, author, id, plan) {
+    is_all_that_was_saved(before, after, author, id.subject, plan.details, id)
+  }
+
+  claim if is_whole(before, author, id, plan) { has_just(after, author, id, plan.details.weeks) }
+  claim if is_whole(before, author, id, plan) and before.weeks_agree() { after.weeks_agree() }
+
+  prove every key: TipKey {
+    if is_whole(before, author, id, plan)
+        and before.weeks_agree()
+        and is_week_of(after, key, author, id)
+        and after.saved_tip(key) is some(each) {
+      has_text_of(each, plan.details)
+    }
+  }
+
+  prove every key: TipKey {
+    if is_whole(before, author, id, plan)
+        and not is_week_of(after, key, author, id)
+        and after.saved_tip(key) is not none {
+      after.saved_tip(key) == before.saved_tip(key)
+    }
   }
 }
