@@ -116,7 +116,11 @@ fn own_open_weeks(opened: OpenTips, resident: Resident) -> List<OwnWeek> {
 
 // All that the writer of a sealed week is told of other tips. A count that moved when a neighbor
 // did would show that they had written.
-pub fn State.has_incident(self, topic: Topic) -> Bool { has_any_on(@opened, topic) }
+pub fn State.has_incident(self, topic: Topic) -> Bool {
+  claim result == has_open_tips(@opened, TopicKey(topic))
+
+  has_any_on(@opened, topic)
+}
 
 // How many other households' tips are open beside one of the resident's, as the newsroom counts
 // them.
@@ -146,6 +150,7 @@ fn runs_through(opened: OpenTips, topics: [Topic]) -> List<List<Topic>> {
   runs
 }
 
+// Each of its weeks has open tips, they're in a row, and the weeks on either side have none.
 fn run_through(opened: OpenTips, topic: Topic) -> List<Topic> {
   claim result.has(topic) == has_open_tips(opened, TopicKey(topic))
   claim every each in result { has_open_tips(opened, TopicKey(each)) }

@@ -54,7 +54,7 @@ pub fn incident_ignores_writers(
     outcome(() => incidents.one(user, other, topic)),
   )
   proof_only(
-    if share_newsroom_records(one, other) and look_alike(compared.rows.0, compared.rows.1) {
+    if share_newsroom_records(one, other) and look_alike(compared.visible.0, compared.visible.1) {
       identical(replies.0, replies.1)
     }
   )
@@ -72,10 +72,12 @@ pub fn incident_list_ignores_writers(one: State, other: State, user: User) -> Pr
   topics = first_weeks(keys)
   compared = topics.map(topic => compare_testimony(one, other, journalist, topic))
   (first, second) = (one.testimonies(journalist), other.testimonies(journalist))
-  prove if compared.all(it => look_alike(it.rows.0, it.rows.1)) { identical(first, second) }
+  prove if compared.all(it => look_alike(it.visible.0, it.visible.1)) { identical(first, second) }
   replies = (outcome(() => incidents.list(user, one)), outcome(() => incidents.list(user, other)))
   proof_only(
-    if compared.all(it => look_alike(it.rows.0, it.rows.1)) { identical(replies.0, replies.1) }
+    if compared.all(it => look_alike(it.visible.0, it.visible.1)) {
+      identical(replies.0, replies.1)
+    }
   )
 }
 
@@ -95,10 +97,10 @@ pub fn own_tips_ignore_where_others_live(one: State, other: State, user: User) -
 // ## Steps
 
 // One incident, in each of the two worlds.
-data Compared { rows: (Visible, Visible), testimony: (Testimony, Testimony) }
+data Compared { visible: (Visible, Visible), testimony: (Testimony, Testimony) }
 
 fn compare_testimony(one: State, other: State, journalist: Journalist, topic: Topic) -> Compared {
-  claim if look_alike(result.rows.0, result.rows.1) {
+  claim if look_alike(result.visible.0, result.visible.1) {
     identical(result.testimony.0, result.testimony.1)
   }
 
@@ -109,7 +111,10 @@ fn compare_testimony(one: State, other: State, journalist: Journalist, topic: To
     permutation_sorted(first.sorted, second.sorted, (a, b) => a < b)
   }
 
-  Compared { rows: (first.visible, second.visible), testimony: (first.testimony, second.testimony) }
+  Compared {
+    visible: (first.visible, second.visible),
+    testimony: (first.testimony, second.testimony),
+  }
 }
 
 data Heard { visible: Visible, sorted: List<Unsigned>, quotes: List<Quote>, testimony: Testimony }

@@ -14,6 +14,7 @@ pub data Details { status: Status = :new, message: Message = "" }
 
 pub data Update { details: Details, author_name: Text, saved_at: Moment }
 
+// Takes the topics of an incident's weeks, in order.
 pub fn latest(db: State, incident: [Topic]) -> Update? {
   saved = try last_saved(incident.map(topic => db.follow_ups.get(TopicKey(topic))))
   Update {

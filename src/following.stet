@@ -37,6 +37,7 @@ export query mine(user: User, db: State) -> List<OwnTip> {
   into_tips(rows, incidents.map(incident => (incident, follow_ups.latest(db, incident))))
 }
 
+// One week of a tip, with what's shown of it.
 data Row { saved: OwnWeek, street_name: Text, shown: Week }
 
 fn open_topics(weeks: [OwnWeek]) -> List<Topic> {
