@@ -84,3 +84,20 @@ test "a street of 500 households who all ask for the most opens at the 51st, and
     expect db.opened.size() == if household > 50 { household } else { 0 }
   }
 }
+
+test "26 weeks of the longest words open together at the 51st household" {
+  set_time_limit(2m)
+  var db = State {}
+  (now, weeks) = (Moment.epoch(), List.filled_by(26, i => time.Date.from_day_number(4 + 7 * i)))
+  words = records.Words.of("𝒜".repeat(2_000)) else panic("that's the limit")
+  for household in 1..=51 {
+    expect db.opened.size() == 0
+    db.homes.put("{household}", household)
+    tip = Tip { serial: 1, household, needs: 50, words, contact: "", sent_at: now }
+    db.save_tip(Resident { id: "{household}" }, subject_for(0), weeks, tip, now)
+  }
+
+  testimony = db.testimony(Journalist { id: "rae" }, subject_for(0).in_week(weeks[9]))
+  expect testimony.weeks.map(week => week.household_count) == List.filled(26, 51)
+  expect testimony.quotes.map(quote => quote.weeks) == List.filled(51, weeks)
+}
