@@ -28,6 +28,10 @@ pub fn Topic.subject(self) -> Subject { Subject { street: @street, problem: @pro
 
 // The same problem and street this many weeks later, unless the calendar has no such week.
 pub fn Topic.plus_weeks(self, count: Int) -> Topic? {
+  claim if result is some(later) {
+    later.subject() == @subject() and later.week.day_number() == @week.day_number() + 7 * count
+  }
+
   Topic { ..self, week: try @week.plus_days(7 * count) }
 }
 

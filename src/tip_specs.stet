@@ -19,6 +19,26 @@ spec fn has_just(db: State, author: Text, id: TipId, weeks: [time.Date]) -> Bool
   }
 }
 
+spec fn has_seen_open(db: State, author: Text, id: TipId, seen_open: [time.Date]) -> Bool {
+  every week: time.Date {
+    key = key_for(id.subject.in_week(week), author)
+    if is_week_of(db, key, author, id) and db.is_open(key) { seen_open.has(week) }
+  }
+}
+
+spec fn only_adds_offered(
+  db: State,
+  author: Text,
+  id: TipId,
+  weeks: [time.Date],
+  now: Moment,
+) -> Bool {
+  weeks.size > 0 and every week in weeks {
+    is_week_of(db, key_for(id.subject.in_week(week), author), author, id)
+      or may_add(db, author, id.subject, week, now)
+  }
+}
+
 spec fn has_text_of(tip: Tip, details: Details) -> Bool {
   (tip.words, tip.needs, tip.contact) == (details.words, details.needs, details.contact)
 }

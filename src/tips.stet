@@ -84,6 +84,10 @@ export mutation change(
   }
 
   claim if succeeds and (old db).is_valid() and (old db).weeks_agree() { db.weeks_agree() }
+  claim if succeeds and (old db).is_valid() {
+    has_seen_open(old db, user.id, id, seen_open)
+      and only_adds_offered(old db, user.id, id, result.weeks, tx.now)
+  }
 
   claim every was: Details {
     every typed: Details {
@@ -127,6 +131,11 @@ fn plan_change(
 ) -> Plan {
   claim if succeeds { is_safe(db, resident.id, id, result) }
   claim if succeeds and db.is_valid() { is_whole(db, resident.id, id, result) }
+  claim if succeeds and db.is_valid() {
+    has_seen_open(db, resident.id, id, seen_open)
+      and only_adds_offered(db, resident.id, id, result.details.weeks, now)
+  }
+
   claim every was: Details {
     every typed: Details {
       if succeeds and identical(edited, Edit.of(was, typed)) {
@@ -179,6 +188,10 @@ fn plan_change(
 // Takes back the sealed weeks, and leaves the open ones.
 export mutation withdraw(user: User, edit db: State, seen: Seen<Sent>, seen_open: List<time.Date>) {
   claim if succeeds { db.differs_only_by_sealed_tips(old db) }
+  claim if succeeds and (old db).is_valid() {
+    has_seen_open(old db, user.id, seen.value.id, seen_open)
+  }
+
   claim if succeeds and (old db).is_valid() {
     every key: TipKey {
       if is_week_of(old db, key, user.id, seen.value.id) and not (old db).is_open(key) {
