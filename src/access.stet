@@ -70,11 +70,14 @@ spec fn is_own_open(opened: OpenTips, author: Text, own: OwnWeek) -> Bool {
 fn State.own_sealed_weeks(self, resident: Resident) -> List<OwnWeek> {
   claim every own: OwnWeek { result.has(own) == @is_own_sealed(resident.id, own) }
 
-  read_all_own(resident, @own_sealed_keys(resident).map(key => (key, @sealed.get(key))))
+  keys = @own_sealed_keys(resident)
+  readable(keys.map(key => own_week(resident, key, indexed(@sealed.get(key)))))
 }
 
-fn read_all_own(resident: Resident, rows: [(TipKey, Private<Tip>?)]) -> List<OwnWeek> {
-  rows.map(((key, stored)) => own_week(resident, key, indexed(stored))).filter_map(week => week)
+fn readable(weeks: [OwnWeek?]) -> List<OwnWeek> {
+  claim every own: OwnWeek { result.has(own) == weeks.has(own) }
+
+  weeks.filter_map(week => week)
 }
 
 fn own_week(resident: Resident, key: TipKey, stored: Private<Tip>) -> OwnWeek? {

@@ -156,6 +156,10 @@ pub fn following_up_ignores_sealed_tips(
 ) -> ProofOnly<Bool> fails nothing {
   claim result
 
+  other = db.with_sealed(copy others)
+  incident = db.incident_at(topic)
+  (current, current_again) = (follow_ups.latest(db, incident), follow_ups.latest(other, incident))
+  prove identical(current, current_again)
   writes_alike(edit db, others, world => follow_ups.save(user, edit world, edit tx, topic, change))
 }
 
