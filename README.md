@@ -56,7 +56,7 @@ Each of those names its exports, so a new one needs a proof of its own. None say
 - **One home that's recorded under two addresses,** such as "12 Apt 3" and "12 Flat 3". It counts twice. The editor is warned of each new household, and shown those on its street that share a number with it, but can go ahead. Nothing is shown for "Rose Cottage" beside "12", or "2O" with a letter beside "20". The warning goes by the editor's screen, and doesn't cover correcting an address.
 - **People who move.** Households have no history, so two former housemates who each write after the move count as two, even about a week when they lived together. A family that moves together shows as two households in a week, if one of them wrote before the move and another after. That opens no tip early, but it overstates the support.
 - **Timing.** Saving a tip takes longer if its weeks have many sealed tips. With 49 of them that was about half a millisecond for each week, and with one it was too little to measure.
-- **Guesses.** On a short street, the words or the hour can give a writer away. Reporters are sent the time that each tip first opened in an incident, and that the last one opened in any of its weeks, to the millisecond, and for one that opens at once that's when it was saved. That may be just after the editor has recorded its writer. If a tip opens and the count of households doesn't rise, it came from one that had already written. Comparing the counts of weeks that share tips can show which two came from one household (NOTES.md). A writer whose card has one follow-up for weeks that are apart can tell that those between have open tips. A resident whose tip stays sealed, though they know that enough are open, can tell that one of those writers has moved.
+- **Guesses.** On a short street, the words or the hour can give a writer away. Reporters are sent the time that each tip first opened in an incident, and that the last one opened in any of its weeks, to the millisecond, and for one that opens at once that's when it was saved. That may be just after the editor has recorded its writer. If a tip opens and the count of households doesn't rise, it came from one that had already written. Comparing the counts of weeks that share tips can show which two came from one household: if tips A, B and C are open in a week of two households, A and B in another, and A and C in a third, then B and C are from one. A writer whose card has one follow-up for weeks that are apart can tell that those between have open tips. A resident whose tip stays sealed, though they know that enough are open, can tell that one of those writers has moved.
 
 ## Reading the code
 Start at src/corroboration.stet, which decides which tips can open in a week. src/state.stet has the tables, in which a tip has a row for each of its weeks and a serial that ties those together. src/rules.stet has the rules for every change, and src/access.stet who may see what. The page starts in site/src/app.stet. `stet test` runs the tests, and `--scripts` also opens the built server in Chromium. Run `stet accept` after changing a saved type.
