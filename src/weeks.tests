@@ -144,6 +144,24 @@ test "a change can't add a week that's taken or isn't on offer, or leave none" {
 
 fn card_lines(tab: BrowserTab) -> List<Text> { tab.texts(css(".progress h3, dt, dd")) }
 
+test "dates that cross New Year give both years, even if only their last week does" with test_tabs {
+  play(() => {
+    editor = set_up_town()
+    (ann, bo, _, _) = four_neighbors(editor)
+    ann.send(sending_weeks([day("2026-12-14"), day("2026-12-21"), day("2026-12-28")], needs: 1))
+    for week in [day("2026-12-28"), feb_22] { bo.send(sending_weeks([week], needs: 1)) }
+    expect ann.open_tab("/tips").texts(css(".week")) == ["Dec 14, 2026 – Jan 3, 2027"]
+    expect bo.open_tab("/tips").texts(css(".week"))
+      == ["Feb 22 – Feb 28, 2027", "Dec 28, 2026 – Jan 3, 2027"]
+
+    office = editor.open_tab("/incidents")
+    expect office.texts(css("td.week")) == ["Dec 28, 2026 – Jan 3, 2027"]
+    office.click("Dry taps")
+    expect office.texts(css(".summary"))
+      == ["Dec 28, 2026 – Jan 3, 2027 · 2 tips from 2 households"]
+  })
+}
+
 test "a card tells of each week, and puts together those that are alike" with test_tabs {
   play(() => {
     (ann, bo, cy, di) = four_neighbors(set_up_town())

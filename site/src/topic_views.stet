@@ -39,14 +39,15 @@ pub view Dates(weeks: [time.Date]) {
 }
 
 fn run_text(mondays: [time.Date]) -> Text {
-  (first, last) = (mondays[0], mondays[mondays.size - 1])
+  (first, last_monday) = (mondays[0], mondays[mondays.size - 1])
+  last = last_monday.plus_days(6) else last_monday
   start = if first.year == last.year {
     locale.date(first, :month_and_day)
   } else {
     locale.date(first)
   }
 
-  "{start} – {locale.date(last.plus_days(6) else last)}"
+  "{start} – {locale.date(last)}"
 }
 
 // Divides weeks that are in order wherever one is missing.
