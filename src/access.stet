@@ -136,6 +136,11 @@ pub fn State.open_company(self, topic: Topic, own_tip: Tip) -> Int {
 // The topics of the incident that has this one, earliest first. It's empty if there's none.
 pub fn State.incident_at(self, topic: Topic) -> List<Topic> { run_through(@opened, topic) }
 
+// Sealed tips are left out, since the editor is told the answer.
+pub fn State.has_incident_on(self, street: Int) -> Bool {
+  @opened.all().keys().any(key => key.0.street == street)
+}
+
 // The topics of each incident that has any of these.
 pub fn State.incidents_with(self, topics: [Topic]) -> List<List<Topic>> {
   runs_through(@opened, topics)

@@ -8,7 +8,9 @@ import ./home
 import ./households { recording }
 import ./main { play }
 import ./people { id_of, invited }
-import ./town { changing, day, dry_taps, resident, sending, set_up_town, try_edits, withdrawing }
+import ./town {
+  changing, day, dry_taps, removing, resident, sending, set_up_town, try_edits, withdrawing,
+}
 
 // This fails if a user can see or change what's another's, or use what's only for staff. It finds
 // each export by itself. What the app is meant to share is listed here.
@@ -55,7 +57,7 @@ fn set_up_users(name: Str) -> Customer {
     staff: [copy editor, copy reporter],
     staff_only: [
       "/_calls/people/*", "/_calls/households/*", "/_calls/incidents/*", "/_calls/follow_ups/*",
-      "/_calls/streets/add", "/_calls/streets/update",
+      "/_calls/streets/add", "/_calls/streets/update", "/_calls/streets/remove",
     ],
     refused: [(signed_out, "/_calls/account/me"), (reporter, only_for_editors)],
     leavers: [(leaver, editor.new_call(Server.people.set_disabled(leaver_id, true)))],
@@ -100,4 +102,7 @@ fn use_each_feature(editor: TestClient, user: TestClient, name: Str) {
     ..listed,
     name: "Road {name[0]}",
   })))
+
+  _ = editor.send(Server.streets.add("Mistake"))
+  editor.send(removing(editor, "Mistake"))
 }

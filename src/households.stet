@@ -85,7 +85,7 @@ export mutation record(
 
   saved = tidied(db, address)
   known = household_at(db, saved)
-  household = known else db.households.size() + 1
+  household = known else db.last_household_id() + 1
   if known is none { db.households.insert(household, saved) }
   db.move_in(resident_id, household)
 }
@@ -102,7 +102,8 @@ export mutation decline(_: Staff, edit db: State, resident_id: Text, seen: Seen<
 
 // Changes how a household's address is written. It's still the same household.
 export mutation correct(_: Staff, edit db: State, id: Int, change: Edit<Address>) -> Address {
-  saved = db.households.get(id) else fail calls.not_found()
+  saved = db.households.get(id)
+    else fail calls.not_found("That household has already been removed, along with its street.")
   address = tidied(db, change.over(Address(saved)))
   if household_at(db, address) is some(other) and other != id {
     fail calls.invalid("Another household has that address.", field: "house")

@@ -17,6 +17,8 @@ pub State is saved_state.Stored {
       stays: _,
       stated_addresses: _,
       follow_ups: _,
+      removed_streets: _,
+      removed_household_count: _,
       sealed: _,
       opened: _,
     } = after
@@ -28,7 +30,7 @@ pub State is saved_state.Stored {
     proved require kept_names
 
     kept_streets = tx.keeps_rule(
-      "only an editor lists streets, and they stay",
+      "only an editor lists or removes streets",
       editor_keeps_streets(before, after, by),
     )
     proved require kept_streets
@@ -36,6 +38,12 @@ pub State is saved_state.Stored {
     kept_households =
       tx.keeps_rule("only an editor records households", editor_keeps_households(before, after, by))
     proved require kept_households
+
+    kept_numbers = tx.keeps_rule(
+      "no street or household gets a number that another has had",
+      numbers_are_new(before, after),
+    )
+    proved require kept_numbers
 
     kept_stays =
       tx.keeps_rule("a stay begins just when someone moves in", stays_follow_homes(before, after))
@@ -119,6 +127,11 @@ pub State is saved_state.Stored {
     kept_unique = checks.keeps_rule("one address is one household", are_unique)
     proved require kept_unique
 
+    are_listed = addresses_are_listed(before, after)
+    kept_listed =
+      checks.keeps_rule("nobody is recorded or waiting on a street that isn't listed", are_listed)
+    proved require kept_listed
+
     // The proof isn't told that a rule which passed was true, so this names those that it needs.
     proved require if before.is_valid() and are_filed and have_begun and checks.have_passed() {
       after.is_valid()
@@ -138,12 +151,23 @@ fn names_are_own(before: State, after: State, by: Actor) -> Bool {
 }
 
 fn editor_keeps_streets(before: State, after: State, by: Actor) -> Bool {
-  after.streets.all_changes(before.streets, (_, _, street) => by.is_editor() and street is not none)
+  keeps_listed = after.streets.all_changes(before.streets, (id, was, street) => {
+    by.is_editor() and (street is not none or after.removed_streets.get(id) == was?.name)
+  })
+
+  keeps_removed = after.removed_streets.all_changes(before.removed_streets, (id, was, _) => {
+    was is none and before.streets.has(id) and not after.streets.has(id)
+  })
+
+  keeps_listed and keeps_removed
 }
 
 fn editor_keeps_households(before: State, after: State, by: Actor) -> Bool {
-  keeps_addresses = after.households.all_changes(before.households, (_, _, address) => {
-    by.is_editor() and address is some(new) and after.streets.has(new.street)
+  keeps_addresses = after.households.all_changes(before.households, (_, was, address) => {
+    // A household only goes along with its street.
+    new = address
+      else return by.is_editor() and was is some(gone) and not after.streets.has(gone.street)
+    by.is_editor() and after.streets.has(new.street)
   })
 
   keeps_homes = after.homes.all_changes(before.homes, (_, _, home) => {
@@ -151,6 +175,21 @@ fn editor_keeps_households(before: State, after: State, by: Actor) -> Bool {
   })
 
   keeps_addresses and keeps_homes
+}
+
+// Otherwise the tips that have a removed one's number would pass to the new one.
+fn numbers_are_new(before: State, after: State) -> Bool {
+  streets_are = after.streets.all_changes(before.streets, (id, was, _) => {
+    was is not none or before.last_street_id() < id <= after.last_street_id()
+  })
+
+  households_are = after.households.all_changes(before.households, (id, was, _) => {
+    was is not none or before.last_household_id() < id <= after.last_household_id()
+  })
+
+  none_go_back = after.last_street_id() >= before.last_street_id()
+    and after.last_household_id() >= before.last_household_id()
+  streets_are and households_are and none_go_back
 }
 
 fn stays_follow_homes(before: State, after: State) -> Bool {
@@ -288,6 +327,31 @@ fn addresses_are_unique(before: State, after: State) -> Bool {
     address = row else return true
     after.households.count_by(it => it.address, address.key()) <= 1
   })
+}
+
+// Saving an address could break this, and so could removing what one refers to.
+fn addresses_are_listed(before: State, after: State) -> Bool {
+  State { streets, households, homes, stated_addresses, .. } = after
+  saved_are = homes.all_new_values(before.homes, id => id, id => households.has(id))
+    and households.all_new_values(before.households, it => it.street, id => streets.has(id))
+    and stated_addresses.all_new_values(
+      before.stated_addresses,
+      it => it.street,
+      id => streets.has(id),
+    )
+
+  // Only a removal has to look at everyone.
+  removes_none = streets.all_changes(before.streets, (_, _, row) => row is not none)
+    and households.all_changes(before.households, (_, _, row) => row is not none)
+  saved_are and (removes_none or leaves_no_address_behind(before, after))
+}
+
+fn leaves_no_address_behind(before: State, after: State) -> Bool {
+  addresses = after.households.all().values() + after.stated_addresses.all().values()
+  addresses.all(it => after.streets.has(it.street) or not before.streets.has(it.street))
+    and after.homes.all()
+      .values()
+      .all(id => after.households.has(id) or not before.households.has(id))
 }
 
 // ## For proofs

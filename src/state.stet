@@ -27,7 +27,7 @@ import ./households
 import ./people
 import ./tips
 import ./incidents
-import ./records { Address, FollowUp, OpenTip, Street, Tip, UserName }
+import ./records { Address, FollowUp, OpenTip, Street, StreetName, Tip, UserName }
 import ./roles
 import ./roles { Role }
 import ../share/spelling
@@ -85,13 +85,19 @@ HouseholdIndexes is store.Indexes<Int, Address> {
   fn add_keys(edit self, _id: Int, address: Address) { @address.add_unique(address.key()) }
 }
 
-// Streets and households are numbered from 1, and never removed. An id from `tx.new_id()` would
-// tell the editor how many changes there had been in between, and so how many tips had been sent.
+// Streets and households are numbered from 1. No number is used twice, since a tip may still have
+// that of one that was removed. An id from `tx.new_id()` would tell the editor how many changes
+// there had been in between, and so how many tips had been sent.
 pub type State {
   pub names: store.Table<Text, UserName> = store.Table(),  // by account id
   pub streets: store.Table<Int, Street, store.InMemory, StreetIndexes> = store.Table(),
   pub households: store.Table<Int, Address, store.InMemory, HouseholdIndexes> = store.Table(),
   pub follow_ups: store.Table<TopicKey, FollowUp> = store.Table(),
+
+  // A removed street may have sealed tips, whose cards need its name. Every one's is kept, since
+  // keeping just those would show which they were.
+  pub removed_streets: store.Table<Int, StreetName> = store.Table(),
+  pub removed_household_count: Int = 0,
 
   // By account id, the household that the editor has recorded, and any address that the resident
   // has given since.
@@ -122,6 +128,12 @@ pub const store_options: saved_state.Options = saved_state.Options {
   },
 }
 
+pub fn State.last_street_id(self) -> Int { @streets.size() + @removed_streets.size() }
+pub fn State.last_household_id(self) -> Int { @households.size() + @removed_household_count }
+
+// A removed street is marked, since a listed one may have taken its name.
 pub fn State.street_name(self, id: Int) -> Text {
-  @streets.get(id)?.name else panic("streets are never removed")
+  if @streets.get(id) is some(street) { return street.name }
+  name = @removed_streets.get(id) else panic("a street is either listed or removed")
+  "{name} (no longer listed)"
 }

@@ -52,12 +52,70 @@ test "only an editor sets someone else's name" {
   expect broken("ed", :editor, db => db.names.put("ann", "Ann")) == ""
 }
 
-test "only an editor lists streets, and they stay" {
-  rule = "only an editor lists streets, and they stay"
+test "only an editor lists streets" {
+  rule = "only an editor lists or removes streets"
   (id, street) = (each(1, 2), Street { name: "Oak Street" })
   expect broken("ed", :editor, db => db.streets.put(id, street)) == ""
   expect broken("bo", each(Role.resident, Role.reporter), db => db.streets.put(id, street)) == rule
+}
+
+// The sample also has Mill Ln, whose only household is empty.
+fn with_unused_street() -> State {
+  var sample = sample_state()
+  sample.streets.insert(2, Street { name: "Mill Ln" })
+  sample.households.insert(4, Address { street: 2, house: "12" })
+  sample
+}
+
+fn remove_unused_street(edit db: State) {
+  db.streets.remove(2)
+  db.removed_streets.put(2, "Mill Ln")
+  db.households.remove(4)
+  db.removed_household_count += 1
+}
+
+test "only an editor removes a street, and its name is kept" {
+  rule = "only an editor lists or removes streets"
+  var before = with_unused_street()
+  other_role = each(Role.resident, Role.reporter)
+  expect broken_from(before, "ed", :editor, db => remove_unused_street(edit db)) == ""
+  expect broken_from(before, "bo", other_role, db => remove_unused_street(edit db)) == rule
   expect broken("ed", :editor, db => db.streets.remove(1)) == rule
+  expect broken("ed", :editor, db => db.removed_streets.put(each(1, 2), "Mill Lane")) == rule
+
+  remove_unused_street(edit before)
+  expect broken_from(before, "ed", :editor, db => db.removed_streets.remove(2)) == rule
+}
+
+test "no street or household gets a number that another has had" {
+  rule = "no street or household gets a number that another has had"
+  var before = with_unused_street()
+  remove_unused_street(edit before)
+  (street, address) = (Street { name: "Ash Row" }, Address { street: 1, house: "9" })
+  expect broken_from(before, "ed", :editor, db => db.streets.put(3, street)) == ""
+  expect broken_from(before, "ed", :editor, db => db.households.put(5, address)) == ""
+  expect broken_from(before, "ed", :editor, db => db.streets.put(each(2, 4), street)) == rule
+  expect broken_from(before, "ed", :editor, db => db.households.put(each(4, 6), address)) == rule
+  expect broken_from(before, "ed", :editor, db => { db.removed_household_count = 0 }) == rule
+}
+
+test "nobody is recorded or waiting on a street that isn't listed" {
+  rule = "nobody is recorded or waiting on a street that isn't listed"
+  address = Address { street: 2, house: "15" }
+  expect broken("di", db => db.stated_addresses.put("di", address)) == rule
+  expect broken_from(with_unused_street(), "ed", :editor, db => {
+    db.streets.remove(2)
+    db.removed_streets.put(2, "Mill Ln")
+  }) == rule
+
+  var before = with_unused_street()
+  if each(true, false) {
+    before.move_in("di", 4)
+  } else {
+    before.stated_addresses.put("di", address)
+  }
+
+  expect broken_from(before, "ed", :editor, db => remove_unused_street(edit db)) == rule
 }
 
 test "only an editor records households" {
@@ -69,6 +127,7 @@ test "only an editor records households" {
   expect broken("bo", other_role, db => db.homes.put("bo", 1)) == rule
   expect broken("bo", other_role, db => db.homes.remove("ann")) == rule
   expect broken("ed", :editor, db => db.homes.put("bo", 4)) == rule
+  expect broken("ed", :editor, db => db.households.remove(3)) == rule
   expect broken("ed", :editor, db => db.households.put(4, Address { ..address, street: 2 })) == rule
 }
 

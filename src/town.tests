@@ -24,6 +24,13 @@ pub fn set_up_town() -> TestClient {
   editor
 }
 
+// The call that removes the street of that name.
+pub fn removing(editor: TestClient, name: streets.StreetName) -> ExportCall<()> {
+  id = editor.send(Server.streets.list()).first_where(street => street.name == name)?.id
+    else panic("that street is listed")
+  Server.streets.remove(Seen.of(streets.Named { id, name }))
+}
+
 // Returns someone who is recorded at that house in Mill Lane.
 pub fn resident(editor: TestClient, name: Str, house: House) -> TestClient {
   (client, id) = invited(name)

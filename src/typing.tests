@@ -40,14 +40,14 @@ fn happen(editor: TestClient, event: Event, step: Int) {
       editor.send(Server.households.take_out(Seen.of(Placement { resident_id: ann, household })))
     :correct_address(is_on_oak) => {
       was = editor.send(Server.households.list()).first_where(it => it.id == 1)?.address
-        else panic("households are never removed")
+        else panic("its street stays")
       address = Address { street: street_id(is_on_oak), house: "10{step}" }
       _ = editor.send(Server.households.correct(1, Edit.of(was, address)))
     }
     :add_street => _ = editor.send(Server.streets.add("Ash Row {step}"))
     :rename_street(is_oak) => {
       name = editor.send(Server.streets.list()).first_where(it => it.id == street_id(is_oak))?.name
-        else panic("streets are never removed")
+        else panic("those two stay")
       was = streets.Details { name, is_closed: false }
       renamed = Edit.of(was, streets.Details { ..was, name: "Elm Row {step}" })
       _ = editor.send(Server.streets.update(street_id(is_oak), renamed))

@@ -1,0 +1,231 @@
+// Scenes in which the editor removes a street.
+import calls { Edit, ExportCall, Seen }
+import server/scenarios { anonymous, kill, start, TestClient }
+import ../share/topics { Topic }
+import ./account { joined, signed_in }
+import ./following
+import ./home
+import ./households { Address, recording, taking_out }
+import ./incidents
+import ./main { play }
+import ./people { id_of, invited }
+import ./streets { Details, StreetName }
+import ./town {
+  changing, choosing, dry_taps, feb_22, mar_1, mill_lane, newest_tip, removing, resident, sending,
+  stages, weekly_counts, withdrawing,
+}
+
+with scenarios
+
+const mill_ln = 2
+const oak_street = 3
+
+data Cast { editor: TestClient, ann: TestClient, bo: TestClient, cy: TestClient, di: TestClient }
+
+// Ann and Bo are in households 1 and 2, on Mill Lane. Cy and Di have none.
+fn Cast.new() -> Cast {
+  editor = signed_in("editor")
+  for name in ["Mill Lane", "Mill Ln", "Oak Street"] { _ = editor.send(Server.streets.add(name)) }
+  (ann, bo) = (resident(editor, "ann", "4"), resident(editor, "bo", "9"))
+  Cast { editor, ann, bo, cy: joined("cy"), di: joined("di") }
+}
+
+const someone_recorded = "can't be removed, because someone is recorded on it."
+const address_waiting = "can't be removed, because an address on it is waiting to be confirmed."
+const has_tips = "can't be removed, because it has tips."
+const already_gone = "That street has already been removed."
+
+fn street_names(editor: TestClient) -> List<Text> {
+  editor.send(Server.streets.list()).map(street => Text(street.name))
+}
+
+fn addresses(editor: TestClient) -> List<(Int, Text)> {
+  editor.send(Server.households.list()).map(it => (it.address.street, Text(it.address.house)))
+}
+
+// Each incident's street, its number of tips and each week's number of households.
+fn incidents_of(editor: TestClient) -> List<(Text, Int, List<Int>)> {
+  editor.send(Server.incidents.list()).map(it => (it.street_name, it.tip_count, weekly_counts(it)))
+}
+
+fn closing(id: Int, name: StreetName) -> ExportCall<Details> {
+  Server.streets.update(
+    id,
+    Edit.of(Details { name, is_closed: false }, Details { name, is_closed: true }),
+  )
+}
+
+fn stating(street: Int) -> ExportCall<()> {
+  Server.home.state_address(Address { street, house: "15" })
+}
+
+fn dry_taps_on(street: Int) -> Topic { Topic { ..dry_taps(), street } }
+
+// Also checks that the refusal changes nothing.
+fn refusal(editor: TestClient, name: StreetName) -> Text {
+  before =
+    (editor.send(Server.streets.list()), addresses(editor), editor.send(Server.people.list()))
+  editor.send(removing(editor, name)) catch e {
+    expect (
+      editor.send(Server.streets.list()),
+      addresses(editor),
+      editor.send(Server.people.list()),
+    ) == before
+    return e.message.replace("{name} ", "")
+  }
+
+  "It was removed."
+}
+
+test "only the editor removes a street, open or closed, and it stays removed" {
+  play(() => {
+    Cast { editor, ann, .. } = Cast()
+    removal = removing(editor, "Mill Ln")
+    for person in [copy ann, invited("rae", :reporter).0] {
+      expect person.send(removal) fails e and e.kind is :forbidden
+    }
+
+    expect anonymous().send(removal) fails e and e.kind is :signed_out
+    editor.send(removal)
+    expect street_names(editor) == ["Mill Lane", "Oak Street"]
+    _ = editor.send(closing(oak_street, "Oak Street"))
+    editor.send(removing(editor, "Oak Street"))
+    kill()
+    start([])
+    expect street_names(editor) == ["Mill Lane"]
+    expect editor.send(Server.streets.add("Ash Row")) == 4
+  })
+}
+
+test "a street can't be removed while someone is recorded on it, or waiting to be" {
+  play(() => {
+    Cast { editor, di, .. } = Cast()
+    editor.send(recording(id_of(editor, "cy"), mill_ln, "12"))
+    di.send(stating(mill_ln))
+    expect refusal(editor, "Mill Ln") == someone_recorded
+    editor.send(recording(id_of(editor, "cy"), mill_lane, "12", seen: 3))
+    expect refusal(editor, "Mill Ln") == address_waiting
+    stated = Seen<Address?>.of(Address { street: mill_ln, house: "15" })
+    editor.send(Server.households.decline(id_of(editor, "di"), stated))
+    editor.send(removing(editor, "Mill Ln"))
+    expect addresses(editor) == [(mill_lane, "4"), (mill_lane, "9"), (mill_lane, "12")]
+  })
+}
+
+test "a street that has open tips can't be removed, and that's the last of the reasons" {
+  play(() => {
+    Cast { editor, ann, bo, di, .. } = Cast()
+    for writer in [ann, bo] { writer.send(sending(dry_taps_on(oak_street), needs: 1)) }
+    expect refusal(editor, "Oak Street") == has_tips
+    _ = editor.send(closing(oak_street, "Oak Street"))
+    expect refusal(editor, "Oak Street") == has_tips
+    expect incidents_of(editor) == [("Oak Street", 2, [2])]
+
+    di.send(stating(oak_street))
+    expect refusal(editor, "Oak Street") == address_waiting
+    editor.send(recording(id_of(editor, "cy"), oak_street, "1"))
+    expect refusal(editor, "Oak Street") == someone_recorded
+  })
+}
+
+test "a tip from a removed household still counts as its own, beside those of new ones" {
+  play(() => {
+    Cast { editor, ann, cy, di, .. } = Cast()
+    editor.send(recording(id_of(editor, "cy"), mill_ln, "12"))
+    for writer in [copy cy, copy ann] { writer.send(sending(needs: 1)) }
+    cards = (newest_tip(ann), newest_tip(cy))
+    editor.send(recording(id_of(editor, "cy"), mill_lane, "12", seen: 3))
+    editor.send(removing(editor, "Mill Ln"))
+    expect incidents_of(editor) == [("Mill Lane", 2, [2])]
+    expect (newest_tip(ann), newest_tip(cy)) == cards
+
+    if each(false, true) {
+      kill()
+      start([])
+    }
+
+    editor.send(recording(id_of(editor, "di"), mill_lane, "15"))
+    di.send(sending(needs: 1))
+    expect stages([di]) == [:open] and incidents_of(editor) == [("Mill Lane", 3, [3])]
+  })
+}
+
+test "a removed street's name is free, for a new street or a renamed one" {
+  play(() => {
+    editor = Cast().editor
+    editor.send(recording(id_of(editor, "cy"), mill_ln, "12"))
+    editor.send(taking_out(id_of(editor, "cy"), seen: 3))
+    _ = editor.send(closing(mill_ln, "Mill Ln"))
+    editor.send(removing(editor, "Mill Ln"))
+    for name in ["Ash Row", "mill ln"] { _ = editor.send(Server.streets.add(name)) }
+    expect street_names(editor) == ["Ash Row", "Mill Lane", "mill ln", "Oak Street"]
+    expect editor.send(Server.streets.list()).all(street => not street.is_closed)
+    expect addresses(editor) == [(mill_lane, "4"), (mill_lane, "9")]
+
+    editor.send(removing(editor, "Ash Row"))
+    was = Details { name: "Oak Street", is_closed: false }
+    _ = editor.send(Server.streets.update(oak_street, Edit.of(was, Details {
+      ..was,
+      name: "Ash Row",
+    })))
+
+    expect street_names(editor) == ["Ash Row", "Mill Lane", "mill ln"]
+  })
+}
+
+test "a late call about a removed street is refused, even if another has its name" {
+  play(() => {
+    Cast { editor, ann, di, .. } = Cast()
+    (cy, address) = (id_of(editor, "cy"), Address { street: oak_street, house: "12" })
+    editor.send(recording(cy, oak_street, "12"))
+    editor.send(taking_out(cy, seen: 3))
+    removal = removing(editor, "Oak Street")
+    editor.send(removal)
+    _ = editor.send(Server.streets.add("Oak Street"))
+
+    expect editor.send(removal) fails e and e.message == already_gone
+    expect editor.send(closing(oak_street, "Oak Street")) fails e and e.message == already_gone
+    expect editor.send(Server.households.correct(3, Edit.of(address, address))) fails e
+      and e.message.contains("already been removed")
+
+    unlisted = "Choose one of the listed streets."
+    expect ann.send(sending(dry_taps_on(oak_street), needs: 1)) fails e and e.message == unlisted
+    expect di.send(stating(oak_street)) fails e and e.message == unlisted
+    expect editor.send(recording(cy, oak_street, "12")) fails e and e.message == unlisted
+  })
+}
+
+// ## Sealed tips
+
+test "sealed tips don't stop a removal, and carry on as they do on a closed street" {
+  play(() => {
+    Cast { editor, ann, bo, .. } = Cast()
+    ann.send(sending(dry_taps_on(mill_ln), needs: 1))
+    bo.send(sending(dry_taps_on(mill_ln), needs: 2))
+    sent = newest_tip(ann).sent
+    editor.send(removing(editor, "Mill Ln"))
+    expect newest_tip(ann).sent == sent and stages([ann, bo]) == [:sealed, :sealed]
+    expect ann.send(choosing(ann, [feb_22, mar_1])) fails e and e.kind is :invalid
+
+    is_withdrawn = each(false, true)
+    if is_withdrawn { ann.send(withdrawing(ann)) }
+    _ = bo.send(changing(bo, needs: 1))
+    if is_withdrawn {
+      expect ann.send(Server.following.mine()).is_empty() and incidents_of(editor).is_empty()
+    } else {
+      expect incidents_of(editor) == [("Mill Ln (no longer listed)", 2, [2])]
+    }
+  })
+}
+
+test "a removed street's sealed tips don't match those of the next street to be listed" {
+  play(() => {
+    Cast { editor, ann, bo, .. } = Cast()
+    ann.send(sending(dry_taps_on(oak_street), needs: 1))
+    editor.send(removing(editor, "Oak Street"))
+    street = editor.send(Server.streets.add(each("Oak Street", "Ash Row")))
+    bo.send(sending(dry_taps_on(street), needs: 1))
+    expect stages([ann, bo]) == [:sealed, :sealed]
+    expect newest_tip(ann).street_name == "Oak Street (no longer listed)"
+  })
+}
