@@ -39,7 +39,7 @@
 - If a week opens while its writer is changing or withdrawing the tip, they're stopped, told which, and can try again. The words, number and contact in their form then go back to what opened, and the other weeks stay as they chose them.
 - A tip that was saved before tips had several weeks is a tip of one week, even if its writer has another with the same words.
 - The editor can close a street to new tips and added weeks, and the weeks that its tips already have carry on.
-- The editor can remove a street, open or closed, after a confirmation that names it. That's refused if someone is recorded on it, if an address there is waiting, or if it has open tips. The refusal gives the first of those that applies when they confirm, and changes nothing. If the street has been renamed meanwhile, they're stopped and can confirm again.
+- The editor can remove a street, open or closed, after a confirmation that names it. That's refused if someone is recorded on it, if an address there is waiting, or if it has open tips. The refusal gives the first of those that applies when they confirm, and changes nothing. If the street has been renamed meanwhile, they're stopped and told its new name.
 - A removed street's empty households go with it, and tips that were sent from those keep their place in each week's count. It's in no choice of street, and its name is free. A street that's given the name is another street, with none of the old one's households or tips.
 - A sealed tip on a removed street can be changed or withdrawn, but gains no weeks. Its card, and any incident that it opens, has "(no longer listed)" after the street's name.
 - Someone who had chosen a removed street in a form has to choose another, and keeps what they typed. An editor who removes or edits a street that's already gone is told so.

@@ -1,6 +1,7 @@
 // Scenes in which the editor removes a street.
 import calls { Edit, ExportCall, Seen }
-import server/scenarios { anonymous, kill, start, TestClient }
+import test_tabs { BrowserTab, css }
+import server/scenarios { anonymous, kill, start, TestClient, wait }
 import ../share/topics { Topic }
 import ./account { joined, signed_in }
 import ./following
@@ -53,6 +54,11 @@ fn closing(id: Int, name: StreetName) -> ExportCall<Details> {
     id,
     Edit.of(Details { name, is_closed: false }, Details { name, is_closed: true }),
   )
+}
+
+fn renaming(id: Int, name: StreetName, new_name: StreetName) -> ExportCall<Details> {
+  was = Details { name, is_closed: false }
+  Server.streets.update(id, Edit.of(was, Details { ..was, name: new_name }))
 }
 
 fn stating(street: Int) -> ExportCall<()> {
@@ -163,12 +169,7 @@ test "a removed street's name is free, for a new street or a renamed one" {
     expect addresses(editor) == [(mill_lane, "4"), (mill_lane, "9")]
 
     editor.send(removing(editor, "Ash Row"))
-    was = Details { name: "Oak Street", is_closed: false }
-    _ = editor.send(Server.streets.update(oak_street, Edit.of(was, Details {
-      ..was,
-      name: "Ash Row",
-    })))
-
+    _ = editor.send(renaming(oak_street, "Oak Street", "Ash Row"))
     expect street_names(editor) == ["Ash Row", "Mill Lane", "mill ln"]
   })
 }
@@ -227,5 +228,100 @@ test "a removed street's sealed tips don't match those of the next street to be 
     bo.send(sending(dry_taps_on(street), needs: 1))
     expect stages([ann, bo]) == [:sealed, :sealed]
     expect newest_tip(ann).street_name == "Oak Street (no longer listed)"
+  })
+}
+
+// ## The editor's screen
+
+fn cards(office: BrowserTab) -> List<Text> { office.texts(css(".street h2")) }
+
+test "the editor removes a street after a confirmation that names it, and it's in no choice"
+    with test_tabs {
+  play(() => {
+    Cast { editor, ann, di, .. } = Cast()
+    office = editor.open_tab("/streets")
+    office.click("Remove Mill Ln")
+    expect office.has_text(css("dialog[open]"), "Remove Mill Ln?")
+    office.click("Cancel")
+    expect cards(office) == ["Mill Lane", "Mill Ln", "Oak Street"]
+    office.click("Remove Mill Ln")
+    office.click("Remove it")
+    expect cards(office) == ["Mill Lane", "Oak Street"]
+    expect office.is_visible("Mill Ln has been removed.")
+
+    people = editor.open_tab("/people")
+    people.click("Record cy's household")
+    for tab in [ann.open_tab("/new-tip"), di.open_tab("/tips"), people] {
+      expect tab.texts(css("[name=street] option"))
+        == ["Choose a street", "Mill Lane", "Oak Street"]
+    }
+  })
+}
+
+test "a removal goes by how things stand when the editor confirms" with test_tabs {
+  // The editor's screen may or may not have caught up when they press.
+  delay = each(0s, 5s)
+  play(() => {
+    Cast { editor, di, .. } = Cast()
+    (office, colleague) = (editor.open_tab("/streets"), invited("ed", :editor).0)
+    office.click("Remove Mill Ln")
+    di.send(stating(mill_ln))
+    wait(delay)
+    office.click("Remove it")
+    expect office.is_visible("Mill Ln {address_waiting}")
+    office.click("Cancel")
+
+    office.click("Remove Oak Street")
+    colleague.send(removing(colleague, "Oak Street"))
+    wait(delay)
+    office.click("Remove it")
+    wait(5s)
+    expect office.has_text(css("dialog[open]"), already_gone)
+    office.click("Cancel")
+    expect cards(office) == ["Mill Lane", "Mill Ln"]
+  })
+}
+
+test "a street isn't removed under a name that the confirmation didn't give" with test_tabs {
+  play(() => {
+    editor = Cast().editor
+    office = editor.open_tab("/streets")
+    office.click("Remove Mill Ln")
+    _ = editor.send(renaming(mill_ln, "Mill Ln", "Mill Close"))
+    wait(each(0s, 5s))
+    office.click("Remove it")
+    expect office.is_visible("That street is now called Mill Close, so it wasn't removed.")
+    office.click("Cancel")
+
+    wait(5s)
+    office.click("Remove Mill Close")
+    office.click("Remove it")
+    expect cards(office) == ["Mill Lane", "Oak Street"]
+  })
+}
+
+test "an editor whose street is removed while they edit it is told so" with test_tabs {
+  (button, field, told): (Str, Str, Str) = each(
+    ("Edit Mill Ln", "Name", already_gone),
+    (
+      "Correct 12 Mill Ln",
+      "House number",
+      "That household has already been removed, along with its street.",
+    ),
+  )
+  play(() => {
+    editor = Cast().editor
+    editor.send(recording(id_of(editor, "cy"), mill_ln, "12"))
+    editor.send(taking_out(id_of(editor, "cy"), seen: 3))
+    office = editor.open_tab("/streets")
+    office.click(button)
+    office.type(field, "Mill End")
+    editor.send(removing(editor, "Mill Ln"))
+    wait(each(0s, 5s))
+    office.click("Save")
+    wait(5s)
+    expect office.has_text(css("dialog[open]"), told)
+    office.click("Cancel")
+    expect cards(office) == ["Mill Lane", "Oak Street"] and addresses(editor).size == 2
   })
 }

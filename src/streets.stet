@@ -43,7 +43,7 @@ export mutation remove(_: Staff, edit db: State, seen: Seen<Named>) {
   id = seen.value.id
   name = listed(db, id).name
   check_unused(db, id, name)
-  seen.check_unchanged(Named { id, name })
+  seen.check_unchanged(Named { id, name }, message: "That street is now called {name}, so it wasn't removed.")
 
   for (household, address) in db.households.all().to_list() {
     if address.street != id { continue }

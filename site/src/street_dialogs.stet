@@ -1,8 +1,10 @@
 // The dialogs of the Streets screen.
+import calls { Seen }
 import editing { Draft }
 import widgets/dialog
+import widgets/toasts
 import ../../src/households { Household }
-import ../../src/streets { Details, Street }
+import ../../src/streets { Details, Named, Street }
 import ./layout { DialogButtons, Field }
 
 pub view StreetEditor(street: Street, on.close) {
@@ -26,6 +28,26 @@ pub view StreetEditor(street: Street, on.close) {
       <DialogButtons accept="Save" on.cancel={on.close()}/>
     </form>
   </dialog.Dialog>
+}
+
+// `dialog.confirm` would close by itself if the street went meanwhile, and not say that it had.
+pub view RemovalDialog(street: Named, on.close) {
+  <dialog.AlertDialog aria-label="Remove the street" on.close={on.close()}>
+    <form
+      on.submit={
+        await Server.streets.remove(Seen.of(street))
+        toasts.show("{street.name} has been removed.")
+        on.close()
+      }
+    >
+      <h2>"Remove {street.name}?"</h2>
+      <p>"Any empty households on it go too. This can't be undone."</p>
+      <footer>
+        <button class="danger">"Remove it"</button>
+        <button type="button" autofocus on.click={on.close()}>"Cancel"</button>
+      </footer>
+    </form>
+  </dialog.AlertDialog>
 }
 
 pub view AddressEditor(household: Household, on.close) {
