@@ -325,3 +325,92 @@ test "an editor whose street is removed while they edit it is told so" with test
     expect cards(office) == ["Mill Lane", "Oak Street"] and addresses(editor).size == 2
   })
 }
+
+// ## Forms in which it had been chosen
+
+test "someone who had chosen a removed street has to choose another, and keeps what they typed"
+    with test_tabs {
+  // Their screens may or may not have caught up when they press.
+  delay = each(0s, 5s)
+  play(() => {
+    Cast { editor, ann, di, .. } = Cast()
+    (anns, dis) = (ann.open_tab("/new-tip"), di.open_tab("/tips"))
+    anns.click("Dry taps")
+    anns.type("On which street?", "Mill Ln")
+    anns.type("In your own words", "Not a drop.")
+    dis.type("Your street", "Mill Ln")
+    dis.type("House number", "15")
+    editor.send(removing(editor, "Mill Ln"))
+    wait(delay)
+    for _ in 0..2 {
+      anns.click("Seal and send")
+      dis.click("Tell the editor")
+      wait(5s)
+      expect ann.send(Server.following.mine()).is_empty()
+      expect di.send(Server.home.mine()).stated is none
+    }
+
+    expect (anns.value("In your own words"), dis.value("House number")) == ("Not a drop.", "15")
+    anns.type("On which street?", "Mill Lane")
+    anns.click("Seal and send")
+    dis.type("Your street", "Mill Lane")
+    dis.click("Tell the editor")
+    tip = newest_tip(ann)
+    expect (tip.street_name, tip.sent.details.words) == ("Mill Lane", "Not a drop.")
+    expect di.send(Server.home.mine()).stated == "15 Mill Lane"
+  })
+}
+
+test "a tip that was begun on its writer's old street isn't sent about their new one"
+    with test_tabs {
+  play(() => {
+    Cast { editor, cy, .. } = Cast()
+    editor.send(recording(id_of(editor, "cy"), mill_ln, "12"))
+    tab = cy.open_tab("/new-tip")
+    tab.click("Dry taps")
+    tab.type("In your own words", "Not a drop.")
+    editor.send(recording(id_of(editor, "cy"), oak_street, "12", seen: 3))
+    editor.send(removing(editor, "Mill Ln"))
+    wait(5s)
+    tab.click("Seal and send")
+    expect cy.send(Server.following.mine()).is_empty()
+    tab.type("On which street?", "Mill Lane")
+    tab.click("Seal and send")
+    expect newest_tip(cy).street_name == "Mill Lane"
+  })
+}
+
+test "an editor who had chosen a removed street for a household has to choose another"
+    with test_tabs {
+  play(() => {
+    editor = Cast().editor
+    office = editor.open_tab("/people")
+    office.click("Record cy's household")
+    office.type(css("dialog select"), "Mill Ln")
+    office.type("House number", "12")
+    editor.send(removing(editor, "Mill Ln"))
+    wait(each(0s, 5s))
+    office.click("Record household")
+    wait(5s)
+    expect addresses(editor).size == 2 and office.value("House number") == "12"
+    expect not office.is_visible("New household")
+    office.type(css("dialog select"), "Mill Lane")
+    office.click("Record household")
+    expect addresses(editor).has((mill_lane, "12"))
+  })
+}
+
+test "the dialog of a tip on a removed street offers no more weeks" with test_tabs {
+  play(() => {
+    Cast { editor, ann, .. } = Cast()
+    ann.send(sending(dry_taps_on(mill_ln), needs: 1))
+    editor.send(removing(editor, "Mill Ln"))
+    tab = ann.open_tab("/tips")
+    tab.click("Change Dry taps on Mill Ln (no longer listed)")
+    expect tab.count(css(".boxes input")) == 1
+    expect tab.screen().contains("The paper no longer takes tips about this street")
+    tab.type("In your own words", "Still dry.")
+    tab.click("Save")
+    expect tab.texts(css(".words")) == ["Still dry."]
+  })
+}

@@ -24,6 +24,12 @@ pub view HouseholdDialog(person: Person, all_streets: [Street], known: [Househol
     and not @house.is_blank()
     and not @on_street.any(it => spelling.key(it.address.house) == @house_key)
 
+  task drop_removed_street {
+    run while @street is some(id) and not all_streets.any(it => it.id == id)
+
+    @street = none
+  }
+
   <dialog.Dialog class="household" aria-label="Household" on.close={on.close()}>
     <form
       on.submit={
