@@ -1,5 +1,6 @@
 // Scenes in which the editor removes a street.
 import calls { Edit, ExportCall, Seen }
+import tasks
 import test_tabs { BrowserTab, css }
 import server/scenarios { anonymous, kill, start, TestClient, wait }
 import ../share/topics { Topic }
@@ -193,6 +194,40 @@ test "a late call about a removed street is refused, even if another has its nam
     expect ann.send(sending(dry_taps_on(oak_street), needs: 1)) fails e and e.message == unlisted
     expect di.send(stating(oak_street)) fails e and e.message == unlisted
     expect editor.send(recording(cy, oak_street, "12")) fails e and e.message == unlisted
+  })
+}
+
+type Delay = Int where 0 <= it <= 3
+
+test "of a removal and a call that would use its street, made at once, just one works" (
+  delays: [Delay; 2],
+) {
+  set_time_limit(5m)
+  reason = each(someone_recorded, address_waiting, has_tips)
+  play(() => {
+    Cast { editor, ann, bo, di, .. } = Cast()
+    ann.send(sending(dry_taps_on(mill_ln), needs: 1))
+    rival = if reason == someone_recorded {
+      editor.new_call(recording(id_of(editor, "cy"), mill_ln, "12"))
+    } else if reason == address_waiting {
+      di.new_call(stating(mill_ln))
+    } else {
+      bo.new_call(sending(dry_taps_on(mill_ln), needs: 1))
+    }
+
+    racers = [editor.new_call(removing(editor, "Mill Ln")), rival]
+    statuses = tasks.map_index(2, i => {
+      wait(1ms * delays[i])
+      racers[i].send().status()
+    })
+
+    if statuses[0] == 200 {
+      expect statuses[1] == 400 and street_names(editor) == ["Mill Lane", "Oak Street"]
+      expect addresses(editor).size == 2 and incidents_of(editor).is_empty()
+      expect editor.send(Server.households.waiting_count()) == 0
+    } else {
+      expect statuses == [403, 200] and refusal(editor, "Mill Ln") == reason
+    }
   })
 }
 

@@ -11,7 +11,7 @@ import ./records { Words }
 import ./tips { Details }
 import ./town {
   day, dry_taps_in, editing, feb_15, feb_22, mar_1, sending_weeks, stages, changing, dry_taps,
-  mill_lane, resident, sending, set_up_town, try_edits, withdrawing,
+  mill_lane, removing, resident, sending, set_up_town, try_edits, withdrawing,
 }
 
 with scenarios
@@ -148,6 +148,26 @@ test "nobody can tell that Ann's open tip also has sealed weeks" {
     bo.send(sending_weeks([feb_15, mar_1], needs: 1))
     try_incident(rae)
     _ = rae.post_call(Server.incidents.one(dry_taps_in("2027-02-22")))
+    try_edits(editor, bo, [editor, rae, bo])
+  })
+}
+
+test "removing a street doesn't show that Ann has a sealed tip about it" {
+  set_time_limit(5m)
+  two_worlds.run(play, worlds => {
+    (editor, (rae, _)) = (set_up_town(), invited("rae", :reporter))
+    (ann, bo) = (resident(editor, "ann", "1"), resident(editor, "bo", "2"))
+    mistaken = Topic { ..dry_taps(), street: editor.send(Server.streets.add("Mill Ln")) }
+    bo.send(sending(mistaken, needs: 3))
+    _ = worlds.secretly(
+      owner: ann,
+      outsiders: [editor, rae, bo],
+      () => ann.post_call(sending(mistaken, needs: 3)),
+    )
+
+    editor.send(removing(editor, "Mill Ln"))
+    _ = editor.send(Server.streets.add("Mill Ln"))
+    try_incident(rae)
     try_edits(editor, bo, [editor, rae, bo])
   })
 }
