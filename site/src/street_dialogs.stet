@@ -35,6 +35,7 @@ pub view RemovalDialog(street: Named, on.close) {
   <dialog.AlertDialog aria-label="Remove the street" on.close={on.close()}>
     <form
       on.submit={
+        // allow(unchecked-edit): this is a copy from when the dialog opened, so no refresh changes it
         await Server.streets.remove(Seen.of(street))
         toasts.show("{street.name} has been removed.")
         on.close()

@@ -33,7 +33,13 @@ view StreetsScreen() at "/streets" in Shell {
   }
   <div class="streets">
     for street in @all_streets {
-      <StreetCard street={street} homes={@known.filter(it => it.address.street == street.id)} on.edit={@editing = street} on.remove={@removing = Named { id: street.id, name: street.name }} on.correct={@correcting = value}/>
+      <StreetCard
+        street={street}
+        homes={@known.filter(it => it.address.street == street.id)}
+        on.edit={@editing = street}
+        on.remove={@removing = Named { id: street.id, name: street.name }}
+        on.correct={@correcting = value}
+      />
     }
   </div>
   if @editing is some(first_seen) {
@@ -44,7 +50,9 @@ view StreetsScreen() at "/streets" in Shell {
     household = @known.first_where(it => it.id == first_seen.id) else first_seen
     <AddressEditor key={household.id} household={household} on.close={@correcting = none}/>
   }
-  if @removing is some(street) { <RemovalDialog street={street} on.close={@removing = none}/> }
+  if @removing is some(street) {
+    <RemovalDialog street={street} on.close={@removing = none}/>
+  }
 }
 
 view StreetCard(street: Street, homes: [Household], on.edit, on.remove, on.correct: Household) {
@@ -67,7 +75,9 @@ view StreetCard(street: Street, homes: [Household], on.edit, on.remove, on.corre
       if street.is_closed { <span class="badge">"Closed to new tips"</span> }
     </div>
     <ul class="list">
-      for household in homes { <HouseholdRow household={household} street={street} on.correct={on.correct(household)}/> }
+      for household in homes {
+        <HouseholdRow household={household} street={street} on.correct={on.correct(household)}/>
+      }
     </ul>
   </article>
 }
