@@ -138,6 +138,8 @@ pub fn State.incident_at(self, topic: Topic) -> List<Topic> { run_through(@opene
 
 // Sealed tips are left out, since the editor is told the answer.
 pub fn State.has_incident_on(self, street: Int) -> Bool {
+  claim result == any key: TipKey { key.0.street == street and @is_open(key) }
+
   @opened.all().keys().any(key => key.0.street == street)
 }
 

@@ -27,8 +27,8 @@ fn visible_part(opened: OpenTips, weeks: [Entry]) -> Unsigned {
 
 spec fn share_newsroom_records(one: State, other: State) -> Bool {
   identical(
-    (one.names, one.streets, one.follow_ups),
-    (other.names, other.streets, other.follow_ups),
+    (one.names, one.streets, one.removed_streets, one.follow_ups),
+    (other.names, other.streets, other.removed_streets, other.follow_ups),
   )
 }
 
@@ -79,6 +79,24 @@ pub fn incident_list_ignores_writers(one: State, other: State, user: User) -> Pr
       identical(replies.0, replies.1)
     }
   )
+}
+
+// The editor is told whether a street has open tips, and no more about them.
+pub fn removal_ignores_writers(
+  edit db: State,
+  take others: OpenTips,
+  editor: Staff,
+  seen: Seen<streets.Named>,
+) -> ProofOnly<Bool> fails nothing {
+  proved require share_open_topics(db.opened, others)
+  claim result
+
+  var other = State { ..copy db, opened: others }
+  first = outcome(() => streets.remove(editor, edit db, seen))
+
+  // allow(lost-edit): the second world is only there to be compared
+  second = outcome(() => streets.remove(editor, edit other, seen))
+  proof_only(identical(first, second))
 }
 
 // If a neighbor's move changed what a resident is shown, they could tell that the neighbor wrote.

@@ -136,6 +136,12 @@ pub State is saved_state.Stored {
     proved require if before.is_valid() and are_filed and have_begun and checks.have_passed() {
       after.is_valid()
     }
+
+    proved require if before.has_everyone_on_listed_streets()
+        and are_listed
+        and checks.have_passed() {
+      after.has_everyone_on_listed_streets()
+    }
   }
 }
 
@@ -367,6 +373,30 @@ spec fn leaving_is_final(before: State, after: State) -> Bool {
   }
 }
 
+// Everyone lives where they did, and no tip or follow-up has changed.
+pub spec fn State.differs_only_by_addresses(self, before: State) -> Bool {
+  identical(self, State {
+    ..before,
+    streets: @streets,
+    removed_streets: @removed_streets,
+    households: @households,
+    removed_household_count: @removed_household_count,
+  })
+}
+
+// Whoever is recorded, or waiting to be, is on a listed street.
+spec fn State.has_everyone_on_listed_streets(self) -> Bool {
+  (every id: Int {
+    if @households.row(id) is some(address) { @streets.row(address.street) is not none }
+  })
+    and every person: Text {
+      (if @homes.row(person) is some(id) { @households.row(id) is not none })
+        and (if @stated_addresses.row(person) is some(address) {
+          @streets.row(address.street) is not none
+        })
+    }
+}
+
 // What's true of the stored rows after every change.
 pub spec fn State.is_valid(self) -> Bool {
   @has_no_early_tips() and every key: TipKey {
@@ -394,7 +424,10 @@ pub spec fn State.weeks_agree(self) -> Bool {
   }
 }
 
-pub proof fn new_state_is_valid() { claim State {}.is_valid() and State {}.keeps_none_waiting() }
+pub proof fn new_state_is_valid() {
+  claim State {}.is_valid() and State {}.keeps_none_waiting()
+  claim State {}.has_everyone_on_listed_streets()
+}
 
 // That covers a new server, and the rows of any release before tips had several weeks.
 pub proof fn tips_without_serials_agree(db: State) {

@@ -176,6 +176,8 @@ pub fn editors_changes_ignore_sealed_tips(
       writes_alike(edit db, others, world => streets.add(editor, edit world, name))
     :update_street(id, change) =>
       writes_alike(edit db, others, world => streets.update(editor, edit world, id, change))
+    :remove_street(seen) =>
+      writes_alike(edit db, others, world => streets.remove(editor, edit world, seen))
     :take_out(seen) =>
       writes_alike(edit db, others, world => households.take_out(editor, edit world, seen))
     :decline(id, seen) =>
@@ -188,6 +190,7 @@ pub fn editors_changes_ignore_sealed_tips(
 pub type EditorsCall =
   | add_street(streets.StreetName)
   | update_street(Int, Edit<streets.Details>)
+  | remove_street(Seen<streets.Named>)
   | take_out(Seen<households.Placement>)
   | decline(Text, Seen<households.Address?>)
   | correct(Int, Edit<households.Address>)

@@ -81,7 +81,7 @@ StreetIndexes is store.Indexes<Int, Street> {
 
 pub data HouseholdIndexes { address: store.Index<(Int, Text)> }
 
-HouseholdIndexes is store.Indexes<Int, Address> {
+pub HouseholdIndexes is store.Indexes<Int, Address> {
   fn add_keys(edit self, _id: Int, address: Address) { @address.add_unique(address.key()) }
 }
 

@@ -3,9 +3,10 @@
 import calls { Edit, Seen }
 import unicode
 import server/backend { Staff, User }
+import server/store
 import ./records
 import ../share/spelling
-import ./state { State }
+import ./state { HouseholdIndexes, State, TipKey }
 
 pub type StreetName = records.StreetName
 
@@ -40,22 +41,51 @@ pub data Named { id: Int, name: StreetName }
 
 // Its households go with it. Any sealed tips stay, as they do on a closed street.
 export mutation remove(_: Staff, edit db: State, seen: Seen<Named>) {
+  claim if succeeds {
+    is_unused(old db, seen.value.id) and lacks_only(db, old db, seen.value.id)
+  }
+
+  // From a screen that's up to date, nothing else stops it.
+  claim every shown: Named {
+    if identical(seen, Seen.of(shown))
+        and (old db).streets.row(shown.id)?.name == shown.name
+        and is_unused(old db, shown.id) {
+      succeeds
+    }
+  }
+
   id = seen.value.id
   name = listed(db, id).name
   check_unused(db, id, name)
-  seen.check_unchanged(Named { id, name }, message: "That street is now called {name}, so it wasn't removed.")
+  seen.check_unchanged(
+    Named { id, name },
+    message: "That street is now called {name}, so it wasn't removed.",
+  )
 
-  for (household, address) in db.households.all().to_list() {
-    if address.street != id { continue }
-    db.households.remove(household)
-    db.removed_household_count += 1
-  }
-
+  count_before = db.households.size()
+  remove_households_on(edit db.households, id)
+  db.removed_household_count += count_before - db.households.size()
   db.streets.remove(id)
   db.removed_streets.insert(id, name)
 }
 
+fn remove_households_on(
+  edit households: store.Table<Int, records.Address, store.InMemory, HouseholdIndexes>,
+  street: Int,
+) {
+  claim every id: Int {
+    was = (old households).row(id)
+    households.row(id) == if was?.street == street { none } else { was }
+  }
+
+  for (id, address) in households.all().to_list() {
+    if address.street == street { households.remove(id) }
+  }
+}
+
 fn check_unused(db: State, id: Int, name: Str) {
+  claim succeeds == is_unused(db, id)
+
   if db.homes.all().values().any(home => db.households.get(home)?.street == id) {
     fail calls.forbidden("{name} can't be removed, because someone is recorded on it.")
   }
@@ -85,4 +115,25 @@ fn free_name(db: State, id: Int, typed: Str) -> StreetName {
   }
 
   name
+}
+
+// ## For proofs
+
+spec fn is_unused(db: State, id: Int) -> Bool {
+  (every person: Text {
+    db.stated_addresses.row(person)?.street != id
+      and not (db.homes.row(person) is some(home) and db.households.row(home)?.street == id)
+  }) and every key: TipKey { key.0.street != id or not db.is_open(key) }
+}
+
+// That street and its households are gone, and nothing else has changed.
+spec fn lacks_only(after: State, before: State, id: Int) -> Bool {
+  after.differs_only_by_addresses(before)
+    and after.streets.row(id) is none
+    and after.streets.differs_only_at(before.streets, id)
+    and after.removed_streets.differs_only_at(before.removed_streets, id)
+    and every household: Int {
+      was = before.households.row(household)
+      after.households.row(household) == if was?.street == id { none } else { was }
+    }
 }
