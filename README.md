@@ -1,6 +1,6 @@
 # Same Street
 
-A community newspaper's tip line for failing public services. A resident reports a problem, a street and one or more weeks, and says how many other households must agree. Each week stays sealed until they do, and then that week's tips open together. Reporters get weeks in a row as one incident, read it in the residents' words, and can answer without knowing who wrote. The editor lists the streets and records the households. NOTES.md has the rules.
+A community newspaper's tip line for failing public services. A resident reports a problem, a street and one or more weeks, and says how many other households must agree. Each week stays sealed until they do, and then that week's tips open together. Reporters get weeks in a row as one incident, read it in the residents' words, and can answer without knowing who wrote. The editor lists the streets, removes any that were a mistake, and records the households. NOTES.md has the rules.
 
     ADMIN_EMAIL=you@example.com ADMIN_PASSWORD=a-long-password stet run --watch
 
@@ -10,10 +10,12 @@ Open http://127.0.0.1:8081, sign in as that editor and list a street. Residents 
 **Proved of every mutation, and checked again at every change** (src/rules.stet):
 - A tip opens in a week only if as many different households as it asks for, other than its own, then have tips open on the same problem and street in that same week.
 - It opens there only in a change by a resident who then has a tip on that problem, street and week, and so never in the editor's. The compiler checks that sending and changing a tip are the only ways to open one.
-- No two households have the same address, and no two streets the same name. Which spellings count as the same is only tested.
+- No two households have the same address, and no two listed streets the same name. Which spellings count as the same is only tested.
 - Only its writer sends, changes or withdraws a tip, and nobody in the newsroom does. Someone else's change can only open a week that's still saved, just as it was saved. A change that withdraws or drops a week opens no tip in that week.
 - An open week is never changed, removed or sealed again.
-- Only an editor changes streets and households, and never records someone who is in the newsroom or disabled. Only the newsroom writes follow-ups.
+- Only an editor lists, changes or removes streets and households, and never records someone who is in the newsroom or disabled. Only the newsroom writes follow-ups.
+- Nobody is recorded, or waiting to be, on a street that isn't listed. A household is only removed along with its street.
+- A new street or household gets a higher number than any before it, so it never inherits a removed one's tips.
 
 **Proved of every mutation, with no check at run time:**
 - A tip has the same words, number and contact in all of its weeks. So once any week is open, those never change.
@@ -25,6 +27,7 @@ Open http://127.0.0.1:8081, sign in as that editor and list a street. Residents 
 - A resident who has a household can send a tip just if it names at least one week, its street is listed and isn't closed, and each week is recent and isn't in another of their tips on that problem and street. From an up-to-date screen they can make any change that keeps what has opened, leaves a week and adds only such weeks. They can withdraw the sealed weeks even without a household. No change adds any other week or leaves none. Which weeks are recent is only tested.
 - A change or a withdrawal is refused if the tip has an open week that the call doesn't say its writer has seen.
 - Recording someone puts them in the household at the address that was given, or at a spelling that counts as the same.
+- A street is removed only if nobody is recorded or waiting on it and it has no open tip. From an up-to-date screen, nothing else stops that. The street and its households are then gone, and every other street and household, where everyone lives, and every tip and follow-up are as they were. Which reason a refusal gives is only tested.
 - Hiring or disabling someone, or taking back their invitation, takes them out of their household. That nobody who is hired or disabled still has one is also checked, but not proved, of every editor's change.
 
 The compiler keeps other code from calling the functions that those mutations use to save or withdraw a tip, or to hire, disable or remove someone (src/main.stet). It wouldn't stop new code in src/state.stet or its parts from editing the tips' tables directly. The rules for every mutation would still apply to that, but they can't see what was typed.
@@ -33,12 +36,13 @@ The compiler keeps other code from calling the functions that those mutations us
 - No query depends on anyone else's sealed weeks, even of a tip that's open in others. For the list of people, that's proved of the function that builds it from the accounts.
 - Nor does the reply to any mutation about tips, addresses, households, streets or follow-ups. Apart from those about tips, they also save the same.
 - The list of incidents and each incident depend only on its tips' words, contacts and open weeks there, when each first opened there, when a tip last did, and each week's count of households, along with the streets, the follow-ups and people's names. Beyond that, they don't depend on who wrote which tip, which came from one writer or one household, or where anyone lives. Two tips are never listed as one. A week that opens at once does show when it was saved.
+- The reply to removing a street depends on which problems, streets and weeks have open tips, and on nothing else about them.
 - An incident's weeks are in a row and each have open tips, and the weeks on either side have none.
 - What a resident is sent of their own tips doesn't depend on where anyone else lives or has lived. That only an open week comes with a count of households is checked on every call.
 
 Each of those names its exports, so a new one needs a proof of its own. None says anything of how long a reply takes.
 
-**Where the proofs stop.** They're about calls that return, and take the word of Stet's store and accounts. A release tests the rows that it starts on for three things: that each tip is kept once, under its writer, that none could start to count when its writer is recorded, and that no address or street is there twice. It doesn't start if they fail. For an address or a street, its log names the rows, which you can correct in the release before. Any other rule is taken on trust for rows that another release saved, though tips from before they had several weeks are proved to meet the one about having the same words in each.
+**Where the proofs stop.** They're about calls that return, and take the word of Stet's store and accounts. A release tests the rows that it starts on for four things: that each tip is kept once, under its writer, that none could start to count when its writer is recorded, that no address or street is there twice, and that every address is on a listed street. It doesn't start if they fail. For an address or a street, its log names the rows, which you can correct in the release before. Any other rule is taken on trust for rows that another release saved, though tips from before they had several weeks are proved to meet the one about having the same words in each.
 
 **Only tested:**
 - That the screens show the right tips, weeks, stages and counts, and that the list has each incident once. The server is compared with a model that tries every set of tips in each of three weeks, through sending, changing, withdrawing, moving, hiring, disabling and a restart, and with calls made at once.
@@ -48,6 +52,7 @@ Each of those names its exports, so a new one needs a proof of its own. None say
 - That the dialogs stop a writer whose week opens while they're up, and then let them try again.
 - That other people's changes otherwise leave a half-written tip alone, and that the editor can't clear an address that they haven't seen.
 - The warning before a new household.
+- That a form which had a removed street needs another, that an editor is told of one that's already gone, and that its name is free again.
 - That each route refuses those whom it should, and the page, accounts, lost replies and crashes.
 
 ## What it doesn't protect against
@@ -55,18 +60,19 @@ Each of those names its exports, so a new one needs a proof of its own. None say
 - **An editor who invents residents.** The editor is trusted not to, and nobody checks. One who did could send tips as them, and so open real ones. Any editor can also demote or disable another.
 - **One home that's recorded under two addresses,** such as "12 Apt 3" and "12 Flat 3". It counts twice. The editor is warned of each new household, and shown those on its street that share a number with it, but can go ahead. Nothing is shown for "Rose Cottage" beside "12", or "2O" with a letter beside "20". The warning goes by the editor's screen, and doesn't cover correcting an address.
 - **People who move.** Households have no history, so two former housemates who each write after the move count as two, even about a week when they lived together. A family that moves together shows as two households in a week, if one of them wrote before the move and another after. That opens no tip early, but it overstates the support.
+- **Removing a street that has sealed tips.** The editor can't be told of those, so they don't stop it (NOTES.md). They stay with their writers, and no new tip can come to back them, even on a street that's given the same name.
 - **Timing.** Saving a tip takes longer if its weeks have many sealed tips. With 49 of them that was about half a millisecond for each week, and with one it was too little to measure.
 - **Guesses.** On a short street, the words or the hour can give a writer away. Reporters are sent the time that each tip first opened in an incident, and that the last one opened in any of its weeks, to the millisecond, and for one that opens at once that's when it was saved. That may be just after the editor has recorded its writer. If a tip opens and the count of households doesn't rise, it came from one that had already written. Comparing the counts of weeks that share tips can show which two came from one household: if tips A, B and C are open in a week of two households, A and B in another, and A and C in a third, then B and C are from one. A writer whose card has one follow-up for weeks that are apart can tell that those between have open tips. A resident whose tip stays sealed, though they know that enough are open, can tell that one of those writers has moved.
 
 ## Reading the code
 Start at src/corroboration.stet, which decides which tips can open in a week. src/state.stet has the tables, in which a tip has a row for each of its weeks and a serial that ties those together. src/rules.stet has the rules for every change, and src/access.stet who may see what. The page starts in site/src/app.stet. `stet test` runs the tests, and `--scripts` also opens the built server in Chromium. Run `stet accept` after changing a saved type.
 
-The page uses Stet's own parts, with four exceptions. Withdrawing asks in an `AlertDialog`, since `dialog.confirm` closes without saying why if the tip opens meanwhile. Streets are chosen in a plain select and not a `SearchableSelect`, since a neighborhood has few and phones have a good picker. They're listed as cards and not in extra/tree_view, since there's only one level and nothing to select. Weeks are picked with two selects and a box for each, since widgets/range_slider can't leave a gap and has about 12 pixels to a week on a phone, and a `MultiSelect` takes a pick for each week.
+The page uses Stet's own parts, with four exceptions. Withdrawing a tip and removing a street ask in an `AlertDialog`, since `dialog.confirm` closes without saying why if the tip opens or the street goes meanwhile. Streets are chosen in a plain select and not a `SearchableSelect`, since a neighborhood has few and phones have a good picker. They're listed as cards and not in extra/tree_view, since there's only one level and nothing to select. Weeks are picked with two selects and a box for each, since widgets/range_slider can't leave a gap and has about 12 pixels to a week on a phone, and a `MultiSelect` takes a pick for each week.
 
 ## Putting it online
 Stet's pages are experimental.
 
-For a hosting service, run `stet release --verify --target x86_64-linux-gnu` and then `stet deploy docker`, which adds a Dockerfile and out/backup. Ship everything in out/, and give it these settings. `stet doc DEPLOY BACKUPS` has the rest. Back up before you upgrade, since a release whose tips have one week won't start on data once a tip has been saved by this one.
+For a hosting service, run `stet release --verify --target x86_64-linux-gnu` and then `stet deploy docker`, which adds a Dockerfile and out/backup. Ship everything in out/, and give it these settings. `stet doc DEPLOY BACKUPS` has the rest. Back up before you upgrade, since a release that can't remove streets may refuse the data that this one has saved.
 - HOST=0.0.0.0 serves other machines, and PORT is 8080 by default. HOSTS lists the names that people call it by, separated by commas, such as notes.example.com or a router's nas.lan or nas.fritz.box. The server refuses any other, apart from an address or a local name such as localhost.
 - STET_BEHIND_PROXY=https says that a proxy in front of it handles TLS. With no proxy, as on a local network, set it to `none`. Passwords and cookies then travel unencrypted.
 - DATA is the folder that it saves in, which has to be on a disk that lasts. After the first start, set DATA_THERE=1, so that it won't start empty if that disk is missing. Back it up with `out/backup --from FOLDER --to NEW_FOLDER`, and never with cp.
