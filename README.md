@@ -7,11 +7,13 @@ A community newspaper's tip line for failing public services. A resident reports
 Open http://127.0.0.1:8081, sign in as that editor and list a street. Residents then join by themselves and give their address, which you confirm under People. That's also where you invite reporters. `stet run` prints the mail that it would send, and needs Node 22.15 or later.
 
 ## What's proved and what's tested
+The proofs are about the server. A *mutation* is a call that saves something, and a *query* is one that only reads. A *household* is an entry in the editor's record, so no proof can tell that two are really one home (see "What it doesn't protect against").
+
 **Proved of every mutation, and checked again at every change** (src/rules.stet):
 - A tip opens in a week only if as many different households as it asks for, other than its own, then have tips open on the same problem and street in that same week.
 - It opens there only in a change by a resident who then has a tip on that problem, street and week, and so never in the editor's. The compiler checks that sending and changing a tip are the only ways to open one.
 - No two households have the same address, and no two listed streets the same name. Which spellings count as the same is only tested.
-- Only its writer sends, changes or withdraws a tip, and nobody in the newsroom does. Someone else's change can only open a week that's still saved, just as it was saved. A change that withdraws or drops a week opens no tip in that week.
+- Only its writer sends, changes or withdraws a tip, and nobody in the newsroom does. All that anyone else's change can do to a sealed week is open it, just as it was saved. A change that withdraws or drops a week opens no tip in that week.
 - An open week is never changed, removed or sealed again.
 - Only an editor lists, changes or removes streets and households, and never records someone who is in the newsroom or disabled. Only the newsroom writes follow-ups.
 - Nobody is recorded, or waiting to be, on a street that isn't listed. A household is only removed along with its street.
@@ -19,28 +21,29 @@ Open http://127.0.0.1:8081, sign in as that editor and list a street. Residents 
 
 **Proved of every mutation, with no check at run time:**
 - A tip has the same words, number and contact in all of its weeks. So once any week is open, those never change.
-- A week stops counting when its writer leaves their household, and at no other time unless it's withdrawn. It doesn't count again unless they save it, which they can't once it's open. A week that doesn't count neither opens nor backs another.
-- If no week was being kept waiting, none is afterward. So a week that has its backing opens in the same change, unless it's on hold.
+- A week stops counting when its writer leaves their household, and at no other time unless it's withdrawn. A sealed week is then *on hold* until they save it again, and an open one never counts again. A week that doesn't count neither opens nor backs another.
+- A week that isn't on hold opens in the same change that gives it enough backing from tips that count.
 
 **Proved of particular mutations:**
 - Sending or changing a tip leaves it with just the weeks that were chosen. Each of those that wasn't open has the words, the number and the contact that were given, and counts from its writer's present household. No other tip is altered, except to open it. Withdrawing removes the tip's sealed weeks from the app, and changes nothing else.
-- A resident who has a household can send a tip just if it names at least one week, its street is listed and isn't closed, and each week is recent and isn't in another of their tips on that problem and street. From an up-to-date screen they can make any change that keeps what has opened, leaves a week and adds only such weeks. They can withdraw the sealed weeks even without a household. No change adds any other week or leaves none. Which weeks are recent is only tested.
-- A change or a withdrawal is refused if the tip has an open week that the call doesn't say its writer has seen.
+- A resident who has a household can send a tip if, and only if, its street is listed and isn't closed, it names at least one week, and each week is recent and isn't in another of their tips on that problem and street. Which weeks are recent is only tested.
+- A change has to leave a tip at least one week, and can only add weeks that a new tip could name. From an up-to-date screen, a writer who has a household can make any such change that keeps what has opened. They can withdraw the sealed weeks even without a household.
+- A change or a withdrawal is refused if the tip has an open week that its writer hasn't seen. The server takes the page's word for which they've seen.
 - Recording someone puts them in the household at the address that was given, or at a spelling that counts as the same.
 - A street is removed only if nobody is recorded or waiting on it and it has no open tip. From an up-to-date screen, nothing else stops that. The street and its households are then gone, and every other street and household, where everyone lives, and every tip and follow-up are as they were. Which reason a refusal gives is only tested.
-- Hiring or disabling someone, or taking back their invitation, takes them out of their household. That nobody who is hired or disabled still has one is also checked, but not proved, of every editor's change.
+- Hiring or disabling someone, or taking back their invitation, takes them out of their household. Every change by an editor is also checked, as it's saved, to leave no such person in one.
 
 The compiler keeps other code from calling the functions that those mutations use to save or withdraw a tip, or to hire, disable or remove someone (src/main.stet). It wouldn't stop new code in src/state.stet or its parts from editing the tips' tables directly. The rules for every mutation would still apply to that, but they can't see what was typed.
 
 **Proved of what people are sent,** refusals included (src/secrecy.stet and src/anonymity.stet):
 - No query depends on anyone else's sealed weeks, even of a tip that's open in others. For the list of people, that's proved of the function that builds it from the accounts.
-- Nor does the reply to any mutation about tips, addresses, households, streets or follow-ups. Apart from those about tips, they also save the same.
-- The list of incidents and each incident depend only on its tips' words, contacts and open weeks there, when each first opened there, when a tip last did, and each week's count of households, along with the streets, the follow-ups and people's names. Beyond that, they don't depend on who wrote which tip, which came from one writer or one household, or where anyone lives. Two tips are never listed as one. A week that opens at once does show when it was saved.
+- Nor does the reply to any mutation about tips, addresses, households, streets or follow-ups. What they save doesn't either, apart from the mutations about tips.
+- An incident, and its row in the list, can show only this of its tips: each one's words, contact and open weeks, when each first opened, the last time that any opened in one of its weeks, and each week's count of households. Beyond that, they show nothing of who wrote which, which came from one writer or one household, or where anyone lives. Two tips are never listed as one. A week that opens at once does show when it was saved.
 - The reply to removing a street depends on which problems, streets and weeks have open tips, and on nothing else about them.
 - An incident's weeks are in a row and each have open tips, and the weeks on either side have none.
-- What a resident is sent of their own tips doesn't depend on where anyone else lives or has lived. That only an open week comes with a count of households is checked on every call.
+- What a resident is sent of their own tips doesn't depend on where anyone else lives now. An open week's count of households does depend on where its tips were saved from. That only an open week comes with a count is checked on every call. It isn't proved that residents are kept from seeing a neighbor's open tip, or who wrote it.
 
-Each of those names its exports, so a new one needs a proof of its own. None says anything of how long a reply takes.
+Those proofs cover the calls that there are today, so a new one needs a proof of its own. None says anything of how long a reply takes.
 
 **Where the proofs stop.** They're about calls that return, and take the word of Stet's store and accounts. A release tests the rows that it starts on for four things: that each tip is kept once, under its writer, that none could start to count when its writer is recorded, that no address or street is there twice, and that every address is on a listed street. It doesn't start if they fail. For an address or a street, its log names the rows, which you can correct in the release before. Any other rule is taken on trust for rows that another release saved, though tips from before they had several weeks are proved to meet the one about having the same words in each.
 
@@ -59,7 +62,7 @@ Each of those names its exports, so a new one needs a proof of its own. None say
 - **Whoever runs the server** can read every tip in its files, and a withdrawn one may remain in those and in backups. Its log shows which account sent a tip, and its mail can reset a password. So have someone outside the newsroom run it.
 - **An editor who invents residents.** The editor is trusted not to, and nobody checks. One who did could send tips as them, and so open real ones. Any editor can also demote or disable another.
 - **One home that's recorded under two addresses,** such as "12 Apt 3" and "12 Flat 3". It counts twice. The editor is warned of each new household, and shown those on its street that share a number with it, but can go ahead. Nothing is shown for "Rose Cottage" beside "12", or "2O" with a letter beside "20". The warning goes by the editor's screen, and doesn't cover correcting an address.
-- **People who move.** Households have no history, so two former housemates who each write after the move count as two, even about a week when they lived together. A family that moves together shows as two households in a week, if one of them wrote before the move and another after. That opens no tip early, but it overstates the support.
+- **People who move.** Households have no history, so two former housemates count as two, even about a week when they lived together. A family that moves together is recorded one person at a time, and counts as two households until all have been. If one of them saves a tip in between, their tips can open each other (REVIEWS.md). After that they back others only once, but a week still shows them as two households if it has an open tip from each address.
 - **Removing a street that has sealed tips.** The editor can't be told of those, so they don't stop it (NOTES.md). They stay with their writers, and no new tip can come to back them, even on a street that's given the same name.
 - **Timing.** Saving a tip takes longer if its weeks have many sealed tips. With 49 of them that was about half a millisecond for each week, and with one it was too little to measure.
 - **Guesses.** On a short street, the words or the hour can give a writer away. Reporters are sent the time that each tip first opened in an incident, and that the last one opened in any of its weeks, to the millisecond, and for one that opens at once that's when it was saved. That may be just after the editor has recorded its writer. If a tip opens and the count of households doesn't rise, it came from one that had already written. Comparing the counts of weeks that share tips can show which two came from one household: if tips A, B and C are open in a week of two households, A and B in another, and A and C in a third, then B and C are from one. A writer whose card has one follow-up for weeks that are apart can tell that those between have open tips. A resident whose tip stays sealed, though they know that enough are open, can tell that one of those writers has moved.
