@@ -1,12 +1,16 @@
 // Scenes in which the editor moves someone who has housemates.
 import test_tabs { BrowserTab, css }
 import server/scenarios { TestClient }
+import ./following
 import ./home { Home }
 import ./households { Address }
 import ./incidents
 import ./main { play }
 import ./records { House }
-import ./town { changing, oak_street, resident, sending, set_up_town, stages, weekly_counts }
+import ./town {
+  changing, mill_lane, oak_street, resident, sending, set_up_town, stages, weekly_counts,
+  withdrawing,
+}
 
 with scenarios, test_tabs
 
@@ -49,4 +53,78 @@ test "a family that moves together doesn't open its own tips" {
     listed = editor.send(Server.incidents.list())
     expect listed.map(it => (it.tip_count, weekly_counts(it))) == [(3, [2])]
   })
+}
+
+// ## Any family
+
+data Member { moves: Bool, gave_address: Bool, wrote: Bool }
+type Housemates = List<Member> where 1 <= it.size <= 3
+
+// The editor types a new household's address or a known one's, or picks one that's similar.
+type Way = new | known | similar
+
+test "one save moves all of a family who move, and nobody else, and their tips stay sealed" (
+  first: Member,
+  housemates: Housemates,
+  way: Way,
+) {
+  set_time_limit(5m)
+  family = [Member { ..first, moves: true }] + housemates
+  play(() => {
+    editor = set_up_town()
+    _ = resident(editor, "bo", "9")
+    people = List.filled_by(family.size, i => resident(editor, "p{i}", "4"))
+    for i, member in family {
+      if member.wrote { people[i].send(sending(needs: 1)) }
+      if member.gave_address { give_oak_street(people[i], "30") }
+    }
+
+    before = people.map(seen_by)
+    office = editor.open_tab("/people")
+    office.click("Change p0's household")
+    office.type(css("dialog select"), "Mill Lane")
+    office.type("House number", match way {
+      :new => "11"
+      :known => "9"
+      :similar => "No. 9"
+    })
+
+    office.press("tab")
+    for i in 1..family.size {
+      answer_if_asked(office, if family[i].moves { "p{i} moves too" } else { "p{i} stays" })
+    }
+
+    office.click(if way is :similar { "Record here: 9" } else { css("dialog .primary") })
+
+    recorded: Text = if way is :new { "11 Mill Lane" } else { "9 Mill Lane" }
+    for i, member in family {
+      (my_home, my_tips) = seen_by(people[i])
+      if member.moves {
+        expect my_home == Home { recorded, street: mill_lane, stated: none }
+        expect my_tips.all(tip => tip.weeks[0].stage is :on_hold)
+      } else {
+        expect (my_home, my_tips) == before[i]
+      }
+    }
+
+    // Those who stay have really parted from the others, so their tips would count.
+    for i, member in family {
+      if member.wrote and not member.moves { people[i].send(withdrawing(people[i])) }
+    }
+
+    for i, member in family {
+      if not member.moves { continue }
+      if member.wrote {
+        _ = people[i].send(changing(people[i], needs: 1))
+      } else {
+        people[i].send(sending(needs: 1))
+      }
+    }
+
+    expect editor.send(Server.incidents.list()).is_empty()
+  })
+}
+
+fn seen_by(person: TestClient) -> (Home, List<following.OwnTip>) {
+  (person.send(Server.home.mine()), person.send(Server.following.mine()))
 }
