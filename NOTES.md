@@ -25,9 +25,10 @@
 10. Reporters aren't told who wrote a tip, where they live, or which tips came from one household.
 11. A tip opens only when a resident sends or saves a tip, and never by anything that the editor does.
 12. A tip's weeks stop counting when its writer leaves their household, for any reason, and putting them back doesn't undo that. The sealed ones are then on hold, and count again only after the writer saves the tip. Those that were open never again help another to open.
-13. Recording, moving, hiring or disabling a resident changes nothing that anyone else is shown about tips or their counts.
+13. Recording, moving, hiring or disabling residents changes nothing that anyone else is shown about tips or their counts, and shows the editor nothing of who has written.
 14. Nobody is ever recorded, or waiting to be, on a removed street.
 15. Removing a street changes nothing about any other street, its households or its incidents.
+16. People who move together are never in different households, even for a moment.
 
 ## Other rules that a user would notice
 - A week runs from Monday to Sunday. A tip names one or more of the weeks on offer, which are this one and the 25 before it. They needn't be in a row. It can keep a week that's no longer on offer, so it can come to have more than 26.
@@ -45,6 +46,7 @@
 - Someone who had chosen a removed street in a form has to choose another, and keeps what they typed. An editor who removes or edits a street that's already gone is told so.
 - Two listed streets can't have the same name, nor two households the same address, whatever their capitals, spaces and punctuation. Those only keep two numbers apart: "12, Apt. 3" is "12 Apt 3", but "16/3" isn't "163".
 - Before an address becomes a new household, the editor's dialog says so. It lists that street's households that have a number in common with it, leading zeros aside, with their residents. Picking one records the person there at once. It's only a warning.
+- When the editor records someone in another household, the dialog names their present housemates, with any address that each has given. Nothing is saved until the editor has said of each whether they move too. Those who do are recorded in the same save, with the same effects, and those who stay are untouched. If the housemates or the addresses that they gave have changed meanwhile, the editor is stopped and shown that. Taking someone out, or recording them where they already are, asks about nobody.
 - Recording someone, or taking them out of their household, clears any address that they've given. If they've changed it since the editor looked, the editor is stopped and shown the new one.
 - Recording someone in the household that they're already in, or correcting its address, leaves their tips as they are.
 - Someone who is disabled, or joins the newsroom, is taken out of their household, which puts their sealed weeks on hold.

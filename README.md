@@ -54,7 +54,7 @@ Those proofs cover the calls that there are today, so a new one needs a proof of
 - The order of an incident's tips, and which follow-up stands when incidents join.
 - That the dialogs stop a writer whose week opens while they're up, and then let them try again.
 - That other people's changes otherwise leave a half-written tip alone, and that the editor can't clear an address that they haven't seen.
-- The warning before a new household.
+- The warning before a new household, and that the dialog names a mover's housemates and stops the editor if those change.
 - That a form which had a removed street needs another, that an editor is told of one that's already gone, and that its name is free again.
 - That each route refuses those whom it should, and the page, accounts, lost replies and crashes.
 
@@ -62,7 +62,7 @@ Those proofs cover the calls that there are today, so a new one needs a proof of
 - **Whoever runs the server** can read every tip in its files, and a withdrawn one may remain in those and in backups. Its log shows which account sent a tip, and its mail can reset a password. So have someone outside the newsroom run it.
 - **An editor who invents residents.** The editor is trusted not to, and nobody checks. One who did could send tips as them, and so open real ones. Any editor can also demote or disable another.
 - **One home that's recorded under two addresses,** such as "12 Apt 3" and "12 Flat 3". It counts twice. The editor is warned of each new household, and shown those on its street that share a number with it, but can go ahead. Nothing is shown for "Rose Cottage" beside "12", or "2O" with a letter beside "20". The warning goes by the editor's screen, and doesn't cover correcting an address.
-- **People who move.** Households have no history, so two former housemates count as two, even about a week when they lived together. A family that moves together is recorded one person at a time, and counts as two households until all have been. If one of them saves a tip in between, their tips can open each other (REVIEWS.md). After that they back others only once, but a week still shows them as two households if it has an open tip from each address.
+- **People who move.** Households have no history, so people who really part count as two households, even about a week when they lived together, and their tips can open each other. The app can't know who moves together, and takes the editor's word. So a family also counts as two if the editor says that one of them stays, or takes one out with "Moved away" and then records them alone. One that moves together backs others only once, but a week still shows it as two households if it has an open tip from each address.
 - **Removing a street that has sealed tips.** The editor can't be told of those, so they don't stop it (NOTES.md). They stay with their writers, and no new tip can come to back them, even on a street that's given the same name.
 - **Timing.** Saving a tip takes longer if its weeks have many sealed tips. With 49 of them that was about half a millisecond for each week, and with one it was too little to measure.
 - **Guesses.** On a short street, the words or the hour can give a writer away. Reporters are sent the time that each tip first opened in an incident, and that the last one opened in any of its weeks, to the millisecond, and for one that opens at once that's when it was saved. That may be just after the editor has recorded its writer. If a tip opens and the count of households doesn't rise, it came from one that had already written. Comparing the counts of weeks that share tips can show which two came from one household: if tips A, B and C are open in a week of two households, A and B in another, and A and C in a third, then B and C are from one. A writer whose card has one follow-up for weeks that are apart can tell that those between have open tips. A resident whose tip stays sealed, though they know that enough are open, can tell that one of those writers has moved.

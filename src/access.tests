@@ -5,7 +5,7 @@ import server/two_worlds
 import ./account { joined, signed_in }
 import ./follow_ups { following_up }
 import ./home
-import ./households { recording }
+import ./households { Answer, recording }
 import ./main { play }
 import ./people { id_of, invited }
 import ./town {
@@ -94,6 +94,12 @@ fn use_each_feature(editor: TestClient, user: TestClient, name: Str) {
 
   user.send(Server.home.state_address(households.Address { street, house: "{name} lodge" }))
 
+  family = List.filled_by(3, i => invited("kin-{i}-{name}").1)
+  for id in family { editor.send(recording(id, street, "{name} farm")) }
+  farm = editor.send(Server.people.list()).first_where(it => it.id == family[0])?.household
+  answers = [1, 2].map(i => Answer { resident_id: family[i], moves: i == 1 })
+  moving_family = recording(family[0], street, "{name} hall", seen: farm, answers: answers)
+
   // These only work once. They come last, so that the test can have the others try them first.
   _ = editor.send(
     following_up(Topic { street, week: day("2027-02-22"), problem: :power_cut }, "On it")
@@ -103,6 +109,7 @@ fn use_each_feature(editor: TestClient, user: TestClient, name: Str) {
     name: "Road {name[0]}",
   })))
 
+  editor.send(moving_family)
   _ = editor.send(Server.streets.add("Mistake"))
   editor.send(removing(editor, "Mistake"))
 }

@@ -1,11 +1,14 @@
 // Scenes in which the editor moves someone who has housemates.
+import calls { Seen }
+import tasks
 import test_tabs { BrowserTab, css }
-import server/scenarios { TestClient }
+import server/scenarios { kill, start, TestClient, wait }
 import ./following
 import ./home { Home }
-import ./households { Address }
+import ./households { Address, Answer, Housemate, Placement, recording, taking_out }
 import ./incidents
 import ./main { play }
+import ./people { id_of, invited }
 import ./records { House }
 import ./town {
   changing, mill_lane, oak_street, resident, sending, set_up_town, stages, weekly_counts,
@@ -25,10 +28,21 @@ fn give_oak_street(person: TestClient, house: House) {
   person.send(Server.home.state_address(Address { street: oak_street, house }))
 }
 
-// The editor answers truly, but only what they're asked.
-fn answer_if_asked(office: BrowserTab, answer: Str) {
-  if office.count(answer) > 0 { office.click(answer) }
+fn homes(people: [TestClient]) -> List<Text> {
+  people.map(person => person.send(Server.home.mine()).recorded else "")
 }
+
+// Opens the editor's dialog for someone, and types an address.
+fn start_moving(office: BrowserTab, name: Str, street: Str, house: Str) {
+  office.click("Change {name}'s household")
+  office.type(css("dialog select"), street)
+  office.type("House number", house)
+  office.press("tab")
+}
+
+fn asked_about(office: BrowserTab) -> List<Text> { office.texts(css(".housemates strong")) }
+
+const save = "Record household"
 
 test "a family that moves together doesn't open its own tips" {
   play(() => {
@@ -37,8 +51,13 @@ test "a family that moves together doesn't open its own tips" {
     for person in [copy ann, copy al] { give_oak_street(person, "30") }
     office = editor.open_tab("/people")
     office.click("Review al's address")
-    answer_if_asked(office, "ann moves too")
-    office.click(css("dialog .primary"))
+    expect asked_about(office) == ["ann"]
+    expect office.has_text(css(".housemates"), "Says that they live at 30 Oak Street")
+    office.click(save)
+    expect office.is_visible("Say whether ann moves too.")
+    expect homes([ann, al]) == ["4 Mill Lane", "4 Mill Lane"]
+    office.click("ann moves too")
+    office.click(save)
 
     al.send(sending(needs: 1))
     expect stages([ann, al]) == [:on_hold, :sealed]
@@ -52,6 +71,173 @@ test "a family that moves together doesn't open its own tips" {
     bo.send(sending(needs: 1))
     listed = editor.send(Server.incidents.list())
     expect listed.map(it => (it.tip_count, weekly_counts(it))) == [(3, [2])]
+  })
+}
+
+// Returns what the editor was shown.
+fn al_moves_and_ann_stays(has_written: Bool) -> List<Text> {
+  var shown = List<Text>()
+  play(() => {
+    (editor, ann, al, bo) = mill_lane_folk()
+    if has_written { ann.send(sending(needs: 1)) }
+    give_oak_street(ann, "7")
+    office = editor.open_tab("/people")
+    start_moving(office, "al", "Oak Street", "30")
+    office.click("ann stays")
+    shown.push(office.screen())
+    office.click(save)
+    shown.push(office.screen())
+    expect ann.send(Server.home.mine())
+      == Home { recorded: "4 Mill Lane", street: mill_lane, stated: "7 Oak Street" }
+    if has_written { expect stages([ann]) == [:sealed] }
+
+    start_moving(office, "bo", "Mill Lane", "11")
+    expect office.count(css(".housemates")) == 0
+    office.click(save)
+    expect homes([al, bo]) == ["30 Oak Street", "11 Mill Lane"]
+  })
+
+  shown
+}
+
+test "a housemate who stays is untouched, and the editor can't tell whether she has written" {
+  expect al_moves_and_ann_stays(has_written: true) == al_moves_and_ann_stays(has_written: false)
+}
+
+test "an editor is stopped and shown a housemate who has just been recorded" {
+  // Their screen may or may not have caught up when they press.
+  delay = each(0s, 5s)
+  play(() => {
+    (editor, ann, al, bo) = mill_lane_folk()
+    ((cy, cy_id), (colleague, _)) = (invited("cy"), invited("ed", :editor))
+    office = editor.open_tab("/people")
+    start_moving(office, "al", "Oak Street", "30")
+    office.click("ann moves too")
+    colleague.send(recording(cy_id, mill_lane, "4"))
+    wait(delay)
+    office.click(save)
+    expect office.has_text(css("dialog .form-error"), "changed")
+    expect asked_about(office) == ["ann", "cy"]
+    expect homes([ann, al, cy]) == List.filled(3, Text("4 Mill Lane"))
+
+    office.click("cy moves too")
+    office.type(css("dialog select"), "Mill Lane")
+    office.type("House number", "No. 9")
+    office.click("Record here: 9")
+    expect homes([ann, al, cy, bo]) == List.filled(4, Text("9 Mill Lane"))
+    kill()
+    start([])
+    expect homes([ann, al, cy, bo]) == List.filled(4, Text("9 Mill Lane"))
+  })
+}
+
+test "an editor is stopped if a housemate has left, or has given another address" {
+  (has_left, delay) = (each(false, true), each(0s, 5s))
+  is_picked = each(false, true)
+  play(() => {
+    (editor, ann, al, _) = mill_lane_folk()
+    office = editor.open_tab("/people")
+    start_moving(office, "al", "Mill Lane", "No. 9")
+    office.click("ann moves too")
+    if has_left {
+      editor.send(taking_out(id_of(editor, "ann"), seen: 1))
+    } else {
+      give_oak_street(ann, "7")
+    }
+
+    wait(delay)
+    button = if is_picked { "Record here: 9" } else { save }
+    office.click(button)
+    expect homes([al]) == ["4 Mill Lane"] and office.screen().contains("changed")
+    expect office.texts(css(".housemates .stated"))
+      == if has_left { List<Text>() } else { ["Says that they live at 7 Oak Street"] }
+
+    wait(5s)
+    office.click(button)
+    moved: Text = if is_picked { "9 Mill Lane" } else { "No. 9 Mill Lane" }
+    expect homes([al, ann]) == [copy moved, if has_left { "" } else { moved }]
+  })
+}
+
+test "picking a similar household needs the answers too, and the next dialog asks afresh" {
+  play(() => {
+    (editor, ann, al, _) = mill_lane_folk()
+    office = editor.open_tab("/people")
+    start_moving(office, "al", "Mill Lane", "No. 9")
+    office.click("Record here: 9")
+    expect office.screen().contains("Say whether ann moves too.") and homes([al]) == ["4 Mill Lane"]
+    office.click("ann stays")
+    office.click("ann moves too")
+    office.click("Record here: 9")
+    expect homes([ann, al]) == ["9 Mill Lane", "9 Mill Lane"]
+
+    if each(false, true) { office.reload() }
+    wait(1s)
+    start_moving(office, "al", "Oak Street", "30")
+    expect asked_about(office) == ["ann", "bo"] and office.count(css(".housemates :checked")) == 0
+  })
+}
+
+test "housemates aren't asked about, and stop nothing, if nobody enters another household" {
+  (button, recorded) = each((save, "4 Mill Lane"), ("Moved away", ""))
+  play(() => {
+    (editor, ann, al, _) = mill_lane_folk()
+    office = editor.open_tab("/people")
+    start_moving(office, "al", "Mill Lane", "4.")
+    expect office.count(css(".housemates")) == 0
+    give_oak_street(ann, "7")
+    wait(5s)
+    office.click(button)
+    expect office.count(css("dialog[open]")) == 0 and homes([al]) == [recorded]
+    expect ann.send(Server.home.mine())
+      == Home { recorded: "4 Mill Lane", street: mill_lane, stated: "7 Oak Street" }
+  })
+}
+
+test "an answer about someone who isn't a housemate doesn't move them" {
+  play(() => {
+    (editor, ann, al, bo) = mill_lane_folk()
+    (ann_id, bo_id) = (id_of(editor, "ann"), id_of(editor, "bo"))
+    editor.send(
+      Server.households.record(
+        Seen.of(Placement { resident_id: id_of(editor, "al"), household: 1 }),
+        Address { street: oak_street, house: "30" },
+        Seen<List<Housemate>>.of([Housemate { resident_id: ann_id }]),
+        [Answer { resident_id: bo_id, moves: true }, Answer { resident_id: ann_id, moves: false }],
+      )
+    )
+    expect homes([ann, al, bo]) == ["4 Mill Lane", "30 Oak Street", "9 Mill Lane"]
+  })
+}
+
+type Delay = Int where 0 <= it <= 3
+
+test "a family's move races their tips and a second editor, and never splits them" (
+  delays: [Delay; 4],
+) {
+  set_time_limit(5m)
+  play(() => {
+    (editor, ann, al, _) = mill_lane_folk()
+    (ann_id, al_id, colleague) =
+      (id_of(editor, "ann"), id_of(editor, "al"), invited("ed", :editor).0)
+    racing = [
+      editor.new_call(recording(al_id, oak_street, "30", seen: 1, answers: [
+        Answer { resident_id: ann_id, moves: true },
+      ])),
+      colleague.new_call(recording(ann_id, oak_street, "7", seen: 1, answers: [
+        Answer { resident_id: al_id, moves: true },
+      ])),
+      ann.new_call(sending(needs: 1)),
+      al.new_call(sending(needs: 1)),
+    ]
+    accepted = tasks.map_index(racing.size, i => {
+      wait(1ms * delays[i])
+      racing[i].send().status() == 200
+    })
+
+    expect accepted[0] != accepted[1] and accepted[2] and accepted[3]
+    moved: Text = if accepted[0] { "30 Oak Street" } else { "7 Oak Street" }
+    expect homes([ann, al]) == List.filled(2, moved) and not stages([ann, al]).has(:open)
   })
 }
 
@@ -91,10 +277,10 @@ test "one save moves all of a family who move, and nobody else, and their tips s
 
     office.press("tab")
     for i in 1..family.size {
-      answer_if_asked(office, if family[i].moves { "p{i} moves too" } else { "p{i} stays" })
+      office.click(if family[i].moves { "p{i} moves too" } else { "p{i} stays" })
     }
 
-    office.click(if way is :similar { "Record here: 9" } else { css("dialog .primary") })
+    office.click(if way is :similar { "Record here: 9" } else { save })
 
     recorded: Text = if way is :new { "11 Mill Lane" } else { "9 Mill Lane" }
     for i, member in family {

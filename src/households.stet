@@ -2,6 +2,7 @@
 import calls { Edit, Seen }
 import unicode
 import server/backend { Staff, Tx }
+import server/members
 import ./account
 import ./records { House }
 import ./roles
@@ -40,6 +41,12 @@ pub fn stated_address(db: State, resident_id: Str) -> Address? {
 // any address that the resident has given, so the editor has to have seen that too.
 pub data Placement { resident_id: Text, household: Int?, stated_address: Address? = none }
 
+// Someone who lives with that resident, as the editor saw them. A list of these is in order of id.
+pub data Housemate { resident_id: Text, stated_address: Address? = none }
+
+// Whether the editor says that a housemate moves too.
+pub data Answer { resident_id: Text, moves: Bool }
+
 export query list(_: Staff, db: State) -> List<Household> {
   var names = Map<Int, List<Text>>()
   for row in db.homes.all() {
@@ -58,23 +65,45 @@ export query list(_: Staff, db: State) -> List<Household> {
 // How many residents have given an address that the editor hasn't dealt with.
 export query waiting_count(_: Staff, db: State) -> Int { db.stated_addresses.size() }
 
-// Records a resident in the household at this address, which is added if it's new.
+// Records a resident in the household at this address, which is added if it's new. If that takes
+// them out of another, the editor has to say of each housemate whether they move too. A family that
+// moved one at a time would be two households meanwhile, and could open its own tips.
 export mutation record(
   _: Staff,
   edit db: State,
   edit tx: Tx,
   seen: Seen<Placement>,
   address: Address,
+  seen_housemates: Seen<List<Housemate>>,
+  answers: List<Answer>,
 ) {
   claim if succeeds {
     db.homes.row(seen.value.resident_id) is some(id)
       and db.households.row(id) is some(home)
       and home.key() == tidied(old db, address).key()
-      and db.homes.differs_only_at((old db).homes, seen.value.resident_id)
   }
 
   resident_id = unchanged_resident(db, seen)
-  member = tx.members.get(resident_id) else fail calls.not_found("That account has been removed.")
+  check_may_be_recorded(tx.members, resident_id)
+  saved = tidied(db, address)
+  known = household_at(db, saved)
+  household = known else db.last_household_id() + 1
+  companions = if db.homes.get(resident_id) == household {
+    List<Text>()
+  } else {
+    moving_too(db, resident_id, seen_housemates, answers)
+  }
+
+  if known is none { db.households.insert(household, saved) }
+  db.move_in(resident_id, household)
+  for id in companions {
+    check_may_be_recorded(tx.members, id)
+    db.move_in(id, household)
+  }
+}
+
+fn check_may_be_recorded(accounts: members.Members, id: Str) {
+  member = accounts.get(id) else fail calls.not_found("That account has been removed.")
   if roles.with_rank(member.role) is not :resident {
     fail calls.forbidden("Someone who works in the newsroom can't be recorded in a household.")
   }
@@ -82,12 +111,31 @@ export mutation record(
   if member.disabled {
     fail calls.forbidden("That account is disabled. Enable it first.")
   }
+}
 
-  saved = tidied(db, address)
-  known = household_at(db, saved)
-  household = known else db.last_household_id() + 1
-  if known is none { db.households.insert(household, saved) }
-  db.move_in(resident_id, household)
+// Returns the housemates who move with a resident, once the editor has answered for all of them.
+fn moving_too(
+  db: State,
+  resident_id: Str,
+  seen: Seen<List<Housemate>>,
+  answers: [Answer],
+) -> List<Text> {
+  ids = housemates_of(db, resident_id)
+  seen.check_unchanged(
+    ids.map(id => Housemate { resident_id: id, stated_address: stated_address(db, id) }),
+    message: "Their housemates, or the addresses that those gave, have changed. Check them and try again.",
+  )
+
+  if ids.first_where(id => not answers.any(answer => answer.resident_id == id)) is some(id) {
+    fail calls.invalid("Say whether {account.name_of(db, id)} moves too.", field: "answers")
+  }
+
+  ids.filter(id => answers.has(Answer { resident_id: id, moves: true }))
+}
+
+fn housemates_of(db: State, resident_id: Str) -> List<Text> {
+  home = db.homes.get(resident_id) else return []
+  db.homes.all().keys().filter(id => id != resident_id and db.homes.get(id) == home)
 }
 
 export mutation take_out(_: Staff, edit db: State, seen: Seen<Placement>) {

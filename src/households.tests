@@ -9,10 +9,29 @@ import ./town { four_neighbors, mill_lane, oak_street, resident, sending, set_up
 
 with scenarios
 
-// The call that records someone at a house, from a screen that showed them in household `seen`.
-pub fn recording(id: Str, street: Int, house: House, seen: Int? = none) -> calls.ExportCall<()> {
+// The call that records someone at a house, from a screen that showed them in household `seen`,
+// with the housemates who have `answers`.
+pub fn recording(
+  id: Str,
+  street: Int,
+  house: House,
+  seen: Int? = none,
+  answers: List<Answer> = [],
+) -> calls.ExportCall<()> {
   placement = Placement { resident_id: id, household: seen }
-  Server.households.record(Seen.of(placement), Address { street, house })
+  housemates = answers
+    .map(answer => Housemate { resident_id: answer.resident_id })
+    .sorted_by(it => it.resident_id)
+  Server.households.record(
+    Seen.of(placement),
+    Address { street, house },
+    Seen.of(housemates),
+    answers,
+  )
+}
+
+pub fn staying(editor: TestClient, name: Str) -> List<Answer> {
+  [Answer { resident_id: id_of(editor, name), moves: false }]
 }
 
 pub fn taking_out(id: Str, seen: Int?) -> calls.ExportCall<()> {

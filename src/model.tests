@@ -8,6 +8,7 @@ pub type Matter = Int where 0 <= it <= 1
 pub type Week = Int where 0 <= it <= 2
 pub type Few = Int where 1 <= it <= 3
 
+pub const everyone: [Person] = [0, 1, 2, 3, 4]
 pub const all_weeks: [Week] = [0, 1, 2]
 
 // Each bit says whether a week is chosen.
@@ -41,6 +42,12 @@ pub fn Model.find(self, person: Person, matter: Matter, week: Week) -> ModelWeek
 
 pub fn Model.drop_sealed(edit self, person: Person, matter: Matter, week: Week) {
   @weeks.retain(it => it.is_open or not it.is_at(person, matter, week))
+}
+
+pub fn Model.housemates(self, person: Person) -> List<Person> {
+  everyone.filter(
+    other => other != person and @homes[other] is not none and @homes[other] == @homes[person]
+  )
 }
 
 // Someone's weeks stop counting when they leave their household.

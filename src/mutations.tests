@@ -7,10 +7,12 @@ import server/scenarios { Call, kill, start, TestClient, wait }
 import ../share/topics { Subject }
 import ./account { signed_in }
 import ./following { Stage }
-import ./households { Placement, recording }
+import ./households { Answer, Placement, recording }
 import ./incidents
 import ./main { play }
-import ./model { all_weeks, Choice, Few, Home, Matter, Model, ModelWeek, Person, Week, weeks_in }
+import ./model {
+  all_weeks, Choice, everyone, Few, Home, Matter, Model, ModelWeek, Person, Week, weeks_in,
+}
 import ./people { invited }
 import ./records { House, Words }
 import ./tips { Details, Sent, TipId }
@@ -21,12 +23,17 @@ with scenarios
 // Of someone's tips on a matter, the one that has their earliest week or their latest.
 type Which = earliest | latest
 
+// Each bit says whether that person moves too, if the editor is asked.
+type Company = Int where 0 <= it <= 31
+
+fn moves_too(company: Company, person: Person) -> Bool { (company >> person) & 1 == 1 }
+
 // A change that has no number keeps the tip's words, number and contact.
 type Step =
   | send(Matter, Choice, Few)
   | change(Matter, Which, Choice, Few?)
   | withdraw(Matter, Which)
-  | record(Home)
+  | record(Home, Company)
   | take_out
   | set_hired(Bool)
   | set_disabled(Bool)
@@ -107,6 +114,7 @@ fn Expected.save(
 
 // Returns whether the step is accepted. It's taken from a screen that shows `seen`.
 fn Expected.take_step(edit self, person: Person, step: Step, seen: Expected) -> Bool {
+  has_moved = @model.homes[person] != seen.model.homes[person]
   match step {
     :send(matter, choice, needs) => if not @save(person, matter, [], weeks_in(choice), needs) {
       return false
@@ -125,11 +133,22 @@ fn Expected.take_step(edit self, person: Person, step: Step, seen: Expected) -> 
       if open_count(tip) > open_count(seen.tip_of(person, matter, which)) { return false }
       for each in tip { @model.drop_sealed(person, matter, each.week) }
     }
-    :record(home) => {
-      if not @is_resident(person) { return false }
+    :record(home, company) => {
+      if not @is_resident(person) or has_moved { return false }
+      if @model.homes[person] != home {
+        housemates = @model.housemates(person)
+        if housemates != seen.model.housemates(person) { return false }
+        for other in housemates {
+          if moves_too(company, other) { @model.move(other, home) }
+        }
+      }
+
       @model.move(person, home)
     }
-    :take_out => @model.move(person, none)
+    :take_out => {
+      if has_moved { return false }
+      @model.move(person, none)
+    }
     :set_hired(is_hired) => @is_hired[person] = is_hired
     :set_disabled(is_disabled) => @is_disabled[person] = is_disabled
   }
@@ -150,8 +169,6 @@ fn Expected.screens(self, matter: Matter) -> Screens {
   runs = all_weeks.split_where(week => not open.any(it => it.week == week))
   Screens { own, incidents: runs.filter(run => run.size > 0).map(run => incident(run, open)) }
 }
-
-const everyone: [Person] = [0, 1, 2, 3, 4]
 
 fn homes_in(week: Week, open: [ModelWeek]) -> List<Int> {
   [0, 1, 2, 3].filter(home => open.any(it => it.week == week and it.home == home))
@@ -239,9 +256,9 @@ fn Town.incident(self, listed: incidents.Summary) -> Incident {
 // This doesn't go by the model, which could share a leak with the server.
 fn Town.shown_to_all_but(
   self,
-  person: Person,
+  moved: [Person],
 ) -> (List<following.OwnTip>, List<incidents.Summary>) {
-  others = everyone.filter(other => other != person)
+  others = everyone.filter(other => not moved.has(other))
   own = others.flat_map(other => @shown_tips(other, 0) + @shown_tips(other, 1))
   (own, @editor.send(Server.incidents.list()))
 }
@@ -281,8 +298,13 @@ fn Town.call_for(self, person: Person, step: Step) -> Call {
       (sent, open) = @seen(person, matter, which)
       client.new_call(Server.tips.withdraw(Seen.of(sent), open))
     }
-    :record(home) =>
-      @editor.new_call(recording(id, mill_lane, house_at(home, person), seen: household))
+    :record(home, company) => {
+      answers = @expected.model.housemates(person)
+        .map(other => Answer { resident_id: @people[other].id, moves: moves_too(company, other) })
+      @editor.new_call(
+        recording(id, mill_lane, house_at(home, person), seen: household, answers: answers)
+      )
+    }
     :take_out => @editor.new_call(Server.households.take_out(Seen.of(Placement {
       resident_id: id,
       household,
@@ -306,10 +328,12 @@ fn Town.sign_back_in(edit self, person: Person, step: Step) {
 
 fn Town.take_steps(edit self, steps: [(Person, Step)]) {
   for (person, step) in steps {
-    watched = if step.is_editors() { some(@shown_to_all_but(person)) } else { none }
+    moved = [person] + @expected.model.housemates(person)
+      .filter(other => step is :record(_, company) and moves_too(company, other))
+    watched = if step.is_editors() { some(@shown_to_all_but(moved)) } else { none }
     seen = copy @expected
     expect is_accepted(@call_for(person, step)) == @expected.take_step(person, step, seen)
-    if watched is some(shown) { expect @shown_to_all_but(person) == shown }
+    if watched is some(shown) { expect @shown_to_all_but(moved) == shown }
     @sign_back_in(person, step)
     expect [@screens(0), @screens(1)] == [@expected.screens(0), @expected.screens(1)]
   }
@@ -351,10 +375,10 @@ test "someone who is hired or disabled backs nobody, until they save their tip a
       (0, leaves),
       (2, :send(0, 0b011, 2)),
       (0, :withdraw(0, :latest)),
-      (0, :record(0)),
+      (0, :record(0, 0)),
       (0, returns),
-      (0, :record(3)),
-      (0, :record(0)),
+      (0, :record(3, 0)),
+      (0, :record(0, 0)),
       (0, :change(0, :latest, 0b011, 1)),
     ])
   })
@@ -422,7 +446,7 @@ test "the tip that would open another races each way of taking that one back" (
     :change(0, :latest, 0b011, 3),
     :change(0, :latest, 0b110, none),
     :take_out,
-    :record(2),
+    :record(2, 0),
     :set_hired(true),
     :set_disabled(true),
   )

@@ -3,7 +3,7 @@ import calls { Seen }
 import sim
 import tasks
 import server/scenarios
-import ./households { Placement, recording }
+import ./households { Placement, recording, staying }
 import ./main { play }
 import ./people { id_of }
 import ./town {
@@ -79,7 +79,9 @@ test "the editor can't open housemates' tips by recording them apart" {
     (ann, al) = (resident(editor, "ann", "1"), resident(editor, "al", "1"))
     ann.send(sending(needs: 1))
     al.send(sending(needs: 1))
-    editor.send(recording(id_of(editor, "al"), mill_lane, "2", seen: 1))
+    editor.send(
+      recording(id_of(editor, "al"), mill_lane, "2", seen: 1, answers: staying(editor, "ann"))
+    )
     expect stages([ann, al]) == [:sealed, :on_hold]
   })
 }

@@ -213,13 +213,15 @@ pub fn recording_ignores_sealed_tips(
   edit tx: Tx,
   seen: Seen<households.Placement>,
   address: households.Address,
+  housemates: Seen<List<households.Housemate>>,
+  answers: List<households.Answer>,
 ) -> ProofOnly<Bool> fails nothing {
   claim result
 
   writes_alike(
     edit db,
     others,
-    world => households.record(editor, edit world, edit tx, seen, address),
+    world => households.record(editor, edit world, edit tx, seen, address, housemates, answers),
   )
 }
 

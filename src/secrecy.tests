@@ -4,7 +4,7 @@ import calls { Seen }
 import server/scenarios { anonymous, Reply, TestClient, wait }
 import server/two_worlds
 import ./follow_ups { following_up }
-import ./households { recording }
+import ./households { recording, staying }
 import ./main { play }
 import ./people { id_of, invited }
 import ./records { Words }
@@ -45,7 +45,9 @@ test "nobody else can tell that Ann has a sealed tip" {
     // An id that came from a counter of changes would differ here.
     _ = editor.send(Server.streets.add("Elm Row"))
     editor.send(Server.households.decline(id_of(editor, "ann"), Seen<households.Address?>.of(none)))
-    editor.send(recording(id_of(editor, "ann"), mill_lane, "3", seen: 1))
+    editor.send(
+      recording(id_of(editor, "ann"), mill_lane, "3", seen: 1, answers: staying(editor, "al"))
+    )
   })
 }
 
@@ -99,7 +101,9 @@ test "nobody can tell that Ann has a tip on hold" {
       outsiders: [editor, rae, al, bo],
       () => ann.post_call(sending(needs: 1)),
     )
-    editor.send(recording(id_of(editor, "ann"), mill_lane, "3", seen: 1))
+    editor.send(
+      recording(id_of(editor, "ann"), mill_lane, "3", seen: 1, answers: staying(editor, "al"))
+    )
     bo.send(sending(needs: 1))
     editor.send(recording(id_of(editor, "ann"), mill_lane, "1", seen: 3))
     expect stages([bo]) == [:sealed]

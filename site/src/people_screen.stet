@@ -77,6 +77,7 @@ view PeopleScreen() at "/people" in Shell {
     <HouseholdDialog
       key={person.id}
       person={person}
+      everyone={@everyone}
       all_streets={@all_streets}
       known={@known}
       on.close={@placing_id = none}
