@@ -1,6 +1,6 @@
 // A resident's screen follows other people's changes, and none of those may touch what's typed.
 import calls { Edit, Seen }
-import test_tabs { BrowserTab }
+import test_tabs { BrowserTab, css }
 import server/scenarios { TestClient, wait }
 import ../share/topics { Subject }
 import ./households { Address, Placement, recording }
@@ -8,7 +8,9 @@ import ./main { play }
 import ./people { id_of }
 import ./streets
 import ./tips { Details }
-import ./town { mar_1, mill_lane, newest_tip, oak_street, resident, sending, set_up_town }
+import ./town {
+  feb_22, mar_1, mill_lane, newest_tip, oak_street, resident, sending, sending_weeks, set_up_town,
+}
 
 with scenarios, test_tabs
 
@@ -109,5 +111,32 @@ test "a change to a tip is saved as it was typed, whatever happens meanwhile" (e
     meanwhile(editor, events)
     tab.click("Save")
     expect newest_tip(ann).sent.details == typed
+  })
+}
+
+// ## Shared devices
+
+// The first keeps the page from storing a field. The second keeps the browser from saving it with
+// the tab, and from offering it again.
+const unkept = "form[data-never-store][autocomplete=off]"
+
+test "neither the page nor the browser may keep any field that's about a tip" {
+  (address, opening): (Str, Str?) = each(
+    ("/new-tip", none),
+    ("/tips", none),
+    ("/tips", some("Change Dry taps on Mill Lane")),
+    ("/tips", some("Withdraw Dry taps on Mill Lane")),
+  )
+  has_open_week = each(false, true)
+  play(() => {
+    editor = set_up_town()
+    ann = resident(editor, "ann", "1")
+    ann.send(sending_weeks([feb_22, mar_1], needs: 1))
+    if has_open_week { resident(editor, "bo", "2").send(sending(needs: 1)) }
+    tab = ann.open_tab(address)
+    if opening is some(button) { tab.click(button) }
+    expect tab.count(css("input, select, textarea"))
+      == tab.count(css("{unkept} input, {unkept} select, {unkept} textarea"))
+    expect tab.count(css("[autocomplete]")) == tab.count(css("[autocomplete=off]"))
   })
 }
