@@ -29,6 +29,7 @@
 14. Nobody is ever recorded, or waiting to be, on a removed street.
 15. Removing a street changes nothing about any other street, its households or its incidents.
 16. People who move together are never in different households, even for a moment.
+17. Nobody who uses a device after me can get my sealed tip from its forms.
 
 ## Other rules that a user would notice
 - A week runs from Monday to Sunday. A tip names one or more of the weeks on offer, which are this one and the 25 before it. They needn't be in a row. It can keep a week that's no longer on offer, so it can come to have more than 26.
@@ -58,5 +59,5 @@
 - An incident has one follow-up. When incidents join, the one that was saved last stands, and on a tie, the later week's. A card labels a follow-up with the tip's own open weeks, and not with the incident's dates.
 - An incident lists and counts each tip once, with just the weeks in which it's open there. They're in the order that they first opened there, and those that opened together in the order of their words. The order that they were sent in could show which came from one household.
 - The list's "Last tip opened" is when a tip last opened in any of the incident's weeks, so an incident that gains a week comes back to the top. Its totals add up the rows, so a tip that's open in two incidents counts twice.
-- A tip's words can have 2,000 characters. What's typed in a tip isn't kept on the device, so a reload loses it. A change to its writer's household leaves the form as it is, and its street too.
+- A tip's words can have 2,000 characters. Nothing that's entered under Send a tip or Change is kept on the device, by the page or the browser, so a reload loses it. A change to its writer's household leaves the form as it is, and its street too.
 - No mail is sent about a tip, since whoever reads the paper's outgoing mail would learn who wrote.

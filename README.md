@@ -54,12 +54,14 @@ Those proofs cover the calls that there are today, so a new one needs a proof of
 - The order of an incident's tips, and which follow-up stands when incidents join.
 - That the dialogs stop a writer whose week opens while they're up, and then let them try again.
 - That other people's changes otherwise leave a half-written tip alone, and that the editor can't clear an address that they haven't seen.
+- That the tip forms leave nothing for a device's next user. A script searches Chromium's files, and then reopens its tabs with JavaScript off. No other browser is tried.
 - The warning before a new household, and that the dialog names a mover's housemates and stops the editor if those change.
 - That a form which had a removed street needs another, that an editor is told of one that's already gone, and that its name is free again.
 - That each route refuses those whom it should, and the page, accounts, lost replies and crashes.
 
 ## What it doesn't protect against
 - **Whoever runs the server** can read every tip in its files, and a withdrawn one may remain in those and in backups. Its log shows which account sent a tip, and its mail can reset a password. So have someone outside the newsroom run it.
+- **What a page can't control on a shared device.** The tip forms store nothing, and ask the browser not to, which Chromium obeys. Another browser may not, and an extension, a spell checker, a keyboard app, the clipboard or the system's swap file can keep what's typed. The browser's history shows when Send a tip was opened. What a browser saved from a release that didn't ask stays until its history is cleared. Anyone can read the tips of someone who is still signed in, or whose password the browser has saved. So sign out, and on a shared computer use a private window.
 - **An editor who invents residents.** The editor is trusted not to, and nobody checks. One who did could send tips as them, and so open real ones. Any editor can also demote or disable another.
 - **One home that's recorded under two addresses,** such as "12 Apt 3" and "12 Flat 3". It counts twice. The editor is warned of each new household, and shown those on its street that share a number with it, but can go ahead. Nothing is shown for "Rose Cottage" beside "12", or "2O" with a letter beside "20". The warning goes by the editor's screen, and doesn't cover correcting an address.
 - **People who move.** Households have no history, so people who really part count as two households, even about a week when they lived together, and their tips can open each other. The app can't know who moves together, and takes the editor's word. So a family also counts as two if the editor says that one of them stays, or takes one out with "Moved away" and then records them alone. One that moves together backs others only once, but a week still shows it as two households if it has an open tip from each address.

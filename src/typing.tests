@@ -140,3 +140,35 @@ test "neither the page nor the browser may keep any field that's about a tip" {
     expect tab.count(css("[autocomplete]")) == tab.count(css("[autocomplete=off]"))
   })
 }
+
+test "the next to sign in on a tab gets nothing of a tip that was left half-written there" {
+  (is_change, signs_out) = (each(false, true), each(true, false))
+  play(() => {
+    editor = set_up_town()
+    (ann, _) = (resident(editor, "ann", "1"), resident(editor, "al", "1"))
+    ann.send(sending(needs: 1))
+    tab = ann.open_tab("/new-tip")
+    tab.click("Your tips")
+    tab.click(
+      if is_change { "Change Dry taps on Mill Lane" } else { css("nav a", text: "Send a tip") }
+    )
+    type_details(tab)
+    if signs_out {
+      if is_change { tab.click("Save") }
+      tab.click("Sign out")
+    } else {
+      expect ann.post("/_calls/sign_out", "").status() == 204
+      wait(1m)
+    }
+
+    expect not tab.screen().contains(typed.words)
+    tab.type("Email", "al@example.com")
+    tab.type("Password", "a-password")
+    tab.click("Sign in")
+    expect tab.texts(css(".account-link")) == ["al"] and not tab.screen().contains(typed.words)
+    if signs_out { tab.back() }
+    expect not tab.screen().contains(typed.words)
+    tab.visit("/new-tip")
+    expect tab.value("In your own words") == "" and not tab.screen().contains(typed.words)
+  })
+}

@@ -41,7 +41,8 @@ view NewTipScreen() at "/new-tip" in Shell {
   </div>
 }
 
-// Households share devices, so nothing that's typed here is stored on this one.
+// Households share devices, so nothing that's entered here is stored on this one.
+// `data-never-store` says that to the page, and `autocomplete` to the browser.
 view NewTipForm(offered: [Street], own_street: Int?, on.input) {
   var this_week = local_today(Clock.now()).monday()
   var draft = Draft<Details>.blank().preset((edit new) => {
@@ -52,6 +53,7 @@ view NewTipForm(offered: [Street], own_street: Int?, on.input) {
   <form
     class="card"
     data-never-store=""
+    autocomplete="off"
     edits={edit @draft}
     key={1}
     on.input={on.input()}

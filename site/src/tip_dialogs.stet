@@ -71,6 +71,7 @@ pub view TipEditor(tip: OwnTip, title: Str, is_street_closed: Bool, on.close) {
   <dialog.Dialog class="editor" aria-label="Change your tip" on.close={on.close()}>
     <form
       data-never-store=""
+      autocomplete="off"
       edits={edit @draft}
       key={tip.sent.id}
       on.submit={

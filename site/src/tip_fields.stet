@@ -21,7 +21,7 @@ pub view TipFields(edit details: Draft<Details>) {
   <div>
     <label>
       "How a reporter can reach you (optional)"
-      <input value={edit @details.contact} autocomplete="off"/>
+      <input value={edit @details.contact}/>
     </label>
     <small>"Leave this blank, and reporters won't be told your name or your address."</small>
   </div>
