@@ -13,6 +13,9 @@ limits src/main.stet
 // The sites that the page may load from or send to. It checks each address against this as it runs (stet doc NEEDS, Pages).
 limits site
   may connect to self
+  // A date that a view read for itself would go stale while its screen stayed open. The table
+  // only has a RelativeTime, which keeps up with the clock.
+  only site/src/today, site/src/incident_table may use Clock.now
 
 ui site/
 shared share/  // Both the server and the page may import these files, so anyone can read them.

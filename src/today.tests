@@ -1,6 +1,6 @@
 // Scenes in which a screen is left open while the date changes.
 import test_tabs { BrowserTab, css }
-import server/scenarios { wait }
+import server/scenarios { TestClient, wait }
 import ../share/topics { Topic }
 import ./main { play }
 import ./town { day, dry_taps, newest_tip, oak_street, resident, sending, set_up_town, stages }
@@ -58,5 +58,47 @@ test "screens that are left open past Sunday move to the new week" {
     expect office.texts(css("tbody strong")) == ["Mill Lane", "Oak Street"]
     expect office.texts(css("tbody tr:first-child > :nth-child(2) .mark")) == ["2"]
     expect office.texts(css("tbody tr:last-child > :nth-child(3) .mark")) == ["2"]
+  })
+}
+
+// ## Any screen
+
+type Screen = new_tip | own_tips | change | incidents | by_street | incident
+
+// Up to three weeks
+type Hours = Int where 0 <= it <= 504
+
+fn open(editor: TestClient, ann: TestClient, screen: Screen) -> BrowserTab {
+  tab = match screen {
+    :new_tip => ann.open_tab("/new-tip")
+    :own_tips | :change => ann.open_tab("/tips")
+    :incidents => editor.open_tab("/incidents")
+    :by_street => editor.open_tab("/incidents?show=pattern")
+    :incident => editor.open_tab("/incidents/1/2027-03-01/no_water")
+  }
+
+  if screen is :change { tab.click("Change Dry taps on Mill Lane") }
+  tab
+}
+
+test "a screen that has been left open reads just like one that's opened now" (
+  hours: Hours,
+  is_hidden: Bool,
+) {
+  set_time_limit(5m)
+  screen = Screen.all[each(0..Screen.all.size)]
+  play(() => {
+    editor = set_up_town()
+    (ann, bo) = (resident(editor, "ann", "4"), resident(editor, "bo", "9"))
+    for writer in [copy ann, bo] { writer.send(sending(needs: 1)) }
+    wait_until_late_on_sunday()
+    left_open = open(editor, ann, screen)
+    if is_hidden { left_open.hide() }
+    wait(1h * hours + 10m)
+    left_open.show()
+    wait(1s)
+    fresh = open(editor, ann, screen)
+    expect left_open.screen() == fresh.screen()
+    expect left_open.texts(css("option")) == fresh.texts(css("option"))
   })
 }
