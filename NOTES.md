@@ -33,6 +33,7 @@
 
 ## Other rules that a user would notice
 - A week runs from Monday to Sunday. A tip names one or more of the weeks on offer, which are this one and the 25 before it. They needn't be in a row. It can keep a week that's no longer on offer, so it can come to have more than 26.
+- Every screen follows the reader's date without a reload. An untouched tip form moves to the new week. Once anything has been entered, it keeps that and its chosen weeks, under true labels. If one of those is then too old to be on offer, its writer is told when they send. Someone who leaves a half-written tip, and comes Back to it in a later week, gets a new form with their words quoted.
 - Dates that cross New Year give both years, as in "Dec 28, 2026 – Jan 3, 2027". Others give the year once.
 - A resident asks for 1 to 50 other households, and can write about any listed street.
 - A resident has one tip for each problem, street and week. A save that has a week of another of their tips is refused, and names each such week. A refusal saves nothing.

@@ -55,6 +55,7 @@ Those proofs cover the calls that there are today, so a new one needs a proof of
 - That the dialogs stop a writer whose week opens while they're up, and then let them try again.
 - That other people's changes otherwise leave a half-written tip alone, and that the editor can't clear an address that they haven't seen.
 - That the tip forms leave nothing for a device's next user. A script searches Chromium's files, and then reopens its tabs with JavaScript off. No other browser is tried.
+- That a screen which is left open follows the date, and that a half-written tip keeps its weeks.
 - The warning before a new household, and that the dialog names a mover's housemates and stops the editor if those change.
 - That a form which had a removed street needs another, that an editor is told of one that's already gone, and that its name is free again.
 - That each route refuses those whom it should, and the page, accounts, lost replies and crashes.

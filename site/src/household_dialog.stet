@@ -149,7 +149,10 @@ view WhoMovesToo(housemates: [Person], edit answers: List<Answer>) {
                   name="moves-{housemate.id}"
                   aria-label="{housemate.name} {if moves { "moves too" } else { "stays" }}"
                   checked={@answers.has(answer)}
-                  on.change={@answers = @answers.filter(it => it.resident_id != answer.resident_id) + [answer]}
+                  on.change={
+                    @answers =
+                      @answers.filter(it => it.resident_id != answer.resident_id) + [answer]
+                  }
                 />
                 if moves { "Moves too" } else { "Stays" }
               </label>

@@ -2,6 +2,7 @@
 import editing { Draft }
 import icons { Icon }
 import router
+import time
 import widgets/toasts
 import ../../share/topics { Problem }
 import ../../src/home
@@ -10,13 +11,14 @@ import ../../src/tips { Details }
 import ./home_card { HomeCard }
 import ./shell { Shell }
 import ./tip_fields { TipFields }
-import ./topic_views { local_today, ProblemIcon }
+import ./today
+import ./topic_views { ProblemIcon }
 import ./week_choice { WeekChoice }
 
 view NewTipScreen() at "/new-tip" in Shell {
   live my_home = await Server.home.mine()
   live all_streets = await Server.streets.list()
-  var has_begun = false
+  var begun_on: time.Date? = none
 
   <title>"Send a tip"</title>
   <div class="stack page">
@@ -31,11 +33,12 @@ view NewTipScreen() at "/new-tip" in Shell {
     }
 
     // What's typed is nowhere else, so the form stays even if its writer loses their household.
-    if @my_home.recorded is not none or @has_begun {
+    if @my_home.recorded is not none or @begun_on is not none {
       <NewTipForm
         offered={@all_streets.filter(street => not street.is_closed)}
         own_street={@my_home.street}
-        on.input={@has_begun = true}
+        usual_week={(@begun_on else today.date).monday()}
+        on.input={@begun_on = @begun_on else today.date}
       />
     }
   </div>
@@ -43,19 +46,19 @@ view NewTipScreen() at "/new-tip" in Shell {
 
 // Households share devices, so nothing that's entered here is stored on this one.
 // `data-never-store` says that to the page, and `autocomplete` to the browser.
-view NewTipForm(offered: [Street], own_street: Int?, on.input) {
-  var this_week = local_today(Clock.now()).monday()
+view NewTipForm(offered: [Street], own_street: Int?, usual_week: time.Date, on.input) {
   var draft = Draft<Details>.blank().preset((edit new) => {
     new.needs.set(2)
-    new.weeks.set([@this_week])
+    new.weeks.set([usual_week])
   })
 
+  // With that key, Back doesn't put last week's words in a form that has this week chosen.
   <form
     class="card"
     data-never-store=""
     autocomplete="off"
     edits={edit @draft}
-    key={1}
+    key={usual_week}
     on.input={on.input()}
     on.submit={
       await Server.tips.send(form)

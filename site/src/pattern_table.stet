@@ -6,7 +6,8 @@ import extra/data_table
 import ../../share/topics
 import ../../share/topics { Topic }
 import ../../src/incidents { Summary, WeekCount }
-import ./topic_views { incident_link, local_today, ProblemIcon, week_text }
+import ./today
+import ./topic_views { incident_link, ProblemIcon, week_text }
 
 const weeks_shown = 8
 
@@ -14,7 +15,7 @@ data Row { street: Text, summaries: List<Summary> }
 Row is fields.Fields
 
 pub view PatternTable(summaries: [Summary]) {
-  var weeks: List<time.Date> = topics.recent_weeks(local_today(Clock.now()))[..weeks_shown]
+  live weeks: List<time.Date> = topics.recent_weeks(today.date)[..weeks_shown]
   live rows =
     by_street(summaries.filter(summary => summary.weeks.any(count => @weeks.has(count.week))))
   live columns = columns_for(@weeks)

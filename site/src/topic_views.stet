@@ -67,8 +67,6 @@ pub fn highest_count(summary: Summary) -> Int {
   summary.weeks.map(count => count.household_count).max() else panic("an incident has a week")
 }
 
-pub fn local_today(now: Moment) -> time.Date { locale.local_date(now) else time.date(now) }
-
 pub fn other_households(count: Int) -> Text {
   count.with_noun("other household", "other households")
 }

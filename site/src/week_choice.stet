@@ -5,7 +5,8 @@ import locale
 import time
 import ../../share/topics
 import ../../share/topics { in_order }
-import ./topic_views { Dates, local_today, week_text }
+import ./today
+import ./topic_views { Dates, week_text }
 
 // The tip's `saved` weeks can stay even if they aren't on offer, and its `open` ones have to.
 pub view WeekChoice(
@@ -14,7 +15,7 @@ pub view WeekChoice(
   open: [time.Date] = [],
   may_add: Bool = true,
 ) {
-  var recent = topics.recent_weeks(local_today(Clock.now()))
+  live recent = topics.recent_weeks(today.date)
   live ticked = in_order(@chosen.value() else [])
   live choices = in_order(@recent.filter(_ => may_add) + saved + @ticked)
 
