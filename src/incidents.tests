@@ -1,9 +1,12 @@
-import test_tabs { css }
-import server/scenarios { anonymous, becomes_true, wait }
+import test_tabs { BrowserTab, css }
+import time
+import server/scenarios { anonymous, becomes_true, TestClient, wait }
+import ../share/topics { Problem, Subject }
 import ./account { signed_in }
 import ./households { recording }
 import ./main { play }
 import ./people { id_of, invited }
+import ./tips { Details }
 import ./town {
   busy_town, day, dry_taps, dry_taps_in, four_neighbors, mill_lane, newest_tip, oak_street,
   resident, sending, set_up_town, weekly_counts,
@@ -200,5 +203,43 @@ test "the grid puts each incident under its street and week, until that's eight 
     later = signed_in("editor").open_tab("/incidents?show=pattern", browser: "laptop")
     expect later.texts(css(".mark")) == ["3", "2"]
       and later.texts(css("tbody strong")) == ["Mill Lane"]
+  })
+}
+
+// ## Searching by date
+
+// Opens an incident of that many weeks in a row.
+fn open_run(writers: [TestClient], problem: Problem, first: time.Date, count: Int) {
+  weeks = List.filled_by(count, i => first.plus_days(7 * i) else panic("that's a date"))
+  for writer in writers {
+    details = Details { words: "Again.", needs: 1, weeks }
+    writer.send(Server.tips.send(details, Subject { street: mill_lane, problem }))
+  }
+}
+
+fn found_by(tab: BrowserTab, search: Str) -> List<Text> {
+  tab.type("Search", search)
+  wait(1s)
+  tab.texts(css("td.week"))
+}
+
+test "incidents are found by their dates and months, and sorted in order of time" with test_tabs {
+  play(() => {
+    editor = set_up_town()
+    writers = [resident(editor, "ann", "4"), resident(editor, "bo", "9")]
+    open_run(writers, :missed_garbage, day("2027-01-04"), 1)
+    open_run(writers, :no_water, day("2026-12-21"), 7)
+    open_run(writers, :power_cut, day("2027-02-22"), 1)
+    (taps, garbage, power): (Text, Text, Text) =
+      ("Dec 21, 2026 – Feb 7, 2027", "Jan 4 – Jan 10, 2027", "Feb 22 – Feb 28, 2027")
+    tab = editor.open_tab("/incidents")
+    tab.click("Dates")
+    expect tab.texts(css("td.week")) == [taps, garbage, power]
+    expect found_by(tab, "Dec 21") == [taps] and found_by(tab, "2026") == [taps]
+    expect found_by(tab, "Jan") == [taps, garbage]
+    expect found_by(tab, "Feb") == [taps, power]
+    expect found_by(tab, "Jan 10") == [garbage]
+    expect found_by(tab, "2027") == [taps, garbage, power]
+    expect found_by(tab, "Oct") == []
   })
 }
