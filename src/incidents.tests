@@ -1,5 +1,6 @@
 import test_tabs { BrowserTab, css }
 import time
+import zone
 import server/scenarios { anonymous, becomes_true, TestClient, wait }
 import ../share/topics { Problem, Subject }
 import ./account { signed_in }
@@ -8,7 +9,7 @@ import ./main { play }
 import ./people { id_of, invited }
 import ./tips { Details }
 import ./town {
-  busy_town, day, dry_taps, dry_taps_in, four_neighbors, mill_lane, newest_tip, oak_street,
+  busy_town, day, dry_taps, dry_taps_in, four_neighbors, mar_1, mill_lane, newest_tip, oak_street,
   resident, sending, set_up_town, weekly_counts,
 }
 import ./records
@@ -241,5 +242,30 @@ test "incidents are found by their dates and months, and sorted in order of time
     expect found_by(tab, "Jan 10") == [garbage]
     expect found_by(tab, "2027") == [taps, garbage, power]
     expect found_by(tab, "Oct") == []
+  })
+}
+
+type WeeksAgo = Int where 0 <= it <= 25
+
+test "a row is found by all that it shows, and by just the months that it runs through" (
+  ends: [WeeksAgo; 2],
+) with test_tabs {
+  set_time_limit(5m)
+  first = mar_1.plus_days(-7 * max(ends[0], ends[1])) else panic("that's a date")
+  count = (ends[0] - ends[1]).abs() + 1
+  days = first.through(first.plus_days(7 * count - 1) else panic("that's a date"))
+  play(() => {
+    editor = set_up_town()
+    open_run([resident(editor, "ann", "4"), resident(editor, "bo", "9")], :no_water, first, count)
+    tab = editor.open_tab("/incidents")
+
+    // The <time> says how long ago its last tip opened, which isn't searched.
+    shown = tab.texts(css("tbody td:not(:has(time))")).join(" ")
+    expect found_by(tab, shown).size == 1
+    for month in [8, 9, 10, 11, 12, 1, 2, 3, 4] {
+      name =
+        zone.format("%B", (time.Date.of(2027, month, 1) else panic("that's a date")).start_of_day())
+      expect (found_by(tab, name).size == 1) == days.any(it => it.month == month)
+    }
   })
 }
