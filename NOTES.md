@@ -59,6 +59,7 @@
 - Reporters are shown each tip's open weeks and each week's count of households, since they need both for a story. That's settled, though comparing them can imply that two tips came from one household. README.md warns of it.
 - An incident has one follow-up. When incidents join, the one that was saved last stands, and on a tie, the later week's. A card labels a follow-up with the tip's own open weeks, and not with the incident's dates.
 - An incident lists and counts each tip once, with just the weeks in which it's open there. They're in the order that they first opened there, and those that opened together in the order of their words. The order that they were sent in could show which came from one household.
+- A search of the incidents finds a row by the dates that it shows, and by the name of any month that it runs through. Each word is looked for by itself. Sorting by Dates goes by each one's first week.
 - The list's "Last tip opened" is when a tip last opened in any of the incident's weeks, so an incident that gains a week comes back to the top. Its totals add up the rows, so a tip that's open in two incidents counts twice.
 - A tip's words can have 2,000 characters. Nothing that's entered under Send a tip or Change is kept on the device, by the page or the browser, so a reload loses it. A change to its writer's household leaves the form as it is, and its street too.
 - No mail is sent about a tip, since whoever reads the paper's outgoing mail would learn who wrote.

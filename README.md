@@ -51,7 +51,7 @@ Those proofs cover the calls that there are today, so a new one needs a proof of
 - That the screens show the right tips, weeks, stages and counts, and that the list has each incident once. The server is compared with a model that tries every set of tips in each of three weeks, through sending, changing, withdrawing, moving, hiring, disabling and a restart, and with calls made at once.
 - That recording, moving, hiring or disabling someone leaves other people's households alone, and so what they're shown.
 - That the mutations about accounts show nothing of a sealed tip, and that the newsroom's other calls show nothing of who wrote an open one. Scenes are played twice, with a tip that's sealed, partly sealed, changed, withdrawn or on hold, or with the writers swapped, and outsiders then try the routes.
-- The order of an incident's tips, and which follow-up stands when incidents join.
+- Searching the incidents by date, the order of an incident's tips, and which follow-up stands when incidents join.
 - That the dialogs stop a writer whose week opens while they're up, and then let them try again.
 - That other people's changes otherwise leave a half-written tip alone, and that the editor can't clear an address that they haven't seen.
 - That the tip forms leave nothing for a device's next user. A script searches Chromium's files, and then reopens its tabs with JavaScript off. No other browser is tried.
