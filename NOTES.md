@@ -15,7 +15,7 @@
 ## Rules that must always hold
 1. Nobody but its writer sees anything of a tip's sealed weeks, even while it's open in others: not a count, and not that they exist. Nor do they see the words of a tip that has no open week. That goes for reporters, the editor, neighbors and housemates.
 2. A tip opens in a week only when at least as many other households as its writer asked for have matching tips that still count in that same week, and are open there or open along with it. Tips match if they name the same problem and street. Households that name different weeks never add up.
-3. A week that has that backing opens at once, unless it's on hold.
+3. A week that has that backing opens at once, unless it's on hold. That's however many tips open with it, up to the size that README.md gives.
 4. One household counts once, however many of its people write, and my own household never counts for me.
 5. A week that's withdrawn or dropped never counts, and never opens, even in the save that drops it.
 6. Only I can send, change or withdraw my tip, and it opens with just the words and the number that I last saved.

@@ -56,6 +56,7 @@ Those proofs cover the calls that there are today, so a new one needs a proof of
 - That other people's changes otherwise leave a half-written tip alone, and that the editor can't clear an address that they haven't seen.
 - That the tip forms leave nothing for a device's next user. A script searches Chromium's files, and then reopens its tabs with JavaScript off. No other browser is tried.
 - That a screen which is left open follows the date, and that a half-written tip keeps its weeks.
+- That 350 of the longest tips open at once on the built server, and are there after a restart. slow/most_long_tips.sh tries 1,000.
 - The warning before a new household, and that the dialog names a mover's housemates and stops the editor if those change.
 - That a form which had a removed street needs another, that an editor is told of one that's already gone, and that its name is free again.
 - That each route refuses those whom it should, and the page, accounts, lost replies and crashes.
@@ -67,11 +68,12 @@ Those proofs cover the calls that there are today, so a new one needs a proof of
 - **One home that's recorded under two addresses,** such as "12 Apt 3" and "12 Flat 3". It counts twice. The editor is warned of each new household, and shown those on its street that share a number with it, but can go ahead. Nothing is shown for "Rose Cottage" beside "12", or "2O" with a letter beside "20". The warning goes by the editor's screen, and doesn't cover correcting an address.
 - **People who move.** Households have no history, so people who really part count as two households, even about a week when they lived together, and their tips can open each other. The app can't know who moves together, and takes the editor's word. So a family also counts as two if the editor says that one of them stays, or takes one out with "Moved away" and then records them alone. One that moves together backs others only once, but a week still shows it as two households if it has an open tip from each address.
 - **Removing a street that has sealed tips.** The editor can't be told of those, so they don't stop it (NOTES.md). They stay with their writers, and no new tip can come to back them, even on a street that's given the same name.
+- **Over a thousand long tips that open at once.** They open in one save, which may use 256 MiB of memory and 30 seconds. That's enough for 1,000 tips of 26 weeks, with the longest words and contact in emoji, but not for 1,100. A thousand took 16 seconds, while other saves waited, and 350 took 2. The time grows with the square of the number, so expect about 1,400 tips of 26 weeks to be too many however short they are, and fewer on a slow or small server. The tip that would open them is then refused and nothing opens, which shows its writer that so many are waiting.
 - **Timing.** Saving a tip takes longer if its weeks have many sealed tips. With 49 of them that was about half a millisecond for each week, and with one it was too little to measure.
 - **Guesses.** On a short street, the words or the hour can give a writer away. Reporters are sent the time that each tip first opened in an incident, and that the last one opened in any of its weeks, to the millisecond, and for one that opens at once that's when it was saved. That may be just after the editor has recorded its writer. If a tip opens and the count of households doesn't rise, it came from one that had already written. Comparing the counts of weeks that share tips can show which two came from one household: if tips A, B and C are open in a week of two households, A and B in another, and A and C in a third, then B and C are from one. A writer whose card has one follow-up for weeks that are apart can tell that those between have open tips. A resident whose tip stays sealed, though they know that enough are open, can tell that one of those writers has moved.
 
 ## Reading the code
-Start at src/corroboration.stet, which decides which tips can open in a week. src/state.stet has the tables, in which a tip has a row for each of its weeks and a serial that ties those together. src/rules.stet has the rules for every change, and src/access.stet who may see what. The page starts in site/src/app.stet. `stet test` runs the tests, and `--scripts` also opens the built server in Chromium. Run `stet accept` after changing a saved type.
+Start at src/corroboration.stet, which decides which tips can open in a week. src/state.stet has the tables, in which a tip has a row for each of its weeks and a serial that ties those together. src/rules.stet has the rules for every change, and src/access.stet who may see what. The page starts in site/src/app.stet. `stet test` runs the tests, and `--scripts` also runs those in test/, which use the built server and Chromium. Run `stet accept` after changing a saved type.
 
 The page uses Stet's own parts, with four exceptions. Withdrawing a tip and removing a street ask in an `AlertDialog`, since `dialog.confirm` closes without saying why if the tip opens or the street goes meanwhile. Streets are chosen in a plain select and not a `SearchableSelect`, since a neighborhood has few and phones have a good picker. They're listed as cards and not in extra/tree_view, since there's only one level and nothing to select. Weeks are picked with two selects and a box for each, since widgets/range_slider can't leave a gap and has about 12 pixels to a week on a phone, and a `MultiSelect` takes a pick for each week.
 

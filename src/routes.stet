@@ -27,7 +27,9 @@ pub fn add(edit router: backend.Router) {
   people.add_routes(edit router)
   reset.add_routes(edit router)
   streets.add_routes(edit router)
-  tips.add_routes(edit router)
+
+  // A tip that opens a thousand others takes longer than the usual 10 seconds. The page waits 30.
+  router.with(http.Options { cpu: 30s }, group => tips.add_routes(edit group))
   backend.add_sign_out(edit router, database)
   router.background(() => account_mail.send_codes(database))
   router.background(() => account_mail.send_links(database))

@@ -10,6 +10,7 @@ part sealing
 part secrecy
 
 import calls { Edit, Seen }
+import system
 import time
 import server/backend { Staff, Tx, User }
 import server/members
@@ -126,6 +127,9 @@ pub const store_options: saved_state.Options = saved_state.Options {
     names: :confirmed_emails,
     top_role: Role.editor.rank(),  // so that an editor who leaves can be removed by another
   },
+
+  // One tip can open any number of others, which all have to open in the same change.
+  max_change_bytes: system.no_limit,
 }
 
 pub fn State.last_street_id(self) -> Int { @streets.size() + @removed_streets.size() }
