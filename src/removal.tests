@@ -449,3 +449,36 @@ test "the dialog of a tip on a removed street offers no more weeks" with test_ta
     expect tab.texts(css(".words")) == ["Still dry."]
   })
 }
+
+// ## The card of a tip on a removed street
+
+const stranded = "This street was removed, so no new tip can come to back this one. You can send another about a listed street."
+
+test "a sealed tip's card says that its street was removed, whoever else has written"
+    with test_tabs {
+  play(() => {
+    Cast { editor, ann, bo, .. } = Cast()
+    ann.send(sending(needs: 1))
+    ann.send(sending(dry_taps_on(oak_street), needs: 1))
+    if each(false, true) { bo.send(sending(dry_taps_on(oak_street), needs: 2)) }
+    tab = ann.open_tab("/tips")
+    editor.send(removing(editor, "Oak Street"))
+    wait(5s)
+    (needs, unseen) = (
+      "Only you can see this. It needs 1 other household.",
+      "Your neighbors' sealed tips aren't shown, just as yours isn't shown to them.",
+    )
+    expect tab.texts(css(".progress")) == [
+      "{needs} {stranded} {unseen}",
+      "{needs} No tip on this problem, street and week is open yet. {unseen}",
+    ]
+
+    tab.click("Change Dry taps on Oak Street (no longer listed)")
+    tab.type("In your own words", "Still dry.")
+    tab.click("Save")
+    expect tab.texts(css(".words")) == ["Still dry.", "No water."]
+    tab.click("Withdraw Dry taps on Oak Street (no longer listed)")
+    tab.click("Withdraw it")
+    expect tab.texts(css(".tip h2")) == ["Dry taps on Mill Lane"]
+  })
+}
