@@ -2,6 +2,7 @@
 import calls { Edit, ExportCall, Seen }
 import tasks
 import test_tabs { BrowserTab, css }
+import time
 import server/scenarios { anonymous, kill, start, TestClient, wait }
 import ../share/topics { Topic }
 import ./account { joined, signed_in }
@@ -12,6 +13,7 @@ import ./incidents
 import ./main { play }
 import ./people { id_of, invited }
 import ./streets { Details, StreetName }
+import ./tips
 import ./town {
   changing, choosing, dry_taps, feb_22, mar_1, mill_lane, newest_tip, removing, resident, sending,
   stages, weekly_counts, withdrawing,
@@ -480,5 +482,31 @@ test "a sealed tip's card says that its street was removed, whoever else has wri
     tab.click("Withdraw Dry taps on Oak Street (no longer listed)")
     tab.click("Withdraw it")
     expect tab.texts(css(".tip h2")) == ["Dry taps on Mill Lane"]
+  })
+}
+
+test "no card on a removed street says to wait, whatever its weeks and their stages"
+    with test_tabs {
+  set_time_limit(5m)
+  weeks: List<time.Date> = each([mar_1], [feb_22, mar_1])
+  (is_held, opens_later) = each((false, false), (true, false), (false, true))
+  is_removed = each(true, false)
+  play(() => {
+    Cast { editor, ann, bo, .. } = Cast()
+    subject = dry_taps_on(oak_street).subject()
+    ann.send(Server.tips.send(tips.Details { words: "Dry.", needs: 1, weeks }, subject))
+    bo.send(sending(dry_taps_on(oak_street), needs: 2))
+    if is_held { editor.send(taking_out(id_of(editor, "ann"), seen: 1)) }
+    if is_removed {
+      editor.send(removing(editor, "Oak Street"))
+    } else {
+      _ = editor.send(closing(oak_street, "Oak Street"))
+    }
+
+    if opens_later { _ = bo.send(changing(bo, needs: 1)) }
+    card = ann.open_tab("/tips").texts(css(".tip"))[0]
+    is_waiting = stages([ann]).any(stage => stage is not :open)
+    expect card.contains("yet") == (is_waiting and not is_removed)
+    expect card.contains(stranded) == (is_waiting and is_removed)
   })
 }
