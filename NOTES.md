@@ -1,7 +1,7 @@
 # Notes
 
 ## Open questions
-- **Should sealed tips stop a street's removal?** The ticket refuses a street that "has tips". But that refusal would tell the editor that a sealed tip exists, which rule 1 forbids, and on a short street it could show who wrote. So only open tips stop a removal. Sealed ones stay with their writers (rule 6) and carry on as on a closed street, so one can still open there (rule 3).
+None.
 
 ## Who may see and do what
 | | Sees | Does |
@@ -44,7 +44,7 @@
 - The editor can close a street to new tips and added weeks, and the weeks that its tips already have carry on.
 - The editor can remove a street, open or closed, after a confirmation that names it. That's refused if someone is recorded on it, if an address there is waiting, or if it has open tips. The refusal gives the first of those that applies when they confirm, and changes nothing. If the street has been renamed meanwhile, they're stopped and told its new name.
 - A removed street's empty households go with it, and tips that were sent from those keep their place in each week's count. It's in no choice of street, and its name is free. A street that's given the name is another street, with none of the old one's households or tips.
-- A sealed tip on a removed street can be changed or withdrawn, but gains no weeks. Its card, and any incident that it opens, has "(no longer listed)" after the street's name.
+- Sealed tips don't stop a street's removal, since a refusal would show that they exist. One on a removed street can be changed or withdrawn, and can still open with others that were there, but gains no weeks. Its card, and any incident that it opens, has "(no longer listed)" after the street's name. While it has a sealed week, its card also says that the street was removed, that no new tip can come to back it, and that its writer can send another about a listed street.
 - Someone who had chosen a removed street in a form has to choose another, and keeps what they typed. An editor who removes or edits a street that's already gone is told so.
 - Two listed streets can't have the same name, nor two households the same address, whatever their capitals, spaces and punctuation. Those only keep two numbers apart: "12, Apt. 3" is "12 Apt 3", but "16/3" isn't "163".
 - Before an address becomes a new household, the editor's dialog says so. It lists that street's households that have a number in common with it, leading zeros aside, with their residents. Picking one records the person there at once. It's only a warning.

@@ -58,7 +58,7 @@ Those proofs cover the calls that there are today, so a new one needs a proof of
 - That a screen which is left open follows the date, and that a half-written tip keeps its weeks.
 - That 350 of the longest tips open at once on the built server, and are there after a restart. slow/most_long_tips.sh tries 1,000.
 - The warning before a new household, and that the dialog names a mover's housemates and stops the editor if those change.
-- That a form which had a removed street needs another, that an editor is told of one that's already gone, and that its name is free again.
+- That a form which had a removed street needs another, that an editor is told of one that's already gone, that a sealed tip's card tells its writer, and that its name is free again.
 - That each route refuses those whom it should, and the page, accounts, lost replies and crashes.
 
 ## What it doesn't protect against
@@ -67,7 +67,7 @@ Those proofs cover the calls that there are today, so a new one needs a proof of
 - **An editor who invents residents.** The editor is trusted not to, and nobody checks. One who did could send tips as them, and so open real ones. Any editor can also demote or disable another.
 - **One home that's recorded under two addresses,** such as "12 Apt 3" and "12 Flat 3". It counts twice. The editor is warned of each new household, and shown those on its street that share a number with it, but can go ahead. Nothing is shown for "Rose Cottage" beside "12", or "2O" with a letter beside "20". The warning goes by the editor's screen, and doesn't cover correcting an address.
 - **People who move.** Households have no history, so people who really part count as two households, even about a week when they lived together, and their tips can open each other. The app can't know who moves together, and takes the editor's word. So a family also counts as two if the editor says that one of them stays, or takes one out with "Moved away" and then records them alone. One that moves together backs others only once, but a week still shows it as two households if it has an open tip from each address.
-- **Removing a street that has sealed tips.** The editor can't be told of those, so they don't stop it (NOTES.md). They stay with their writers, and no new tip can come to back them, even on a street that's given the same name.
+- **Removing a street that has sealed tips.** The editor can't be told of those, so they don't stop it (NOTES.md). They stay with their writers, and no new tip can come to back them, even on a street that's given the same name. Their cards say so.
 - **Over a thousand long tips that open at once.** They open in one save, which may use 256 MiB of memory and 30 seconds. That's enough for 1,000 tips of 26 weeks, with the longest words and contact in emoji, but not for 1,100. A thousand took 16 seconds, while other saves waited, and 350 took 2. The time grows with the square of the number, so expect about 1,400 tips of 26 weeks to be too many however short they are, and fewer on a slow or small server. The tip that would open them is then refused and nothing opens, which shows its writer that so many are waiting.
 - **Timing.** Saving a tip takes longer if its weeks have many sealed tips. With 49 of them that was about half a millisecond for each week, and with one it was too little to measure.
 - **Guesses.** On a short street, the words or the hour can give a writer away. Reporters are sent the time that each tip first opened in an incident, and that the last one opened in any of its weeks, to the millisecond, and for one that opens at once that's when it was saved. That may be just after the editor has recorded its writer. If a tip opens and the count of households doesn't rise, it came from one that had already written. Comparing the counts of weeks that share tips can show which two came from one household: if tips A, B and C are open in a week of two households, A and B in another, and A and C in a third, then B and C are from one. A writer whose card has one follow-up for weeks that are apart can tell that those between have open tips. A resident whose tip stays sealed, though they know that enough are open, can tell that one of those writers has moved.

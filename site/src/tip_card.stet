@@ -3,13 +3,15 @@ import calls
 import time
 import widgets/toasts
 import ../../src/following { OwnTip }
+import ../../src/streets { Street }
 import ../../src/tips
 import ./follow_up_views { UpdateNote }
 import ./tip_dialogs { TipEditor, WithdrawDialog }
 import ./tip_progress { Progress, StageBadges }
 import ./topic_views { Dates, ProblemIcon }
 
-pub view TipCard(tip: OwnTip, is_street_closed: Bool) {
+// `street` is none if it has been removed.
+pub view TipCard(tip: OwnTip, street: Street?) {
   live subject = tip.sent.id.subject
   live details = tip.sent.details
   live title = "{@subject.problem.label} on {tip.street_name}"
@@ -43,7 +45,7 @@ pub view TipCard(tip: OwnTip, is_street_closed: Bool) {
         "You've given this way to reach you: {@details.contact}"
       }
     </p>
-    <Progress tip={tip}/>
+    <Progress tip={tip} is_street_removed={street is none}/>
     for note in tip.notes key note.weeks[0] {
       <UpdateNote update={note.update} weeks={if tip.weeks.size > 1 { note.weeks } else { [] }}/>
     }
@@ -65,7 +67,7 @@ pub view TipCard(tip: OwnTip, is_street_closed: Bool) {
       <TipEditor
         tip={tip}
         title={@title}
-        is_street_closed={is_street_closed}
+        is_street_closed={street?.is_closed else true}
         on.close={@is_editing = false}
       />
     }

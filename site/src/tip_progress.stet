@@ -28,13 +28,18 @@ view StageBadge(stage: Stage) {
   }
 }
 
-pub view Progress(tip: OwnTip) {
+pub view Progress(tip: OwnTip, is_street_removed: Bool) {
   live open = tip.weeks.filter(week => week.stage is :open)
   live waiting = tip.weeks.filter(week => week.stage is not :open)
 
   if not @open.is_empty() { <OpenWeeks weeks={@open} is_only={tip.weeks.size == 1}/> }
   if not @waiting.is_empty() {
-    <WaitingWeeks weeks={@waiting} needs={tip.sent.details.needs} is_only={tip.weeks.size == 1}/>
+    <WaitingWeeks
+      weeks={@waiting}
+      needs={tip.sent.details.needs}
+      is_only={tip.weeks.size == 1}
+      is_street_removed={is_street_removed}
+    />
   }
 }
 
@@ -54,7 +59,7 @@ view OpenWeeks(weeks: [Week], is_only: Bool) {
 }
 
 // Leaving a household puts all of a tip's sealed weeks on hold, and saving takes them all off.
-view WaitingWeeks(weeks: [Week], needs: Int, is_only: Bool) {
+view WaitingWeeks(weeks: [Week], needs: Int, is_only: Bool, is_street_removed: Bool) {
   live is_held = weeks.any(week => week.stage is :on_hold)
 
   <div class="stack progress" class.sealed={not @is_held}>
@@ -62,7 +67,7 @@ view WaitingWeeks(weeks: [Week], needs: Int, is_only: Bool) {
       <h3>
         "{if @is_held { "On hold" } else { "Sealed" }} in {weeks.size.with_noun("week", "weeks")}"
       </h3>
-      <WeekList weeks={weeks}/>
+      <WeekList weeks={weeks} is_street_removed={is_street_removed}/>
     }
     if not @is_held { <Houses others={needs} filled={0}/> }
     <p>
@@ -70,13 +75,18 @@ view WaitingWeeks(weeks: [Week], needs: Int, is_only: Bool) {
         "Only you can see this. It needs {other_households(needs)}. "
         if weeks.any(week => week.has_incident) {
           "Reporters already have tips on this problem, street and week."
-        } else {
+        } else if not is_street_removed {
           "No tip on this problem, street and week is open yet."
         }
       } else {
         "Only you can see a sealed week. Each needs {other_households(needs)}."
       }
     </p>
+    if is_street_removed {
+      <p class="alert warning">
+        "This street was removed, so no new tip can come to back this one. You can send another about a listed street."
+      </p>
+    }
     if @is_held {
       <p class="alert warning">
         "You were taken out of the household that you sent this from, so a sealed week can't open or count until you save it again, even if you're back at the same address. Once your household is recorded, press Change and then Save, with or without changes. It will then count from there, and open at once if it has its backing."
@@ -89,21 +99,23 @@ view WaitingWeeks(weeks: [Week], needs: Int, is_only: Bool) {
   </div>
 }
 
-view WeekList(weeks: [Week]) {
+view WeekList(weeks: [Week], is_street_removed: Bool = false) {
   <dl>
-    for standing, alike in weeks.group_by(week => standing_of(week)) {
+    for standing, alike in weeks.group_by(week => standing_of(week, is_street_removed)) {
       <div><dt><Dates weeks={mondays(alike)}/></dt><dd class="muted">{standing}</dd></div>
     }
   </dl>
 }
 
-fn standing_of(week: Week) -> Text {
+fn standing_of(week: Week, is_street_removed: Bool) -> Text {
   if week.opening is some(Opening { opened_at, support }) {
     return "Since {locale.moment_date(opened_at)}, with {other_households(support)}"
   }
 
   if week.has_incident {
     "Reporters already have tips like it"
+  } else if is_street_removed {
+    "No tip like it is open"
   } else {
     "No tip like it is open yet"
   }

@@ -37,9 +37,8 @@ view TipsScreen() at "/tips" in Shell {
         </div>
       }
       for tip in @my_tips key tip.sent.id {
-        // A removed street is as good as closed.
         street = @all_streets.first_where(it => it.id == tip.sent.id.subject.street)
-        <TipCard tip={tip} is_street_closed={street?.is_closed else true}/>
+        <TipCard tip={tip} street={street}/>
       }
     </div>
     <HomeCard mine={@my_home} all_streets={@all_streets}/>
