@@ -29,11 +29,11 @@ The proofs are about the server. A *mutation* is a call that saves something, an
 - A resident who has a household can send a tip if, and only if, its street is listed and isn't closed, it names at least one week, and each week is recent and isn't in another of their tips on that problem and street. Which weeks are recent is only tested.
 - A change has to leave a tip at least one week, and can only add weeks that a new tip could name. From an up-to-date screen, a writer who has a household can make any such change that keeps what has opened. They can withdraw the sealed weeks even without a household.
 - A change or a withdrawal is refused if the tip has an open week that its writer hasn't seen. The server takes the page's word for which they've seen.
-- Recording someone puts them in the household at the address that was given, or at a spelling that counts as the same.
+- Recording someone puts them in the household at the address that was given, or at a spelling that counts as the same. If that's another household, the same change moves just those of their housemates who the editor said move too, and clears the addresses that they gave. It parts them from a housemate only if the editor said that this one stays. Nobody else's household or waiting address changes. That a proper move is accepted is only tested.
 - A street is removed only if nobody is recorded or waiting on it and it has no open tip. From an up-to-date screen, nothing else stops that. The street and its households are then gone, and every other street and household, where everyone lives, and every tip and follow-up are as they were. Which reason a refusal gives is only tested.
 - Hiring or disabling someone, or taking back their invitation, takes them out of their household. Every change by an editor is also checked, as it's saved, to leave no such person in one.
 
-The compiler keeps other code from calling the functions that those mutations use to save or withdraw a tip, or to hire, disable or remove someone (src/main.stet). It wouldn't stop new code in src/state.stet or its parts from editing the tips' tables directly. The rules for every mutation would still apply to that, but they can't see what was typed.
+The compiler keeps other code from calling the functions that those mutations use to save or withdraw a tip, to move someone in, or to hire, disable or remove someone (src/main.stet). It wouldn't stop new code in src/state.stet or its parts from editing the tips' tables directly. The rules for every mutation would still apply to that, but they can't see what was typed.
 
 **Proved of what people are sent,** refusals included (src/secrecy.stet and src/anonymity.stet):
 - No query depends on anyone else's sealed weeks, even of a tip that's open in others. For the list of people, that's proved of the function that builds it from the accounts.
@@ -45,11 +45,11 @@ The compiler keeps other code from calling the functions that those mutations us
 
 Those proofs cover the calls that there are today, so a new one needs a proof of its own. None says anything of how long a reply takes.
 
-**Where the proofs stop.** They're about calls that return, and take the word of Stet's store and accounts. A release tests the rows that it starts on for four things: that each tip is kept once, under its writer, that none could start to count when its writer is recorded, that no address or street is there twice, and that every address is on a listed street. It doesn't start if they fail. For an address or a street, its log names the rows, which you can correct in the release before. Any other rule is taken on trust for rows that another release saved, though tips from before they had several weeks are proved to meet the one about having the same words in each.
+**Where the proofs stop.** They're about calls that return, and take the word of Stet's store and accounts. They can't see the server's limits on a call's memory and time. A release tests the rows that it starts on for four things: that each tip is kept once, under its writer, that none could start to count when its writer is recorded, that no address or street is there twice, and that every address is on a listed street. It doesn't start if they fail. For an address or a street, its log names the rows, which you can correct in the release before. Any other rule is taken on trust for rows that another release saved, though tips from before they had several weeks are proved to meet the one about having the same words in each.
 
 **Only tested:**
-- That the screens show the right tips, weeks, stages and counts, and that the list has each incident once. The server is compared with a model that tries every set of tips in each of three weeks, through sending, changing, withdrawing, moving, hiring, disabling and a restart, and with calls made at once.
-- That recording, moving, hiring or disabling someone leaves other people's households alone, and so what they're shown.
+- That the screens show the right tips, weeks, stages and counts, and that the list has each incident once. The server is compared with a model that tries every set of tips in each of three weeks, through sending, changing, withdrawing, moving with or without housemates, hiring, disabling and a restart, and with calls made at once.
+- That taking someone out of their household, hiring or disabling them leaves other people's households alone, and so what they're shown.
 - That the mutations about accounts show nothing of a sealed tip, and that the newsroom's other calls show nothing of who wrote an open one. Scenes are played twice, with a tip that's sealed, partly sealed, changed, withdrawn or on hold, or with the writers swapped, and outsiders then try the routes.
 - Searching the incidents by date, the order of an incident's tips, and which follow-up stands when incidents join.
 - That the dialogs stop a writer whose week opens while they're up, and then let them try again.

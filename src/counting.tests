@@ -32,7 +32,7 @@ fn take_step(edit db: State, edit model: Model, step: Step) {
     }
     :move_in(person, home) => {
       model.move(person, home)
-      db.move_in("{person}", home)
+      db.move_in(["{person}"], home)
     }
     :move_out(person) => {
       model.move(person, none)

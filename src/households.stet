@@ -3,6 +3,7 @@ import calls { Edit, Seen }
 import unicode
 import server/backend { Staff, Tx }
 import server/members
+import server/store
 import ./account
 import ./records { House }
 import ./roles
@@ -83,23 +84,51 @@ export mutation record(
       and home.key() == tidied(old db, address).key()
   }
 
+  claim if succeeds { moves_just(old db, db, seen.value.resident_id, answers) }
+
+  // Nobody is parted from them unless the editor said so.
+  claim every person: Text {
+    if succeeds
+        and are_housemates((old db).homes, seen.value.resident_id, person)
+        and not are_housemates(db.homes, seen.value.resident_id, person) {
+      answers.has(Answer { resident_id: person, moves: false })
+    }
+  }
+
+  move = plan_move(db, tx.members, seen, address, seen_housemates, answers)
+  if move.new_address is some(saved) { db.households.insert(move.household, saved) }
+  db.move_in(move.resident_ids, move.household)
+}
+
+// A record that has been accepted. It has an address if its household is a new one.
+pub data Move { resident_ids: List<Text>, household: Int, new_address: records.Address? }
+
+pub fn plan_move(
+  db: State,
+  accounts: members.Members,
+  seen: Seen<Placement>,
+  address: Address,
+  seen_housemates: Seen<List<Housemate>>,
+  answers: [Answer],
+) -> Move {
   resident_id = unchanged_resident(db, seen)
-  check_may_be_recorded(tx.members, resident_id)
+  check_may_be_recorded(accounts, resident_id)
   saved = tidied(db, address)
   known = household_at(db, saved)
   household = known else db.last_household_id() + 1
-  companions = if db.homes.get(resident_id) == household {
-    List<Text>()
+  var resident_ids: List<Text> = if db.homes.get(resident_id) == household {
+    []
   } else {
     moving_too(db, resident_id, seen_housemates, answers)
   }
 
-  if known is none { db.households.insert(household, saved) }
-  db.move_in(resident_id, household)
-  for id in companions {
-    check_may_be_recorded(tx.members, id)
-    db.move_in(id, household)
-  }
+  check_all_may_be_recorded(accounts, resident_ids)
+  resident_ids.push(resident_id)
+  Move { resident_ids, household, new_address: if known is none { saved } else { none } }
+}
+
+fn check_all_may_be_recorded(accounts: members.Members, ids: [Text]) {
+  for id in ids { check_may_be_recorded(accounts, id) }
 }
 
 fn check_may_be_recorded(accounts: members.Members, id: Str) {
@@ -116,11 +145,21 @@ fn check_may_be_recorded(accounts: members.Members, id: Str) {
 // Returns the housemates who move with a resident, once the editor has answered for all of them.
 fn moving_too(
   db: State,
-  resident_id: Str,
+  resident_id: Text,
   seen: Seen<List<Housemate>>,
   answers: [Answer],
 ) -> List<Text> {
-  ids = housemates_of(db, resident_id)
+  claim every id: Text {
+    if succeeds {
+      is_housemate = are_housemates(db.homes, resident_id, id)
+      result.has(id) == (is_housemate and answers.has(Answer { resident_id: id, moves: true }))
+        and if is_housemate and not result.has(id) {
+          answers.has(Answer { resident_id: id, moves: false })
+        }
+    }
+  }
+
+  ids = housemates_of(db.homes, resident_id)
   seen.check_unchanged(
     ids.map(id => Housemate { resident_id: id, stated_address: stated_address(db, id) }),
     message: "Their housemates, or the addresses that those gave, have changed. Check them and try again.",
@@ -133,9 +172,11 @@ fn moving_too(
   ids.filter(id => answers.has(Answer { resident_id: id, moves: true }))
 }
 
-fn housemates_of(db: State, resident_id: Str) -> List<Text> {
-  home = db.homes.get(resident_id) else return []
-  db.homes.all().keys().filter(id => id != resident_id and db.homes.get(id) == home)
+fn housemates_of(homes: store.Table<Text, Int>, resident_id: Text) -> List<Text> {
+  claim every id: Text { result.has(id) == are_housemates(homes, resident_id, id) }
+
+  home = homes.get(resident_id) else return []
+  homes.all().keys().filter(id => id != resident_id and homes.get(id) == home)
 }
 
 export mutation take_out(_: Staff, edit db: State, seen: Seen<Placement>) {
@@ -200,4 +241,27 @@ const digits = ascii_set("0123456789")
 // The number that a house begins with, so that 9 is listed before 10. Named houses go last.
 fn house_number(house: Str) -> Int {
   house[..house.bytes.skip(0, digits)].to_int() else Int.max_value()
+}
+
+// ## For proofs
+
+spec fn are_housemates(homes: store.Table<Text, Int>, one: Text, other: Text) -> Bool {
+  one != other and homes.row(one) is not none and homes.row(one) == homes.row(other)
+}
+
+// The housemates who were said to move too are with the resident, with no address waiting. Nothing
+// has changed for anyone else.
+spec fn moves_just(before: State, after: State, resident_id: Text, answers: [Answer]) -> Bool {
+  every person: Text {
+    comes_along = after.homes.row(resident_id) != before.homes.row(resident_id)
+      and are_housemates(before.homes, resident_id, person)
+      and answers.has(Answer { resident_id: person, moves: true })
+    if person == resident_id or comes_along {
+      after.homes.row(person) == after.homes.row(resident_id)
+        and after.stated_addresses.row(person) is none
+    } else {
+      after.homes.row(person) == before.homes.row(person)
+        and after.stated_addresses.row(person) == before.stated_addresses.row(person)
+    }
+  }
 }

@@ -13,6 +13,7 @@ import server/http
 import server/members
 import server/private_rows
 import server/saved_state
+import ./households
 import ./people
 import ./routes
 import ./state
@@ -36,6 +37,9 @@ claim never uses state.State.withdraw except [tips.withdraw, tips.change]
 
 // So tips open only when one is sent or saved.
 claim never uses state.State.open_backed_tips except [state.State.save_tip]
+
+// So nobody enters a household without the editor's answer for each of their housemates.
+claim never uses state.State.move_in except [households.record]
 
 // Each of these claims to take the person out of their household.
 claim never uses members.set_role except [people.set_role, people.Invitation.save]

@@ -81,11 +81,40 @@ pub fn State.withdraw(edit self, resident: Resident, subject: Subject, weeks: [t
 }
 
 // This doesn't look at any tip, so not even the time that it takes shows who has written.
-pub fn State.move_in(edit self, resident_id: Str, household: Int) {
-  @stated_addresses.remove(resident_id)
-  if @homes.get(resident_id) == household { return }
-  @homes.put(resident_id, household)
-  @stays.put(resident_id, @stay_of(resident_id) + 1)
+pub fn State.move_in(edit self, resident_ids: [Text], household: Int) {
+  move_each_in(edit @homes, edit @stays, edit @stated_addresses, resident_ids, household)
+}
+
+// It takes just these tables, so that a proof can see that it doesn't depend on the tips.
+fn move_each_in(
+  edit homes: store.Table<Text, Int>,
+  edit stays: store.Table<Text, Int>,
+  edit stated_addresses: store.Table<Text, Address>,
+  resident_ids: [Text],
+  household: Int,
+) {
+  claim every id: Text {
+    is_named = resident_ids.has(id)
+    stays.row(id) == next_stay((old homes).row(id), (old stays).row(id), is_named, household)
+      and homes.row(id) == (if is_named { some(household) } else { (old homes).row(id) })
+      and stated_addresses.row(id) == if is_named { none } else { (old stated_addresses).row(id) }
+  }
+
+  for done, id in resident_ids {
+    invariant every each: Text {
+      is_named = resident_ids[..done].has(each)
+      stays.row(each)
+          == next_stay((old homes).row(each), (old stays).row(each), is_named, household)
+        and homes.row(each) == (if is_named { some(household) } else { (old homes).row(each) })
+        and stated_addresses.row(each)
+          == if is_named { none } else { (old stated_addresses).row(each) }
+    }
+
+    stated_addresses.remove(id)
+    if homes.get(id) == household { continue }
+    homes.put(id, household)
+    stays.put(id, (stays.get(id) else 0) + 1)
+  }
 }
 
 pub fn State.move_out(edit self, resident_id: Str) {
@@ -164,6 +193,10 @@ pub fn State.open_backed_tips(edit self, topic: TopicKey, now: Moment) {
 }
 
 // ## For proofs
+
+spec fn next_stay(home: Int?, stay: Int?, is_named: Bool, household: Int) -> Int? {
+  if is_named and home != household { some((stay else 0) + 1) } else { stay }
+}
 
 pub spec fn key_for(topic: Topic, author: Text) -> TipKey {
   (TopicKey { street: topic.street, week: topic.week, problem: topic.problem.name }, author)

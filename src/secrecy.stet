@@ -218,6 +218,11 @@ pub fn recording_ignores_sealed_tips(
 ) -> ProofOnly<Bool> fails nothing {
   claim result
 
+  other = db.with_sealed(copy others)
+  first = outcome(() => households.plan_move(db, tx.members, seen, address, housemates, answers))
+  second =
+    outcome(() => households.plan_move(other, tx.members, seen, address, housemates, answers))
+  prove identical(first, second)
   writes_alike(
     edit db,
     others,

@@ -110,7 +110,7 @@ test "nobody is recorded or waiting on a street that isn't listed" {
 
   var before = with_unused_street()
   if each(true, false) {
-    before.move_in("di", 4)
+    before.move_in(["di"], 4)
   } else {
     before.stated_addresses.put("di", address)
   }
@@ -122,7 +122,7 @@ test "only an editor records households" {
   rule = "only an editor records households"
   (address, other_role) = (Address { street: 1, house: "9" }, each(Role.resident, Role.reporter))
   expect broken("ed", :editor, db => db.households.put(4, address)) == ""
-  expect broken("ed", :editor, db => db.move_in("bo", 1)) == ""
+  expect broken("ed", :editor, db => db.move_in(["bo"], 1)) == ""
   expect broken("bo", other_role, db => db.households.put(4, address)) == rule
   expect broken("bo", other_role, db => db.homes.put("bo", 1)) == rule
   expect broken("bo", other_role, db => db.homes.remove("ann")) == rule
@@ -179,7 +179,7 @@ fn broken_by(departure: Departure, was_recorded: Bool) -> Text {
 
   if was_recorded { before.homes.put(di, 1) }
   var after = copy before
-  after.move_in(di, 1)
+  after.move_in([di], 1)
   saved_state.run_rules(before, after, edit tx)
   if tx.broken_rule is some(rule) { "{rule}" } else { "" }
 }
@@ -286,7 +286,7 @@ test "a tip from an earlier stay neither opens nor backs another" {
   var before = sample_state()
   (anns, bos) = (tip_from(1, needs: 1), tip_from(2, needs: 1))
   before.move_out("ann")
-  before.move_in("ann", 1)
+  before.move_in(["ann"], 1)
   expect broken_from(before, "bo", :resident, db => open_with_bo(edit db, anns, bos))
     == "a tip opens just as its writer last saved it"
 
