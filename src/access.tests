@@ -1,15 +1,13 @@
-import calls { Edit }
 import server/access_test { Customer }
 import server/scenarios { anonymous, TestClient }
 import server/two_worlds
 import ./account { joined, signed_in }
-import ./follow_ups { following_up }
-import ./home
-import ./households { Answer, recording }
+import ./households { Answer }
 import ./main { play }
 import ./people { id_of, invited }
 import ./town {
-  changing, day, dry_taps, removing, resident, sending, set_up_town, try_edits, withdrawing,
+  changing, day, dry_taps, following_up, recording, removing, renaming, resident, sending,
+  set_up_town, stating, try_edits, withdrawing,
 }
 
 // This fails if a user can see or change what's another's, or use what's only for staff. It finds
@@ -67,8 +65,7 @@ fn set_up_users(name: Str) -> Customer {
 // Leaves the user with a street and a household of their own, and with a sealed tip and an open one
 // about each problem.
 fn use_each_feature(editor: TestClient, user: TestClient, name: Str) {
-  listed = streets.Details { name: "Street {name[0]}", is_closed: false }
-  street = editor.send(Server.streets.add(listed.name))
+  street = editor.send(Server.streets.add("Street {name[0]}"))
 
   // The test copies a route's first call. This one is undone, so that it would work again.
   spare_id = invited("spare-{name}").1
@@ -92,7 +89,7 @@ fn use_each_feature(editor: TestClient, user: TestClient, name: Str) {
   user.send(sending(Topic { ..dry_taps(), street, week: day("2027-02-15") }, needs: 1))
   user.send(withdrawing(user))
 
-  user.send(Server.home.state_address(households.Address { street, house: "{name} lodge" }))
+  user.send(stating(street, "{name} lodge"))
 
   family = List.filled_by(3, i => invited("kin-{i}-{name}").1)
   for id in family { editor.send(recording(id, street, "{name} farm")) }
@@ -104,11 +101,7 @@ fn use_each_feature(editor: TestClient, user: TestClient, name: Str) {
   _ = editor.send(
     following_up(Topic { street, week: day("2027-02-22"), problem: :power_cut }, "On it")
   )
-  _ = editor.send(Server.streets.update(street, Edit.of(listed, streets.Details {
-    ..listed,
-    name: "Road {name[0]}",
-  })))
-
+  _ = editor.send(renaming(street, "Street {name[0]}", "Road {name[0]}"))
   editor.send(moving_family)
   _ = editor.send(Server.streets.add("Mistake"))
   editor.send(removing(editor, "Mistake"))

@@ -5,14 +5,13 @@ import test_tabs { BrowserTab, css }
 import server/scenarios { kill, start, TestClient, wait }
 import ./following
 import ./home { Home }
-import ./households { Address, Answer, Housemate, Placement, recording, taking_out }
+import ./households { Address, Answer, Housemate, Placement }
 import ./incidents
 import ./main { play }
 import ./people { id_of, invited }
-import ./records { House }
 import ./town {
-  changing, mill_lane, oak_street, resident, sending, set_up_town, stages, weekly_counts,
-  withdrawing,
+  changing, mill_lane, oak_street, recording, resident, sending, set_up_town, stages, stating,
+  taking_out, weekly_counts, withdrawing,
 }
 
 with scenarios, test_tabs
@@ -22,10 +21,6 @@ fn mill_lane_folk() -> (TestClient, TestClient, TestClient, TestClient) {
   editor = set_up_town()
   (ann, al) = (resident(editor, "ann", "4"), resident(editor, "al", "4"))
   (copy editor, ann, al, resident(editor, "bo", "9"))
-}
-
-fn give_oak_street(person: TestClient, house: House) {
-  person.send(Server.home.state_address(Address { street: oak_street, house }))
 }
 
 fn homes(people: [TestClient]) -> List<Text> {
@@ -48,7 +43,7 @@ test "a family that moves together doesn't open its own tips" {
   play(() => {
     (editor, ann, al, bo) = mill_lane_folk()
     ann.send(sending(needs: 1))
-    for person in [copy ann, copy al] { give_oak_street(person, "30") }
+    for person in [copy ann, copy al] { person.send(stating(oak_street, "30")) }
     office = editor.open_tab("/people")
     office.click("Review al's address")
     expect asked_about(office) == ["ann"]
@@ -80,7 +75,7 @@ fn al_moves_and_ann_stays(has_written: Bool) -> List<Text> {
   play(() => {
     (editor, ann, al, bo) = mill_lane_folk()
     if has_written { ann.send(sending(needs: 1)) }
-    give_oak_street(ann, "7")
+    ann.send(stating(oak_street, "7"))
     office = editor.open_tab("/people")
     start_moving(office, "al", "Oak Street", "30")
     office.click("ann stays")
@@ -142,7 +137,7 @@ test "an editor is stopped if a housemate has left, or has given another address
     if has_left {
       editor.send(taking_out(id_of(editor, "ann"), seen: 1))
     } else {
-      give_oak_street(ann, "7")
+      ann.send(stating(oak_street, "7"))
     }
 
     wait(delay)
@@ -185,7 +180,7 @@ test "housemates aren't asked about, and stop nothing, if nobody enters another 
     office = editor.open_tab("/people")
     start_moving(office, "al", "Mill Lane", "4.")
     expect office.count(css(".housemates")) == 0
-    give_oak_street(ann, "7")
+    ann.send(stating(oak_street, "7"))
     wait(5s)
     office.click(button)
     expect office.count(css("dialog[open]")) == 0 and homes([al]) == [recorded]
@@ -262,7 +257,7 @@ test "one save moves all of a family who move, and nobody else, and their tips s
     people = List.filled_by(family.size, i => resident(editor, "p{i}", "4"))
     for i, member in family {
       if member.wrote { people[i].send(sending(needs: 1)) }
-      if member.gave_address { give_oak_street(people[i], "30") }
+      if member.gave_address { people[i].send(stating(oak_street, "30")) }
     }
 
     before = people.map(seen_by)

@@ -1,17 +1,14 @@
-import calls { ExportCall }
 import test_tabs { css }
 import server/scenarios { becomes_true, move_clock, TestClient, wait }
 import ./account { signed_in }
 import ./main { play }
 import ./people { invited }
-import ./town { busy_town, dry_taps, dry_taps_in, four_neighbors, resident, sending, set_up_town }
+import ./town {
+  busy_town, dry_taps, dry_taps_in, following_up, four_neighbors, resident, sending, set_up_town,
+}
 import ./incidents
 
 with scenarios
-
-pub fn following_up(topic: Topic, message: Message = "") -> ExportCall<Details> {
-  Server.follow_ups.save(topic, Edit.of(Details {}, Details { status: :looking, message }))
-}
 
 test "a reporter's message reaches those whose tips are open, and not one whose tip is sealed"
     with test_tabs {

@@ -1,17 +1,14 @@
 // A resident's screens.
-import calls { Edit, Seen }
 import test_tabs { BrowserTab, css }
 import server/scenarios { becomes_true, wait }
 import ../share/topics { Subject }
 import ./account { joined, signed_in }
-import ./households { Placement, recording, taking_out }
 import ./main { play }
 import ./people { id_of, invited }
 import ./town {
-  busy_town, dry_taps, feb_22, mar_1, four_neighbors, mill_lane, stages, newest_tip, oak_street,
-  resident, sending, set_up_town,
+  busy_town, closing, dry_taps, feb_22, four_neighbors, mar_1, mill_lane, newest_tip, oak_street,
+  recording, resident, sending, set_up_town, stages, taking_out,
 }
-import ./streets
 import ./tips { Details }
 
 with scenarios, test_tabs
@@ -139,12 +136,7 @@ test "a street that closes while the form is open is no longer offered" {
   play(() => {
     editor = set_up_town()
     tab = resident(editor, "ann", "1").open_tab("/new-tip")
-    was = streets.Details { name: "Oak Street", is_closed: false }
-    _ = editor.send(Server.streets.update(oak_street, Edit.of(was, streets.Details {
-      ..was,
-      is_closed: true,
-    })))
-
+    _ = editor.send(closing(oak_street, "Oak Street"))
     wait(5s)
     expect tab.texts(css("[name=street] option")) == ["Choose a street", "Mill Lane"]
   })
@@ -168,12 +160,11 @@ test "a tip that's being typed outlasts its writer's being taken out of their ho
     editor = set_up_town()
     tab = resident(editor, "ann", "1").open_tab("/new-tip")
     write_tip(tab, "1")
-    placement = Placement { resident_id: id_of(editor, "ann"), household: 1 }
-    editor.send(Server.households.take_out(Seen.of(placement)))
+    editor.send(taking_out(id_of(editor, "ann"), seen: 1))
     wait(5s)
     tab.click("Seal and send")
     expect tab.is_visible("The editor has to record your household before you can send a tip.")
-    editor.send(recording(placement.resident_id, mill_lane, "2"))
+    editor.send(recording(id_of(editor, "ann"), mill_lane, "2"))
     wait(5s)
     expect tab.value("In your own words") == "Not a drop since Monday."
   })

@@ -1,10 +1,9 @@
-import calls { Seen }
 import test_tabs { css, open_tab }
 import server/scenarios { becomes_true, wait }
 import ./account { join_by_form, joined, signed_in }
 import ./main { play }
 import ./people { id_of, invited }
-import ./town { mill_lane, resident, set_up_town }
+import ./town { declining, mill_lane, resident, set_up_town, stating }
 import ./streets
 
 with scenarios
@@ -46,13 +45,12 @@ test "a resident joins, says where they live, and later that they've moved, and 
 test "someone in the newsroom can't give an address, nor anyone one that isn't listed" {
   play(() => {
     editor = signed_in("editor")
-    address = Address { street: editor.send(Server.streets.add("Mill Lane")), house: "1" }
+    street = editor.send(Server.streets.add("Mill Lane"))
     for person in [copy editor, invited("rae", :reporter).0] {
-      expect person.send(Server.home.state_address(address)) fails e and e.kind is :forbidden
+      expect person.send(stating(street, "1")) fails e and e.kind is :forbidden
     }
 
-    unlisted = Server.home.state_address(Address { ..address, street: 2 })
-    expect joined("ann").send(unlisted) fails e and e.message.contains("listed streets")
+    expect joined("ann").send(stating(2, "1")) fails e and e.message.contains("listed streets")
   })
 }
 
@@ -61,12 +59,9 @@ test "the editor declines the address that they saw, and the resident's househol
   play(() => {
     editor = set_up_town()
     ann = resident(editor, "ann", "1")
-    first = Address { street: mill_lane, house: "2" }
-    for address in [copy first, Address { ..first, house: "3" }] {
-      ann.send(Server.home.state_address(address))
-    }
-
-    late = Server.households.decline(id_of(editor, "ann"), Seen.of(some(first)))
+    ann.send(stating(mill_lane, "2"))
+    ann.send(stating(mill_lane, "3"))
+    late = declining(id_of(editor, "ann"), mill_lane, "2")
     expect editor.send(late) fails e and e.code == "changed_elsewhere"
     expect ann.send(late) fails e and e.kind is :forbidden
 
@@ -79,10 +74,10 @@ test "the editor declines the address that they saw, and the resident's househol
 test "an address that's corrected while the editor reviews it isn't lost" with test_tabs {
   play(() => {
     (editor, ann) = (set_up_town(), joined("ann"))
-    ann.send(Server.home.state_address(Address { street: mill_lane, house: "21" }))
+    ann.send(stating(mill_lane, "21"))
     office = editor.open_tab("/people")
     office.click("Review ann's address")
-    ann.send(Server.home.state_address(Address { street: mill_lane, house: "12" }))
+    ann.send(stating(mill_lane, "12"))
     office.click(css("dialog .primary"))
     expect ann.send(Server.home.mine())
       == Home { recorded: none, street: none, stated: "12 Mill Lane" }
@@ -103,10 +98,10 @@ test "no decision clears an address that was given after the editor began it" wi
   play(() => {
     editor = set_up_town()
     (ann, _) = (resident(editor, "ann", "1"), resident(editor, "bo", "21 Rear"))
-    ann.send(Server.home.state_address(Address { street: mill_lane, house: "21" }))
+    ann.send(stating(mill_lane, "21"))
     office = editor.open_tab("/people")
     if opening is some(button) { office.click(button) }
-    ann.send(Server.home.state_address(Address { street: mill_lane, house: "12" }))
+    ann.send(stating(mill_lane, "12"))
     wait(delay)
     office.click(deciding)
     expect ann.send(Server.home.mine())

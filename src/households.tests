@@ -1,42 +1,15 @@
 import test_tabs { BrowserTab, css }
 import server/scenarios { TestClient, wait }
 import ./account { signed_in }
-import ./home
 import ./main { play }
 import ./people { id_of, invited }
 import ./streets
-import ./town { four_neighbors, mill_lane, oak_street, resident, sending, set_up_town, stages }
+import ./town {
+  four_neighbors, mill_lane, oak_street, recording, resident, sending, set_up_town, stages, stating,
+  taking_out,
+}
 
 with scenarios
-
-// The call that records someone at a house, from a screen that showed them in household `seen`,
-// with the housemates who have `answers`.
-pub fn recording(
-  id: Str,
-  street: Int,
-  house: House,
-  seen: Int? = none,
-  answers: List<Answer> = [],
-) -> calls.ExportCall<()> {
-  placement = Placement { resident_id: id, household: seen }
-  housemates = answers
-    .map(answer => Housemate { resident_id: answer.resident_id })
-    .sorted_by(it => it.resident_id)
-  Server.households.record(
-    Seen.of(placement),
-    Address { street, house },
-    Seen.of(housemates),
-    answers,
-  )
-}
-
-pub fn staying(editor: TestClient, name: Str) -> List<Answer> {
-  [Answer { resident_id: id_of(editor, name), moves: false }]
-}
-
-pub fn taking_out(id: Str, seen: Int?) -> calls.ExportCall<()> {
-  Server.households.take_out(Seen.of(Placement { resident_id: id, household: seen }))
-}
 
 fn listed(editor: TestClient) -> List<Text> {
   editor.send(Server.households.list()).map(household => {
@@ -105,7 +78,7 @@ test "someone leaves their household if they're taken out, disabled or hired" {
     editor.send(recording(ann, editor.send(Server.streets.add("Mill")), "1"))
     editor.send(
       each(
-        Server.households.take_out(Seen.of(Placement { resident_id: ann, household: 1 })),
+        taking_out(ann, seen: 1),
         Server.people.set_disabled(ann, true),
         Server.people.set_role(ann, :reporter),
       )
@@ -145,10 +118,9 @@ test "only an editor sees or changes who lives where" {
     street = editor.send(Server.streets.add("Mill"))
     editor.send(recording(ann_id, street, "1"))
     (person, address) = (each(ann, rae), Address { street, house: "1" })
-    placement = Seen.of(Placement { resident_id: ann_id, household: 1 })
     expect person.send(Server.households.list()) fails e and e.kind is :forbidden
     expect person.send(recording(ann_id, street, "2", seen: 1)) fails e and e.kind is :forbidden
-    expect person.send(Server.households.take_out(placement)) fails e and e.kind is :forbidden
+    expect person.send(taking_out(ann_id, seen: 1)) fails e and e.kind is :forbidden
     expect person.send(Server.households.correct(1, Edit.of(address, address))) fails e
       and e.kind is :forbidden
   })
@@ -297,8 +269,7 @@ test "an address that a resident gave gets the warning too, with nothing typed" 
   play(() => {
     editor = set_up_town()
     _ = resident(editor, "ann", "12 Apt 3")
-    invited("al").0
-      .send(Server.home.state_address(Address { street: mill_lane, house: "12 Flat 3" }))
+    invited("al").0.send(stating(mill_lane, "12 Flat 3"))
     tab = editor.open_tab("/people")
     tab.click("Review al's address")
     expect warns(tab)

@@ -4,13 +4,12 @@ import zone
 import server/scenarios { anonymous, becomes_true, TestClient, wait }
 import ../share/topics { Problem, Subject }
 import ./account { signed_in }
-import ./households { recording }
 import ./main { play }
 import ./people { id_of, invited }
 import ./tips { Details }
 import ./town {
   busy_town, day, dry_taps, dry_taps_in, four_neighbors, mar_1, mill_lane, newest_tip, oak_street,
-  resident, sending, set_up_town, weekly_counts,
+  recording, resident, sending, set_up_town, weekly_counts,
 }
 import ./records
 import ./corroboration

@@ -3,12 +3,13 @@ import calls { Edit }
 import server/scenarios { kill, start, TestClient }
 import ./account { signed_in }
 import ./following
-import ./households { Address, recording, taking_out }
+import ./households { Address }
 import ./incidents
 import ./main { play }
 import ./people { id_of }
 import ./town {
-  changing, four_neighbors, mill_lane, sending, set_up_town, stages, weekly_counts, withdrawing,
+  changing, four_neighbors, mill_lane, recording, sending, set_up_town, stages, taking_out,
+  weekly_counts, withdrawing,
 }
 
 with scenarios

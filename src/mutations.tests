@@ -7,7 +7,7 @@ import server/scenarios { Call, kill, start, TestClient, wait }
 import ../share/topics { Subject }
 import ./account { signed_in }
 import ./following { Stage }
-import ./households { Answer, Placement, recording }
+import ./households { Answer }
 import ./incidents
 import ./main { play }
 import ./model {
@@ -16,7 +16,9 @@ import ./model {
 import ./people { invited }
 import ./records { House, Words }
 import ./tips { Details, Sent, TipId }
-import ./town { feb_15, feb_22, mar_1, mill_lane, set_up_town, weeks_that_are }
+import ./town {
+  feb_15, feb_22, mar_1, mill_lane, recording, set_up_town, taking_out, weeks_that_are,
+}
 
 with scenarios
 
@@ -305,10 +307,7 @@ fn Town.call_for(self, person: Person, step: Step) -> Call {
         recording(id, mill_lane, house_at(home, person), seen: household, answers: answers)
       )
     }
-    :take_out => @editor.new_call(Server.households.take_out(Seen.of(Placement {
-      resident_id: id,
-      household,
-    })))
+    :take_out => @editor.new_call(taking_out(id, seen: household))
     :set_hired(is_hired) =>
       @editor.new_call(Server.people.set_role(id, if is_hired { :reporter } else { :resident }))
     :set_disabled(is_disabled) => @editor.new_call(Server.people.set_disabled(id, is_disabled))

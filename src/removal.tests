@@ -1,35 +1,35 @@
 // Scenes in which the editor removes a street.
-import calls { Edit, ExportCall, Seen }
+import calls { Edit }
 import tasks
 import test_tabs { BrowserTab, css }
 import time
 import server/scenarios { anonymous, kill, start, TestClient, wait }
-import ../share/topics { Topic }
-import ./account { joined, signed_in }
+import ./account { joined }
 import ./following
 import ./home
-import ./households { Address, recording, taking_out }
+import ./households { Address }
 import ./incidents
 import ./main { play }
 import ./people { id_of, invited }
-import ./streets { Details, StreetName }
+import ./streets { StreetName }
 import ./tips
 import ./town {
-  changing, choosing, dry_taps, feb_22, mar_1, mill_lane, newest_tip, removing, resident, sending,
-  stages, weekly_counts, withdrawing,
+  changing, choosing, closing, declining, dry_taps_on, feb_22, mar_1, mill_lane, newest_tip,
+  oak_street, recording, removing, renaming, resident, sending, set_up_town, stages, stating,
+  taking_out, weekly_counts, withdrawing,
 }
 
 with scenarios
 
-const mill_ln = 2
-const oak_street = 3
+// This was listed by mistake. It has the highest number, which a later street mustn't get again.
+const mill_ln = 3
 
 data Cast { editor: TestClient, ann: TestClient, bo: TestClient, cy: TestClient, di: TestClient }
 
 // Ann and Bo are in households 1 and 2, on Mill Lane. Cy and Di have none.
 fn Cast.new() -> Cast {
-  editor = signed_in("editor")
-  for name in ["Mill Lane", "Mill Ln", "Oak Street"] { _ = editor.send(Server.streets.add(name)) }
+  editor = set_up_town()
+  _ = editor.send(Server.streets.add("Mill Ln"))
   (ann, bo) = (resident(editor, "ann", "4"), resident(editor, "bo", "9"))
   Cast { editor, ann, bo, cy: joined("cy"), di: joined("di") }
 }
@@ -51,24 +51,6 @@ fn addresses(editor: TestClient) -> List<(Int, Text)> {
 fn incidents_of(editor: TestClient) -> List<(Text, Int, List<Int>)> {
   editor.send(Server.incidents.list()).map(it => (it.street_name, it.tip_count, weekly_counts(it)))
 }
-
-fn closing(id: Int, name: StreetName) -> ExportCall<Details> {
-  Server.streets.update(
-    id,
-    Edit.of(Details { name, is_closed: false }, Details { name, is_closed: true }),
-  )
-}
-
-fn renaming(id: Int, name: StreetName, new_name: StreetName) -> ExportCall<Details> {
-  was = Details { name, is_closed: false }
-  Server.streets.update(id, Edit.of(was, Details { ..was, name: new_name }))
-}
-
-fn stating(street: Int) -> ExportCall<()> {
-  Server.home.state_address(Address { street, house: "15" })
-}
-
-fn dry_taps_on(street: Int) -> Topic { Topic { ..dry_taps(), street } }
 
 // Also checks that the refusal changes nothing.
 fn refusal(editor: TestClient, name: StreetName) -> Text {
@@ -110,12 +92,11 @@ test "a street can't be removed while someone is recorded on it, or waiting to b
   play(() => {
     Cast { editor, di, .. } = Cast()
     editor.send(recording(id_of(editor, "cy"), mill_ln, "12"))
-    di.send(stating(mill_ln))
+    di.send(stating(mill_ln, "15"))
     expect refusal(editor, "Mill Ln") == someone_recorded
     editor.send(recording(id_of(editor, "cy"), mill_lane, "12", seen: 3))
     expect refusal(editor, "Mill Ln") == address_waiting
-    stated = Seen<Address?>.of(Address { street: mill_ln, house: "15" })
-    editor.send(Server.households.decline(id_of(editor, "di"), stated))
+    editor.send(declining(id_of(editor, "di"), mill_ln, "15"))
     editor.send(removing(editor, "Mill Ln"))
     expect addresses(editor) == [(mill_lane, "4"), (mill_lane, "9"), (mill_lane, "12")]
   })
@@ -130,7 +111,7 @@ test "a street that has open tips can't be removed, and that's the last of the r
     expect refusal(editor, "Oak Street") == has_tips
     expect incidents_of(editor) == [("Oak Street", 2, [2])]
 
-    di.send(stating(oak_street))
+    di.send(stating(oak_street, "15"))
     expect refusal(editor, "Oak Street") == address_waiting
     editor.send(recording(id_of(editor, "cy"), oak_street, "1"))
     expect refusal(editor, "Oak Street") == someone_recorded
@@ -162,40 +143,40 @@ test "a tip from a removed household still counts as its own, beside those of ne
 test "a removed street's name is free, for a new street or a renamed one" {
   play(() => {
     editor = Cast().editor
-    editor.send(recording(id_of(editor, "cy"), mill_ln, "12"))
+    editor.send(recording(id_of(editor, "cy"), oak_street, "12"))
     editor.send(taking_out(id_of(editor, "cy"), seen: 3))
-    _ = editor.send(closing(mill_ln, "Mill Ln"))
-    editor.send(removing(editor, "Mill Ln"))
-    for name in ["Ash Row", "mill ln"] { _ = editor.send(Server.streets.add(name)) }
-    expect street_names(editor) == ["Ash Row", "Mill Lane", "mill ln", "Oak Street"]
+    _ = editor.send(closing(oak_street, "Oak Street"))
+    editor.send(removing(editor, "Oak Street"))
+    for name in ["Ash Row", "oak street"] { _ = editor.send(Server.streets.add(name)) }
+    expect street_names(editor) == ["Ash Row", "Mill Lane", "Mill Ln", "oak street"]
     expect editor.send(Server.streets.list()).all(street => not street.is_closed)
     expect addresses(editor) == [(mill_lane, "4"), (mill_lane, "9")]
 
     editor.send(removing(editor, "Ash Row"))
-    _ = editor.send(renaming(oak_street, "Oak Street", "Ash Row"))
-    expect street_names(editor) == ["Ash Row", "Mill Lane", "mill ln"]
+    _ = editor.send(renaming(mill_ln, "Mill Ln", "Ash Row"))
+    expect street_names(editor) == ["Ash Row", "Mill Lane", "oak street"]
   })
 }
 
 test "a late call about a removed street is refused, even if another has its name" {
   play(() => {
     Cast { editor, ann, di, .. } = Cast()
-    (cy, address) = (id_of(editor, "cy"), Address { street: oak_street, house: "12" })
-    editor.send(recording(cy, oak_street, "12"))
+    (cy, address) = (id_of(editor, "cy"), Address { street: mill_ln, house: "12" })
+    editor.send(recording(cy, mill_ln, "12"))
     editor.send(taking_out(cy, seen: 3))
-    removal = removing(editor, "Oak Street")
+    removal = removing(editor, "Mill Ln")
     editor.send(removal)
-    _ = editor.send(Server.streets.add("Oak Street"))
+    _ = editor.send(Server.streets.add("Mill Ln"))
 
     expect editor.send(removal) fails e and e.message == already_gone
-    expect editor.send(closing(oak_street, "Oak Street")) fails e and e.message == already_gone
+    expect editor.send(closing(mill_ln, "Mill Ln")) fails e and e.message == already_gone
     expect editor.send(Server.households.correct(3, Edit.of(address, address))) fails e
       and e.message.contains("already been removed")
 
     unlisted = "Choose one of the listed streets."
-    expect ann.send(sending(dry_taps_on(oak_street), needs: 1)) fails e and e.message == unlisted
-    expect di.send(stating(oak_street)) fails e and e.message == unlisted
-    expect editor.send(recording(cy, oak_street, "12")) fails e and e.message == unlisted
+    expect ann.send(sending(dry_taps_on(mill_ln), needs: 1)) fails e and e.message == unlisted
+    expect di.send(stating(mill_ln, "15")) fails e and e.message == unlisted
+    expect editor.send(recording(cy, mill_ln, "12")) fails e and e.message == unlisted
   })
 }
 
@@ -212,7 +193,7 @@ test "of a removal and a call that would use its street, made at once, just one 
     rival = if reason == someone_recorded {
       editor.new_call(recording(id_of(editor, "cy"), mill_ln, "12"))
     } else if reason == address_waiting {
-      di.new_call(stating(mill_ln))
+      di.new_call(stating(mill_ln, "15"))
     } else {
       bo.new_call(sending(dry_taps_on(mill_ln), needs: 1))
     }
@@ -259,12 +240,12 @@ test "sealed tips don't stop a removal, and carry on as they do on a closed stre
 test "a removed street's sealed tips don't match those of the next street to be listed" {
   play(() => {
     Cast { editor, ann, bo, .. } = Cast()
-    ann.send(sending(dry_taps_on(oak_street), needs: 1))
-    editor.send(removing(editor, "Oak Street"))
-    street = editor.send(Server.streets.add(each("Oak Street", "Ash Row")))
+    ann.send(sending(dry_taps_on(mill_ln), needs: 1))
+    editor.send(removing(editor, "Mill Ln"))
+    street = editor.send(Server.streets.add(each("Mill Ln", "Ash Row")))
     bo.send(sending(dry_taps_on(street), needs: 1))
     expect stages([ann, bo]) == [:sealed, :sealed]
-    expect newest_tip(ann).street_name == "Oak Street (no longer listed)"
+    expect newest_tip(ann).street_name == "Mill Ln (no longer listed)"
   })
 }
 
@@ -302,7 +283,7 @@ test "a removal goes by how things stand when the editor confirms" with test_tab
     Cast { editor, di, .. } = Cast()
     (office, colleague) = (editor.open_tab("/streets"), invited("ed", :editor).0)
     office.click("Remove Mill Ln")
-    di.send(stating(mill_ln))
+    di.send(stating(mill_ln, "15"))
     wait(delay)
     office.click("Remove it")
     expect office.is_visible("Mill Ln {address_waiting}")

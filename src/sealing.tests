@@ -1,14 +1,12 @@
 // Scenes in which tips open, or mustn't.
-import calls { Seen }
 import sim
 import tasks
 import server/scenarios
-import ./households { Placement, recording, staying }
 import ./main { play }
 import ./people { id_of }
 import ./town {
-  changing, day, dry_taps, mill_lane, newest_tip, oak_street, resident, sending, set_up_town,
-  stages, withdrawing,
+  changing, dry_taps, dry_taps_in, dry_taps_on, mill_lane, newest_tip, oak_street, recording,
+  resident, sending, set_up_town, stages, stays, taking_out, withdrawing,
 }
 import ./following
 
@@ -35,8 +33,8 @@ test "tips match only on the same problem, street and week" {
     (ann, bo) = (resident(editor, "ann", "1"), resident(editor, "bo", "2"))
     ann.send(sending(needs: 1))
     bo.send(sending(Topic { ..dry_taps(), problem: :dirty_water }, needs: 1))
-    bo.send(sending(Topic { ..dry_taps(), street: oak_street }, needs: 1))
-    bo.send(sending(Topic { ..dry_taps(), week: day("2027-02-22") }, needs: 1))
+    bo.send(sending(dry_taps_on(oak_street), needs: 1))
+    bo.send(sending(dry_taps_in("2027-02-22"), needs: 1))
     expect stages([ann]) == [:sealed]
     expect bo.send(Server.following.mine()).all(tip => tip.weeks[0].stage is :sealed)
   })
@@ -80,7 +78,7 @@ test "the editor can't open housemates' tips by recording them apart" {
     ann.send(sending(needs: 1))
     al.send(sending(needs: 1))
     editor.send(
-      recording(id_of(editor, "al"), mill_lane, "2", seen: 1, answers: staying(editor, "ann"))
+      recording(id_of(editor, "al"), mill_lane, "2", seen: 1, answers: stays(editor, "ann"))
     )
     expect stages([ann, al]) == [:sealed, :on_hold]
   })
@@ -105,11 +103,7 @@ test "a tip on hold neither opens nor counts, until its writer saves it again" {
     (ann, bo, ann_id) =
       (resident(editor, "ann", "1"), resident(editor, "bo", "2"), id_of(editor, "ann"))
     ann.send(sending(needs: 1))
-    editor.send(Server.households.take_out(Seen.of(Placement {
-      resident_id: ann_id,
-      household: 1,
-    })))
-
+    editor.send(taking_out(ann_id, seen: 1))
     bo.send(sending(needs: 1))
     expect stages([ann, bo]) == [:on_hold, :sealed]
     expect ann.send(changing(ann, needs: 1)) fails e and e.message.contains("record your household")

@@ -3,15 +3,15 @@
 import calls { Seen }
 import server/scenarios { anonymous, Reply, TestClient, wait }
 import server/two_worlds
-import ./follow_ups { following_up }
-import ./households { recording, staying }
+import ./households
 import ./main { play }
 import ./people { id_of, invited }
 import ./records { Words }
 import ./tips { Details }
 import ./town {
-  day, dry_taps_in, editing, feb_15, feb_22, mar_1, sending_weeks, stages, changing, dry_taps,
-  mill_lane, removing, resident, sending, set_up_town, try_edits, withdrawing,
+  changing, day, dry_taps, dry_taps_in, dry_taps_on, editing, feb_15, feb_22, following_up, mar_1,
+  mill_lane, recording, removing, resident, sending, sending_weeks, set_up_town, stages, stays,
+  try_edits, withdrawing,
 }
 
 with scenarios
@@ -46,7 +46,7 @@ test "nobody else can tell that Ann has a sealed tip" {
     _ = editor.send(Server.streets.add("Elm Row"))
     editor.send(Server.households.decline(id_of(editor, "ann"), Seen<households.Address?>.of(none)))
     editor.send(
-      recording(id_of(editor, "ann"), mill_lane, "3", seen: 1, answers: staying(editor, "al"))
+      recording(id_of(editor, "ann"), mill_lane, "3", seen: 1, answers: stays(editor, "al"))
     )
   })
 }
@@ -102,7 +102,7 @@ test "nobody can tell that Ann has a tip on hold" {
       () => ann.post_call(sending(needs: 1)),
     )
     editor.send(
-      recording(id_of(editor, "ann"), mill_lane, "3", seen: 1, answers: staying(editor, "al"))
+      recording(id_of(editor, "ann"), mill_lane, "3", seen: 1, answers: stays(editor, "al"))
     )
     bo.send(sending(needs: 1))
     editor.send(recording(id_of(editor, "ann"), mill_lane, "1", seen: 3))
@@ -161,7 +161,7 @@ test "removing a street doesn't show that Ann has a sealed tip about it" {
   two_worlds.run(play, worlds => {
     (editor, (rae, _)) = (set_up_town(), invited("rae", :reporter))
     (ann, bo) = (resident(editor, "ann", "1"), resident(editor, "bo", "2"))
-    mistaken = Topic { ..dry_taps(), street: editor.send(Server.streets.add("Mill Ln")) }
+    mistaken = dry_taps_on(editor.send(Server.streets.add("Mill Ln")))
     bo.send(sending(mistaken, needs: 3))
     _ = worlds.secretly(
       owner: ann,

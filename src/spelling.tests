@@ -3,12 +3,12 @@ import calls { Edit }
 import unicode
 import server/scenarios
 import ../share/spelling
-import ./households { recording }
+import ./households
 import ./main { play }
 import ./people { invited }
 import ./records { Address, House, StreetName }
+import ./town { mill_lane, oak_street, recording, renaming, set_up_town }
 import ./streets
-import ./town { mill_lane, oak_street, set_up_town }
 
 table Part   | text: Str | is_number: Bool {
   one        | "1"       | true
@@ -102,8 +102,6 @@ test "no spelling gives an address a second household, or lists a street twice" 
     _ = editor.send(Server.streets.add(names[0]))
     expect editor.send(Server.streets.add(names[1])) fails e and e.kind is :invalid
 
-    oak = streets.Details { name: "Oak Street", is_closed: false }
-    renamed = Edit.of(oak, streets.Details { ..oak, name: names[1] })
-    expect editor.send(Server.streets.update(oak_street, renamed)) fails e and e.kind is :invalid
+    expect editor.send(renaming(oak_street, "Oak Street", names[1])) fails e and e.kind is :invalid
   })
 }

@@ -3,6 +3,7 @@ import server/scenarios { anonymous }
 import ./account { joined, signed_in }
 import ./main { play }
 import ./people { invited }
+import ./town { closing, renaming }
 
 with scenarios
 
@@ -31,12 +32,10 @@ test "a street isn't listed again for a space that can't be seen" {
 
 test "only the editor lists streets, and a visitor can't see them" {
   play(() => {
-    seen = Details { name: "Mill Lane", is_closed: false }
-    id = signed_in("editor").send(Server.streets.add(seen.name))
-    closing = Server.streets.update(id, Edit.of(seen, Details { ..seen, is_closed: true }))
+    id = signed_in("editor").send(Server.streets.add("Mill Lane"))
     for person in [joined("ann"), invited("rae", :reporter).0] {
       expect person.send(Server.streets.add("Oak Street")) fails e and e.kind is :forbidden
-      expect person.send(closing) fails e and e.kind is :forbidden
+      expect person.send(closing(id, "Mill Lane")) fails e and e.kind is :forbidden
     }
 
     expect anonymous().send(Server.streets.list()) fails e and e.kind is :signed_out
@@ -65,9 +64,7 @@ test "an edit from a screen that's out of date doesn't undo another editor's" {
   play(() => {
     editor = signed_in("editor")
     id = editor.send(Server.streets.add("Mil Lane"))
-    seen = Details { name: "Mil Lane", is_closed: false }
-    _ = editor.send(Server.streets.update(id, Edit.of(seen, Details { ..seen, name: "Mill Lane" })))
-    closing = Server.streets.update(id, Edit.of(seen, Details { ..seen, is_closed: true }))
-    expect editor.send(closing) fails e and e.code == "changed_elsewhere"
+    _ = editor.send(renaming(id, "Mil Lane", "Mill Lane"))
+    expect editor.send(closing(id, "Mil Lane")) fails e and e.code == "changed_elsewhere"
   })
 }

@@ -1,10 +1,11 @@
 import server/scenarios { anonymous, kill, start, wait }
-import ../share/topics { Topic }
 import ./account { joined }
 import ./main { play }
 import ./people { invited }
-import ./streets
-import ./town { changing, day, dry_taps, newest_tip, resident, sending, set_up_town, withdrawing }
+import ./town {
+  changing, closing, dry_taps_in, dry_taps_on, mill_lane, newest_tip, resident, sending,
+  set_up_town, withdrawing,
+}
 import ./following
 
 with scenarios
@@ -59,18 +60,13 @@ test "a tip is about a street that's listed and not closed, and a recent week" {
     editor = set_up_town()
     ann = resident(editor, "ann", "1")
     for week in ["2027-03-08", "2027-02-23", "2026-08-24", "9999-12-27", "0001-01-01"] {
-      expect ann.send(sending(Topic { ..dry_taps(), week: day(week) }, needs: 1)) fails e
+      expect ann.send(sending(dry_taps_in(week), needs: 1)) fails e
         and e.message == "Choose this week, or one of the 25 before it."
     }
 
-    expect ann.send(sending(Topic { ..dry_taps(), street: 3 }, needs: 1)) fails e
+    expect ann.send(sending(dry_taps_on(3), needs: 1)) fails e
       and e.message.contains("listed streets")
-    was = streets.Details { name: "Mill Lane", is_closed: false }
-    _ = editor.send(Server.streets.update(1, Edit.of(was, streets.Details {
-      ..was,
-      is_closed: true,
-    })))
-
+    _ = editor.send(closing(mill_lane, "Mill Lane"))
     expect ann.send(sending(needs: 1)) fails e and e.message.contains("no longer takes tips")
   })
 }

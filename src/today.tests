@@ -2,10 +2,9 @@
 import test_tabs { BrowserTab, css, open_blank_tab }
 import time
 import server/scenarios { TestClient, wait }
-import ../share/topics { Topic }
 import ./main { play }
 import ./town {
-  day, dry_taps, feb_15, feb_22, mar_1, newest_tip, oak_street, resident, sending, set_up_town,
+  day, dry_taps_on, feb_15, feb_22, mar_1, newest_tip, oak_street, resident, sending, set_up_town,
   stages,
 }
 
@@ -28,9 +27,7 @@ test "screens that are left open past Sunday move to the new week" {
     editor = set_up_town()
     (ann, al, bo) =
       (resident(editor, "ann", "4"), resident(editor, "al", "4"), resident(editor, "bo", "9"))
-    for writer in [copy al, copy bo] {
-      writer.send(sending(Topic { ..dry_taps(), street: oak_street }, needs: 1))
-    }
+    for writer in [copy al, copy bo] { writer.send(sending(dry_taps_on(oak_street), needs: 1)) }
 
     wait_until_late_on_sunday()
     (anns, als) = (ann.open_tab("/new-tip"), al.open_tab("/new-tip"))

@@ -1,18 +1,24 @@
-// Helpers for the scenes about tips. A scene starts on Monday, March 1, 2027.
+// The helpers that the scenes share. A scene starts on Monday, March 1, 2027. A helper whose name
+// ends in "ing" only makes a call, which a client then sends. account.tests and people.tests have
+// those for getting an account.
 import calls { Edit, ExportCall, Seen }
 import time
 import server/scenarios { TestClient, wait }
+import ../share/status { Status }
 import ../share/topics { Topic }
 import ./account { signed_in }
 import ./corroboration { Needed }
+import ./follow_ups
 import ./following { OwnTip, Stage }
-import ./households { recording }
 import ./home
+import ./households { Address, Answer, Housemate, Placement }
 import ./incidents { Summary }
 import ./people { id_of, invited }
-import ./records { House, Words }
+import ./records { House, Message, StreetName, Words }
 import ./streets
 import ./tips { Details }
+
+// ## The town
 
 pub const mill_lane = 1
 pub const oak_street = 2
@@ -22,13 +28,6 @@ pub fn set_up_town() -> TestClient {
   editor = signed_in("editor")
   for name in ["Mill Lane", "Oak Street"] { _ = editor.send(Server.streets.add(name)) }
   editor
-}
-
-// The call that removes the street of that name.
-pub fn removing(editor: TestClient, name: streets.StreetName) -> ExportCall<()> {
-  id = editor.send(Server.streets.list()).first_where(street => street.name == name)?.id
-    else panic("that street is listed")
-  Server.streets.remove(Seen.of(streets.Named { id, name }))
 }
 
 // Returns someone who is recorded at that house in Mill Lane.
@@ -97,13 +96,80 @@ pub fn busy_town() -> TestClient {
   editor
 }
 
+// ## Weeks and topics
+
 pub fn day(text: Str) -> time.Date { time.Date.parse(text) else panic("that's a date") }
 
-pub fn dry_taps() -> Topic {
-  Topic { street: mill_lane, week: day("2027-03-01"), problem: :no_water }
+// The week that a scene starts in, and the two before it.
+pub const feb_15 = day("2027-02-15")
+pub const feb_22 = day("2027-02-22")
+pub const mar_1 = day("2027-03-01")
+
+pub fn dry_taps() -> Topic { Topic { street: mill_lane, week: mar_1, problem: :no_water } }
+pub fn dry_taps_in(week: Str) -> Topic { Topic { ..dry_taps(), week: day(week) } }
+pub fn dry_taps_on(street: Int) -> Topic { Topic { ..dry_taps(), street } }
+
+// ## Calls about streets
+
+pub fn closing(id: Int, name: StreetName) -> ExportCall<streets.Details> {
+  was = streets.Details { name, is_closed: false }
+  Server.streets.update(id, Edit.of(was, streets.Details { ..was, is_closed: true }))
 }
 
-pub fn dry_taps_in(week: Str) -> Topic { Topic { ..dry_taps(), week: day(week) } }
+pub fn renaming(id: Int, name: StreetName, new_name: StreetName) -> ExportCall<streets.Details> {
+  was = streets.Details { name, is_closed: false }
+  Server.streets.update(id, Edit.of(was, streets.Details { ..was, name: new_name }))
+}
+
+pub fn removing(editor: TestClient, name: StreetName) -> ExportCall<()> {
+  id = editor.send(Server.streets.list()).first_where(street => street.name == name)?.id
+    else panic("that street is listed")
+  Server.streets.remove(Seen.of(streets.Named { id, name }))
+}
+
+// ## Calls about households
+
+// A resident gives the editor this address.
+pub fn stating(street: Int, house: House) -> ExportCall<()> {
+  Server.home.state_address(Address { street, house })
+}
+
+// The editor turns it down.
+pub fn declining(id: Str, street: Int, house: House) -> ExportCall<()> {
+  Server.households.decline(id, Seen<Address?>.of(Address { street, house }))
+}
+
+// Records someone at a house, from a screen that showed them in household `seen`,
+// with the housemates who have `answers`.
+pub fn recording(
+  id: Str,
+  street: Int,
+  house: House,
+  seen: Int? = none,
+  answers: List<Answer> = [],
+) -> ExportCall<()> {
+  placement = Placement { resident_id: id, household: seen }
+  housemates = answers
+    .map(answer => Housemate { resident_id: answer.resident_id })
+    .sorted_by(it => it.resident_id)
+  Server.households.record(
+    Seen.of(placement),
+    Address { street, house },
+    Seen.of(housemates),
+    answers,
+  )
+}
+
+// The editor's answer for an only housemate.
+pub fn stays(editor: TestClient, name: Str) -> List<Answer> {
+  [Answer { resident_id: id_of(editor, name), moves: false }]
+}
+
+pub fn taking_out(id: Str, seen: Int?) -> ExportCall<()> {
+  Server.households.take_out(Seen.of(Placement { resident_id: id, household: seen }))
+}
+
+// ## Calls about tips
 
 pub fn sending(
   topic: Topic = dry_taps(),
@@ -112,11 +178,6 @@ pub fn sending(
 ) -> ExportCall<()> {
   Server.tips.send(Details { words, needs, weeks: [topic.week] }, topic.subject())
 }
-
-// The weeks that the ticket's cases use.
-pub const feb_15 = day("2027-02-15")
-pub const feb_22 = day("2027-02-22")
-pub const mar_1 = day("2027-03-01")
 
 // A tip about dry taps on Mill Lane.
 pub fn sending_weeks(
@@ -148,8 +209,16 @@ pub fn withdrawing(writer: TestClient) -> ExportCall<()> {
   Server.tips.withdraw(Seen.of(tip.sent), weeks_that_are(tip, :open))
 }
 
-pub fn weeks_that_are(tip: OwnTip, stage: Stage) -> List<time.Date> {
-  tip.weeks.filter(it => it.stage == stage).map(it => it.week)
+// From a screen that showed no follow-up.
+pub fn following_up(
+  topic: Topic,
+  message: Message = "",
+  status: Status = :looking,
+) -> ExportCall<follow_ups.Details> {
+  Server.follow_ups.save(
+    topic,
+    Edit.of(follow_ups.Details {}, follow_ups.Details { status, message }),
+  )
 }
 
 // A test of two worlds can't make up these calls, whose arguments have to agree with saved rows. So
@@ -157,16 +226,20 @@ pub fn weeks_that_are(tip: OwnTip, stage: Stage) -> List<time.Date> {
 pub fn try_edits(editor: TestClient, writer: TestClient, outsiders: [TestClient]) {
   writer.send(sending(Topic { ..dry_taps(), problem: :missed_mail }, needs: 9))
   change = changing(writer, needs: 8)
-  address = households.Address { street: oak_street, house: "77" }
-  writer.send(Server.home.state_address(address))
-  writer_id = id_of(editor, writer.send(Server.account.me()).name)
-  decline = Server.households.decline(writer_id, Seen<households.Address?>.of(address))
+  writer.send(stating(oak_street, "77"))
+  decline = declining(id_of(editor, writer.send(Server.account.me()).name), oak_street, "77")
   for outsider in outsiders {
     _ = (outsider.post_call(change), outsider.post_call(decline))
     _ = outsider.post_call(Server.incidents.one(dry_taps()))
   }
 
   _ = (writer.post_call(change), editor.post_call(decline))
+}
+
+// ## What people are sent
+
+pub fn weeks_that_are(tip: OwnTip, stage: Stage) -> List<time.Date> {
+  tip.weeks.filter(it => it.stage == stage).map(it => it.week)
 }
 
 pub fn newest_tip(writer: TestClient) -> OwnTip { copy writer.send(Server.following.mine())[0] }

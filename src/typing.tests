@@ -1,15 +1,16 @@
 // A resident's screen follows other people's changes, and none of those may touch what's typed.
-import calls { Edit, Seen }
+import calls { Edit }
 import test_tabs { BrowserTab, css }
 import server/scenarios { TestClient, wait }
 import ../share/topics { Subject }
-import ./households { Address, Placement, recording }
+import ./households { Address }
 import ./main { play }
 import ./people { id_of }
 import ./streets
 import ./tips { Details }
 import ./town {
-  feb_22, mar_1, mill_lane, newest_tip, oak_street, resident, sending, sending_weeks, set_up_town,
+  feb_22, mar_1, mill_lane, newest_tip, oak_street, recording, renaming, resident, sending,
+  sending_weeks, set_up_town, taking_out,
 }
 
 with scenarios, test_tabs
@@ -38,8 +39,7 @@ fn happen(editor: TestClient, event: Event, step: Int) {
   (ann, household) = (id_of(editor, "ann"), household_of_ann(editor))
   match event {
     :record(is_on_oak) => editor.send(recording(ann, street_id(is_on_oak), "9", seen: household))
-    :take_out =>
-      editor.send(Server.households.take_out(Seen.of(Placement { resident_id: ann, household })))
+    :take_out => editor.send(taking_out(ann, seen: household))
     :correct_address(is_on_oak) => {
       was = editor.send(Server.households.list()).first_where(it => it.id == 1)?.address
         else panic("its street stays")
@@ -50,9 +50,7 @@ fn happen(editor: TestClient, event: Event, step: Int) {
     :rename_street(is_oak) => {
       name = editor.send(Server.streets.list()).first_where(it => it.id == street_id(is_oak))?.name
         else panic("those two stay")
-      was = streets.Details { name, is_closed: false }
-      renamed = Edit.of(was, streets.Details { ..was, name: "Elm Row {step}" })
-      _ = editor.send(Server.streets.update(street_id(is_oak), renamed))
+      _ = editor.send(renaming(street_id(is_oak), name, "Elm Row {step}"))
     }
     :neighbors_open_tips => for name in ["bo{step}", "cy{step}"] {
       resident(editor, name, name).send(sending(needs: 1))

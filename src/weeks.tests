@@ -1,21 +1,17 @@
 // Scenes in which a tip names several weeks.
-import calls { Edit }
 import test_tabs { BrowserTab, css }
 import time
 import server/scenarios { kill, start, TestClient, wait }
-import ../share/status { Status }
 import ../share/topics
 import ./account { signed_in }
-import ./follow_ups
 import ./following
-import ./households { recording, taking_out }
 import ./incidents
 import ./main { play }
 import ./people { id_of }
-import ./streets
 import ./town {
-  choosing, day, dry_taps, mill_lane, editing, feb_15, feb_22, four_neighbors, mar_1, newest_tip,
-  sending_weeks, set_up_town, stages, weekly_counts, weeks_that_are, withdrawing,
+  choosing, closing, day, dry_taps, dry_taps_in, editing, feb_15, feb_22, following_up,
+  four_neighbors, mar_1, mill_lane, newest_tip, recording, sending_weeks, set_up_town, stages,
+  taking_out, weekly_counts, weeks_that_are, withdrawing,
 }
 
 with scenarios
@@ -220,11 +216,6 @@ test "leaving holds the sealed weeks until they're saved, and the open ones neve
   })
 }
 
-fn mark(reporter: TestClient, week: time.Date, status: Status) {
-  edited = Edit.of(follow_ups.Details {}, follow_ups.Details { status })
-  _ = reporter.send(Server.follow_ups.save(dry_taps().subject().in_week(week), edited))
-}
-
 test "a week that opens between two incidents joins them, and their follow-ups" with test_tabs {
   set_time_limit(5m)
   play(() => {
@@ -233,9 +224,9 @@ test "a week that opens between two incidents joins them, and their follow-ups" 
     ann.send(sending_weeks([feb_15, feb_22, mar_1], needs: 1, words: "Ann"))
     bo.send(sending_weeks([feb_15, mar_1], needs: 1, words: "Bo"))
     expect incidents_of(editor) == [(feb_15, ["Ann", "Bo"]), (mar_1, ["Ann", "Bo"])]
-    mark(editor, mar_1, :published)
+    _ = editor.send(following_up(dry_taps(), status: :published))
     wait(1m)
-    mark(editor, feb_15, :looking)
+    _ = editor.send(following_up(dry_taps_in("2027-02-15"), status: :looking))
     anns = ann.open_tab("/tips")
     expect anns.texts(css(".note-weeks, .story")) == [
       "Looking into it",
@@ -367,9 +358,7 @@ test "a tip keeps weeks that are no longer on offer, but gains none on a closed 
     expect card_lines(tab)[..2] == ["Sealed in 27 weeks", "Sep 7, 2026 – Mar 14, 2027"]
     tab.close()
 
-    was = streets.Details { name: "Mill Lane", is_closed: false }
-    closing = Edit.of(was, streets.Details { ..was, is_closed: true })
-    _ = signed_in("editor").send(Server.streets.update(mill_lane, closing))
+    _ = signed_in("editor").send(closing(mill_lane, "Mill Lane"))
     wait(24h * 7)
     ann = signed_in("ann")
     expect ann.send(editing(ann, typed => typed.weeks.push(day("2027-03-15")))) fails e
