@@ -1,5 +1,6 @@
 import server/backend
 import ./records { Words }
+import ./town { nth_monday }
 
 // Two tips that were sent at the same instant, and open together.
 fn testimony_after(tips: [(Str, Words)]) -> Testimony {
@@ -29,19 +30,17 @@ test "tips that were sent at the same instant aren't listed in the order of thei
 
 const taps = Subject { street: 1, problem: :no_water }
 
-fn week_number(number: Int) -> time.Date { time.Date.from_day_number(4 + 7 * number) }
-
 // Each writer is in a household of their own, and all use the same words.
 fn send_weeks(edit db: State, household: Int, serial: Int?, numbers: [Int], at: Int) {
   (author, now) = ("{household}", Moment.epoch() + 1m * at)
   db.homes.put(author, household)
   tip = Tip { serial, household, needs: 1, words: "Dry", contact: "", sent_at: now }
-  db.save_tip(Resident { id: author }, taps, numbers.map(week_number), tip, now)
+  db.save_tip(Resident { id: author }, taps, numbers.map(nth_monday), tip, now)
 }
 
 // Each quote's weeks, and the minute in which it first opened.
 fn quoted(db: State, number: Int) -> List<(List<Int>, Int)> {
-  db.testimony(Journalist { id: "rae" }, taps.in_week(week_number(number))).quotes.map(quote => {
+  db.testimony(Journalist { id: "rae" }, taps.in_week(nth_monday(number))).quotes.map(quote => {
     (
       quote.weeks.map(week => week.day_number() / 7),
       (quote.opened_at - Moment.epoch()).ms() / 60_000,
@@ -73,13 +72,13 @@ fn older_rows(writers_of_week_2: [Int] = [1, 2]) -> State {
   for (number, minute) in [(2, 1), (1, 2)] {
     saved_at = Moment.epoch() + 1m * minute
     follow_up = FollowUp { status: :looking, message: "Week {number}", author: "rae", saved_at }
-    db.follow_ups.put(TopicKey(taps.in_week(week_number(number))), follow_up)
+    db.follow_ups.put(TopicKey(taps.in_week(nth_monday(number))), follow_up)
   }
 
   db
 }
 
-fn cards(db: State, household: Int) -> List<following.OwnTip> {
+fn own_tips(db: State, household: Int) -> List<following.OwnTip> {
   following.mine(backend.fake_user("{household}"), db)
 }
 
@@ -89,22 +88,22 @@ test "older tips stay tips of one week, and their incidents join" {
   expect db.testimonies(rae).map(((_, it)) => it.weeks.map(week => week.household_count))
     == [[2, 2]]
   expect db.testimonies(rae) == older_rows(writers_of_week_2: [4, 5]).testimonies(rae)
-  expect cards(db, 1).map(card => card.notes.map(note => Text(note.update.details.message)))
+  expect own_tips(db, 1).map(card => card.notes.map(note => Text(note.update.details.message)))
     == [["Week 1"], ["Week 1"]]
-  expect cards(db, 3).map(card => card.weeks.map(week => week.stage)) == [[:sealed]]
+  expect own_tips(db, 3).map(card => card.weeks.map(week => week.stage)) == [[:sealed]]
 }
 
 test "an older tip can gain a week and is still one tip" {
   var db = older_rows()
   for (household, numbers) in [(1, [0, 2]), (3, [0, 3]), (3, [0]), (2, [2, 3])] {
-    var tx = saved_state.fake_tx("{household}", week_number(3).start_of_day())
-    card = copy cards(db, household)[0]
+    var tx = saved_state.fake_tx("{household}", nth_monday(3).start_of_day())
+    card = copy own_tips(db, household)[0]
     open = card.weeks.filter(it => it.stage is :open).map(it => it.week)
-    typed = tips.Details { ..card.sent.details, weeks: numbers.map(week_number) }
+    typed = tips.Details { ..card.sent.details, weeks: numbers.map(nth_monday) }
     user = backend.fake_user("{household}")
     _ = tips.change(user, edit db, edit tx, card.sent.id, open, Edit.of(card.sent.details, typed))
   }
 
   expect quoted(db, 1).map(quote => quote.0) == [[0, 2], [1], [1], [2], [0]]
-  expect [1, 2, 3].map(household => cards(db, household).size) == [2, 2, 1]
+  expect [1, 2, 3].map(household => own_tips(db, household).size) == [2, 2, 1]
 }

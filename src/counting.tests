@@ -1,17 +1,17 @@
 // Compares the tips that State opens with the model. mutations.tests does that through the server,
 // which is too slow to try this many steps.
-import ./model { Choice, Few, Home, Matter, Model, ModelWeek, Person, Week, weeks_in }
+import ./model { Choice, Few, Home, Matter, Model, ModelWeek, Person, weeks_in }
+import ./town { nth_monday }
 
-type Step =
+type TableStep =
   | save(Person, Matter, Choice, Few)
   | withdraw(Person, Matter, Choice)
   | move_in(Person, Home)
   | move_out(Person)
 
-fn subject_for(street: Matter) -> Subject { Subject { street, problem: :no_water } }
-fn monday_of(week: Week) -> time.Date { time.Date.from_day_number(4 + 7 * week) }
+fn taps_on(street: Matter) -> Subject { Subject { street, problem: :no_water } }
 
-fn take_step(edit db: State, edit model: Model, step: Step) {
+fn take_table_step(edit db: State, edit model: Model, step: TableStep) {
   now = Moment.epoch()
   match step {
     :save(person, matter, choice, needs) => {
@@ -24,11 +24,11 @@ fn take_step(edit db: State, edit model: Model, step: Step) {
 
       stay = db.stay_of("{person}")
       tip = Tip { household: home, stay, needs, words: "No water", contact: "", sent_at: now }
-      db.save_tip(Resident { id: "{person}" }, subject_for(matter), weeks.map(monday_of), tip, now)
+      db.save_tip(Resident { id: "{person}" }, taps_on(matter), weeks.map(nth_monday), tip, now)
     }
     :withdraw(person, matter, choice) => {
       for week in weeks_in(choice) { model.drop_sealed(person, matter, week) }
-      db.withdraw(Resident { id: "{person}" }, subject_for(matter), weeks_in(choice).map(monday_of))
+      db.withdraw(Resident { id: "{person}" }, taps_on(matter), weeks_in(choice).map(nth_monday))
     }
     :move_in(person, home) => {
       model.move(person, home)
@@ -52,21 +52,22 @@ fn move_unnumbered(edit db: State, edit model: Model, person: Person, home: Home
 test "just the tips that the model opens are open" (
   first: [(Person, Matter, Choice, Few); 6],
   moved: (Person, Home?),
-  later: List<Step>,
+  later: List<TableStep>,
 ) {
   var db = State {}, model = Model {}
   for person, home in model.homes {
     db.homes.put("{person}", home else panic("everyone starts in one"))
   }
 
-  sent = first.map(((person, matter, choice, needs)) => Step.save(person, matter, choice, needs))
+  sent =
+    first.map(((person, matter, choice, needs)) => TableStep.save(person, matter, choice, needs))
   for done, step in sent + later {
     if done == sent.size { move_unnumbered(edit db, edit model, moved.0, moved.1) }
-    take_step(edit db, edit model, step)
+    take_table_step(edit db, edit model, step)
     model.open_all()
     expect db.sealed.size() + db.opened.size() == model.weeks.size
     for tip in model.weeks {
-      key: TipKey = (TopicKey(subject_for(tip.matter).in_week(monday_of(tip.week))), "{tip.person}")
+      key: TipKey = (TopicKey(taps_on(tip.matter).in_week(nth_monday(tip.week))), "{tip.person}")
       expect db.opened.has(key) == tip.is_open and db.sealed.has(key) != tip.is_open
       saved = db.opened.get(key)?.tip else unsealed(indexed(db.sealed.get(key)))
       expect db.is_counted(key.1, saved) == tip.counts
@@ -80,7 +81,7 @@ test "a street of 500 households who all ask for the most opens at the 51st, and
   for household in 1..=500 {
     db.homes.put("{household}", household)
     tip = Tip { household, needs: 50, words: "No water", contact: "", sent_at: now }
-    db.save_tip(Resident { id: "{household}" }, subject_for(0), [monday_of(0)], tip, now)
+    db.save_tip(Resident { id: "{household}" }, taps_on(0), [nth_monday(0)], tip, now)
     expect db.opened.size() == if household > 50 { household } else { 0 }
   }
 }
@@ -88,16 +89,16 @@ test "a street of 500 households who all ask for the most opens at the 51st, and
 test "26 weeks of the longest words open together at the 51st household" {
   set_time_limit(2m)
   var db = State {}
-  (now, weeks) = (Moment.epoch(), List.filled_by(26, i => time.Date.from_day_number(4 + 7 * i)))
+  (now, weeks) = (Moment.epoch(), List.filled_by(26, i => nth_monday(i)))
   words = records.Words.of("𝒜".repeat(2_000)) else panic("that's the limit")
   for household in 1..=51 {
     expect db.opened.size() == 0
     db.homes.put("{household}", household)
     tip = Tip { serial: 1, household, needs: 50, words, contact: "", sent_at: now }
-    db.save_tip(Resident { id: "{household}" }, subject_for(0), weeks, tip, now)
+    db.save_tip(Resident { id: "{household}" }, taps_on(0), weeks, tip, now)
   }
 
-  testimony = db.testimony(Journalist { id: "rae" }, subject_for(0).in_week(weeks[9]))
+  testimony = db.testimony(Journalist { id: "rae" }, taps_on(0).in_week(weeks[9]))
   expect testimony.weeks.map(week => week.household_count) == List.filled(26, 51)
   expect testimony.quotes.map(quote => quote.weeks) == List.filled(51, weeks)
 }

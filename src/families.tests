@@ -1,6 +1,5 @@
 // Scenes in which the editor moves someone who has housemates.
 import calls { Seen }
-import tasks
 import test_tabs { BrowserTab, css }
 import server/scenarios { kill, start, TestClient, wait }
 import ./following
@@ -10,8 +9,8 @@ import ./incidents
 import ./main { play }
 import ./people { id_of, invited }
 import ./town {
-  changing, mill_lane, oak_street, recording, resident, sending, set_up_town, stages, stating,
-  taking_out, weekly_counts, withdrawing,
+  changing, Delay, incident_rows, mill_lane, oak_street, race, recording, resident, sending,
+  set_up_town, stages, stating, taking_out, withdrawing,
 }
 
 with scenarios, test_tabs
@@ -64,8 +63,7 @@ test "a family that moves together doesn't open its own tips" {
     expect editor.send(Server.incidents.list()).is_empty()
 
     bo.send(sending(needs: 1))
-    listed = editor.send(Server.incidents.list())
-    expect listed.map(it => (it.tip_count, weekly_counts(it))) == [(3, [2])]
+    expect incident_rows(editor) == [("Mill Lane", 3, [2])]
   })
 }
 
@@ -205,8 +203,6 @@ test "an answer about someone who isn't a housemate doesn't move them" {
   })
 }
 
-type Delay = Int where 0 <= it <= 3
-
 test "a family's move races their tips and a second editor, and never splits them" (
   delays: [Delay; 4],
 ) {
@@ -225,11 +221,7 @@ test "a family's move races their tips and a second editor, and never splits the
       ann.new_call(sending(needs: 1)),
       al.new_call(sending(needs: 1)),
     ]
-    accepted = tasks.map_index(racing.size, i => {
-      wait(1ms * delays[i])
-      racing[i].send().status() == 200
-    })
-
+    accepted = race(racing, delays).map(status => status == 200)
     expect accepted[0] != accepted[1] and accepted[2] and accepted[3]
     moved: Text = if accepted[0] { "30 Oak Street" } else { "7 Oak Street" }
     expect homes([ann, al]) == List.filled(2, moved) and not stages([ann, al]).has(:open)

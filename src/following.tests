@@ -63,10 +63,10 @@ test "a long run is picked by its ends, and any week by its own box" {
     ann = resident(set_up_town(), "ann", "1")
     tab = ann.open_tab("/new-tip")
     write_tip(tab, "1")
-    expect tab.count(css(".boxes input")) == 26 and chosen(tab) == "1 week: Mar 1 – Mar 7, 2027"
+    expect tab.count(css(".boxes input")) == 26 and weeks_line(tab) == "1 week: Mar 1 – Mar 7, 2027"
     expect tab.has_text(css("form"), "Reporters get these words once any of the weeks opens.")
     tab.type("From", "Sep 7 – Sep 13, 2026")
-    expect chosen(tab) == "26 weeks: Sep 7, 2026 – Mar 7, 2027"
+    expect weeks_line(tab) == "26 weeks: Sep 7, 2026 – Mar 7, 2027"
 
     // The gap stays as each end moves in and out.
     tab.click("Feb 8 – Feb 14, 2027")
@@ -75,7 +75,7 @@ test "a long run is picked by its ends, and any week by its own box" {
     tab.type("From", "Jan 25 – Jan 31, 2027")
     tab.type("Through", "Last week, Feb 22 – Feb 28, 2027")
     tab.click("Jan 4 – Jan 10, 2027")
-    expect chosen(tab)
+    expect weeks_line(tab)
       == "5 weeks: Jan 4 – Jan 10, 2027; Jan 25 – Feb 7, 2027; Feb 15 – Feb 28, 2027"
     expect tab.value("From") == "2027-01-04"
     tab.click("Seal and send")
@@ -84,7 +84,8 @@ test "a long run is picked by its ends, and any week by its own box" {
   })
 }
 
-fn chosen(tab: BrowserTab) -> Text { tab.texts(css(".chosen")).join("") }
+// The line below the boxes, which sums up the weeks that are ticked.
+fn weeks_line(tab: BrowserTab) -> Text { tab.texts(css(".chosen")).join("") }
 
 test "a tip with no week is refused, until one is chosen" {
   play(() => {

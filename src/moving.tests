@@ -1,23 +1,17 @@
 // Scenes in which the editor changes the record of someone who has written.
 import calls { Edit }
-import server/scenarios { kill, start, TestClient }
+import server/scenarios { kill, start }
 import ./account { signed_in }
 import ./following
 import ./households { Address }
-import ./incidents
 import ./main { play }
 import ./people { id_of }
 import ./town {
-  changing, four_neighbors, mill_lane, recording, sending, set_up_town, stages, taking_out,
-  weekly_counts, withdrawing,
+  changing, four_neighbors, household_counts, mill_lane, recording, sending, set_up_town, stages,
+  taking_out, withdrawing,
 }
 
 with scenarios
-
-// How many households each incident has.
-fn incident_sizes(editor: TestClient) -> List<Int> {
-  editor.send(Server.incidents.list()).flat_map(weekly_counts)
-}
 
 test "putting a writer back opens nothing, until they save their tip again" {
   play(() => {
@@ -27,10 +21,10 @@ test "putting a writer back opens nothing, until they save their tip again" {
     editor.send(taking_out(id_of(editor, "ann"), seen: 1))
     bo.send(sending(needs: 1))
     editor.send(recording(id_of(editor, "ann"), mill_lane, "4"))
-    expect incident_sizes(editor) == [] and stages([ann, bo]) == [:on_hold, :sealed]
+    expect household_counts(editor) == [] and stages([ann, bo]) == [:on_hold, :sealed]
 
     _ = ann.send(changing(ann, needs: 1))
-    expect incident_sizes(editor) == [2] and stages([ann, bo]) == [:open, :open]
+    expect household_counts(editor) == [[2]] and stages([ann, bo]) == [:open, :open]
   })
 }
 
@@ -55,11 +49,11 @@ test "a writer who was hired or disabled can still withdraw their tip once they'
     }
 
     editor.send(recording(ann_id, mill_lane, "4"))
-    expect incident_sizes(editor) == []
+    expect household_counts(editor) == []
 
     ann_again = signed_in("ann")
     ann_again.send(withdrawing(ann_again))
-    expect incident_sizes(editor) == [] and stages([bo]) == [:sealed]
+    expect household_counts(editor) == [] and stages([bo]) == [:sealed]
   })
 }
 
@@ -71,12 +65,12 @@ test "an open tip whose writer has left backs no other, even once they're back" 
     editor.send(taking_out(id_of(editor, "ann"), seen: 1))
     cy.send(sending(needs: 2))
     editor.send(recording(id_of(editor, "ann"), mill_lane, "4"))
-    expect incident_sizes(editor) == [2] and stages([ann, bo, cy]) == [:open, :open, :sealed]
+    expect household_counts(editor) == [[2]] and stages([ann, bo, cy]) == [:open, :open, :sealed]
     _ = cy.send(changing(cy, needs: 2))
-    expect incident_sizes(editor) == [2] and stages([cy]) == [:sealed]
+    expect household_counts(editor) == [[2]] and stages([cy]) == [:sealed]
 
     di.send(sending(needs: 2))
-    expect incident_sizes(editor) == [4] and stages([cy, di]) == [:open, :open]
+    expect household_counts(editor) == [[4]] and stages([cy, di]) == [:open, :open]
   })
 }
 

@@ -1,9 +1,8 @@
 // Takes generated steps through the real exports, in turn or at once. The model says which should
 // be accepted, and what every resident and the newsroom should then see.
 import calls { Edit, Seen }
-import tasks
 import time
-import server/scenarios { Call, kill, start, TestClient, wait }
+import server/scenarios { Call, kill, start, TestClient }
 import ../share/topics { Subject }
 import ./account { signed_in }
 import ./following { Stage }
@@ -17,7 +16,7 @@ import ./people { invited }
 import ./records { House, Words }
 import ./tips { Details, Sent, TipId }
 import ./town {
-  feb_15, feb_22, mar_1, mill_lane, recording, set_up_town, taking_out, weeks_that_are,
+  Delay, feb_15, feb_22, mar_1, mill_lane, race, recording, set_up_town, taking_out, weeks_that_are,
 }
 
 with scenarios
@@ -314,8 +313,7 @@ fn Town.call_for(self, person: Person, step: Step) -> Call {
   }
 }
 
-fn is_accepted(call: Call) -> Bool {
-  status = call.send().status()
+fn is_accepted(status: Int) -> Bool {
   expect status < 500
   status == 200
 }
@@ -331,7 +329,8 @@ fn Town.take_steps(edit self, steps: [(Person, Step)]) {
       .filter(other => step is :record(_, company) and moves_too(company, other))
     watched = if step.is_editors() { some(@shown_to_all_but(moved)) } else { none }
     seen = copy @expected
-    expect is_accepted(@call_for(person, step)) == @expected.take_step(person, step, seen)
+    status = @call_for(person, step).send().status()
+    expect is_accepted(status) == @expected.take_step(person, step, seen)
     if watched is some(shown) { expect @shown_to_all_but(moved) == shown }
     @sign_back_in(person, step)
     expect [@screens(0), @screens(1)] == [@expected.screens(0), @expected.screens(1)]
@@ -385,7 +384,6 @@ test "someone who is hired or disabled backs nobody, until they save their tip a
 
 // ## At once
 
-type Delay = Int where 0 <= it <= 3
 data Racer { person: Person, step: Step, delay: Delay }
 
 // Whether the racers, taken in some order, would get these answers and leave these screens.
@@ -400,13 +398,10 @@ fn has_order(seen: Expected, from: Expected, racers: [(Racer, Bool)], screens: [
   false
 }
 
-fn Town.race(edit self, racers: [Racer]) {
+fn Town.take_at_once(edit self, racers: [Racer]) {
   calls = racers.map(racer => @call_for(racer.person, racer.step))
-  answers = tasks.map_index(racers.size, i => {
-    wait(1ms * racers[i].delay)
-    (copy racers[i], is_accepted(calls[i]))
-  })
-
+  statuses = race(calls, racers.map(racer => racer.delay))
+  answers = List.filled_by(racers.size, i => (copy racers[i], is_accepted(statuses[i])))
   for racer in racers { @sign_back_in(racer.person, racer.step) }
   expect has_order(@expected, @expected, answers, [@screens(0), @screens(1)])
 }
@@ -429,7 +424,7 @@ test "calls that are made at once act as if they came one at a time" (
 
   play(() => {
     var town = town_after(first)
-    town.race(racers)
+    town.take_at_once(racers)
   })
 }
 
@@ -451,7 +446,7 @@ test "the tip that would open another races each way of taking that one back" (
   )
   play(() => {
     var town = town_after([(0, first, 1)])
-    town.race([
+    town.take_at_once([
       Racer { person: 0, step, delay: delays[0] },
       Racer { person: 1, step: :send(0, 0b001, 1), delay: delays[1] },
     ])

@@ -1,6 +1,5 @@
 // Scenes in which the editor removes a street.
 import calls { Edit }
-import tasks
 import test_tabs { BrowserTab, css }
 import time
 import server/scenarios { anonymous, kill, start, TestClient, wait }
@@ -8,15 +7,14 @@ import ./account { joined }
 import ./following
 import ./home
 import ./households { Address }
-import ./incidents
 import ./main { play }
 import ./people { id_of, invited }
 import ./streets { StreetName }
 import ./tips
 import ./town {
-  changing, choosing, closing, declining, dry_taps_on, feb_22, mar_1, mill_lane, newest_tip,
-  oak_street, recording, removing, renaming, resident, sending, set_up_town, stages, stating,
-  taking_out, weekly_counts, withdrawing,
+  changing, choosing, closing, declining, Delay, dry_taps_on, feb_22, incident_rows, mar_1,
+  mill_lane, newest_tip, oak_street, race, recording, removing, renaming, resident, sending,
+  set_up_town, stages, stating, taking_out, withdrawing,
 }
 
 with scenarios
@@ -45,11 +43,6 @@ fn street_names(editor: TestClient) -> List<Text> {
 
 fn addresses(editor: TestClient) -> List<(Int, Text)> {
   editor.send(Server.households.list()).map(it => (it.address.street, Text(it.address.house)))
-}
-
-// Each incident's street, its number of tips and each week's number of households.
-fn incidents_of(editor: TestClient) -> List<(Text, Int, List<Int>)> {
-  editor.send(Server.incidents.list()).map(it => (it.street_name, it.tip_count, weekly_counts(it)))
 }
 
 // Also checks that the refusal changes nothing.
@@ -109,7 +102,7 @@ test "a street that has open tips can't be removed, and that's the last of the r
     expect refusal(editor, "Oak Street") == has_tips
     _ = editor.send(closing(oak_street, "Oak Street"))
     expect refusal(editor, "Oak Street") == has_tips
-    expect incidents_of(editor) == [("Oak Street", 2, [2])]
+    expect incident_rows(editor) == [("Oak Street", 2, [2])]
 
     di.send(stating(oak_street, "15"))
     expect refusal(editor, "Oak Street") == address_waiting
@@ -126,7 +119,7 @@ test "a tip from a removed household still counts as its own, beside those of ne
     cards = (newest_tip(ann), newest_tip(cy))
     editor.send(recording(id_of(editor, "cy"), mill_lane, "12", seen: 3))
     editor.send(removing(editor, "Mill Ln"))
-    expect incidents_of(editor) == [("Mill Lane", 2, [2])]
+    expect incident_rows(editor) == [("Mill Lane", 2, [2])]
     expect (newest_tip(ann), newest_tip(cy)) == cards
 
     if each(false, true) {
@@ -136,7 +129,7 @@ test "a tip from a removed household still counts as its own, beside those of ne
 
     editor.send(recording(id_of(editor, "di"), mill_lane, "15"))
     di.send(sending(needs: 1))
-    expect stages([di]) == [:open] and incidents_of(editor) == [("Mill Lane", 3, [3])]
+    expect stages([di]) == [:open] and incident_rows(editor) == [("Mill Lane", 3, [3])]
   })
 }
 
@@ -180,8 +173,6 @@ test "a late call about a removed street is refused, even if another has its nam
   })
 }
 
-type Delay = Int where 0 <= it <= 3
-
 test "of a removal and a call that would use its street, made at once, just one works" (
   delays: [Delay; 2],
 ) {
@@ -198,15 +189,10 @@ test "of a removal and a call that would use its street, made at once, just one 
       bo.new_call(sending(dry_taps_on(mill_ln), needs: 1))
     }
 
-    racers = [editor.new_call(removing(editor, "Mill Ln")), rival]
-    statuses = tasks.map_index(2, i => {
-      wait(1ms * delays[i])
-      racers[i].send().status()
-    })
-
+    statuses = race([editor.new_call(removing(editor, "Mill Ln")), rival], delays)
     if statuses[0] == 200 {
       expect statuses[1] == 400 and street_names(editor) == ["Mill Lane", "Oak Street"]
-      expect addresses(editor).size == 2 and incidents_of(editor).is_empty()
+      expect addresses(editor).size == 2 and incident_rows(editor).is_empty()
       expect editor.send(Server.households.waiting_count()) == 0
     } else {
       expect statuses == [403, 200] and refusal(editor, "Mill Ln") == reason
@@ -230,9 +216,9 @@ test "sealed tips don't stop a removal, and carry on as they do on a closed stre
     if is_withdrawn { ann.send(withdrawing(ann)) }
     _ = bo.send(changing(bo, needs: 1))
     if is_withdrawn {
-      expect ann.send(Server.following.mine()).is_empty() and incidents_of(editor).is_empty()
+      expect ann.send(Server.following.mine()).is_empty() and incident_rows(editor).is_empty()
     } else {
-      expect incidents_of(editor) == [("Mill Ln (no longer listed)", 2, [2])]
+      expect incident_rows(editor) == [("Mill Ln (no longer listed)", 2, [2])]
     }
   })
 }
@@ -251,7 +237,7 @@ test "a removed street's sealed tips don't match those of the next street to be 
 
 // ## The editor's screen
 
-fn cards(office: BrowserTab) -> List<Text> { office.texts(css(".street h2")) }
+fn street_cards(office: BrowserTab) -> List<Text> { office.texts(css(".street h2")) }
 
 test "the editor removes a street after a confirmation that names it, and it's in no choice"
     with test_tabs {
@@ -261,10 +247,10 @@ test "the editor removes a street after a confirmation that names it, and it's i
     office.click("Remove Mill Ln")
     expect office.has_text(css("dialog[open]"), "Remove Mill Ln?")
     office.click("Cancel")
-    expect cards(office) == ["Mill Lane", "Mill Ln", "Oak Street"]
+    expect street_cards(office) == ["Mill Lane", "Mill Ln", "Oak Street"]
     office.click("Remove Mill Ln")
     office.click("Remove it")
-    expect cards(office) == ["Mill Lane", "Oak Street"]
+    expect street_cards(office) == ["Mill Lane", "Oak Street"]
     expect office.is_visible("Mill Ln has been removed.")
 
     people = editor.open_tab("/people")
@@ -296,7 +282,7 @@ test "a removal goes by how things stand when the editor confirms" with test_tab
     wait(5s)
     expect office.has_text(css("dialog[open]"), already_gone)
     office.click("Cancel")
-    expect cards(office) == ["Mill Lane", "Mill Ln"]
+    expect street_cards(office) == ["Mill Lane", "Mill Ln"]
   })
 }
 
@@ -314,7 +300,7 @@ test "a street isn't removed under a name that the confirmation didn't give" wit
     wait(5s)
     office.click("Remove Mill Close")
     office.click("Remove it")
-    expect cards(office) == ["Mill Lane", "Oak Street"]
+    expect street_cards(office) == ["Mill Lane", "Oak Street"]
   })
 }
 
@@ -340,7 +326,7 @@ test "an editor whose street is removed while they edit it is told so" with test
     wait(5s)
     expect office.has_text(css("dialog[open]"), told)
     office.click("Cancel")
-    expect cards(office) == ["Mill Lane", "Oak Street"] and addresses(editor).size == 2
+    expect street_cards(office) == ["Mill Lane", "Oak Street"] and addresses(editor).size == 2
   })
 }
 

@@ -15,7 +15,7 @@ const mar_8 = day("2027-03-08")
 fn wait_until_late_on_sunday() { wait(24h * 6 + 14h) }
 
 // How the first week that's chosen is labeled.
-fn chosen(tab: BrowserTab) -> List<Text> {
+fn from_label(tab: BrowserTab) -> List<Text> {
   tab.texts(css(".ends label:first-child option[value=\"{tab.value("From")}\"]"))
 }
 
@@ -42,8 +42,8 @@ test "screens that are left open past Sunday move to the new week" {
       expect boxes.size == 26 and first_and_last(boxes) == ["Sep 14", "Mar 8"]
     }
 
-    expect chosen(anns) == ["This week, Mar 8 – Mar 14, 2027"]
-    expect chosen(als) == ["Last week, Mar 1 – Mar 7, 2027"]
+    expect from_label(anns) == ["This week, Mar 8 – Mar 14, 2027"]
+    expect from_label(als) == ["Last week, Mar 1 – Mar 7, 2027"]
     expect als.value("In your own words") == "Not a drop."
 
     for tab in [anns, bo.open_tab("/new-tip")] {
@@ -96,12 +96,12 @@ test "a form that was only sent empty still moves on, and then keeps the week th
     tab = ann.open_tab("/new-tip")
     tab.click("Seal and send")
     wait(2h)
-    expect chosen(tab) == ["This week, Mar 8 – Mar 14, 2027"]
+    expect from_label(tab) == ["This week, Mar 8 – Mar 14, 2027"]
     tab.click("Dry taps")
     tab.hide()
     wait(24h * 7)
     tab.show()
-    expect chosen(tab) == ["Last week, Mar 8 – Mar 14, 2027"]
+    expect from_label(tab) == ["Last week, Mar 8 – Mar 14, 2027"]
   })
 }
 
@@ -151,7 +151,7 @@ test "a change keeps what was entered past Sunday, and can add the new week" {
     tab.click("Change Dry taps on Mill Lane")
     tab.type("In your own words", "Still dry.")
     wait(2h)
-    expect chosen(tab) == ["Last week, Mar 1 – Mar 7, 2027"]
+    expect from_label(tab) == ["Last week, Mar 1 – Mar 7, 2027"]
     tab.type("Through", "This week, Mar 8 – Mar 14, 2027")
     tab.click("Save")
     details = newest_tip(ann).sent.details
@@ -171,9 +171,9 @@ test "the week changes at the reader's own midnight" {
     tab.type("Password", "a-password")
     tab.click("Sign in")
     wait(8h + 55m)
-    expect chosen(tab) == ["This week, Mar 1 – Mar 7, 2027"]
+    expect from_label(tab) == ["This week, Mar 1 – Mar 7, 2027"]
     wait(6m)
-    expect chosen(tab) == ["This week, Mar 8 – Mar 14, 2027"]
+    expect from_label(tab) == ["This week, Mar 8 – Mar 14, 2027"]
   })
 }
 

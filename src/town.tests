@@ -2,8 +2,9 @@
 // ends in "ing" only makes a call, which a client then sends. account.tests and people.tests have
 // those for getting an account.
 import calls { Edit, ExportCall, Seen }
+import tasks
 import time
-import server/scenarios { TestClient, wait }
+import server/scenarios { Call, TestClient, wait }
 import ../share/status { Status }
 import ../share/topics { Topic }
 import ./account { signed_in }
@@ -104,6 +105,9 @@ pub fn day(text: Str) -> time.Date { time.Date.parse(text) else panic("that's a 
 pub const feb_15 = day("2027-02-15")
 pub const feb_22 = day("2027-02-22")
 pub const mar_1 = day("2027-03-01")
+
+// For tests that have no server, and whose clock is at 1970.
+pub fn nth_monday(n: Int) -> time.Date { time.Date.from_day_number(4 + 7 * n) }
 
 pub fn dry_taps() -> Topic { Topic { street: mill_lane, week: mar_1, problem: :no_water } }
 pub fn dry_taps_in(week: Str) -> Topic { Topic { ..dry_taps(), week: day(week) } }
@@ -251,4 +255,28 @@ pub fn stages(writers: [TestClient]) -> List<Stage> {
 
 pub fn weekly_counts(summary: Summary) -> List<Int> {
   summary.weeks.map(count => count.household_count)
+}
+
+// Each listed incident's street, its number of tips and each week's number of households.
+pub fn incident_rows(reporter: TestClient) -> List<(Text, Int, List<Int>)> {
+  reporter.send(Server.incidents.list())
+    .map(it => (it.street_name, it.tip_count, weekly_counts(it)))
+}
+
+// Just the households.
+pub fn household_counts(reporter: TestClient) -> List<List<Int>> {
+  reporter.send(Server.incidents.list()).map(weekly_counts)
+}
+
+// ## Calls that are made at once
+
+// How many milliseconds a call waits to set off.
+pub type Delay = Int where 0 <= it <= 3
+
+// Returns each call's status.
+pub fn race(racers: [Call], delays: [Delay]) -> List<Int> {
+  tasks.map_index(racers.size, i => {
+    wait(1ms * delays[i])
+    racers[i].send().status()
+  })
 }

@@ -10,23 +10,19 @@ import ./main { play }
 import ./people { id_of }
 import ./town {
   choosing, closing, day, dry_taps, dry_taps_in, editing, feb_15, feb_22, following_up,
-  four_neighbors, mar_1, mill_lane, newest_tip, recording, sending_weeks, set_up_town, stages,
-  taking_out, weekly_counts, weeks_that_are, withdrawing,
+  four_neighbors, household_counts, mar_1, mill_lane, newest_tip, recording, sending_weeks,
+  set_up_town, stages, taking_out, weeks_that_are, withdrawing,
 }
 
 with scenarios
 
 // Each incident's first week and its tips' words, earliest first.
-fn incidents_of(reporter: TestClient) -> List<(time.Date, List<Text>)> {
+fn incident_words(reporter: TestClient) -> List<(time.Date, List<Text>)> {
   listed = reporter.send(Server.incidents.list()).sorted_by(summary => summary.topic.week)
   listed.map(summary => {
     quotes = reporter.send(Server.incidents.one(summary.topic)).quotes
     (summary.topic.week, quotes.map(quote => quote.words).sorted())
   })
-}
-
-fn counts_of(reporter: TestClient) -> List<List<Int>> {
-  reporter.send(Server.incidents.list()).map(weekly_counts)
 }
 
 fn open_one_of_two(ann: TestClient, bo: TestClient) {
@@ -39,7 +35,7 @@ test "a tip opens in the week where it has its backing, and stays sealed in the 
     editor = set_up_town()
     (ann, bo, _, _) = four_neighbors(editor)
     open_one_of_two(ann, bo)
-    expect incidents_of(editor) == [(mar_1, ["Ann", "Bo"])] and counts_of(editor) == [[2]]
+    expect incident_words(editor) == [(mar_1, ["Ann", "Bo"])] and household_counts(editor) == [[2]]
     expect ann.send(Server.following.mine()).size == 1
     expect newest_tip(ann).weeks.map(it => (it.week, it.stage, it.has_incident))
       == [(feb_22, :sealed, false), (mar_1, :open, true)]
@@ -53,11 +49,12 @@ test "households that name different weeks never add up, and withdrawing leaves 
     ann.send(sending_weeks([feb_15, feb_22, mar_1], needs: 2, words: "Ann"))
     bo.send(sending_weeks([feb_15], needs: 1, words: "Bo"))
     cy.send(sending_weeks([mar_1], needs: 1, words: "Cy"))
-    expect incidents_of(editor) == []
+    expect incident_words(editor) == []
 
     (withdrawal, change) = (withdrawing(ann), choosing(ann, [feb_22, mar_1]))
     di.send(sending_weeks([feb_22, mar_1], needs: 2, words: "Di"))
-    expect incidents_of(editor) == [(mar_1, ["Ann", "Cy", "Di"])] and counts_of(editor) == [[3]]
+    expect incident_words(editor) == [(mar_1, ["Ann", "Cy", "Di"])]
+      and household_counts(editor) == [[3]]
     expect ann.send(withdrawal) fails e and e.message.contains("has opened for the week of Mar 1")
     expect ann.send(change) fails e and e.message.contains("has opened for the week of Mar 1")
     expect stages([ann, bo]) == [:sealed, :sealed, :open, :sealed]
@@ -88,7 +85,7 @@ test "once a week has opened, its writer can only add weeks and drop sealed ones
 
     _ = ann.send(choosing(ann, [mar_1, feb_15]))
     cy.send(sending_weeks([feb_15, feb_22], needs: 1, words: "Cy"))
-    expect incidents_of(editor) == [(feb_15, ["Ann", "Cy"]), (mar_1, ["Ann", "Bo"])]
+    expect incident_words(editor) == [(feb_15, ["Ann", "Cy"]), (mar_1, ["Ann", "Bo"])]
     cy.send(withdrawing(cy))
     di.send(sending_weeks([feb_22], needs: 1))
     expect weeks_that_are(newest_tip(cy), :open) == [feb_15]
@@ -113,7 +110,7 @@ test "a save is judged as a whole, and a refusal saves nothing" {
     expect cy.send(sending_weeks([], needs: 1)) fails e and e.message == "Choose at least one week."
     expect cy.send(sending_weeks([feb_22, day("2026-08-24")], needs: 1)) fails e
       and e.message == "Choose this week, or one of the 25 before it."
-    expect incidents_of(editor) == [] and cy.send(Server.following.mine()).is_empty()
+    expect incident_words(editor) == [] and cy.send(Server.following.mine()).is_empty()
     expect ann.send(Server.following.mine()).map(tip => tip.sent.details.weeks) == [[mar_1]]
   })
 }
@@ -200,7 +197,7 @@ test "leaving holds the sealed weeks until they're saved, and the open ones neve
 
     cy.send(sending_weeks([feb_22, mar_1], needs: 2, words: "Cy"))
     di.send(sending_weeks([feb_22], needs: 1, words: "Di"))
-    expect incidents_of(editor) == [(mar_1, ["Ann", "Bo"])]
+    expect incident_words(editor) == [(mar_1, ["Ann", "Bo"])]
     expect card_lines(cy.open_tab("/tips")) == [
       "Sealed in 2 weeks",
       "Feb 22 – Feb 28, 2027",
@@ -211,8 +208,8 @@ test "leaving holds the sealed weeks until they're saved, and the open ones neve
 
     _ = ann.send(editing(ann, _ => {}))
     expect stages([ann, cy, di]) == [:open, :open, :open, :sealed, :open]
-    expect incidents_of(editor) == [(feb_22, ["Ann", "Bo", "Cy", "Di"])]
-    expect counts_of(editor) == [[3, 2]]
+    expect incident_words(editor) == [(feb_22, ["Ann", "Bo", "Cy", "Di"])]
+    expect household_counts(editor) == [[3, 2]]
   })
 }
 
@@ -223,7 +220,7 @@ test "a week that opens between two incidents joins them, and their follow-ups" 
     (ann, bo, cy, di) = four_neighbors(editor)
     ann.send(sending_weeks([feb_15, feb_22, mar_1], needs: 1, words: "Ann"))
     bo.send(sending_weeks([feb_15, mar_1], needs: 1, words: "Bo"))
-    expect incidents_of(editor) == [(feb_15, ["Ann", "Bo"]), (mar_1, ["Ann", "Bo"])]
+    expect incident_words(editor) == [(feb_15, ["Ann", "Bo"]), (mar_1, ["Ann", "Bo"])]
     _ = editor.send(following_up(dry_taps(), status: :published))
     wait(1m)
     _ = editor.send(following_up(dry_taps_in("2027-02-15"), status: :looking))
