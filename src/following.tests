@@ -6,28 +6,21 @@ import ./account { joined, signed_in }
 import ./main { play }
 import ./people { id_of, invited }
 import ./town {
-  busy_town, closing, dry_taps, feb_22, four_neighbors, mar_1, mill_lane, newest_tip, oak_street,
-  recording, resident, sending, set_up_town, stages, taking_out,
+  busy_town, closing, dry_taps, feb_22, fill_in_tip, four_neighbors, mar_1, mill_lane, newest_tip,
+  oak_street, recording, resident, sending, set_up_town, stages, taking_out,
 }
 import ./tips { Details }
 
 with scenarios, test_tabs
 
-fn write_tip(tab: BrowserTab, needs: Str) {
-  tab.click("Dry taps")
-  tab.type("In your own words", "Not a drop since Monday.")
-  tab.type("How many other households must agree?", needs)
-}
-
 test "a tip is saved with what its writer chose" {
   play(() => {
     ann = resident(set_up_town(), "ann", "1")
     tab = ann.open_tab("/new-tip")
-    write_tip(tab, "3")
-    tab.click("Missed garbage pickup")
-    tab.type("On which street?", "Oak Street")
+    fill_in_tip(tab, problem: "Dry taps", words: "Not a drop since Monday.", needs: 3)
+    fill_in_tip(tab, problem: "Missed garbage pickup", street: "Oak Street")
     tab.type("Through", "Last week, Feb 22 – Feb 28, 2027")
-    tab.type("How a reporter can reach you (optional)", "555-0101")
+    fill_in_tip(tab, contact: "555-0101")
     expect tab.texts(css(".promise")) == ["Your tip opens only alongside 3 other households."]
     expect tab.count(css(".houses .unlit")) == 3
     tab.click("Seal and send")
@@ -50,7 +43,7 @@ test "the form starts at the resident's street and this week" {
     (ann, ann_id) = invited("ann")
     editor.send(recording(ann_id, oak_street, "1"))
     tab = ann.open_tab("/new-tip")
-    write_tip(tab, "1")
+    fill_in_tip(tab, problem: "Dry taps", words: "Not a drop since Monday.", needs: 1)
     tab.click("Seal and send")
     sent = newest_tip(ann).sent
     expect sent.id.subject == Subject { street: oak_street, problem: :no_water }
@@ -62,7 +55,7 @@ test "a long run is picked by its ends, and any week by its own box" {
   play(() => {
     ann = resident(set_up_town(), "ann", "1")
     tab = ann.open_tab("/new-tip")
-    write_tip(tab, "1")
+    fill_in_tip(tab, problem: "Dry taps", words: "Not a drop since Monday.", needs: 1)
     expect tab.count(css(".boxes input")) == 26 and weeks_line(tab) == "1 week: Mar 1 – Mar 7, 2027"
     expect tab.has_text(css("form"), "Reporters get these words once any of the weeks opens.")
     tab.type("From", "Sep 7 – Sep 13, 2026")
@@ -91,7 +84,7 @@ test "a tip with no week is refused, until one is chosen" {
   play(() => {
     ann = resident(set_up_town(), "ann", "1")
     tab = ann.open_tab("/new-tip")
-    write_tip(tab, "1")
+    fill_in_tip(tab, problem: "Dry taps", words: "Not a drop since Monday.", needs: 1)
     tab.click("Mar 1 – Mar 7, 2027")
     tab.click("Seal and send")
     expect tab.is_visible("Choose at least one week.")
@@ -106,11 +99,11 @@ test "a mistake is explained, and what was typed stays, but not on the device" {
     ann = resident(set_up_town(), "ann", "1")
     ann.send(sending(needs: 1))
     tab = ann.open_tab("/new-tip")
-    write_tip(tab, each("0", "51"))
+    fill_in_tip(tab, problem: "Dry taps", words: "Not a drop since Monday.", needs: each(0, 51))
     tab.click("Seal and send")
     expect tab.count(css(".field-error")) == 1
 
-    tab.type("How many other households must agree?", "2")
+    fill_in_tip(tab, needs: 2)
     tab.click("Seal and send")
     expect tab.is_visible(
       "You've already sent a tip about that problem and street for the week of Mar 1."
@@ -125,7 +118,7 @@ test "a tip is sent once, whatever the network does" {
   play(() => {
     ann = resident(set_up_town(), "ann", "1")
     tab = ann.open_tab("/new-tip")
-    write_tip(tab, "2")
+    fill_in_tip(tab, problem: "Dry taps", words: "Not a drop since Monday.", needs: 2)
     tab.set_network(each(:lost_request(1), :lost_reply(1), :repeat(5s)))
     tab.click("Seal and send")
     wait(45s)
@@ -148,7 +141,7 @@ test "a tip stays about the street that it was begun on, if its writer's move is
     editor = set_up_town()
     ann = resident(editor, "ann", "1")
     tab = ann.open_tab("/new-tip")
-    write_tip(tab, "1")
+    fill_in_tip(tab, problem: "Dry taps", words: "Not a drop since Monday.", needs: 1)
     editor.send(recording(id_of(editor, "ann"), oak_street, "2", seen: 1))
     wait(5s)
     tab.click("Seal and send")
@@ -160,7 +153,7 @@ test "a tip that's being typed outlasts its writer's being taken out of their ho
   play(() => {
     editor = set_up_town()
     tab = resident(editor, "ann", "1").open_tab("/new-tip")
-    write_tip(tab, "1")
+    fill_in_tip(tab, problem: "Dry taps", words: "Not a drop since Monday.", needs: 1)
     editor.send(taking_out(id_of(editor, "ann"), seen: 1))
     wait(5s)
     tab.click("Seal and send")
@@ -256,7 +249,7 @@ test "a change that wasn't saved isn't left on the device" {
     ann.send(sending(needs: 3))
     tab = ann.open_tab("/tips")
     tab.click("Change Dry taps on Mill Lane")
-    tab.type("In your own words", "Still none.")
+    fill_in_tip(tab, words: "Still none.")
     tab.reload()
     expect not tab.screen().contains("Still none.")
   })
@@ -270,8 +263,7 @@ test "a resident changes a tip, thinks better of withdrawing it, and then does" 
     ann.send(sending(needs: 3))
     tab = ann.open_tab("/tips")
     tab.click("Change Dry taps on Mill Lane")
-    tab.type("In your own words", "Still none.")
-    tab.type("How a reporter can reach you (optional)", "555-0101")
+    fill_in_tip(tab, words: "Still none.", contact: "555-0101")
     tab.click("Save")
     expect tab.is_visible("Still none.")
       and tab.is_visible("You've given this way to reach you: 555-0101")

@@ -12,8 +12,8 @@ import ./people { id_of, invited }
 import ./streets { StreetName }
 import ./tips
 import ./town {
-  changing, choosing, closing, declining, Delay, dry_taps_on, feb_22, incident_rows, mar_1,
-  mill_lane, newest_tip, oak_street, race, recording, removing, renaming, resident, sending,
+  changing, choosing, closing, declining, Delay, dry_taps_on, feb_22, fill_in_tip, incident_rows,
+  mar_1, mill_lane, newest_tip, oak_street, race, recording, removing, renaming, resident, sending,
   set_up_town, stages, stating, taking_out, withdrawing,
 }
 
@@ -339,9 +339,7 @@ test "someone who had chosen a removed street has to choose another, and keeps w
   play(() => {
     Cast { editor, ann, di, .. } = Cast()
     (anns, dis) = (ann.open_tab("/new-tip"), di.open_tab("/tips"))
-    anns.click("Dry taps")
-    anns.type("On which street?", "Mill Ln")
-    anns.type("In your own words", "Not a drop.")
+    fill_in_tip(anns, problem: "Dry taps", street: "Mill Ln", words: "Not a drop.")
     dis.type("Your street", "Mill Ln")
     dis.type("House number", "15")
     editor.send(removing(editor, "Mill Ln"))
@@ -355,7 +353,7 @@ test "someone who had chosen a removed street has to choose another, and keeps w
     }
 
     expect (anns.value("In your own words"), dis.value("House number")) == ("Not a drop.", "15")
-    anns.type("On which street?", "Mill Lane")
+    fill_in_tip(anns, street: "Mill Lane")
     anns.click("Seal and send")
     dis.type("Your street", "Mill Lane")
     dis.click("Tell the editor")
@@ -371,14 +369,13 @@ test "a tip that was begun on its writer's old street isn't sent about their new
     Cast { editor, cy, .. } = Cast()
     editor.send(recording(id_of(editor, "cy"), mill_ln, "12"))
     tab = cy.open_tab("/new-tip")
-    tab.click("Dry taps")
-    tab.type("In your own words", "Not a drop.")
+    fill_in_tip(tab, problem: "Dry taps", words: "Not a drop.")
     editor.send(recording(id_of(editor, "cy"), oak_street, "12", seen: 3))
     editor.send(removing(editor, "Mill Ln"))
     wait(5s)
     tab.click("Seal and send")
     expect cy.send(Server.following.mine()).is_empty()
-    tab.type("On which street?", "Mill Lane")
+    fill_in_tip(tab, street: "Mill Lane")
     tab.click("Seal and send")
     expect newest_tip(cy).street_name == "Mill Lane"
   })
@@ -413,7 +410,7 @@ test "the dialog of a tip on a removed street offers no more weeks" with test_ta
     tab.click("Change Dry taps on Mill Ln (no longer listed)")
     expect tab.count(css(".boxes input")) == 1
     expect tab.screen().contains("The paper no longer takes tips about this street")
-    tab.type("In your own words", "Still dry.")
+    fill_in_tip(tab, words: "Still dry.")
     tab.click("Save")
     expect tab.texts(css(".words")) == ["Still dry."]
   })
@@ -443,7 +440,7 @@ test "a sealed tip's card says that its street was removed, whoever else has wri
     ]
 
     tab.click("Change Dry taps on Oak Street (no longer listed)")
-    tab.type("In your own words", "Still dry.")
+    fill_in_tip(tab, words: "Still dry.")
     tab.click("Save")
     expect tab.texts(css(".words")) == ["Still dry.", "No water."]
     tab.click("Withdraw Dry taps on Oak Street (no longer listed)")

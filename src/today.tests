@@ -4,8 +4,8 @@ import time
 import server/scenarios { TestClient, wait }
 import ./main { play }
 import ./town {
-  day, dry_taps_on, feb_15, feb_22, mar_1, newest_tip, oak_street, resident, sending, set_up_town,
-  stages,
+  day, dry_taps_on, feb_15, feb_22, fill_in_tip, mar_1, newest_tip, oak_street, resident, sending,
+  set_up_town, stages,
 }
 
 with scenarios, test_tabs
@@ -31,7 +31,7 @@ test "screens that are left open past Sunday move to the new week" {
 
     wait_until_late_on_sunday()
     (anns, als) = (ann.open_tab("/new-tip"), al.open_tab("/new-tip"))
-    als.type("In your own words", "Not a drop.")
+    fill_in_tip(als, words: "Not a drop.")
     office = editor.open_tab("/incidents")
     office.click("By street and week")
     expect office.texts(css("tbody tr")) == ["Oak Street 2"]
@@ -47,9 +47,7 @@ test "screens that are left open past Sunday move to the new week" {
     expect als.value("In your own words") == "Not a drop."
 
     for tab in [anns, bo.open_tab("/new-tip")] {
-      tab.click("Dry taps")
-      tab.type("In your own words", "Dry.")
-      tab.type("How many other households must agree?", "1")
+      fill_in_tip(tab, problem: "Dry taps", words: "Dry.", needs: 1)
       tab.click("Seal and send")
     }
 
@@ -81,8 +79,7 @@ test "a tip keeps its weeks once anything at all has been entered" {
     if text is some(entry) { tab.type(target, entry) } else { tab.click(target) }
     wait(2h)
     expect tab.is_visible("Mar 8 – Mar 14, 2027")
-    tab.click("Dry taps")
-    tab.type("In your own words", "Still dry.")
+    fill_in_tip(tab, problem: "Dry taps", words: "Still dry.")
     tab.click("Seal and send")
     expect newest_tip(ann).sent.details.weeks == weeks
   })
@@ -97,7 +94,7 @@ test "a form that was only sent empty still moves on, and then keeps the week th
     tab.click("Seal and send")
     wait(2h)
     expect from_label(tab) == ["This week, Mar 8 – Mar 14, 2027"]
-    tab.click("Dry taps")
+    fill_in_tip(tab, problem: "Dry taps")
     tab.hide()
     wait(24h * 7)
     tab.show()
@@ -111,8 +108,7 @@ test "a chosen week that's no longer on offer stays chosen, until its writer is 
     ann = resident(set_up_town(), "ann", "4")
     wait_until_late_on_sunday()
     tab = ann.open_tab("/new-tip")
-    tab.click("Dry taps")
-    tab.type("In your own words", "Dry.")
+    fill_in_tip(tab, problem: "Dry taps", words: "Dry.")
     tab.click("Sep 7 – Sep 13, 2026")
     tab.hide()
     wait(24h)
@@ -132,7 +128,7 @@ test "Back puts a half-written tip back in the same week, and only quotes it in 
     ann = resident(set_up_town(), "ann", "4")
     wait_until_late_on_sunday()
     tab = ann.open_tab("/new-tip")
-    tab.type("In your own words", "Not a drop.")
+    fill_in_tip(tab, words: "Not a drop.")
     tab.click("Your tips")
     wait(if is_next_week { 2h } else { 1m })
     tab.back()
@@ -149,7 +145,7 @@ test "a change keeps what was entered past Sunday, and can add the new week" {
     wait_until_late_on_sunday()
     tab = ann.open_tab("/tips")
     tab.click("Change Dry taps on Mill Lane")
-    tab.type("In your own words", "Still dry.")
+    fill_in_tip(tab, words: "Still dry.")
     wait(2h)
     expect from_label(tab) == ["Last week, Mar 1 – Mar 7, 2027"]
     tab.type("Through", "This week, Mar 8 – Mar 14, 2027")

@@ -3,6 +3,7 @@
 // those for getting an account.
 import calls { Edit, ExportCall, Seen }
 import tasks
+import test_tabs { BrowserTab }
 import time
 import server/scenarios { Call, TestClient, wait }
 import ../share/status { Status }
@@ -238,6 +239,24 @@ pub fn try_edits(editor: TestClient, writer: TestClient, outsiders: [TestClient]
   }
 
   _ = (writer.post_call(change), editor.post_call(decline))
+}
+
+// ## The page
+
+// Fills in the form for a new tip, or the Change dialog. A field that's left out isn't touched.
+pub fn fill_in_tip(
+  tab: BrowserTab,
+  problem: Str? = none,
+  street: Str? = none,
+  words: Str? = none,
+  contact: Str? = none,
+  needs: Int? = none,
+) {
+  if problem is some(label) { tab.click(label) }
+  if street is some(name) { tab.type("On which street?", name) }
+  if words is some(text) { tab.type("In your own words", text) }
+  if contact is some(text) { tab.type("How a reporter can reach you (optional)", text) }
+  if needs is some(count) { tab.type("How many other households must agree?", "{count}") }
 }
 
 // ## What people are sent

@@ -1,6 +1,6 @@
 // A resident's screen follows other people's changes, and none of those may touch what's typed.
 import calls { Edit }
-import test_tabs { BrowserTab, css }
+import test_tabs { css }
 import server/scenarios { TestClient, wait }
 import ../share/topics { Subject }
 import ./households { Address }
@@ -9,8 +9,8 @@ import ./people { id_of }
 import ./streets
 import ./tips { Details }
 import ./town {
-  feb_22, mar_1, mill_lane, newest_tip, oak_street, recording, renaming, resident, sending,
-  sending_weeks, set_up_town, taking_out,
+  feb_22, fill_in_tip, mar_1, mill_lane, newest_tip, oak_street, recording, renaming, resident,
+  sending, sending_weeks, set_up_town, taking_out,
 }
 
 with scenarios, test_tabs
@@ -58,12 +58,6 @@ fn happen(editor: TestClient, event: Event, step: Int) {
   }
 }
 
-fn type_details(tab: BrowserTab) {
-  tab.type("In your own words", "Not a drop.")
-  tab.type("How a reporter can reach you (optional)", "555-0101")
-  tab.type("How many other households must agree?", "30")
-}
-
 const typed = Details { words: "Not a drop.", needs: 30, contact: "555-0101", weeks: [mar_1] }
 
 // Leaves Ann with a household, since she can't save a tip without one.
@@ -86,9 +80,9 @@ test "a new tip is sent as it was typed, whatever happens meanwhile" (
     editor = set_up_town()
     ann = resident(editor, "ann", "1")
     tab = ann.open_tab("/new-tip")
-    tab.click("Dry taps")
-    if chooses_oak { tab.type("On which street?", "Oak Street") }
-    type_details(tab)
+    fill_in_tip(tab, problem: "Dry taps")
+    if chooses_oak { fill_in_tip(tab, street: "Oak Street") }
+    fill_in_tip(tab, words: typed.words, contact: typed.contact, needs: typed.needs)
     meanwhile(editor, events)
     tab.click("Seal and send")
     sent = newest_tip(ann).sent
@@ -105,7 +99,7 @@ test "a change to a tip is saved as it was typed, whatever happens meanwhile" (e
     ann.send(sending(needs: 50))
     tab = ann.open_tab("/tips")
     tab.click("Change Dry taps on Mill Lane")
-    type_details(tab)
+    fill_in_tip(tab, words: typed.words, contact: typed.contact, needs: typed.needs)
     meanwhile(editor, events)
     tab.click("Save")
     expect newest_tip(ann).sent.details == typed
@@ -150,7 +144,7 @@ test "the next to sign in on a tab gets nothing of a tip that was left half-writ
     tab.click(
       if is_change { "Change Dry taps on Mill Lane" } else { css("nav a", text: "Send a tip") }
     )
-    type_details(tab)
+    fill_in_tip(tab, words: typed.words, contact: typed.contact, needs: typed.needs)
     if signs_out {
       if is_change { tab.click("Save") }
       tab.click("Sign out")

@@ -9,7 +9,7 @@ import ./incidents
 import ./main { play }
 import ./people { id_of }
 import ./town {
-  choosing, closing, day, dry_taps, dry_taps_in, editing, feb_15, feb_22, following_up,
+  choosing, closing, day, dry_taps, dry_taps_in, editing, feb_15, feb_22, fill_in_tip, following_up,
   four_neighbors, household_counts, mar_1, mill_lane, newest_tip, recording, sending_weeks,
   set_up_town, stages, taking_out, weeks_that_are, withdrawing,
 }
@@ -309,7 +309,7 @@ test "a writer whose week opens while they're changing it is told, and keeps the
     ann.send(sending_weeks([feb_22, mar_1], needs: 1, words: "Ann"))
     tab = ann.open_tab("/tips")
     tab.click("Change Dry taps on Mill Lane")
-    tab.type("In your own words", "Second thoughts")
+    fill_in_tip(tab, words: "Second thoughts")
     for week in ["Mar 1 – Mar 7, 2027", "Feb 15 – Feb 21, 2027"] { tab.click(week) }
     out_of_sight(tab, () => bo.send(sending_weeks([mar_1], needs: 1)))
     tab.click("Save")
@@ -348,7 +348,7 @@ test "a tip keeps weeks that are no longer on offer, but gains none on a closed 
     wait(24h * 9)
     tab = signed_in("ann").open_tab("/tips")
     tab.click("Change Dry taps on Mill Lane")
-    tab.type("In your own words", "Still dry.")
+    fill_in_tip(tab, words: "Still dry.")
     tab.click("Mar 8 – Mar 14, 2027")
     tab.click("Save")
     expect tab.texts(css(".words")) == ["Still dry."]
