@@ -1,12 +1,11 @@
-// Scenes in which tips open, or mustn't.
+// Scenes in which tips open, or mustn't. moving.tests has those in which a writer moves.
 import sim
 import tasks
 import server/scenarios
 import ./main { play }
-import ./people { id_of }
 import ./town {
-  changing, dry_taps, dry_taps_in, dry_taps_on, mill_lane, newest_tip, oak_street, recording,
-  resident, sending, set_up_town, stages, stays, taking_out, withdrawing,
+  changing, dry_taps, dry_taps_in, dry_taps_on, newest_tip, oak_street, resident, sending,
+  set_up_town, stages, withdrawing,
 }
 import ./following
 
@@ -68,65 +67,6 @@ test "a withdrawn tip doesn't count, and an open one can't be withdrawn, changed
     expect bo.send(withdrawing(bo)) fails e and e.message.contains("has opened")
     expect bo.send(changing(bo, needs: 9)) fails e and e.message.contains("has opened")
     expect bo.send(sending(needs: 9)) fails e and e.message.contains("already sent")
-  })
-}
-
-test "the editor can't open housemates' tips by recording them apart" {
-  play(() => {
-    editor = set_up_town()
-    (ann, al) = (resident(editor, "ann", "1"), resident(editor, "al", "1"))
-    ann.send(sending(needs: 1))
-    al.send(sending(needs: 1))
-    editor.send(
-      recording(id_of(editor, "al"), mill_lane, "2", seen: 1, answers: stays(editor, "ann"))
-    )
-    expect stages([ann, al]) == [:sealed, :on_hold]
-  })
-}
-
-test "someone who turns out to be a housemate no longer backs a tip, even with an open one" {
-  play(() => {
-    editor = set_up_town()
-    (ann, al, bo) =
-      (resident(editor, "ann", "1"), resident(editor, "al", "1x"), resident(editor, "bo", "2"))
-    al.send(sending(needs: 1))
-    bo.send(sending(needs: 1))
-    editor.send(recording(id_of(editor, "al"), mill_lane, "1", seen: 2))
-    ann.send(sending(needs: 2))
-    expect stages([ann, al, bo]) == [:sealed, :open, :open]
-  })
-}
-
-test "a tip on hold neither opens nor counts, until its writer saves it again" {
-  play(() => {
-    editor = set_up_town()
-    (ann, bo, ann_id) =
-      (resident(editor, "ann", "1"), resident(editor, "bo", "2"), id_of(editor, "ann"))
-    ann.send(sending(needs: 1))
-    editor.send(taking_out(ann_id, seen: 1))
-    bo.send(sending(needs: 1))
-    expect stages([ann, bo]) == [:on_hold, :sealed]
-    expect ann.send(changing(ann, needs: 1)) fails e and e.message.contains("record your household")
-
-    house: records.House = each("1", "3")
-    editor.send(recording(ann_id, mill_lane, house))
-    expect stages([ann, bo]) == [:on_hold, :sealed]
-    _ = ann.send(changing(ann, needs: 1))
-    expect stages([ann, bo]) == [:open, :open]
-  })
-}
-
-test "an open tip doesn't back others again when its writer moves back to their household" {
-  play(() => {
-    editor = set_up_town()
-    town = ["ann", "bo", "cy"].map(name => resident(editor, name, name))
-    for writer in town[..2] { writer.send(sending(needs: 1)) }
-    ann_id = id_of(editor, "ann")
-    editor.send(recording(ann_id, oak_street, "9", seen: 1))
-    town[2].send(sending(needs: 2))
-    expect stages(town) == [:open, :open, :sealed]
-    editor.send(recording(ann_id, mill_lane, "ann", seen: 4))
-    expect stages(town) == [:open, :open, :sealed]
   })
 }
 
