@@ -9,8 +9,9 @@ import ./incidents
 import ./main { play }
 import ./people { id_of, invited }
 import ./town {
-  changing, Delay, incident_rows, mill_lane, oak_street, race, recording, resident, sending,
-  set_up_town, stages, stating, taking_out, withdrawing,
+  changing, comes_along, couple_and_neighbors, Delay, dry_taps, feb_22, incident_rows, mar_1,
+  mill_lane, newest_tip, oak_street, race, recording, resident, sending, sending_weeks, set_up_town,
+  stages, stating, taking_out, withdrawing,
 }
 
 with scenarios, test_tabs
@@ -63,6 +64,43 @@ test "a family that moves together doesn't open its own tips" {
     expect editor.send(Server.incidents.list()).is_empty()
 
     bo.send(sending(needs: 1))
+    expect incident_rows(editor) == [("Mill Lane", 3, [2])]
+  })
+}
+
+test "a housemate who moves too has her sealed week held, and her open one backs no other" {
+  play(() => {
+    editor = set_up_town()
+    (ann, _, bo, cy) = couple_and_neighbors(editor)
+    ann.send(sending_weeks([feb_22, mar_1], needs: 1))
+    bo.send(sending(needs: 1))
+    (incident, bos_tip) = (editor.send(Server.incidents.one(dry_taps())), newest_tip(bo))
+    answers = comes_along(editor, "ann")
+    editor.send(recording(id_of(editor, "al"), oak_street, "30", seen: 1, answers: answers))
+    expect editor.send(Server.incidents.one(dry_taps())) == incident and newest_tip(bo) == bos_tip
+    expect stages([ann]) == [:on_hold, :open]
+
+    cy.send(sending(needs: 2))
+    expect stages([cy]) == [:sealed]
+    _ = ann.send(changing(ann, needs: 1))
+    expect stages([ann, cy]) == [:sealed, :open, :sealed]
+    expect incident_rows(editor) == [("Mill Lane", 2, [2])]
+  })
+}
+
+test "a family that moves in with a neighbor is one household with him, and leaves his tip alone" {
+  play(() => {
+    editor = set_up_town()
+    (ann, _, bo, cy) = couple_and_neighbors(editor)
+    ann.send(sending(needs: 1))
+    bo.send(sending(needs: 2))
+    answers = comes_along(editor, "ann")
+    editor.send(recording(id_of(editor, "al"), mill_lane, "9", seen: 1, answers: answers))
+    expect stages([ann, bo]) == [:on_hold, :sealed]
+
+    for writer in [copy ann, copy bo] { _ = writer.send(changing(writer, needs: 1)) }
+    expect stages([ann, bo]) == [:sealed, :sealed]
+    cy.send(sending(needs: 1))
     expect incident_rows(editor) == [("Mill Lane", 3, [2])]
   })
 }
@@ -209,15 +247,12 @@ test "a family's move races their tips and a second editor, and never splits the
   set_time_limit(5m)
   play(() => {
     (editor, ann, al, _) = mill_lane_folk()
-    (ann_id, al_id, colleague) =
-      (id_of(editor, "ann"), id_of(editor, "al"), invited("ed", :editor).0)
+    colleague = invited("ed", :editor).0
+    (ann_id, al_id) = (id_of(editor, "ann"), id_of(editor, "al"))
+    (with_ann, with_al) = (comes_along(editor, "ann"), comes_along(editor, "al"))
     racing = [
-      editor.new_call(recording(al_id, oak_street, "30", seen: 1, answers: [
-        Answer { resident_id: ann_id, moves: true },
-      ])),
-      colleague.new_call(recording(ann_id, oak_street, "7", seen: 1, answers: [
-        Answer { resident_id: al_id, moves: true },
-      ])),
+      editor.new_call(recording(al_id, oak_street, "30", seen: 1, answers: with_ann)),
+      colleague.new_call(recording(ann_id, oak_street, "7", seen: 1, answers: with_al)),
       ann.new_call(sending(needs: 1)),
       al.new_call(sending(needs: 1)),
     ]

@@ -4,7 +4,8 @@ import ./account { signed_in }
 import ./main { play }
 import ./people { invited }
 import ./town {
-  busy_town, dry_taps, dry_taps_in, following_up, four_neighbors, resident, sending, set_up_town,
+  busy_town, couple_and_neighbors, dry_taps, dry_taps_in, fill_in_tip, following_up, four_neighbors,
+  resident, sending, set_up_town,
 }
 import ./incidents
 
@@ -29,6 +30,32 @@ test "a reporter's message reaches those whose tips are open, and not one whose 
     rae.click("All incidents")
     expect rae.texts(css("td .story"))[..2] == ["Looking into it", "Not picked up yet"]
     expect rae.texts(css(".stats dd"))[3] == "3"
+  })
+}
+
+test "a blank contact or message is left out, and a follow-up outlasts its reporter's account"
+    with test_tabs {
+  play(() => {
+    (editor, (rae, rae_id)) = (set_up_town(), invited("Rae", :reporter))
+    (ann, _, bo, _) = couple_and_neighbors(editor)
+    anns = ann.open_tab("/new-tip")
+    fill_in_tip(anns, problem: "Dry taps", words: "Dry.", contact: "   ", needs: 1)
+    anns.click("Seal and send")
+    bo.send(sending(needs: 1))
+    expect anns.texts(css(".contact")) == ["You've given no name or way to reach you."]
+
+    desk = rae.open_tab("/incidents/1/2027-03-01/no_water")
+    expect desk.texts(css(".contact")) == ["Gave no way to reach them", "Gave no way to reach them"]
+    desk.type("The story", "Set aside")
+    desk.click("Save")
+    desk.click("All incidents")
+    expect desk.texts(css(".stats > :last-child > *")) == ["Not picked up yet", "0"]
+
+    editor.send(Server.people.set_disabled(rae_id, true))
+    anns.reload()
+    expect anns.texts(css(".note strong, .note .story, .note .byline"))
+      == ["From the newsroom", "Set aside", "Rae, Mar 1, 2027"]
+    expect anns.count(css(".message")) == 0
   })
 }
 

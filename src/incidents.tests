@@ -244,6 +244,23 @@ test "incidents are found by their dates and months, and sorted in order of time
   })
 }
 
+test "a search needs each of its words in one row, and leaves the totals alone" with test_tabs {
+  play(() => {
+    tab = busy_town().open_tab("/incidents")
+    searches: [(Str, List<Text>)] = [
+      ("mill feb", ["Dry taps", "Mill Lane", "Feb 8 – Feb 14, 2027"]),
+      ("oak february", ["Missed garbage pickup", "Oak Street", "Feb 22 – Feb 28, 2027"]),
+      ("taps mar", ["Dry taps", "Mill Lane", "Mar 1 – Mar 7, 2027"]),
+      ("oak march", []),
+    ]
+    for (search, row) in searches {
+      _ = found_by(tab, search)
+      expect tab.texts(css(".row-link, td.street, td.week")) == row
+      expect tab.texts(css(".stats dd"))[..2] == ["4", "2"]
+    }
+  })
+}
+
 type WeeksAgo = Int where 0 <= it <= 25
 
 test "a row is found by all that it shows, and by just the months that it runs through" (

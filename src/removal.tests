@@ -12,9 +12,9 @@ import ./people { id_of, invited }
 import ./streets { StreetName }
 import ./tips
 import ./town {
-  changing, choosing, closing, declining, Delay, dry_taps_on, feb_22, fill_in_tip, incident_rows,
-  mar_1, mill_lane, newest_tip, oak_street, race, recording, removing, renaming, resident, sending,
-  set_up_town, stages, stating, taking_out, withdrawing,
+  changing, choosing, closing, couple_and_neighbors, declining, Delay, dry_taps_on, feb_22,
+  fill_in_tip, incident_rows, mar_1, mill_lane, newest_tip, oak_street, race, recording, removing,
+  renaming, resident, sending, set_up_town, stages, stating, taking_out, withdrawing,
 }
 
 with scenarios
@@ -446,6 +446,34 @@ test "a sealed tip's card says that its street was removed, whoever else has wri
     tab.click("Withdraw Dry taps on Oak Street (no longer listed)")
     tab.click("Withdraw it")
     expect tab.texts(css(".tip h2")) == ["Dry taps on Mill Lane"]
+  })
+}
+
+test "a removed street's sealed weeks say whether reporters have such tips, and those are in the grid"
+    with test_tabs {
+  play(() => {
+    editor = set_up_town()
+    (ann, _, bo, cy) = couple_and_neighbors(editor)
+    details = tips.Details { words: "Dry.", needs: 5, weeks: [feb_22, mar_1] }
+    ann.send(Server.tips.send(details, dry_taps_on(oak_street).subject()))
+    bo.send(sending(dry_taps_on(oak_street), needs: 1))
+    cy.send(sending(dry_taps_on(oak_street), needs: 2))
+    editor.send(removing(editor, "Oak Street"))
+    _ = cy.send(changing(cy, needs: 1))
+    expect stages([bo, cy]) == [:open, :open]
+    expect ann.open_tab("/tips").texts(css(".progress h3, dt, dd, .progress .alert")) == [
+      "Sealed in 2 weeks",
+      "Feb 22 – Feb 28, 2027",
+      "No tip like it is open",
+      "Mar 1 – Mar 7, 2027",
+      "Reporters already have tips like it",
+      stranded,
+    ]
+
+    office = editor.open_tab("/incidents")
+    office.click("By street and week")
+    expect office.texts(css("tbody tr")) == ["Oak Street (no longer listed) 2"]
+    expect office.texts(css(".mark")) == ["2"]
   })
 }
 

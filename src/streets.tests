@@ -1,9 +1,13 @@
 import test_tabs { css }
 import server/scenarios { anonymous }
 import ./account { joined, signed_in }
+import ./home
 import ./main { play }
 import ./people { invited }
-import ./town { closing, renaming }
+import ./town {
+  closing, couple_and_neighbors, incident_rows, mill_lane, newest_tip, renaming, sending,
+  set_up_town, stages,
+}
 
 with scenarios
 
@@ -66,5 +70,34 @@ test "an edit from a screen that's out of date doesn't undo another editor's" {
     id = editor.send(Server.streets.add("Mil Lane"))
     _ = editor.send(renaming(id, "Mil Lane", "Mill Lane"))
     expect editor.send(closing(id, "Mil Lane")) fails e and e.code == "changed_elsewhere"
+  })
+}
+
+test "a street that's closed takes no tip until it's opened again, and its sealed tips carry on" {
+  play(() => {
+    editor = set_up_town()
+    (ann, _, bo, _) = couple_and_neighbors(editor)
+    ann.send(sending(needs: 1))
+    closed = editor.send(closing(mill_lane, "Mill Lane"))
+    expect bo.send(sending(needs: 1)) fails e
+      and e.message == "The paper no longer takes tips about that street."
+
+    reopened = Edit.of(closed, Details { ..closed, is_closed: false })
+    _ = editor.send(Server.streets.update(mill_lane, reopened))
+    bo.send(sending(needs: 1))
+    expect incident_rows(editor) == [("Mill Lane", 2, [2])]
+  })
+}
+
+test "a street that's renamed keeps its tips and its households" {
+  play(() => {
+    editor = set_up_town()
+    (ann, _, bo, _) = couple_and_neighbors(editor)
+    ann.send(sending(needs: 1))
+    _ = editor.send(renaming(mill_lane, "Mill Lane", "Mill Road"))
+    expect newest_tip(ann).street_name == "Mill Road" and stages([ann]) == [:sealed]
+    expect ann.send(Server.home.mine()).recorded == "4 Mill Road"
+    bo.send(sending(needs: 1))
+    expect incident_rows(editor) == [("Mill Road", 2, [2])]
   })
 }

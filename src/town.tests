@@ -45,6 +45,14 @@ pub fn four_neighbors(editor: TestClient) -> (TestClient, TestClient, TestClient
   (ann, bo, resident(editor, "cy", "12"), resident(editor, "di", "15"))
 }
 
+// Returns Ann and Al, who share household 1, and Bo and Cy, who are in 2 and 3.
+pub fn couple_and_neighbors(
+  editor: TestClient,
+) -> (TestClient, TestClient, TestClient, TestClient) {
+  (ann, al) = (resident(editor, "ann", "4"), resident(editor, "al", "4"))
+  (ann, al, resident(editor, "bo", "9"), resident(editor, "cy", "12"))
+}
+
 // Fills the town with a few weeks' tips, and returns the editor. Four incidents have opened, in the
 // order that they're written here. Ann and Al share a house.
 pub fn busy_town() -> TestClient {
@@ -165,9 +173,13 @@ pub fn recording(
   )
 }
 
-// The editor's answer for an only housemate.
+// These give the editor's answer for an only housemate.
 pub fn stays(editor: TestClient, name: Str) -> List<Answer> {
   [Answer { resident_id: id_of(editor, name), moves: false }]
+}
+
+pub fn comes_along(editor: TestClient, name: Str) -> List<Answer> {
+  [Answer { resident_id: id_of(editor, name), moves: true }]
 }
 
 pub fn taking_out(id: Str, seen: Int?) -> ExportCall<()> {
