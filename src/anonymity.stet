@@ -32,12 +32,8 @@ spec fn share_newsroom_records(one: State, other: State) -> Bool {
   )
 }
 
-spec fn has_open_tips(opened: OpenTips, topic: TopicKey) -> Bool {
-  any author: Text { opened.row((topic, author)) is not none }
-}
-
 spec fn share_open_topics(one: OpenTips, other: OpenTips) -> Bool {
-  every topic: TopicKey { has_open_tips(one, topic) == has_open_tips(other, topic) }
+  every topic: TopicKey { any_open_row(one, topic) == any_open_row(other, topic) }
 }
 
 pub fn incident_ignores_writers(

@@ -13,7 +13,8 @@ pub type Stage = sealed | on_hold | open
 // Its weeks and its notes are in order, earliest first.
 pub data OwnTip { sent: Sent, street_name: Text, weeks: List<Week>, notes: List<Note> }
 
-// `has_incident` is whether reporters have any tip on its topic.
+// `has_incident` is whether reporters have any tip on its topic. That's all that a sealed week says
+// of other tips, since a count that moved when a neighbor did would show that they had written.
 pub data Week { key week: time.Date, stage: Stage, has_incident: Bool, opening: Opening? = none }
   where (opening is not none) == (stage is :open)
 
@@ -67,7 +68,7 @@ fn describe(rows: [Row], updates: [(List<Topic>, Update?)]) -> OwnTip {
 
 fn describe_week(db: State, resident: Resident, own: OwnWeek) -> Week {
   OwnWeek { topic, tip, opened_at } = own
-  (week, has_incident) = (topic.week, db.has_incident(topic))
+  (week, has_incident) = (topic.week, db.has_open_tips(topic))
   if opened_at is some(at) {
     opening = Opening { opened_at: at, support: db.open_company(topic, tip) }
     return Week { week, stage: :open, has_incident, opening }

@@ -1,13 +1,16 @@
 // What the server saves. Rows are held in memory, and each change is synced to a log on disk before
 // the reply is sent. access.stet says who may see and do what, and rules.stet has the rules that
-// every change follows. sealing.stet and counting.stet open tips, and secrecy.stet and
-// anonymity.stet prove what others can't learn.
+// every change follows. sealing.stet and counting.stet open tips, runs.stet finds the incidents
+// that they make, and testimony.stet builds what reporters read. secrecy.stet and anonymity.stet
+// prove what others can't learn.
 part access
 part anonymity
 part counting
 part rules
+part runs
 part sealing
 part secrecy
+part testimony
 
 import calls { Edit, Seen }
 import system

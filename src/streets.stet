@@ -96,7 +96,7 @@ fn check_unused(db: State, id: Int, name: Str) {
     )
   }
 
-  if db.has_incident_on(id) {
+  if db.street_has_open_tips(id) {
     fail calls.forbidden("{name} can't be removed, because it has tips.")
   }
 }
