@@ -42,7 +42,7 @@ pub fn State.save_tip(
 
 // Each week is judged alone.
 fn State.open_weeks(edit self, subject: Subject, weeks: [time.Date], now: Moment) {
-  claim only_opens(old self, self)
+  claim only_opens_backed(old self, self)
   claim every key: TipKey {
     if is_newly_open(old self, self, key) { is_topic_among(key.0, subject, weeks) }
   }
@@ -52,7 +52,7 @@ fn State.open_weeks(edit self, subject: Subject, weeks: [time.Date], now: Moment
   }
 
   for done, week in weeks {
-    invariant only_opens(old self, self)
+    invariant only_opens_backed(old self, self)
     invariant every key: TipKey {
       if is_newly_open(old self, self, key) { is_topic_among(key.0, subject, weeks) }
     }
@@ -70,11 +70,11 @@ fn State.open_weeks(edit self, subject: Subject, weeks: [time.Date], now: Moment
 // No table keeps anything of a withdrawn week, so there's nothing that could be counted or opened
 // later.
 pub fn State.withdraw(edit self, resident: Resident, subject: Subject, weeks: [time.Date]) {
-  claim @lacks_only(old self, resident.id, subject, weeks)
+  claim only_withdraws(old self, self, resident.id, subject, weeks)
   claim if (old self).keeps_none_waiting() { @keeps_none_waiting() }
 
   for done, week in weeks {
-    invariant @lacks_only(old self, resident.id, subject, weeks[..done])
+    invariant only_withdraws(old self, self, resident.id, subject, weeks[..done])
 
     @sealed.remove((TopicKey(subject.in_week(week)), resident.id))
   }
@@ -123,7 +123,7 @@ pub fn State.move_out(edit self, resident_id: Str) {
 }
 
 pub fn State.open_backed_tips(edit self, topic: TopicKey, now: Moment) {
-  claim only_opens(old self, self)
+  claim only_opens_backed(old self, self)
   claim every key: TipKey {
     if is_newly_open(old self, self, key) { key.0 == topic }
   }
@@ -149,7 +149,7 @@ pub fn State.open_backed_tips(edit self, topic: TopicKey, now: Moment) {
   }
 
   for done, voice in group {
-    invariant only_moves(old self, self)
+    invariant only_opens_counted(old self, self)
     invariant every key: TipKey {
       if is_newly_open(old self, self, key) {
         key.0 == topic and any other in group { not other.is_open and other.author == key.1 }
@@ -224,18 +224,18 @@ pub spec fn State.differs_only_by_sealed_tips(self, before: State) -> Bool {
 }
 
 // Those sealed weeks are gone, and nothing else has changed.
-spec fn State.lacks_only(
-  self,
+spec fn only_withdraws(
   before: State,
+  after: State,
   author: Text,
   subject: Subject,
   weeks: [time.Date],
 ) -> Bool {
-  @differs_only_by_sealed_tips(before) and every key: TipKey {
+  after.differs_only_by_sealed_tips(before) and every key: TipKey {
     if is_among(key, author, subject, weeks) {
-      @sealed.row(key) is none
+      after.sealed.row(key) is none
     } else {
-      identical(@sealed.row(key), before.sealed.row(key))
+      identical(after.sealed.row(key), before.sealed.row(key))
     }
   }
 }
@@ -244,8 +244,8 @@ spec fn is_newly_open(before: State, after: State, key: TipKey) -> Bool {
   before.opened.row(key) is none and after.opened.row(key) is not none
 }
 
-// Nothing has happened, except that some tips that count have moved from sealed to open.
-spec fn only_moves(before: State, after: State) -> Bool {
+// Nothing has happened, except that some tips that count have opened.
+spec fn only_opens_counted(before: State, after: State) -> Bool {
   identical(after, State { ..before, sealed: after.sealed, opened: after.opened })
     and every key: TipKey {
       if is_newly_open(before, after, key) {
@@ -262,8 +262,8 @@ spec fn only_moves(before: State, after: State) -> Bool {
 }
 
 // And each of those has the backing that it asked for.
-spec fn only_opens(before: State, after: State) -> Bool {
-  only_moves(before, after) and every key: TipKey {
+spec fn only_opens_backed(before: State, after: State) -> Bool {
+  only_opens_counted(before, after) and every key: TipKey {
     if before.opened.row(key) is none and after.opened.row(key) is some(open) {
       after.backs(key.0, open.tip)
     }

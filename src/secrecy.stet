@@ -9,6 +9,12 @@ fn outcome<T, E>(ask: fn() -> T fails E) -> Outcome<T, E> {
   :replied(ask() catch failure { return :refused(failure) })
 }
 
+fn State.with_sealed(self, take others: SealedTips) -> State {
+  var other = copy self
+  other.sealed = others
+  other
+}
+
 fn reads_alike<T: Owned, E: Owned>(
   edit db: State,
   take others: SealedTips,
@@ -34,23 +40,16 @@ fn replies_alike<T: Owned, E: Owned>(
   proof_only(identical(first, second))
 }
 
-fn State.with_sealed(self, take others: SealedTips) -> State {
-  var other = copy self
-  other.sealed = others
-  other
-}
-
 // The mutation also saves the same, so it can't copy a secret to where a query would show it.
 fn writes_alike<T: Owned, E: Owned>(
   edit db: State,
   take others: SealedTips,
   save: fn(edit State) -> T fails E,
 ) -> ProofOnly<Bool> {
-  var other = copy db
+  var other = db.with_sealed(others)
+  first = outcome(() => save(edit db))
 
   // allow(lost-edit): the second world is only there to be compared
-  other.sealed = others
-  first = outcome(() => save(edit db))
   second = outcome(() => save(edit other))
   proof_only(identical(first, second) and identical(other, State { ..db, sealed: other.sealed }))
 }
@@ -58,6 +57,24 @@ fn writes_alike<T: Owned, E: Owned>(
 spec fn agree_on_own_tips(one: SealedTips, other: SealedTips, user: User) -> Bool {
   every topic: TopicKey {
     identical(one.row((topic, user.id)), other.row((topic, user.id)))
+  }
+}
+
+// A step in the proofs about a resident's own calls, which find their tips by `own_weeks`.
+fn compare_own_weeks(db: State, others: SealedTips, user: User) {
+  proved require agree_on_own_tips(db.sealed, others, user)
+  claim if as_resident(user) returns resident {
+    identical(db.own_weeks(resident), State { ..db, sealed: others }.own_weeks(resident))
+  }
+
+  other = db.with_sealed(copy others)
+  if outcome(() => as_resident(user)) is :replied(resident) {
+    (first, second) = (db.own_sealed_keys(resident), other.own_sealed_keys(resident))
+    proof same_members_sorted(first, second, (a, b) => a < b)
+    (mine, mine_again) = (db.own_sealed_weeks(resident), other.own_sealed_weeks(resident))
+    prove identical(mine, mine_again)
+    (own, own_again) = (db.own_weeks(resident), other.own_weeks(resident))
+    prove identical(own, own_again)
   }
 }
 
@@ -130,15 +147,8 @@ pub fn own_tips_ignore_others_sealed_tips(
   proved require agree_on_own_tips(db.sealed, others, user)
   claim result
 
+  compare_own_weeks(db, others, user)
   other = db.with_sealed(others)
-  if outcome(() => as_resident(user)) is :replied(resident) {
-    (first, second) = (db.own_sealed_keys(resident), other.own_sealed_keys(resident))
-    proof same_members_sorted(first, second, (a, b) => a < b)
-    (mine, mine_again) = (db.own_sealed_weeks(resident), other.own_sealed_weeks(resident))
-    prove identical(mine, mine_again)
-    (own, own_again) = (db.own_weeks(resident), other.own_weeks(resident))
-    prove identical(own, own_again)
-  }
 
   replies = (outcome(() => following.mine(user, db)), outcome(() => following.mine(user, other)))
   proof_only(identical(replies.0, replies.1))
@@ -246,15 +256,7 @@ pub fn writing_ignores_others_sealed_tips(
   proved require agree_on_own_tips(db.sealed, others, user)
   claim result
 
-  other = db.with_sealed(copy others)
-  if outcome(() => as_resident(user)) is :replied(resident) {
-    (first, second) = (db.own_sealed_keys(resident), other.own_sealed_keys(resident))
-    proof same_members_sorted(first, second, (a, b) => a < b)
-    (mine, mine_again) = (db.own_sealed_weeks(resident), other.own_sealed_weeks(resident))
-    prove identical(mine, mine_again)
-    (own, own_again) = (db.own_weeks(resident), other.own_weeks(resident))
-    prove identical(own, own_again)
-  }
+  compare_own_weeks(db, others, user)
 
   match call {
     :send(details, subject) => replies_alike(

@@ -42,7 +42,7 @@ pub data Named { id: Int, name: StreetName }
 // Its households go with it. Any sealed tips stay, as they do on a closed street.
 export mutation remove(_: Staff, edit db: State, seen: Seen<Named>) {
   claim if succeeds {
-    is_unused(old db, seen.value.id) and lacks_only(db, old db, seen.value.id)
+    is_unused(old db, seen.value.id) and only_removes_street(old db, db, seen.value.id)
   }
 
   // From a screen that's up to date, nothing else stops it.
@@ -127,7 +127,7 @@ spec fn is_unused(db: State, id: Int) -> Bool {
 }
 
 // That street and its households are gone, and nothing else has changed.
-spec fn lacks_only(after: State, before: State, id: Int) -> Bool {
+spec fn only_removes_street(before: State, after: State, id: Int) -> Bool {
   after.differs_only_by_addresses(before)
     and after.streets.row(id) is none
     and after.streets.differs_only_at(before.streets, id)

@@ -34,8 +34,8 @@ pub fn State.testimony(self, _journalist: Journalist, topic: Topic) -> Testimony
   }
 }
 
-// How many other households' tips are open beside a resident's. Their card shows this, and it's here
-// so that it's counted as the newsroom's count is.
+// How many other households' tips are open beside a resident's. Their card shows this, and it's
+// here so that it's counted as the newsroom's count is.
 pub fn State.open_company(self, topic: Topic, own_tip: Tip) -> Int {
   households_of(entries_on(@opened, topic)).keys().count(id => id != own_tip.household)
 }
