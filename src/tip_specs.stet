@@ -1,28 +1,47 @@
 // What the claims in tips.stet say of a tip's weeks. None of this runs.
 part of tips
 
+// ## One writer's week
+
+spec fn week_key(author: Text, subject: Subject, week: time.Date) -> TipKey {
+  key_for(subject.in_week(week), author)
+}
+
+spec fn saved_in(db: State, author: Text, subject: Subject, week: time.Date) -> Tip? {
+  db.saved_tip(week_key(author, subject, week))
+}
+
+spec fn is_open_in(db: State, author: Text, subject: Subject, week: time.Date) -> Bool {
+  db.is_open(week_key(author, subject, week))
+}
+
 spec fn may_add(db: State, author: Text, subject: Subject, week: time.Date, now: Moment) -> Bool {
   db.streets.row(subject.street)?.is_closed == false
     and topics.is_recent_anywhere(week, now)
-    and db.saved_tip(key_for(subject.in_week(week), author)) is none
+    and saved_in(db, author, subject, week) is none
 }
 
 spec fn is_week_of(db: State, key: TipKey, author: Text, id: TipId) -> Bool {
-  key == key_for(id.subject.in_week(key.0.week), author)
+  key == week_key(author, id.subject, key.0.week)
     and db.saved_tip(key) is some(tip)
     and tip.serial_in(key.0.week) == id.serial
 }
 
+spec fn has_week(db: State, author: Text, id: TipId, week: time.Date) -> Bool {
+  is_week_of(db, week_key(author, id.subject, week), author, id)
+}
+
+// ## A whole tip
+
 spec fn has_just(db: State, author: Text, id: TipId, weeks: [time.Date]) -> Bool {
-  every week: time.Date {
-    is_week_of(db, key_for(id.subject.in_week(week), author), author, id) == weeks.has(week)
-  }
+  every week: time.Date { has_week(db, author, id, week) == weeks.has(week) }
 }
 
 spec fn has_seen_open(db: State, author: Text, id: TipId, seen_open: [time.Date]) -> Bool {
   every week: time.Date {
-    key = key_for(id.subject.in_week(week), author)
-    if is_week_of(db, key, author, id) and db.is_open(key) { seen_open.has(week) }
+    if has_week(db, author, id, week) and is_open_in(db, author, id.subject, week) {
+      seen_open.has(week)
+    }
   }
 }
 
@@ -34,8 +53,7 @@ spec fn only_adds_offered(
   now: Moment,
 ) -> Bool {
   weeks.size > 0 and every week in weeks {
-    is_week_of(db, key_for(id.subject.in_week(week), author), author, id)
-      or may_add(db, author, id.subject, week, now)
+    has_week(db, author, id, week) or may_add(db, author, id.subject, week, now)
   }
 }
 
@@ -79,11 +97,27 @@ spec fn is_all_that_was_saved(
   }
 }
 
-// `sent` and `open` have just that tip's weeks and its open ones, with the words of one of them.
-spec fn describes(db: State, author: Text, id: TipId, sent: Sent, open: [time.Date]) -> Bool {
+// These are all of that tip's rows, and no others.
+spec fn are_its_weeks(db: State, author: Text, id: TipId, rows: [OwnWeek]) -> Bool {
+  are_as_stored = every row in rows {
+    has_week(db, author, id, row.topic.week)
+      and saved_in(db, author, id.subject, row.topic.week) == row.tip
+      and is_open_in(db, author, id.subject, row.topic.week) == (row.opened_at is not none)
+  }
+
+  are_as_stored and every week: time.Date {
+    if has_week(db, author, id, week) {
+      any row in rows { row.topic.week == week }
+    }
+  }
+}
+
+// What was found has just that tip's weeks and its open ones, with the words of one of them.
+spec fn matches_stored_tip(db: State, author: Text, id: TipId, found: Found) -> Bool {
+  Found { sent, open } = found
   weeks = sent.details.weeks
   has_its_text = any week in weeks {
-    db.saved_tip(key_for(id.subject.in_week(week), author)) is some(tip)
+    saved_in(db, author, id.subject, week) is some(tip)
       and has_text_of(tip, sent.details)
       and tip.sent_at == sent.sent_at
   }
@@ -93,7 +127,7 @@ spec fn describes(db: State, author: Text, id: TipId, sent: Sent, open: [time.Da
     and weeks.strictly_sorted((a, b) => a < b)
     and has_just(db, author, id, weeks)
     and every week: time.Date {
-      open.has(week) == (weeks.has(week) and db.is_open(key_for(id.subject.in_week(week), author)))
+      open.has(week) == (weeks.has(week) and is_open_in(db, author, id.subject, week))
     }
 }
 
@@ -106,13 +140,42 @@ spec fn is_up_to_date(
   seen_open: [time.Date],
 ) -> Bool {
   shown.weeks.size > 0 and shown.weeks.strictly_sorted((a, b) => a < b) and every week: time.Date {
-    key = key_for(id.subject.in_week(week), author)
-    shown.weeks.has(week) == is_week_of(db, key, author, id)
-      and if shown.weeks.has(week) and db.saved_tip(key) is some(tip) {
-        has_text_of(tip, shown) and (seen_open.has(week) or not db.is_open(key))
+    shown.weeks.has(week) == has_week(db, author, id, week)
+      and if shown.weeks.has(week) and saved_in(db, author, id.subject, week) is some(tip) {
+        has_text_of(tip, shown)
+          and (seen_open.has(week) or not is_open_in(db, author, id.subject, week))
       }
   }
 }
+
+proof fn up_to_date_screen_shows(
+  found: Found,
+  db: State,
+  author: Text,
+  id: TipId,
+  seen_open: [time.Date],
+) {
+  claim every shown: Details {
+    if matches_stored_tip(db, author, id, found)
+        and is_up_to_date(db, author, id, shown, seen_open) {
+      found.sent.details == shown
+    }
+  } by {
+    same_members_sorted(found.sent.details.weeks, shown.weeks, (a, b) => a < b)
+  }
+}
+
+// All of the tip's weeks were sent at the time that's shown, and one of them is sealed.
+spec fn has_sealed_week(db: State, author: Text, shown: Sent) -> Bool {
+  is_that_tip = every week in shown.details.weeks {
+    saved_in(db, author, shown.id.subject, week)?.sent_at == shown.sent_at
+  }
+
+  is_that_tip
+    and any week in shown.details.weeks { not is_open_in(db, author, shown.id.subject, week) }
+}
+
+// ## A change
 
 // The change keeps what has opened, leaves a week, and adds only those that it may.
 spec fn is_allowed(
@@ -124,7 +187,7 @@ spec fn is_allowed(
   now: Moment,
 ) -> Bool {
   keeps_open = every week in was.weeks {
-    if db.is_open(key_for(id.subject.in_week(week), author)) {
+    if is_open_in(db, author, id.subject, week) {
       has_same_text(was, typed) and typed.weeks.has(week)
     }
   }
@@ -134,28 +197,75 @@ spec fn is_allowed(
   }
 }
 
-// All of the tip's weeks were sent at the time that's shown, and one of them is sealed.
-spec fn has_sealed_week(db: State, author: Text, shown: Sent) -> Bool {
-  is_that_tip = every week in shown.details.weeks {
-    db.saved_tip(key_for(shown.id.subject.in_week(week), author))?.sent_at == shown.sent_at
-  }
-
-  is_that_tip and any week in shown.details.weeks {
-    not db.is_open(key_for(shown.id.subject.in_week(week), author))
+// The tip has just the weeks and the text that are `saved`, and nothing else has been altered.
+spec fn is_all_that_was_changed(
+  before: State,
+  after: State,
+  author: Text,
+  id: TipId,
+  saved: Details,
+) -> Bool {
+  if before.is_valid() {
+    is_all_that_was_saved(before, after, author, id.subject, saved, id)
+      and has_just(after, author, id, saved.weeks)
+      and if before.weeks_agree() { after.weeks_agree() }
   }
 }
 
-// The plan saves over no open week, and drops none that it saves. Its tip counts.
-spec fn is_safe(db: State, author: Text, id: TipId, plan: Plan) -> Bool {
-  db.counts(author, plan.tip) and every week in plan.sealed {
-    not plan.dropped.has(week) and not db.is_open(key_for(id.subject.in_week(week), author))
+// What's `saved` is what was typed. Its writer has seen each open week, and adds only those that a
+// new tip could name.
+spec fn may_be_accepted(
+  db: State,
+  author: Text,
+  id: TipId,
+  seen_open: [time.Date],
+  edited: Edit<Details>,
+  saved: Details,
+  now: Moment,
+) -> Bool {
+  is_as_typed = every was: Details {
+    every typed: Details {
+      if identical(edited, Edit.of(was, typed)) { says_the_same(saved, typed) }
+    }
+  }
+
+  is_as_typed
+    and if db.is_valid() {
+      has_seen_open(db, author, id, seen_open)
+        and only_adds_offered(db, author, id, saved.weeks, now)
+    }
+}
+
+// Its writer has a household and has seen their tip as it is, and the rules allow the change.
+spec fn must_be_accepted(
+  db: State,
+  author: Text,
+  id: TipId,
+  seen_open: [time.Date],
+  edited: Edit<Details>,
+  now: Moment,
+) -> Bool {
+  db.is_valid() and db.homes.row(author) is not none and any was: Details {
+    any typed: Details {
+      identical(edited, Edit.of(was, typed))
+        and is_up_to_date(db, author, id, was, seen_open)
+        and is_allowed(db, author, id, was, typed, now)
+    }
+  }
+}
+
+// ## A change's plan
+
+spec fn saves_no_open_or_dropped_week(db: State, author: Text, id: TipId, plan: Plan) -> Bool {
+  every week in plan.sealed {
+    not plan.dropped.has(week) and not is_open_in(db, author, id.subject, week)
   }
 }
 
 // The plan deals with each of the tip's weeks and with no other tip's, and keeps what has opened.
-spec fn is_whole(db: State, author: Text, id: TipId, plan: Plan) -> Bool {
+spec fn covers_each_week(db: State, author: Text, id: TipId, plan: Plan) -> Bool {
   plan.tip.serial == id.serial and has_text_of(plan.tip, plan.details) and every week: time.Date {
-    key = key_for(id.subject.in_week(week), author)
+    key = week_key(author, id.subject, week)
     (is_chosen, was_its) = (plan.details.weeks.has(week), is_week_of(db, key, author, id))
     plan.sealed.has(week) == (is_chosen and not db.is_open(key))
       and plan.dropped.has(week) == (was_its and not is_chosen)
@@ -178,15 +288,20 @@ proof fn plan_is_carried_out(before: State, after: State, author: Text, id: TipI
     }
   }
 
-  claim if is_whole(before, author, id, plan) {
+  claim if covers_each_week(before, author, id, plan) {
     is_all_that_was_saved(before, after, author, id.subject, plan.details, id)
   }
 
-  claim if is_whole(before, author, id, plan) { has_just(after, author, id, plan.details.weeks) }
-  claim if is_whole(before, author, id, plan) and before.weeks_agree() { after.weeks_agree() }
+  claim if covers_each_week(before, author, id, plan) {
+    has_just(after, author, id, plan.details.weeks)
+  }
+
+  claim if covers_each_week(before, author, id, plan) and before.weeks_agree() {
+    after.weeks_agree()
+  }
 
   prove every key: TipKey {
-    if is_whole(before, author, id, plan)
+    if covers_each_week(before, author, id, plan)
         and before.weeks_agree()
         and is_week_of(after, key, author, id)
         and after.saved_tip(key) is some(each) {
@@ -195,7 +310,7 @@ proof fn plan_is_carried_out(before: State, after: State, author: Text, id: TipI
   }
 
   prove every key: TipKey {
-    if is_whole(before, author, id, plan)
+    if covers_each_week(before, author, id, plan)
         and not is_week_of(after, key, author, id)
         and after.saved_tip(key) is not none {
       after.saved_tip(key) == before.saved_tip(key)

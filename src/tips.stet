@@ -1,5 +1,5 @@
 // Sending, changing and withdrawing a resident's own tips. No refusal here depends on anyone else's
-// sealed tip.
+// sealed tip. tip_specs.stet defines the words that the claims use.
 part tip_specs
 
 import calls { Edit, Seen }
@@ -28,6 +28,13 @@ pub data Sent { id: TipId, details: Details, sent_at: Moment }
 
 // Takes all the weeks of one tip.
 pub fn Sent.new(weeks: [OwnWeek]) -> Sent {
+  claim result.id == TipId(weeks[0]) and result.sent_at == weeks[0].tip.sent_at
+  claim has_text_of(weeks[0].tip, result.details)
+  claim result.details.weeks.strictly_sorted((a, b) => a < b)
+  claim every day: time.Date {
+    result.details.weeks.has(day) == any week in weeks { week.topic.week == day }
+  }
+
   Tip { words, needs, contact, sent_at, .. } = weeks[0].tip
   details = Details { words, needs, contact, weeks: in_order(weeks.map(it => it.topic.week)) }
   Sent { id: TipId(weeks[0]), details, sent_at }
@@ -46,6 +53,9 @@ export mutation send(user: User, edit db: State, edit tx: Tx, details: Details, 
   claim if succeeds {
     is_all_that_was_saved(old db, db, user.id, subject, details, none)
   }
+
+  // rules.stet asks this of every mutation, and its proof needs it spelled out for this one.
+  claim if succeeds and (old db).is_valid() { db.is_valid() }
 
   // Its weeks are one tip, and no part of another.
   claim if succeeds and (old db).is_valid() {
@@ -78,36 +88,14 @@ export mutation change(
   seen_open: List<time.Date>,
   edited: Edit<Details>,
 ) -> Details {
-  claim if succeeds and (old db).is_valid() {
-    is_all_that_was_saved(old db, db, user.id, id.subject, result, id)
-      and has_just(db, user.id, id, result.weeks)
+  claim if succeeds { is_all_that_was_changed(old db, db, user.id, id, result) }
+  claim if succeeds {
+    may_be_accepted(old db, user.id, id, seen_open, edited, result, tx.now)
   }
 
-  claim if succeeds and (old db).is_valid() and (old db).weeks_agree() { db.weeks_agree() }
-  claim if succeeds and (old db).is_valid() {
-    has_seen_open(old db, user.id, id, seen_open)
-      and only_adds_offered(old db, user.id, id, result.weeks, tx.now)
-  }
-
-  claim every was: Details {
-    every typed: Details {
-      if succeeds and identical(edited, Edit.of(was, typed)) { says_the_same(result, typed) }
-    }
-  }
-
-  // A writer who has a household, and has seen their tip as it is, can make any change that the
-  // rules allow.
-  claim every was: Details {
-    every typed: Details {
-      if (old db).is_valid()
-          and user.role < Role.reporter.rank()
-          and (old db).homes.row(user.id) is not none
-          and identical(edited, Edit.of(was, typed))
-          and is_up_to_date(old db, user.id, id, was, seen_open)
-          and is_allowed(old db, user.id, id, was, typed, tx.now) {
-        succeeds
-      }
-    }
+  claim if user.role < Role.reporter.rank()
+      and must_be_accepted(old db, user.id, id, seen_open, edited, tx.now) {
+    succeeds
   }
 
   resident = as_resident(user)
@@ -121,6 +109,7 @@ export mutation change(
 // A change that has been accepted. `tip` is to be saved under the `sealed` weeks.
 data Plan { details: Details, tip: Tip, sealed: List<time.Date>, dropped: List<time.Date> }
 
+// Every reason to refuse a change is here, apart from who is asking.
 fn plan_change(
   db: State,
   resident: Resident,
@@ -129,40 +118,13 @@ fn plan_change(
   edited: Edit<Details>,
   now: Moment,
 ) -> Plan {
-  claim if succeeds { is_safe(db, resident.id, id, result) }
-  claim if succeeds and db.is_valid() { is_whole(db, resident.id, id, result) }
-  claim if succeeds and db.is_valid() {
-    has_seen_open(db, resident.id, id, seen_open)
-      and only_adds_offered(db, resident.id, id, result.details.weeks, now)
-  }
+  claim if succeeds { db.counts(resident.id, result.tip) }
+  claim if succeeds { saves_no_open_or_dropped_week(db, resident.id, id, result) }
+  claim if succeeds and db.is_valid() { covers_each_week(db, resident.id, id, result) }
 
-  claim every was: Details {
-    every typed: Details {
-      if succeeds and identical(edited, Edit.of(was, typed)) {
-        says_the_same(result.details, typed)
-      }
-    }
-  }
-
-  claim every was: Details {
-    every typed: Details {
-      if db.is_valid()
-          and db.homes.row(resident.id) is not none
-          and identical(edited, Edit.of(was, typed))
-          and is_up_to_date(db, resident.id, id, was, seen_open)
-          and is_allowed(db, resident.id, id, was, typed, now) {
-        succeeds
-      }
-    }
-  }
-
-  (Sent { details: was, sent_at, .. }, open) = find(db, resident, id)
-  prove every shown: Details {
-    if db.is_valid() and is_up_to_date(db, resident.id, id, shown, seen_open) { was == shown }
-  } by {
-    same_members_sorted(was.weeks, shown.weeks, (a, b) => a < b)
-  }
-
+  found = find(db, resident, id)
+  proof up_to_date_screen_shows(found, db, resident.id, id, seen_open)
+  Found { sent: Sent { details: was, sent_at, .. }, open } = found
   check_seen(open, seen_open)
   (household, stay) = (household_of(db, resident), db.stay_of(resident.id))
   typed = edited.over(was)
@@ -211,13 +173,9 @@ export mutation withdraw(user: User, edit db: State, seen: Seen<Sent>, seen_open
   }
 
   (resident, id) = (as_resident(user), seen.value.id)
-  (sent, open) = find(db, resident, id)
-  prove if db.is_valid() and is_up_to_date(db, user.id, id, seen.value.details, seen_open) {
-    sent.details == seen.value.details
-  } by {
-    same_members_sorted(sent.details.weeks, seen.value.details.weeks, (a, b) => a < b)
-  }
-
+  found = find(db, resident, id)
+  proof up_to_date_screen_shows(found, db, resident.id, id, seen_open)
+  Found { sent, open } = found
   if sent.details.weeks.all(week => open.has(week)) {
     fail calls.forbidden("That tip has opened, so it can no longer be withdrawn.")
   }
@@ -239,58 +197,30 @@ fn next_serial(db: State, resident: Resident) -> Int {
     }
   }
 
-  serial_after(db.own_weeks(resident))
+  (db.own_weeks(resident).map(week => TipId(week).serial).max() else 0) + 1
 }
 
-fn serial_after(own: [OwnWeek]) -> Int {
-  claim every week in own { week.tip.serial_in(week.topic.week) < result }
+// One of the resident's tips as it's saved, and which of its weeks are open.
+data Found { sent: Sent, open: List<time.Date> }
 
-  (own.map(week => TipId(week).serial).max() else 0) + 1
-}
-
-// Returns one of the resident's tips, and its open weeks.
-fn find(db: State, resident: Resident, id: TipId) -> (Sent, List<time.Date>) {
-  claim if db.is_valid() and fails {
-    every week: time.Date {
-      not is_week_of(db, key_for(id.subject.in_week(week), resident.id), resident.id, id)
-    }
-  }
-
-  claim if db.is_valid() and succeeds { describes(db, resident.id, id, result.0, result.1) }
-
-  pick_out(db.own_weeks(resident), id)
-}
-
-fn pick_out(own: [OwnWeek], id: TipId) -> (Sent, List<time.Date>) {
-  claim fails == every week in own { TipId(week) != id }
-  claim if succeeds {
-    result.0.id == id
-      and result.0.details.weeks.strictly_sorted((a, b) => a < b)
-      and any week in own {
-        TipId(week) == id
-          and has_text_of(week.tip, result.0.details)
-          and week.tip.sent_at == result.0.sent_at
-      }
-  }
-
-  claim every day: time.Date {
+fn find(db: State, resident: Resident, id: TipId) -> Found {
+  claim if db.is_valid() {
     if succeeds {
-      result.0.details.weeks.has(day)
-        == any week in own { TipId(week) == id and week.topic.week == day }
+      matches_stored_tip(db, resident.id, id, result)
+    } else {
+      has_just(db, resident.id, id, [])
     }
   }
 
-  claim every day: time.Date {
-    if succeeds {
-      result.1.has(day) == any week in own {
-        TipId(week) == id and week.topic.week == day and week.opened_at is not none
-      }
-    }
-  }
-
-  weeks = own.filter(week => TipId(week) == id)
+  weeks = db.own_weeks(resident).filter(week => TipId(week) == id)
+  prove if db.is_valid() { are_its_weeks(db, resident.id, id, weeks) }
   if weeks.is_empty() { fail calls.not_found("That tip has been withdrawn.") }
-  (Sent(weeks), weeks.filter(week => week.opened_at is not none).map(week => week.topic.week))
+  open = weeks.filter(week => week.opened_at is not none).map(week => week.topic.week)
+  prove every day: time.Date {
+    open.has(day) == any week in weeks { week.topic.week == day and week.opened_at is not none }
+  }
+
+  Found { sent: Sent(weeks), open }
 }
 
 fn checked_weeks(details: Details) -> List<time.Date> {
@@ -319,23 +249,14 @@ fn check_offered(db: State, subject: Subject, weeks: [time.Date], now: Moment) {
 
 fn check_free(db: State, resident: Resident, subject: Subject, weeks: [time.Date]) {
   claim if succeeds {
-    every week in weeks { not db.is_open(key_for(subject.in_week(week), resident.id)) }
+    every week in weeks { not is_open_in(db, resident.id, subject, week) }
   }
 
   claim if db.is_valid() {
-    succeeds == every week in weeks {
-      db.saved_tip(key_for(subject.in_week(week), resident.id)) is none
-    }
+    succeeds == every week in weeks { saved_in(db, resident.id, subject, week) is none }
   }
 
-  refuse_taken(db.own_weeks(resident), subject, weeks)
-}
-
-fn refuse_taken(own: [OwnWeek], subject: Subject, weeks: [time.Date]) {
-  claim succeeds == every week in weeks {
-    every other in own { other.topic != subject.in_week(week) }
-  }
-
+  own = db.own_weeks(resident)
   taken = weeks.filter(week => own.any(other => other.topic == subject.in_week(week)))
   if not taken.is_empty() {
     message = "You've already sent a tip about that problem and street for {named(taken)}."
