@@ -1,10 +1,10 @@
 // Scenes in which the editor moves someone who has housemates.
-import calls { Seen }
+import calls { Edit, Seen }
 import test_tabs { BrowserTab, css }
 import server/scenarios { kill, start, TestClient, wait }
 import ./following
 import ./home { Home }
-import ./households { Address, Answer, Housemate, Placement }
+import ./households { AddressFields, Answer, Housemate, Placement }
 import ./incidents
 import ./main { play }
 import ./people { id_of, invited }
@@ -225,6 +225,29 @@ test "housemates aren't asked about, and stop nothing, if nobody enters another 
   })
 }
 
+test "a screen that took an address for someone's own, and so asked about nobody, moves nobody" {
+  play(() => {
+    (editor, ann, al, _) = mill_lane_folk()
+    office = editor.open_tab("/people")
+    start_moving(office, "al", "Oak Street", "30")
+    office.click("ann moves too")
+    office.type(css("dialog select"), "Mill Lane")
+    office.type("House number", "4")
+    office.press("tab")
+    expect asked_about(office) == []
+
+    // The address is corrected while the save is on its way.
+    office.set_network(:late_request(5s))
+    office.click(save)
+    was = AddressFields { street: mill_lane, house: "4" }
+    _ = editor.send(Server.households.correct(1, Edit.of(was, AddressFields { ..was, house: "5" })))
+    office.set_network(:ok)
+    wait(10s)
+    expect office.has_text(css("dialog .form-error"), "Their housemates")
+    expect homes([ann, al]) == ["5 Mill Lane", "5 Mill Lane"]
+  })
+}
+
 test "an answer about someone who isn't a housemate doesn't move them" {
   play(() => {
     (editor, ann, al, bo) = mill_lane_folk()
@@ -232,7 +255,7 @@ test "an answer about someone who isn't a housemate doesn't move them" {
     editor.send(
       Server.households.record(
         Seen.of(Placement { resident_id: id_of(editor, "al"), household: 1 }),
-        Address { street: oak_street, house: "30" },
+        AddressFields { street: oak_street, house: "30" },
         Seen<List<Housemate>>.of([Housemate { resident_id: ann_id }]),
         [Answer { resident_id: bo_id, moves: true }, Answer { resident_id: ann_id, moves: false }],
       )

@@ -1,7 +1,7 @@
 // A resident's own household, and the address that they've given the editor.
 import server/backend { User }
 import ./households
-import ./households { Address }
+import ./households { AddressFields }
 import ./state { as_resident, State }
 
 // `stated` is an address that the editor hasn't dealt with yet.
@@ -17,6 +17,6 @@ export query mine(user: User, db: State) -> Home {
 }
 
 // This is only a message to the editor, who decides which household someone belongs to.
-export mutation state_address(user: User, edit db: State, address: Address) {
+export mutation state_address(user: User, edit db: State, address: AddressFields) {
   db.stated_addresses.put(as_resident(user).id, households.tidied(db, address))
 }

@@ -5,24 +5,26 @@ import server/backend { Staff, Tx }
 import server/members
 import server/store
 import ./account
-import ./records { House }
+import ./records { Address, House }
 import ./roles
 import ../share/spelling
 import ./state { State }
 
-pub data Address { street: Int, house: House }
+// An address as the page shows and sends it. `tidied` checks one and makes the `Address` that's
+// saved. They're kept apart so that a caller can't read or set a field that the saved one gains.
+pub data AddressFields { street: Int, house: House }
 
-pub fn Address.new(saved: records.Address) -> Address {
-  Address { street: saved.street, house: saved.house }
+pub fn AddressFields.new(saved: Address) -> AddressFields {
+  AddressFields { street: saved.street, house: saved.house }
 }
 
-pub data Household { key id: Int, address: Address, residents: List<Text> }
+pub data Household { key id: Int, address: AddressFields, residents: List<Text> }
 
-fn address_text(db: State, address: records.Address) -> Text {
+fn address_text(db: State, address: Address) -> Text {
   "{address.house} {db.street_name(address.street)}"
 }
 
-pub fn home_of(db: State, resident_id: Str) -> records.Address? {
+pub fn home_of(db: State, resident_id: Str) -> Address? {
   db.households.get(try db.homes.get(resident_id))
 }
 
@@ -34,16 +36,16 @@ pub fn stated_text(db: State, resident_id: Str) -> Text? {
   address_text(db, try db.stated_addresses.get(resident_id))
 }
 
-pub fn stated_address(db: State, resident_id: Str) -> Address? {
-  db.stated_addresses.get(resident_id).map(saved => Address(saved))
+pub fn stated_address(db: State, resident_id: Str) -> AddressFields? {
+  db.stated_addresses.get(resident_id).map(saved => AddressFields(saved))
 }
 
 // Where the editor saw a resident recorded, when they chose to change that. The change also clears
 // any address that the resident has given, so the editor has to have seen that too.
-pub data Placement { resident_id: Text, household: Int?, stated_address: Address? = none }
+pub data Placement { resident_id: Text, household: Int?, stated_address: AddressFields? = none }
 
 // Someone who lives with that resident, as the editor saw them. A list of these is in order of id.
-pub data Housemate { resident_id: Text, stated_address: Address? = none }
+pub data Housemate { resident_id: Text, stated_address: AddressFields? = none }
 
 // Whether the editor says that a housemate moves too.
 pub data Answer { resident_id: Text, moves: Bool }
@@ -55,7 +57,7 @@ export query list(_: Staff, db: State) -> List<Household> {
   }
 
   households = db.households.all().to_list().map(((id, address)) => {
-    Household { id, address: Address(address), residents: (names.get(id) else []).sorted() }
+    Household { id, address: AddressFields(address), residents: (names.get(id) else []).sorted() }
   })
 
   households.sorted_by(
@@ -74,7 +76,7 @@ export mutation record(
   edit db: State,
   edit tx: Tx,
   seen: Seen<Placement>,
-  address: Address,
+  address: AddressFields,
   seen_housemates: Seen<List<Housemate>>,
   answers: List<Answer>,
 ) {
@@ -101,44 +103,46 @@ export mutation record(
 }
 
 // A record that has been accepted. It has an address if its household is a new one.
-pub data Move { resident_ids: List<Text>, household: Int, new_address: records.Address? }
+pub data Move { resident_ids: List<Text>, household: Int, new_address: Address? }
 
+// This only reads, so that secrecy.stet can compare its answers in two worlds.
 pub fn plan_move(
   db: State,
   accounts: members.Members,
   seen: Seen<Placement>,
-  address: Address,
+  address: AddressFields,
   seen_housemates: Seen<List<Housemate>>,
   answers: [Answer],
 ) -> Move {
   resident_id = unchanged_resident(db, seen)
-  check_may_be_recorded(accounts, resident_id)
+  check_may_be_recorded(accounts, [resident_id])
   saved = tidied(db, address)
   known = household_at(db, saved)
   household = known else db.last_household_id() + 1
-  var resident_ids: List<Text> = if db.homes.get(resident_id) == household {
+  companions: List<Text> = if db.homes.get(resident_id) == household {
     []
   } else {
     moving_too(db, resident_id, seen_housemates, answers)
   }
 
-  check_all_may_be_recorded(accounts, resident_ids)
-  resident_ids.push(resident_id)
-  Move { resident_ids, household, new_address: if known is none { saved } else { none } }
-}
-
-fn check_all_may_be_recorded(accounts: members.Members, ids: [Text]) {
-  for id in ids { check_may_be_recorded(accounts, id) }
-}
-
-fn check_may_be_recorded(accounts: members.Members, id: Str) {
-  member = accounts.get(id) else fail calls.not_found("That account has been removed.")
-  if roles.with_rank(member.role) is not :resident {
-    fail calls.forbidden("Someone who works in the newsroom can't be recorded in a household.")
+  check_may_be_recorded(accounts, companions)
+  Move {
+    resident_ids: companions + [resident_id],
+    household,
+    new_address: if known is none { saved } else { none },
   }
+}
 
-  if member.disabled {
-    fail calls.forbidden("That account is disabled. Enable it first.")
+fn check_may_be_recorded(accounts: members.Members, ids: [Text]) {
+  for id in ids {
+    member = accounts.get(id) else fail calls.not_found("That account has been removed.")
+    if roles.with_rank(member.role) is not :resident {
+      fail calls.forbidden("Someone who works in the newsroom can't be recorded in a household.")
+    }
+
+    if member.disabled {
+      fail calls.forbidden("That account is disabled. Enable it first.")
+    }
   }
 }
 
@@ -184,22 +188,27 @@ export mutation take_out(_: Staff, edit db: State, seen: Seen<Placement>) {
 }
 
 // Turns down the address that a resident gave, and leaves them in any household that they have.
-export mutation decline(_: Staff, edit db: State, resident_id: Text, seen: Seen<Address?>) {
+export mutation decline(_: Staff, edit db: State, resident_id: Text, seen: Seen<AddressFields?>) {
   seen.check_unchanged(stated_address(db, resident_id))
   db.stated_addresses.remove(resident_id)
 }
 
 // Changes how a household's address is written. It's still the same household.
-export mutation correct(_: Staff, edit db: State, id: Int, change: Edit<Address>) -> Address {
+export mutation correct(
+  _: Staff,
+  edit db: State,
+  id: Int,
+  change: Edit<AddressFields>,
+) -> AddressFields {
   saved = db.households.get(id)
     else fail calls.not_found("That household has already been removed, along with its street.")
-  address = tidied(db, change.over(Address(saved)))
+  address = tidied(db, change.over(AddressFields(saved)))
   if household_at(db, address) is some(other) and other != id {
     fail calls.invalid("Another household has that address.", field: "house")
   }
 
   db.households.put(id, address)
-  Address(address)
+  AddressFields(address)
 }
 
 fn unchanged_resident(db: State, seen: Seen<Placement>) -> Text {
@@ -213,7 +222,7 @@ fn unchanged_resident(db: State, seen: Seen<Placement>) -> Text {
   resident_id
 }
 
-fn household_at(db: State, address: records.Address) -> Int? {
+fn household_at(db: State, address: Address) -> Int? {
   claim if result is some(id) {
     db.households.row(id) is some(home) and home.key() == address.key()
   }
@@ -222,7 +231,7 @@ fn household_at(db: State, address: records.Address) -> Int? {
 }
 
 // Returns the address as it's to be saved, unless its street isn't listed.
-pub fn tidied(db: State, address: Address) -> records.Address {
+pub fn tidied(db: State, address: AddressFields) -> Address {
   claim if succeeds {
     result.street == address.street and result.house == unicode.trim(address.house)
   }
@@ -233,7 +242,7 @@ pub fn tidied(db: State, address: Address) -> records.Address {
 
   house = House.of(Text(unicode.trim(address.house)))
     else fail calls.invalid("Enter a house number.", field: "house")
-  records.Address { street: address.street, house }
+  Address { street: address.street, house }
 }
 
 const digits = ascii_set("0123456789")

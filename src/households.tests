@@ -117,7 +117,7 @@ test "only an editor sees or changes who lives where" {
       (signed_in("editor"), invited("ann"), invited("rae", :reporter))
     street = editor.send(Server.streets.add("Mill"))
     editor.send(recording(ann_id, street, "1"))
-    (person, address) = (each(ann, rae), Address { street, house: "1" })
+    (person, address) = (each(ann, rae), AddressFields { street, house: "1" })
     expect person.send(Server.households.list()) fails e and e.kind is :forbidden
     expect person.send(recording(ann_id, street, "2", seen: 1)) fails e and e.kind is :forbidden
     expect person.send(taking_out(ann_id, seen: 1)) fails e and e.kind is :forbidden
@@ -132,10 +132,14 @@ test "an address can be corrected, but not to another household's" {
     street = editor.send(Server.streets.add("Mill"))
     editor.send(recording(invited("ann").1, street, "1"))
     editor.send(recording(invited("bo").1, street, "2b"))
-    was = Address { street, house: "1" }
-    clash = Server.households.correct(1, Edit.of(was, Address { street, house: "2 B" }))
+    was = AddressFields { street, house: "1" }
+    clash = Server.households.correct(1, Edit.of(was, AddressFields { street, house: "2 B" }))
     expect editor.send(clash) fails e and e.message == "Another household has that address."
-    _ = editor.send(Server.households.correct(1, Edit.of(was, Address { street, house: "3" })))
+    _ = editor.send(Server.households.correct(1, Edit.of(was, AddressFields {
+      street,
+      house: "3",
+    })))
+
     expect listed(editor) == ["1/2b: bo", "1/3: ann"]
   })
 }

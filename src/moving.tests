@@ -3,7 +3,7 @@ import calls { Edit }
 import server/scenarios { kill, start }
 import ./account { signed_in }
 import ./following
-import ./households { Address }
+import ./households { AddressFields }
 import ./main { play }
 import ./people { id_of }
 import ./records { House }
@@ -121,8 +121,12 @@ test "recording a writer where they already are, or correcting that address, lea
     (ann, bo, _, _) = four_neighbors(editor)
     ann.send(sending(needs: 1))
     editor.send(recording(id_of(editor, "ann"), mill_lane, "4", seen: 1))
-    was = Address { street: mill_lane, house: "4" }
-    _ = editor.send(Server.households.correct(1, Edit.of(was, Address { ..was, house: "4A" })))
+    was = AddressFields { street: mill_lane, house: "4" }
+    _ = editor.send(Server.households.correct(1, Edit.of(was, AddressFields {
+      ..was,
+      house: "4A",
+    })))
+
     expect stages([ann]) == [:sealed]
     bo.send(sending(needs: 1))
     expect stages([ann, bo]) == [:open, :open]

@@ -33,7 +33,7 @@ pub data Person {
   role: Role,
   household: Int?,
   home: Text?,
-  stated_address: households.Address?,
+  stated_address: households.AddressFields?,
   stated_text: Text?,
   is_invited: Bool,
   is_disabled: Bool,

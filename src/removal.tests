@@ -6,7 +6,7 @@ import server/scenarios { anonymous, kill, start, TestClient, wait }
 import ./account { joined }
 import ./following
 import ./home
-import ./households { Address }
+import ./households { AddressFields }
 import ./main { play }
 import ./people { id_of, invited }
 import ./streets { StreetName }
@@ -154,7 +154,7 @@ test "a removed street's name is free, for a new street or a renamed one" {
 test "a late call about a removed street is refused, even if another has its name" {
   play(() => {
     Cast { editor, ann, di, .. } = Cast()
-    (cy, address) = (id_of(editor, "cy"), Address { street: mill_ln, house: "12" })
+    (cy, address) = (id_of(editor, "cy"), AddressFields { street: mill_ln, house: "12" })
     editor.send(recording(cy, mill_ln, "12"))
     editor.send(taking_out(cy, seen: 3))
     removal = removing(editor, "Mill Ln")

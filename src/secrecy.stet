@@ -202,14 +202,14 @@ pub type EditorsCall =
   | update_street(Int, Edit<streets.Details>)
   | remove_street(Seen<streets.Named>)
   | take_out(Seen<households.Placement>)
-  | decline(Text, Seen<households.Address?>)
-  | correct(Int, Edit<households.Address>)
+  | decline(Text, Seen<households.AddressFields?>)
+  | correct(Int, Edit<households.AddressFields>)
 
 pub fn stating_an_address_ignores_sealed_tips(
   edit db: State,
   take others: SealedTips,
   user: User,
-  address: households.Address,
+  address: households.AddressFields,
 ) -> ProofOnly<Bool> fails nothing {
   claim result
 
@@ -222,7 +222,7 @@ pub fn recording_ignores_sealed_tips(
   editor: Staff,
   edit tx: Tx,
   seen: Seen<households.Placement>,
-  address: households.Address,
+  address: households.AddressFields,
   housemates: Seen<List<households.Housemate>>,
   answers: List<households.Answer>,
 ) -> ProofOnly<Bool> fails nothing {

@@ -44,7 +44,9 @@ test "nobody else can tell that Ann has a sealed tip" {
 
     // An id that came from a counter of changes would differ here.
     _ = editor.send(Server.streets.add("Elm Row"))
-    editor.send(Server.households.decline(id_of(editor, "ann"), Seen<households.Address?>.of(none)))
+    editor.send(
+      Server.households.decline(id_of(editor, "ann"), Seen<households.AddressFields?>.of(none))
+    )
     editor.send(
       recording(id_of(editor, "ann"), mill_lane, "3", seen: 1, answers: stays(editor, "al"))
     )

@@ -93,9 +93,9 @@ test "no spelling gives an address a second household, or lists a street twice" 
     editor.send(recording(ann, mill_lane, house(parts, styles[1]), seen: 1))
     expect editor.send(Server.households.list()).size == 1
 
-    barn = households.Address { street: mill_lane, house: "Barn" }
+    barn = households.AddressFields { street: mill_lane, house: "Barn" }
     editor.send(recording(ann, mill_lane, barn.house, seen: 1))
-    corrected = Edit.of(barn, households.Address { ..barn, house: house(parts, styles[1]) })
+    corrected = Edit.of(barn, households.AddressFields { ..barn, house: house(parts, styles[1]) })
     expect editor.send(Server.households.correct(2, corrected)) fails e and e.kind is :invalid
 
     names = styles.map(style => StreetName.of(spelled(parts, style)) else panic("that's a name"))

@@ -13,7 +13,7 @@ import ./corroboration { Needed }
 import ./follow_ups
 import ./following { OwnTip, Stage }
 import ./home
-import ./households { Address, Answer, Housemate, Placement }
+import ./households { AddressFields, Answer, Housemate, Placement }
 import ./incidents { Summary }
 import ./people { id_of, invited }
 import ./records { House, Message, StreetName, Words }
@@ -144,12 +144,12 @@ pub fn removing(editor: TestClient, name: StreetName) -> ExportCall<()> {
 
 // A resident gives the editor this address.
 pub fn stating(street: Int, house: House) -> ExportCall<()> {
-  Server.home.state_address(Address { street, house })
+  Server.home.state_address(AddressFields { street, house })
 }
 
 // The editor turns it down.
 pub fn declining(id: Str, street: Int, house: House) -> ExportCall<()> {
-  Server.households.decline(id, Seen<Address?>.of(Address { street, house }))
+  Server.households.decline(id, Seen<AddressFields?>.of(AddressFields { street, house }))
 }
 
 // Records someone at a house, from a screen that showed them in household `seen`,
@@ -167,7 +167,7 @@ pub fn recording(
     .sorted_by(it => it.resident_id)
   Server.households.record(
     Seen.of(placement),
-    Address { street, house },
+    AddressFields { street, house },
     Seen.of(housemates),
     answers,
   )

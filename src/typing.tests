@@ -3,7 +3,7 @@ import calls { Edit }
 import test_tabs { css }
 import server/scenarios { TestClient, wait }
 import ../share/topics { Subject }
-import ./households { Address }
+import ./households { AddressFields }
 import ./main { play }
 import ./people { id_of }
 import ./streets
@@ -43,7 +43,7 @@ fn happen(editor: TestClient, event: Event, step: Int) {
     :correct_address(is_on_oak) => {
       was = editor.send(Server.households.list()).first_where(it => it.id == 1)?.address
         else panic("its street stays")
-      address = Address { street: street_id(is_on_oak), house: "10{step}" }
+      address = AddressFields { street: street_id(is_on_oak), house: "10{step}" }
       _ = editor.send(Server.households.correct(1, Edit.of(was, address)))
     }
     :add_street => _ = editor.send(Server.streets.add("Ash Row {step}"))

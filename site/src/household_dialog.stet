@@ -4,7 +4,7 @@ import text_search
 import widgets/combobox { Combobox }
 import widgets/dialog
 import ../../share/spelling
-import ../../src/households { Address, Answer, Household, Housemate, Placement }
+import ../../src/households { AddressFields, Answer, Household, Housemate, Placement }
 import ../../src/people { Person }
 import ../../src/streets { Street }
 
@@ -41,7 +41,7 @@ pub view HouseholdDialog(
     and not @house.is_blank()
     and not @on_street.any(it => spelling.key(it.address.house) == @house_key)
 
-  fn record(address: Address) {
+  fn record(address: AddressFields) {
     seen_housemates = if is_home(person, known, address.street, address.house) {
       // allow(unchecked-edit): nobody moves, so a change to their housemates needn't stop this
       Seen<List<Housemate>>.of([])
@@ -168,7 +168,7 @@ view WhoMovesToo(housemates: [Person], edit answers: List<Answer>) {
 }
 
 // One home that's recorded under two addresses would count twice.
-view NewHousehold(house: Str, on_street: [Household], on.pick: Address) {
+view NewHousehold(house: Str, on_street: [Household], on.pick: AddressFields) {
   live typed = spelling.numbers(house)
   live similar = on_street.filter(household => {
     spelling.numbers(household.address.house).any(number => @typed.has(number))
@@ -207,7 +207,7 @@ fn is_home(person: Person, known: [Household], street: Int?, house: Str) -> Bool
   home.street == street and spelling.key(home.house) == spelling.key(house)
 }
 
-fn starting_address(person: Person, known: [Household]) -> Address? {
+fn starting_address(person: Person, known: [Household]) -> AddressFields? {
   if person.stated_address is some(stated) { return stated }
   known.first_where(household => household.id == person.household)?.address
 }
