@@ -2,9 +2,9 @@
 import icons { Icon }
 import ../../src/households { Household }
 import ../../src/streets { Named, Street }
-import ./household_dialog { residents_text }
 import ./shell { Shell }
 import ./street_dialogs { AddressEditor, RemovalDialog, StreetEditor }
+import ./topic_views { residents_text }
 
 view StreetsScreen() at "/streets" in Shell {
   live all_streets = await Server.streets.list()

@@ -3,6 +3,7 @@ import icons { Icon }
 import locale
 import time
 import ../../share/topics { Problem, Topic }
+import ../../src/households { Household }
 import ../../src/incidents { Summary }
 
 pub view ProblemIcon(problem: Problem) {
@@ -65,6 +66,10 @@ pub fn span_text(summary: Summary) -> Text { run_text(summary.weeks.map(count =>
 
 pub fn highest_count(summary: Summary) -> Int {
   summary.weeks.map(count => count.household_count).max() else panic("an incident has a week")
+}
+
+pub fn residents_text(household: Household) -> Text {
+  if household.residents.is_empty() { "Nobody now" } else { household.residents.join(", ") }
 }
 
 pub fn other_households(count: Int) -> Text {
