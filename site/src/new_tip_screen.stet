@@ -18,7 +18,16 @@ import ./week_choice { WeekChoice }
 view NewTipScreen() at "/new-tip" in Shell {
   live my_home = await Server.home.mine()
   live all_streets = await Server.streets.list()
+
+  // The day on which its writer first entered anything.
   var begun_on: time.Date? = none
+
+  // What's typed is nowhere else, so a form that's begun stays even if they lose their household.
+  live shows_form = @my_home.recorded is not none or @begun_on is not none
+
+  // A form starts over when this changes. So an untouched one moves to the new week on Monday, and
+  // one that's begun has to keep its own.
+  live usual_week = (@begun_on else today.date).monday()
 
   <title>"Send a tip"</title>
   <div class="stack page">
@@ -31,13 +40,11 @@ view NewTipScreen() at "/new-tip" in Shell {
     if @my_home.recorded is none {
       <HomeCard mine={@my_home} all_streets={@all_streets}/>
     }
-
-    // What's typed is nowhere else, so the form stays even if its writer loses their household.
-    if @my_home.recorded is not none or @begun_on is not none {
+    if @shows_form {
       <NewTipForm
         offered={@all_streets.filter(street => not street.is_closed)}
         own_street={@my_home.street}
-        usual_week={(@begun_on else today.date).monday()}
+        usual_week={@usual_week}
         on.input={@begun_on = @begun_on else today.date}
       />
     }

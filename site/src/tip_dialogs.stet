@@ -1,6 +1,5 @@
-// The dialogs in which a resident changes or withdraws a tip. The card behind them follows other
-// people's changes, so each sends the weeks that were open when it appeared. If another has opened
-// since, the server stops the writer and names it, and their next try includes it.
+// The dialogs in which a resident changes or withdraws a tip.
+import calls { CallError }
 import editing { Draft }
 import time
 import widgets/dialog
@@ -12,30 +11,39 @@ import ./tip_progress { weeks_at }
 import ./topic_views { Dates }
 import ./week_choice { WeekChoice }
 
+// The card behind a dialog follows other people's changes, so the dialog sends the weeks that were
+// open when it appeared. If another has opened since, the server stops the writer and names it, and
+// their next try includes it.
+helper watching_open_weeks(tip: OwnTip) {
+  pub live weeks = weeks_at(tip, :open)
+  var last_told = weeks_at(tip, :open)
+  pub live seen = @last_told
+
+  // Returns the refusal, for the form to show.
+  pub fn learn_from(refusal: CallError) -> CallError {
+    if refusal.code == "week_opened" { @last_told = @weeks }
+    refusal
+  }
+}
+
 // `dialog.confirm` would close by itself if the tip opened meanwhile, and not say that it had.
 pub view WithdrawDialog(tip: OwnTip, on.accept: List<time.Date>, on.close) {
-  live open = weeks_at(tip, :open)
-  live sealed = tip.sent.details.weeks.filter(week => not @open.has(week))
-  var seen_open = weeks_at(tip, :open)
+  live open = watching_open_weeks(tip)
+  live sealed = tip.sent.details.weeks.filter(week => not @open.weeks.has(week))
 
   <dialog.AlertDialog aria-label="Withdraw this tip?" on.close={on.close()}>
-    <form
-      on.submit={await on.accept(@seen_open) catch e {
-        if e.code == "week_opened" { @seen_open = @open }
-        fail e
-      }}
-    >
+    <form on.submit={await on.accept(@open.seen) catch e { fail @open.learn_from(e) }}>
       <h2>
-        if @open.is_empty() { "Withdraw this tip?" } else { "Withdraw its sealed weeks?" }
+        if @open.weeks.is_empty() { "Withdraw this tip?" } else { "Withdraw its sealed weeks?" }
       </h2>
       <dl class="withdrawal">
         if not @sealed.is_empty() { <dt>"Taken back"</dt><dd><Dates weeks={@sealed}/></dd> }
-        if not @open.is_empty() {
-          <dt>"Open, and staying"</dt><dd><Dates weeks={@open}/></dd>
+        if not @open.weeks.is_empty() {
+          <dt>"Open, and staying"</dt><dd><Dates weeks={@open.weeks}/></dd>
         }
       </dl>
       <p>
-        if @open.is_empty() {
+        if @open.weeks.is_empty() {
           "It will never open or count toward a neighbor's tip, and nobody can see it in the app afterward. "
         } else {
           "Reporters keep your words for the open weeks. A week that's taken back will never open or count toward a neighbor's tip, and nobody can see it in the app afterward. "
@@ -51,21 +59,20 @@ pub view WithdrawDialog(tip: OwnTip, on.accept: List<time.Date>, on.close) {
 }
 
 pub view TipEditor(tip: OwnTip, title: Str, is_street_closed: Bool, on.close) {
-  live open = weeks_at(tip, :open)
-  var seen_open = weeks_at(tip, :open)
+  live open = watching_open_weeks(tip)
   var draft = Draft.of(tip.sent.details)
 
   // What has opened can't be changed, so anything that was entered in its place has to go.
   task restore_what_opened {
-    run while not @open.is_empty()
-    restart on @open
+    run while not @open.weeks.is_empty()
+    restart on @open.weeks
 
     saved = tip.sent.details
     @draft.words.set(saved.words)
     @draft.needs.set(saved.needs)
     @draft.contact.set(saved.contact)
     chosen = @draft.weeks.value() else []
-    @draft.weeks.set(chosen + @open.filter(week => not chosen.has(week)))
+    @draft.weeks.set(chosen + @open.weeks.filter(week => not chosen.has(week)))
   }
 
   <dialog.Dialog class="editor" aria-label="Change your tip" on.close={on.close()}>
@@ -75,16 +82,12 @@ pub view TipEditor(tip: OwnTip, title: Str, is_street_closed: Bool, on.close) {
       edits={edit @draft}
       key={tip.sent.id}
       on.submit={
-        await Server.tips.change(tip.sent.id, @seen_open, form) catch e {
-          if e.code == "week_opened" { @seen_open = @open }
-          fail e
-        }
-
+        await Server.tips.change(tip.sent.id, @open.seen, form) catch e { fail @open.learn_from(e) }
         on.close()
       }
     >
       <h2>{title}</h2>
-      if not @open.is_empty() {
+      if not @open.weeks.is_empty() {
         <p class="alert">
           "Reporters have this tip, so its words, number and contact can't change, and its open weeks stay. You can add weeks and drop sealed ones. A week that has its backing opens right away."
         </p>
@@ -97,10 +100,10 @@ pub view TipEditor(tip: OwnTip, title: Str, is_street_closed: Bool, on.close) {
       <WeekChoice
         chosen={edit @draft.weeks}
         saved={tip.sent.details.weeks}
-        open={@open}
+        open={@open.weeks}
         may_add={not is_street_closed}
       />
-      if @open.is_empty() { <TipFields details={edit @draft}/> }
+      if @open.weeks.is_empty() { <TipFields details={edit @draft}/> }
       <DialogButtons accept="Save" on.cancel={on.close()}/>
     </form>
   </dialog.Dialog>

@@ -3,14 +3,12 @@
 import icons { Icon }
 import locale
 import time
-import ../../src/following { Opening, OwnTip, Stage, Week }
+import ../../src/following { Opening, OwnTip, Stage }
 import ./topic_views { Dates, Houses, other_households }
 
 pub fn weeks_at(tip: OwnTip, stage: Stage) -> List<time.Date> {
-  mondays(tip.weeks.filter(week => week.stage == stage))
+  tip.weeks.filter(week => week.stage == stage).map(week => week.week)
 }
-
-fn mondays(weeks: [Week]) -> List<time.Date> { weeks.map(week => week.week) }
 
 pub view StageBadges(tip: OwnTip) {
   <div class="badges">
@@ -28,95 +26,102 @@ view StageBadge(stage: Stage) {
   }
 }
 
-pub view Progress(tip: OwnTip, is_street_removed: Bool) {
-  live open = tip.weeks.filter(week => week.stage is :open)
-  live waiting = tip.weeks.filter(week => week.stage is not :open)
-
-  if not @open.is_empty() { <OpenWeeks weeks={@open} is_only={tip.weeks.size == 1}/> }
-  if not @waiting.is_empty() {
-    <WaitingWeeks
-      weeks={@waiting}
-      needs={tip.sent.details.needs}
-      is_only={tip.weeks.size == 1}
-      is_street_removed={is_street_removed}
-    />
-  }
+// What a waiting week's writer is told of other tips. No more can come on a removed street.
+table Outlook  | of_only_week: Str | in_list: Str {
+  reported     | "Reporters already have tips on this problem, street and week." | "Reporters already have tips like it"
+  none_yet     | "No tip on this problem, street and week is open yet." | "No tip like it is open yet"
+  none_to_come | ""                | "No tip like it is open"
 }
 
-// A tip's only week is named in its card's header.
-view OpenWeeks(weeks: [Week], is_only: Bool) {
-  <div class="stack progress open">
-    if is_only and weeks.first()?.opening is some(opening) {
-      <Houses others={opening.support} filled={opening.support}/>
-      <p>
-        "Reporters have had this since {locale.moment_date(opening.opened_at)}. It stands with {other_households(opening.support)}."
-      </p>
-    } else {
-      <h3>"Open in {weeks.size.with_noun("week", "weeks")}"</h3>
-      <WeekList weeks={weeks}/>
-    }
-  </div>
+table outlook_for(has_incident: Bool, is_street_removed: Bool) -> Outlook {
+  true  | _     => :reported
+  false | false => :none_yet
+  false | true  => :none_to_come
+}
+
+// A week that's sealed or on hold.
+data Waiting { week: time.Date, is_held: Bool, outlook: Outlook }
+
+// A tip's only week is named in its card's header, so it gets a sentence in place of a list.
+pub view Progress(tip: OwnTip, is_street_removed: Bool) {
+  live is_one_week = tip.weeks.size == 1
+  live needs = tip.sent.details.needs
+  live open = tip.weeks.filter_map(week => some((week.week, try week.opening)))
+  live waiting = tip.weeks.filter(week => week.stage is not :open).map(week => Waiting {
+    week: week.week,
+    is_held: week.stage is :on_hold,
+    outlook: outlook_for(week.has_incident, is_street_removed),
+  })
+
+  if @open.first() is some((_, first)) {
+    <div class="stack progress open">
+      if @is_one_week { <OnlyOpenWeek opening={first}/> } else { <OpenWeeks weeks={@open}/> }
+    </div>
+  }
+  if @waiting.first() is some(first) {
+    <div class="stack progress" class.sealed={not are_held(@waiting)}>
+      if @is_one_week {
+        <OnlyWaitingWeek week={first} needs={@needs}/>
+      } else {
+        <WaitingWeeks weeks={@waiting} needs={@needs}/>
+      }
+      if is_street_removed {
+        <p class="alert warning">
+          "This street was removed, so no new tip can come to back this one. You can send another about a listed street."
+        </p>
+      }
+      if are_held(@waiting) {
+        <p class="alert warning">
+          "You were taken out of the household that you sent this from, so a sealed week can't open or count until you save it again, even if you're back at the same address. Once your household is recorded, press Change and then Save, with or without changes. It will then count from there, and open at once if it has its backing."
+        </p>
+      } else {
+        <small class="muted">
+          "Your neighbors' sealed tips aren't shown, just as yours isn't shown to them."
+        </small>
+      }
+    </div>
+  }
 }
 
 // Leaving a household puts all of a tip's sealed weeks on hold, and saving takes them all off.
-view WaitingWeeks(weeks: [Week], needs: Int, is_only: Bool, is_street_removed: Bool) {
-  live is_held = weeks.any(week => week.stage is :on_hold)
+fn are_held(weeks: [Waiting]) -> Bool { weeks.any(week => week.is_held) }
 
-  <div class="stack progress" class.sealed={not @is_held}>
-    if not is_only {
-      <h3>
-        "{if @is_held { "On hold" } else { "Sealed" }} in {weeks.size.with_noun("week", "weeks")}"
-      </h3>
-      <WeekList weeks={weeks} is_street_removed={is_street_removed}/>
-    }
-    if not @is_held { <Houses others={needs} filled={0}/> }
-    <p>
-      if is_only {
-        "Only you can see this. It needs {other_households(needs)}. "
-        if weeks.any(week => week.has_incident) {
-          "Reporters already have tips on this problem, street and week."
-        } else if not is_street_removed {
-          "No tip on this problem, street and week is open yet."
-        }
-      } else {
-        "Only you can see a sealed week. Each needs {other_households(needs)}."
-      }
-    </p>
-    if is_street_removed {
-      <p class="alert warning">
-        "This street was removed, so no new tip can come to back this one. You can send another about a listed street."
-      </p>
-    }
-    if @is_held {
-      <p class="alert warning">
-        "You were taken out of the household that you sent this from, so a sealed week can't open or count until you save it again, even if you're back at the same address. Once your household is recorded, press Change and then Save, with or without changes. It will then count from there, and open at once if it has its backing."
-      </p>
-    } else {
-      <small class="muted">
-        "Your neighbors' sealed tips aren't shown, just as yours isn't shown to them."
-      </small>
-    }
-  </div>
+view OnlyOpenWeek(opening: Opening) {
+  <Houses others={opening.support} filled={opening.support}/>
+  <p>
+    "Reporters have had this since {locale.moment_date(opening.opened_at)}. It stands with {other_households(opening.support)}."
+  </p>
 }
 
-view WeekList(weeks: [Week], is_street_removed: Bool = false) {
+view OpenWeeks(weeks: [(time.Date, Opening)]) {
+  <h3>"Open in {weeks.size.with_noun("week", "weeks")}"</h3>
+  <WeekList lines={weeks.map(((week, opening)) => Line { week, text: opening_text(opening) })}/>
+}
+
+fn opening_text(opening: Opening) -> Text {
+  "Since {locale.moment_date(opening.opened_at)}, with {other_households(opening.support)}"
+}
+
+view OnlyWaitingWeek(week: Waiting, needs: Int) {
+  if not week.is_held { <Houses others={needs} filled={0}/> }
+  <p>"Only you can see this. It needs {other_households(needs)}. {week.outlook.of_only_week}"</p>
+}
+
+view WaitingWeeks(weeks: [Waiting], needs: Int) {
+  <h3>
+    "{if are_held(weeks) { "On hold" } else { "Sealed" }} in {weeks.size.with_noun("week", "weeks")}"
+  </h3>
+  <WeekList lines={weeks.map(it => Line { week: it.week, text: it.outlook.in_list })}/>
+  if not are_held(weeks) { <Houses others={needs} filled={0}/> }
+  <p>"Only you can see a sealed week. Each needs {other_households(needs)}."</p>
+}
+
+data Line { week: time.Date, text: Text }
+
+view WeekList(lines: [Line]) {
   <dl>
-    for standing, alike in weeks.group_by(week => standing_of(week, is_street_removed)) {
-      <div><dt><Dates weeks={mondays(alike)}/></dt><dd class="muted">{standing}</dd></div>
+    for text, alike in lines.group_by(line => line.text) {
+      <div><dt><Dates weeks={alike.map(line => line.week)}/></dt><dd class="muted">{text}</dd></div>
     }
   </dl>
-}
-
-fn standing_of(week: Week, is_street_removed: Bool) -> Text {
-  if week.opening is some(Opening { opened_at, support }) {
-    return "Since {locale.moment_date(opened_at)}, with {other_households(support)}"
-  }
-
-  if week.has_incident {
-    "Reporters already have tips like it"
-  } else if is_street_removed {
-    "No tip like it is open"
-  } else {
-    "No tip like it is open yet"
-  }
 }
