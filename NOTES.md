@@ -26,12 +26,12 @@ None.
 - A tip names one or more of the weeks on offer, which are this one and the 25 before it. They needn't be in a row. It can keep a week that's no longer on offer, so it can come to have more than 26.
 - A resident has one tip for each problem, street and week. A save that has a week of another of their tips is refused, and names each such week. A refusal saves nothing.
 - Once a tip has an open week, its writer can only add weeks and drop sealed ones. Added weeks count from the present household.
-- Withdrawing takes back all of a tip's sealed weeks, and the writer can name them again. The page doesn't call that erasing, and says that whoever runs the server may still have a copy.
+- Nobody can see withdrawn weeks in the app, and the writer can name them again. The page doesn't call that erasing, and says that whoever runs the server may still have a copy.
 - If a week opens while its writer is changing or withdrawing the tip, they're stopped, told which, and can try again. The words, number and contact in their form then go back to what opened, and the other weeks stay as they chose them.
 - For a week that's sealed or on hold, a card says just whether reporters have any open tip on that problem, street and week. For an open week it says when that opened, how many other households' matching tips are open, and what the newsroom has said. A card that's on hold says to save it again, even when its writer is back at the same address.
 - A resident with no household still sees their tips. Someone in the newsroom can't see those that they sent as a resident, apart from open ones in their incidents.
 - A tip that was saved before tips had several weeks is a tip of one week, even if its writer has another with the same words.
-- A reload loses a half-written tip, and a change to its writer's household leaves it as it is, street and all.
+- Nothing that's entered under Send a tip or Change is kept on the device, so a reload loses a half-written tip. A change to its writer's household leaves it as it is, street and all.
 - No mail is sent about a tip, since whoever reads the paper's outgoing mail would learn who wrote.
 
 ### Dates
@@ -39,7 +39,7 @@ None.
 - Dates that cross New Year give both years, as in "Dec 28, 2026 – Jan 3, 2027". Others give the year once.
 
 ### Streets
-- A street's name can have 80 characters, and a house number 60. Two spellings are the same whatever their capitals, spaces and punctuation. Those only keep two numbers apart: "12, Apt. 3" is "12 Apt 3", but "16/3" isn't "163".
+- A street's name can have 80 characters, and a house number 60. Two spellings of either are the same whatever their capitals, spaces and punctuation. Those only keep two numbers apart: "12, Apt. 3" is "12 Apt 3", but "16/3" isn't "163".
 - A street that's renamed keeps its tips and households. One that's closed takes no new tips or added weeks until it's opened again, and the weeks that its tips already have carry on.
 - The editor removes a street, open or closed, after a confirmation that names it. That's refused if someone is recorded on it, if an address there is waiting, or if it has open tips, and the refusal gives the first of those that applies when they confirm. If it has meanwhile been renamed or removed, they're stopped and told so, as is an editor who edits one that's gone.
 - A removed street is in no choice of street, so someone who had chosen it has to choose another, and keeps what they typed. Its name is free, and a street that takes it is another street. Its empty households go with it, and tips that were sent from those keep their place in each week's count. Its sealed tips carry on as they do on a closed street, and their cards and any incident that they open have "(no longer listed)" after its name. While one has a sealed week, its card also says that the street was removed, that no new tip can come to back it, and that its writer can send another about a listed street.
@@ -47,7 +47,7 @@ None.
 ### Households
 - A resident sees their own household's address, and no other. The editor can decline an address that a resident gives, and recording them or taking them out clears it. If they've changed it since the editor looked, the editor is stopped and shown the new one.
 - Before an address becomes a new household, the editor's dialog says so. It lists that street's households that have a number in common with it, leading zeros aside, with their residents. Picking one records the person there at once.
-- When the editor records someone in another household, the dialog names their present housemates, with any address that each has given. Nothing is saved until the editor has said of each whether they move too. If the housemates or the addresses that they gave have changed meanwhile, the editor is stopped and shown that. Taking someone out, or recording them where they already are, asks about nobody.
+- When the editor records someone in another household, the dialog names their present housemates, with any address that each has given. Nothing is saved until the editor has said of each whether they move too. Those who do are recorded in the same way, and those who stay are untouched. If the housemates or the addresses that they gave have changed meanwhile, the editor is stopped and shown that. Taking someone out, or recording them where they already are, asks about nobody.
 
 ### Incidents
 - A week with no open tip divides two incidents, and a link to any of an incident's weeks leads to it.
