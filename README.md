@@ -71,7 +71,7 @@ The proofs trust Stet's store and accounts, and say nothing of time, memory or a
 - **A street can be removed while it has sealed tips,** since a refusal would show that they exist. No new tip can then come to back them.
 - **Readers can guess.** On a short street, the words or the hour can give a writer away. Reporters are sent opening times to the millisecond, and a tip that opens at once was saved just then. If a tip opens and the count of households doesn't rise, its household had already written. Comparing weeks' counts can also show which two tips came from one. A writer who has one follow-up for weeks that are apart can tell that those between have open tips. One whose tip stays sealed, though they know that enough are open, can tell that another writer has moved.
 - **Timing can show sealed tips.** With 49 in each of its weeks, saving a tip took about half a millisecond longer for each week.
-- **Over a thousand long tips can't open at once,** since one save may use only 256 MiB and 30 seconds. With 26 weeks and the longest words, 1,000 opened in 16 seconds, while other saves waited, but 1,100 didn't fit. Expect about 1,400 tips of 26 weeks to be too slow however short they are, and fewer on a small server. The tip that would open them is then refused, which shows its writer that so many are waiting.
+- **No more than about a thousand long tips can open at once,** since one save may use only 256 MiB and 30 seconds, while other saves wait. With 26 weeks and the longest words, 1,000 took 16 seconds on one machine and about 30 on a slower one, and 1,100 didn't fit. Even on the faster one, expect about 1,400 tips of 26 weeks to be too many however short they are. The tip that would open too many is refused, which shows its writer that so many are waiting.
 
 ## Putting it online
 Stet's pages are experimental.

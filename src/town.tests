@@ -152,8 +152,8 @@ pub fn declining(id: Str, street: Int, house: House) -> ExportCall<()> {
   Server.households.decline(id, Seen<AddressFields?>.of(AddressFields { street, house }))
 }
 
-// Records someone at a house, from a screen that showed them in household `seen`,
-// with the housemates who have `answers`.
+// Records someone at a house, from a screen that showed them in household `seen`, with the
+// housemates who have `answers`.
 pub fn recording(
   id: Str,
   street: Int,
