@@ -256,9 +256,12 @@ spec fn must_be_accepted(
 
 // ## A change's plan
 
+// This goes by keys and not weeks, as `save_tip` does, or the proofs in rules.stet can't use it.
 spec fn saves_no_open_or_dropped_week(db: State, author: Text, id: TipId, plan: Plan) -> Bool {
-  every week in plan.sealed {
-    not plan.dropped.has(week) and not is_open_in(db, author, id.subject, week)
+  every key: TipKey {
+    if is_among(key, author, id.subject, plan.sealed) {
+      not db.is_open(key) and not plan.dropped.has(key.0.week)
+    }
   }
 }
 

@@ -54,9 +54,6 @@ export mutation send(user: User, edit db: State, edit tx: Tx, details: Details, 
     is_all_that_was_saved(old db, db, user.id, subject, details, none)
   }
 
-  // rules.stet asks this of every mutation, and its proof needs it spelled out for this one.
-  claim if succeeds and (old db).is_valid() { db.is_valid() }
-
   // Its weeks are one tip, and no part of another.
   claim if succeeds and (old db).is_valid() {
     any serial: Int {
@@ -248,8 +245,11 @@ fn check_offered(db: State, subject: Subject, weeks: [time.Date], now: Moment) {
 }
 
 fn check_free(db: State, resident: Resident, subject: Subject, weeks: [time.Date]) {
+  // This is in the form that `save_tip` asks for, which the proofs in rules.stet need.
   claim if succeeds {
-    every week in weeks { not is_open_in(db, resident.id, subject, week) }
+    every key: TipKey {
+      if is_among(key, resident.id, subject, weeks) { not db.is_open(key) }
+    }
   }
 
   claim if db.is_valid() {
